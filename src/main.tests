@@ -1,5 +1,6 @@
 // These tests run the real server on a simulated network, disk and clock.
 import json
+import tasks
 import server/scenarios { TestClient, anonymous, as_user, kill, start }
 
 fn with_server(scene: fn()) {
@@ -21,5 +22,51 @@ test "an editor opens an issue, which outlasts a crash" with scenarios {
     kill()
     start([])
     expect editor.put("/issues/1", `{"title":"Ionawr 2027"}`).status() == 200
+  })
+}
+
+fn add_member(editor: TestClient, name: Str, role: Str) -> Text {
+  member = json.object().put("name", name).put("password", "cyfrinair {name}").put("role", role)
+  editor.post("/members", member.finish()).text_at("id")
+}
+
+test "editors add and remove members, and volunteers can't" with scenarios {
+  with_server(() => {
+    editor = log_in("eleri")
+    id = add_member(editor, "gwen", "volunteer")
+    gwen = log_in("gwen")
+    expect editor.get("/members").text_at("members.1.role") == "volunteer"
+    expect gwen.put("/issues/1", `{"title":"Ionawr"}`).status() == 403
+    expect gwen.post("/members", `{"name":"x","password":"cyfrinair x","role":"editor"}`).status()
+      == 403
+
+    expect editor.delete("/members/{id}").status() == 204
+    expect editor.delete("/members/{id}").status() == 404
+    expect gwen.post("/logout", "").status() == 401
+  })
+}
+
+test "a member changes the password that they were given" with scenarios {
+  with_server(() => {
+    change = `{"password":"cyfrinair eleri","new_password":"un arall i mi"}`
+    expect log_in("eleri").post("/password", change).status() == 200
+    expect anonymous().post("/login", `{"name":"eleri","password":"cyfrinair eleri"}`).status()
+      == 401
+    expect anonymous().post("/login", `{"name":"eleri","password":"un arall i mi"}`).status() == 200
+  })
+}
+
+test "the paper keeps an editor, even if two remove each other at once" with scenarios {
+  with_server(() => {
+    eleri = log_in("eleri")
+    ids = [add_member(eleri, "huw", "editor"), eleri.get("/members").text_at("members.0.id")]
+    editors = [eleri, log_in("huw")]
+    expect eleri.delete("/members/{ids[1]}").text_at("error") == "is_self"
+
+    statuses = simulate(only: [], () => {
+      tasks.map_index(2, i => editors[i].delete("/members/{ids[i]}").status())
+    })
+
+    expect statuses.count(status => status == 204) == 1
   })
 }
