@@ -1,0 +1,140 @@
+// The alphabet that the editors supply: how a word divides into letters, and how names sort.
+import error
+import json { Json }
+import ./words
+
+const longest_letter = 4
+const longest_exception = 100
+
+pub type Spelling = Text
+  where it.char_count() <= longest_letter and words.is_one(it),
+    "must be 1 to 4 characters of a word"
+
+type Letters = List<Spelling> where 1 <= it.size <= 200
+type Variants = Map<Text, Spelling> where it.size <= 500
+type Exception = Text where it.char_count() <= longest_exception
+type Exceptions = List<Exception> where it.size <= 5_000
+
+// - `letters` are in order, and a pair such as "ll" is one letter.
+// - `variants` are other ways to write a letter, such as "ŵ" for "w".
+// - `exceptions` put a bar between characters that aren't a pair after all. "ban|gor" is about
+//   that one word, and "llan|g*" is about every word that begins that way.
+pub data AlphabetTable is Json {
+  letters: Letters,
+  variants: Variants = Map(),
+  exceptions: Exceptions = [],
+}
+
+// `ranks` has the place in the alphabet of each letter and variant. `exceptions` is keyed by the
+// exception without its bars.
+pub type Alphabet {
+  pub readonly table: AlphabetTable,
+  ranks: Map<Text, Int>,
+  exceptions: Map<Text, Text>,
+}
+
+fn refusal(field: Str, reason: error.Sentence) -> error.Error {
+  error.with_field(error.bad_request(reason), field)
+}
+
+// Fails if the table could be read in two ways.
+pub fn Alphabet.new(table: AlphabetTable) -> Alphabet {
+  var ranks = Map<Text, Int>(), exceptions = Map<Text, Text>()
+  for rank, letter in table.letters {
+    if ranks.has(words.fold(letter)) { fail refusal("letters[{rank}]", "is listed twice") }
+    ranks[words.fold(letter)] = rank
+  }
+
+  for variant, letter in table.variants {
+    field = "variants.{variant}"
+    if Spelling.of(variant) is none { fail refusal(field, "must be 1 to 4 characters of a word") }
+    if ranks.has(words.fold(variant)) { fail refusal(field, "is listed twice") }
+    ranks[words.fold(variant)] = table.letters.find_where(
+      it => words.fold(it) == words.fold(letter)
+    ) else fail refusal(field, "must stand for one of the letters")
+  }
+
+  for at, written in table.exceptions {
+    (field, exception) = ("exceptions[{at}]", words.fold(written))
+    if not exception.trim_suffix("*").split('|').all(words.is_one) {
+      fail refusal(field, "must be one word, divided by bars")
+    }
+
+    key = exception.replace("|", "")
+    if exceptions.has(key) { fail refusal(field, "is listed twice") }
+    exceptions[key] = exception.trim_suffix("*")
+  }
+
+  Alphabet { table, ranks, exceptions }
+}
+
+// An exception for the whole word wins, and then the one for its longest beginning.
+fn Alphabet.exception_for(self, word: Str) -> Str? {
+  if @exceptions.get(word) is some(exception) { return exception }
+  var beginning = "", longest: Str? = none
+  for c in word.first_bytes(4 * longest_exception).chars {
+    beginning.push_char(c)
+    if @exceptions.get("{beginning}*") is some(exception) { longest = exception }
+  }
+
+  longest
+}
+
+// The size of the longest letter that the text begins with, or else of its first character.
+fn Alphabet.first_letter_size(self, text: Str) -> Int {
+  var end = 0, size = 0, count = 0
+  for c in text.chars {
+    end += c.utf8_size()
+    count += 1
+    if count == 1 or @ranks.has(text[..end]) { size = end }
+    if count == longest_letter { break }
+  }
+
+  size
+}
+
+// Divides a folded word into its letters.
+pub fn Alphabet.letters_of(self, word: Str) -> List<Text> {
+  var stops = List<Int>()
+  if @exception_for(word) is some(exception) {
+    for part in exception.split('|') { stops.push((stops.last() else 0) + part.size) }
+    _ = stops.pop()  // The end of a beginning isn't a bar.
+  }
+
+  stops.push(word.size)
+  var letters = List<Text>(), at = 0
+  for stop in stops {
+    while at < stop {
+      size = @first_letter_size(word[at..stop])
+      letters.push(word[at..at + size])
+      at += size
+    }
+  }
+
+  letters
+}
+
+// In a sort key, a space is less than a digit, then come the letters in order, and last is this
+// mark, which goes before any character that the alphabet doesn't have.
+const first_letter_code = 0x100
+const unlisted = '\u{1000}'
+
+fn Alphabet.letter_key(self, letter: Str) -> Text {
+  if @ranks.get(letter) is some(rank) {
+    code = Char.of(u32(first_letter_code + rank)) else panic("there are at most 200 letters")
+    return "{code}"
+  }
+
+  if letter.bytes.all(byte => byte.is_digit()) { letter } else { "{unlisted}{letter}" }
+}
+
+// Returns a text whose plain order is the name's order in this alphabet, word by word.
+pub fn Alphabet.sort_key(self, name: Str) -> Text {
+  var key = ""
+  for word in words.split(name) {
+    for letter in @letters_of(word.text) { key.add(@letter_key(letter)) }
+    key.push(' ')
+  }
+
+  key
+}

@@ -1,0 +1,90 @@
+import random
+import ./welsh
+
+fn Alphabet.spell(self, word: Str) -> Text { @letters_of(word).join(".") }
+
+fn from_json(text: Str) -> Alphabet { Alphabet(json.decode<AlphabetTable>(text)) }
+
+test "a pair is one letter, unless an exception divides it" {
+  cymraeg = welsh.letters()
+  expect cymraeg.spell("llanddwyn") == "ll.a.n.dd.w.y.n"
+  expect cymraeg.spell("angor") == "a.ng.o.r"
+  expect cymraeg.spell("bangor") == "b.a.n.g.o.r"
+  expect cymraeg.spell("bangorian") == "b.a.ng.o.r.i.a.n"
+  expect cymraeg.spell("llangollen") == "ll.a.n.g.o.ll.e.n"
+}
+
+test "the most exact exception wins" {
+  small = from_json(`{"letters":["n","g","ng"],"exceptions":["n|g*","ngn|g*","ngngn","g|n*"]}`)
+  expect small.spell("ngg") == "n.g.g"
+  expect small.spell("ngngg") == "ng.n.g.g"
+  expect small.spell("ngngn") == "ng.ng.n"
+  expect small.spell("gng") == "g.ng"
+}
+
+test "names sort as in a Welsh dictionary" {
+  names = [
+    "1927", "Angor", "Ail", "Anaf", "Banc", "Bangor", "Banhadlen", "Cwm", "Chwilog", "Dyffryn",
+    "Ddôl", "Fron", "Ffair", "Gwynedd", "Ngwynedd", "Harlech", "Lôn", "Lwyd", "Llanfair",
+    "Llangollen", "Llanhari", "Môn", "Mostyn", "Pen-y-bont", "Penarth", "Ruthun", "Rhyl",
+    "Tŷ Mawr", "Tywyn", "Theatr", "Ysgol", "Ørsted",
+  ]
+
+  cymraeg = welsh.letters()
+  expect names.reversed().sorted_by(name => cymraeg.sort_key(name)) == names
+}
+
+test "a table that could be read in two ways is refused" {
+  table = each(
+    `{"letters":["a","A"]}`,
+    `{"letters":["a"],"variants":{"a":"a"}}`,
+    `{"letters":["a"],"variants":{"â":"e"}}`,
+    `{"letters":["a"],"variants":{"":"a"}}`,
+    `{"letters":["a"],"exceptions":["a|aa","aa|a"]}`,
+    `{"letters":["a"],"exceptions":["a||a"]}`,
+    `{"letters":["a"],"exceptions":["a a"]}`,
+    `{"letters":["a"],"exceptions":["*"]}`,
+  )
+
+  expect from_json(table) fails error.Error { status: 400, .. }
+}
+
+type Letter = a | n | g | ng | h
+type Spelled = List<Letter> where 1 <= it.size <= 8
+
+fn written(word: Spelled) -> Text { word.map(letter => letter.name).join("") }
+
+// This starts from the letters that the editor means, and writes them out as exceptions.
+test "two words sort by their letters, in any alphabet" (
+  first: Spelled,
+  second: Spelled,
+  seed: u64,
+) {
+  if written(first) == written(second) { return }
+  var order = copy Letter.all[..], rng = random.new(seed)
+  rng.shuffle(edit order)
+  exceptions = [first, second].map(word => {
+    var marked = ""
+    for at, letter in word {
+      if at > 0 and word[at - 1] is :n and letter is :g { marked.add("|") }
+      marked.add(letter.name)
+    }
+
+    marked
+  })
+
+  supplied = from_json(
+    json.object().put("letters", order.map(it => it.name)).put("exceptions", exceptions).finish()
+  )
+  places =
+    [first, second].map(word => word.map(letter => order.find(letter) else panic("it's listed")))
+  expect (supplied.sort_key(written(first)) < supplied.sort_key(written(second)))
+    == (places[0] < places[1])
+}
+
+test "dividing a word loses none of it" (text: Text) {
+  cymraeg = welsh.letters()
+  for word in words.split("llan{text} ban{text}") {
+    expect cymraeg.letters_of(word.text).join("") == word.text
+  }
+}

@@ -1,0 +1,84 @@
+// Splitting text into words. Articles, headings and searches all go through here, so they agree
+// on what a word is.
+import unicode
+
+// `text` is the word as `fold` gives it, and `start..end` is where it was written, in bytes.
+//
+// `link` is what comes between it and the word before. That's a space where a name could simply
+// run on, and otherwise the punctuation, so that "St. Clears" is found and "Ysgol. Bangor" isn't.
+pub data Word { text: Text, link: Text, start: Size, end: Size }
+
+// Drops the differences that a reader wouldn't call spelling: case, soft hyphens, and how an
+// accent was typed. The accent itself stays, since tân isn't tan.
+pub fn fold(text: Str) -> Text {
+  if text.is_ascii() { return text.lower_ascii() }
+  var visible = ""
+  for c in text.chars {
+    if not unicode.is_default_ignorable(c) { visible.push_char(c) }
+  }
+
+  unicode.name_key(visible)
+}
+
+// Spaces, hyphens and apostrophes end a word, but not a name: Pen-y-bont, Tre'r-ddôl.
+fn is_joiner(c: Char) -> Bool {
+  c is '-' | '\u{2010}' | '\u{2011}' | '\'' | '\u{2018}' | '\u{2019}' | '\u{2bc}'
+    or c.is_space()
+    or unicode.category(c) is :space_separator
+}
+
+fn begins_word(c: Char) -> Bool {
+  if Int(c) < 128 { return c is 'a'..='z' | 'A'..='Z' | '0'..='9' }
+  (unicode.is_letter(c) or unicode.is_digit(c))
+    and not is_joiner(c)
+    and not unicode.is_default_ignorable(c)
+}
+
+fn continues_word(c: Char) -> Bool {
+  if Int(c) < 128 { return begins_word(c) }
+  begins_word(c) or unicode.category(c) is :nonspacing_mark or unicode.is_default_ignorable(c)
+}
+
+fn link_for(gap: Str) -> Text {
+  if gap == " " { return " " }
+  var link = ""
+  for c in gap.chars {
+    if not is_joiner(c) and not unicode.is_default_ignorable(c) { link.push_char(c) }
+  }
+
+  // A name doesn't run on past a blank line, as from a headline into its story.
+  if gap.count("\n") > 1 { link.add("¶") }
+  if link.is_empty() { " " } else { link }
+}
+
+pub fn split(text: Str) -> List<Word> {
+  var found = List<Word>(), rest = text
+  loop {
+    (gap, from_word) = unicode.split_prefix_where(rest, c => not begins_word(c))
+    if from_word.is_empty() { return found }
+    (word, after) = unicode.split_prefix_where(from_word, continues_word)
+    start = text.size - from_word.size
+    found.push(Word { text: fold(word), link: link_for(gap), start, end: start + word.size })
+    rest = after
+  }
+}
+
+// Whether the text is one word, with nothing around it.
+pub fn is_one(text: Str) -> Bool {
+  split(text) is [word] and word.start == 0 and word.end == text.size
+}
+
+// The phrases that lead up to a name, such as "ysgol", "ysgol y" and "ysgol y graig".
+pub fn phrase_steps(name: Str) -> List<Text> {
+  var steps = List<Text>()
+  for word in split(name) {
+    steps.push(
+      if steps.last() is some(so_far) { so_far + word.link + word.text } else { word.text }
+    )
+  }
+
+  steps
+}
+
+// What a name is matched by. It's empty if the name has no words.
+pub fn phrase(name: Str) -> Text { phrase_steps(name).last() else "" }
