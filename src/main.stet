@@ -13,9 +13,11 @@ import ./access
 import ./accounts
 import ./issue_routes
 import ./state { database }
+import ./table_routes
 
 fn add_routes(edit router: http.Router<Text>) {
   accounts.add_routes(edit router)
+  table_routes.add_routes(edit router)
   issue_routes.add_routes(edit router)
   router.health("/healthz", () => true)
 }
@@ -29,7 +31,7 @@ fn main() {
   host = settings.host("HOST") else "127.0.0.1"
   port = settings.port("PORT") else 8080
   http_config = http.Config {
-    max_body: 65_536,
+    max_body: 1 << 20,
     staff_role: access.editor_role,
     logged_params: ["id", "number"],
   }

@@ -2,6 +2,7 @@
 import json
 import tasks
 import server/scenarios { TestClient, anonymous, as_user, kill, start }
+import ./welsh
 
 fn with_server(scene: fn()) {
   scenarios.run(main, settings: ["EDITOR_NAME=eleri", "EDITOR_PASSWORD=cyfrinair eleri"], scene)
@@ -68,5 +69,21 @@ test "the paper keeps an editor, even if two remove each other at once" with sce
     })
 
     expect statuses.count(status => status == 204) == 1
+  })
+}
+
+test "an editor supplies both tables, and a bad one changes nothing" with scenarios {
+  with_server(() => {
+    editor = log_in("eleri")
+    expect editor.get("/alphabet").status() == 404
+    expect editor.put("/alphabet", welsh.alphabet_json()).status() == 204
+    expect editor.put("/mutations", welsh.mutations_json()).status() == 204
+
+    expect editor.put("/alphabet", `{"letters":["a","b","a"]}`).text_at("field") == "letters[2]"
+    expect editor.put("/mutations", `{"mutations":[{"name":"soft","from":"","to":"b"}]}`).status()
+      == 400
+    expect editor.get("/alphabet").text_at("letters.3") == "ch"
+    expect editor.get("/mutations").text_at("mutations.0.from") == "p"
+    expect anonymous().get(each("/alphabet", "/mutations")).status() == 401
   })
 }

@@ -2,22 +2,41 @@
 import server/saved_state { Tx }
 import server/store
 import ./access
+import ./alphabet { Alphabet, AlphabetTable }
 import ./issues { Issue }
+import ./mutations { MutationTable }
 
-pub type State { pub issues: store.Table<Int, Issue> = store.Table() }
+pub type State {
+  // These have one row each, under `current`. A plain field would be copied by every change.
+  alphabets: store.Table<Text, AlphabetTable> = store.Table(),
+  mutation_tables: store.Table<Text, MutationTable> = store.Table(),
+
+  pub issues: store.Table<Int, Issue> = store.Table(),
+}
+
 pub State is store.Tables
 
 pub const database = saved_state.Database<State>.new()
+
+const current = "current"
+
+pub fn State.alphabet(self) -> AlphabetTable? { @alphabets.get(current) }
+pub fn State.mutations(self) -> MutationTable? { @mutation_tables.get(current) }
+
+pub fn State.set_alphabet(edit self, alphabet: Alphabet) { @alphabets.put(current, alphabet.table) }
+pub fn State.set_mutations(edit self, table: MutationTable) { @mutation_tables.put(current, table) }
 
 pub State is saved_state.Stored {
   keeps_members = true
 
   fn rules(before: State, after: State, edit tx: Tx) {
     // A new table won't compile until it's listed here.
-    State { issues } = after
+    State { alphabets, mutation_tables, issues } = after
 
     by_editor = access.is_by_editor(tx)
-    editors_only = issues.all_changes(before.issues, (_, _, _) => by_editor)
-    tx.guard_rule("only an editor changes an issue", editors_only)
+    editors_only = alphabets.all_changes(before.alphabets, (_, _, _) => by_editor)
+      and mutation_tables.all_changes(before.mutation_tables, (_, _, _) => by_editor)
+      and issues.all_changes(before.issues, (_, _, _) => by_editor)
+    tx.guard_rule("volunteers change nothing but drafts", editors_only)
   }
 }

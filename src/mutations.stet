@@ -1,0 +1,56 @@
+// The editors' table of how a word's first letter can change, as Caerdydd does in "i Gaerdydd".
+import json { Json }
+import ./alphabet { Alphabet, Spelling }
+import ./words
+
+type Name = Text where 1 <= it.char_count() <= 40
+
+type Replacement = Text
+  where it.is_empty() or Spelling.of(it) is not none,
+    "must be empty, or 1 to 4 characters of a word"
+
+// A word that begins with the letter `from` may begin with `to` instead. `name` is for people.
+pub data Mutation is Json { name: Name, from: Spelling, to: Replacement }
+
+type Mutations = List<Mutation> where 1 <= it.size <= 100
+pub data MutationTable is Json { mutations: Mutations }
+
+// A word as a dictionary would list it, and the mutation, if any, that leads from it to the text.
+pub data Reading { radical: Text, mutation: Text? }
+
+// Both tables, which together say what a written word could be.
+pub type Language { pub readonly alphabet: Alphabet, mutations: List<Mutation> }
+
+pub fn Language.new(take alphabet: Alphabet, table: MutationTable) -> Language {
+  mutations = table.mutations.map(it => {
+    Mutation { name: it.name, from: words.fold(it.from), to: words.fold(it.to) }
+  })
+
+  Language { alphabet, mutations }
+}
+
+// Chwilog doesn't begin with c, nor Llanelli with l.
+fn begins_with_letters(alphabet: Alphabet, word: Str, beginning: Str) -> Bool {
+  var so_far = ""
+  for letter in alphabet.letters_of(word) {
+    so_far.add(letter)
+    if so_far.size >= beginning.size { break }
+  }
+
+  so_far == beginning
+}
+
+// Every way to read a folded word, beginning with the word itself. Most aren't real words, and it's
+// for the caller to look them up.
+pub fn Language.readings(self, word: Str) -> List<Reading> {
+  var found: List<Reading> = [Reading { radical: word, mutation: none }]
+  for mutation in @mutations {
+    rest = word.strip_prefix(mutation.to) else continue
+    radical = mutation.from + rest
+    if begins_with_letters(@alphabet, radical, mutation.from) {
+      found.push(Reading { radical, mutation: mutation.name })
+    }
+  }
+
+  found
+}
