@@ -11,6 +11,7 @@ import server/members
 import server/saved_state
 import ./access
 import ./accounts
+import ./heading_routes
 import ./issue_routes
 import ./state { database }
 import ./table_routes
@@ -18,6 +19,7 @@ import ./table_routes
 fn add_routes(edit router: http.Router<Text>) {
   accounts.add_routes(edit router)
   table_routes.add_routes(edit router)
+  heading_routes.add_routes(edit router)
   issue_routes.add_routes(edit router)
   router.health("/healthz", () => true)
 }

@@ -87,3 +87,45 @@ test "an editor supplies both tables, and a bad one changes nothing" with scenar
     expect anonymous().get(each("/alphabet", "/mutations")).status() == 401
   })
 }
+
+fn place(name: Str) -> Text {
+  json.object().put("name", name).put("kind", "place").finish()
+}
+
+fn add_place(editor: TestClient, name: Str) -> Text {
+  editor.post("/headings", place(name)).text_at("id")
+}
+
+test "two headings of one name need a qualifier" with scenarios {
+  with_server(() => {
+    editor = log_in("eleri")
+    _ = add_place(editor, "Pen-y-bont")
+    expect editor.post("/headings", place("PEN Y BONT")).text_at("error") == "same_heading"
+    expect editor.post("/headings", `{"name":"Pen-y-bont","kind":"place","qualifier":"Môn"}`)
+        .status()
+      == 201
+    expect editor.post("/headings", place("?!")).status() == 400
+    expect editor.post("/headings", `{"name":"Côr","kind":"subject","forms":["côr"]}`).status()
+      == 400
+    expect editor.get("/headings").int_at("headings.size") == 2
+  })
+}
+
+fn place_with(name: Str, field: Str, items: [Text]) -> Text {
+  json.object().put("name", name).put("kind", "place").put(field, items).finish()
+}
+
+test "a heading refers only to other headings that exist" with scenarios {
+  with_server(() => {
+    editor = log_in("eleri")
+    (bala, tegid) = (add_place(editor, "Bala"), add_place(editor, "Llyn Tegid"))
+    for wrong in [bala, "nothing"] {
+      expect editor.put("/headings/{bala}", place_with("Bala", "see_also", [wrong])).status() == 400
+    }
+
+    expect editor.put("/headings/{bala}", place_with("Bala", "see_also", [tegid])).status() == 200
+    expect editor.delete("/headings/{tegid}").status() == 204
+    expect editor.get("/headings/{tegid}").status() == 404
+    expect editor.get("/headings/{bala}").json_at("see_also") == "[]"
+  })
+}

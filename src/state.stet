@@ -3,6 +3,7 @@ import server/saved_state { Tx }
 import server/store
 import ./access
 import ./alphabet { Alphabet, AlphabetTable }
+import ./headings { Headings }
 import ./issues { Issue }
 import ./mutations { MutationTable }
 
@@ -11,6 +12,7 @@ pub type State {
   alphabets: store.Table<Text, AlphabetTable> = store.Table(),
   mutation_tables: store.Table<Text, MutationTable> = store.Table(),
 
+  pub headings: Headings = Headings(),
   pub issues: store.Table<Int, Issue> = store.Table(),
 }
 
@@ -31,11 +33,12 @@ pub State is saved_state.Stored {
 
   fn rules(before: State, after: State, edit tx: Tx) {
     // A new table won't compile until it's listed here.
-    State { alphabets, mutation_tables, issues } = after
+    State { alphabets, mutation_tables, headings, issues } = after
 
     by_editor = access.is_by_editor(tx)
     editors_only = alphabets.all_changes(before.alphabets, (_, _, _) => by_editor)
       and mutation_tables.all_changes(before.mutation_tables, (_, _, _) => by_editor)
+      and headings.rows.all_changes(before.headings.rows, (_, _, _) => by_editor)
       and issues.all_changes(before.issues, (_, _, _) => by_editor)
     tx.guard_rule("volunteers change nothing but drafts", editors_only)
   }

@@ -1,0 +1,93 @@
+// The editors' headings. These are private to the team, since one may have been made for a draft.
+import error
+import json { Json }
+import server/store
+import ./words
+
+pub type Kind = place | subject
+pub Kind is Json
+
+pub type Name = Text
+  where it.char_count() <= 100 and not words.split(it).is_empty(),
+    "must have a word, and at most 100 characters"
+
+type Names = List<Name> where it.size <= 20
+type HeadingIds = List<Text> where it.size <= 20
+
+// - `qualifier` tells headings of one name apart, as in Llanfair (Môn). It isn't matched.
+// - `forms` are other ways that articles write it, such as a plural. Readers never see them.
+// - `see_from` are other names, which are matched too, and get a "see" line in the index.
+// - `mutates` is false for a name that never changes its first letter.
+pub data Heading is Json {
+  name: Name,
+  kind: Kind,
+  qualifier: Name? = none,
+  forms: Names = [],
+  see_from: Names = [],
+  see_also: HeadingIds = [],
+  mutates: Bool = true,
+}
+
+fn Heading.names(self) -> List<Text> {
+  var all: List<Text> = [@name]
+  for name in @forms + @see_from { all.push(name) }
+  all
+}
+
+data HeadingIndexes {
+  identity: store.Index<(Text, Text, Text)>,
+  phrase: store.Index<Text>,
+  phrase_step: store.Index<Text>,
+  see_also: store.Index<Text>,
+}
+
+HeadingIndexes is store.Indexes<Text, Heading> {
+  fn add_keys(edit self, _id: Text, heading: Heading) {
+    qualifier = words.phrase(heading.qualifier else "")
+    @identity.add_unique((words.phrase(heading.name), qualifier, heading.kind.name))
+    for id in heading.see_also { @see_also.add(id) }
+    for name in heading.names() {
+      @phrase.add(words.phrase(name))
+      for step in words.phrase_steps(name) { @phrase_step.add(step) }
+    }
+  }
+}
+
+pub type Headings {
+  pub readonly rows: store.Table<Text, Heading, store.InMemory, HeadingIndexes> = store.Table(),
+}
+
+pub Headings is store.Tables
+
+pub fn Headings.new() -> Headings { Headings {} }
+
+// Adds a heading, or replaces it.
+pub fn Headings.save(edit self, id: Str, heading: Heading) {
+  phrases = heading.names().map(name => words.phrase(name))
+  if Set.of(phrases).size < phrases.size {
+    fail error.bad_request("name, forms and see_from must all be different")
+  }
+
+  if Set.of(heading.see_also).size < heading.see_also.size
+      or heading.see_also.any(other => other == id or not @rows.has(other)) {
+    fail error.with_field(
+      error.bad_request("must be the ids of other headings, once each"),
+      "see_also",
+    )
+  }
+
+  if @rows.has_conflict(id, heading) {
+    fail error.conflict("another heading has this name, so add a qualifier", code: "same_heading")
+  }
+
+  @rows.put(id, heading)
+}
+
+// Removes a heading, and every other heading's reference to it.
+pub fn Headings.remove(edit self, id: Str) {
+  for other in @rows.all_with_key(it => it.see_also, id).keys() {
+    _ = @rows.update(other, heading => heading.see_also.retain(target => target != id))
+  }
+
+  @rows.remove(id)
+}
