@@ -1,19 +1,52 @@
 // The routes for issues.
+import error
 import json { Json }
-import server/http { Request, Response, Staff }
+import server/http { Request, Response, SignedIn, Staff }
 import server/verbs { Verbs }
+import ./articles { Status }
 import ./issues { Issue, IssueNumber, Title }
-import ./state { database }
+import ./paging
+import ./state { database, State }
 
-pub fn add_routes(edit router: http.Router<Text>) { router.write("PUT /issues/:number", save) }
+pub fn add_routes(edit router: http.Router<Text>) {
+  router.read("GET /issues", list)
+  router.read("GET /issues/:number", show)
+  router.write("PUT /issues/:number", save)
+}
 
 data IssueInput is Json { title: Title }
-data IssueView is Json { number: Int, title: Text }
+data IssueSummary is Json { number: Int, title: Text }
+data IssueList is Json { issues: List<IssueSummary>, next: Text? }
+data ArticleSummary is Json { id: Text, title: Text, status: Status }
+data IssueView is Json { number: Int, title: Text, articles: List<ArticleSummary> }
+
+fn list(_: SignedIn<Text>, request: Request, wanted: paging.Page) -> IssueList {
+  database.read(request, state => {
+    page = state.issues.all().reversed().page(wanted.cursor, wanted.limit, (number, issue) => {
+      IssueSummary { number, title: issue.title }
+    })
+
+    IssueList { issues: page.items, next: page.next }
+  })
+}
+
+fn view(state: State, number: Int) -> IssueView {
+  issue = error.found(state.issues.get(number))
+  articles = state.articles.in_issue(number).map(((id, article)) => {
+    ArticleSummary { id, title: article.title, status: article.status }
+  })
+
+  IssueView { number, title: issue.title, articles }
+}
+
+fn show(_: SignedIn<Text>, request: Request, number: IssueNumber) -> IssueView {
+  database.read(request, state => view(state, number))
+}
 
 fn save(editor: Staff<Text>, request: Request, number: IssueNumber, input: IssueInput) -> Response {
   database.write(request, editor, (state, _) => {
     is_new = not state.issues.update(number, issue => { issue.title = input.title })
     if is_new { state.issues.insert(number, Issue { title: input.title }) }
-    http.json_of(if is_new { 201 } else { 200 }, IssueView { number, title: input.title })
+    http.json_of(if is_new { 201 } else { 200 }, view(state, number))
   })
 }

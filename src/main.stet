@@ -11,6 +11,7 @@ import server/members
 import server/saved_state
 import ./access
 import ./accounts
+import ./article_routes
 import ./heading_routes
 import ./issue_routes
 import ./state { database }
@@ -21,6 +22,7 @@ fn add_routes(edit router: http.Router<Text>) {
   table_routes.add_routes(edit router)
   heading_routes.add_routes(edit router)
   issue_routes.add_routes(edit router)
+  article_routes.add_routes(edit router)
   router.health("/healthz", () => true)
 }
 

@@ -3,6 +3,7 @@ import json
 import tasks
 import server/scenarios { TestClient, anonymous, as_user, kill, start }
 import ./welsh
+import ./articles
 
 fn with_server(scene: fn()) {
   scenarios.run(main, settings: ["EDITOR_NAME=eleri", "EDITOR_PASSWORD=cyfrinair eleri"], scene)
@@ -127,5 +128,65 @@ test "a heading refers only to other headings that exist" with scenarios {
     expect editor.delete("/headings/{tegid}").status() == 204
     expect editor.get("/headings/{tegid}").status() == 404
     expect editor.get("/headings/{bala}").json_at("see_also") == "[]"
+  })
+}
+
+// A draft that begins on page `first`, and has a page for each text.
+fn draft(first: Int, texts: [Str]) -> Text {
+  pages = List.filled_by(texts.size, at => articles.Page { number: first + at, text: texts[at] })
+  json.object().put("title", "Stori").put("pages", pages).finish()
+}
+
+fn write(member: TestClient, issue: Int, first: Int, texts: [Str]) -> Text {
+  member.post("/issues/{issue}/articles", draft(first, texts)).text_at("id")
+}
+
+// A paper that has the sample tables, issues 1 and 2, and an editor, who is passed to the scene.
+fn with_paper(scene: fn(TestClient)) {
+  with_server(() => {
+    editor = log_in("eleri")
+    expect editor.put("/alphabet", welsh.alphabet_json()).status() == 204
+    expect editor.put("/mutations", welsh.mutations_json()).status() == 204
+    expect editor.put("/issues/1", `{"title":"Ionawr"}`).status() == 201
+    expect editor.put("/issues/2", `{"title":"Chwefror"}`).status() == 201
+    scene(editor)
+  })
+}
+
+fn volunteer(editor: TestClient, name: Str) -> TestClient {
+  _ = add_member(editor, name, "volunteer")
+  log_in(name)
+}
+
+test "the team reads every draft, and only its writer or an editor changes it" with scenarios {
+  with_paper(editor => {
+    (gwen, huw) = (volunteer(editor, "gwen"), volunteer(editor, "huw"))
+    id = write(gwen, 1, 3, ["Un"])
+    expect huw.get("/articles/{id}").text_at("pages.0.text") == "Un"
+    expect huw.get("/issues/1").text_at("articles.0.id") == id
+    expect huw.get("/issues").int_at("issues.0.number") == 2
+    expect anonymous().get("/articles/{id}").status() == 401
+
+    expect huw.put("/articles/{id}", draft(3, ["Dau"])).status() == 403
+    expect huw.delete("/articles/{id}").status() == 403
+    expect gwen.put("/articles/{id}", draft(3, ["Dau"])).int_at("revision") == 2
+    expect editor.put("/articles/{id}", draft(3, ["Dau"])).int_at("revision") == 2
+    expect gwen.delete("/articles/{id}").status() == 204
+    expect gwen.get("/articles/{id}").status() == 404
+  })
+}
+
+test "a draft has to fit its issue" with scenarios {
+  with_paper(editor => {
+    expect editor.post("/issues/3/articles", draft(1, ["Un"])).status() == 404
+    twice = `{"title":"Stori","pages":[{"number":1,"text":"a"},{"number":1,"text":"b"}]}`
+    expect editor.post("/issues/1/articles", twice).status() == 400
+
+    longest = "a".repeat(100_000)
+    expect editor.post("/issues/1/articles", draft(1, [longest, "a"])).status() == 400
+    empty = write(editor, 1, 1, [""])
+    for _ in 0..5 { _ = write(editor, 1, 1, [longest]) }
+    expect editor.post("/issues/1/articles", draft(1, ["a"])).text_at("error") == "issue_full"
+    expect editor.put("/articles/{empty}", draft(1, ["a"])).text_at("error") == "issue_full"
   })
 }

@@ -3,6 +3,7 @@ import server/saved_state { Tx }
 import server/store
 import ./access
 import ./alphabet { Alphabet, AlphabetTable }
+import ./articles { Articles }
 import ./headings { Headings }
 import ./issues { Issue }
 import ./mutations { MutationTable }
@@ -14,6 +15,7 @@ pub type State {
 
   pub headings: Headings = Headings(),
   pub issues: store.Table<Int, Issue> = store.Table(),
+  pub articles: Articles = Articles(),
 }
 
 pub State is store.Tables
@@ -33,7 +35,7 @@ pub State is saved_state.Stored {
 
   fn rules(before: State, after: State, edit tx: Tx) {
     // A new table won't compile until it's listed here.
-    State { alphabets, mutation_tables, headings, issues } = after
+    State { alphabets, mutation_tables, headings, issues, articles } = after
 
     by_editor = access.is_by_editor(tx)
     editors_only = alphabets.all_changes(before.alphabets, (_, _, _) => by_editor)
@@ -41,5 +43,12 @@ pub State is saved_state.Stored {
       and headings.rows.all_changes(before.headings.rows, (_, _, _) => by_editor)
       and issues.all_changes(before.issues, (_, _, _) => by_editor)
     tx.guard_rule("volunteers change nothing but drafts", editors_only)
+
+    own_drafts = articles.rows.all_changes(before.articles.rows, (_, was, now) => {
+      (was is not some(old_row) or access.may_change(tx, old_row))
+        and (now is not some(new_row) or access.may_change(tx, new_row))
+    })
+
+    tx.guard_rule("a volunteer changes only their own drafts", own_drafts)
   }
 }

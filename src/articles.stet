@@ -1,0 +1,115 @@
+// Articles, from draft to published or withdrawn. They're private to the team at every stage.
+import error
+import json { Json }
+import server/store
+import ./issues { Title }
+
+const max_article_bytes = 100_000
+const max_issue_bytes = 500_000
+const max_issue_articles = 200
+
+pub type PageNumber = Int where 1 <= it <= 9_999
+pub data Page is Json { number: PageNumber, text: Text }
+
+// In reading order, which isn't always the order of their numbers.
+pub type Pages = List<Page> where 1 <= it.size <= 100
+
+pub type Status = draft | published | withdrawn
+pub Status is Json
+
+// `revision` goes up whenever the pages change, and `bytes` is the size of their text.
+pub data Article {
+  issue: Int,
+  title: Title,
+  author: Text,
+  status: Status,
+  revision: Int,
+  bytes: Size,
+}
+
+data ArticleIndexes { issue: store.Index<Int> }
+
+ArticleIndexes is store.Indexes<Text, Article> {
+  fn add_keys(edit self, _id: Text, article: Article) { @issue.add(article.issue) }
+}
+
+// Both tables have a row for each article. The text is apart so that a release doesn't rewrite it.
+pub type Articles {
+  pub readonly rows: store.Table<Text, Article, store.InMemory, ArticleIndexes> = store.Table(),
+  pub readonly texts: store.Table<Text, Pages> = store.Table(),
+}
+
+pub Articles is store.Tables
+
+pub fn Articles.new() -> Articles { Articles {} }
+
+pub fn Articles.get(self, id: Str) -> Article { error.found(@rows.get(id)) }
+
+pub fn Articles.pages(self, id: Str) -> Pages {
+  @texts.get(id) else panic("every article has its text")
+}
+
+pub fn Articles.in_issue(self, issue: Int) -> List<(Text, Article)> {
+  @rows.all_with_key(it => it.issue, issue).to_list()
+}
+
+fn checked_size(pages: Pages) -> Size {
+  if Set.of(pages.map(page => page.number)).size < pages.size {
+    fail error.with_field(error.bad_request("must have each page number only once"), "pages")
+  }
+
+  bytes = pages.sum(page => page.text.size)
+  if bytes > max_article_bytes {
+    fail error.with_field(
+      error.bad_request("must have at most {max_article_bytes} bytes of text"),
+      "pages",
+    )
+  }
+
+  bytes
+}
+
+// An issue is released in one change, so it has to stay a size that one change can take.
+fn Articles.check_room(self, issue: Int) {
+  articles = @in_issue(issue)
+  if articles.size > max_issue_articles
+      or articles.sum(((_, article)) => article.bytes) > max_issue_bytes {
+    fail error.conflict(
+      "an issue has at most {max_issue_articles} articles and {max_issue_bytes} bytes of text",
+      code: "issue_full",
+    )
+  }
+}
+
+pub fn Articles.add_draft(edit self, id: Str, issue: Int, author: Str, title: Title, pages: Pages) {
+  bytes = checked_size(pages)
+  @rows.insert(id, Article { issue, title, author, status: :draft, revision: 1, bytes })
+  @texts.insert(id, pages)
+  @check_room(issue)
+}
+
+pub fn Articles.revise(edit self, id: Str, title: Title, pages: Pages) {
+  var article = @get(id)
+  if article.status is not :draft {
+    fail error.conflict("only a draft can be revised", code: "not_a_draft")
+  }
+
+  article.title = title
+  if pages != @pages(id) {
+    article.bytes = checked_size(pages)
+    article.revision += 1
+    @texts.put(id, pages)
+  }
+
+  @rows.put(id, article)
+  @check_room(article.issue)
+}
+
+pub fn Articles.remove(edit self, id: Str) {
+  if @get(id).status is :published {
+    fail error.conflict("withdraw the article first", code: "is_published")
+  }
+
+  @rows.remove(id)
+  @texts.remove(id)
+}
