@@ -91,3 +91,18 @@ pub fn Headings.remove(edit self, id: Str) {
 
   @rows.remove(id)
 }
+
+// A heading that a phrase names. `see_from` is the phrase, if it's one of the heading's `see_from`.
+pub data Owner { id: Text, mutates: Bool, see_from: Text? }
+
+pub fn Headings.owners_of(self, phrase: Str) -> List<Owner> {
+  @rows.all_with_key(it => it.phrase, phrase).to_list().map(((id, heading)) => {
+    is_other_name = heading.see_from.any(name => words.phrase(name) == phrase)
+    Owner { id, mutates: heading.mutates, see_from: if is_other_name { phrase } else { none } }
+  })
+}
+
+// Whether some heading has a name whose first words, or all of them, are this phrase.
+pub fn Headings.has_name_beginning(self, phrase: Str) -> Bool {
+  @rows.count_by(it => it.phrase_step, phrase) > 0
+}

@@ -1,0 +1,47 @@
+import ./headings { Heading, Name }
+import ./welsh
+
+fn place(name: Name) -> Heading { Heading { name, kind: :place } }
+
+// Describes each match as "heading=words@pages". The texts are pages 1, 2 and so on.
+fn find(known: [Heading], texts: [Str]) -> List<Text> {
+  var list = Headings()
+  for heading in known { list.save(heading.name, heading) }
+  passage = Passage(List.filled_by(texts.size, at => Page { number: at + 1, text: texts[at] }))
+  var matcher = Matcher(welsh.language(), list)
+  matcher.matches(passage).map(it => {
+    "{it.heading}={passage.quote(it.first, it.end)}@{passage.pages_of(it.first, it.end)}"
+  })
+}
+
+test "a heading is found in each mutation, and only as a whole word" {
+  expect find([place("Conwy")], ["I Gonwy, yng Nghonwy.", "", "Aberconwy a CHONWY'n"])
+    == ["Conwy=Gonwy@[1]", "Conwy=Nghonwy@[1]", "Conwy=CHONWY@[3]"]
+}
+
+test "a word is matched to every heading that it could be" {
+  expect find([place("Llan"), place("Glan")], ["i Lan"]) == ["Glan=Lan@[1]", "Llan=Lan@[1]"]
+  expect find([place("Bangor"), place("Prifysgol Bangor")], ["i Brifysgol Bangor"])
+    == ["Prifysgol Bangor=Brifysgol Bangor@[1]", "Bangor=Bangor@[1]"]
+}
+
+test "a name of several words may go over the page, but not over a full stop" {
+  pont = [place("Pen-y-bont")]
+  expect find(pont, ["ym Mhen y\n\n", "bont"]) == ["Pen-y-bont=Mhen y bont@[1, 2]"]
+  expect find(pont, [each("Pen y. Bont", "Pen y pont", "Pen y")]).is_empty()
+}
+
+test "other forms are matched, and a heading may be told not to mutate" {
+  school = Heading { name: "Ysgol", kind: :subject, forms: ["ysgolion"] }
+  expect find([school], ["ein hysgolion"]) == ["Ysgol=hysgolion@[1]"]
+  expect find([Heading { ..place("Paris"), mutates: false }], ["Baris Paris"])
+    == ["Paris=Paris@[1]"]
+}
+
+test "an article with too many matches is refused, and not cut short" {
+  expect find([place("Môn")], ["Môn ".repeat(max_matches)]).size == max_matches
+  expect find([place("Môn")], ["Môn ".repeat(max_matches + 1)]) fails error.Error {
+    status: 409,
+    ..,
+  }
+}
