@@ -1,0 +1,155 @@
+// Which matches go into the index by themselves, and which wait for an editor.
+import server/store
+import ./matching { Match, Matches }
+
+// Matches that overlap, directly or through one another. An editor decides them together.
+pub data Proposal { matches: List<Match> }
+
+spec fn overlap(a: Match, b: Match) -> Bool { a.first < b.end and b.first < a.end }
+
+// Returns where the run of overlapping matches that begins at `from` ends.
+fn end_of_run(matches: Matches, from: Int) -> Int {
+  require 0 <= from < matches.size
+  claim from < result <= matches.size
+  claim every i in from..result {
+    every j in result..matches.size { matches[i].end <= matches[j].first }
+  }
+
+  var to = from + 1, reach = matches[from].end
+  while to < matches.size and matches[to].first < reach {
+    invariant from < to <= matches.size
+    invariant every i in from..to { matches[i].end <= reach }
+
+    reach = max(reach, matches[to].end)
+    to += 1
+  }
+
+  to
+}
+
+// Whether `part` has only these matches, and all of them that overlap one of its own.
+spec fn is_whole(part: [Match], matches: [Match]) -> Bool {
+  every found in part {
+    matches.has(found) and every other in matches {
+      if overlap(found, other) { part.has(other) }
+    }
+  }
+}
+
+spec fn is_break(matches: [Match], at: Int) -> Bool {
+  every i, before in matches {
+    every j, after in matches {
+      if i < at <= j { before.end <= after.first }
+    }
+  }
+}
+
+proof fn whole_between_breaks(matches: [Match], from: Int, to: Int) {
+  require 0 <= from <= to <= matches.size and is_break(matches, from) and is_break(matches, to)
+  claim is_whole(matches[from..to], matches)
+  prove every i in from..to {
+    every j in 0..matches.size {
+      if overlap(matches[i], matches[j]) { from <= j < to }
+    }
+  }
+
+  prove every j in from..to {
+    matches[from..to][j - from] == matches[j] and matches[from..to].has(matches[j])
+  }
+}
+
+pub fn proposals(matches: Matches) -> List<Proposal> {
+  claim every found in matches {
+    any proposal in result { proposal.matches.has(found) }
+  }
+
+  claim every proposal in result { is_whole(proposal.matches, matches) }
+
+  var all = List<Proposal>(), from = 0
+  while from < matches.size {
+    invariant 0 <= from <= matches.size and is_break(matches, from)
+    invariant every proposal in all { is_whole(proposal.matches, matches) }
+    invariant every i in 0..from {
+      any proposal in all { proposal.matches.has(matches[i]) }
+    }
+
+    to = end_of_run(matches, from)
+    proof whole_between_breaks(matches, from, to)
+    all.push(Proposal { matches: copy matches[from..to] })
+    from = to
+  }
+
+  all
+}
+
+// What editors have decided about one article.
+// - `verdicts` says whether the match that begins at a word is that heading.
+// - `doubted` has the headings that were turned down in an earlier revision.
+pub type Review { verdicts: Map<(Int, Text), Bool> = Map(), doubted: Set<Text> = Set() }
+pub Review is store.Row
+pub Review is Equal
+
+pub fn Review.new() -> Review { Review {} }
+
+fn Review.verdict(self, found: Match) -> Bool? { @verdicts.get((found.first, found.heading)) }
+
+// A `proposed` entry goes in unless an editor turns it down. A `question` holds up the release.
+pub type Standing = proposed | question | decided
+
+pub fn Review.standing(self, proposal: Proposal) -> Standing {
+  matches = proposal.matches
+  if matches.all(it => @verdict(it) is not none) { return :decided }
+  heading = matches[0].heading
+  is_plain = matches.all(it => it.heading == heading and @verdict(it) is none)
+  if is_plain and not @doubted.has(heading) { :proposed } else { :question }
+}
+
+pub fn Review.accepted(self, proposal: Proposal) -> List<Match> {
+  match @standing(proposal) {
+    :proposed => proposal.matches
+    :question => []
+    :decided => proposal.matches.filter(it => @verdict(it) == some(true))
+  }
+}
+
+// Accepts the chosen headings, and turns down the proposal's others.
+pub fn Review.decide(edit self, proposal: Proposal, chosen: [Text]) {
+  for found in proposal.matches {
+    @verdicts[(found.first, found.heading)] = chosen.has(found.heading)
+  }
+}
+
+// Verdicts are about words by their position, so they end when the text changes. What was turned
+// down then has to be asked about, or fixing a typo would slip it back into the index.
+pub fn Review.start_again(edit self) {
+  for (_, heading), is_accepted in @verdicts {
+    if not is_accepted { @doubted.add(heading) }
+  }
+
+  @verdicts = Map()
+}
+
+// The matches that a release would index, or none while a question is open.
+pub fn Review.settled(self, matches: Matches) -> List<Match>? {
+  // A word that could be two headings is indexed only as an editor chose.
+  claim if result is some(indexed) {
+    every found in indexed {
+      @verdict(found) == some(true) or every other in matches {
+        if overlap(found, other) { other.heading == found.heading }
+      }
+    }
+  }
+
+  // Nothing is made up, and a match is left out exactly when an editor turned it down.
+  claim if result is some(indexed) {
+    (every found in indexed { matches.has(found) and @verdict(found) != some(false) })
+      and every found in matches { indexed.has(found) or @verdict(found) == some(false) }
+  }
+
+  // Once editors have decided everything, nothing waits.
+  claim if matches.all(it => @verdict(it) is not none) { result is not none }
+
+  all = proposals(matches)
+  if all.any(proposal => @standing(proposal) is :question) { return none }
+  all.flat_map(proposal => @accepted(proposal))
+}
