@@ -3,6 +3,7 @@ import error
 import json { Json }
 import server/store
 import ./issues { Title }
+import ./review { Review }
 
 const max_article_bytes = 100_000
 const max_issue_bytes = 500_000
@@ -33,10 +34,11 @@ ArticleIndexes is store.Indexes<Text, Article> {
   fn add_keys(edit self, _id: Text, article: Article) { @issue.add(article.issue) }
 }
 
-// Both tables have a row for each article. The text is apart so that a release doesn't rewrite it.
+// Each table has a row for each article. They're apart so that a release doesn't rewrite the text.
 pub type Articles {
   pub readonly rows: store.Table<Text, Article, store.InMemory, ArticleIndexes> = store.Table(),
   pub readonly texts: store.Table<Text, Pages> = store.Table(),
+  pub readonly reviews: store.Table<Text, Review> = store.Table(),
 }
 
 pub Articles is store.Tables
@@ -48,6 +50,12 @@ pub fn Articles.get(self, id: Str) -> Article { error.found(@rows.get(id)) }
 pub fn Articles.pages(self, id: Str) -> Pages {
   @texts.get(id) else panic("every article has its text")
 }
+
+pub fn Articles.review(self, id: Str) -> Review {
+  @reviews.get(id) else panic("every article has its review")
+}
+
+pub fn Articles.set_review(edit self, id: Str, review: Review) { @reviews.put(id, review) }
 
 pub fn Articles.in_issue(self, issue: Int) -> List<(Text, Article)> {
   @rows.all_with_key(it => it.issue, issue).to_list()
@@ -85,6 +93,7 @@ pub fn Articles.add_draft(edit self, id: Str, issue: Int, author: Str, title: Ti
   bytes = checked_size(pages)
   @rows.insert(id, Article { issue, title, author, status: :draft, revision: 1, bytes })
   @texts.insert(id, pages)
+  @reviews.insert(id, Review())
   @check_room(issue)
 }
 
@@ -99,6 +108,7 @@ pub fn Articles.revise(edit self, id: Str, title: Title, pages: Pages) {
     article.bytes = checked_size(pages)
     article.revision += 1
     @texts.put(id, pages)
+    _ = @reviews.update(id, review => review.start_again())
   }
 
   @rows.put(id, article)
@@ -112,4 +122,5 @@ pub fn Articles.remove(edit self, id: Str) {
 
   @rows.remove(id)
   @texts.remove(id)
+  @reviews.remove(id)
 }

@@ -14,6 +14,7 @@ import ./accounts
 import ./article_routes
 import ./heading_routes
 import ./issue_routes
+import ./proposal_routes
 import ./state { database }
 import ./table_routes
 
@@ -23,6 +24,7 @@ fn add_routes(edit router: http.Router<Text>) {
   heading_routes.add_routes(edit router)
   issue_routes.add_routes(edit router)
   article_routes.add_routes(edit router)
+  proposal_routes.add_routes(edit router)
   router.health("/healthz", () => true)
 }
 

@@ -190,3 +190,66 @@ test "a draft has to fit its issue" with scenarios {
     expect editor.put("/articles/{empty}", draft(1, ["a"])).text_at("error") == "issue_full"
   })
 }
+
+fn proposal_path(member: TestClient, article: Str, position: Int) -> Text {
+  id = member.get("/articles/{article}/proposals").text_at("proposals.{position}.id")
+  "/articles/{article}/proposals/{id}"
+}
+
+fn choice(headings: [Text]) -> Text { json.object().put("headings", headings).finish() }
+
+fn choose(editor: TestClient, article: Str, position: Int, headings: [Text]) {
+  expect editor.put(proposal_path(editor, article, position), choice(headings)).status() == 200
+}
+
+test "a draft's entries are proposed, and an editor answers its questions" with scenarios {
+  with_paper(editor => {
+    gwen = volunteer(editor, "gwen")
+    article = write(gwen, 1, 3, ["Daeth côr o Gonwy", "i ganu ar Lan y môr."])
+    (conwy, llan) = (add_place(editor, "Conwy"), add_place(editor, "Llan"))
+    _ = add_place(editor, "Glan")
+
+    asked = gwen.get("/articles/{article}/proposals")
+    expect asked.int_at("questions") == 1
+    expect asked.text_at("proposals.0.status") == "proposed"
+    expect asked.text_at("proposals.0.candidates.0.mutation") == "soft"
+    expect asked.text_at("proposals.1.status") == "question"
+    expect asked.text_at("proposals.1.words") == "Lan"
+      and asked.json_at("proposals.1.pages") == "[4]"
+    expect asked.text_at("proposals.1.context") == "côr o Gonwy i ganu ar Lan y môr"
+    expect asked.int_at("proposals.1.candidates.size") == 2
+
+    question = proposal_path(gwen, article, 1)
+    expect gwen.put(question, choice([llan])).status() == 403
+    expect editor.put(question, choice([conwy])).status() == 400
+    expect editor.put(question, choice([llan])).text_at("status") == "decided"
+    expect gwen.get("/articles/{article}/proposals").int_at("questions") == 0
+  })
+}
+
+test "an answer is refused if the text or the candidates have changed since it was asked"
+    with scenarios {
+  with_paper(editor => {
+    article = write(editor, 1, 3, ["ar Lan"])
+    llan = add_place(editor, "Llan")
+    before_glan = proposal_path(editor, article, 0)
+    _ = add_place(editor, "Glan")
+    expect editor.put(before_glan, choice([llan])).text_at("error") == "stale_proposal"
+
+    before_revision = proposal_path(editor, article, 0)
+    choose(editor, article, 0, [llan])
+    expect editor.put("/articles/{article}", draft(3, ["i Lan"])).status() == 200
+    expect editor.put(before_revision, choice([llan])).text_at("error") == "stale_proposal"
+    expect editor.get("/articles/{article}/proposals").int_at("questions") == 1
+  })
+}
+
+test "nothing is proposed until both tables are there" with scenarios {
+  with_server(() => {
+    editor = log_in("eleri")
+    expect editor.put("/issues/1", `{"title":"Ionawr"}`).status() == 201
+    expect editor.put("/alphabet", welsh.alphabet_json()).status() == 204
+    article = write(editor, 1, 1, ["Conwy"])
+    expect editor.get("/articles/{article}/proposals").text_at("error") == "no_tables"
+  })
+}

@@ -1,4 +1,5 @@
 // Which matches go into the index by themselves, and which wait for an editor.
+import json { Json }
 import server/store
 import ./matching { Match, Matches }
 
@@ -95,6 +96,7 @@ fn Review.verdict(self, found: Match) -> Bool? { @verdicts.get((found.first, fou
 
 // A `proposed` entry goes in unless an editor turns it down. A `question` holds up the release.
 pub type Standing = proposed | question | decided
+pub Standing is Json
 
 pub fn Review.standing(self, proposal: Proposal) -> Standing {
   matches = proposal.matches

@@ -1,4 +1,5 @@
 // The stored data, and the rules that every change to it has to pass.
+import error
 import server/saved_state { Tx }
 import server/store
 import ./access
@@ -6,7 +7,8 @@ import ./alphabet { Alphabet, AlphabetTable }
 import ./articles { Articles }
 import ./headings { Headings }
 import ./issues { Issue }
-import ./mutations { MutationTable }
+import ./matching { Matcher }
+import ./mutations { Language, MutationTable }
 
 pub type State {
   // These have one row each, under `current`. A plain field would be copied by every change.
@@ -29,6 +31,18 @@ pub fn State.mutations(self) -> MutationTable? { @mutation_tables.get(current) }
 
 pub fn State.set_alphabet(edit self, alphabet: Alphabet) { @alphabets.put(current, alphabet.table) }
 pub fn State.set_mutations(edit self, table: MutationTable) { @mutation_tables.put(current, table) }
+
+// Returns none until the editors have supplied both tables.
+pub fn State.language(self) -> Language? {
+  alphabet = Alphabet(try @alphabet()) catch _ { panic("the table was checked when it was saved") }
+  Language(alphabet, try @mutations())
+}
+
+pub fn State.matcher(self) -> Matcher {
+  language = @language()
+    else fail error.conflict("supply the alphabet and the mutations first", code: "no_tables")
+  Matcher(language, @headings)
+}
 
 pub State is saved_state.Stored {
   keeps_members = true

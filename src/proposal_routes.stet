@@ -1,0 +1,119 @@
+// The routes that show what an article would add to the index, and take an editor's choices.
+import codec
+import error
+import json { Json }
+import sha256
+import server/http { Request, Response, SignedIn, Staff }
+import server/verbs { Verbs }
+import ./headings { Headings, Kind }
+import ./matching { Passage }
+import ./review { Proposal, Review, Standing }
+import ./state { database, State }
+
+pub fn add_routes(edit router: http.Router<Text>) {
+  router.read("GET /articles/:id/proposals", list)
+  router.write("PUT /articles/:id/proposals/:proposal", decide)
+}
+
+// An article as it reads under today's tables and headings. Proposals aren't stored, so they can't
+// fall behind either.
+type Scan { revision: Int, passage: Passage, review: Review, proposals: List<Proposal> }
+
+fn Scan.new(state: State, id: Str) -> Scan {
+  revision = state.articles.get(id).revision
+  passage = Passage(state.articles.pages(id))
+  var matcher = state.matcher()
+  proposals = review.proposals(matcher.matches(passage))
+  Scan { revision, passage, review: state.articles.review(id), proposals }
+}
+
+// The id stands for all that the editor was shown, so an answer can't land on other words, or turn
+// down a heading that was added meanwhile.
+fn Scan.id_of(self, proposal: Proposal) -> Text {
+  shown = proposal.matches.map(it => "{it.first} {it.end} {it.heading}").join(" ")
+  codec.hex(sha256.sha256("{@revision} {shown}")[..12])
+}
+
+data Candidate is Json {
+  heading: Text,
+  name: Text,
+  qualifier: Text?,
+  kind: Kind,
+  mutation: Text?,
+  is_accepted: Bool,
+}
+
+data ProposalView is Json {
+  id: Text,
+  status: Standing,
+  words: Text,
+  context: Text,
+  pages: List<Int>,
+  candidates: List<Candidate>,
+}
+
+data ProposalList is Json { questions: Int, proposals: List<ProposalView> }
+
+fn Scan.view(self, proposal: Proposal, headings: Headings) -> ProposalView {
+  first = proposal.matches[0].first
+  end = proposal.matches.map(it => it.end).max() else panic("a proposal has a match")
+  accepted = Set.of(@review.accepted(proposal).map(it => it.heading))
+  var candidates = List<Candidate>(), seen = Set<Text>()
+  for found in proposal.matches {
+    if not seen.add(found.heading) { continue }
+    candidate = headings.rows.read(found.heading, heading => Candidate {
+      heading: found.heading,
+      name: heading.name,
+      qualifier: heading.qualifier,
+      kind: heading.kind,
+      mutation: found.mutation,
+      is_accepted: accepted.has(found.heading),
+    })
+
+    candidates.push(candidate else panic("the match came from these headings"))
+  }
+
+  ProposalView {
+    id: @id_of(proposal),
+    status: @review.standing(proposal),
+    words: @passage.quote(first, end),
+    context: @passage.context(first, end),
+    pages: @passage.pages_of(first, end),
+    candidates,
+  }
+}
+
+fn list(_: SignedIn<Text>, request: Request, id: Str) -> ProposalList {
+  database.read(request, state => {
+    scan = Scan(state, id)
+    proposals = scan.proposals.map(proposal => scan.view(proposal, state.headings))
+    ProposalList { questions: proposals.count(it => it.status is :question), proposals }
+  })
+}
+
+data Choice is Json { headings: List<Text> }
+
+fn decide(
+  editor: Staff<Text>,
+  request: Request,
+  id: Str,
+  proposal: Str,
+  choice: Choice,
+) -> Response {
+  database.write(request, editor, (state, _) => {
+    var scan = Scan(state, id)
+    asked = scan.proposals.first_where(it => scan.id_of(it) == proposal) else fail error.conflict(
+      "the article has no such proposal now, so list them again",
+      code: "stale_proposal",
+    )
+
+    offered = Set.of(asked.matches.map(it => it.heading))
+    if not choice.headings.all(heading => offered.has(heading)) {
+      fail error.with_field(error.bad_request("must be among the candidates"), "headings")
+    }
+
+    scan.review.decide(asked, choice.headings)
+    state.articles.set_review(id, scan.review)
+    http.json_of(200, scan.view(asked, state.headings))
+  })
+}
