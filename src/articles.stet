@@ -115,6 +115,10 @@ pub fn Articles.revise(edit self, id: Str, title: Title, pages: Pages) {
   @check_room(article.issue)
 }
 
+pub fn Articles.publish(edit self, id: Str) {
+  _ = @rows.update(id, article => { article.status = :published })
+}
+
 pub fn Articles.remove(edit self, id: Str) {
   if @get(id).status is :published {
     fail error.conflict("withdraw the article first", code: "is_published")

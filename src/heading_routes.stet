@@ -7,6 +7,7 @@ import server/http { Request, Response, SignedIn, Staff }
 import server/verbs { Verbs }
 import ./headings { Heading }
 import ./paging
+import ./publishing
 import ./state { database }
 
 pub fn add_routes(edit router: http.Router<Text>) {
@@ -51,16 +52,14 @@ fn add(editor: Staff<Text>, request: Request, heading: Heading) -> Response {
 
 fn replace_heading(editor: Staff<Text>, request: Request, id: Str, heading: Heading) -> Response {
   database.write(request, editor, (state, _) => {
-    if not state.headings.rows.has(id) { fail error.not_found() }
-    state.headings.save(id, heading)
+    publishing.revise_heading(edit state, id, heading)
     http.json_of(200, view(id, heading))
   })
 }
 
 fn remove(editor: Staff<Text>, request: Request, id: Str) -> Response {
   database.write(request, editor, (state, _) => {
-    if not state.headings.rows.has(id) { fail error.not_found() }
-    state.headings.remove(id)
+    publishing.remove_heading(edit state, id)
     http.empty(204)
   })
 }

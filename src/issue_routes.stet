@@ -6,24 +6,32 @@ import server/verbs { Verbs }
 import ./articles { Status }
 import ./issues { Issue, IssueNumber, Title }
 import ./paging
+import ./publishing
 import ./state { database, State }
 
 pub fn add_routes(edit router: http.Router<Text>) {
   router.read("GET /issues", list)
   router.read("GET /issues/:number", show)
   router.write("PUT /issues/:number", save)
+  router.write("POST /issues/:number/release", release)
 }
 
 data IssueInput is Json { title: Title }
-data IssueSummary is Json { number: Int, title: Text }
+data IssueSummary is Json { number: Int, title: Text, is_released: Bool }
 data IssueList is Json { issues: List<IssueSummary>, next: Text? }
 data ArticleSummary is Json { id: Text, title: Text, status: Status }
-data IssueView is Json { number: Int, title: Text, articles: List<ArticleSummary> }
+
+data IssueView is Json {
+  number: Int,
+  title: Text,
+  is_released: Bool,
+  articles: List<ArticleSummary>,
+}
 
 fn list(_: SignedIn<Text>, request: Request, wanted: paging.Page) -> IssueList {
   database.read(request, state => {
     page = state.issues.all().reversed().page(wanted.cursor, wanted.limit, (number, issue) => {
-      IssueSummary { number, title: issue.title }
+      IssueSummary { number, title: issue.title, is_released: state.index.issue_titles.has(number) }
     })
 
     IssueList { issues: page.items, next: page.next }
@@ -36,7 +44,12 @@ fn view(state: State, number: Int) -> IssueView {
     ArticleSummary { id, title: article.title, status: article.status }
   })
 
-  IssueView { number, title: issue.title, articles }
+  IssueView {
+    number,
+    title: issue.title,
+    is_released: state.index.issue_titles.has(number),
+    articles,
+  }
 }
 
 fn show(_: SignedIn<Text>, request: Request, number: IssueNumber) -> IssueView {
@@ -48,5 +61,12 @@ fn save(editor: Staff<Text>, request: Request, number: IssueNumber, input: Issue
     is_new = not state.issues.update(number, issue => { issue.title = input.title })
     if is_new { state.issues.insert(number, Issue { title: input.title }) }
     http.json_of(if is_new { 201 } else { 200 }, view(state, number))
+  })
+}
+
+fn release(editor: Staff<Text>, request: Request, number: IssueNumber) -> Response {
+  database.write(request, editor, (state, _) => {
+    publishing.release(edit state, number)
+    http.json_of(200, view(state, number))
   })
 }

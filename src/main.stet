@@ -13,6 +13,7 @@ import ./access
 import ./accounts
 import ./article_routes
 import ./heading_routes
+import ./index_routes
 import ./issue_routes
 import ./proposal_routes
 import ./state { database }
@@ -25,6 +26,7 @@ fn add_routes(edit router: http.Router<Text>) {
   issue_routes.add_routes(edit router)
   article_routes.add_routes(edit router)
   proposal_routes.add_routes(edit router)
+  index_routes.add_routes(edit router)
   router.health("/healthz", () => true)
 }
 

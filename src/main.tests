@@ -4,6 +4,7 @@ import tasks
 import server/scenarios { TestClient, anonymous, as_user, kill, start }
 import ./welsh
 import ./articles
+import ./entries
 
 fn with_server(scene: fn()) {
   scenarios.run(main, settings: ["EDITOR_NAME=eleri", "EDITOR_PASSWORD=cyfrinair eleri"], scene)
@@ -251,5 +252,87 @@ test "nothing is proposed until both tables are there" with scenarios {
     expect editor.put("/alphabet", welsh.alphabet_json()).status() == 204
     article = write(editor, 1, 1, ["Conwy"])
     expect editor.get("/articles/{article}/proposals").text_at("error") == "no_tables"
+  })
+}
+
+fn release(editor: TestClient, issue: Int) {
+  expect editor.post("/issues/{issue}/release", "").status() == 200
+}
+
+// What a reader gets from this path, as a printed index would have it.
+fn printed(path: Str = "/index") -> List<Text> {
+  json.decode<entries.EntryList>(anonymous().get(path).body).entries.map(entry => {
+    var parts: List<Text> = [entry.name]
+    for locator in entry.issues { parts.push("{locator.issue}: {locator.pages}") }
+    parts.join("; ")
+  })
+}
+
+test "each release joins the index, in Welsh order and with its pages folded" with scenarios {
+  with_paper(editor => {
+    for name in ["Chwilog", "Conwy", "Llangollen", "Llanfair"] { _ = add_place(editor, name) }
+    _ = write(editor, 2, 6, ["Conwy"])
+    first = write(editor, 1, 3, ["Conwy a Langollen", "yng Nghonwy", "Chwilog a Lanfair"])
+    _ = write(editor, 1, 4, ["", "i Gonwy", "", "Conwy"])
+    expect printed().is_empty()
+
+    release(editor, 1)
+    expect printed() == ["Conwy; 1: 3–5, 7", "Chwilog; 1: 5", "Llanfair; 1: 5", "Llangollen; 1: 3"]
+    expect editor.put("/articles/{first}", draft(3, ["Conwy"])).text_at("error") == "not_a_draft"
+    expect editor.delete("/articles/{first}").text_at("error") == "is_published"
+
+    release(editor, 2)
+    page = anonymous().get("/index?limit=1")
+    expect printed("/index?limit=1") == ["Conwy; 1: 3–5, 7; 2: 6"]
+    expect page.text_at("entries.0.issues.1.title") == "Chwefror"
+    expect printed("/index?limit=1&cursor={page.text_at("next")}") == ["Chwilog; 1: 5"]
+  })
+}
+
+test "an open question holds up the whole release" with scenarios {
+  with_paper(editor => {
+    (llan, glan) = (add_place(editor, "Llan"), add_place(editor, "Glan"))
+    _ = write(editor, 1, 1, ["Llan"])
+    article = write(editor, 1, 3, ["ar Lan"])
+    refused = editor.post("/issues/1/release", "")
+    expect refused.text_at("error") == "open_questions" and refused.contains(article)
+    expect printed().is_empty() and editor.get("/issues/1").json_at("is_released") == "false"
+
+    choose(editor, article, 0, [llan])
+    release(editor, 1)
+    expect printed() == ["Llan; 1: 1, 3"]
+    expect anonymous().get("/index/{llan}").status() == 200
+    expect anonymous().get("/index/{glan}").status() == 404
+  })
+}
+
+test "releasing an issue again brings in late articles, new headings and new choices"
+    with scenarios {
+  with_paper(editor => {
+    _ = add_place(editor, "Conwy")
+    article = write(editor, 1, 3, ["Conwy a Bala"])
+    release(editor, 1)
+    _ = add_place(editor, "Bala")
+    _ = write(editor, 1, 4, ["o'r Bala"])
+    choose(editor, article, 0, [])
+    expect printed() == ["Conwy; 1: 3"]
+
+    release(editor, 1)
+    expect printed() == ["Bala; 1: 3–4"]
+  })
+}
+
+test "a new alphabet, a corrected heading and a deleted one show at once" with scenarios {
+  with_paper(editor => {
+    ids = ["Bangor", "Banc", "Bala"].map(name => add_place(editor, name))
+    _ = write(editor, 1, 1, ["Bangor, Banc, Bala"])
+    release(editor, 1)
+    expect printed() == ["Bala; 1: 1", "Banc; 1: 1", "Bangor; 1: 1"]
+
+    expect editor.put("/alphabet", welsh.alphabet_json().replace(`"ban|gor", `, "")).status() == 204
+    expect printed() == ["Bangor; 1: 1", "Bala; 1: 1", "Banc; 1: 1"]
+    expect editor.put("/headings/{ids[2]}", place("Y Bala")).status() == 200
+    expect editor.delete("/headings/{ids[0]}").status() == 204
+    expect printed() == ["Banc; 1: 1", "Y Bala; 1: 1"]
   })
 }

@@ -1,7 +1,7 @@
 // Finding the headings in an article, however their first letters have changed.
 import error
 import unicode
-import ./articles { Page }
+import ./articles { Page, PageNumber }
 import ./headings { Headings, Owner }
 import ./mutations { Language, Reading }
 import ./words { Word }
@@ -10,7 +10,7 @@ const max_matches = 25_000
 
 // An article's pages as one run of words, since a name may go over the page. `pages` has the page
 // of each word.
-pub type Passage { text: Text, words: List<Word>, pages: List<Int> }
+pub type Passage { text: Text, words: List<Word>, pages: List<PageNumber> }
 
 pub fn Passage.new(pages: [Page]) -> Passage {
   var text = "", page_ends = List<Int>()
@@ -21,8 +21,7 @@ pub fn Passage.new(pages: [Page]) -> Passage {
   }
 
   all = words.split(text)
-  page_of_word =
-    all.map(word => Int(pages[page_ends.partition_point(end => end <= word.start)].number))
+  page_of_word = all.map(word => pages[page_ends.partition_point(end => end <= word.start)].number)
   Passage { text, words: all, pages: page_of_word }
 }
 
@@ -36,7 +35,7 @@ pub fn Passage.context(self, first: Int, end: Int) -> Str {
   @quote(max(first - 6, 0), min(end + 6, @words.size))
 }
 
-pub fn Passage.pages_of(self, first: Int, end: Int) -> List<Int> {
+pub fn Passage.pages_of(self, first: Int, end: Int) -> List<PageNumber> {
   var pages = copy @pages[first..end]
   pages.dedup()
   pages

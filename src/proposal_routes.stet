@@ -5,6 +5,7 @@ import json { Json }
 import sha256
 import server/http { Request, Response, SignedIn, Staff }
 import server/verbs { Verbs }
+import ./articles { PageNumber }
 import ./headings { Headings, Kind }
 import ./matching { Passage }
 import ./review { Proposal, Review, Standing }
@@ -48,7 +49,7 @@ data ProposalView is Json {
   status: Standing,
   words: Text,
   context: Text,
-  pages: List<Int>,
+  pages: List<PageNumber>,
   candidates: List<Candidate>,
 }
 

@@ -6,6 +6,7 @@ import ./access
 import ./alphabet { Alphabet, AlphabetTable }
 import ./articles { Articles }
 import ./headings { Headings }
+import ./index { Index }
 import ./issues { Issue }
 import ./matching { Matcher }
 import ./mutations { Language, MutationTable }
@@ -18,6 +19,7 @@ pub type State {
   pub headings: Headings = Headings(),
   pub issues: store.Table<Int, Issue> = store.Table(),
   pub articles: Articles = Articles(),
+  pub index: Index = Index(),
 }
 
 pub State is store.Tables
@@ -32,10 +34,16 @@ pub fn State.mutations(self) -> MutationTable? { @mutation_tables.get(current) }
 pub fn State.set_alphabet(edit self, alphabet: Alphabet) { @alphabets.put(current, alphabet.table) }
 pub fn State.set_mutations(edit self, table: MutationTable) { @mutation_tables.put(current, table) }
 
+// For when something has been released, which can't happen without an alphabet.
+pub fn State.alphabet_in_use(self) -> Alphabet {
+  table = @alphabet() else panic("there's an alphabet")
+  Alphabet(table) catch _ { panic("the table was checked when it was saved") }
+}
+
 // Returns none until the editors have supplied both tables.
 pub fn State.language(self) -> Language? {
-  alphabet = Alphabet(try @alphabet()) catch _ { panic("the table was checked when it was saved") }
-  Language(alphabet, try @mutations())
+  if not @alphabets.has(current) { return none }
+  Language(@alphabet_in_use(), try @mutations())
 }
 
 pub fn State.matcher(self) -> Matcher {
@@ -49,12 +57,15 @@ pub State is saved_state.Stored {
 
   fn rules(before: State, after: State, edit tx: Tx) {
     // A new table won't compile until it's listed here.
-    State { alphabets, mutation_tables, headings, issues, articles } = after
+    State { alphabets, mutation_tables, headings, issues, articles, index } = after
 
     by_editor = access.is_by_editor(tx)
     editors_only = alphabets.all_changes(before.alphabets, (_, _, _) => by_editor)
       and mutation_tables.all_changes(before.mutation_tables, (_, _, _) => by_editor)
       and headings.rows.all_changes(before.headings.rows, (_, _, _) => by_editor)
+      and index.citations.all_changes(before.index.citations, (_, _, _) => by_editor)
+      and index.lines.all_changes(before.index.lines, (_, _, _) => by_editor)
+      and index.issue_titles.all_changes(before.index.issue_titles, (_, _, _) => by_editor)
       and issues.all_changes(before.issues, (_, _, _) => by_editor)
     tx.guard_rule("volunteers change nothing but drafts", editors_only)
 

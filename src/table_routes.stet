@@ -5,6 +5,7 @@ import server/http { Request, Response, SignedIn, Staff }
 import server/verbs { Verbs }
 import ./alphabet { Alphabet, AlphabetTable }
 import ./mutations { MutationTable }
+import ./publishing
 import ./state { database }
 
 pub fn add_routes(edit router: http.Router<Text>) {
@@ -23,7 +24,7 @@ fn show_alphabet(_: SignedIn<Text>) -> AlphabetTable { error.found(database.stat
 fn set_alphabet(editor: Staff<Text>, request: Request, table: AlphabetTable) -> Response {
   alphabet = Alphabet(table)
   database.write(request, editor, (state, _) => {
-    state.set_alphabet(alphabet)
+    publishing.set_alphabet(edit state, alphabet)
     http.empty(204)
   })
 }
