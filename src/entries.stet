@@ -2,13 +2,27 @@
 import json { Json }
 import ./articles { PageNumber }
 import ./headings { Kind }
-import ./index { Index, Line }
+import ./index { Index, Line, LineKey, own_line }
 import ./page_ranges { PageRange }
 
 // `pages` is `ranges` as an index prints them.
 pub data Locator is Json { issue: Int, title: Text, pages: Text, ranges: List<PageRange> }
 
-pub data Entry is Json { id: Text, name: Text, qualifier: Text?, kind: Kind, issues: List<Locator> }
+pub data Reference { id: Text, name: Text, qualifier: Text? }
+
+pub data HeadingEntry {
+  id: Text,
+  name: Text,
+  qualifier: Text?,
+  kind: Kind,
+  issues: List<Locator>,
+  see_also: List<Reference>,
+}
+
+pub data SeeEntry { name: Text, kind: Kind, see: Reference }
+
+pub type Entry = heading(HeadingEntry) | see(SeeEntry)
+pub Entry is Json { tag = :member("type") }
 
 pub data EntryList is Json { entries: List<Entry>, next: Text? }
 
@@ -26,20 +40,38 @@ fn locators(index: Index, heading: Str) -> List<Locator> {
   })
 }
 
-fn entry(index: Index, id: Str, line: Line) -> Entry {
-  Entry {
+// Every reference is made here, in the index's order. Headings that aren't listed are left out.
+fn references(index: Index, ids: [Text]) -> List<Reference> {
+  listed = ids.filter_map(id => (id, try index.lines.get((id, own_line))))
+  listed
+    .sorted_by(((_, line)) => line.sort_key[..])
+    .map(((id, line)) => { Reference { id, name: line.name, qualifier: line.qualifier } })
+}
+
+fn heading_entry(index: Index, id: Str, line: Line) -> HeadingEntry {
+  HeadingEntry {
     id,
     name: line.name,
     qualifier: line.qualifier,
     kind: line.kind,
     issues: locators(index, id),
+    see_also: references(index, line.see_also),
   }
 }
 
-pub fn find(index: Index, id: Str) -> Entry? { entry(index, id, try index.lines.get(id)) }
+fn entry(index: Index, key: LineKey, line: Line) -> Entry {
+  (id, phrase) = key
+  if phrase == own_line { return :heading(heading_entry(index, id, line)) }
+  [see] = references(index, [id]) else panic("the citation behind this line also lists its heading")
+  :see(SeeEntry { name: line.name, kind: line.kind, see })
+}
+
+pub fn find(index: Index, id: Str) -> Entry? {
+  :heading(heading_entry(index, id, try index.lines.get((id, own_line))))
+}
 
 pub fn list(index: Index, cursor: Str, limit: Int) -> EntryList {
   page =
-    index.lines.all_by(it => it.order).page(cursor, limit, (id, line) => entry(index, id, line))
+    index.lines.all_by(it => it.order).page(cursor, limit, (key, line) => entry(index, key, line))
   EntryList { entries: page.items, next: page.next }
 }

@@ -1,44 +1,60 @@
-// The published index. It holds its own copy of all that readers may see, and nothing else, so a
-// reader's request never has to look at a draft or at the team's list of headings.
+// The published index. It holds its own copy of what readers may see, so a reader's request never
+// has to look at an article or at the team's list of headings.
 import server/store
 import ./alphabet { Alphabet }
 import ./articles { PageNumber }
 import ./headings { Heading, Kind }
+import ./words
 
-// What one published article has about one heading.
-pub data Citation { pages: List<PageNumber> = [] }
+// What one published article has about one heading. `see_from` has the phrases of the heading's
+// other names that the article used.
+pub data Citation { pages: List<PageNumber> = [], see_from: List<Text> = [] }
 
-data CitationIndexes { article: store.Index<Text> }
+type CitationKey = (Text, Int, Text)  // the heading, the issue and the article
+data CitationIndexes { article: store.Index<Text>, see_from: store.Index<LineKey> }
 
-CitationIndexes is store.Indexes<(Text, Int, Text), Citation> {
-  fn add_keys(edit self, key: (Text, Int, Text), _citation: Citation) { @article.add(key.2) }
+CitationIndexes is store.Indexes<CitationKey, Citation> {
+  fn add_keys(edit self, key: CitationKey, citation: Citation) {
+    (heading, _, article) = key
+    @article.add(article)
+    for phrase in citation.see_from { @see_from.add((heading, phrase)) }
+  }
 }
 
-// A line of the index, as it would be printed.
-pub data Line { name: Text, qualifier: Text?, kind: Kind, sort_key: Text }
+// A heading and `own_line`, or for a "see" line, the heading and the phrase that leads to it.
+pub type LineKey = (Text, Text)
+pub const own_line = ""
 
-fn Line.new(name: Str, qualifier: Text?, heading: Heading, alphabet: Alphabet) -> Line {
-  // The control characters are less than any in a key, so each part only breaks a tie.
-  sort_key = "{alphabet.sort_key(name)}\u{1}{alphabet.sort_key(qualifier else "")}\u{1}{name}"
-  Line { name, qualifier, kind: heading.kind, sort_key }
+// A line of the index. `see_also` may name headings that have no line, which readers mustn't be
+// sent.
+pub data Line { name: Text, qualifier: Text?, kind: Kind, see_also: List<Text>, sort_key: Text }
+
+// The separator is less than anything in a sort key, so each part only breaks a tie.
+fn sort_key(alphabet: Alphabet, name: Str, then: Str) -> Text {
+  [alphabet.sort_key(name), alphabet.sort_key(then), name].join("\u{1}")
+}
+
+fn Line.for_heading(heading: Heading, alphabet: Alphabet) -> Line {
+  Heading { name, qualifier, kind, see_also, .. } = heading
+  Line { name, qualifier, kind, see_also, sort_key: sort_key(alphabet, name, qualifier else "") }
+}
+
+fn Line.for_other_name(name: Str, heading: Heading, alphabet: Alphabet) -> Line {
+  key = sort_key(alphabet, name, "{heading.name} {heading.qualifier else ""}")
+  Line { name, qualifier: none, kind: heading.kind, see_also: [], sort_key: key }
 }
 
 pub data LineIndexes { order: store.Index<Text> }
 
-LineIndexes is store.Indexes<Text, Line> {
-  fn add_keys(edit self, _key: Text, line: Line) { @order.add(line.sort_key) }
+LineIndexes is store.Indexes<LineKey, Line> {
+  fn add_keys(edit self, _key: LineKey, line: Line) { @order.add(line.sort_key) }
 }
 
-pub type Index {
-  // By heading, issue and article.
-  pub readonly citations: store.Table<(
-    Text,
-    Int,
-    Text,
-  ), Citation, store.InMemory, CitationIndexes> = store.Table(),
+type Citations = store.Table<CitationKey, Citation, store.InMemory, CitationIndexes>
 
-  // By heading.
-  pub readonly lines: store.Table<Text, Line, store.InMemory, LineIndexes> = store.Table(),
+pub type Index {
+  pub readonly citations: Citations = store.Table(),
+  pub readonly lines: store.Table<LineKey, Line, store.InMemory, LineIndexes> = store.Table(),
 
   // The title of each released issue, as it was at its latest release.
   pub readonly issue_titles: store.Table<Int, Text> = store.Table(),
@@ -75,16 +91,39 @@ pub fn Index.cite(
   changed
 }
 
-// Makes a heading's line agree with the heading, the alphabet and its citations.
+// Whether a published article supports this line. Another name needs an article that used it, since
+// an editor may have added that name for a draft.
+pub fn Index.supports(self, key: LineKey) -> Bool {
+  (heading, phrase) = key
+  if phrase == own_line { return @citations.count_under(heading) > 0 }
+  @citations.count_by(it => it.see_from, key) > 0
+}
+
+// Makes a heading's lines agree with the heading, the alphabet and its citations.
 pub fn Index.relist(edit self, id: Str, heading: Heading, alphabet: Alphabet) {
-  if @citations.count_under(id) == 0 { return @lines.remove(id) }
-  line = Line(heading.name, heading.qualifier, heading, alphabet)
-  if @lines.get(id) != some(line) { @lines.put(id, line) }
+  var wanted = Map<LineKey, Line>()
+  if @supports((id, own_line)) { wanted[(id, own_line)] = Line.for_heading(heading, alphabet) }
+  for name in heading.see_from {
+    key: LineKey = (id, words.phrase(name))
+    if @supports(key) { wanted[key] = Line.for_other_name(name, heading, alphabet) }
+  }
+
+  for key in @lines.all().under(id).keys() {
+    if not wanted.has(key) { @lines.remove(key) }
+  }
+
+  for key, line in wanted {
+    if @lines.get(key) != some(line) { @lines.put(key, line) }
+  }
 }
 
 pub fn Index.remove_heading(edit self, id: Str) {
   _ = @citations.remove_range(:under(id))
-  @lines.remove(id)
+  _ = @lines.remove_range(:under(id))
 }
 
-pub fn Index.listed_headings(self) -> List<Text> { @lines.all().keys() }
+pub fn Index.lists(self, heading: Str) -> Bool { @lines.has((heading, own_line)) }
+
+pub fn Index.listed_headings(self) -> List<Text> {
+  @lines.all().keys().filter(key => key.1 == own_line).map(key => key.0)
+}

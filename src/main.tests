@@ -261,10 +261,14 @@ fn release(editor: TestClient, issue: Int) {
 
 // What a reader gets from this path, as a printed index would have it.
 fn printed(path: Str = "/index") -> List<Text> {
-  json.decode<entries.EntryList>(anonymous().get(path).body).entries.map(entry => {
-    var parts: List<Text> = [entry.name]
-    for locator in entry.issues { parts.push("{locator.issue}: {locator.pages}") }
-    parts.join("; ")
+  json.decode<entries.EntryList>(anonymous().get(path).body).entries.map(entry => match entry {
+    :see(line) => "{line.name}, see {line.see.name}"
+    :heading(heading) => {
+      var parts: List<Text> = [heading.name]
+      for locator in heading.issues { parts.push("{locator.issue}: {locator.pages}") }
+      for other in heading.see_also { parts.push("see also {other.name}") }
+      parts.join("; ")
+    }
   })
 }
 
@@ -334,5 +338,37 @@ test "a new alphabet, a corrected heading and a deleted one show at once" with s
     expect editor.put("/headings/{ids[2]}", place("Y Bala")).status() == 200
     expect editor.delete("/headings/{ids[0]}").status() == 204
     expect printed() == ["Banc; 1: 1", "Y Bala; 1: 1"]
+  })
+}
+
+test "another name gets its line once a published article uses it" with scenarios {
+  with_paper(editor => {
+    eryri = editor.post("/headings", place_with("Eryri", "see_from", ["Snowdonia"])).text_at("id")
+    _ = write(editor, 1, 1, ["Eryri"])
+    _ = write(editor, 2, 1, ["Snowdonia"])
+    release(editor, 1)
+    expect printed() == ["Eryri; 1: 1"]
+    release(editor, 2)
+    expect printed() == ["Eryri; 1: 1; 2: 1", "Snowdonia, see Eryri"]
+
+    expect editor.put("/headings/{eryri}", place("Eryri")).status() == 200
+    expect printed() == ["Eryri; 1: 1; 2: 1"]
+  })
+}
+
+test "a see also is shown only while it leads to pages" with scenarios {
+  with_paper(editor => {
+    targets = [add_place(editor, "Llyn"), add_place(editor, "Lôn")]
+    expect editor.post("/headings", place_with("Bala", "see_also", targets)).status() == 201
+    _ = write(editor, 1, 1, ["Bala"])
+    _ = write(editor, 2, 1, ["Llyn, Lôn"])
+    release(editor, 1)
+    expect printed() == ["Bala; 1: 1"]
+    expect not anonymous().get("/index").contains(targets[0])
+
+    release(editor, 2)
+    expect printed()[0] == "Bala; 1: 1; see also Lôn; see also Llyn"
+    expect editor.delete("/headings/{targets[1]}").status() == 204
+    expect printed() == ["Bala; 1: 1; see also Llyn", "Llyn; 2: 1"]
   })
 }

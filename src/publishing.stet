@@ -18,6 +18,7 @@ fn citations_for(matches: [Match], passage: Passage) -> Map<Text, Citation> {
   for found in matches {
     edit citation = citations.get_or_insert(found.heading, Citation {})
     for page in passage.pages_of(found.first, found.end) { citation.pages.push_unique(page) }
+    if found.see_from is some(phrase) { citation.see_from.push_unique(phrase) }
   }
 
   citations
@@ -62,7 +63,7 @@ pub fn set_alphabet(edit state: State, alphabet: Alphabet) {
 pub fn revise_heading(edit state: State, id: Str, heading: Heading) {
   if not state.headings.rows.has(id) { fail error.not_found() }
   state.headings.save(id, heading)
-  if state.index.lines.has(id) { relist(edit state, [id], state.alphabet_in_use()) }
+  if state.index.lists(id) { relist(edit state, [id], state.alphabet_in_use()) }
 }
 
 pub fn remove_heading(edit state: State, id: Str) {
