@@ -1,11 +1,12 @@
 // The routes for articles.
 import error
 import json { Json }
-import server/http { Request, Response, SignedIn }
+import server/http { Request, Response, SignedIn, Staff }
 import server/verbs { Verbs }
 import ./access
 import ./articles { Article, Articles, Pages, Status }
 import ./issues { IssueNumber, Title }
+import ./publishing
 import ./state { database }
 
 pub fn add_routes(edit router: http.Router<Text>) {
@@ -17,6 +18,7 @@ pub fn add_routes(edit router: http.Router<Text>) {
   // allow(mass-assignment): as above.
   router.write("PUT /articles/:id", revise)
   router.write("DELETE /articles/:id", remove)
+  router.write("POST /articles/:id/withdraw", withdraw)
 }
 
 data Draft is Json { title: Title, pages: Pages }
@@ -59,5 +61,12 @@ fn remove(caller: SignedIn<Text>, request: Request, id: Str) -> Response {
     access.check_may_change(tx, state.articles.get(id))
     state.articles.remove(id)
     http.empty(204)
+  })
+}
+
+fn withdraw(editor: Staff<Text>, request: Request, id: Str) -> Response {
+  database.write(request, editor, (state, _) => {
+    publishing.withdraw(edit state, id)
+    http.json_of(200, view(state.articles, id))
   })
 }

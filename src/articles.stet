@@ -119,6 +119,10 @@ pub fn Articles.publish(edit self, id: Str) {
   _ = @rows.update(id, article => { article.status = :published })
 }
 
+pub fn Articles.withdraw(edit self, id: Str) {
+  _ = @rows.update(id, article => { article.status = :withdrawn })
+}
+
 pub fn Articles.remove(edit self, id: Str) {
   if @get(id).status is :published {
     fail error.conflict("withdraw the article first", code: "is_published")

@@ -372,3 +372,48 @@ test "a see also is shown only while it leads to pages" with scenarios {
     expect printed() == ["Bala; 1: 1; see also Llyn", "Llyn; 2: 1"]
   })
 }
+
+fn withdraw(editor: TestClient, article: Str) {
+  expect editor.post("/articles/{article}/withdraw", "").text_at("status") == "withdrawn"
+}
+
+test "withdrawing an article removes what depended on it alone" with scenarios {
+  with_paper(editor => {
+    wyddfa = add_place(editor, "Wyddfa")
+    eryri = json.object()
+      .put("name", "Eryri")
+      .put("kind", "place")
+      .put("see_from", ["Snowdonia"])
+      .put("see_also", [wyddfa])
+    expect editor.post("/headings", eryri.finish()).status() == 201
+    leaving = write(editor, 1, 4, ["Snowdonia a'r Wyddfa", "Eryri"])
+    staying = write(editor, 1, 3, ["Eryri", "", "Eryri"])
+    release(editor, 1)
+    expect printed() == ["Eryri; 1: 3–5; see also Wyddfa", "Snowdonia, see Eryri", "Wyddfa; 1: 4"]
+
+    for _ in 0..2 {
+      withdraw(editor, leaving)
+      expect printed() == ["Eryri; 1: 3, 5"]
+      release(editor, 1)
+      expect printed() == ["Eryri; 1: 3, 5"]
+    }
+
+    expect anonymous().get("/index/{wyddfa}").status() == 404
+    withdraw(editor, staying)
+    expect printed().is_empty()
+    expect editor.delete("/articles/{staying}").status() == 204
+  })
+}
+
+test "a withdrawn draft doesn't hold up its issue, and its writer can't revive it" with scenarios {
+  with_paper(editor => {
+    for name in ["Llan", "Glan"] { _ = add_place(editor, name) }
+    gwen = volunteer(editor, "gwen")
+    article = write(gwen, 1, 1, ["Llan ar Lan"])
+    expect gwen.post("/articles/{article}/withdraw", "").status() == 403
+    withdraw(editor, article)
+    expect gwen.put("/articles/{article}", draft(1, ["Llan"])).status() == 403
+    release(editor, 1)
+    expect printed().is_empty()
+  })
+}

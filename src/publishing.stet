@@ -55,6 +55,16 @@ pub fn release(edit state: State, number: Int) {
   relist(edit state, changed, state.alphabet_in_use())
 }
 
+// This is final, so that a later release of the issue can't bring the article back.
+pub fn withdraw(edit state: State, id: Str) {
+  article = state.articles.get(id)
+  state.articles.withdraw(id)
+  if article.status is :published {
+    changed = state.index.cite(article.issue, id, Map())
+    relist(edit state, changed, state.alphabet_in_use())
+  }
+}
+
 pub fn set_alphabet(edit state: State, alphabet: Alphabet) {
   state.set_alphabet(alphabet)
   relist(edit state, state.index.listed_headings(), alphabet)
