@@ -124,6 +124,24 @@ pub fn Index.remove_heading(edit self, id: Str) {
 
 pub fn Index.lists(self, heading: Str) -> Bool { @lines.has((heading, own_line)) }
 
+pub fn Index.cites(self, article: Str) -> Bool {
+  @citations.count_by(it => it.article, article) > 0
+}
+
+// Whether a change has left no line without a citation, and no cited heading without its line.
+pub fn Index.lines_follow_citations(self, before: Index) -> Bool {
+  @lines.all_changes(before.lines, ((heading, _), _, _) => @is_listed_rightly(heading))
+    and @citations.all_changes(
+      before.citations,
+      ((heading, _, _), _, _) => @is_listed_rightly(heading),
+    )
+}
+
+fn Index.is_listed_rightly(self, heading: Str) -> Bool {
+  @lists(heading) == @supports((heading, own_line))
+    and @lines.all().under(heading).all(row => @supports(row.key()))
+}
+
 pub fn Index.listed_headings(self) -> List<Text> {
   @lines.all().keys().filter(key => key.1 == own_line).map(key => key.0)
 }

@@ -4,7 +4,7 @@ import server/saved_state { Tx }
 import server/store
 import ./access
 import ./alphabet { Alphabet, AlphabetTable }
-import ./articles { Articles }
+import ./articles { Articles, Status }
 import ./headings { Headings }
 import ./index { Index }
 import ./issues { Issue }
@@ -75,5 +75,46 @@ pub State is saved_state.Stored {
     })
 
     tx.guard_rule("a volunteer changes only their own drafts", own_drafts)
+
+    moves_forward = articles.rows.all_changes(before.articles.rows, (_, was, now) => {
+      may_become(was?.status, now?.status)
+    })
+
+    tx.guard_rule("an article is a draft first, and withdrawn for good", moves_forward)
+
+    text_is_fixed = articles.texts.all_changes(before.articles.texts, (id, _, _) => {
+      articles.rows.get(id)?.status is none | some(:draft)
+    })
+
+    tx.guard_rule("only a draft's text changes", text_is_fixed)
+    tx.guard_rule("the index cites only published articles", cites_only_published(before, after))
+    tx.guard_rule(
+      "the index's lines are those that it has pages for",
+      index.lines_follow_citations(before.index),
+    )
   }
+}
+
+// None stands for an article that doesn't exist.
+fn may_become(was: Status?, now: Status?) -> Bool {
+  match (was, now) {
+    (none, some(:draft))
+      | (some(:draft), _)
+      | (some(:published), some(:published | :withdrawn))
+      | (some(:withdrawn), some(:withdrawn) | none) => true
+    else => false
+  }
+}
+
+fn cites_only_published(before: State, after: State) -> Bool {
+  State { articles, index, .. } = after
+  index.citations.all_changes(before.index.citations, ((_, issue, id), _, citation) => {
+    citation is none
+      or (articles.rows.get(id) is some(article)
+        and article.status is :published
+        and article.issue == issue)
+  })
+    and articles.rows.all_changes(before.articles.rows, (id, _, article) => {
+      article?.status is some(:published) or not index.cites(id)
+    })
 }
