@@ -138,3 +138,21 @@ pub fn Alphabet.sort_key(self, name: Str) -> Text {
 
   key
 }
+
+// How the sort key of each name with this first letter begins. It's none for any other text.
+pub fn Alphabet.key_of_letter(self, letter: Str) -> Text? {
+  folded = words.fold(letter)
+  if @ranks.has(folded) { @letter_key(folded) } else { none }
+}
+
+// Respells a folded word with the alphabet's own letters, so that môn becomes mon.
+pub fn Alphabet.without_variants(self, word: Str) -> Text {
+  var plain = ""
+  for letter in @letters_of(word) {
+    plain.add(
+      if @ranks.get(letter) is some(rank) { words.fold(@table.letters[rank]) } else { letter }
+    )
+  }
+
+  plain
+}

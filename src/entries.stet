@@ -4,6 +4,7 @@ import ./articles { PageNumber }
 import ./headings { Kind }
 import ./index { Index, Line, LineKey, own_line }
 import ./page_ranges { PageRange }
+import ./search { Search }
 
 // `pages` is `ranges` as an index prints them.
 pub data Locator is Json { issue: Int, title: Text, pages: Text, ranges: List<PageRange> }
@@ -70,8 +71,11 @@ pub fn find(index: Index, id: Str) -> Entry? {
   :heading(heading_entry(index, id, try index.lines.get((id, own_line))))
 }
 
-pub fn list(index: Index, cursor: Str, limit: Int) -> EntryList {
-  page =
-    index.lines.all_by(it => it.order).page(cursor, limit, (key, line) => entry(index, key, line))
+pub fn list(index: Index, search: Search, cursor: Str, limit: Int) -> EntryList {
+  lines = index.lines.all_by(it => it.order).with_prefix(search.key_prefix)
+  page = lines.page<Entry>(cursor, limit, (key, line) => {
+    if search.finds(line) { entry(index, key, line) } else { none }
+  })
+
   EntryList { entries: page.items, next: page.next }
 }

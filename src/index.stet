@@ -27,21 +27,46 @@ pub const own_line = ""
 
 // A line of the index. `see_also` may name headings that have no line, which readers mustn't be
 // sent.
-pub data Line { name: Text, qualifier: Text?, kind: Kind, see_also: List<Text>, sort_key: Text }
+pub data Line {
+  name: Text,
+  qualifier: Text?,
+  kind: Kind,
+  see_also: List<Text>,
+  sort_key: Text,
+  search_words: List<Text>,
+}
 
 // The separator is less than anything in a sort key, so each part only breaks a tie.
 fn sort_key(alphabet: Alphabet, name: Str, then: Str) -> Text {
   [alphabet.sort_key(name), alphabet.sort_key(then), name].join("\u{1}")
 }
 
+// A line is found only by what it shows. A heading's other forms might give a draft away.
+fn search_words(alphabet: Alphabet, shown: Str) -> List<Text> {
+  words.split(shown).map(word => alphabet.without_variants(word.text))
+}
+
 fn Line.for_heading(heading: Heading, alphabet: Alphabet) -> Line {
   Heading { name, qualifier, kind, see_also, .. } = heading
-  Line { name, qualifier, kind, see_also, sort_key: sort_key(alphabet, name, qualifier else "") }
+  Line {
+    name,
+    qualifier,
+    kind,
+    see_also,
+    sort_key: sort_key(alphabet, name, qualifier else ""),
+    search_words: search_words(alphabet, "{name} {qualifier else ""}"),
+  }
 }
 
 fn Line.for_other_name(name: Str, heading: Heading, alphabet: Alphabet) -> Line {
-  key = sort_key(alphabet, name, "{heading.name} {heading.qualifier else ""}")
-  Line { name, qualifier: none, kind: heading.kind, see_also: [], sort_key: key }
+  Line {
+    name,
+    qualifier: none,
+    kind: heading.kind,
+    see_also: [],
+    sort_key: sort_key(alphabet, name, "{heading.name} {heading.qualifier else ""}"),
+    search_words: search_words(alphabet, name),
+  }
 }
 
 pub data LineIndexes { order: store.Index<Text> }

@@ -417,3 +417,33 @@ test "a withdrawn draft doesn't hold up its issue, and its writer can't revive i
     expect printed().is_empty()
   })
 }
+
+fn names_found(query: Str) -> Text {
+  printed("/index?{query}").map(line => line.cut(';').0).join(" | ")
+}
+
+test "a search knows mutations, accents and pairs of letters" with scenarios {
+  with_paper(editor => {
+    for name in ["Caerdydd", "Ynys Môn", "Lôn", "Llanelli", "Gardd", "Caernarfon"] {
+      _ = add_place(editor, name)
+    }
+
+    school = `{"name":"Ysgol","kind":"subject","forms":["ysgolion"],"see_from":["Coleg"]}`
+    expect editor.post("/headings", school).status() == 201
+    _ = write(editor, 1, 1, ["Caerdydd, Ynys Môn, Lôn, Llanelli, gardd, coleg"])
+    release(editor, 1)
+
+    expect names_found("q={each("Nghaerdydd", "gaerdydd", "CAER")}") == "Caerdydd"
+    expect names_found("q={each("fon", "M%C3%B4n+ynys")}") == "Ynys Môn"
+    expect names_found("q=ardd") == "Gardd"
+    expect names_found("q={each("a", "Gaernarfon", "ysgolion", "ynys+lon")}") == ""
+    expect names_found("letter=l") == "Lôn" and names_found("letter=Ll") == "Llanelli"
+    expect names_found("kind=subject") == "Coleg, see Ysgol | Ysgol"
+    expect names_found("letter=y&kind=place&q=y") == "Ynys Môn"
+    expect anonymous().get("/index?letter=lll").status() == 400
+  })
+}
+
+test "a new paper's index is empty" with scenarios {
+  with_server(() => { expect printed("/index?q=conwy").is_empty() })
+}
