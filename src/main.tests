@@ -2,17 +2,15 @@
 import json
 import tasks
 import server/scenarios { TestClient, anonymous, as_user, kill, start }
+import ./client {
+  add_member, add_place, choice, choose, draft, log_in, place, place_with, printed, proposal_path,
+  release, volunteer, withdraw, write,
+}
+import ./model { Model, Step, Steps }
 import ./welsh
-import ./articles
-import ./entries
 
 fn with_server(scene: fn()) {
   scenarios.run(main, settings: ["EDITOR_NAME=eleri", "EDITOR_PASSWORD=cyfrinair eleri"], scene)
-}
-
-fn log_in(name: Str) -> TestClient {
-  login = json.object().put("name", name).put("password", "cyfrinair {name}").finish()
-  as_user(name).with_login(anonymous().post("/login", login))
 }
 
 test "an editor opens an issue, which outlasts a crash" with scenarios {
@@ -26,11 +24,6 @@ test "an editor opens an issue, which outlasts a crash" with scenarios {
     start([])
     expect editor.put("/issues/1", `{"title":"Ionawr 2027"}`).status() == 200
   })
-}
-
-fn add_member(editor: TestClient, name: Str, role: Str) -> Text {
-  member = json.object().put("name", name).put("password", "cyfrinair {name}").put("role", role)
-  editor.post("/members", member.finish()).text_at("id")
 }
 
 test "editors add and remove members, and volunteers can't" with scenarios {
@@ -90,14 +83,6 @@ test "an editor supplies both tables, and a bad one changes nothing" with scenar
   })
 }
 
-fn place(name: Str) -> Text {
-  json.object().put("name", name).put("kind", "place").finish()
-}
-
-fn add_place(editor: TestClient, name: Str) -> Text {
-  editor.post("/headings", place(name)).text_at("id")
-}
-
 test "two headings of one name need a qualifier" with scenarios {
   with_server(() => {
     editor = log_in("eleri")
@@ -111,10 +96,6 @@ test "two headings of one name need a qualifier" with scenarios {
       == 400
     expect editor.get("/headings").int_at("headings.size") == 2
   })
-}
-
-fn place_with(name: Str, field: Str, items: [Text]) -> Text {
-  json.object().put("name", name).put("kind", "place").put(field, items).finish()
 }
 
 test "a heading refers only to other headings that exist" with scenarios {
@@ -132,16 +113,6 @@ test "a heading refers only to other headings that exist" with scenarios {
   })
 }
 
-// A draft that begins on page `first`, and has a page for each text.
-fn draft(first: Int, texts: [Str]) -> Text {
-  pages = List.filled_by(texts.size, at => articles.Page { number: first + at, text: texts[at] })
-  json.object().put("title", "Stori").put("pages", pages).finish()
-}
-
-fn write(member: TestClient, issue: Int, first: Int, texts: [Str]) -> Text {
-  member.post("/issues/{issue}/articles", draft(first, texts)).text_at("id")
-}
-
 // A paper that has the sample tables, issues 1 and 2, and an editor, who is passed to the scene.
 fn with_paper(scene: fn(TestClient)) {
   with_server(() => {
@@ -152,11 +123,6 @@ fn with_paper(scene: fn(TestClient)) {
     expect editor.put("/issues/2", `{"title":"Chwefror"}`).status() == 201
     scene(editor)
   })
-}
-
-fn volunteer(editor: TestClient, name: Str) -> TestClient {
-  _ = add_member(editor, name, "volunteer")
-  log_in(name)
 }
 
 test "the team reads every draft, and only its writer or an editor changes it" with scenarios {
@@ -190,17 +156,6 @@ test "a draft has to fit its issue" with scenarios {
     expect editor.post("/issues/1/articles", draft(1, ["a"])).text_at("error") == "issue_full"
     expect editor.put("/articles/{empty}", draft(1, ["a"])).text_at("error") == "issue_full"
   })
-}
-
-fn proposal_path(member: TestClient, article: Str, position: Int) -> Text {
-  id = member.get("/articles/{article}/proposals").text_at("proposals.{position}.id")
-  "/articles/{article}/proposals/{id}"
-}
-
-fn choice(headings: [Text]) -> Text { json.object().put("headings", headings).finish() }
-
-fn choose(editor: TestClient, article: Str, position: Int, headings: [Text]) {
-  expect editor.put(proposal_path(editor, article, position), choice(headings)).status() == 200
 }
 
 test "a draft's entries are proposed, and an editor answers its questions" with scenarios {
@@ -252,23 +207,6 @@ test "nothing is proposed until both tables are there" with scenarios {
     expect editor.put("/alphabet", welsh.alphabet_json()).status() == 204
     article = write(editor, 1, 1, ["Conwy"])
     expect editor.get("/articles/{article}/proposals").text_at("error") == "no_tables"
-  })
-}
-
-fn release(editor: TestClient, issue: Int) {
-  expect editor.post("/issues/{issue}/release", "").status() == 200
-}
-
-// What a reader gets from this path, as a printed index would have it.
-fn printed(path: Str = "/index") -> List<Text> {
-  json.decode<entries.EntryList>(anonymous().get(path).body).entries.map(entry => match entry {
-    :see(line) => "{line.name}, see {line.see.name}"
-    :heading(heading) => {
-      var parts: List<Text> = [heading.name]
-      for locator in heading.issues { parts.push("{locator.issue}: {locator.pages}") }
-      for other in heading.see_also { parts.push("see also {other.name}") }
-      parts.join("; ")
-    }
   })
 }
 
@@ -373,10 +311,6 @@ test "a see also is shown only while it leads to pages" with scenarios {
   })
 }
 
-fn withdraw(editor: TestClient, article: Str) {
-  expect editor.post("/articles/{article}/withdraw", "").text_at("status") == "withdrawn"
-}
-
 test "withdrawing an article removes what depended on it alone" with scenarios {
   with_paper(editor => {
     wyddfa = add_place(editor, "Wyddfa")
@@ -446,4 +380,22 @@ test "a search knows mutations, accents and pairs of letters" with scenarios {
 
 test "a new paper's index is empty" with scenarios {
   with_server(() => { expect printed("/index?q=conwy").is_empty() })
+}
+
+test "the index agrees with a plain model, whatever the editors do" (steps: Steps) with scenarios {
+  set_time_limit(120s)
+  with_paper(editor => {
+    var model = Model(editor)
+
+    // Short lists of steps then still have something to withdraw, and end by showing their effect.
+    opening: List<Step> = [
+      :write(false, 1, [:conwy, :snowdonia, :llan]),
+      :release(false),
+      :write(true, 0, [:lan, :eryri]),
+    ]
+    for step in opening + steps + [:release(false), :release(true)] {
+      model.take_step(editor, step)
+      expect printed() == model.printed()
+    }
+  })
 }

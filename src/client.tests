@@ -1,0 +1,74 @@
+// The requests that the server's tests make most often.
+import json
+import server/scenarios { TestClient, anonymous, as_user }
+import ./articles
+import ./entries
+
+pub fn log_in(name: Str) -> TestClient {
+  login = json.object().put("name", name).put("password", "cyfrinair {name}").finish()
+  as_user(name).with_login(anonymous().post("/login", login))
+}
+
+pub fn add_member(editor: TestClient, name: Str, role: Str) -> Text {
+  member = json.object().put("name", name).put("password", "cyfrinair {name}").put("role", role)
+  editor.post("/members", member.finish()).text_at("id")
+}
+
+pub fn volunteer(editor: TestClient, name: Str) -> TestClient {
+  _ = add_member(editor, name, "volunteer")
+  log_in(name)
+}
+
+pub fn place(name: Str) -> Text {
+  json.object().put("name", name).put("kind", "place").finish()
+}
+
+pub fn place_with(name: Str, field: Str, items: [Text]) -> Text {
+  json.object().put("name", name).put("kind", "place").put(field, items).finish()
+}
+
+pub fn add_place(editor: TestClient, name: Str) -> Text {
+  editor.post("/headings", place(name)).text_at("id")
+}
+
+// A draft that begins on page `first`, and has a page for each text.
+pub fn draft(first: Int, texts: [Str]) -> Text {
+  pages = List.filled_by(texts.size, at => articles.Page { number: first + at, text: texts[at] })
+  json.object().put("title", "Stori").put("pages", pages).finish()
+}
+
+pub fn write(member: TestClient, issue: Int, first: Int, texts: [Str]) -> Text {
+  member.post("/issues/{issue}/articles", draft(first, texts)).text_at("id")
+}
+
+pub fn proposal_path(member: TestClient, article: Str, position: Int) -> Text {
+  id = member.get("/articles/{article}/proposals").text_at("proposals.{position}.id")
+  "/articles/{article}/proposals/{id}"
+}
+
+pub fn choice(headings: [Text]) -> Text { json.object().put("headings", headings).finish() }
+
+pub fn choose(editor: TestClient, article: Str, position: Int, headings: [Text]) {
+  expect editor.put(proposal_path(editor, article, position), choice(headings)).status() == 200
+}
+
+pub fn release(editor: TestClient, issue: Int) {
+  expect editor.post("/issues/{issue}/release", "").status() == 200
+}
+
+pub fn withdraw(editor: TestClient, article: Str) {
+  expect editor.post("/articles/{article}/withdraw", "").text_at("status") == "withdrawn"
+}
+
+// What a reader gets from this path, as a printed index would have it.
+pub fn printed(path: Str = "/index") -> List<Text> {
+  json.decode<entries.EntryList>(anonymous().get(path).body).entries.map(entry => match entry {
+    :see(line) => "{line.name}, see {line.see.name}"
+    :heading(heading) => {
+      var parts: List<Text> = [heading.name]
+      for locator in heading.issues { parts.push("{locator.issue}: {locator.pages}") }
+      for other in heading.see_also { parts.push("see also {other.name}") }
+      parts.join("; ")
+    }
+  })
+}
