@@ -1,7 +1,10 @@
 // These tests run the real server on a simulated network, disk and clock.
 import json
 import tasks
+import server/access_test { Customer }
+import server/request_search
 import server/scenarios { TestClient, anonymous, as_user, kill, start }
+import server/two_worlds
 import ./client {
   add_member, add_place, choice, choose, draft, log_in, place, place_with, printed, proposal_path,
   release, volunteer, withdraw, write,
@@ -113,17 +116,17 @@ test "a heading refers only to other headings that exist" with scenarios {
   })
 }
 
-// A paper that has the sample tables, issues 1 and 2, and an editor, who is passed to the scene.
-fn with_paper(scene: fn(TestClient)) {
-  with_server(() => {
-    editor = log_in("eleri")
-    expect editor.put("/alphabet", welsh.alphabet_json()).status() == 204
-    expect editor.put("/mutations", welsh.mutations_json()).status() == 204
-    expect editor.put("/issues/1", `{"title":"Ionawr"}`).status() == 201
-    expect editor.put("/issues/2", `{"title":"Chwefror"}`).status() == 201
-    scene(editor)
-  })
+// Gives the paper the sample tables and issues 1 and 2, and returns its editor.
+fn set_up_paper() -> TestClient {
+  editor = log_in("eleri")
+  expect editor.put("/alphabet", welsh.alphabet_json()).status() == 204
+  expect editor.put("/mutations", welsh.mutations_json()).status() == 204
+  expect editor.put("/issues/1", `{"title":"Ionawr"}`).status() == 201
+  expect editor.put("/issues/2", `{"title":"Chwefror"}`).status() == 201
+  editor
 }
+
+fn with_paper(scene: fn(TestClient)) { with_server(() => scene(set_up_paper())) }
 
 test "the team reads every draft, and only its writer or an editor changes it" with scenarios {
   with_paper(editor => {
@@ -398,4 +401,129 @@ test "the index agrees with a plain model, whatever the editors do" (steps: Step
       expect printed() == model.printed()
     }
   })
+}
+
+// Each of these runs in two worlds, of which only one has the secret. A reader then tries every
+// route, and has to be sent the same bytes in both.
+test "a reader can't tell that there's a draft, or a heading or a name that was added for one"
+    with scenarios {
+  set_time_limit(120s)
+  two_worlds.run(with_server, worlds => {
+    editor = set_up_paper()
+    bala = add_place(editor, "Bala")
+    _ = write(editor, 1, 1, ["Bala"])
+    release(editor, 1)
+    _ = worlds.secretly(owner: editor, outsiders: [anonymous()], () => {
+      secret = add_place(editor, "Tryweryn")
+      heading = json.object()
+        .put("name", "Bala")
+        .put("kind", "place")
+        .put("forms", ["Celyn"])
+        .put("see_from", ["Penllyn"])
+        .put("see_also", [secret])
+      expect editor.put("/headings/{bala}", heading.finish()).status() == 200
+      editor.post("/issues/1/articles", draft(2, ["Bala, Celyn, Penllyn a Thryweryn"]))
+    })
+
+    worlds.also_get(["/index?q=celyn", "/index?q=penllyn", "/index?letter=t", "/index?limit=1"])
+  })
+}
+
+test "a reader can't tell that there was an article, once it's withdrawn" with scenarios {
+  set_time_limit(120s)
+  two_worlds.run(with_server, worlds => {
+    editor = set_up_paper()
+    secret = add_place(editor, "Tryweryn")
+    expect editor.post("/headings", place_with("Bala", "see_also", [secret])).status() == 201
+    _ = write(editor, 1, 1, ["Bala"])
+    release(editor, 1)
+    _ = worlds.secretly(owner: editor, outsiders: [anonymous()], () => {
+      article = write(editor, 1, 2, ["Bala a Thryweryn"])
+      release(editor, 1)
+      editor.post("/articles/{article}/withdraw", "")
+    })
+
+    worlds.also_get(["/index?q=tryweryn", "/index?limit=1"])
+  })
+}
+
+test "a release that races a revision publishes only text that has no open question"
+    with scenarios {
+  with_paper(editor => {
+    for name in ["Llan", "Glan"] { _ = add_place(editor, name) }
+    gwen = volunteer(editor, "gwen")
+    article = write(gwen, 1, 1, ["Llan"])
+    statuses = simulate(only: [], () => tasks.map_index(2, i => {
+      if i == 0 { return editor.post("/issues/1/release", "").status() }
+      gwen.put("/articles/{article}", draft(1, ["Lan"])).status()
+    }))
+
+    expect (statuses == [200, 403] and printed() == ["Llan; 1: 1"])
+      or (statuses == [409, 200] and printed().is_empty())
+  })
+}
+
+test "a withdrawal wins, whichever way it races a release" with scenarios {
+  with_paper(editor => {
+    _ = add_place(editor, "Conwy")
+    paths = ["/issues/1/release", "/articles/{write(editor, 1, 1, ["Conwy"])}/withdraw"]
+    statuses = simulate(only: [], () => tasks.map_index(2, i => editor.post(paths[i], "").status()))
+    expect statuses == [200, 200] and printed().is_empty()
+  })
+}
+
+test "whatever fails, an issue is released whole or not at all" with scenarios {
+  set_time_limit(120s)
+  with_paper(editor => {
+    for page, name in ["Bala", "Conwy"] {
+      _ = add_place(editor, name)
+      _ = write(editor, 1, page + 1, [name])
+    }
+
+    reply = simulate(() => editor.post("/issues/1/release", ""))
+    is_released = editor.get("/issues/1").json_at("is_released") == "true"
+    if reply.end is :status(200) { expect is_released }
+    expect printed() == if is_released { ["Bala; 1: 1", "Conwy; 1: 2"] } else { [] }
+  })
+}
+
+// The next two tests find each route by themselves. This shows them one request that works for
+// each, and passes through every status of an article.
+fn set_up_team(name: Str) -> Customer {
+  editor = log_in("eleri")
+  writer = volunteer(editor, name)
+  heading = editor.post("/headings", place_with(name, "see_from", ["Hen {name}"])).text_at("id")
+  published = write(writer, 1, 1, ["Hen {name}"])
+  choose(editor, published, 0, [heading])
+  withdraw(editor, write(writer, 1, 2, [name]))
+  release(editor, 1)
+  _ = write(writer, 2, 1, [name])
+  Customer {
+    people: [editor, writer],
+    refused: [
+      (
+        writer,
+        "POST PUT DELETE /* except /login /logout /password /issues/:number/articles /articles/:id",
+      ),
+      (writer, "GET /members"),
+    ],
+  }
+}
+
+fn with_tables(scene: fn()) { with_paper(_ => scene()) }
+
+test "readers and volunteers are kept to their own routes" with scenarios {
+  set_time_limit(5m)
+
+  // The team shares everything, and the index is there for anyone to read.
+  access_test.run(with_tables, set_up_team, [
+    :shared("/*"),
+    :shared_reply("GET /index"),
+    :shared_reply("GET /index/:id"),
+  ])
+}
+
+test "no sequence of requests breaks a rule" (seed: request_search.Seed) with scenarios {
+  set_time_limit(5m)
+  request_search.run(with_tables, seed, set_up_team)
 }
