@@ -4,6 +4,9 @@ import json { Json }
 import server/store
 import ./words
 
+// Headings and their `see_from` names, together. A new alphabet sorts them all in one change.
+const max_lines = 25_000
+
 pub type Kind = place | subject
 pub Kind is Json
 
@@ -39,12 +42,14 @@ data HeadingIndexes {
   phrase: store.Index<Text>,
   phrase_step: store.Index<Text>,
   see_also: store.Index<Text>,
+  lines: store.Index<Text>,
 }
 
 HeadingIndexes is store.Indexes<Text, Heading> {
   fn add_keys(edit self, _id: Text, heading: Heading) {
     qualifier = words.phrase(heading.qualifier else "")
     @identity.add_unique((words.phrase(heading.name), qualifier, heading.kind.name))
+    @lines.add_amount("all", 1 + heading.see_from.size)
     for id in heading.see_also { @see_also.add(id) }
     for name in heading.names() {
       @phrase.add(words.phrase(name))
@@ -81,6 +86,12 @@ pub fn Headings.save(edit self, id: Str, heading: Heading) {
   }
 
   @rows.put(id, heading)
+  if @rows.sum_by(it => it.lines, "all") > max_lines {
+    fail error.conflict(
+      "there can be {max_lines} headings and see_from names",
+      code: "too_many_headings",
+    )
+  }
 }
 
 // Removes a heading, and every other heading's reference to it.

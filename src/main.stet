@@ -21,12 +21,18 @@ import ./table_routes
 
 fn add_routes(edit router: http.Router<Text>) {
   accounts.add_routes(edit router)
-  table_routes.add_routes(edit router)
-  heading_routes.add_routes(edit router)
-  issue_routes.add_routes(edit router)
-  article_routes.add_routes(edit router)
-  proposal_routes.add_routes(edit router)
   index_routes.add_routes(edit router)
+
+  // A release, a withdrawal or a new alphabet rewrites many lines of the index in one change, so
+  // that readers never see half of it. Only the team can call these.
+  router.with(http.Options { max_body: 1 << 20, cpu: 20s }, team => {
+    table_routes.add_routes(edit team)
+    heading_routes.add_routes(edit team)
+    issue_routes.add_routes(edit team)
+    article_routes.add_routes(edit team)
+    proposal_routes.add_routes(edit team)
+  })
+
   router.health("/healthz", () => true)
 }
 
@@ -39,7 +45,7 @@ fn main() {
   host = settings.host("HOST") else "127.0.0.1"
   port = settings.port("PORT") else 8080
   http_config = http.Config {
-    max_body: 1 << 20,
+    max_body: 65_536,
     staff_role: access.editor_role,
     logged_params: ["id", "number"],
   }

@@ -1,0 +1,110 @@
+#!/usr/bin/env python3
+"""Fills the built server to its limits, and checks that it still releases, sorts and restarts."""
+import http.client
+import itertools
+import json
+import os
+import subprocess
+import time
+
+LOGIN = {"name": "eleri", "password": "cyfrinair eleri"}
+LETTERS = "a b c ch d dd e f ff g ng h i j l ll m n o p ph r rh s t th u w y".split()
+MAX_LINES = 25_000
+
+
+class Server:
+    def __init__(self):
+        settings = {"EDITOR_NAME": LOGIN["name"], "EDITOR_PASSWORD": LOGIN["password"]}
+        self.process = subprocess.Popen(
+            [os.environ["PROGRAM"]],
+            env={**os.environ, **settings},
+            stdout=subprocess.PIPE,
+            stderr=open("server.log", "a"),
+        )
+        assert self.process.stdout.readline(), "the server didn't start"
+        self.connection = http.client.HTTPConnection("127.0.0.1", int(os.environ["PORT"]))
+        self.headers = {"content-type": "application/json"}
+
+    def __enter__(self):
+        return self
+
+    def __exit__(self, *_):
+        self.process.kill()
+        self.process.wait()
+
+    def log_in(self):
+        self.headers["authorization"] = "Bearer " + self.call("POST", "/login", LOGIN)["token"]
+
+    def call(self, method, path, body=None, status=200):
+        began = time.monotonic()
+        self.connection.request(method, path, body and json.dumps(body), self.headers)
+        reply = self.connection.getresponse()
+        text = reply.read()
+        assert reply.status == status, f"{method} {path}: {reply.status} {text[:200]}"
+        if (seconds := time.monotonic() - began) > 0.25:
+            print(f"{method} {path} took {seconds:.1f} s")
+        return text and json.loads(text)
+
+    def write(self, issue, page, text, status=201):
+        draft = {"title": "Stori", "pages": [{"number": page, "text": text}]}
+        return self.call("POST", f"/issues/{issue}/articles", draft, status)
+
+    def index(self):
+        entries, cursor = [], ""
+        while cursor is not None:
+            page = self.call("GET", f"/index?limit=100&cursor={cursor}")
+            entries += page["entries"]
+            cursor = page.get("next")
+        return entries
+
+
+def batches(items, size):
+    return [items[at:at + size] for at in range(0, len(items), size)]
+
+
+# No two of these letters make a pair, so the names' order is simply that of their characters.
+words = ["c" + "".join(rest) for rest in itertools.product("abeimosuwy", repeat=5)][:MAX_LINES]
+short_names = words[:5_000]
+long_names = [word + " y" + "a" * 92 for word in words[5_000:]]
+names = short_names + long_names
+alphabet = {"letters": LETTERS, "exceptions": [f"{word}n|g*" for word in words[:5_000]]}
+
+with Server() as server:
+    server.log_in()
+    server.call("PUT", "/alphabet", alphabet, 204)
+    server.call("PUT", "/mutations", {"mutations": [{"name": "soft", "from": "c", "to": "g"}]}, 204)
+    for name in short_names:
+        server.call("POST", "/headings", {"name": name, "kind": "place"}, 201)
+    for name, *others in batches(long_names, 20):
+        heading = {"name": name, "qualifier": name, "kind": "subject", "see_from": others}
+        server.call("POST", "/headings", heading, 201)
+    refusal = server.call("POST", "/headings", {"name": "Un arall", "kind": "place"}, 409)
+    assert refusal["error"] == "too_many_headings"
+
+    # The fullest issue has 200 articles, whose every word is a mutated heading.
+    server.call("PUT", "/issues/1", {"title": "Llawn"}, 201)
+    mutated = itertools.cycle("g" + name[1:] for name in short_names)
+    for page in range(1, 201):
+        server.write(1, page, " ".join(itertools.islice(mutated, 357)))
+    assert server.write(1, 1, "", 409)["error"] == "issue_full"
+    server.call("POST", "/issues/1/release")
+
+    # The other names come in the longest articles.
+    for issue, articles in enumerate(batches(batches(long_names, 990), 5), start=2):
+        server.call("PUT", f"/issues/{issue}", {"title": "Hir"}, 201)
+        for article in articles:
+            last = server.write(issue, 1, " ".join(article))["id"]
+            proposed = server.call("GET", f"/articles/{last}/proposals")["proposals"]
+            assert len(proposed) == len(article)
+        server.call("POST", f"/issues/{issue}/release")
+    assert [entry["name"] for entry in server.index()] == sorted(names)
+
+    server.call("PUT", "/alphabet", {**alphabet, "letters": LETTERS[::-1]}, 204)
+    server.call("POST", f"/articles/{last}/withdraw")
+    remaining = sorted(set(names) - set(article), reverse=True)
+
+# That was a kill. A reader finds everything as it was.
+with Server() as server:
+    assert [entry["name"] for entry in server.index()] == remaining
+    [found] = server.call("GET", "/index?q=g" + short_names[0][1:])["entries"]
+    assert found["issues"][0]["pages"].startswith("1, 15, 29")
