@@ -3,8 +3,9 @@
 ## Open questions about the spec
 - **Does an unanswered question hold up the whole issue?** Here it does: an issue can't be released
   until every ambiguous word in it has an editor's choice.
-- **Do new headings reach back issues?** Only when an editor releases that issue again. Nothing joins
-  the index, or moves within it from one heading to another, without a release.
+- **Do new headings reach back issues?** Only when an editor releases that issue again. No page joins
+  the index without a release. So a word that a new heading makes ambiguous in a published article
+  keeps its entry until then.
 - **Should the service invent headings?** Here it doesn't. Editors make the headings, and the service
   proposes entries under them.
 - **Word by word, or letter by letter?** Word by word, with a hyphen as a space, so Pen-y-bont comes
@@ -18,3 +19,47 @@
 5. Withdrawing an article removes what depended on it alone, and nothing that another article supports.
 6. A range of pages has every page that was cited, and no other.
 7. Only an editor changes what readers see.
+
+## Other rules
+**Matching**
+- Case doesn't count in a match, and accents do. A search ignores both, and takes the beginning of a
+  word, or the whole of a mutated one.
+- Only a name's first word mutates, only once, and by whole letters: Chwilog doesn't begin with c.
+- A name may run over spaces, hyphens, apostrophes and the end of a page, where it's cited on both
+  pages. It doesn't run over a blank line, or punctuation that the name itself lacks.
+- Names that overlap are a question too, as Bangor is in Prifysgol Bangor. So is a word that's one
+  heading as written and another's mutation.
+- A word with one possible heading is indexed unless an editor turns it down.
+- Nothing is proposed or released until both tables have been supplied.
+
+**Choices**
+- A choice is about one place in one article. It's refused if the text or the candidates have changed
+  since they were listed, and asked again if a new candidate appears.
+- Changing a draft's pages ends its choices. A heading that was turned down there is then always
+  asked about.
+- A published article can get new questions and choices. Its entries stand until the next release.
+
+**The index**
+- Digits sort before letters, one digit at a time, and characters that the alphabet lacks come last.
+  Equal names go by their qualifiers.
+- An exception for a whole word beats one for a beginning, and a longer beginning beats a shorter.
+- Pages fold within an issue, across its articles, and two in a row are already a range.
+- A "see" line is shown only while a published article uses that name. A "see also" is shown only
+  while both headings have pages.
+- A new alphabet, and an edit to a listed heading, show at once. A renamed heading keeps its pages,
+  and a deleted one loses them. An issue's new title shows at its next release.
+- Readers are never sent an article's title or text.
+
+**The team**
+- Every member can read every article. A volunteer can change only their own drafts.
+- A published article can't be edited. To correct one, withdraw it, add a new draft to the issue, and
+  release the issue again, which publishes every draft that it has.
+- An editor can remove any member but themselves. The member's articles stay.
+
+**Limits**
+- An article has up to 100 pages, 100,000 bytes of text and 25,000 matches. An issue has up to 200
+  articles and 500,000 bytes, counting withdrawn ones until they're deleted.
+- There can be 25,000 headings and "see" names in all, of up to 100 characters. A heading has up to 20
+  each of forms, "see" names and "see also" references.
+- The alphabet has up to 200 letters of up to 4 characters, 500 variants and 5,000 exceptions. There
+  can be 100 mutations.
