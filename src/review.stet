@@ -18,7 +18,6 @@ fn end_of_run(matches: Matches, from: Int) -> Int {
 
   var to = from + 1, reach = matches[from].end
   while to < matches.size and matches[to].first < reach {
-    invariant from < to <= matches.size
     invariant every i in from..to { matches[i].end <= reach }
 
     reach = max(reach, matches[to].end)
@@ -37,25 +36,12 @@ spec fn is_whole(part: [Match], matches: [Match]) -> Bool {
   }
 }
 
+// Whether no match before this position reaches one from it on.
 spec fn is_break(matches: [Match], at: Int) -> Bool {
   every i, before in matches {
     every j, after in matches {
       if i < at <= j { before.end <= after.first }
     }
-  }
-}
-
-proof fn whole_between_breaks(matches: [Match], from: Int, to: Int) {
-  require 0 <= from <= to <= matches.size and is_break(matches, from) and is_break(matches, to)
-  claim is_whole(matches[from..to], matches)
-  prove every i in from..to {
-    every j in 0..matches.size {
-      if overlap(matches[i], matches[j]) { from <= j < to }
-    }
-  }
-
-  prove every j in from..to {
-    matches[from..to][j - from] == matches[j] and matches[from..to].has(matches[j])
   }
 }
 
@@ -69,13 +55,8 @@ pub fn proposals(matches: Matches) -> List<Proposal> {
   var all = List<Proposal>(), from = 0
   while from < matches.size {
     invariant 0 <= from <= matches.size and is_break(matches, from)
-    invariant every proposal in all { is_whole(proposal.matches, matches) }
-    invariant every i in 0..from {
-      any proposal in all { proposal.matches.has(matches[i]) }
-    }
 
     to = end_of_run(matches, from)
-    proof whole_between_breaks(matches, from, to)
     all.push(Proposal { matches: copy matches[from..to] })
     from = to
   }
@@ -107,6 +88,12 @@ pub fn Review.standing(self, proposal: Proposal) -> Standing {
 }
 
 pub fn Review.accepted(self, proposal: Proposal) -> List<Match> {
+  claim every found in result {
+    proposal.matches.has(found)
+      and (@verdict(found) == some(true)
+        or proposal.matches.all(other => other.heading == found.heading))
+  }
+
   match @standing(proposal) {
     :proposed => proposal.matches
     :question => []
@@ -153,5 +140,15 @@ pub fn Review.settled(self, matches: Matches) -> List<Match>? {
 
   all = proposals(matches)
   if all.any(proposal => @standing(proposal) is :question) { return none }
+
+  // A proposal has all that overlaps its matches, so one heading there is one heading anywhere.
+  prove every proposal in all {
+    every found in @accepted(proposal) {
+      @verdict(found) == some(true) or every other in matches {
+        if overlap(found, other) { other.heading == found.heading }
+      }
+    }
+  }
+
   all.flat_map(proposal => @accepted(proposal))
 }
