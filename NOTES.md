@@ -34,7 +34,8 @@
 
 **Choices**
 - A choice is about one place in one article. It's refused if the text or the candidates have changed
-  since they were listed, and asked again if a new candidate appears.
+  since they were listed, and asked again if a new candidate appears. So a word goes under two headings
+  only if one choice accepted both, even if a heading is edited later.
 - Changing a draft's pages ends its choices. A heading that was turned down there is then always
   asked about.
 - A published article can get new questions and choices. Its entries stand until the next release.

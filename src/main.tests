@@ -203,6 +203,21 @@ test "an answer is refused if the text or the candidates have changed since it w
   })
 }
 
+test "a name that's edited to run into another heading's word is asked about again" with scenarios {
+  with_paper(editor => {
+    (glan, conwy) = (add_place(editor, "Glan"), add_place(editor, "Conwy"))
+    article = write(editor, 1, 3, ["i Lan Conwy"])
+    choose(editor, article, 0, [glan])
+    choose(editor, article, 1, [conwy])
+    expect editor.put("/headings/{glan}", place("Glan Conwy")).status() == 200
+    expect editor.post("/issues/1/release", "").text_at("error") == "open_questions"
+
+    choose(editor, article, 0, [glan])
+    release(editor, 1)
+    expect printed() == ["Glan Conwy; 1: 3"]
+  })
+}
+
 test "nothing is proposed until both tables are there" with scenarios {
   with_server(() => {
     editor = log_in("eleri")

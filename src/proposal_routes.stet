@@ -56,8 +56,7 @@ data ProposalView is Json {
 data ProposalList is Json { questions: Int, proposals: List<ProposalView> }
 
 fn Scan.view(self, proposal: Proposal, headings: Headings) -> ProposalView {
-  first = proposal.matches[0].first
-  end = proposal.matches.map(it => it.end).max() else panic("a proposal has a match")
+  (first, end) = proposal.span()
   accepted = Set.of(@review.accepted(proposal).map(it => it.heading))
   var candidates = List<Candidate>(), seen = Set<Text>()
   for found in proposal.matches {

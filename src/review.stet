@@ -6,6 +6,15 @@ import ./matching { Match, Matches }
 // Matches that overlap, directly or through one another. An editor decides them together.
 pub data Proposal { matches: List<Match> }
 
+// Where the words that it's about begin and end.
+pub fn Proposal.span(self) -> (Int, Int) {
+  claim every found in @matches { result.0 <= found.first and found.end <= result.1 }
+
+  first = @matches.map(it => it.first).min() else panic("a proposal has a match")
+  end = @matches.map(it => it.end).max() else panic("a proposal has a match")
+  (first, end)
+}
+
 spec fn overlap(a: Match, b: Match) -> Bool { a.first < b.end and b.first < a.end }
 
 // Returns where the run of overlapping matches that begins at `from` ends.
@@ -66,14 +75,29 @@ pub fn proposals(matches: Matches) -> List<Proposal> {
 
 // What editors have decided about one article.
 // - `verdicts` says whether the match that begins at a word is that heading.
+// - `reaches` says where the words that each verdict was given for end.
 // - `doubted` has the headings that were turned down in an earlier revision.
-pub type Review { verdicts: Map<(Int, Text), Bool> = Map(), doubted: Set<Text> = Set() }
+pub type Review {
+  verdicts: Map<(Int, Text), Bool> = Map(),
+  doubted: Set<Text> = Set(),
+  reaches: Map<(Int, Text), Int> = Map(),
+}
+
 pub Review is store.Row
 pub Review is Equal
 
 pub fn Review.new() -> Review { Review {} }
 
-fn Review.verdict(self, found: Match) -> Bool? { @verdicts.get((found.first, found.heading)) }
+// A verdict that was saved before there were `reaches` is good for one word.
+fn Review.reach(self, key: (Int, Text)) -> Int { @reaches.get(key) else (key.0 + 1) }
+
+// An edit can make a heading run on into words that the editor wasn't asked about. It's then no
+// longer accepted, though one that was turned down stays so.
+fn Review.verdict(self, found: Match) -> Bool? {
+  key = (found.first, found.heading)
+  is_accepted = try @verdicts.get(key)
+  if is_accepted and found.end > @reach(key) { none } else { is_accepted }
+}
 
 // A `proposed` entry goes in unless an editor turns it down. A `question` holds up the release.
 pub type Standing = proposed | question | decided
@@ -94,6 +118,10 @@ pub fn Review.accepted(self, proposal: Proposal) -> List<Match> {
         or proposal.matches.all(other => other.heading == found.heading))
   }
 
+  claim every found in result { @verdict(found) != some(false) }
+  claim @standing(proposal) is :question
+    or every found in proposal.matches { result.has(found) or @verdict(found) == some(false) }
+
   match @standing(proposal) {
     :proposed => proposal.matches
     :question => []
@@ -103,8 +131,40 @@ pub fn Review.accepted(self, proposal: Proposal) -> List<Match> {
 
 // Accepts the chosen headings, and turns down the proposal's others.
 pub fn Review.decide(edit self, proposal: Proposal, chosen: [Text]) {
+  claim every found in proposal.matches { @verdict(found) == some(chosen.has(found.heading)) }
+
+  // No earlier choice still gives one of these words to a heading that wasn't chosen now.
+  claim every other: Match {
+    if @verdict(other) == some(true) and any found in proposal.matches { overlap(found, other) } {
+      chosen.has(other.heading)
+    }
+  }
+
+  // A choice accepts nothing that the editor wasn't asked about.
+  claim every other: Match {
+    if @verdict(other) == some(true) {
+      (old self).verdict(other) == some(true) or any found in proposal.matches {
+        found.first == other.first and found.heading == other.heading
+      }
+    }
+  }
+
+  (first, end) = proposal.span()
+  for key, _ in @verdicts {
+    invariant every done, _ in @verdicts {
+      _rest.has(done) or done.0 >= end or @reach(done) <= first
+    }
+
+    if key.0 < end and @reach(key) > first { @reaches[key] = first }
+  }
+
   for found in proposal.matches {
+    invariant every key, is_accepted in @verdicts {
+      if is_accepted and key.0 < end and @reach(key) > first { chosen.has(key.1) }
+    }
+
     @verdicts[(found.first, found.heading)] = chosen.has(found.heading)
+    @reaches[(found.first, found.heading)] = end
   }
 }
 
@@ -131,8 +191,11 @@ pub fn Review.settled(self, matches: Matches) -> List<Match>? {
 
   // Nothing is made up, and a match is left out exactly when an editor turned it down.
   claim if result is some(indexed) {
-    (every found in indexed { matches.has(found) and @verdict(found) != some(false) })
-      and every found in matches { indexed.has(found) or @verdict(found) == some(false) }
+    every found in indexed { matches.has(found) and @verdict(found) != some(false) }
+  }
+
+  claim if result is some(indexed) {
+    every found in matches { indexed.has(found) or @verdict(found) == some(false) }
   }
 
   // Once editors have decided everything, nothing waits.
@@ -148,6 +211,10 @@ pub fn Review.settled(self, matches: Matches) -> List<Match>? {
         if overlap(found, other) { other.heading == found.heading }
       }
     }
+  }
+
+  prove every proposal in all {
+    every found in @accepted(proposal) { matches.has(found) and @verdict(found) != some(false) }
   }
 
   all.flat_map(proposal => @accepted(proposal))

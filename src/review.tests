@@ -33,10 +33,22 @@ test "a heading that the editor never saw opens the question again" {
   expect review.indexed([at(0, 1, "llan"), at(0, 1, "glan")]) == "waiting"
 }
 
+test "two headings that were accepted apart are a question once they share a word" {
+  var review = Review()
+  review.decide(Proposal { matches: [at(0, 1, "glan")] }, ["glan"])
+  review.decide(Proposal { matches: [at(1, 2, "conwy")] }, ["conwy"])
+  expect review.indexed([at(0, 1, "glan"), at(1, 2, "conwy")]) == "glan conwy"
+  expect review.indexed([at(0, 2, "glan"), at(1, 2, "conwy")]) == "waiting"
+
+  // Glan has stopped matching when this is asked, as if it had been told not to mutate.
+  review.decide(Proposal { matches: [at(0, 1, "llan")] }, ["llan"])
+  expect review.indexed([at(0, 1, "glan"), at(0, 1, "llan")]) == "waiting"
+}
+
 test "a heading that was turned down doesn't come back by itself" {
   var review = Review()
   review.decide(Proposal { matches: [at(0, 1, "llan"), at(0, 1, "glan")] }, ["llan"])
-  expect review.indexed([at(0, 1, "glan")]) == ""
+  expect review.indexed([at(0, each(1, 2), "glan")]) == ""
 
   review.start_again()
   expect review.indexed([at(7, 8, "glan")]) == "waiting"
