@@ -60,14 +60,18 @@ pub fn withdraw(editor: TestClient, article: Str) {
   expect editor.post("/articles/{article}/withdraw", "").text_at("status") == "withdrawn"
 }
 
+fn label(name: Str, qualifier: Text?) -> Text {
+  if qualifier is some(text) { "{name} ({text})" } else { name }
+}
+
 // What a reader gets from this path, as a printed index would have it.
 pub fn printed(path: Str = "/index") -> List<Text> {
   json.decode<entries.EntryList>(anonymous().get(path).body).entries.map(entry => match entry {
-    :see(line) => "{line.name}, see {line.see.name}"
+    :see(line) => "{line.name}, see {label(line.see.name, line.see.qualifier)}"
     :heading(heading) => {
-      var parts: List<Text> = [heading.name]
+      var parts: List<Text> = [label(heading.name, heading.qualifier)]
       for locator in heading.issues { parts.push("{locator.issue}: {locator.pages}") }
-      for other in heading.see_also { parts.push("see also {other.name}") }
+      for other in heading.see_also { parts.push("see also {label(other.name, other.qualifier)}") }
       parts.join("; ")
     }
   })

@@ -10,6 +10,7 @@ import ./client {
   release, volunteer, withdraw, write,
 }
 import ./model { Model, Step, Steps }
+import ./model_index { Order, Slot }
 import ./welsh
 
 fn with_server(scene: fn()) {
@@ -400,22 +401,64 @@ test "a new paper's index is empty" with scenarios {
   with_server(() => { expect printed("/index?q=conwy").is_empty() })
 }
 
-test "the index agrees with a plain model, whatever the editors do" (steps: Steps) with scenarios {
-  set_time_limit(120s)
+fn follow_model(steps: [Step]) {
   with_paper(editor => {
     var model = Model(editor)
-
-    // Short lists of steps then still have something to withdraw, and end by showing their effect.
-    opening: List<Step> = [
-      :write(false, 1, [:conwy, :snowdonia, :llan]),
-      :release(false),
-      :write(true, 0, [:lan, :eryri]),
-    ]
-    for step in opening + steps + [:release(false), :release(true)] {
+    for step in steps {
       model.take_step(editor, step)
+      model.check_proposals(editor)
       expect printed() == model.printed()
     }
   })
+}
+
+const accept_all: u8 = 0xff
+
+// Every heading is listed after these, so that a few more steps have something to change.
+fn opening_steps() -> List<Step> {
+  [
+    :write(false, 1, [
+      (:nghonwy, :new_page),
+      (:snowdonia, :new_page),
+      (:llan, :space),
+      (:chwilog, :space),
+    ]),
+    :write(false, 3, [(:brifysgol_bangor, :new_page), (:lan, :hyphen), (:conwy, :space)]),
+    :answer_and_release(false, accept_all),
+    :write(true, 0, [
+      (:lan, :new_page),
+      (:heryri, :full_stop),
+      (:brifysgol, :new_page),
+      (:bangor_llan, :new_page),
+      (:conwy, :space),
+    ]),
+  ]
+}
+
+test "the index agrees with a plain model, whatever the editors do" (steps: Steps) with scenarios {
+  set_time_limit(5m)
+  closing: List<Step> = [
+    :release(false),
+    :release(true),
+    :answer_and_release(false, accept_all),
+    :answer_and_release(true, accept_all),
+  ]
+  follow_model(opening_steps() + steps + closing)
+}
+
+test "the index agrees with the model as each heading is edited, in each alphabet" with scenarios {
+  set_time_limit(120s)
+  var steps = opening_steps()
+  steps.push(:choose(1, 2, accept_all))
+  steps.push(:write(false, 0, [(:ghwilog, :space)]))
+  for slot in Slot.all.reversed() {
+    steps.push(:save_heading(slot, true))
+    for order in Order.all { steps.push(:set_alphabet(order)) }
+    for is_second in [false, true] { steps.push(:answer_and_release(is_second, accept_all)) }
+  }
+
+  for which in 0..4 { steps.push(:withdraw(which)) }
+  follow_model(steps)
 }
 
 // Each of these runs in two worlds, of which only one has the secret. A reader then tries every

@@ -1,127 +1,183 @@
-// A plain model of the whole service. It knows by heart what each word can be and how the headings
-// sort, and works the printed index out afresh from what each article was released with.
-import json
-import server/scenarios { TestClient }
+// A plain model of the whole service. It takes each step on the server and on itself, and works the
+// printed index out afresh from what each article was released with.
+import json { Json }
+import server/scenarios { TestClient, kill, start }
 import ./articles
-import ./client { add_place, choose, draft, release, withdraw, write }
+import ./client { choose, draft, release, withdraw, write }
+import ./model_index { Mention, ModelCitation, Order, PlacedWord, Slot, Vocabulary, Word, edition }
+import ./welsh
 
-pub table Token | written: Str | could_be: [Str] {
-  conwy         | "Nghonwy"    | ["Conwy"]
-  chwilog       | "Chwilog"    | ["Chwilog"]
-  eryri         | "hEryri"     | ["Eryri"]
-  snowdonia     | "Snowdonia"  | ["Eryri"]
-  lan           | "Lan"        | ["Glan", "Llan"]
-  llan          | "Llan"       | ["Llan"]
-  nothing       | "Ghwilog"    | []
+// What follows a word.
+pub table Gap | written: Str {
+  space       | " "
+  hyphen      | "-"
+  full_stop   | ". "
+  new_page    | "\n"
 }
 
-type Small = Int where 0 <= it <= 3
-type Tokens = List<Token> where 1 <= it.size <= 3
+// A drawn text is made of these, so that it's likely to have names of several words.
+pub table Phrase    | words: [Word] {
+  conwy             | [:conwy]
+  nghonwy           | [:nghonwy]
+  chwilog           | [:chwilog]
+  ghwilog           | [:ghwilog]
+  heryri            | [:heryri]
+  snowdonia         | [:snowdonia]
+  lan               | [:lan]
+  llan              | [:llan]
+  brifysgol         | [:brifysgol]
+  fangor            | [:fangor]
+  lan_conwy         | [:lan, :conwy]
+  brifysgol_bangor  | [:brifysgol, :bangor]
+  bangor_llan       | [:bangor, :llan]
+  bangor_llan_conwy | [:bangor, :llan, :conwy]
+}
 
+pub type Story = List<(Phrase, Gap)> where it.size <= 6
+
+type Small = Int where 0 <= it <= 3
+
+// In a choice, each bit of the u8 says whether to accept one Slot's heading.
 pub type Step =
-  | write(Bool, Small, Tokens)
-  | revise(Small, Tokens)
-  | choose(Small, Small, Bool, Bool)
+  | write(Bool, Small, Story)
+  | revise(Small, Story)
+  | choose(Small, Small, u8)
   | release(Bool)
+  | answer_and_release(Bool, u8)
   | withdraw(Small)
-  | add_or_delete_glan
+  | delete_article(Small)
+  | save_heading(Slot, Bool)
+  | delete_heading(Slot)
+  | set_alphabet(Order)
+  | set_nasals(Bool)
+  | crash
 
 pub type Steps = List<Step> where it.size <= 24
 
-data ModelCitation { heading: Text, page: Int, token: Token }
+// The text of each page, and the words in them.
+fn lay_out(story: Story, first_page: Int) -> (List<Text>, List<PlacedWord>) {
+  var pages: List<Text> = [""], placed = List<PlacedWord>()
+  for (phrase, after) in story {
+    for at, word in phrase.words {
+      gap: Gap = if at + 1 == phrase.words.size { after } else { :space }
+      page = pages.size - 1
+      placed.push(PlacedWord { word, page: first_page + page, ends_sentence: gap is :full_stop })
+      pages[page].add("{word.written}{gap.written}")
+      if gap is :new_page { pages.push("") }
+    }
+  }
 
-// It has one token on each page.
+  (pages, placed)
+}
+
+// What an editor was shown, and the headings that they accepted.
+data Choice { shown: List<Mention>, accepted: List<Text> }
+
 data ModelArticle {
   id: Text,
   issue: Int,
   first_page: Int,
-  tokens: List<Token>,
+  pages: List<Text>,
+  words: List<PlacedWord>,
   status: articles.Status = :draft,
-  verdicts: Map<(Int, Text), Bool> = Map(),
+  choices: List<Choice> = [],
   doubted: List<Text> = [],
   cited: List<ModelCitation> = [],
 }
 
-pub type Model { heading_ids: Map<Text, Text> = Map(), articles: List<ModelArticle> = [] }
+// The latest choice about this heading here decides. To accept it, that also has to be the latest
+// choice about each of its words.
+fn ModelArticle.verdict(self, mention: Mention) -> Bool? {
+  latest = try @choices.find_last_where(choice => {
+    choice.shown.any(it => it.first == mention.first and it.heading == mention.heading)
+  })
+
+  if not @choices[latest].accepted.has(mention.heading) { return false }
+  for at in mention.first..mention.end {
+    if @choices.find_last_where(choice => choice.shown.any(it => it.covers(at))) != some(latest) {
+      return none
+    }
+  }
+
+  true
+}
+
+fn ModelArticle.standing(self, proposal: [Mention]) -> Text {
+  if proposal.all(it => @verdict(it) is not none) { return "decided" }
+  is_plain = proposal.all(it => {
+    it.heading == proposal[0].heading and @verdict(it) is none and not @doubted.has(it.heading)
+  })
+
+  if is_plain { "proposed" } else { "question" }
+}
+
+pub type Model {
+  vocabulary: Vocabulary = Vocabulary {},
+  ids: Map<Slot, Text> = Map(),
+  articles: List<ModelArticle> = [],
+}
 
 pub fn Model.new(editor: TestClient) -> Model {
   var model = Model {}
-  for name in ["Llan", "Glan", "Chwilog", "Conwy"] {
-    model.heading_ids[name] = add_place(editor, name)
-  }
-
-  eryri = json.object()
-    .put("name", "Eryri")
-    .put("kind", "place")
-    .put("see_from", ["Snowdonia"])
-    .put("see_also", [model.heading_ids.get("Conwy") else panic("it was added")])
-  model.heading_ids["Eryri"] = editor.post("/headings", eryri.finish()).text_at("id")
-
+  for slot in Slot.all { model.save_heading(editor, slot, false) }
   model
 }
 
-fn Model.candidates(self, token: Token) -> List<Text> {
-  token.could_be.filter(name => @heading_ids.has(name)).map(name => copy name)
+pub fn Model.printed(self) -> List<Text> {
+  @vocabulary.printed(@articles.flat_map(article => article.cited))
+}
+
+fn Model.proposals(self, article: ModelArticle) -> List<List<Mention>> {
+  var all = List<List<Mention>>()
+  for mention in @vocabulary.mentions(article.words) {
+    match all.find_where(proposal => proposal.any(it => it.covers(mention.first))) {
+      some(at) => all[at].push(mention)
+      none => all.push([mention])
+    }
+  }
+
+  all
+}
+
+// Compares what the server proposes for each article.
+pub fn Model.check_proposals(self, editor: TestClient) {
+  for article in @articles {
+    (sent, proposals) = (editor.get("/articles/{article.id}/proposals"), @proposals(article))
+    expect sent.int_at("proposals.size") == proposals.size
+    for at, proposal in proposals {
+      candidates = Set.of(proposal.map(it => it.heading))
+      expect sent.text_at("proposals.{at}.status") == article.standing(proposal)
+      expect sent.int_at("proposals.{at}.candidates.size") == candidates.size
+      expect candidates.all(id => sent.json_at("proposals.{at}.candidates").contains(id))
+    }
+  }
 }
 
 // Returns none if the article has an open question.
 fn Model.citations(self, article: ModelArticle) -> List<ModelCitation>? {
+  if @proposals(article).any(it => article.standing(it) == "question") { return none }
   var cited = List<ModelCitation>()
-  for at, token in article.tokens {
-    for heading in @candidates(token) {
-      verdict = article.verdicts.get((at, heading))
-      if verdict is none and (@candidates(token).size > 1 or article.doubted.has(heading)) {
-        return none
-      }
-
-      if verdict else true {
-        cited.push(ModelCitation { heading, page: article.first_page + at, token })
-      }
+  for mention in @vocabulary.mentions(article.words) {
+    if article.verdict(mention) == some(false) { continue }
+    heading = @vocabulary.headings.get(mention.heading) else panic("it was just found")
+    see_name: Text? = if heading.see_from.has(mention.name) { mention.name } else { none }
+    for word in article.words[mention.first..mention.end] {
+      cited.push(ModelCitation {
+        heading: mention.heading,
+        issue: article.issue,
+        page: word.page,
+        see_name,
+      })
     }
   }
 
   cited
 }
 
-fn model_pages(is_cited: fn(Int) -> Bool) -> Text {
-  var text = ""
-  for page in 1..10 {
-    if not is_cited(page) { continue }
-    if not is_cited(page - 1) {
-      text.add(if text.is_empty() { "{page}" } else { ", {page}" })
-    } else if not is_cited(page + 1) {
-      text.add("–{page}")
-    }
-  }
-
-  text
-}
-
-pub fn Model.printed(self) -> List<Text> {
-  all = @articles.flat_map(article => article.cited)
-  var lines = List<Text>()
-  for name in ["Conwy", "Chwilog", "Eryri", "Glan", "Llan"] {
-    var line = "{name}"
-    for issue in 1..=2 {
-      cited = @articles.filter(it => it.issue == issue).flat_map(it => it.cited)
-      pages = model_pages(page => cited.any(it => it.heading == name and it.page == page))
-      if not pages.is_empty() { line.add("; {issue}: {pages}") }
-    }
-
-    if line == name { continue }
-    if name == "Eryri" and all.any(it => it.heading == "Conwy") { line.add("; see also Conwy") }
-    lines.push(line)
-  }
-
-  if all.any(it => it.token is :snowdonia) { lines.push("Snowdonia, see Eryri") }
-  lines
-}
-
 fn Model.release(edit self, editor: TestClient, issue: Int) {
-  included = copy @articles.map(it => it.issue == issue and it.status is not :withdrawn)
   var released = copy @articles
   for at, article in @articles {
-    if not included[at] { continue }
+    if article.issue != issue or article.status is :withdrawn { continue }
     released[at].status = :published
     released[at].cited = @citations(article) else {
       expect editor.post("/issues/{issue}/release", "").text_at("error") == "open_questions"
@@ -133,68 +189,125 @@ fn Model.release(edit self, editor: TestClient, issue: Int) {
   @articles = released
 }
 
-fn Model.revise(edit self, editor: TestClient, which: Int, tokens: Tokens) {
+fn Model.revise(edit self, editor: TestClient, which: Int, story: Story) {
   edit article = @articles[which]
-  reply =
-    editor.put("/articles/{article.id}", draft(article.first_page, tokens.map(it => it.written)))
+  (pages, words) = lay_out(story, article.first_page)
+  reply = editor.put("/articles/{article.id}", draft(article.first_page, pages.map(it => it[..])))
   expect reply.status() == if article.status is :draft { 200 } else { 409 }
-  if article.status is not :draft or tokens == article.tokens { return }
-  for (_, heading), is_accepted in article.verdicts {
-    if not is_accepted { article.doubted.push(heading) }
+  if article.status is not :draft or pages == article.pages { return }
+  for mention in article.choices.flat_map(it => it.shown) {
+    if article.verdict(mention) == some(false) { article.doubted.push(mention.heading) }
   }
 
-  article.verdicts = Map()
-  article.tokens = tokens
+  (article.pages, article.words, article.choices) = (pages, words, [])
 }
 
-fn Model.choose(edit self, editor: TestClient, which: Int, word: Int, accepts: [Bool]) {
-  tokens = copy @articles[which].tokens
-  at = word % tokens.size
-  if tokens[at] is :nothing { return }
-  var chosen = List<Text>()
-  for position, heading in @candidates(tokens[at]) {
-    @articles[which].verdicts[(at, heading)] = accepts[position]
-    if accepts[position] {
-      chosen.push(@heading_ids.get(heading) else panic("it's a candidate"))
+fn Model.choose(edit self, editor: TestClient, which: Int, position: Int, accepts: u8) {
+  proposals = @proposals(@articles[which])
+  if proposals.is_empty() { return }
+  shown = proposals[position % proposals.size]
+  var accepted = List<Text>()
+  for slot, id in @ids {
+    if ((accepts >> Int(slot)) & 1) == 1 and shown.any(it => it.heading == id) { accepted.push(id) }
+  }
+
+  choose(editor, @articles[which].id, position % proposals.size, accepted)
+  @articles[which].choices.push(Choice { shown, accepted })
+}
+
+fn Model.answer_questions(edit self, editor: TestClient, issue: Int, accepts: u8) {
+  for which, article in copy @articles {
+    for position, proposal in @proposals(article) {
+      if article.issue == issue and article.standing(proposal) == "question" {
+        @choose(editor, which, position, accepts)
+      }
     }
   }
-
-  choose(editor, @articles[which].id, tokens[..at].count(it => it is not :nothing), chosen)
 }
 
-fn Model.add_or_delete_glan(edit self, editor: TestClient) {
-  id = @heading_ids.swap_remove("Glan") else {
-    @heading_ids["Glan"] = add_place(editor, "Glan")
-    return
+fn Model.delete_article(edit self, editor: TestClient, which: Int) {
+  is_published = @articles[which].status is :published
+  status = editor.delete("/articles/{@articles[which].id}").status()
+  expect status == if is_published { 409 } else { 204 }
+  if not is_published { @articles.remove(which) }
+}
+
+// Adds the heading, or replaces it. Eryri refers to all the others that there are by then.
+fn Model.save_heading(edit self, editor: TestClient, slot: Slot, is_edited: Bool) {
+  var heading = edition(slot, is_edited)
+  for other, id in @ids {
+    if slot is :eryri and other != slot { heading.see_also.push(id) }
   }
 
-  expect editor.delete("/headings/{id}").status() == 204
-  for edit article in @articles {
-    article.cited.retain(it => it.heading != "Glan")
-    article.doubted.retain(heading => heading != "Glan")
-    article.verdicts.retain((key, _) => key.1 != "Glan")
+  body = json.encode(heading)
+  reply = match @ids.get(slot) {
+    some(id) => editor.put("/headings/{id}", body)
+    none => editor.post("/headings", body)
   }
+
+  @ids[slot] = reply.text_at("id")
+  @vocabulary.headings[reply.text_at("id")] = heading
+}
+
+fn Model.delete_heading(edit self, editor: TestClient, slot: Slot) {
+  id = @ids.swap_remove(slot) else return
+  expect editor.delete("/headings/{id}").status() == 204
+  _ = @vocabulary.headings.swap_remove(id)
+}
+
+fn alphabet_json(order: Order) -> Text {
+  match order {
+    :welsh => welsh.alphabet_json()
+    :without_exceptions => welsh.alphabet_json().replace(`"ban|gor", `, "")
+    :english => json.object()
+      .put("letters", "abcdefghijklmnopqrstuvwxyz".char_list().map(it => "{it}"))
+      .finish()
+  }
+}
+
+fn issue_number(is_second: Bool) -> Int {
+  if is_second { 2 } else { 1 }
 }
 
 pub fn Model.take_step(edit self, editor: TestClient, step: Step) {
   count = @articles.size
   match step {
-    :write(is_second, page, tokens) => {
-      (issue, first_page) = (if is_second { 2 } else { 1 }, page + 1)
-      id = write(editor, issue, first_page, tokens.map(it => it.written))
-      @articles.push(ModelArticle { id, issue, first_page, tokens })
+    :write(is_second, page, story) => {
+      (issue, first_page) = (issue_number(is_second), page + 1)
+      (pages, words) = lay_out(story, first_page)
+      id = write(editor, issue, first_page, pages.map(it => it[..]))
+      @articles.push(ModelArticle { id, issue, first_page, pages, words })
     }
-    :revise(which, tokens) => if count > 0 { @revise(editor, which % count, tokens) }
-    :choose(which, word, first, second) => if count > 0 {
-      @choose(editor, which % count, word, [first, second])
+    :revise(which, story) => if count > 0 { @revise(editor, which % count, story) }
+    :choose(which, position, accepts) => if count > 0 {
+      @choose(editor, which % count, position, accepts)
     }
-    :release(is_second) => @release(editor, if is_second { 2 } else { 1 })
+    :release(is_second) => @release(editor, issue_number(is_second))
+    :answer_and_release(is_second, accepts) => {
+      @answer_questions(editor, issue_number(is_second), accepts)
+      @release(editor, issue_number(is_second))
+    }
     :withdraw(which) => if count > 0 {
       edit article = @articles[which % count]
       withdraw(editor, article.id)
       article.status = :withdrawn
       article.cited = []
     }
-    :add_or_delete_glan => @add_or_delete_glan(editor)
+    :delete_article(which) => if count > 0 { @delete_article(editor, which % count) }
+    :save_heading(slot, is_edited) => @save_heading(editor, slot, is_edited)
+    :delete_heading(slot) => @delete_heading(editor, slot)
+    :set_alphabet(order) => {
+      expect editor.put("/alphabet", alphabet_json(order)).status() == 204
+      @vocabulary.order = order
+    }
+    :set_nasals(has_nasals) => {
+      table = welsh.mutations_json().replace(`"ngh"`, if has_nasals { `"ngh"` } else { `"x"` })
+      expect editor.put("/mutations", table).status() == 204
+      @vocabulary.has_nasals = has_nasals
+    }
+    :crash => {
+      kill()
+      start([])
+    }
   }
 }
