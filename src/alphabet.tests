@@ -82,6 +82,46 @@ test "two words sort by their letters, in any alphabet" (
     == (places[0] < places[1])
 }
 
+// Every text of up to this many of the pieces.
+fn texts_of(pieces: [Str], most: Int) -> List<Text> {
+  if most == 0 { return [""] }
+  var all: List<Text> = [""]
+  for rest in texts_of(pieces, most - 1) {
+    for piece in pieces { all.push(piece + rest) }
+  }
+
+  all
+}
+
+// Writes the best exception's bars into the word, and then joins each "ng" that has no bar in it.
+fn plain_spelling(word: Str, exceptions: [Text]) -> Text {
+  best = exceptions
+    .filter(it => {
+      (beginning, star) = it.replace("|", "").cut('*')
+      word == beginning or (star is not none and word.starts_with(beginning))
+    })
+    .max_by(it => (not it.ends_with("*"), it.replace("|", "").size))
+  start = (best else "").replace("*", "")
+  marked = (start + word[start.replace("|", "").size..]).replace("ng", "ŋ").replace("|", "")
+  marked.char_list().map(it => "{it}").join(".").replace("ŋ", "ng")
+}
+
+test "every short word is divided as any two exceptions say" {
+  marked = texts_of(["n", "g", "|g"], 3).map(rest => "n{rest}")
+  all = marked + marked.map(it => "{it}*")
+  short_words = texts_of(["n", "g"], 4).map(rest => "n{rest}")
+  for at, first in all {
+    for second in all[..at] {
+      if first.replace("|", "") == second.replace("|", "") { continue }
+      table = json.object().put("letters", ["n", "g", "ng"]).put("exceptions", [first, second])
+      supplied = from_json(table.finish())
+      for word in short_words {
+        expect supplied.spell(word) == plain_spelling(word, [first, second])
+      }
+    }
+  }
+}
+
 test "dividing a word loses none of it" (text: Text) {
   cymraeg = welsh.letters()
   for word in words.split("llan{text} ban{text}") {

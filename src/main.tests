@@ -250,6 +250,33 @@ test "each release joins the index, in Welsh order and with its pages folded" wi
   })
 }
 
+test "equal names go by their qualifiers, and so do the references to them" with scenarios {
+  with_paper(editor => {
+    ids = ["Llŷn", "Chwilog", "Lôn", "Conwy"].map(qualifier => {
+      heading = json.object()
+        .put("name", "Llanfair")
+        .put("kind", "place")
+        .put("qualifier", qualifier)
+        .put("see_from", ["St Mary"])
+      editor.post("/headings", heading.finish()).text_at("id")
+    })
+
+    expect editor.post("/headings", place_with("Eglwys", "see_also", ids)).status() == 201
+    others = [add_place(editor, "Llanfair Bach"), add_place(editor, "Llanfair")]
+    article = write(editor, 1, 1, ["Llanfair Bach. St Mary. Eglwys"])
+    choose(editor, article, 0, ids + others)
+    choose(editor, article, 1, ids)
+    release(editor, 1)
+
+    in_order = ["Conwy", "Chwilog", "Lôn", "Llŷn"].map(qualifier => "Llanfair ({qualifier})")
+    expect printed()
+      == ["Eglwys; 1: 1; see also {in_order.join("; see also ")}", "Llanfair; 1: 1"]
+        + in_order.map(name => "{name}; 1: 1")
+        + ["Llanfair Bach; 1: 1"]
+        + in_order.map(name => "St Mary, see {name}")
+  })
+}
+
 test "an open question holds up the whole release" with scenarios {
   with_paper(editor => {
     (llan, glan) = (add_place(editor, "Llan"), add_place(editor, "Glan"))
