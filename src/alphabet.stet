@@ -1,4 +1,6 @@
 // The alphabet that the editors supply: how a word divides into letters, and how names sort.
+part alphabet_order
+
 import error
 import json { Json }
 import ./words
@@ -32,6 +34,7 @@ pub type Alphabet {
   ranks: Map<Text, Int>,
   exceptions: Map<Text, Text>,
 }
+  claim every _, rank in @ranks { 0 <= rank < @table.letters.size }
 
 fn refusal(field: Str, reason: error.Sentence) -> error.Error {
   error.with_field(error.bad_request(reason), field)
@@ -39,13 +42,33 @@ fn refusal(field: Str, reason: error.Sentence) -> error.Error {
 
 // Fails if the table could be read in two ways.
 pub fn Alphabet.new(table: AlphabetTable) -> Alphabet {
+  // Each letter has its place in the table, and each variant has its letter's.
+  claim if succeeds {
+    every rank, letter in table.letters { result.ranks.get(words.fold(letter)) == some(rank) }
+  }
+
+  claim if succeeds {
+    every variant, letter in table.variants {
+      result.ranks.get(words.fold(variant)) == result.ranks.get(words.fold(letter))
+    }
+  }
+
   var ranks = Map<Text, Int>(), exceptions = Map<Text, Text>()
   for rank, letter in table.letters {
+    invariant every done in 0..rank { ranks.get(words.fold(table.letters[done])) == some(done) }
+
     if ranks.has(words.fold(letter)) { fail refusal("letters[{rank}]", "is listed twice") }
     ranks[words.fold(letter)] = rank
   }
 
   for variant, letter in table.variants {
+    invariant every rank, listed in table.letters { ranks.get(words.fold(listed)) == some(rank) }
+    invariant every done, meant in table.variants {
+      _rest.has(done)
+        or (ranks.has(words.fold(done))
+          and ranks.get(words.fold(done)) == ranks.get(words.fold(meant)))
+    }
+
     field = "variants.{variant}"
     if Spelling.of(variant) is none { fail refusal(field, "must be 1 to 4 characters of a word") }
     if ranks.has(words.fold(variant)) { fail refusal(field, "is listed twice") }
@@ -82,6 +105,9 @@ fn Alphabet.exception_for(self, word: Str) -> Str? {
 
 // The size of the longest letter that the text begins with, or else of its first character.
 fn Alphabet.first_letter_size(self, text: Str) -> Int {
+  require not text.is_empty()
+  claim 0 < result <= text.size and (result == utf8_width(text[0]) or @ranks.has(text[..result]))
+
   var end = 0, size = 0, count = 0
   for c in text.chars {
     end += c.utf8_size()
@@ -95,6 +121,8 @@ fn Alphabet.first_letter_size(self, text: Str) -> Int {
 
 // Divides a folded word into its letters.
 pub fn Alphabet.letters_of(self, word: Str) -> List<Text> {
+  claim @is_word(result)
+
   var stops = List<Int>()
   if @exception_for(word) is some(exception) {
     for part in exception.split('|') { stops.push((stops.last() else 0) + part.size) }
@@ -114,12 +142,23 @@ pub fn Alphabet.letters_of(self, word: Str) -> List<Text> {
   letters
 }
 
-// In a sort key, a space is less than a digit, then come the letters in order, and last is this
-// mark, which goes before any character that the alphabet doesn't have.
+// Divides a name into words, and those into letters.
+pub fn Alphabet.divide(self, name: Str) -> List<List<Text>> {
+  claim @is_name(result)
+
+  words.split(name).map(word => @letters_of(word.text))
+}
+
+// In a sort key, the end of a name is less than a space, and that's less than a digit. Then come
+// the letters in order, and last is a mark that goes before any character that the alphabet lacks.
+const end_of_name: u8 = 1
 const first_letter_code = 0x100
 const unlisted = '\u{1000}'
 
-fn Alphabet.letter_key(self, letter: Str) -> Text {
+fn Alphabet.letter_key(self, letter: Text) -> Text {
+  proved require @is_letter(letter)
+  claim result.bytes == @letter_bytes(letter)
+
   if @ranks.get(letter) is some(rank) {
     code = Char.of(u32(first_letter_code + rank)) else panic("there are at most 200 letters")
     return "{code}"
@@ -128,15 +167,27 @@ fn Alphabet.letter_key(self, letter: Str) -> Text {
   if letter.bytes.all(byte => byte.is_digit()) { letter } else { "{unlisted}{letter}" }
 }
 
-// Returns a text whose plain order is the name's order in this alphabet, word by word.
+// Returns a text whose plain order is the name's order in this alphabet, word by word. Whatever
+// is added to its end only breaks a tie.
 pub fn Alphabet.sort_key(self, name: Str) -> Text {
+  claim result.bytes == @name_bytes(@divide(name))
+
   var key = ""
-  for word in words.split(name) {
-    for letter in @letters_of(word.text) { key.add(@letter_key(letter)) }
+  for word in @divide(name) {
+    for letter in word { key.add(@letter_key(letter)) }
     key.push(' ')
   }
 
+  key.push(end_of_name)
   key
+}
+
+// The same for a line of the index, where equal names go by `then`, and last by how they're
+// written.
+pub fn Alphabet.line_key(self, name: Str, then: Str) -> Text {
+  claim @is_key_for(result.bytes, @divide(name), @divide(then))
+
+  @sort_key(name) + @sort_key(then) + name
 }
 
 // How the sort key of each name with this first letter begins. It's none for any other text.

@@ -36,35 +36,46 @@ pub data Line {
   search_words: List<Text>,
 }
 
-// The separator is less than anything in a sort key, so each part only breaks a tie.
-fn sort_key(alphabet: Alphabet, name: Str, then: Str) -> Text {
-  [alphabet.sort_key(name), alphabet.sort_key(then), name].join("\u{1}")
-}
-
 // A line is found only by what it shows. A heading's other forms might give a draft away.
 fn search_words(alphabet: Alphabet, shown: Str) -> List<Text> {
   words.split(shown).map(word => alphabet.without_variants(word.text))
 }
 
 fn Line.for_heading(heading: Heading, alphabet: Alphabet) -> Line {
+  claim result.name == heading.name and result.qualifier == heading.qualifier
+  claim alphabet.is_key_for(
+    result.sort_key.bytes,
+    alphabet.divide(heading.name),
+    alphabet.divide(heading.qualifier else ""),
+  )
+
   Heading { name, qualifier, kind, see_also, .. } = heading
   Line {
     name,
     qualifier,
     kind,
     see_also,
-    sort_key: sort_key(alphabet, name, qualifier else ""),
-    search_words: search_words(alphabet, "{name} {qualifier else ""}"),
+    sort_key: alphabet.line_key(name, qualifier else ""),
+    search_words: search_words(alphabet, with_qualifier(heading)),
   }
 }
 
+fn with_qualifier(heading: Heading) -> Text { "{heading.name} {heading.qualifier else ""}" }
+
 fn Line.for_other_name(name: Str, heading: Heading, alphabet: Alphabet) -> Line {
+  claim result.name == name
+  claim alphabet.is_key_for(
+    result.sort_key.bytes,
+    alphabet.divide(name),
+    alphabet.divide(with_qualifier(heading)),
+  )
+
   Line {
     name,
     qualifier: none,
     kind: heading.kind,
     see_also: [],
-    sort_key: sort_key(alphabet, name, "{heading.name} {heading.qualifier else ""}"),
+    sort_key: alphabet.line_key(name, with_qualifier(heading)),
     search_words: search_words(alphabet, name),
   }
 }
