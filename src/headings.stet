@@ -2,7 +2,7 @@
 import error
 import json { Json }
 import server/store
-import ./words
+import ./words { Word }
 
 // Headings and their `see_from` names, together. A new alphabet sorts them all in one change.
 const max_lines = 25_000
@@ -31,7 +31,15 @@ pub data Heading is Json {
   mutates: Bool = true,
 }
 
+spec fn Heading.is_called(self, name: Text) -> Bool {
+  @name == name or (any form in @forms { form == name }) or any other in @see_from { other == name }
+}
+
 fn Heading.names(self) -> List<Text> {
+  claim every name: Text {
+    if @is_called(name) { result.has(name) }
+  }
+
   var all: List<Text> = [@name]
   for name in @forms + @see_from { all.push(name) }
   all
@@ -45,15 +53,50 @@ data HeadingIndexes {
   lines: store.Index<Text>,
 }
 
+// Whether a heading can be found by this name, and by each run of its first words.
+spec fn HeadingIndexes.has_keys(self, name: [Word]) -> Bool {
+  every key: Text {
+    (key.bytes != words.joined(name, name.size) or @phrase.has(key))
+      and every count in 1..=name.size {
+        key.bytes != words.joined(name, count) or @phrase_step.has(key)
+      }
+  }
+}
+
+fn HeadingIndexes.add_name(edit self, name: Text) {
+  claim @has_keys(words.split(name))
+  claim every key: Text {
+    if (old self).phrase.has(key) { @phrase.has(key) }
+  }
+
+  claim every key: Text {
+    if (old self).phrase_step.has(key) { @phrase_step.has(key) }
+  }
+
+  @phrase.add(words.phrase(name))
+  steps = words.phrase_steps(name)
+  for at, step in steps {
+    invariant every done in 0..at { @phrase_step.has(steps[done]) }
+
+    @phrase_step.add(step)
+  }
+}
+
 HeadingIndexes is store.Indexes<Text, Heading> {
   fn add_keys(edit self, _id: Text, heading: Heading) {
+    claim every name: Text {
+      if heading.is_called(name) { @has_keys(words.split(name)) }
+    }
+
     qualifier = words.phrase(heading.qualifier else "")
     @identity.add_unique((words.phrase(heading.name), qualifier, heading.kind.name))
     @lines.add_amount("all", 1 + heading.see_from.size)
     for id in heading.see_also { @see_also.add(id) }
-    for name in heading.names() {
-      @phrase.add(words.phrase(name))
-      for step in words.phrase_steps(name) { @phrase_step.add(step) }
+    names = heading.names()
+    for at, name in names {
+      invariant every done in 0..at { @has_keys(words.split(names[done])) }
+
+      @add_name(name)
     }
   }
 }
@@ -103,10 +146,34 @@ pub fn Headings.remove(edit self, id: Str) {
   @rows.remove(id)
 }
 
+// One of a heading's names, forms or "see" names, and its words.
+pub data Naming { id: Text, heading: Heading, name: Text, words: List<Word> }
+
+pub spec fn Headings.has_naming(self, naming: Naming) -> Bool {
+  @rows.row(naming.id) == some(naming.heading)
+    and naming.heading.is_called(naming.name)
+    and words.split(naming.name) returns _
+    and words.split(naming.name) == naming.words
+    and naming.words.size > 0
+}
+
+// Whether these include every heading that the phrase names.
+pub spec fn Headings.are_all_owners(self, phrase: [u8], owners: [Owner]) -> Bool {
+  every naming: Naming {
+    if @has_naming(naming) and words.joined(naming.words, naming.words.size) == phrase {
+      any owner in owners {
+        owner.id == naming.id and owner.mutates == naming.heading.mutates
+      }
+    }
+  }
+}
+
 // A heading that a phrase names. `see_from` is the phrase, if it's one of the heading's `see_from`.
 pub data Owner { id: Text, mutates: Bool, see_from: Text? }
 
 pub fn Headings.owners_of(self, phrase: Str) -> List<Owner> {
+  claim @are_all_owners(phrase.bytes, result)
+
   @rows.all_with_key(it => it.phrase, phrase).to_list().map(((id, heading)) => {
     is_other_name = heading.see_from.any(name => words.phrase(name) == phrase)
     Owner { id, mutates: heading.mutates, see_from: if is_other_name { phrase } else { none } }
@@ -115,5 +182,11 @@ pub fn Headings.owners_of(self, phrase: Str) -> List<Owner> {
 
 // Whether some heading has a name whose first words, or all of them, are this phrase.
 pub fn Headings.has_name_beginning(self, phrase: Str) -> Bool {
+  claim every naming: Naming {
+    every count in 1..=naming.words.size {
+      if @has_naming(naming) and words.joined(naming.words, count) == phrase.bytes { result }
+    }
+  }
+
   @rows.count_by(it => it.phrase_step, phrase) > 0
 }

@@ -1,8 +1,10 @@
 // Finding the headings in an article, however their first letters have changed.
+part occurrences
+
 import error
 import unicode
 import ./articles { Page, PageNumber }
-import ./headings { Headings, Owner }
+import ./headings { Headings, Naming, Owner }
 import ./mutations { Language, Reading }
 import ./words { Word }
 
@@ -55,11 +57,15 @@ pub type Matches = List<Match> where every i in 1..it.size { it[i - 1].first <= 
 
 // Remembers what it has looked up, so it's good only until the headings change.
 pub type Matcher {
-  language: Language,
-  headings: read Headings,
+  pub readonly language: Language,
+  pub readonly headings: read Headings,
   openings: Map<Text, List<Reading>> = Map(),
   owners: Map<Text, List<Owner>> = Map(),
 }
+  claim every word, readings in @openings {
+    are_all_openings(@language, @headings, word.bytes, readings)
+  }
+  claim every phrase, owners in @owners { @headings.are_all_owners(phrase.bytes, owners) }
 
 pub fn Matcher.new(take language: Language, headings: Headings) -> Matcher {
   Matcher { language, headings }
@@ -67,9 +73,52 @@ pub fn Matcher.new(take language: Language, headings: Headings) -> Matcher {
 
 // The readings of a word that some heading begins with.
 fn Matcher.openings_of(edit self, word: Str) -> List<Reading> {
+  claim are_all_openings(@language, @headings, word.bytes, result)
+
   @openings.get_or_insert_by(word, () => {
     @language.readings(word).filter(reading => @headings.has_name_beginning(reading.radical))
   })
+}
+
+// Adds a match on the words `first..end` for each heading that the phrase names.
+fn Matcher.add_owners(
+  edit self,
+  edit found: List<Match>,
+  phrase: Str,
+  first: Int,
+  end: Int,
+  mutation: Text?,
+) {
+  claim every it: Occurrence {
+    if it.is_among(old found) { it.is_among(found) }
+  }
+
+  claim every it: Occurrence {
+    if it.first == first
+        and it.end() == end
+        and @headings.has_naming(it.naming)
+        and words.joined(it.naming.words, it.naming.words.size) == phrase.bytes
+        and (it.naming.heading.mutates or mutation is none) {
+      it.is_among(found)
+    }
+  }
+
+  owners = @owners.get_or_insert_by(phrase, () => @headings.owners_of(phrase))
+  prove @headings.are_all_owners(phrase.bytes, owners)
+  for at, owner in owners {
+    invariant (old found).is_prefix_of(found)
+    invariant every done in 0..at {
+      if owners[done].mutates or mutation is none {
+        any added in found {
+          added.first == first and added.end == end and added.heading == owners[done].id
+        }
+      }
+    }
+
+    if owner.mutates or mutation is none {
+      found.push(Match { first, end, heading: owner.id, see_from: owner.see_from, mutation })
+    }
+  }
 }
 
 // Only the first word of a name mutates. The rest have to be as the editor wrote them.
@@ -80,20 +129,39 @@ fn Matcher.add_matches(
   first: Int,
   reading: Reading,
 ) {
+  claim every it: Occurrence {
+    if it.is_among(old found) { it.is_among(found) }
+  }
+
+  claim every it: Occurrence {
+    if it.first == first
+        and it.reading == reading
+        and @headings.has_naming(it.naming)
+        and it.is_spelled(all) {
+      it.is_among(found)
+    }
+  }
+
   var phrase = reading.radical, end = first + 1
   loop {
-    for owner in @owners.get_or_insert_by(phrase, () => @headings.owners_of(phrase)) {
-      if owner.mutates or reading.mutation is none {
-        found.push(Match {
-          first,
-          end,
-          heading: owner.id,
-          see_from: owner.see_from,
-          mutation: reading.mutation,
-        })
+    invariant first < end and every it: Occurrence {
+      if it.is_among(old found) { it.is_among(found) }
+    }
+
+    invariant every it: Occurrence {
+      if it.first == first
+          and it.reading == reading
+          and @headings.has_naming(it.naming)
+          and it.is_spelled(all) {
+        if it.end() < end {
+          it.is_among(found)
+        } else {
+          phrase.bytes == words.joined(it.naming.words, end - first)
+        }
       }
     }
 
+    @add_owners(edit found, phrase, first, end, reading.mutation)
     next = all.get(end) else return
     phrase += next.link + next.text
     end += 1
@@ -103,8 +171,19 @@ fn Matcher.add_matches(
 
 // Every match, including those that overlap.
 pub fn Matcher.matches(edit self, passage: Passage) -> Matches {
+  // No name of any heading is missed, however its first word has mutated.
+  claim if succeeds {
+    every it: Occurrence {
+      if it.is_in(passage, @language, @headings) { it.is_among(result) }
+    }
+  }
+
   var found = List<Match>()
   for first, word in passage.words {
+    invariant every it: Occurrence {
+      if it.first < first and it.is_in(passage, @language, @headings) { it.is_among(found) }
+    }
+
     for reading in @openings_of(word.text) {
       @add_matches(edit found, passage.words, first, reading)
     }

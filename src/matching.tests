@@ -1,3 +1,5 @@
+import json
+import ./mutations { MutationTable }
 import ./headings { Heading, Name }
 import ./welsh
 
@@ -23,6 +25,20 @@ test "a word is matched to every heading that it could be" {
   expect find([place("Llan"), place("Glan")], ["i Lan"]) == ["Glan=Lan@[1]", "Llan=Lan@[1]"]
   expect find([place("Bangor"), place("Prifysgol Bangor")], ["i Brifysgol Bangor"])
     == ["Prifysgol Bangor=Brifysgol Bangor@[1]", "Bangor=Bangor@[1]"]
+}
+
+// This applies the table forward, from each heading, where the service works back from the word.
+test "every first letter, under every mutation, finds exactly the headings that it could be" {
+  table = json.decode<MutationTable>(welsh.mutations_json()).mutations
+  letters = welsh.letters().table.letters.map(letter => "{letter}")
+  known = letters.map(letter => place("{letter}an"))
+  for written in letters + table.map(it => "{it.to}") {
+    sources = letters.filter(
+      letter => letter == written or table.any(it => it.from == letter and it.to == written)
+    )
+    expect find(known, ["{written}an"]).sorted()
+      == sources.map(letter => "{letter}an={written}an@[1]").sorted()
+  }
 }
 
 test "a name of several words may go over the page, but not over a full stop" {

@@ -40,9 +40,26 @@ fn begins_with_letters(alphabet: Alphabet, word: Str, beginning: Str) -> Bool {
   so_far == beginning
 }
 
+// Whether the word is the reading's radical, or what one of the table's mutations makes of that.
+pub spec fn Language.may_read(self, word: [u8], reading: Reading) -> Bool {
+  radical = reading.radical
+  if reading.mutation is none { return word == radical.bytes }
+  any mutation in @mutations {
+    reading.mutation == some(mutation.name)
+      and mutation.from.bytes.is_prefix_of(radical.bytes)
+      and word == mutation.to.bytes + radical.bytes[mutation.from.size..]
+      and begins_with_letters(@alphabet, radical, mutation.from) returns _
+      and begins_with_letters(@alphabet, radical, mutation.from)
+  }
+}
+
 // Every way to read a folded word, beginning with the word itself. Most aren't real words, and it's
 // for the caller to look them up.
 pub fn Language.readings(self, word: Str) -> List<Reading> {
+  claim every reading: Reading {
+    if @may_read(word.bytes, reading) { result.has(reading) }
+  }
+
   var found: List<Reading> = [Reading { radical: word, mutation: none }]
   for mutation in @mutations {
     rest = word.strip_prefix(mutation.to) else continue

@@ -68,10 +68,28 @@ pub fn is_one(text: Str) -> Bool {
   split(text) is [word] and word.start == 0 and word.end == text.size
 }
 
+// The first `count` words, with the links between them.
+pub spec fn joined(all: [Word], count: Int) -> [u8] {
+  decreases max(count, 0)
+
+  word = all.get(count - 1) else return []
+  if count == 1 {
+    word.text.bytes
+  } else {
+    joined(all, count - 1) + word.link.bytes + word.text.bytes
+  }
+}
+
 // The phrases that lead up to a name, such as "ysgol", "ysgol y" and "ysgol y graig".
 pub fn phrase_steps(name: Str) -> List<Text> {
+  claim result.size == split(name).size
+  claim every at, step in result { step.bytes == joined(split(name), at + 1) }
+
+  all = split(name)
   var steps = List<Text>()
-  for word in split(name) {
+  for done, word in all {
+    invariant steps.size == done and every at, step in steps { step.bytes == joined(all, at + 1) }
+
     steps.push(
       if steps.last() is some(so_far) { so_far + word.link + word.text } else { word.text }
     )
@@ -81,4 +99,8 @@ pub fn phrase_steps(name: Str) -> List<Text> {
 }
 
 // What a name is matched by. It's empty if the name has no words.
-pub fn phrase(name: Str) -> Text { phrase_steps(name).last() else "" }
+pub fn phrase(name: Str) -> Text {
+  claim result.bytes == joined(split(name), split(name).size)
+
+  phrase_steps(name).last() else ""
+}
