@@ -10,6 +10,15 @@ import ./words
 // other names that the article used.
 pub data Citation { pages: List<PageNumber> = [], see_from: List<Text> = [] }
 
+pub fn Citation.add(edit self, pages: [PageNumber], see_from: Text?) {
+  claim every page: PageNumber {
+    @pages.has(page) == ((old @pages).has(page) or pages.has(page))
+  }
+
+  for page in pages { @pages.push_unique(page) }
+  if see_from is some(phrase) { @see_from.push_unique(phrase) }
+}
+
 type CitationKey = (Text, Int, Text)  // the heading, the issue and the article
 data CitationIndexes { article: store.Index<Text>, see_from: store.Index<LineKey> }
 

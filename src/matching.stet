@@ -37,7 +37,14 @@ pub fn Passage.context(self, first: Int, end: Int) -> Str {
   @quote(max(first - 6, 0), min(end + 6, @words.size))
 }
 
+// Whether one of the words `first..end` is on this page.
+pub spec fn Passage.is_on(self, first: Int, end: Int, page: PageNumber) -> Bool {
+  any at, number in @pages { first <= at < end and number == page }
+}
+
 pub fn Passage.pages_of(self, first: Int, end: Int) -> List<PageNumber> {
+  claim every page: PageNumber { result.has(page) == @is_on(first, end, page) }
+
   var pages = copy @pages[first..end]
   pages.dedup()
   pages

@@ -1,9 +1,11 @@
 // The changes that readers can see. Each brings the index up to date in the same change.
 import error
 import ./alphabet { Alphabet }
+import ./articles { PageNumber }
 import ./headings { Heading }
 import ./index { Citation }
-import ./matching { Match, Passage }
+import ./matching { Match, Matcher, Occurrence, Passage }
+import ./review { Review }
 import ./state { State }
 
 fn relist(edit state: State, ids: [Text], alphabet: Alphabet) {
@@ -13,15 +15,64 @@ fn relist(edit state: State, ids: [Text], alphabet: Alphabet) {
   }
 }
 
+// The matches that go into the index, or none while a question is open.
+fn accepted_in(edit matcher: Matcher, passage: Passage, review: Review) -> List<Match>? {
+  // If the text could give one of a match's words to another heading, an editor chose that match.
+  claim if succeeds and result is some(indexed) {
+    every found in indexed {
+      every rival: Occurrence {
+        if rival.is_in(passage, matcher.language, matcher.headings)
+            and rival.naming.id != found.heading
+            and rival.first < found.end
+            and found.first < rival.end() {
+          review.verdict(found) == some(true)
+        }
+      }
+    }
+  }
+
+  // Wherever the text names a heading, that's indexed unless an editor turned it down.
+  claim if succeeds and result is some(indexed) {
+    every it: Occurrence {
+      if it.is_in(passage, matcher.language, matcher.headings) {
+        it.is_among(indexed) or review.has_turned_down(it.first, it.naming.id)
+      }
+    }
+  }
+
+  review.settled(matcher.matches(passage))
+}
+
+// Each heading is cited on the pages of its matches, and on no others.
 fn citations_for(matches: [Match], passage: Passage) -> Map<Text, Citation> {
+  claim every heading: Text {
+    every page: PageNumber {
+      is_cited(result, heading, page) == any found in matches {
+        found.heading == heading and passage.is_on(found.first, found.end, page)
+      }
+    }
+  }
+
   var citations = Map<Text, Citation>()
-  for found in matches {
-    edit citation = citations.get_or_insert(found.heading, Citation {})
-    for page in passage.pages_of(found.first, found.end) { citation.pages.push_unique(page) }
-    if found.see_from is some(phrase) { citation.see_from.push_unique(phrase) }
+  for at, found in matches {
+    invariant every heading: Text {
+      every page: PageNumber {
+        is_cited(citations, heading, page) == any done in 0..at {
+          matches[done].heading == heading
+            and passage.is_on(matches[done].first, matches[done].end, page)
+        }
+      }
+    }
+
+    citations.get_or_insert(found.heading, Citation {})
+      .add(passage.pages_of(found.first, found.end), found.see_from)
   }
 
   citations
+}
+
+spec fn is_cited(citations: Map<Text, Citation>, heading: Text, page: PageNumber) -> Bool {
+  citations.get(heading) is some(citation) and citation.pages.has(page)
 }
 
 // The citations of each article that a release would publish.
@@ -30,7 +81,7 @@ fn plan_release(state: State, issue: Int) -> Map<Text, Map<Text, Citation>> {
   for (id, article) in state.articles.in_issue(issue) {
     if article.status is :withdrawn { continue }
     passage = Passage(state.articles.pages(id))
-    matches = state.articles.review(id).settled(matcher.matches(passage))
+    matches = accepted_in(edit matcher, passage, state.articles.review(id))
       else fail error.with_field(
         error.conflict("has a word that is waiting for an editor's choice", code: "open_questions"),
         "articles.{id}",

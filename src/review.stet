@@ -6,6 +6,10 @@ import ./matching { Match, Matches }
 // Matches that overlap, directly or through one another. An editor decides them together.
 pub data Proposal { matches: List<Match> }
 
+spec fn Proposal.has_one_heading(self) -> Bool {
+  every found in @matches { found.heading == @matches[0].heading }
+}
+
 // Where the words that it's about begin and end.
 pub fn Proposal.span(self) -> (Int, Int) {
   claim every found in @matches { result.0 <= found.first and found.end <= result.1 }
@@ -17,6 +21,15 @@ pub fn Proposal.span(self) -> (Int, Int) {
 
 spec fn overlap(a: Match, b: Match) -> Bool { a.first < b.end and b.first < a.end }
 
+// Whether no word is matched by two headings.
+spec fn has_no_rivals(matches: [Match]) -> Bool {
+  every a in matches {
+    a.first < a.end and every b in matches {
+      if overlap(a, b) { a.heading == b.heading }
+    }
+  }
+}
+
 // Returns where the run of overlapping matches that begins at `from` ends.
 fn end_of_run(matches: Matches, from: Int) -> Int {
   require 0 <= from < matches.size
@@ -25,9 +38,17 @@ fn end_of_run(matches: Matches, from: Int) -> Int {
     every j in result..matches.size { matches[i].end <= matches[j].first }
   }
 
+  claim if has_no_rivals(matches) {
+    every i in from..result { matches[i].heading == matches[from].heading }
+  }
+
   var to = from + 1, reach = matches[from].end
   while to < matches.size and matches[to].first < reach {
     invariant every i in from..to { matches[i].end <= reach }
+    invariant any i in from..to { matches[i].end == reach }
+    invariant if has_no_rivals(matches) {
+      every i in from..to { matches[i].heading == matches[from].heading }
+    }
 
     reach = max(reach, matches[to].end)
     to += 1
@@ -60,6 +81,9 @@ pub fn proposals(matches: Matches) -> List<Proposal> {
   }
 
   claim every proposal in result { is_whole(proposal.matches, matches) }
+  claim if has_no_rivals(matches) {
+    every proposal in result { proposal.has_one_heading() }
+  }
 
   var all = List<Proposal>(), from = 0
   while from < matches.size {
@@ -93,10 +117,14 @@ fn Review.reach(self, key: (Int, Text)) -> Int { @reaches.get(key) else (key.0 +
 
 // An edit can make a heading run on into words that the editor wasn't asked about. It's then no
 // longer accepted, though one that was turned down stays so.
-fn Review.verdict(self, found: Match) -> Bool? {
+pub fn Review.verdict(self, found: Match) -> Bool? {
   key = (found.first, found.heading)
   is_accepted = try @verdicts.get(key)
   if is_accepted and found.end > @reach(key) { none } else { is_accepted }
+}
+
+pub spec fn Review.has_turned_down(self, first: Size, heading: Text) -> Bool {
+  @verdicts.get((first, heading)) == some(false)
 }
 
 // A `proposed` entry goes in unless an editor turns it down. A `question` holds up the release.
@@ -200,6 +228,11 @@ pub fn Review.settled(self, matches: Matches) -> List<Match>? {
 
   // Once editors have decided everything, nothing waits.
   claim if matches.all(it => @verdict(it) is not none) { result is not none }
+
+  // Nor does anything in a new article whose headings share no word.
+  claim if @verdicts.is_empty() and @doubted.is_empty() and has_no_rivals(matches) {
+    result is not none
+  }
 
   all = proposals(matches)
   if all.any(proposal => @standing(proposal) is :question) { return none }
