@@ -112,6 +112,8 @@ pub Review is Equal
 
 pub fn Review.new() -> Review { Review {} }
 
+pub fn Review.has_choices(self) -> Bool { not @verdicts.is_empty() }
+
 // A verdict that was saved before there were `reaches` is good for one word.
 fn Review.reach(self, key: (Int, Text)) -> Int { @reaches.get(key) else (key.0 + 1) }
 

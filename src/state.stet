@@ -67,26 +67,39 @@ pub State is saved_state.Stored {
       and index.lines.all_changes(before.index.lines, (_, _, _) => by_editor)
       and index.issue_titles.all_changes(before.index.issue_titles, (_, _, _) => by_editor)
       and issues.all_changes(before.issues, (_, _, _) => by_editor)
-    tx.guard_rule("volunteers change nothing but drafts", editors_only)
+    kept_editors_only = tx.keeps_rule("volunteers change nothing but drafts", editors_only)
+    proved require kept_editors_only
 
     own_drafts = articles.rows.all_changes(before.articles.rows, (_, was, now) => {
       (was is not some(old_row) or access.may_change(tx, old_row))
         and (now is not some(new_row) or access.may_change(tx, new_row))
     })
 
-    tx.guard_rule("a volunteer changes only their own drafts", own_drafts)
+    kept_own_drafts = tx.keeps_rule("a volunteer changes only their own drafts", own_drafts)
+    proved require kept_own_drafts
+
+    editors_choose = articles.reviews.all_changes(before.articles.reviews, (_, _, now) => {
+      by_editor or now is not some(review) or not review.has_choices()
+    })
+
+    kept_editors_choose = tx.keeps_rule("only an editor makes a choice", editors_choose)
+    proved require kept_editors_choose
 
     moves_forward = articles.rows.all_changes(before.articles.rows, (_, was, now) => {
       may_become(was?.status, now?.status)
     })
 
-    tx.guard_rule("an article is a draft first, and withdrawn for good", moves_forward)
+    kept_moves_forward =
+      tx.keeps_rule("an article is a draft first, and withdrawn for good", moves_forward)
+    proved require kept_moves_forward
 
     text_is_fixed = articles.texts.all_changes(before.articles.texts, (id, _, _) => {
       articles.rows.get(id)?.status is none | some(:draft)
     })
 
-    tx.guard_rule("only a draft's text changes", text_is_fixed)
+    kept_text_is_fixed = tx.keeps_rule("only a draft's text changes", text_is_fixed)
+    proved require kept_text_is_fixed
+
     tx.guard_rule("the index cites only published articles", cites_only_published(before, after))
     tx.guard_rule(
       "the index's lines are those that it has pages for",

@@ -3,6 +3,8 @@
 import ./articles { Page }
 import ./headings { Heading }
 import ./index { Citation }
+import ./matching { Match }
+import ./review { Proposal, Review }
 import ./welsh
 
 const eryri = Heading { name: "Eryri", kind: :place, see_from: ["Snowdonia"] }
@@ -44,6 +46,17 @@ test "volunteers change nothing but their own drafts" {
   expect broken_by("gwen", 0, state => state.headings.save("eryri", eryri)).contains("but drafts")
   expect broken_by("gwen", 0, state => state.set_alphabet(welsh.letters())).contains("but drafts")
   expect broken_by("gwen", 0, state => state.index.remove_heading("eryri")).contains("but drafts")
+}
+
+fn choose(edit state: State) {
+  var review = Review()
+  review.decide(Proposal { matches: [Match { first: 0, end: 1, heading: "eryri" }] }, ["eryri"])
+  state.articles.set_review("draft", review)
+}
+
+test "a volunteer can't make a choice, even in their own draft" {
+  expect broken_by("gwen", 0, choose).contains("makes a choice")
+  expect broken_by_editor(choose) == ""
 }
 
 test "an article can't skip being a draft, or come back once withdrawn" {

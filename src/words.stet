@@ -52,6 +52,8 @@ fn link_for(gap: Str) -> Text {
 }
 
 pub fn split(text: Str) -> List<Word> {
+  claim terminates
+
   var found = List<Word>(), rest = text
   loop {
     (gap, from_word) = unicode.split_prefix_where(rest, c => not begins_word(c))
@@ -59,6 +61,7 @@ pub fn split(text: Str) -> List<Word> {
     (word, after) = unicode.split_prefix_where(from_word, continues_word)
     start = text.size - from_word.size
     found.push(Word { text: fold(word), link: link_for(gap), start, end: start + word.size })
+    prove after.size < rest.size
     rest = after
   }
 }
