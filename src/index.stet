@@ -19,11 +19,20 @@ pub fn Citation.add(edit self, pages: [PageNumber], see_from: Text?) {
   if see_from is some(phrase) { @see_from.push_unique(phrase) }
 }
 
-type CitationKey = (Text, Int, Text)  // the heading, the issue and the article
+pub type CitationKey = (Text, Int, Text)  // the heading, the issue and the article
 data CitationIndexes { article: store.Index<Text>, see_from: store.Index<LineKey> }
 
 CitationIndexes is store.Indexes<CitationKey, Citation> {
   fn add_keys(edit self, key: CitationKey, citation: Citation) {
+    claim every id: Text {
+      @article.has(id) == ((old self).article.has(id) or id == key.2)
+    }
+
+    claim every line: LineKey {
+      @see_from.has(line)
+        == ((old self).see_from.has(line) or (line.0 == key.0 and citation.see_from.has(line.1)))
+    }
+
     (heading, _, article) = key
     @article.add(article)
     for phrase in citation.see_from { @see_from.add((heading, phrase)) }
@@ -118,8 +127,32 @@ pub fn Index.cite(
   article: Str,
   citations: Map<Text, Citation>,
 ) -> List<Text> {
+  claim identical(@lines, old @lines) and identical(@issue_titles, old @issue_titles)
+  claim every key: CitationKey {
+    @citations.row(key)
+      == if key.2 == article and (key.1 == issue or not citations.has(key.0)) {
+        citations.get(key.0)
+      } else {
+        (old @citations).row(key)
+      }
+  }
+
+  claim every key: CitationKey {
+    result.has(key.0) or @citations.row(key) == (old @citations).row(key)
+  }
+
   var changed = List<Text>()
-  for key in @citations.all_with_key(it => it.article, article).keys() {
+  cited = @citations.all_with_key(it => it.article, article).keys()
+  for at, key in cited {
+    invariant every other: CitationKey {
+      @citations.row(other)
+        == if cited[..at].has(other) and not citations.has(other.0) {
+          none
+        } else {
+          (old @citations).row(other)
+        }
+    }
+
     if not citations.has(key.0) {
       @citations.remove(key)
       changed.push(key.0)
@@ -127,6 +160,17 @@ pub fn Index.cite(
   }
 
   for heading, citation in citations {
+    invariant every key: CitationKey {
+      @citations.row(key)
+        == if key.2 == article
+            and not _rest.has(key.0)
+            and (key.1 == issue or not citations.has(key.0)) {
+              citations.get(key.0)
+            } else {
+              (old @citations).row(key)
+            }
+    }
+
     if @citations.get((heading, issue, article)) != some(citation) {
       @citations.put((heading, issue, article), citation)
       changed.push(heading)
@@ -136,9 +180,26 @@ pub fn Index.cite(
   changed
 }
 
+pub spec fn Index.has_support(self, line: LineKey) -> Bool {
+  any key: CitationKey {
+    key.0 == line.0
+      and @citations.row(key) is some(citation)
+      and (line.1 == own_line or citation.see_from.has(line.1))
+  }
+}
+
+pub spec fn Index.has_line(self, line: LineKey) -> Bool { @lines.row(line) is not none }
+
+// A line needs a citation, and a heading that's cited has its own line.
+pub spec fn Index.is_right_about(self, line: LineKey) -> Bool {
+  if @has_line(line) { @has_support(line) } else { line.1 != own_line or not @has_support(line) }
+}
+
 // Whether a published article supports this line. Another name needs an article that used it, since
 // an editor may have added that name for a draft.
 pub fn Index.supports(self, key: LineKey) -> Bool {
+  claim result == @has_support(key)
+
   (heading, phrase) = key
   if phrase == own_line { return @citations.count_under(heading) > 0 }
   @citations.count_by(it => it.see_from, key) > 0
@@ -146,23 +207,86 @@ pub fn Index.supports(self, key: LineKey) -> Bool {
 
 // Makes a heading's lines agree with the heading, the alphabet and its citations.
 pub fn Index.relist(edit self, id: Str, heading: Heading, alphabet: Alphabet) {
+  claim identical(@citations, old @citations) and identical(@issue_titles, old @issue_titles)
+  claim every line: LineKey {
+    if line.0 == id { @is_right_about(line) } else { @lines.row(line) == (old @lines).row(line) }
+  }
+
+  claim every name in heading.see_from {
+    if @has_support((id, words.phrase(name))) { @has_line((id, words.phrase(name))) }
+  }
+
+  wanted = @lines_for(id, heading, alphabet)
+  @replace_lines(id, wanted)
+}
+
+fn Index.lines_for(self, id: Str, heading: Heading, alphabet: Alphabet) -> Map<LineKey, Line> {
+  claim every key, _ in result { key.0 == id and @has_support(key) }
+  claim if @has_support((id, own_line)) { result.has((id, own_line)) }
+  claim every name in heading.see_from {
+    if @has_support((id, words.phrase(name))) { result.has((id, words.phrase(name))) }
+  }
+
   var wanted = Map<LineKey, Line>()
   if @supports((id, own_line)) { wanted[(id, own_line)] = Line.for_heading(heading, alphabet) }
-  for name in heading.see_from {
+  for at, name in heading.see_from {
+    invariant every key, _ in wanted { key.0 == id and @has_support(key) }
+    invariant every done in heading.see_from[..at] {
+      if @has_support((id, words.phrase(done))) { wanted.has((id, words.phrase(done))) }
+    }
+
     key: LineKey = (id, words.phrase(name))
     if @supports(key) { wanted[key] = Line.for_other_name(name, heading, alphabet) }
   }
 
-  for key in @lines.all().under(id).keys() {
+  wanted
+}
+
+fn Index.replace_lines(edit self, id: Str, wanted: Map<LineKey, Line>) {
+  proved require every key, _ in wanted { key.0 == id }
+  claim identical(@citations, old @citations) and identical(@issue_titles, old @issue_titles)
+  claim every key: LineKey {
+    @lines.row(key) == if key.0 == id { wanted.get(key) } else { (old @lines).row(key) }
+  }
+
+  listed = @lines.all().under(id).keys()
+  for at, key in listed {
+    invariant every other: LineKey {
+      @lines.row(other)
+        == if listed[..at].has(other) and not wanted.has(other) {
+          none
+        } else {
+          (old @lines).row(other)
+        }
+    }
+
     if not wanted.has(key) { @lines.remove(key) }
   }
 
   for key, line in wanted {
+    invariant every other: LineKey {
+      @lines.row(other)
+        == if other.0 == id and not _rest.has(other) {
+          wanted.get(other)
+        } else {
+          (old @lines).row(other)
+        }
+    }
+
     if @lines.get(key) != some(line) { @lines.put(key, line) }
   }
 }
 
 pub fn Index.remove_heading(edit self, id: Str) {
+  claim identical(@issue_titles, old @issue_titles)
+  claim every key: CitationKey {
+    @citations.row(key) == if key.0 == id { none } else { (old @citations).row(key) }
+  }
+
+  claim every key: LineKey {
+    @lines.row(key) == if key.0 == id { none } else { (old @lines).row(key) }
+  }
+
   _ = @citations.remove_range(:under(id))
   _ = @lines.remove_range(:under(id))
 }

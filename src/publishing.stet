@@ -3,13 +3,37 @@ import error
 import ./alphabet { Alphabet }
 import ./articles { PageNumber }
 import ./headings { Heading }
-import ./index { Citation }
+import ./index { Citation, CitationKey, LineKey }
 import ./matching { Match, Matcher, Occurrence, Passage }
 import ./review { Review }
 import ./state { State }
 
 fn relist(edit state: State, ids: [Text], alphabet: Alphabet) {
-  for id in Set.of(ids) {
+  claim identical(state.index.citations, old state.index.citations)
+  claim identical(state.index.issue_titles, old state.index.issue_titles)
+  claim every line: LineKey {
+    if ids.has(line.0) {
+      state.index.is_right_about(line)
+    } else {
+      state.index.lines.row(line) == (old state).index.lines.row(line)
+    }
+  }
+
+  claim every id in ids { state.has_see_lines(id) }
+
+  distinct = Set.of(ids)
+  for id in distinct {
+    invariant identical(state.index.citations, old state.index.citations)
+    invariant every line: LineKey {
+      if ids.has(line.0) and not _rest.has(line.0) {
+        state.index.is_right_about(line)
+      } else {
+        state.index.lines.row(line) == (old state).index.lines.row(line)
+      }
+    }
+
+    invariant every done in ids { _rest.has(done) or state.has_see_lines(done) }
+
     heading = state.headings.rows.get(id) else panic("only a heading that exists is cited")
     state.index.relist(id, heading, alphabet)
   }
@@ -108,6 +132,23 @@ pub fn release(edit state: State, number: Int) {
 
 // This is final, so that a later release of the issue can't bring the article back.
 pub fn withdraw(edit state: State, id: Str) {
+  // Any article can be withdrawn.
+  claim succeeds == ((old state).articles.rows.row(id) is not none)
+  claim if succeeds { state.articles.rows.row(id)?.status is some(:withdrawn) }
+
+  // Every other article keeps its citations.
+  claim every key: CitationKey {
+    key.2 == id or state.index.citations.row(key) == (old state).index.citations.row(key)
+  }
+
+  // So a "see" line stays while one of those uses its name.
+  claim every heading: Text {
+    if (old state).has_see_lines(heading) { state.has_see_lines(heading) }
+  }
+
+  // Its own citations go, and a heading stays listed exactly if it has others.
+  claim if (old state).is_sound() { state.is_sound() }
+
   article = state.articles.get(id)
   state.articles.withdraw(id)
   if article.status is :published {

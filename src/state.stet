@@ -6,10 +6,11 @@ import ./access
 import ./alphabet { Alphabet, AlphabetTable }
 import ./articles { Articles, Status }
 import ./headings { Headings }
-import ./index { Index }
+import ./index { CitationKey, Index, LineKey }
 import ./issues { Issue }
 import ./matching { Matcher }
 import ./mutations { Language, MutationTable }
+import ./words
 
 pub type State {
   // These have one row each, under `current`. A plain field would be copied by every change.
@@ -51,6 +52,35 @@ pub fn State.matcher(self) -> Matcher {
     else fail error.conflict("supply the alphabet and the mutations first", code: "no_tables")
   Matcher(language, @headings)
 }
+
+// Whether the index rests on published articles alone, and has no entry that's empty or missing.
+pub spec fn State.is_sound(self) -> Bool {
+  (every key: CitationKey { @may_cite(key) })
+    and every line: LineKey { @index.is_right_about(line) }
+}
+
+// A citation needs a page, and a published article in a released issue.
+pub spec fn State.may_cite(self, key: CitationKey) -> Bool {
+  (_, issue, id) = key
+  citation = @index.citations.row(key) else return true
+  not citation.pages.is_empty()
+    and @articles.rows.row(id) is some(article)
+    and article.status is :published
+    and article.issue == issue
+    and @index.issue_titles.row(issue) is not none
+}
+
+// Whether each of a heading's other names that a citation uses has its "see" line.
+pub spec fn State.has_see_lines(self, id: Text) -> Bool {
+  heading = @headings.rows.row(id) else return true
+  every name in heading.see_from {
+    if words.phrase(name) returns phrase {
+      if @index.has_support((id, phrase)) { @index.has_line((id, phrase)) }
+    }
+  }
+}
+
+pub proof fn new_state_is_sound() { claim State {}.is_sound() }
 
 pub State is saved_state.Stored {
   keeps_members = true
