@@ -44,6 +44,7 @@ pub spec fn Passage.is_on(self, first: Int, end: Int, page: PageNumber) -> Bool 
 
 pub fn Passage.pages_of(self, first: Int, end: Int) -> List<PageNumber> {
   claim every page: PageNumber { result.has(page) == @is_on(first, end, page) }
+  claim if first < end { not result.is_empty() }
 
   var pages = copy @pages[first..end]
   pages.dedup()
@@ -58,7 +59,7 @@ pub data Match {
   heading: Text,
   see_from: Text? = none,
   mutation: Text? = none,
-}
+} where first < end
 
 pub type Matches = List<Match> where every i in 1..it.size { it[i - 1].first <= it[i].first }
 

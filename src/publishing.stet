@@ -77,6 +77,8 @@ fn citations_for(matches: [Match], passage: Passage) -> Map<Text, Citation> {
     }
   }
 
+  claim every _, citation in result { not citation.pages.is_empty() }
+
   var citations = Map<Text, Citation>()
   for at, found in matches {
     invariant every heading: Text {
@@ -101,6 +103,13 @@ spec fn is_cited(citations: Map<Text, Citation>, heading: Text, page: PageNumber
 
 // The citations of each article that a release would publish.
 fn plan_release(state: State, issue: Int) -> Map<Text, Map<Text, Citation>> {
+  claim if succeeds {
+    every id, citations in result {
+      state.articles.rows.row(id)?.issue == some(issue)
+        and every _, citation in citations { not citation.pages.is_empty() }
+    }
+  }
+
   var matcher = state.matcher(), plan = Map<Text, Map<Text, Citation>>()
   for (id, article) in state.articles.in_issue(issue) {
     if article.status is :withdrawn { continue }
@@ -119,14 +128,28 @@ fn plan_release(state: State, issue: Int) -> Map<Text, Map<Text, Citation>> {
 
 // Publishes an issue's drafts, and indexes all of its articles by today's headings and choices.
 pub fn release(edit state: State, number: Int) {
+  claim if succeeds and (old state).is_sound() { state.is_sound() }
+
   issue = error.found(state.issues.get(number))
+  plan = plan_release(state, number)
+  state.index.add_issue(number, issue.title)
   var changed = List<Text>()
-  for id, citations in plan_release(state, number) {
+  for id, citations in plan {
+    invariant identical(state.index.lines, old state.index.lines)
+    invariant every planned, _ in plan { state.articles.rows.row(planned)?.issue == some(number) }
+    invariant state.index.issue_titles.row(number) is not none
+    invariant if (old state).is_sound() {
+      every key: CitationKey { state.may_cite(key) }
+    }
+
+    invariant every key: CitationKey {
+      changed.has(key.0) or state.index.citations.row(key) == (old state).index.citations.row(key)
+    }
+
     state.articles.publish(id)
     changed.append(state.index.cite(number, id, citations))
   }
 
-  state.index.add_issue(number, issue.title)
   relist(edit state, changed, state.alphabet_in_use())
 }
 
@@ -158,17 +181,23 @@ pub fn withdraw(edit state: State, id: Str) {
 }
 
 pub fn set_alphabet(edit state: State, alphabet: Alphabet) {
+  claim if (old state).is_sound() { state.is_sound() }
+
   state.set_alphabet(alphabet)
   relist(edit state, state.index.listed_headings(), alphabet)
 }
 
 pub fn revise_heading(edit state: State, id: Str, heading: Heading) {
+  claim if (old state).is_sound() { state.is_sound() }
+
   if not state.headings.rows.has(id) { fail error.not_found() }
   state.headings.save(id, heading)
   if state.index.lists(id) { relist(edit state, [id], state.alphabet_in_use()) }
 }
 
 pub fn remove_heading(edit state: State, id: Str) {
+  claim if (old state).is_sound() { state.is_sound() }
+
   if not state.headings.rows.has(id) { fail error.not_found() }
   state.headings.remove(id)
   state.index.remove_heading(id)

@@ -24,7 +24,7 @@ spec fn overlap(a: Match, b: Match) -> Bool { a.first < b.end and b.first < a.en
 // Whether no word is matched by two headings.
 spec fn has_no_rivals(matches: [Match]) -> Bool {
   every a in matches {
-    a.first < a.end and every b in matches {
+    every b in matches {
       if overlap(a, b) { a.heading == b.heading }
     }
   }

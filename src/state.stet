@@ -135,6 +135,11 @@ pub State is saved_state.Stored {
       "the index's lines are those that it has pages for",
       index.lines_follow_citations(before.index),
     )
+
+    // This covers more than those two guards do, but it takes the saved rows to be sound.
+    if not tx.skips_proof {
+      proved require if before.is_sound() { after.is_sound() }
+    }
   }
 }
 
