@@ -2,7 +2,7 @@
 import json { Json }
 import ./articles { PageNumber }
 import ./headings { Kind }
-import ./index { Index, Line, LineKey, own_line }
+import ./index { CitationKey, Index, Line, LineKey, own_line }
 import ./page_ranges { PageRange }
 import ./search { Search }
 
@@ -27,22 +27,91 @@ pub Entry is Json { tag = :member("type") }
 
 pub data EntryList is Json { entries: List<Entry>, next: Text? }
 
-// Pages fold across an issue's articles, but never from one issue into the next.
-fn locators(index: Index, heading: Str) -> List<Locator> {
-  var pages_by_issue = Map<Int, List<PageNumber>>()
-  for row in index.citations.all().under(heading) {
-    pages_by_issue.get_or_insert(row.key().1, []).extend(row.value().pages)
+// Whether some article cites the heading on this page of this issue.
+spec fn is_cited(index: Index, heading: [u8], issue: Int, page: PageNumber) -> Bool {
+  any key: CitationKey {
+    key.0.bytes == heading
+      and key.1 == issue
+      and index.citations.row(key) is some(citation)
+      and citation.pages.has(page)
+  }
+}
+
+spec fn Locator.has(self, issue: Int, page: PageNumber) -> Bool {
+  @issue == issue and any range in @ranges { range.first <= page <= range.last }
+}
+
+// Whether these have every page on which the heading is cited, and no other.
+spec fn are_pages_of(index: Index, heading: [u8], all: [Locator]) -> Bool {
+  every issue: Int {
+    every page: PageNumber {
+      is_cited(index, heading, issue, page) == any it in all { it.has(issue, page) }
+    }
+  }
+}
+
+// Whether an entry has the right pages, and names only headings that are listed.
+spec fn is_right(index: Index, entry: Entry) -> Bool {
+  match entry {
+    :heading(heading) => index.has_line((heading.id, own_line))
+      and are_pages_of(index, heading.id.bytes, heading.issues)
+      and every other in heading.see_also { index.has_line((other.id, own_line)) }
+    :see(line) => index.has_line((line.see.id, own_line))
+  }
+}
+
+fn pages_by_issue(index: Index, heading: Str) -> Map<Int, List<PageNumber>> {
+  claim every issue: Int {
+    every page: PageNumber {
+      is_cited(index, heading.bytes, issue, page)
+        == (result.get(issue) is some(pages) and pages.has(page))
+    }
   }
 
-  pages_by_issue.map((issue, pages) => {
-    title = index.issue_titles.get(issue) else panic("only a released issue is cited")
-    ranges = page_ranges.fold(pages)
-    Locator { issue, title, pages: page_ranges.text(ranges), ranges }
-  })
+  rows = index.citations.all().under(heading).to_list()
+  var gathered = Map<Int, List<PageNumber>>()
+  for at, (key, citation) in rows {
+    invariant every issue: Int {
+      every page: PageNumber {
+        (gathered.get(issue) is some(pages) and pages.has(page))
+          == any done in 0..at { rows[done].0.1 == issue and rows[done].1.pages.has(page) }
+      }
+    }
+
+    gathered.get_or_insert(key.1, []).extend(citation.pages)
+  }
+
+  gathered
+}
+
+fn locator(index: Index, issue: Int, pages: [PageNumber]) -> Locator {
+  claim result.issue == issue
+  claim every page: PageNumber { result.has(issue, page) == pages.has(page) }
+
+  title = index.issue_titles.get(issue) else panic("only a released issue is cited")
+  ranges = page_ranges.fold(pages)
+  Locator { issue, title, pages: page_ranges.text(ranges), ranges }
+}
+
+// Pages fold across an issue's articles, but never from one issue into the next.
+fn locators(index: Index, heading: Str) -> List<Locator> {
+  claim are_pages_of(index, heading.bytes, result)
+
+  pages_by_issue(index, heading).map((issue, pages) => locator(index, issue, pages))
 }
 
 // Every reference is made here, in the index's order. Headings that aren't listed are left out.
 fn references(index: Index, ids: [Text]) -> List<Reference> {
+  claim every reference in result {
+    ids.has(reference.id) and index.has_line((reference.id, own_line))
+  }
+
+  claim every id in ids {
+    if index.has_line((id, own_line)) {
+      any reference in result { reference.id == id }
+    }
+  }
+
   listed = ids.filter_map(id => (id, try index.lines.get((id, own_line))))
   listed
     .sorted_by(((_, line)) => line.sort_key[..])
@@ -60,7 +129,11 @@ fn heading_entry(index: Index, id: Str, line: Line) -> HeadingEntry {
   }
 }
 
-fn entry(index: Index, key: LineKey, line: Line) -> Entry {
+// Returns none if the search doesn't find this line.
+fn entry(index: Index, search: Search, key: LineKey, line: Line) -> Entry? {
+  claim if index.has_line(key) and result is some(found) { is_right(index, found) }
+
+  if not search.finds(line) { return none }
   (id, phrase) = key
   if phrase == own_line { return :heading(heading_entry(index, id, line)) }
   [see] = references(index, [id]) else panic("the citation behind this line also lists its heading")
@@ -68,14 +141,18 @@ fn entry(index: Index, key: LineKey, line: Line) -> Entry {
 }
 
 pub fn find(index: Index, id: Str) -> Entry? {
+  claim (result is not none) == index.has_line((id, own_line))
+  claim if result is some(found) {
+    found is :heading(heading) and heading.id == id and is_right(index, found)
+  }
+
   :heading(heading_entry(index, id, try index.lines.get((id, own_line))))
 }
 
 pub fn list(index: Index, search: Search, cursor: Str, limit: Int) -> EntryList {
-  lines = index.lines.all_by(it => it.order).with_prefix(search.key_prefix)
-  page = lines.page<Entry>(cursor, limit, (key, line) => {
-    if search.finds(line) { entry(index, key, line) } else { none }
-  })
+  claim every found in result.entries { is_right(index, found) }
 
+  lines = index.lines.all_by(it => it.order).with_prefix(search.key_prefix)
+  page = lines.page<Entry>(cursor, limit, (key, line) => entry(index, search, key, line))
   EntryList { entries: page.items, next: page.next }
 }

@@ -6,7 +6,7 @@ import ./access
 import ./alphabet { Alphabet, AlphabetTable }
 import ./articles { Articles, Status }
 import ./headings { Headings }
-import ./index { CitationKey, Index, LineKey }
+import ./index { CitationKey, Index, LineKey, own_line }
 import ./issues { Issue }
 import ./matching { Matcher }
 import ./mutations { Language, MutationTable }
@@ -77,6 +77,18 @@ pub spec fn State.has_see_lines(self, id: Text) -> Bool {
     if words.phrase(name) returns phrase {
       if @index.has_support((id, phrase)) { @index.has_line((id, phrase)) }
     }
+  }
+}
+
+// In a sound index, whatever is listed has a page of a published article to turn to.
+pub proof fn lines_lead_to_pages(state: State, line: LineKey) {
+  require state.is_sound(), state.index.has_line(line)
+  claim any key: CitationKey {
+    key.0 == line.0
+      and state.articles.rows.row(key.2)?.status is some(:published)
+      and state.index.citations.row(key) is some(citation)
+      and not citation.pages.is_empty()
+      and (line.1 == own_line or citation.see_from.has(line.1))
   }
 }
 
