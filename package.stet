@@ -7,3 +7,5 @@ limits src/main.stet
   // `including` lets an operator link a subfolder to another disk, which they name in MORE_DATA.
   may edit ($DATA or data) including $MORE_DATA
   nobody may use saved_state.Tx.skip_proof
+  // A new public route has to be added to the proof in src/reader_replies.stet.
+  only src/accounts, src/index_routes may use http.Anyone.admit, http.IfSignedIn.admit, http.Visitor.admit

@@ -102,12 +102,13 @@ pub State is saved_state.Stored {
     State { alphabets, mutation_tables, headings, issues, articles, index } = after
 
     by_editor = access.is_by_editor(tx)
-    editors_only = alphabets.all_changes(before.alphabets, (_, _, _) => by_editor)
-      and mutation_tables.all_changes(before.mutation_tables, (_, _, _) => by_editor)
+    readers_see_no_change = alphabets.all_changes(before.alphabets, (_, _, _) => false)
+      and mutation_tables.all_changes(before.mutation_tables, (_, _, _) => false)
+      and index.citations.all_changes(before.index.citations, (_, _, _) => false)
+      and index.lines.all_changes(before.index.lines, (_, _, _) => false)
+      and index.issue_titles.all_changes(before.index.issue_titles, (_, _, _) => false)
+    editors_only = (by_editor or readers_see_no_change)
       and headings.rows.all_changes(before.headings.rows, (_, _, _) => by_editor)
-      and index.citations.all_changes(before.index.citations, (_, _, _) => by_editor)
-      and index.lines.all_changes(before.index.lines, (_, _, _) => by_editor)
-      and index.issue_titles.all_changes(before.index.issue_titles, (_, _, _) => by_editor)
       and issues.all_changes(before.issues, (_, _, _) => by_editor)
     kept_editors_only = tx.keeps_rule("volunteers change nothing but drafts", editors_only)
     proved require kept_editors_only
@@ -126,6 +127,18 @@ pub State is saved_state.Stored {
 
     kept_editors_choose = tx.keeps_rule("only an editor makes a choice", editors_choose)
     proved require kept_editors_choose
+
+    is_no_drafting = articles.texts.all_changes(before.articles.texts, (_, _, _) => false)
+      and articles.reviews.all_changes(before.articles.reviews, (_, _, _) => false)
+      and articles.rows.all_changes(before.articles.rows, (_, was, now) => {
+        was?.status is some(:published) or now?.status is some(:published)
+      })
+
+    kept_drafts_unseen = tx.keeps_rule(
+      "work on a draft changes nothing that readers see",
+      is_no_drafting or readers_see_no_change,
+    )
+    proved require kept_drafts_unseen
 
     moves_forward = articles.rows.all_changes(before.articles.rows, (_, was, now) => {
       may_become(was?.status, now?.status)

@@ -81,6 +81,19 @@ test "the index can't cite a draft, or go on citing a withdrawn article" {
   expect broken_by_editor(state => state.articles.withdraw("published")).contains("only published")
 }
 
+test "work on a draft can't change what readers see, even if an editor does it" {
+  work = each(0..3)
+  expect broken_by_editor(state => {
+    match work {
+      0 => write(edit state, "new", "eleri")
+      1 => choose(edit state)
+      else => state.articles.withdraw("draft")
+    }
+
+    state.index.add_issue(1, "Stori")
+  }).contains("work on a draft")
+}
+
 test "a line can't outlive its citations" {
   expect broken_by_editor(state => { _ = state.index.cite(1, "published", Map()) })
     .contains("lines")
