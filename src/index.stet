@@ -59,6 +59,19 @@ fn search_words(alphabet: Alphabet, shown: Str) -> List<Text> {
   words.split(shown).map(word => alphabet.without_variants(word.text))
 }
 
+// Whether its key is this alphabet's for its name, and on a heading's own line, for its qualifier.
+spec fn Line.is_sorted_by(self, alphabet: Alphabet, key: LineKey) -> Bool {
+  if alphabet.divide(@name) returns name {
+    if key.1 == own_line {
+      if alphabet.divide(@qualifier else "") returns then {
+        alphabet.is_key_for(@sort_key.bytes, name, then)
+      }
+    } else {
+      any then: List<List<Text>> { alphabet.is_key_for(@sort_key.bytes, name, then) }
+    }
+  }
+}
+
 fn Line.for_heading(heading: Heading, alphabet: Alphabet) -> Line {
   claim result.name == heading.name and result.qualifier == heading.qualifier
   claim alphabet.is_key_for(
@@ -190,6 +203,10 @@ pub spec fn Index.has_support(self, line: LineKey) -> Bool {
 
 pub spec fn Index.has_line(self, line: LineKey) -> Bool { @lines.row(line) is not none }
 
+pub spec fn Index.is_sorted_by(self, alphabet: Alphabet, key: LineKey) -> Bool {
+  if @lines.row(key) is some(line) { line.is_sorted_by(alphabet, key) }
+}
+
 // A line needs a citation, and a heading that's cited has its own line.
 pub spec fn Index.is_right_about(self, line: LineKey) -> Bool {
   if @has_line(line) { @has_support(line) } else { line.1 != own_line or not @has_support(line) }
@@ -216,12 +233,17 @@ pub fn Index.relist(edit self, id: Str, heading: Heading, alphabet: Alphabet) {
     if @has_support((id, words.phrase(name))) { @has_line((id, words.phrase(name))) }
   }
 
+  claim every key: LineKey {
+    if key.0 == id { @is_sorted_by(alphabet, key) }
+  }
+
   wanted = @lines_for(id, heading, alphabet)
   @replace_lines(id, wanted)
 }
 
 fn Index.lines_for(self, id: Str, heading: Heading, alphabet: Alphabet) -> Map<LineKey, Line> {
   claim every key, _ in result { key.0 == id and @has_support(key) }
+  claim every key, line in result { line.is_sorted_by(alphabet, key) }
   claim if @has_support((id, own_line)) { result.has((id, own_line)) }
   claim every name in heading.see_from {
     if @has_support((id, words.phrase(name))) { result.has((id, words.phrase(name))) }
@@ -230,13 +252,17 @@ fn Index.lines_for(self, id: Str, heading: Heading, alphabet: Alphabet) -> Map<L
   var wanted = Map<LineKey, Line>()
   if @supports((id, own_line)) { wanted[(id, own_line)] = Line.for_heading(heading, alphabet) }
   for at, name in heading.see_from {
+    invariant if @has_support((id, own_line)) { wanted.has((id, own_line)) }
     invariant every key, _ in wanted { key.0 == id and @has_support(key) }
+    invariant every key, line in wanted { line.is_sorted_by(alphabet, key) }
     invariant every done in heading.see_from[..at] {
       if @has_support((id, words.phrase(done))) { wanted.has((id, words.phrase(done))) }
     }
 
     key: LineKey = (id, words.phrase(name))
-    if @supports(key) { wanted[key] = Line.for_other_name(name, heading, alphabet) }
+    if not wanted.has(key) and @supports(key) {
+      wanted[key] = Line.for_other_name(name, heading, alphabet)
+    }
   }
 
   wanted
@@ -312,5 +338,9 @@ fn Index.is_listed_rightly(self, heading: Str) -> Bool {
 }
 
 pub fn Index.listed_headings(self) -> List<Text> {
+  claim every id: Text {
+    if @has_line((id, own_line)) { result.has(id) }
+  }
+
   @lines.all().keys().filter(key => key.1 == own_line).map(key => key.0)
 }

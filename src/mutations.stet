@@ -22,6 +22,12 @@ pub data Reading { radical: Text, mutation: Text? }
 pub type Language { pub readonly alphabet: Alphabet, mutations: List<Mutation> }
 
 pub fn Language.new(take alphabet: Alphabet, table: MutationTable) -> Language {
+  claim result.mutations.size == table.mutations.size
+  claim every at, it in table.mutations {
+    result.mutations[at].from == words.fold(it.from)
+      and result.mutations[at].to == words.fold(it.to)
+  }
+
   mutations = table.mutations.map(it => {
     Mutation { name: it.name, from: words.fold(it.from), to: words.fold(it.to) }
   })

@@ -3,7 +3,7 @@ import error
 import ./alphabet { Alphabet }
 import ./articles { PageNumber }
 import ./headings { Heading }
-import ./index { Citation, CitationKey, LineKey }
+import ./index { Citation, CitationKey, LineKey, own_line }
 import ./matching { Match, Matcher, Occurrence, Passage }
 import ./review { Review }
 import ./state { State }
@@ -20,6 +20,9 @@ fn relist(edit state: State, ids: [Text], alphabet: Alphabet) {
   }
 
   claim every id in ids { state.has_see_lines(id) }
+  claim every line: LineKey {
+    if ids.has(line.0) { state.index.is_sorted_by(alphabet, line) }
+  }
 
   distinct = Set.of(ids)
   for id in distinct {
@@ -33,6 +36,9 @@ fn relist(edit state: State, ids: [Text], alphabet: Alphabet) {
     }
 
     invariant every done in ids { _rest.has(done) or state.has_see_lines(done) }
+    invariant every line: LineKey {
+      if ids.has(line.0) and not _rest.has(line.0) { state.index.is_sorted_by(alphabet, line) }
+    }
 
     heading = state.headings.rows.get(id) else panic("only a heading that exists is cited")
     state.index.relist(id, heading, alphabet)
@@ -182,6 +188,17 @@ pub fn withdraw(edit state: State, id: Str) {
 
 pub fn set_alphabet(edit state: State, alphabet: Alphabet) {
   claim if (old state).is_sound() { state.is_sound() }
+
+  // No line keeps a key from the old alphabet.
+  claim if (old state).is_sound() {
+    every line: LineKey { state.index.is_sorted_by(alphabet, line) }
+  }
+
+  prove every line: LineKey {
+    if state.is_sound() and state.index.has_line(line) { state.index.has_line((line.0, own_line)) }
+  } by {
+    prove state.index.is_right_about(line) and state.index.is_right_about((line.0, own_line))
+  }
 
   state.set_alphabet(alphabet)
   relist(edit state, state.index.listed_headings(), alphabet)
