@@ -46,7 +46,7 @@ pub proof fn keys_keep_order(alphabet: Alphabet, a: Keyed, b: Keyed) {
   (name_a, then_a) = (alphabet.name_bytes(a.name), alphabet.name_bytes(a.then))
   (name_b, then_b) = (alphabet.name_bytes(b.name), alphabet.name_bytes(b.then))
   names_keep_order(alphabet, a.name, b.name)
-  names_keep_order(alphabet, a.then, b.then)
+  names_keep_order(alphabet, a.then, b.then)  // in case the names tie
   joined_keys(name_a, name_b, then_a, then_b)
   ahead_is_less(name_a + then_a, name_b + then_b, a.key, b.key)
 }
@@ -100,16 +100,7 @@ proof fn joined_keys(a: [u8], b: [u8], after_a: [u8], after_b: [u8]) {
     is_ahead(a + after_a, b + after_b)
   }
 
-  if a.size > 0 and b.size > 0 {
-    joined_keys(a[1..], b[1..], after_a, after_b)
-    prove (a + after_a)[1..] == a[1..] + after_a and (b + after_b)[1..] == b[1..] + after_b
-  }
-}
-
-proof fn less_is_ahead(a: [u8], b: [u8]) {
-  claim if a.size == b.size and a.less(b) { is_ahead(a, b) }
-
-  if a.size > 0 and b.size > 0 { less_is_ahead(a[1..], b[1..]) }
+  if a.size > 0 and b.size > 0 { joined_keys(a[1..], b[1..], after_a, after_b) }
 }
 
 proof fn letters_keep_order(alphabet: Alphabet, a: Text, b: Text) {
@@ -119,9 +110,6 @@ proof fn letters_keep_order(alphabet: Alphabet, a: Text, b: Text) {
     alphabet.letter_bytes(a),
     alphabet.letter_bytes(b),
   )
-
-  less_is_ahead(a.bytes, b.bytes)
-  joined_keys(utf8_of(Int(unlisted)), utf8_of(Int(unlisted)), a.bytes, b.bytes)
 }
 
 proof fn word_begins(alphabet: Alphabet, word: [Text]) {
@@ -139,7 +127,7 @@ proof fn words_keep_order(alphabet: Alphabet, a: [Text], b: [Text]) {
   claim keeps_order(alphabet.compare_words(a, b), alphabet.word_bytes(a), alphabet.word_bytes(b))
 
   word_begins(alphabet, a)
-  word_begins(alphabet, b)
+  word_begins(alphabet, b)  // If `a` has ended, its space is less than any letter here.
   if a.size > 0 and b.size > 0 {
     letters_keep_order(alphabet, a[0], b[0])
     words_keep_order(alphabet, a[1..], b[1..])
@@ -169,7 +157,7 @@ proof fn names_keep_order(alphabet: Alphabet, a: [List<Text>], b: [List<Text>]) 
   claim keeps_order(alphabet.compare_names(a, b), alphabet.name_bytes(a), alphabet.name_bytes(b))
 
   name_begins(alphabet, a)
-  name_begins(alphabet, b)
+  name_begins(alphabet, b)  // If `a` has ended, its last byte is less than any word here.
   if a.size > 0 and b.size > 0 {
     words_keep_order(alphabet, a[0], b[0])
     names_keep_order(alphabet, a[1..], b[1..])

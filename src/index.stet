@@ -253,8 +253,6 @@ fn Index.lines_for(self, id: Str, heading: Heading, alphabet: Alphabet) -> Map<L
   if @supports((id, own_line)) { wanted[(id, own_line)] = Line.for_heading(heading, alphabet) }
   for at, name in heading.see_from {
     invariant if @has_support((id, own_line)) { wanted.has((id, own_line)) }
-    invariant every key, _ in wanted { key.0 == id and @has_support(key) }
-    invariant every key, line in wanted { line.is_sorted_by(alphabet, key) }
     invariant every done in heading.see_from[..at] {
       if @has_support((id, words.phrase(done))) { wanted.has((id, words.phrase(done))) }
     }

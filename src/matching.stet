@@ -112,9 +112,7 @@ fn Matcher.add_owners(
   }
 
   owners = @owners.get_or_insert_by(phrase, () => @headings.owners_of(phrase))
-  prove @headings.are_all_owners(phrase.bytes, owners)
   for at, owner in owners {
-    invariant (old found).is_prefix_of(found)
     invariant every done in 0..at {
       if owners[done].mutates or mutation is none {
         any added in found {

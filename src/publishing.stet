@@ -3,7 +3,7 @@ import error
 import ./alphabet { Alphabet }
 import ./articles { PageNumber }
 import ./headings { Heading }
-import ./index { Citation, CitationKey, LineKey, own_line }
+import ./index { Citation, CitationKey, LineKey }
 import ./matching { Match, Matcher, Occurrence, Passage }
 import ./review { Review }
 import ./state { State }
@@ -26,7 +26,6 @@ fn relist(edit state: State, ids: [Text], alphabet: Alphabet) {
 
   distinct = Set.of(ids)
   for id in distinct {
-    invariant identical(state.index.citations, old state.index.citations)
     invariant every line: LineKey {
       if ids.has(line.0) and not _rest.has(line.0) {
         state.index.is_right_about(line)
@@ -141,9 +140,7 @@ pub fn release(edit state: State, number: Int) {
   state.index.add_issue(number, issue.title)
   var changed = List<Text>()
   for id, citations in plan {
-    invariant identical(state.index.lines, old state.index.lines)
     invariant every planned, _ in plan { state.articles.rows.row(planned)?.issue == some(number) }
-    invariant state.index.issue_titles.row(number) is not none
     invariant if (old state).is_sound() {
       every key: CitationKey { state.may_cite(key) }
     }
@@ -192,12 +189,6 @@ pub fn set_alphabet(edit state: State, alphabet: Alphabet) {
   // No line keeps a key from the old alphabet.
   claim if (old state).is_sound() {
     every line: LineKey { state.index.is_sorted_by(alphabet, line) }
-  }
-
-  prove every line: LineKey {
-    if state.is_sound() and state.index.has_line(line) { state.index.has_line((line.0, own_line)) }
-  } by {
-    prove state.index.is_right_about(line) and state.index.is_right_about((line.0, own_line))
   }
 
   state.set_alphabet(alphabet)

@@ -46,9 +46,6 @@ fn end_of_run(matches: Matches, from: Int) -> Int {
   while to < matches.size and matches[to].first < reach {
     invariant every i in from..to { matches[i].end <= reach }
     invariant any i in from..to { matches[i].end == reach }
-    invariant if has_no_rivals(matches) {
-      every i in from..to { matches[i].heading == matches[from].heading }
-    }
 
     reach = max(reach, matches[to].end)
     to += 1
