@@ -73,25 +73,67 @@ may be written `to`, which may be empty. tables/ has a sample of each, for edito
 
 ## How sure it is
 
-**Proved**
-- Among the matches found in an article, one that shares a word with another heading's is accepted
-  only if an editor chose it. Nothing waits once every match is decided, and when nothing waits, a
-  match is left out exactly if an editor turned it down. Finding the matches, recording the choices,
-  letting a plain match through unasked and turning accepted matches into entries are only tested.
-- Folding a list of pages gives ranges that have all of those pages and no others, in order, with no
-  two that could be joined. Gathering the pages and printing the ranges are only tested.
+The numbers are those of the rules in NOTES.md. The proofs are about calls that return, and take the
+store's word for what its tables and indexes do.
 
-**Checked on every change,** which isn't saved if it would break one of these
-- The index cites only published articles, and a withdrawn article stays withdrawn.
-- Every heading and "see" line in the index has a published article behind it, and every cited heading
-  is listed.
-- Only an editor changes the index, the tables or the headings.
+**1. Order** (src/alphabet_order.stet)
+- Proved: each letter has its place in the supplied table, and each variant has its letter's. Of two
+  lines, the one whose name comes first, word by word and letter by letter, gets the lesser sort key.
+  Equal names go by their qualifiers. A new alphabet leaves no line with an old key for its name.
+- Only tested: dividing a name into words and letters, which is where exceptions apply; that other
+  changes use the saved alphabet; and sending entries and "see also" lists in their keys' order.
 
-**Only tested**
-- Alphabetical order, exceptions, mutations and searching.
-- That "see also" leads only to listed headings, and that a withdrawal spares other articles' entries.
-  Random runs of the whole service are compared with a plain model.
-- That a reader is sent the same bytes with and without a draft or a withdrawn article.
-- That a release is all or nothing through crashes, disk faults and races.
+**2. Ambiguous words** (src/occurrences.stet, `accepted_in` in src/publishing.stet)
+- Proved: wherever an article's words spell a heading's name, form or "see" name, as written or under
+  a mutation in the table, that's found. A match is accepted only by an editor's choice if the text
+  could give one of its words to another heading. When nothing waits, a match is left out exactly if
+  an editor turned it down.
+- Proved: a choice is recorded as it was given, and takes its words from any heading that it didn't
+  accept. Nothing waits once every match is decided, or in a new article where no two headings'
+  matches share a word.
+- Only tested: dividing text into words; what a word's first letter is; that nothing else is matched;
+  and that the routes save these choices and index these matches.
+
+**3. Unpublished articles** (src/reader_replies.stet, `State.is_sound` in src/state.stet)
+- Proved for every route: the index cites only published articles, each of its lines has such a
+  citation behind it, and a "see" line has one that's marked with its name. Writing, revising,
+  deleting or withdrawing a draft, or making a choice, changes neither the index nor the tables.
+- Proved: given the index and the two tables, `GET /index` and `GET /index/:id` make the same reply or
+  refusal whatever articles, choices, headings and issues the team has.
+- Only tested: that the whole server sends a reader the same bytes with and without a draft, a heading
+  or a name that was added for one, or a withdrawn article.
+- Not covered: timing, and what an editor puts in the tables or in a listed heading's name.
+
+**4. Empty entries** (`State.is_sound`, src/entries.stet)
+- Proved for every route: a heading is listed exactly if it's cited, and every citation has a page.
+- Proved: each entry, "see" and "see also" in a reply names a listed heading.
+- Only tested: that a list or a search leaves out no entry or reference that belongs in it.
+
+**5. Withdrawal** (`withdraw` in src/publishing.stet)
+- Proved: it's refused only if there's no such article. The article's citations go, and every other
+  article's stay as they were. A heading or a "see" line stays exactly if one of those supports it.
+  No route makes a withdrawn article a draft or published again.
+
+**6. Pages** (src/page_ranges.stet, src/entries.stet)
+- Proved: an article's citations have the pages of its accepted matches and no others, and an entry's
+  ranges have the cited pages of each issue and no others. Folding gives ranges in order, with no two
+  that could be joined.
+- Only tested: which page each word is on, and printing the ranges.
+
+**7. Editors** (`State.rules` in src/state.stet)
+- Proved for every route: only an editor changes the index, the tables, the headings or the issues, or
+  makes a choice, and a volunteer changes only their own drafts.
+- Only tested: signing in, and src/access.stet, which tells both the routes and the rules who is an
+  editor and whose draft it is.
+
+**Checked on every change too,** which isn't saved if it would break one of these: rule 7, that a
+withdrawal is final, that work on a draft shows readers nothing, that only published articles are
+cited, and that lines follow citations. The proofs about the index start from an empty store, so only
+these checks cover rows that got there some other way.
+
+**Also tested**
+- Random runs of the whole service agree with a plain model, in each proposal and in the index, through
+  names of several words, overlaps, edited and deleted headings, new tables and restarts.
+- A release is all or nothing through crashes, disk faults and races.
 - The largest release and index that the limits allow. There a release or a new alphabet takes about
   3 seconds, during which other requests may wait.
