@@ -96,12 +96,13 @@ store's word for what its tables and indexes do.
 
 **3. Unpublished articles** (src/reader_replies.stet, `State.is_sound` in src/state.stet)
 - Proved for every route: the index cites only published articles, each of its lines has such a
-  citation behind it, and a "see" line has one that's marked with its name. Writing, revising,
+  citation behind it, and a "see" line has one that's marked as using it. Writing, revising,
   deleting or withdrawing a draft, or making a choice, changes neither the index nor the tables.
 - Proved: given the index and the two tables, `GET /index` and `GET /index/:id` make the same reply or
   refusal whatever articles, choices, headings and issues the team has.
-- Only tested: that the whole server sends a reader the same bytes with and without a draft, a heading
-  or a name that was added for one, or a withdrawn article.
+- Only tested: that the mark and the "see" line have the name that the article used; and that the whole
+  server sends a reader the same bytes with and without a draft, a heading or a name that was added
+  for one, or a withdrawn article.
 - Not covered: timing, and what an editor puts in the tables or in a listed heading's name.
 
 **4. Empty entries** (`State.is_sound`, src/entries.stet)

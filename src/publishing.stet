@@ -167,9 +167,9 @@ pub fn withdraw(edit state: State, id: Str) {
     key.2 == id or state.index.citations.row(key) == (old state).index.citations.row(key)
   }
 
-  // So a "see" line stays while one of those uses its name.
-  claim every heading: Text {
-    if (old state).has_see_lines(heading) { state.has_see_lines(heading) }
+  // A heading's lines are left alone, or it gets each "see" line whose name one of those uses.
+  claim every line: LineKey {
+    state.index.lines.row(line) == (old state).index.lines.row(line) or state.has_see_lines(line.0)
   }
 
   // Its own citations go, and a heading stays listed exactly if it has others.
