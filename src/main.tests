@@ -385,6 +385,27 @@ test "withdrawing an article removes what depended on it alone" with scenarios {
   })
 }
 
+test "an old name keeps its line while an article from before the renaming uses it" with scenarios {
+  with_paper(editor => {
+    id = add_place(editor, "Snowdonia")
+    earlier = write(editor, 1, 1, ["Snowdonia"])
+    release(editor, 1)
+    renamed = place_with("Eryri", "see_from", ["Snowdonia"])
+    expect editor.put("/headings/{id}", renamed).status() == 200
+    at_once = printed()
+
+    later = write(editor, 2, 1, ["Snowdonia"])
+    _ = write(editor, 2, 2, ["Eryri"])
+    release(editor, 2)
+    withdraw(editor, later)
+    expect printed() == ["Eryri; 1: 1; 2: 2", "Snowdonia, see Eryri"]
+    expect at_once == ["Eryri; 1: 1", "Snowdonia, see Eryri"]
+
+    withdraw(editor, earlier)
+    expect printed() == ["Eryri; 2: 2"]
+  })
+}
+
 test "a withdrawn draft doesn't hold up its issue, and its writer can't revive it" with scenarios {
   with_paper(editor => {
     for name in ["Llan", "Glan"] { _ = add_place(editor, name) }
