@@ -15,6 +15,10 @@ pub fn Citation.add(edit self, pages: [PageNumber], see_from: Text?) {
     @pages.has(page) == ((old @pages).has(page) or pages.has(page))
   }
 
+  claim every phrase: Text {
+    @see_from.has(phrase) == ((old @see_from).has(phrase) or see_from == some(phrase))
+  }
+
   for page in pages { @pages.push_unique(page) }
   if see_from is some(phrase) { @see_from.push_unique(phrase) }
 }

@@ -159,14 +159,12 @@ fn Model.citations(self, article: ModelArticle) -> List<ModelCitation>? {
   var cited = List<ModelCitation>()
   for mention in @vocabulary.mentions(article.words) {
     if article.verdict(mention) == some(false) { continue }
-    heading = @vocabulary.headings.get(mention.heading) else panic("it was just found")
-    see_name: Text? = if heading.see_from.has(mention.name) { mention.name } else { none }
     for word in article.words[mention.first..mention.end] {
       cited.push(ModelCitation {
         heading: mention.heading,
         issue: article.issue,
         page: word.page,
-        see_name,
+        name: mention.name,
       })
     }
   }

@@ -71,8 +71,8 @@ pub data Mention { first: Int, end: Int, heading: Text, name: Text }
 
 pub fn Mention.covers(self, at: Int) -> Bool { @first <= at < @end }
 
-// `see_name` is the other name that the article used, if it used one.
-pub data ModelCitation { heading: Text, issue: Int, page: Int, see_name: Text? }
+// `name` is what the article called the heading.
+pub data ModelCitation { heading: Text, issue: Int, page: Int, name: Text }
 
 // The editors' tables, and their headings by id.
 pub data Vocabulary {
@@ -165,7 +165,7 @@ pub fn Vocabulary.printed(self, cited: [ModelCitation]) -> List<Text> {
         lines.push(@own_line(id, heading, cited))
       }
 
-      if heading.see_from.has(name) and own.any(it => it.see_name == some(name)) {
+      if heading.see_from.has(name) and own.any(it => it.name == name) {
         lines.push("{name}, see {heading.label()}")
       }
     }

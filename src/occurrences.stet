@@ -31,9 +31,14 @@ pub spec fn Occurrence.is_in(
     and language.may_read(passage.words[@first].text.bytes, @reading)
 }
 
+// Whether one of these has its words, its heading, and the name that it calls the heading by.
 pub spec fn Occurrence.is_among(self, matches: [Match]) -> Bool {
   any found in matches {
-    found.first == @first and found.end == @end() and found.heading == @naming.id
+    found.first == @first
+      and found.end == @end()
+      and found.heading == @naming.id
+      and found.see_from is some(phrase)
+      and phrase.bytes == words.joined(@naming.words, @naming.words.size)
   }
 }
 

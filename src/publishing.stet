@@ -84,6 +84,14 @@ fn citations_for(matches: [Match], passage: Passage) -> Map<Text, Citation> {
 
   claim every _, citation in result { not citation.pages.is_empty() }
 
+  // It has each name that they call it by, and no other.
+  claim every heading: Text {
+    every phrase: Text {
+      is_named(result, heading, phrase)
+        == any found in matches { found.heading == heading and found.see_from == some(phrase) }
+    }
+  }
+
   var citations = Map<Text, Citation>()
   for at, found in matches {
     invariant every heading: Text {
@@ -91,6 +99,14 @@ fn citations_for(matches: [Match], passage: Passage) -> Map<Text, Citation> {
         is_cited(citations, heading, page) == any done in 0..at {
           matches[done].heading == heading
             and passage.is_on(matches[done].first, matches[done].end, page)
+        }
+      }
+    }
+
+    invariant every heading: Text {
+      every phrase: Text {
+        is_named(citations, heading, phrase) == any done in 0..at {
+          matches[done].heading == heading and matches[done].see_from == some(phrase)
         }
       }
     }
@@ -104,6 +120,10 @@ fn citations_for(matches: [Match], passage: Passage) -> Map<Text, Citation> {
 
 spec fn is_cited(citations: Map<Text, Citation>, heading: Text, page: PageNumber) -> Bool {
   citations.get(heading) is some(citation) and citation.pages.has(page)
+}
+
+spec fn is_named(citations: Map<Text, Citation>, heading: Text, phrase: Text) -> Bool {
+  citations.get(heading) is some(citation) and citation.see_from.has(phrase)
 }
 
 // The citations of each article that a release would publish.
