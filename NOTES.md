@@ -45,8 +45,8 @@
   Equal names go by their qualifiers.
 - An exception for a whole word beats one for a beginning, and a longer beginning beats a shorter.
 - Pages fold within an issue, across its articles, and two in a row are already a range.
-- A "see" line is shown only while a published article uses that name. A "see also" is shown only
-  while both headings have pages.
+- A "see" line is shown while a published article is indexed by that name, even if it was then the
+  heading's own name or a form. A "see also" is shown only while both headings have pages.
 - A new alphabet, and an edit to a listed heading, show at once. A renamed heading keeps its pages,
   and a deleted one loses them. An issue's new title shows at its next release.
 - Readers are never sent an article's title or text.

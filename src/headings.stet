@@ -168,16 +168,16 @@ pub spec fn Headings.are_all_owners(self, phrase: [u8], owners: [Owner]) -> Bool
   }
 }
 
-// A heading that a phrase names. `see_from` is the phrase, if it's one of the heading's `see_from`.
-pub data Owner { id: Text, mutates: Bool, see_from: Text? }
+// A heading that a phrase names.
+pub data Owner { id: Text, mutates: Bool }
 
 pub fn Headings.owners_of(self, phrase: Str) -> List<Owner> {
   claim @are_all_owners(phrase.bytes, result)
 
-  @rows.all_with_key(it => it.phrase, phrase).to_list().map(((id, heading)) => {
-    is_other_name = heading.see_from.any(name => words.phrase(name) == phrase)
-    Owner { id, mutates: heading.mutates, see_from: if is_other_name { phrase } else { none } }
-  })
+  @rows
+    .all_with_key(it => it.phrase, phrase)
+    .to_list()
+    .map(((id, heading)) => { Owner { id, mutates: heading.mutates } })
 }
 
 // Whether some heading has a name whose first words, or all of them, are this phrase.

@@ -6,25 +6,26 @@ import ./articles { PageNumber }
 import ./headings { Heading, Kind }
 import ./words
 
-// What one published article has about one heading. `see_from` has the phrases of the heading's
-// other names that the article used.
-pub data Citation { pages: List<PageNumber> = [], see_from: List<Text> = [] }
+// What one published article has about one heading. `phrases` has every name that the article
+// called it by, since an edit may make any of them a "see" name.
+pub data Citation { pages: List<PageNumber> = [], phrases: List<Text> = [] }
+pub Citation is store.Row { phrases as "see_from" }
 
-pub fn Citation.add(edit self, pages: [PageNumber], see_from: Text?) {
+pub fn Citation.add(edit self, pages: [PageNumber], phrase: Text) {
   claim every page: PageNumber {
     @pages.has(page) == ((old @pages).has(page) or pages.has(page))
   }
 
-  claim every phrase: Text {
-    @see_from.has(phrase) == ((old @see_from).has(phrase) or see_from == some(phrase))
+  claim every other: Text {
+    @phrases.has(other) == ((old @phrases).has(other) or other == phrase)
   }
 
   for page in pages { @pages.push_unique(page) }
-  if see_from is some(phrase) { @see_from.push_unique(phrase) }
+  @phrases.push_unique(phrase)
 }
 
 pub type CitationKey = (Text, Int, Text)  // the heading, the issue and the article
-data CitationIndexes { article: store.Index<Text>, see_from: store.Index<LineKey> }
+data CitationIndexes { article: store.Index<Text>, phrase: store.Index<LineKey> }
 
 CitationIndexes is store.Indexes<CitationKey, Citation> {
   fn add_keys(edit self, key: CitationKey, citation: Citation) {
@@ -33,13 +34,13 @@ CitationIndexes is store.Indexes<CitationKey, Citation> {
     }
 
     claim every line: LineKey {
-      @see_from.has(line)
-        == ((old self).see_from.has(line) or (line.0 == key.0 and citation.see_from.has(line.1)))
+      @phrase.has(line)
+        == ((old self).phrase.has(line) or (line.0 == key.0 and citation.phrases.has(line.1)))
     }
 
     (heading, _, article) = key
     @article.add(article)
-    for phrase in citation.see_from { @see_from.add((heading, phrase)) }
+    for phrase in citation.phrases { @phrase.add((heading, phrase)) }
   }
 }
 
@@ -201,7 +202,7 @@ pub spec fn Index.has_support(self, line: LineKey) -> Bool {
   any key: CitationKey {
     key.0 == line.0
       and @citations.row(key) is some(citation)
-      and (line.1 == own_line or citation.see_from.has(line.1))
+      and (line.1 == own_line or citation.phrases.has(line.1))
   }
 }
 
@@ -223,7 +224,7 @@ pub fn Index.supports(self, key: LineKey) -> Bool {
 
   (heading, phrase) = key
   if phrase == own_line { return @citations.count_under(heading) > 0 }
-  @citations.count_by(it => it.see_from, key) > 0
+  @citations.count_by(it => it.phrase, key) > 0
 }
 
 // Makes a heading's lines agree with the heading, the alphabet and its citations.

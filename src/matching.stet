@@ -51,15 +51,9 @@ pub fn Passage.pages_of(self, first: Int, end: Int) -> List<PageNumber> {
   pages
 }
 
-// The words `first..end` could be this heading. `see_from` is set if they're one of its other
-// names, and is that name's phrase.
-pub data Match {
-  first: Int,
-  end: Int,
-  heading: Text,
-  see_from: Text? = none,
-  mutation: Text? = none,
-} where first < end
+// The words `first..end` could be this heading, by the one of its names that has this phrase.
+pub data Match { first: Int, end: Int, heading: Text, phrase: Text, mutation: Text? = none }
+  where first < end
 
 pub type Matches = List<Match> where every i in 1..it.size { it[i - 1].first <= it[i].first }
 
@@ -116,13 +110,16 @@ fn Matcher.add_owners(
     invariant every done in 0..at {
       if owners[done].mutates or mutation is none {
         any added in found {
-          added.first == first and added.end == end and added.heading == owners[done].id
+          added.first == first
+            and added.end == end
+            and added.heading == owners[done].id
+            and added.phrase == phrase
         }
       }
     }
 
     if owner.mutates or mutation is none {
-      found.push(Match { first, end, heading: owner.id, see_from: owner.see_from, mutation })
+      found.push(Match { first, end, heading: owner.id, phrase, mutation })
     }
   }
 }

@@ -37,8 +37,7 @@ pub spec fn Occurrence.is_among(self, matches: [Match]) -> Bool {
     found.first == @first
       and found.end == @end()
       and found.heading == @naming.id
-      and found.see_from is some(phrase)
-      and phrase.bytes == words.joined(@naming.words, @naming.words.size)
+      and found.phrase.bytes == words.joined(@naming.words, @naming.words.size)
   }
 }
 

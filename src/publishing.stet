@@ -88,7 +88,7 @@ fn citations_for(matches: [Match], passage: Passage) -> Map<Text, Citation> {
   claim every heading: Text {
     every phrase: Text {
       is_named(result, heading, phrase)
-        == any found in matches { found.heading == heading and found.see_from == some(phrase) }
+        == any found in matches { found.heading == heading and found.phrase == phrase }
     }
   }
 
@@ -106,13 +106,13 @@ fn citations_for(matches: [Match], passage: Passage) -> Map<Text, Citation> {
     invariant every heading: Text {
       every phrase: Text {
         is_named(citations, heading, phrase) == any done in 0..at {
-          matches[done].heading == heading and matches[done].see_from == some(phrase)
+          matches[done].heading == heading and matches[done].phrase == phrase
         }
       }
     }
 
     citations.get_or_insert(found.heading, Citation {})
-      .add(passage.pages_of(found.first, found.end), found.see_from)
+      .add(passage.pages_of(found.first, found.end), found.phrase)
   }
 
   citations
@@ -123,7 +123,7 @@ spec fn is_cited(citations: Map<Text, Citation>, heading: Text, page: PageNumber
 }
 
 spec fn is_named(citations: Map<Text, Citation>, heading: Text, phrase: Text) -> Bool {
-  citations.get(heading) is some(citation) and citation.see_from.has(phrase)
+  citations.get(heading) is some(citation) and citation.phrases.has(phrase)
 }
 
 // The citations of each article that a release would publish.

@@ -1,4 +1,6 @@
-fn at(first: Int, end: Int, heading: Str) -> Match { Match { first, end, heading } }
+fn at(first: Int, end: Int, heading: Str) -> Match {
+  Match { first, end, heading, phrase: heading }
+}
 
 fn Review.indexed(self, matches: Matches) -> Text {
   (@settled(matches) else return "waiting").map(it => it.heading).join(" ")

@@ -88,7 +88,7 @@ pub proof fn lines_lead_to_pages(state: State, line: LineKey) {
       and state.articles.rows.row(key.2)?.status is some(:published)
       and state.index.citations.row(key) is some(citation)
       and not citation.pages.is_empty()
-      and (line.1 == own_line or citation.see_from.has(line.1))
+      and (line.1 == own_line or citation.phrases.has(line.1))
   }
 }
 

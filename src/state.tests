@@ -13,8 +13,8 @@ fn write(edit state: State, id: Str, author: Str) {
   state.articles.add_draft(id, 1, author, "Stori", [Page { number: 1, text: "Eryri" }])
 }
 
-fn cite(edit state: State, article: Str, see_from: List<Text>) {
-  _ = state.index.cite(1, article, Map.of_pairs([("eryri", Citation { pages: [1], see_from })]))
+fn cite(edit state: State, article: Str, phrases: List<Text>) {
+  _ = state.index.cite(1, article, Map.of_pairs([("eryri", Citation { pages: [1], phrases })]))
 }
 
 fn relist(edit state: State) { state.index.relist("eryri", eryri, welsh.letters()) }
@@ -50,7 +50,8 @@ test "volunteers change nothing but their own drafts" {
 
 fn choose(edit state: State) {
   var review = Review()
-  review.decide(Proposal { matches: [Match { first: 0, end: 1, heading: "eryri" }] }, ["eryri"])
+  found = Match { first: 0, end: 1, heading: "eryri", phrase: "eryri" }
+  review.decide(Proposal { matches: [found] }, ["eryri"])
   state.articles.set_review("draft", review)
 }
 
