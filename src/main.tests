@@ -445,6 +445,29 @@ test "a search knows mutations, accents and pairs of letters" with scenarios {
   })
 }
 
+// Without its case, ß is ss, and the ligature ﬀ is ff.
+test "readers still get the index after a mutation that folds to many characters" with scenarios {
+  with_paper(editor => {
+    _ = add_place(editor, "Conwy")
+    _ = write(editor, 1, 1, ["Conwy"])
+    release(editor, 1)
+    to = each("ßßß", "ﬀﬀﬀ", "ŉ")
+    expect editor.put("/mutations", welsh.mutations_json().replace("ngh", to)).status() == 204
+    expect anonymous().get("/index").status() == 200
+    expect printed() == ["Conwy; 1: 1"]
+  })
+}
+
+test "a letter that folds to many characters has its place in the index" with scenarios {
+  with_paper(editor => {
+    expect editor.put("/alphabet", `{"letters":["ﬃﬃ","a","f","i"]}`).status() == 204
+    for name in ["a", "ﬃﬃ"] { _ = add_place(editor, name) }
+    _ = write(editor, 1, 1, ["a ﬃﬃ"])
+    release(editor, 1)
+    expect printed() == ["ﬃﬃ; 1: 1", "a; 1: 1"]
+  })
+}
+
 test "a new paper's index is empty" with scenarios {
   with_server(() => { expect printed("/index?q=conwy").is_empty() })
 }
