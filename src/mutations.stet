@@ -22,6 +22,7 @@ pub data Reading { radical: Text, mutation: Text? }
 pub type Language { pub readonly alphabet: Alphabet, mutations: List<Mutation> }
 
 pub fn Language.new(take alphabet: Alphabet, table: MutationTable) -> Language {
+  claim never panics  // Every reader's search begins here, with whatever table was accepted.
   claim result.mutations.size == table.mutations.size
   claim every at, it in table.mutations {
     result.mutations[at].from == words.fold(it.from)
