@@ -28,11 +28,14 @@ pub data AlphabetTable is Json {
 }
 
 // `ranks` has the place in the alphabet of each letter and variant. `exceptions` is keyed by the
-// exception without its bars.
+// exception without its bars. Both have folded keys, which may be longer than what was written, so
+// each has the size of its longest beside it.
 pub type Alphabet {
   pub readonly table: AlphabetTable,
   ranks: Map<Text, Int>,
+  max_letter_size: Size,
   exceptions: Map<Text, Text>,
+  max_exception_size: Size,
 }
   claim every _, rank in @ranks { 0 <= rank < @table.letters.size }
 
@@ -88,14 +91,20 @@ pub fn Alphabet.new(table: AlphabetTable) -> Alphabet {
     exceptions[key] = exception.trim_suffix("*")
   }
 
-  Alphabet { table, ranks, exceptions }
+  Alphabet {
+    table,
+    ranks,
+    max_letter_size: ranks.map((key, _) => key.size).max() else 0,
+    exceptions,
+    max_exception_size: exceptions.map((key, _) => key.size).max() else 0,
+  }
 }
 
 // An exception for the whole word wins, and then the one for its longest beginning.
 fn Alphabet.exception_for(self, word: Str) -> Str? {
   if @exceptions.get(word) is some(exception) { return exception }
   var beginning = "", longest: Str? = none
-  for c in word.first_bytes(4 * longest_exception).chars {
+  for c in word.first_bytes(@max_exception_size).chars {
     beginning.push_char(c)
     if @exceptions.get("{beginning}*") is some(exception) { longest = exception }
   }
@@ -108,12 +117,11 @@ fn Alphabet.first_letter_size(self, text: Str) -> Int {
   require not text.is_empty()
   claim 0 < result <= text.size and (result == utf8_width(text[0]) or @ranks.has(text[..result]))
 
-  var end = 0, size = 0, count = 0
+  var end = 0, size = 0
   for c in text.chars {
     end += c.utf8_size()
-    count += 1
-    if count == 1 or @ranks.has(text[..end]) { size = end }
-    if count == longest_letter { break }
+    if size == 0 or @ranks.has(text[..end]) { size = end }
+    if end >= @max_letter_size { break }
   }
 
   size

@@ -18,8 +18,11 @@ pub data MutationTable is Json { mutations: Mutations }
 // A word as a dictionary would list it, and the mutation, if any, that leads from it to the text.
 pub data Reading { radical: Text, mutation: Text? }
 
+// A mutation as it applies to folded words. Folding may lengthen a Spelling, as ß becomes ss.
+data FoldedMutation { name: Text, from: Text, to: Text }
+
 // Both tables, which together say what a written word could be.
-pub type Language { pub readonly alphabet: Alphabet, mutations: List<Mutation> }
+pub type Language { pub readonly alphabet: Alphabet, mutations: List<FoldedMutation> }
 
 pub fn Language.new(take alphabet: Alphabet, table: MutationTable) -> Language {
   claim never panics  // Every reader's search begins here, with whatever table was accepted.
@@ -30,7 +33,7 @@ pub fn Language.new(take alphabet: Alphabet, table: MutationTable) -> Language {
   }
 
   mutations = table.mutations.map(it => {
-    Mutation { name: it.name, from: words.fold(it.from), to: words.fold(it.to) }
+    FoldedMutation { name: it.name, from: words.fold(it.from), to: words.fold(it.to) }
   })
 
   Language { alphabet, mutations }
