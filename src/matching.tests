@@ -47,6 +47,12 @@ test "a name of several words may go over the page, but not over a full stop" {
   expect find(pont, [each("Pen y. Bont", "Pen y pont", "Pen y")]).is_empty()
 }
 
+test "a headline doesn't run into its story, where lines end with a carriage return" {
+  school = [place("Ysgol Bangor")]
+  expect find(school, ["Newyddion yr Ysgol\r\rBangor oedd y lle"]).is_empty()
+  expect find(school, ["Ysgol\rBangor"]) == ["Ysgol Bangor=Ysgol\rBangor@[1]"]
+}
+
 test "other forms are matched, and a heading may be told not to mutate" {
   school = Heading { name: "Ysgol", kind: :subject, forms: ["ysgolion"] }
   expect find([school], ["ein hysgolion"]) == ["Ysgol=hysgolion@[1]"]
