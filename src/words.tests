@@ -19,6 +19,27 @@ test "a name runs on over spaces and hyphens, but not over punctuation or a blan
   expect phrase_steps("Ysgol y Graig") == ["ysgol", "ysgol y", "ysgol y graig"]
 }
 
+// Every way that Unicode has to end a line.
+const line_ends: List<Text> = [
+  "\n",
+  "\r\n",
+  "\r",
+  "\u{b}",
+  "\u{c}",
+  "\u{85}",
+  "\u{2028}",
+  "\u{2029}",
+]
+
+test "a name runs over the end of a line and never over a blank one, however lines end" {
+  (first, padding) = (line_ends[each(0..line_ends.size)], each("", " ", "\t\u{a0}"))
+  expect phrase("Ysgol{padding}{first}{padding}Bangor") == "ysgol bangor"
+  for second in line_ends {
+    between = first + padding + second
+    if between != "\r\n" { expect phrase("Ysgol{between}Bangor") != "ysgol bangor" }
+  }
+}
+
 test "every word is where it says it is" (text: Text) {
   var reached = 0
   for word in split(text) {
