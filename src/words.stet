@@ -39,6 +39,12 @@ fn continues_word(c: Char) -> Bool {
   begins_word(c) or unicode.category(c) is :nonspacing_mark or unicode.is_default_ignorable(c)
 }
 
+// Text that's pasted from a word processor may end its lines in any of Unicode's ways.
+fn count_line_ends(gap: Str) -> Int {
+  chars = gap.replace("\r\n", "\n").char_list()
+  chars.count(c => c is '\n'..='\r' | '\u{85}' | '\u{2028}' | '\u{2029}')
+}
+
 fn link_for(gap: Str) -> Text {
   if gap == " " { return " " }
   var link = ""
@@ -47,7 +53,7 @@ fn link_for(gap: Str) -> Text {
   }
 
   // A name doesn't run on past a blank line, as from a headline into its story.
-  if gap.count("\n") > 1 { link.add("¶") }
+  if count_line_ends(gap) > 1 { link.add("¶") }
   if link.is_empty() { " " } else { link }
 }
 
