@@ -622,6 +622,9 @@ fn set_up_team(name: Str) -> Customer {
   editor = log_in("eleri")
   writer = volunteer(editor, name)
   heading = editor.post("/headings", place_with(name, "see_from", ["Hen {name}"])).text_at("id")
+  related = ["Ysgol", "Capel"].map(kind => add_place(editor, "{kind} {name}"))
+  expect editor.post("/headings", place_with("Neuadd {name}", "see_also", related)).status() == 201
+  expect editor.put("/alphabet", welsh.alphabet_json()).status() == 204
   published = write(writer, 1, 1, ["Hen {name}"])
   choose(editor, published, 0, [heading])
   withdraw(editor, write(writer, 1, 2, [name]))
