@@ -1,6 +1,19 @@
 # Notes
 
 ## Open questions about the spec
+- **Should a release publish only the drafts that its editor has seen?** Here it publishes every draft
+  that the issue has at that moment. So a volunteer's last-minute revision goes out unseen, and
+  releasing a back issue for a new heading also publishes any draft that was since added to it. The
+  alternative is for a release to name its drafts and their revisions.
+- **Should a renamed heading still match its old name?** Here it doesn't, unless the editor keeps that
+  as a form or a "see" name. Rename Bala to Y Bala, and each issue's next release drops its pages that
+  only say Bala, with no warning. The alternative is to keep the old name as a form automatically.
+- **Should an edit to a listed heading wait for a release?** Here it shows at once. So a qualifier or a
+  "see also" that's added for the sake of a draft can hint at it: Llanfair (Powys) suggests that
+  another Llanfair is coming. A new letter in the alphabet can be detected too.
+- **Is a word that's broken at the end of a line or a page one word?** Here it's two, even after a soft
+  hyphen. So "Llan-" and then "elli" misses Llanelli, and is proposed under Llan. The alternative is to
+  try it joined as well, and ask.
 - **Does an unanswered question hold up the whole issue?** Here it does: an issue can't be released
   until every ambiguous word in it has an editor's choice.
 - **Do new headings reach back issues?** Only when an editor releases that issue again. No page joins
@@ -8,8 +21,8 @@
   keeps its entry until then.
 - **Should the service invent headings?** Here it doesn't. Editors make the headings, and the service
   proposes entries under them.
-- **Word by word, or letter by letter?** Word by word, with a hyphen as a space, so Pen-y-bont comes
-  before Penarth.
+- **Word by word, or letter by letter?** Word by word, with a hyphen, an apostrophe or any other
+  punctuation as a space. So Pen-y-bont comes before Penarth, and Tre'r-ddôl before Tredegar.
 
 ## Rules that must always hold
 1. Entries are in the order of the alphabet that the editors supplied, exceptions included.
@@ -22,11 +35,12 @@
 
 ## Other rules
 **Matching**
-- Case doesn't count in a match, and accents do. A search ignores both, and takes the beginning of a
-  word, or the whole of a mutated one.
+- Case doesn't count in a match, and accents do. A search ignores case, and the accents that the
+  alphabet has as variants. It takes the beginning of a word, or the whole of a mutated one.
 - Only a name's first word mutates, only once, and by whole letters: Chwilog doesn't begin with c.
 - A name may run over spaces, hyphens, apostrophes and the end of a page, where it's cited on both
-  pages. It doesn't run over a blank line, or punctuation that the name itself lacks.
+  pages. It doesn't run over a blank line within a page. Other punctuation has to be the same as the
+  name's, so St. Clears needs a form to match St Clears.
 - Names that overlap are a question too, as Bangor is in Prifysgol Bangor. So is a word that's one
   heading as written and another's mutation.
 - A word with one possible heading is indexed unless an editor turns it down.
@@ -47,8 +61,9 @@
 - Pages fold within an issue, across its articles, and two in a row are already a range.
 - A "see" line is shown while a published article is indexed by that name, even if it was then the
   heading's own name or a form. A "see also" is shown only while both headings have pages.
-- A new alphabet, and an edit to a listed heading, show at once. A renamed heading keeps its pages,
-  and a deleted one loses them. An issue's new title shows at its next release.
+- A new alphabet, and an edit to a listed heading, show at once. A renamed heading keeps an issue's
+  pages until its next release, which matches them afresh, and a deleted one loses them. An issue's
+  new title shows at its next release.
 - Readers are never sent an article's title or text.
 
 **The team**

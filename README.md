@@ -74,7 +74,8 @@ may be written `to`, which may be empty. tables/ has a sample of each, for edito
 ## How sure it is
 
 The numbers are those of the rules in NOTES.md. The proofs are about calls that return, and take the
-store's word for what its tables and indexes do.
+store's word for what its tables and indexes do. It's only tested that a good table or article is
+accepted, and that a release saves the citations that were worked out for it.
 
 **1. Order** (src/alphabet_order.stet)
 - Proved: each letter has its place in the supplied table, and each variant has its letter's. Of two
@@ -85,25 +86,27 @@ store's word for what its tables and indexes do.
 
 **2. Ambiguous words** (src/occurrences.stet, `accepted_in` in src/publishing.stet)
 - Proved: wherever an article's words spell a heading's name, form or "see" name, as written or under
-  a mutation in the table, that's found. A match is accepted only by an editor's choice if the text
-  could give one of its words to another heading. When nothing waits, a match is left out exactly if
-  an editor turned it down.
+  a mutation in the table, that's found, along with which name it is. A match is accepted only by an
+  editor's choice if the text could give one of its words to another heading. When nothing waits, a
+  match is left out exactly if an editor turned it down.
 - Proved: a choice is recorded as it was given, and takes its words from any heading that it didn't
   accept. Nothing waits once every match is decided, or in a new article where no two headings'
   matches share a word.
 - Only tested: dividing text into words; what a word's first letter is; that nothing else is matched;
-  and that the routes save these choices and index these matches.
+  and that the routes save these choices.
+- Not covered: a word that becomes ambiguous after its release. It keeps its entry until the next.
 
 **3. Unpublished articles** (src/reader_replies.stet, `State.is_sound` in src/state.stet)
 - Proved for every route: the index cites only published articles, each of its lines has such a
-  citation behind it, and a "see" line has one that's marked as using it. Writing, revising,
+  citation behind it, and a "see" line has one that has its name. Writing, revising,
   deleting or withdrawing a draft, or making a choice, changes neither the index nor the tables.
 - Proved: given the index and the two tables, `GET /index` and `GET /index/:id` make the same reply or
   refusal whatever articles, choices, headings and issues the team has.
-- Only tested: that the mark and the "see" line have the name that the article used; and that the whole
-  server sends a reader the same bytes with and without a draft, a heading or a name that was added
-  for one, or a withdrawn article.
-- Not covered: timing, and what an editor puts in the tables or in a listed heading's name.
+- Only tested: that a "see" line prints the name that the article used; and that the whole server
+  sends a reader the same bytes with and without a draft, a heading or a name that was added for one,
+  or a withdrawn article.
+- Not covered: timing, and what an editor puts in the tables, or in a listed heading's name, qualifier
+  or "see also" list.
 
 **4. Empty entries** (`State.is_sound`, src/entries.stet)
 - Proved for every route: a heading is listed exactly if it's cited, and every citation has a page.
@@ -114,6 +117,8 @@ store's word for what its tables and indexes do.
 - Proved: it's refused only if there's no such article. The article's citations go, and every other
   article's stay as they were. A heading or a "see" line stays exactly if one of those supports it.
   No route makes a withdrawn article a draft or published again.
+- Proved: a citation has every name that its accepted matches call the heading by, and no other. So it
+  supports a "see" line for any of them, even one that only becomes a "see" name later.
 
 **6. Pages** (src/page_ranges.stet, src/entries.stet)
 - Proved: an article's citations have the pages of its accepted matches and no others, and an entry's
@@ -124,6 +129,7 @@ store's word for what its tables and indexes do.
 **7. Editors** (`State.rules` in src/state.stet)
 - Proved for every route: only an editor changes the index, the tables, the headings or the issues, or
   makes a choice, and a volunteer changes only their own drafts.
+- Not covered: that the editor who releases an issue has seen its drafts as they then are.
 - Only tested: signing in, and src/access.stet, which tells both the routes and the rules who is an
   editor and whose draft it is.
 
@@ -136,5 +142,6 @@ these checks cover rows that got there some other way.
 - Random runs of the whole service agree with a plain model, in each proposal and in the index, through
   names of several words, overlaps, edited and deleted headings, new tables and restarts.
 - A release is all or nothing through crashes, disk faults and races.
-- The largest release and index that the limits allow. There a release or a new alphabet takes about
-  3 seconds, during which other requests may wait.
+- A full issue, and an index with as many lines as the limits allow. There a release or a new alphabet
+  takes about 3 seconds, during which other requests may wait. Tried by hand, an issue packed with
+  two-letter names took 7 seconds, and 25,000 headings of 100 characters took 700 MB.
