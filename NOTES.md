@@ -8,21 +8,9 @@
 - **Should a renamed heading still match its old name?** Here it doesn't, unless the editor keeps that
   as a form or a "see" name. Rename Bala to Y Bala, and each issue's next release drops its pages that
   only say Bala, with no warning. The alternative is to keep the old name as a form automatically.
-- **Should an edit to a listed heading wait for a release?** Here it shows at once. So a qualifier or a
-  "see also" that's added for the sake of a draft can hint at it: Llanfair (Powys) suggests that
-  another Llanfair is coming. A new letter in the alphabet can be detected too.
 - **Is a word that's broken at the end of a line or a page one word?** Here it's two, even after a soft
   hyphen. So "Llan-" and then "elli" misses Llanelli, and is proposed under Llan. The alternative is to
   try it joined as well, and ask.
-- **Does an unanswered question hold up the whole issue?** Here it does: an issue can't be released
-  until every ambiguous word in it has an editor's choice.
-- **Do new headings reach back issues?** Only when an editor releases that issue again. No page joins
-  the index without a release. So a word that a new heading makes ambiguous in a published article
-  keeps its entry until then.
-- **Should the service invent headings?** Here it doesn't. Editors make the headings, and the service
-  proposes entries under them.
-- **Word by word, or letter by letter?** Word by word, with a hyphen, an apostrophe or any other
-  punctuation as a space. So Pen-y-bont comes before Penarth, and Tre'r-ddôl before Tredegar.
 
 ## Rules that must always hold
 1. Entries are in the order of the alphabet that the editors supplied, exceptions included.
@@ -35,6 +23,7 @@
 
 ## Other rules
 **Matching**
+- The service invents no headings. Editors make them, and it proposes entries under them.
 - Case doesn't count in a match, and accents do. A search ignores case, and the accents that the
   alphabet has as variants. It takes the beginning of a word, or the whole of a mutated one.
 - Only a name's first word mutates, only once, and by whole letters: Chwilog doesn't begin with c.
@@ -52,18 +41,25 @@
   only if one choice accepted both, even if a heading is edited later.
 - Changing a draft's pages ends its choices. A heading that was turned down there is then always
   asked about.
+- An open question in any article that a release would index holds up the whole release.
 - A published article can get new questions and choices. Its entries stand until the next release.
 
 **The index**
+- Sorting is word by word, with a hyphen, an apostrophe or any other punctuation as a space. So
+  Pen-y-bont comes before Penarth, and Tre'r-ddôl before Tredegar.
 - Digits sort before letters, one digit at a time, and characters that the alphabet lacks come last.
   Equal names go by their qualifiers.
 - An exception for a whole word beats one for a beginning, and a longer beginning beats a shorter.
 - Pages fold within an issue, across its articles, and two in a row are already a range.
 - A "see" line is shown while a published article is indexed by that name, even if it was then the
   heading's own name or a form. A "see also" is shown only while both headings have pages.
-- A new alphabet, and an edit to a listed heading, show at once. A renamed heading keeps an issue's
-  pages until its next release, which matches them afresh, and a deleted one loses them. An issue's
-  new title shows at its next release.
+- A new alphabet, and an edit to a listed heading, show at once. So a letter, a qualifier or a
+  "see also" that's added for the sake of a draft can hint at it. An issue's new title shows at its
+  next release.
+- A renamed heading keeps an issue's pages until its next release, which matches them afresh, and a
+  deleted one loses them.
+- A new heading reaches a back issue only when an editor releases that issue again. Until then, a word
+  that it makes ambiguous there keeps its entry.
 - Readers are never sent an article's title or text.
 
 **The team**
