@@ -219,6 +219,32 @@ test "a name that's edited to run into another heading's word is asked about aga
   })
 }
 
+// What the team is shown of each proposal, as in "question: Caer, Caernarfon".
+fn proposed(member: TestClient, article: Str) -> List<Text> {
+  reply = member.get("/articles/{article}/proposals")
+  List.filled_by(reply.int_at("proposals.size"), at => {
+    names = List.filled_by(reply.int_at("proposals.{at}.candidates.size"), which => {
+      reply.text_at("proposals.{at}.candidates.{which}.name")
+    })
+
+    "{reply.text_at("proposals.{at}.status")}: {names.join(", ")}"
+  })
+}
+
+test "a name stops at a blank line at a page's top or bottom, and at an empty page" with scenarios {
+  with_paper(editor => {
+    _ = add_place(editor, "Ysgol Bethel")
+    expect proposed(editor, write(editor, 1, 1, ["Ysgol\n\n", "Bethel"])).is_empty()
+    expect proposed(editor, write(editor, 1, 1, ["Ysgol", "\n\nBethel"])).is_empty()
+    apart = draft(1, ["Ysgol", "", "Bethel"]).replace(`"number":3`, `"number":9`)
+    expect proposed(editor, editor.post("/issues/1/articles", apart).text_at("id")).is_empty()
+
+    article = write(editor, 1, 1, ["Ysgol\n", "Bethel"])
+    expect proposed(editor, article) == ["proposed: Ysgol Bethel"]
+    expect editor.get("/articles/{article}/proposals").json_at("proposals.0.pages") == "[1,2]"
+  })
+}
+
 test "nothing is proposed until both tables are there" with scenarios {
   with_server(() => {
     editor = log_in("eleri")
