@@ -53,6 +53,45 @@ test "a headline doesn't run into its story, where lines end with a carriage ret
   expect find(school, ["Ysgol\rBangor"]) == ["Ysgol Bangor=Ysgol\rBangor@[1]"]
 }
 
+// What the layout of a column can put between two words.
+table Spacing | written: Str {
+  space       | " \t\u{a0}"
+  line_feed   | "\n"
+  return_feed | "\r\n"
+  separator   | "\u{2028}"
+  new_page    | "|"
+}
+
+// Every run of 1 to 4 of them.
+fn layouts() -> List<List<Spacing>> {
+  var all = List<List<Spacing>>(), longest: List<List<Spacing>> = [[]]
+  for _ in 0..4 {
+    longest = longest.flat_map(run => Spacing.all.map(next => run + [next]))
+    all.extend(longest)
+  }
+
+  all
+}
+
+// Whether it has two line ends on one page, or a page with no words.
+fn has_blank(layout: [Spacing]) -> Bool {
+  pages = layout.split_where(it => it is :new_page).list()
+  pages.size > 2 or pages.any(page => page.count(it => it is not :space) > 1)
+}
+
+fn set_in_pages(before: Str, layout: [Spacing], after: Str) -> List<Text> {
+  "{before}{layout.map(it => it.written).join("")}{after}".split('|').map(page => copy page)
+}
+
+test "a name runs over any layout that has no blank line or empty page, and over no other" {
+  // A name can't get over one by having a blank line, or the sign for one, in its own spelling.
+  known = [place("Ysgol Bethel"), Heading { ..place("Ysgol\n\nBethel"), kind: :subject }]
+  for layout in layouts() {
+    found = find(known, set_in_pages("Ysgol", layout, "Bethel").map(it => it[..]))
+    expect (layout, found.size) == (layout, if has_blank(layout) { 0 } else { 1 })
+  }
+}
+
 test "other forms are matched, and a heading may be told not to mutate" {
   school = Heading { name: "Ysgol", kind: :subject, forms: ["ysgolion"] }
   expect find([school], ["ein hysgolion"]) == ["Ysgol=hysgolion@[1]"]
