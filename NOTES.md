@@ -28,8 +28,10 @@
   alphabet has as variants. It takes the beginning of a word, or the whole of a mutated one.
 - Only a name's first word mutates, only once, and by whole letters: Chwilog doesn't begin with c.
 - A name may run over spaces, hyphens, apostrophes and the end of a page, where it's cited on both
-  pages. It doesn't run over a blank line within a page. Other punctuation has to be the same as the
-  name's, so St. Clears needs a form to match St Clears.
+  pages. Other punctuation has to be the same as the name's, so St. Clears needs a form to match
+  St Clears.
+- No name runs over a blank line (two line ends on one page with only spaces between), even at a
+  page's top or bottom, nor over a page with no words.
 - Names that overlap are a question too, as Bangor is in Prifysgol Bangor. So is a word that's one
   heading as written and another's mutation.
 - A word with one possible heading is indexed unless an editor turns it down.

@@ -6,13 +6,14 @@ import unicode
 import ./articles { Page, PageNumber }
 import ./headings { Headings, Naming, Owner }
 import ./mutations { Language, Reading }
-import ./words { Word }
+import ./words { Gap, Word }
 
 const max_matches = 25_000
 
 // An article's pages as one run of words, since a name may go over the page. `pages` has the page
-// of each word.
-pub type Passage { text: Text, words: List<Word>, pages: List<PageNumber> }
+// of each word, and `gaps` has the gap before it.
+pub type Passage { text: Text, words: List<Word>, pages: List<PageNumber>, gaps: List<Gap> }
+  where gaps.size == words.size
 
 pub fn Passage.new(pages: [Page]) -> Passage {
   var text = "", page_ends = List<Int>()
@@ -24,8 +25,11 @@ pub fn Passage.new(pages: [Page]) -> Passage {
 
   all = words.split(text)
   page_of_word = all.map(word => pages[page_ends.partition_point(end => end <= word.start)].number)
-  Passage { text, words: all, pages: page_of_word }
+  Passage { text, words: all, pages: page_of_word, gaps: words.gaps(pages.map(it => it.text[..])) }
 }
+
+// Whether a name can run on into the word at this position.
+fn Passage.runs_into(self, at: Int) -> Bool { @gaps.get(at) is some(gap) and gap is not :blank }
 
 // The words `first..end`, as they were written.
 pub fn Passage.quote(self, first: Int, end: Int) -> Str {
@@ -128,7 +132,7 @@ fn Matcher.add_owners(
 fn Matcher.add_matches(
   edit self,
   edit found: List<Match>,
-  all: [Word],
+  passage: Passage,
   first: Int,
   reading: Reading,
 ) {
@@ -140,7 +144,7 @@ fn Matcher.add_matches(
     if it.first == first
         and it.reading == reading
         and @headings.has_naming(it.naming)
-        and it.is_spelled(all) {
+        and it.is_spelled(passage) {
       it.is_among(found)
     }
   }
@@ -155,7 +159,7 @@ fn Matcher.add_matches(
       if it.first == first
           and it.reading == reading
           and @headings.has_naming(it.naming)
-          and it.is_spelled(all) {
+          and it.is_spelled(passage) {
         if it.end() < end {
           it.is_among(found)
         } else {
@@ -165,7 +169,8 @@ fn Matcher.add_matches(
     }
 
     @add_owners(edit found, phrase, first, end, reading.mutation)
-    next = all.get(end) else return
+    if not passage.runs_into(end) { return }
+    next = passage.words[end]
     phrase += next.link + next.text
     end += 1
     if not @headings.has_name_beginning(phrase) { return }
@@ -187,9 +192,7 @@ pub fn Matcher.matches(edit self, passage: Passage) -> Matches {
       if it.first < first and it.is_in(passage, @language, @headings) { it.is_among(found) }
     }
 
-    for reading in @openings_of(word.text) {
-      @add_matches(edit found, passage.words, first, reading)
-    }
+    for reading in @openings_of(word.text) { @add_matches(edit found, passage, first, reading) }
 
     if found.size > max_matches {
       fail error.conflict(

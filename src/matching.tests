@@ -43,7 +43,7 @@ test "every first letter, under every mutation, finds exactly the headings that 
 
 test "a name of several words may go over the page, but not over a full stop" {
   pont = [place("Pen-y-bont")]
-  expect find(pont, ["ym Mhen y\n\n", "bont"]) == ["Pen-y-bont=Mhen y bont@[1, 2]"]
+  expect find(pont, ["ym Mhen y\n", "bont"]) == ["Pen-y-bont=Mhen y bont@[1, 2]"]
   expect find(pont, [each("Pen y. Bont", "Pen y pont", "Pen y")]).is_empty()
 }
 

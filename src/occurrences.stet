@@ -8,14 +8,16 @@ pub data Occurrence { naming: Naming, first: Size, reading: Reading }
 pub spec fn Occurrence.end(self) -> Int { @first + @naming.words.size }
 
 // Whether the name is written there, with nothing changed but its first word's beginning.
-spec fn Occurrence.is_spelled(self, all: [Word]) -> Bool {
-  name = @naming.words
+spec fn Occurrence.is_spelled(self, passage: Passage) -> Bool {
+  (name, all) = (@naming.words, passage.words)
   0 < name.size
     and @end() <= all.size
     and name[0].text == @reading.radical
     and (@naming.heading.mutates or @reading.mutation is none)
     and every at in 1..name.size {
-      all[@first + at].text == name[at].text and all[@first + at].link == name[at].link
+      all[@first + at].text == name[at].text
+        and all[@first + at].link == name[at].link
+        and passage.gaps[@first + at] is not :blank
     }
 }
 
@@ -27,7 +29,7 @@ pub spec fn Occurrence.is_in(
   headings: Headings,
 ) -> Bool {
   headings.has_naming(@naming)
-    and @is_spelled(passage.words)
+    and @is_spelled(passage)
     and language.may_read(passage.words[@first].text.bytes, @reading)
 }
 

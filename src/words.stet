@@ -72,6 +72,39 @@ pub fn split(text: Str) -> List<Word> {
   }
 }
 
+// How a word stands to the one before it. A `blank` is a blank line, or a page with no words.
+pub type Gap = plain | blank
+
+fn is_unseen(c: Char) -> Bool { c.is_space() or unicode.is_default_ignorable(c) }
+
+fn has_blank_line(text: Str) -> Bool {
+  unicode.split_where(text, c => not is_unseen(c)).any(spaces => count_line_ends(spaces) > 1)
+}
+
+// `between` has what lies between two words, in a piece for each page that it touches.
+fn gap_for(between: [Str]) -> Gap {
+  if between is [" "] { return :plain }
+  if between.size > 2 or between.any(has_blank_line) { :blank } else { :plain }
+}
+
+// The gap before each word of these pages.
+pub fn gaps(pages: [Str]) -> List<Gap> {
+  var found = List<Gap>(), between = List<Str>()
+  for page in pages {
+    var reached = 0
+    for word in split(page) {
+      between.push(page[reached..word.start])
+      found.push(gap_for(between))
+      between.clear()
+      reached = word.end
+    }
+
+    between.push(page[reached..])
+  }
+
+  found
+}
+
 // Whether the text is one word, with nothing around it.
 pub fn is_one(text: Str) -> Bool {
   split(text) is [word] and word.start == 0 and word.end == text.size
