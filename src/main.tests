@@ -245,6 +245,46 @@ test "a name stops at a blank line at a page's top or bottom, and at an empty pa
   })
 }
 
+test "a word that's broken over a line is a question between its part and its whole"
+    with scenarios {
+  with_paper(editor => {
+    _ = add_place(editor, "Caer")
+    whole = add_place(editor, "Caernarfon")
+    article = write(editor, 1, 3, ["i Gaer{each("-\n", "\u{ad}\n", "-\r\n")}narfon"])
+    expect proposed(editor, article) == ["question: Caer, Caernarfon"]
+    expect editor.post("/issues/1/release", "").text_at("error") == "open_questions"
+
+    choose(editor, article, 0, [whole])
+    release(editor, 1)
+    expect printed() == ["Caernarfon; 1: 3"]
+  })
+}
+
+test "with one heading, the whole of a broken word is proposed, and a part is a question"
+    with scenarios {
+  with_paper(editor => {
+    article = write(editor, 1, 3, ["i Gaer-\nnarfon"])
+    whole = add_place(editor, "Caernarfon")
+    expect proposed(editor, article) == ["proposed: Caernarfon"]
+
+    expect editor.delete("/headings/{whole}").status() == 204
+    _ = add_place(editor, "Caer")
+    expect proposed(editor, article) == ["question: Caer"]
+    expect proposed(editor, write(editor, 1, 3, ["i Gaer-narfon"])) == ["proposed: Caer"]
+  })
+}
+
+test "a longer name may be broken at its own hyphen, or in a word that goes over the page"
+    with scenarios {
+  with_paper(editor => {
+    for name in ["Ysgol Bethel", "Pen-y-bont"] { _ = add_place(editor, name) }
+    article = write(editor, 1, 3, ["Pen-y-\nbont ac Ysgol Be-", "thel"])
+    expect proposed(editor, article) == ["proposed: Pen-y-bont", "proposed: Ysgol Bethel"]
+    release(editor, 1)
+    expect printed() == ["Pen-y-bont; 1: 3", "Ysgol Bethel; 1: 3–4"]
+  })
+}
+
 test "nothing is proposed until both tables are there" with scenarios {
   with_server(() => {
     editor = log_in("eleri")
