@@ -9,7 +9,7 @@ import ./client {
   add_member, add_place, choice, choose, draft, log_in, place, place_with, printed, proposal_path,
   release, volunteer, withdraw, write,
 }
-import ./model { Model, Step, Steps }
+import ./model { Gap, Model, Phrase, Step, Steps }
 import ./model_index { Order, Slot }
 import ./welsh
 
@@ -595,6 +595,22 @@ test "the index agrees with the model as each heading is edited, in each alphabe
   }
 
   for which in 0..4 { steps.push(:withdraw(which)) }
+  follow_model(steps)
+}
+
+test "the index agrees with the model for each phrase, whatever comes before and after it"
+    with scenarios {
+  set_time_limit(120s)
+  var steps = List<Step>()
+  for gap in Gap.all {
+    for phrases in Phrase.all.chunks(6) {
+      steps.push(:write(false, 0, phrases.map(phrase => (phrase, gap))))
+    }
+  }
+
+  steps.push(:answer_and_release(false, accept_all))
+  steps.push(:save_heading(:chwilog, true))
+  steps.push(:answer_and_release(false, accept_all))
   follow_model(steps)
 }
 

@@ -1,19 +1,34 @@
 import json
 import ./mutations { MutationTable }
 import ./headings { Heading, Name }
+import ./review { Review }
 import ./welsh
 
 fn place(name: Name) -> Heading { Heading { name, kind: :place } }
 
-// Describes each match as "heading=words@pages". The texts are pages 1, 2 and so on.
-fn find(known: [Heading], texts: [Str]) -> List<Text> {
+// The texts are pages 1, 2 and so on.
+fn scan(known: [Heading], texts: [Str]) -> (Passage, Matches) {
   var list = Headings()
   for heading in known { list.save(heading.name, heading) }
   passage = Passage(List.filled_by(texts.size, at => Page { number: at + 1, text: texts[at] }))
   var matcher = Matcher(welsh.language(), list)
-  matcher.matches(passage).map(it => {
+  matches = matcher.matches(passage)
+  (passage, matches)
+}
+
+// Describes each match as "heading=words@pages".
+fn find(known: [Heading], texts: [Str]) -> List<Text> {
+  (passage, matches) = scan(known, texts)
+  matches.map(it => {
     "{it.heading}={passage.quote(it.first, it.end)}@{passage.pages_of(it.first, it.end)}"
   })
+}
+
+// What a release does about this name, if it's the only heading and no editor has chosen.
+fn outcome(name: Name, texts: [Text]) -> Text {
+  (_, matches) = scan([place(name)], texts.map(it => it[..]))
+  indexed = Review().settled(matches) else return "asked"
+  if indexed.is_empty() { "missed" } else { "indexed" }
 }
 
 test "a heading is found in each mutation, and only as a whole word" {
@@ -90,6 +105,43 @@ test "a name runs over any layout that has no blank line or empty page, and over
     found = find(known, set_in_pages("Ysgol", layout, "Bethel").map(it => it[..]))
     expect (layout, found.size) == (layout, if has_blank(layout) { 0 } else { 1 })
   }
+}
+
+test "a hyphen breaks a word in any layout that ends a line or a page and has no blank" {
+  set_time_limit(120s)
+  hyphen = each("-", "\u{ad}", "\u{2010}")
+  for layout in layouts() {
+    is_break = layout.any(it => it is not :space) and not has_blank(layout)
+    pages = set_in_pages("i Gaer{hyphen}", layout, "narfon")
+    expect ["Caernarfon", "Caer", "Narfon"].map(name => outcome(Name(name), pages))
+      == if is_break { ["indexed", "asked", "asked"] } else { ["missed", "indexed", "indexed"] }
+  }
+}
+
+test "only a hyphen that's alone between two words is a break" {
+  for between in ["\n", " -\n", " \u{ad}\n", "--\n", "–\n", "'\n", ".-\n", "\n-", "-\n'", "-\n("] {
+    expect outcome("Caernarfon", ["Caer{between}narfon"]) == "missed"
+    expect outcome("Caer", ["Caer{between}narfon"]) == "indexed"
+  }
+
+  expect outcome("Caer", [each("Caer-\n", "-\nCaer", "Ca\u{ad}er\nnarfon")]) == "indexed"
+}
+
+test "a name is found wherever its words are broken, once each" {
+  (first, second) = ("Nghastell".char_list(), "Dŵr".char_list())
+  for in_first in 1..first.size {
+    for in_second in 1..second.size {
+      text = "yng {broken(first, in_first)} {broken(second, in_second)}"
+      expect outcome("Castell Dŵr", [text]) == "indexed"
+    }
+  }
+
+  expect outcome("Llanfairpwll", ["Llan-\nfair-\npwll"]) == "missed"
+  expect outcome(each<Name>("Llanfair", "Fair", "Fairpwll"), ["Llan-\nfair-\npwll"]) == "asked"
+}
+
+fn broken(word: [Char], at: Int) -> Text {
+  "{word[..at].map(c => "{c}").join("")}-\n{word[at..].map(c => "{c}").join("")}"
 }
 
 test "other forms are matched, and a heading may be told not to mutate" {

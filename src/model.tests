@@ -8,29 +8,43 @@ import ./model_index { Mention, ModelCitation, Order, PlacedWord, Slot, Vocabula
 import ./welsh
 
 // What follows a word.
-pub table Gap | written: Str {
-  space       | " "
-  hyphen      | "-"
-  full_stop   | ". "
-  new_page    | "\n"
+pub table Gap | written: Str | ends_page: Bool | stops_name: Bool | is_break: Bool {
+  space       | " "          | false           | false            | false
+  hyphen      | "-"          | false           | false            | false
+  full_stop   | ". "         | false           | true             | false
+  new_page    | "\n"         | true            | false            | false
+  blank_foot  | "-\n\n"      | true            | true             | false
+  broken_line | "-\n"        | false           | false            | true
+  broken_page | "\u{ad}"     | true            | false            | true
 }
 
 // A drawn text is made of these, so that it's likely to have names of several words.
-pub table Phrase    | words: [Word] {
-  conwy             | [:conwy]
-  nghonwy           | [:nghonwy]
-  chwilog           | [:chwilog]
-  ghwilog           | [:ghwilog]
-  heryri            | [:heryri]
-  snowdonia         | [:snowdonia]
-  lan               | [:lan]
-  llan              | [:llan]
-  brifysgol         | [:brifysgol]
-  fangor            | [:fangor]
-  lan_conwy         | [:lan, :conwy]
-  brifysgol_bangor  | [:brifysgol, :bangor]
-  bangor_llan       | [:bangor, :llan]
-  bangor_llan_conwy | [:bangor, :llan, :conwy]
+pub table Phrase      | words: [Word] {
+  conwy               | [:conwy]
+  nghonwy             | [:nghonwy]
+  chwilog             | [:chwilog]
+  ghwilog             | [:ghwilog]
+  heryri              | [:heryri]
+  snowdonia           | [:snowdonia]
+  lan                 | [:lan]
+  llan                | [:llan]
+  brifysgol           | [:brifysgol]
+  fangor              | [:fangor]
+  lan_conwy           | [:lan, :conwy]
+  brifysgol_bangor    | [:brifysgol, :bangor]
+  bangor_llan         | [:bangor, :llan]
+  bangor_llan_conwy   | [:bangor, :llan, :conwy]
+  l_lan               | [:l, :lan]
+  ngho_nwy            | [:ngho, :nwy]
+  brifysgol_ban_gor   | [:brifysgol, :ban, :gor]
+  ban_gor_l_lan_conwy | [:ban, :gor, :l, :lan, :conwy]
+}
+
+// What follows a word inside a phrase.
+table gap_after(word: Word) -> Gap {
+  :l or :ban => :broken_line
+  :ngho      => :broken_page
+  else       => :space
 }
 
 pub type Story = List<(Phrase, Gap)> where it.size <= 6
@@ -59,11 +73,17 @@ fn lay_out(story: Story, first_page: Int) -> (List<Text>, List<PlacedWord>) {
   var pages: List<Text> = [""], placed = List<PlacedWord>()
   for (phrase, after) in story {
     for at, word in phrase.words {
-      gap: Gap = if at + 1 == phrase.words.size { after } else { :space }
+      gap: Gap = if at + 1 == phrase.words.size { after } else { gap_after(word) }
       page = pages.size - 1
-      placed.push(PlacedWord { word, page: first_page + page, ends_sentence: gap is :full_stop })
+      placed.push(PlacedWord {
+        word,
+        page: first_page + page,
+        stops_name: gap.stops_name,
+        is_broken: gap.is_break,
+      })
+
       pages[page].add("{word.written}{gap.written}")
-      if gap is :new_page { pages.push("") }
+      if gap.ends_page { pages.push("") }
     }
   }
 
@@ -105,7 +125,10 @@ fn ModelArticle.verdict(self, mention: Mention) -> Bool? {
 fn ModelArticle.standing(self, proposal: [Mention]) -> Text {
   if proposal.all(it => @verdict(it) is not none) { return "decided" }
   is_plain = proposal.all(it => {
-    it.heading == proposal[0].heading and @verdict(it) is none and not @doubted.has(it.heading)
+    it.heading == proposal[0].heading
+      and @verdict(it) is none
+      and not @doubted.has(it.heading)
+      and not it.touches_break(@words)
   })
 
   if is_plain { "proposed" } else { "question" }

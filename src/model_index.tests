@@ -17,9 +17,23 @@ pub table Word | written: Str | radicals: [Str]  | needs: Need {
   brifysgol    | "Brifysgol"  | ["Prifysgol"]    | :nothing
   bangor       | "Bangor"     | []               | :nothing
   fangor       | "Fangor"     | ["Bangor"]       | :nothing
+  l            | "L"          | []               | :nothing
+  ngho         | "Ngho"       | []               | :nothing
+  nwy          | "nwy"        | []               | :nothing
+  ban          | "Ban"        | []               | :nothing
+  gor          | "gor"        | []               | :nothing
 }
 
-pub data PlacedWord { word: Word, page: Int, ends_sentence: Bool }
+// The only pairs that make a word together.
+table joined(first: Word, second: Word) -> Word? {
+  :l    | :lan => :llan
+  :ngho | :nwy => :nghonwy
+  :ban  | :gor => :bangor
+  _     | _    => none
+}
+
+// `is_broken` says that it has a hyphen, and then its line or its page ends.
+pub data PlacedWord { word: Word, page: Int, stops_name: Bool, is_broken: Bool }
 
 pub type Slot = conwy | chwilog | eryri | glan | llan | bangor | prifysgol
 
@@ -71,6 +85,10 @@ pub data Mention { first: Int, end: Int, heading: Text, name: Text }
 
 pub fn Mention.covers(self, at: Int) -> Bool { @first <= at < @end }
 
+pub fn Mention.touches_break(self, text: [PlacedWord]) -> Bool {
+  (@first > 0 and text[@first - 1].is_broken) or (@end < text.size and text[@end - 1].is_broken)
+}
+
 // `name` is what the article called the heading.
 pub data ModelCitation { heading: Text, issue: Int, page: Int, name: Text }
 
@@ -89,16 +107,27 @@ fn Vocabulary.meets(self, need: Need) -> Bool {
   }
 }
 
-fn Vocabulary.spells(self, text: [PlacedWord], name: [Str], mutates: Bool) -> Bool {
-  if text.size < name.size { return false }
-  for at, wanted in name {
-    word = text[at].word
-    may_mutate = at == 0 and mutates and @meets(word.needs)
-    if word.written != wanted and not (may_mutate and word.radicals.has(wanted)) { return false }
-    if at > 0 and text[at - 1].ends_sentence { return false }
+// Where the name ends, in each way that the text spells it from `at` on.
+fn Vocabulary.ends(self, text: [PlacedWord], at: Int, name: [Str], mutates: Bool) -> List<Int> {
+  here = text.get(at) else return []
+  var ways: List<(Word, Int)> = [(here.word, at + 1)], ends = List<Int>()
+  if here.is_broken
+      and text.get(at + 1) is some(next)
+      and joined(here.word, next.word) is some(whole) {
+    ways.push((whole, at + 2))
   }
 
-  true
+  for (word, end) in ways {
+    may_mutate = mutates and @meets(word.needs)
+    if word.written != name[0] and not (may_mutate and word.radicals.has(name[0])) { continue }
+    if name.size == 1 {
+      ends.push(end)
+    } else if not text[end - 1].stops_name {
+      ends.extend(@ends(text, end, name[1..], false))
+    }
+  }
+
+  ends
 }
 
 // Tries every name at every word.
@@ -109,9 +138,8 @@ pub fn Vocabulary.mentions(self, text: [PlacedWord]) -> List<Mention> {
       var names = heading.forms + heading.see_from
       names.push(heading.name)
       for name in names {
-        parts = name.words().list()
-        if @spells(text[first..], parts, heading.mutates) {
-          found.push(Mention { first, end: first + parts.size, heading: id, name })
+        for end in @ends(text, first, name.words().list(), heading.mutates) {
+          found.push(Mention { first, end, heading: id, name })
         }
       }
     }
