@@ -8,9 +8,6 @@
 - **Should a renamed heading still match its old name?** Here it doesn't, unless the editor keeps that
   as a form or a "see" name. Rename Bala to Y Bala, and each issue's next release drops its pages that
   only say Bala, with no warning. The alternative is to keep the old name as a form automatically.
-- **Is a word that's broken at the end of a line or a page one word?** Here it's two, even after a soft
-  hyphen. So "Llan-" and then "elli" misses Llanelli, and is proposed under Llan. The alternative is to
-  try it joined as well, and ask.
 
 ## Rules that must always hold
 1. Entries are in the order of the alphabet that the editors supplied, exceptions included.
@@ -20,6 +17,7 @@
 5. Withdrawing an article removes what depended on it alone, and nothing that another article supports.
 6. A range of pages has every page that was cited, and no other.
 7. Only an editor changes what readers see.
+8. Part of a broken word is never indexed without an editor's choice.
 
 ## Other rules
 **Matching**
@@ -34,7 +32,11 @@
   page's top or bottom, nor over a page with no words.
 - Names that overlap are a question too, as Bangor is in Prifysgol Bangor. So is a word that's one
   heading as written and another's mutation.
-- A word with one possible heading is indexed unless an editor turns it down.
+- A break is a hyphen or soft hyphen straight after a word, then the end of a line or a page, then
+  another word. Spaces may surround the line's end, but not a blank line or a page with no words.
+- A break is read both as two words and as one. The joined word can mutate, and can be any word of a
+  longer name. A match that begins or ends at a break is always a question, even with one candidate.
+- Any other word with one possible heading is indexed unless an editor turns it down.
 - Nothing is proposed or released until both tables have been supplied.
 
 **Choices**

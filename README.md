@@ -71,6 +71,10 @@ may be written `to`, which may be empty. tables/ has a sample of each, for edito
 - `see_also`, the ids of related headings
 - `mutates: false`, if its first letter never changes
 
+**A word that's broken** by a hyphen at the end of a line or a page is read both whole and in its two
+parts, and a part is always a question. A word is joined over one break at most, so Llanfairpwll isn't
+found if it's spread over three lines.
+
 ## How sure it is
 
 The numbers are those of the rules in NOTES.md. The proofs are about calls that return, and take the

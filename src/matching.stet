@@ -31,6 +31,27 @@ pub fn Passage.new(pages: [Page]) -> Passage {
 // Whether a name can run on into the word at this position.
 fn Passage.runs_into(self, at: Int) -> Bool { @gaps.get(at) is some(gap) and gap is not :blank }
 
+// Whether a break comes just before this position.
+pub fn Passage.is_break(self, at: Int) -> Bool { @gaps.get(at) is some(:broken) }
+
+// A word of the passage, or two that are joined over a break, and the position after it.
+data Token { text: Text, end: Int }
+
+// The word at this position by itself, and joined to the next if there's a break between them.
+fn Passage.tokens_at(self, at: Int) -> List<Token> {
+  require 0 <= at < @words.size
+  claim every token in result { @is_word(at, token.end) }
+  claim every end: Int {
+    if @is_word(at, end) {
+      any token in result { token.end == end and token.text.bytes == @spelling(at, end) }
+    }
+  }
+
+  alone = Token { text: @words[at].text, end: at + 1 }
+  if not @is_break(at + 1) { return [alone] }
+  [alone, Token { text: @words[at].text + @words[at + 1].text, end: at + 2 }]
+}
+
 // The words `first..end`, as they were written.
 pub fn Passage.quote(self, first: Int, end: Int) -> Str {
   @text[@words[first].start..@words[end - 1].end]
@@ -55,9 +76,16 @@ pub fn Passage.pages_of(self, first: Int, end: Int) -> List<PageNumber> {
   pages
 }
 
-// The words `first..end` could be this heading, by the one of its names that has this phrase.
-pub data Match { first: Int, end: Int, heading: Text, phrase: Text, mutation: Text? = none }
-  where first < end
+// The words `first..end` could be this heading, by the one of its names that has this phrase. If
+// they begin or end at a break, they may be only part of a word.
+pub data Match {
+  first: Int,
+  end: Int,
+  heading: Text,
+  phrase: Text,
+  mutation: Text? = none,
+  touches_break: Bool = false,
+} where first < end
 
 pub type Matches = List<Match> where every i in 1..it.size { it[i - 1].first <= it[i].first }
 
@@ -90,11 +118,13 @@ fn Matcher.openings_of(edit self, word: Str) -> List<Reading> {
 fn Matcher.add_owners(
   edit self,
   edit found: List<Match>,
+  passage: Passage,
   phrase: Str,
   first: Int,
   end: Int,
   mutation: Text?,
 ) {
+  claim if passage.marks_breaks(old found) { passage.marks_breaks(found) }
   claim every it: Occurrence {
     if it.is_among(old found) { it.is_among(found) }
   }
@@ -109,6 +139,7 @@ fn Matcher.add_owners(
     }
   }
 
+  touches_break = passage.is_break(first) or passage.is_break(end)
   owners = @owners.get_or_insert_by(phrase, () => @headings.owners_of(phrase))
   for at, owner in owners {
     invariant every done in 0..at {
@@ -123,57 +154,47 @@ fn Matcher.add_owners(
     }
 
     if owner.mutates or mutation is none {
-      found.push(Match { first, end, heading: owner.id, phrase, mutation })
+      found.push(Match { first, end, heading: owner.id, phrase, mutation, touches_break })
     }
   }
 }
 
-// Only the first word of a name mutates. The rest have to be as the editor wrote them.
+// Adds the matches that begin with this phrase, which the words `first..end` spell. Only the first
+// word of a name mutates. The rest have to be as the editor wrote them.
 fn Matcher.add_matches(
   edit self,
   edit found: List<Match>,
   passage: Passage,
+  phrase: Str,
   first: Int,
-  reading: Reading,
+  end: Int,
+  mutation: Text?,
 ) {
+  claim if passage.marks_breaks(old found) { passage.marks_breaks(found) }
   claim every it: Occurrence {
     if it.is_among(old found) { it.is_among(found) }
   }
 
   claim every it: Occurrence {
-    if it.first == first
-        and it.reading == reading
-        and @headings.has_naming(it.naming)
-        and it.is_spelled(passage) {
-      it.is_among(found)
+    every count in 1..=it.ends.size {
+      if it.first == first
+          and it.reading.mutation == mutation
+          and @headings.has_naming(it.naming)
+          and it.is_spelled(passage)
+          and it.ends[count - 1] == end
+          and words.joined(it.naming.words, count) == phrase.bytes {
+        it.is_among(found)
+      }
     }
   }
 
-  var phrase = reading.radical, end = first + 1
-  loop {
-    invariant first < end and every it: Occurrence {
-      if it.is_among(old found) { it.is_among(found) }
+  @add_owners(edit found, passage, phrase, first, end, mutation)
+  if not passage.runs_into(end) { return }
+  for next in passage.tokens_at(end) {
+    longer = phrase + passage.words[end].link + next.text
+    if @headings.has_name_beginning(longer) {
+      @add_matches(edit found, passage, longer, first, next.end, mutation)
     }
-
-    invariant every it: Occurrence {
-      if it.first == first
-          and it.reading == reading
-          and @headings.has_naming(it.naming)
-          and it.is_spelled(passage) {
-        if it.end() < end {
-          it.is_among(found)
-        } else {
-          phrase.bytes == words.joined(it.naming.words, end - first)
-        }
-      }
-    }
-
-    @add_owners(edit found, phrase, first, end, reading.mutation)
-    if not passage.runs_into(end) { return }
-    next = passage.words[end]
-    phrase += next.link + next.text
-    end += 1
-    if not @headings.has_name_beginning(phrase) { return }
   }
 }
 
@@ -186,13 +207,19 @@ pub fn Matcher.matches(edit self, passage: Passage) -> Matches {
     }
   }
 
+  claim if succeeds { passage.marks_breaks(result) }
+
   var found = List<Match>()
-  for first, word in passage.words {
+  for first in 0..passage.words.size {
     invariant every it: Occurrence {
       if it.first < first and it.is_in(passage, @language, @headings) { it.is_among(found) }
     }
 
-    for reading in @openings_of(word.text) { @add_matches(edit found, passage, first, reading) }
+    for token in passage.tokens_at(first) {
+      for reading in @openings_of(token.text) {
+        @add_matches(edit found, passage, reading.radical, first, token.end, reading.mutation)
+      }
+    }
 
     if found.size > max_matches {
       fail error.conflict(

@@ -2,23 +2,52 @@
 // store's indexes or the matcher's caches.
 part of matching
 
-// A place where a passage may name a heading, if the word at `first` is read in this way.
-pub data Occurrence { naming: Naming, first: Size, reading: Reading }
+// Whether the words `first..end` can be read as one: they're one already, or two around a break.
+spec fn Passage.is_word(self, first: Int, end: Int) -> Bool {
+  0 <= first
+    and end <= @words.size
+    and (end == first + 1 or (end == first + 2 and @gaps[first + 1] is :broken))
+}
 
-pub spec fn Occurrence.end(self) -> Int { @first + @naming.words.size }
+spec fn Passage.spelling(self, first: Int, end: Int) -> [u8] {
+  if not @is_word(first, end) { return [] }
+  if end == first + 1 {
+    @words[first].text.bytes
+  } else {
+    @words[first].text.bytes + @words[first + 1].text.bytes
+  }
+}
+
+// Whether each of these says so exactly if it begins or ends at a break.
+pub spec fn Passage.marks_breaks(self, matches: [Match]) -> Bool {
+  every found in matches {
+    found.touches_break == (@is_break(found.first) or @is_break(found.end))
+  }
+}
+
+// A place where a passage may name a heading, if the word at `first` is read in this way. `ends`
+// has the position after each word of the name.
+pub data Occurrence { naming: Naming, first: Size, ends: List<Size>, reading: Reading }
+
+pub spec fn Occurrence.end(self) -> Int { @ends.last() else @first }
 
 // Whether the name is written there, with nothing changed but its first word's beginning.
 spec fn Occurrence.is_spelled(self, passage: Passage) -> Bool {
-  (name, all) = (@naming.words, passage.words)
+  name = @naming.words
   0 < name.size
-    and @end() <= all.size
+    and @ends.size == name.size
+    and passage.is_word(@first, @ends[0])
     and name[0].text == @reading.radical
     and (@naming.heading.mutates or @reading.mutation is none)
-    and every at in 1..name.size {
-      all[@first + at].text == name[at].text
-        and all[@first + at].link == name[at].link
-        and passage.gaps[@first + at] is not :blank
-    }
+    and every at in 1..name.size { passage.goes_on_with(name[at], @ends[at - 1], @ends[at]) }
+}
+
+// Whether the words `first..end` are this later word of a name.
+spec fn Passage.goes_on_with(self, word: Word, first: Int, end: Int) -> Bool {
+  @is_word(first, end)
+    and @spelling(first, end) == word.text.bytes
+    and @words[first].link == word.link
+    and @gaps[first] is not :blank
 }
 
 // Whether the passage could really be naming that heading there.
@@ -30,7 +59,7 @@ pub spec fn Occurrence.is_in(
 ) -> Bool {
   headings.has_naming(@naming)
     and @is_spelled(passage)
-    and language.may_read(passage.words[@first].text.bytes, @reading)
+    and language.may_read(passage.spelling(@first, @ends[0]), @reading)
 }
 
 // Whether one of these has its words, its heading, and the name that it calls the heading by.

@@ -60,6 +60,15 @@ fn accepted_in(edit matcher: Matcher, passage: Passage, review: Review) -> List<
     }
   }
 
+  // An editor also chose any match that begins or ends at a break.
+  claim if succeeds and result is some(indexed) {
+    every found in indexed {
+      if passage.is_break(found.first) or passage.is_break(found.end) {
+        review.verdict(found) == some(true)
+      }
+    }
+  }
+
   // Wherever the text names a heading, that's indexed unless an editor turned it down.
   claim if succeeds and result is some(indexed) {
     every it: Occurrence {

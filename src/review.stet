@@ -134,7 +134,8 @@ pub fn Review.standing(self, proposal: Proposal) -> Standing {
   matches = proposal.matches
   if matches.all(it => @verdict(it) is not none) { return :decided }
   heading = matches[0].heading
-  is_plain = matches.all(it => it.heading == heading and @verdict(it) is none)
+  is_plain =
+    matches.all(it => it.heading == heading and @verdict(it) is none and not it.touches_break)
   if is_plain and not @doubted.has(heading) { :proposed } else { :question }
 }
 
@@ -145,6 +146,7 @@ pub fn Review.accepted(self, proposal: Proposal) -> List<Match> {
         or proposal.matches.all(other => other.heading == found.heading))
   }
 
+  claim every found in result { @verdict(found) == some(true) or not found.touches_break }
   claim every found in result { @verdict(found) != some(false) }
   claim @standing(proposal) is :question
     or every found in proposal.matches { result.has(found) or @verdict(found) == some(false) }
@@ -216,6 +218,11 @@ pub fn Review.settled(self, matches: Matches) -> List<Match>? {
     }
   }
 
+  // So is what may be only part of a word.
+  claim if result is some(indexed) {
+    every found in indexed { @verdict(found) == some(true) or not found.touches_break }
+  }
+
   // Nothing is made up, and a match is left out exactly when an editor turned it down.
   claim if result is some(indexed) {
     every found in indexed { matches.has(found) and @verdict(found) != some(false) }
@@ -228,8 +235,11 @@ pub fn Review.settled(self, matches: Matches) -> List<Match>? {
   // Once editors have decided everything, nothing waits.
   claim if matches.all(it => @verdict(it) is not none) { result is not none }
 
-  // Nor does anything in a new article whose headings share no word.
-  claim if @verdicts.is_empty() and @doubted.is_empty() and has_no_rivals(matches) {
+  // Nor does anything in a new article whose matches touch no break and have no rivals.
+  claim if @verdicts.is_empty()
+      and @doubted.is_empty()
+      and has_no_rivals(matches)
+      and matches.all(it => not it.touches_break) {
     result is not none
   }
 

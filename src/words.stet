@@ -72,8 +72,9 @@ pub fn split(text: Str) -> List<Word> {
   }
 }
 
-// How a word stands to the one before it. A `blank` is a blank line, or a page with no words.
-pub type Gap = plain | blank
+// How a word stands to the one before it. If it's `broken`, the two may be one word that didn't fit
+// its line. A `blank` is a blank line, or a page with no words.
+pub type Gap = plain | broken | blank
 
 fn is_unseen(c: Char) -> Bool { c.is_space() or unicode.is_default_ignorable(c) }
 
@@ -81,21 +82,34 @@ fn has_blank_line(text: Str) -> Bool {
   unicode.split_where(text, c => not is_unseen(c)).any(spaces => count_line_ends(spaces) > 1)
 }
 
-// `between` has what lies between two words, in a piece for each page that it touches.
-fn gap_for(between: [Str]) -> Gap {
+// What's left of `after` past a hyphen that's straight after the word. A soft hyphen can't be seen
+// within a line, so `split` leaves it in the word.
+fn past_hyphen(word: Str, after: Str) -> Str? {
+  (hyphens, rest) = unicode.split_prefix_where(after, c => c is '-' | '\u{2010}' | '\u{2011}')
+  (_, unseen) = unicode.split_suffix_where(word, unicode.is_default_ignorable)
+  is_soft = hyphens.is_empty() and unseen.contains("\u{ad}")
+  if is_soft or hyphens.char_count() == 1 { rest } else { none }
+}
+
+// `between` has what lies between this word and the next, in a piece for each page that it touches.
+fn gap_after(word: Str, between: [Str]) -> Gap {
   if between is [" "] { return :plain }
-  if between.size > 2 or between.any(has_blank_line) { :blank } else { :plain }
+  if between.size > 2 or between.any(has_blank_line) { return :blank }
+  one_page = between.join("\n")
+  rest = past_hyphen(word, one_page) else return :plain
+  if count_line_ends(rest) > 0 and rest.chars.all(is_unseen) { :broken } else { :plain }
 }
 
 // The gap before each word of these pages.
 pub fn gaps(pages: [Str]) -> List<Gap> {
-  var found = List<Gap>(), between = List<Str>()
+  var found = List<Gap>(), between = List<Str>(), last: Str? = none
   for page in pages {
     var reached = 0
     for word in split(page) {
       between.push(page[reached..word.start])
-      found.push(gap_for(between))
+      found.push(if last is some(before) { gap_after(before, between) } else { :plain })
       between.clear()
+      last = page[word.start..word.end]
       reached = word.end
     }
 
