@@ -511,6 +511,19 @@ test "a search knows mutations, accents and pairs of letters" with scenarios {
   })
 }
 
+test "a search ignores an accent that the alphabet lacks, and a match doesn't" with scenarios {
+  with_paper(editor => {
+    _ = add_place(editor, "São Paulo")
+    _ = write(editor, 1, 1, ["São Paulo"])
+    release(editor, 1)
+    for typed in ["sao", "SÃO", "são pau"] {
+      expect names_found("q={typed.percent_encode()}") == "São Paulo"
+    }
+
+    expect proposed(editor, write(editor, 2, 1, ["Sao Paulo"])).is_empty()
+  })
+}
+
 // Without its case, ß is ss, and the ligature ﬀ is ff.
 test "readers still get the index after a mutation that folds to many characters" with scenarios {
   with_paper(editor => {
