@@ -22,8 +22,9 @@
 ## Other rules
 **Matching**
 - The service invents no headings. Editors make them, and it proposes entries under them.
-- Case doesn't count in a match, and accents do. A search ignores case, and the accents that the
-  alphabet has as variants. It takes the beginning of a word, or the whole of a mutated one.
+- Case doesn't count in a match, and accents do. A search ignores case and every accent, whether or
+  not the alphabet lists it, and takes a variant for its letter. It takes the beginning of a word, or
+  the whole of a mutated one.
 - Only a name's first word mutates, only once, and by whole letters: Chwilog doesn't begin with c.
 - A name may run over spaces, hyphens, apostrophes and the end of a page, where it's cited on both
   pages. Other punctuation has to be the same as the name's, so St. Clears needs a form to match
