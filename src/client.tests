@@ -56,6 +56,13 @@ pub fn release(editor: TestClient, issue: Int) {
   expect editor.post("/issues/{issue}/release", "").status() == 200
 }
 
+// The body of a release that names these drafts, each by its id and its revision.
+pub fn naming(drafts: [(Text, Int)]) -> Text {
+  named =
+    drafts.map(((id, revision)) => json.object().put("id", id).put("revision", revision).finish())
+  `{"drafts":[` + named.join(",") + "]}"
+}
+
 pub fn withdraw(editor: TestClient, article: Str) {
   expect editor.post("/articles/{article}/withdraw", "").text_at("status") == "withdrawn"
 }

@@ -6,8 +6,8 @@ import server/request_search
 import server/scenarios { TestClient, anonymous, as_user, kill, start }
 import server/two_worlds
 import ./client {
-  add_member, add_place, choice, choose, draft, log_in, place, place_with, printed, proposal_path,
-  release, volunteer, withdraw, write,
+  add_member, add_place, choice, choose, draft, log_in, naming, place, place_with, printed,
+  proposal_path, release, volunteer, withdraw, write,
 }
 import ./model { Gap, Model, Phrase, Step, Steps }
 import ./model_index { Order, Slot }
@@ -373,6 +373,76 @@ test "releasing an issue again brings in late articles, new headings and new cho
 
     release(editor, 1)
     expect printed() == ["Bala; 1: 3–4"]
+  })
+}
+
+test "a release that names a draft publishes that alone, and only as the editor saw it"
+    with scenarios {
+  with_paper(editor => {
+    for name in ["Bala", "Conwy", "Glan", "Llan"] { _ = add_place(editor, name) }
+    expect editor.put("/issues/412", `{"title":"Mawrth"}`).status() == 201
+    gwen = volunteer(editor, "gwen")
+    (named, other) = (write(gwen, 412, 1, ["Bala"]), write(editor, 412, 2, ["o Lan"]))
+    expect gwen.put("/articles/{named}", draft(1, ["Bala a Chonwy"])).status() == 200
+
+    refused = editor.post("/issues/412/release", naming([(named, 1)]))
+    expect refused.status() == 409 and refused.text_at("error") == "drafts_changed"
+    expect refused.text_at("field") == "articles.{named}" and printed().is_empty()
+
+    expect editor.get("/issues/412").int_at("articles.0.revision") == 2
+    expect editor.post("/issues/412/release", naming([(named, 2)])).status() == 200
+    expect printed() == ["Bala; 412: 1", "Conwy; 412: 1"]
+    expect editor.get("/articles/{other}").text_at("status") == "draft"
+    expect editor.post("/issues/412/release", naming([(named, 2)])).text_at("error")
+      == "drafts_changed"
+  })
+}
+
+test "a back issue is indexed afresh without the draft that was since added to it" with scenarios {
+  with_paper(editor => {
+    _ = add_place(editor, "Bala")
+    _ = write(editor, 1, 1, ["Bala a Chonwy"])
+    release(editor, 1)
+    _ = write(editor, 1, 2, ["Conwy"])
+    _ = add_place(editor, "Conwy")
+    expect editor.post("/issues/1/release", naming([])).status() == 200
+    expect printed() == ["Bala; 1: 1", "Conwy; 1: 1"]
+    release(editor, 1)
+    expect printed() == ["Bala; 1: 1", "Conwy; 1: 1–2"]
+  })
+}
+
+test "a release names the article that has too many matches, unless it leaves that out"
+    with scenarios {
+  set_time_limit(120s)
+  with_paper(editor => {
+    _ = add_place(editor, "Y")
+    (short, long) = (write(editor, 1, 1, ["y"]), write(editor, 1, 2, ["y ".repeat(25_001)]))
+    refused = editor.post("/issues/1/release", "")
+    expect refused.status() == 409 and refused.text_at("error") == "too_many_matches"
+    expect refused.text_at("field") == "articles.{long}"
+    expect editor.post("/issues/1/release", naming([(short, 1)])).status() == 200
+    expect printed() == ["Y; 1: 1"]
+  })
+}
+
+test "a list of drafts that can't be read isn't taken to mean them all" with scenarios {
+  with_paper(editor => {
+    article = write(editor, 1, 1, ["Bala"])
+    for body in [
+      `{"drafts":null}`,
+      `{"draft":[]}`,
+      `{"drafts":[{"id":"a"}]}`,
+      `{"drafts":[`,
+      "[]",
+    ] {
+      expect editor.post("/issues/1/release", body).status() == 400
+    }
+
+    expect editor.post("/issues/3/release", naming([(article, 1)])).status() == 404
+    expect editor.post("/issues/1/release", naming([("a", 1)])).text_at("field") == "articles.a"
+    expect editor.get("/articles/{article}").text_at("status") == "draft"
+    expect editor.post("/issues/1/release", "\{}").text_at("articles.0.status") == "published"
   })
 }
 
