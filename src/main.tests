@@ -9,7 +9,7 @@ import ./client {
   add_member, add_place, choice, choose, draft, log_in, naming, place, place_with, printed,
   proposal_path, release, volunteer, withdraw, write,
 }
-import ./model { Gap, Model, Phrase, Step, Steps }
+import ./model { Gap, Model, Named, Phrase, Step, Steps }
 import ./model_index { Order, Slot }
 import ./welsh
 
@@ -627,6 +627,7 @@ fn follow_model(steps: [Step]) {
     for step in steps {
       model.take_step(editor, step)
       model.check_proposals(editor)
+      model.check_issues(editor)
       expect printed() == model.printed()
     }
   })
@@ -697,6 +698,25 @@ test "the index agrees with the model for each phrase, whatever comes before and
   follow_model(steps)
 }
 
+test "a release agrees with the model, whichever two articles it names" with scenarios {
+  set_time_limit(120s)
+  steps: List<Step> = [
+    :write(false, 0, [(:conwy, :space)]),
+    :write(false, 0, [(:heryri, :space)]),
+    :release(false),
+    :withdraw(1),
+    :write(false, 1, [(:conwy, :space)]),
+    :revise(2, [(:chwilog, :space)]),
+    :write(false, 2, [(:fangor, :space)]),
+    :write(false, 3, [(:lan, :space)]),
+    :write(true, 0, [(:llan, :space)]),
+  ]
+
+  // Those are published, withdrawn, revised, plain, waiting for a choice, and in another issue.
+  named: Named = [(each(0..6), false), (each(2, 3), each(false, true))]
+  follow_model(steps + [:release_named(false, named), :release_named(false, [])])
+}
+
 // Each of these runs in two worlds, of which only one has the secret. A reader then tries every
 // route, and has to be sent the same bytes in both.
 test "a reader can't tell that there's a draft, or a heading or a name that was added for one"
@@ -754,6 +774,23 @@ test "a release that races a revision publishes only text that has no open quest
 
     expect (statuses == [200, 403] and printed() == ["Llan; 1: 1"])
       or (statuses == [409, 200] and printed().is_empty())
+  })
+}
+
+test "a release that names a draft never publishes a revision or a draft that races it"
+    with scenarios {
+  with_paper(editor => {
+    for name in ["Bala", "Conwy"] { _ = add_place(editor, name) }
+    gwen = volunteer(editor, "gwen")
+    article = write(gwen, 1, 1, ["Bala"])
+    statuses = simulate(only: [], () => tasks.map_index(3, i => match i {
+      0 => editor.post("/issues/1/release", naming([(article, 1)])).status()
+      1 => gwen.put("/articles/{article}", draft(1, ["Conwy"])).status()
+      else => gwen.post("/issues/1/articles", draft(2, ["Conwy"])).status()
+    }))
+
+    expect (statuses == [200, 403, 201] and printed() == ["Bala; 1: 1"])
+      or (statuses == [409, 200, 201] and printed().is_empty())
   })
 }
 

@@ -3,7 +3,7 @@
 import json { Json }
 import server/scenarios { TestClient, kill, start }
 import ./articles
-import ./client { choose, draft, release, withdraw, write }
+import ./client { choose, draft, naming, withdraw, write }
 import ./model_index { Mention, ModelCitation, Order, PlacedWord, Slot, Vocabulary, Word, edition }
 import ./welsh
 
@@ -51,12 +51,16 @@ pub type Story = List<(Phrase, Gap)> where it.size <= 6
 
 type Small = Int where 0 <= it <= 3
 
+// The articles that a release names, and whether each is at the revision before its latest.
+pub type Named = List<(Int, Bool)> where it.size <= 6
+
 // In a choice, each bit of the u8 says whether to accept one Slot's heading.
 pub type Step =
   | write(Bool, Small, Story)
   | revise(Small, Story)
   | choose(Small, Small, u8)
   | release(Bool)
+  | release_named(Bool, Named)
   | answer_and_release(Bool, u8)
   | withdraw(Small)
   | delete_article(Small)
@@ -100,6 +104,7 @@ data ModelArticle {
   pages: List<Text>,
   words: List<PlacedWord>,
   status: articles.Status = :draft,
+  revision: Int = 1,
   choices: List<Choice> = [],
   doubted: List<Text> = [],
   cited: List<ModelCitation> = [],
@@ -176,6 +181,17 @@ pub fn Model.check_proposals(self, editor: TestClient) {
   }
 }
 
+// Compares what each issue says of its articles.
+pub fn Model.check_issues(self, editor: TestClient) {
+  for issue in 1..=2 {
+    sent = editor.get("/issues/{issue}")
+    for at, article in @articles.filter(it => it.issue == issue) {
+      expect sent.text_at("articles.{at}.status") == article.status.name
+      expect sent.int_at("articles.{at}.revision") == article.revision
+    }
+  }
+}
+
 // Returns none if the article has an open question.
 fn Model.citations(self, article: ModelArticle) -> List<ModelCitation>? {
   if @proposals(article).any(it => article.standing(it) == "question") { return none }
@@ -195,18 +211,33 @@ fn Model.citations(self, article: ModelArticle) -> List<ModelCitation>? {
   cited
 }
 
-fn Model.release(edit self, editor: TestClient, issue: Int) {
-  var released = copy @articles
-  for at, article in @articles {
-    if article.issue != issue or article.status is :withdrawn { continue }
-    released[at].status = :published
-    released[at].cited = @citations(article) else {
-      expect editor.post("/issues/{issue}/release", "").text_at("error") == "open_questions"
+// `named` has positions among the articles, and revisions.
+fn Model.release(edit self, editor: TestClient, issue: Int, named: List<(Int, Int)>? = none) {
+  body = named.map(all => naming(all.map(((at, revision)) => (@articles[at].id, revision)))) else ""
+  reply = editor.post("/issues/{issue}/release", body)
+  for (at, revision) in named else [] {
+    article = @articles[at]
+    if article.issue != issue or article.status is not :draft or article.revision != revision {
+      expect reply.text_at("error") == "drafts_changed" and reply.contains(article.id)
       return
     }
   }
 
-  release(editor, issue)
+  var released = copy @articles
+  for at, article in @articles {
+    if article.issue != issue or article.status is :withdrawn { continue }
+    if article.status is :draft and named is some(all) and not all.any(it => it.0 == at) {
+      continue
+    }
+
+    released[at].status = :published
+    released[at].cited = @citations(article) else {
+      expect reply.text_at("error") == "open_questions" and reply.contains(article.id)
+      return
+    }
+  }
+
+  expect reply.status() == 200
   @articles = released
 }
 
@@ -221,6 +252,7 @@ fn Model.revise(edit self, editor: TestClient, which: Int, story: Story) {
   }
 
   (article.pages, article.words, article.choices) = (pages, words, [])
+  article.revision += 1
 }
 
 fn Model.choose(edit self, editor: TestClient, which: Int, position: Int, accepts: u8) {
@@ -304,6 +336,16 @@ pub fn Model.take_step(edit self, editor: TestClient, step: Step) {
       @choose(editor, which % count, position, accepts)
     }
     :release(is_second) => @release(editor, issue_number(is_second))
+    :release_named(is_second, named) => if count > 0 {
+      @release(
+        editor,
+        issue_number(is_second),
+        named.map(((which, is_stale)) => {
+          at = which.floor_mod(count)
+          (at, @articles[at].revision - if is_stale { 1 } else { 0 })
+        }),
+      )
+    }
     :answer_and_release(is_second, accepts) => {
       @answer_questions(editor, issue_number(is_second), accepts)
       @release(editor, issue_number(is_second))
