@@ -1,10 +1,6 @@
 # Notes
 
 ## Open questions about the spec
-- **Should a release publish only the drafts that its editor has seen?** Here it publishes every draft
-  that the issue has at that moment. So a volunteer's last-minute revision goes out unseen, and
-  releasing a back issue for a new heading also publishes any draft that was since added to it. The
-  alternative is for a release to name its drafts and their revisions.
 - **Should a renamed heading still match its old name?** Here it doesn't, unless the editor keeps that
   as a form or a "see" name. Rename Bala to Y Bala, and each issue's next release drops its pages that
   only say Bala, with no warning. The alternative is to keep the old name as a form automatically.
@@ -18,6 +14,7 @@
 6. A range of pages has every page that was cited, and no other.
 7. Only an editor changes what readers see.
 8. Part of a broken word is never indexed without an editor's choice.
+9. A release that names its drafts publishes those, at those revisions, and no others.
 
 ## Other rules
 **Matching**
@@ -70,7 +67,12 @@
 **The team**
 - Every member can read every article. A volunteer can change only their own drafts.
 - A published article can't be edited. To correct one, withdraw it, add a new draft to the issue, and
-  release the issue again, which publishes every draft that it has.
+  release the issue again.
+- A draft's revision goes up when its pages change. Its title, which readers never see, doesn't count.
+- A draft that a release leaves out doesn't hold it up. `drafts_changed` comes before `open_questions`,
+  and each names the first article at fault, as a release's `too_many_matches` does.
+- A release whose body can't be read gets 400, as for `"drafts": null` or an unknown field, so that a
+  slip never publishes every draft.
 - An editor can remove any member but themselves. The member's articles stay.
 
 **Limits**

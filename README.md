@@ -29,10 +29,11 @@ its data in the folder `DATA` (data). Then, from this folder:
       {"number":4,"text":"Cafwyd croeso yng Nghaerdydd."}]}' | field '["id"]')
 
     # "Lan" could be Llan or Glan, so the release is refused until an editor says which.
-    api POST /issues/412/release
+    DRAFTS="{\"drafts\":[{\"id\":\"$ARTICLE\",\"revision\":1}]}"
+    api POST /issues/412/release "$DRAFTS"
     QUESTION=$(api GET /articles/$ARTICLE/proposals | field '["proposals"][0]["id"]')
     api PUT /articles/$ARTICLE/proposals/$QUESTION "{\"headings\":[\"$LLAN\"]}"
-    api POST /issues/412/release
+    api POST /issues/412/release "$DRAFTS"
 
     curl -s '127.0.0.1:8080/index?q=Nghaerdydd'    # Caerdydd, in issue 412, on pages 3–4
 
@@ -52,7 +53,7 @@ its data in the folder `DATA` (data). Then, from this folder:
 | | `POST /headings`, `PUT` and `DELETE /headings/:id` | See below |
 | | `PUT /articles/:id/proposals/:proposal` | `headings`: the ids of the candidates to accept, which may be none or several |
 | | `PUT /issues/:number` | `title` |
-| | `POST /issues/:number/release` | Publishes its drafts, and indexes all its articles afresh |
+| | `POST /issues/:number/release` | Publishes drafts, and indexes all its published articles afresh. See below |
 | | `POST /articles/:id/withdraw` | Final, for a draft or a published article |
 | | `GET` and `POST /members`, `DELETE /members/:id` | `name`, `password`, and a `role` of `volunteer` or `editor` |
 
@@ -70,6 +71,11 @@ may be written `to`, which may be empty. tables/ has a sample of each, for edito
 - `see_from`, other names, which are matched and get a "see" line
 - `see_also`, the ids of related headings
 - `mutates: false`, if its first letter never changes
+
+**A release** may take `drafts`, each with the `id` and `revision` that `GET /issues/:number` gave. It
+publishes exactly those, so an empty list publishes none. If one isn't now a draft of that issue at that
+revision, the answer is 409 `drafts_changed`, with the article in `field`. Without `drafts`, it
+publishes every draft that the issue has by then, seen or not.
 
 **A word that's broken** by a hyphen at the end of a line or a page is read both whole and in its two
 parts, and a part is always a question. A word is joined over one break at most, so Llanfairpwll isn't

@@ -28,6 +28,9 @@ pub data Article {
   bytes: Size,
 }
 
+// A draft as an editor saw it.
+pub data NamedDraft is Json { id: Text, revision: Int }
+
 data ArticleIndexes { issue: store.Index<Int> }
 
 ArticleIndexes is store.Indexes<Text, Article> {

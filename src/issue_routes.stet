@@ -3,7 +3,7 @@ import error
 import json { Json }
 import server/http { Request, Response, SignedIn, Staff }
 import server/verbs { Verbs }
-import ./articles { Status }
+import ./articles { NamedDraft, Status }
 import ./issues { Issue, IssueNumber, Title }
 import ./paging
 import ./publishing
@@ -19,7 +19,7 @@ pub fn add_routes(edit router: http.Router<Text>) {
 data IssueInput is Json { title: Title }
 data IssueSummary is Json { number: Int, title: Text, is_released: Bool }
 data IssueList is Json { issues: List<IssueSummary>, next: Text? }
-data ArticleSummary is Json { id: Text, title: Text, status: Status }
+data ArticleSummary is Json { id: Text, title: Text, status: Status, revision: Int }
 
 data IssueView is Json {
   number: Int,
@@ -41,7 +41,7 @@ fn list(_: SignedIn<Text>, request: Request, wanted: paging.Page) -> IssueList {
 fn view(state: State, number: Int) -> IssueView {
   issue = error.found(state.issues.get(number))
   articles = state.articles.in_issue(number).map(((id, article)) => {
-    ArticleSummary { id, title: article.title, status: article.status }
+    ArticleSummary { id, title: article.title, status: article.status, revision: article.revision }
   })
 
   IssueView {
@@ -64,9 +64,20 @@ fn save(editor: Staff<Text>, request: Request, number: IssueNumber, input: Issue
   })
 }
 
-fn release(editor: Staff<Text>, request: Request, number: IssueNumber) -> Response {
+// A null is refused, since a client may mean an empty list by it, and none means every draft.
+data ReleaseInput { drafts: List<NamedDraft>? }
+ReleaseInput is Json { null_is_none = false }
+
+fn release(
+  editor: Staff<Text>,
+  request: Request,
+  number: IssueNumber,
+  body: http.Body,
+  input: http.Later<ReleaseInput>,
+) -> Response {
+  drafts = if body.bytes.is_empty() { none } else { input.read().drafts }
   database.write(request, editor, (state, _) => {
-    publishing.release(edit state, number)
+    publishing.release(edit state, number, drafts)
     http.json_of(200, view(state, number))
   })
 }

@@ -830,6 +830,8 @@ fn set_up_team(name: Str) -> Customer {
   published = write(writer, 1, 1, ["Hen {name}"])
   choose(editor, published, 0, [heading])
   withdraw(editor, write(writer, 1, 2, [name]))
+  both = naming([(published, 1), (write(writer, 1, 3, [name]), 1)])
+  expect editor.post("/issues/1/release", both).status() == 200
   release(editor, 1)
   _ = write(writer, 2, 1, [name])
   Customer {

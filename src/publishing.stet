@@ -1,7 +1,7 @@
 // The changes that readers can see. Each brings the index up to date in the same change.
 import error
 import ./alphabet { Alphabet }
-import ./articles { PageNumber }
+import ./articles { Article, Articles, NamedDraft, PageNumber }
 import ./headings { Heading }
 import ./index { Citation, CitationKey, LineKey }
 import ./matching { Match, Matcher, Occurrence, Passage }
@@ -135,8 +135,40 @@ spec fn is_named(citations: Map<Text, Citation>, heading: Text, phrase: Text) ->
   citations.get(heading) is some(citation) and citation.phrases.has(phrase)
 }
 
+fn about_article(take failure: error.Error, id: Str) -> error.Error {
+  error.with_field(failure, "articles.{id}")
+}
+
+fn check_unchanged(articles: Articles, issue: Int, drafts: [NamedDraft]) {
+  for named in drafts {
+    is_unchanged = articles.rows.get(named.id) is some(article)
+      and article.status is :draft
+      and article.issue == issue
+      and article.revision == named.revision
+    if not is_unchanged {
+      fail about_article(
+        error.conflict("is not a draft of this issue at that revision", code: "drafts_changed"),
+        named.id,
+      )
+    }
+  }
+}
+
+// Whether a release of its issue indexes this article.
+fn is_indexed(id: Text, article: Article, drafts: List<NamedDraft>?) -> Bool {
+  match article.status {
+    :draft => drafts is not some(named) or named.any(it => it.id == id)
+    :published => true
+    :withdrawn => false
+  }
+}
+
 // The citations of each article that a release would publish.
-fn plan_release(state: State, issue: Int) -> Map<Text, Map<Text, Citation>> {
+fn plan_release(
+  state: State,
+  issue: Int,
+  drafts: List<NamedDraft>?,
+) -> Map<Text, Map<Text, Citation>> {
   claim if succeeds {
     every id, citations in result {
       state.articles.rows.row(id)?.issue == some(issue)
@@ -146,13 +178,16 @@ fn plan_release(state: State, issue: Int) -> Map<Text, Map<Text, Citation>> {
 
   var matcher = state.matcher(), plan = Map<Text, Map<Text, Citation>>()
   for (id, article) in state.articles.in_issue(issue) {
-    if article.status is :withdrawn { continue }
+    if not is_indexed(id, article, drafts) { continue }
     passage = Passage(state.articles.pages(id))
-    matches = accepted_in(edit matcher, passage, state.articles.review(id))
-      else fail error.with_field(
-        error.conflict("has a word that is waiting for an editor's choice", code: "open_questions"),
-        "articles.{id}",
-      )
+    accepted = accepted_in(edit matcher, passage, state.articles.review(id)) catch e {
+      fail about_article(e, id)
+    }
+
+    matches = accepted else fail about_article(
+      error.conflict("has a word that is waiting for an editor's choice", code: "open_questions"),
+      id,
+    )
 
     plan[id] = citations_for(matches, passage)
   }
@@ -160,12 +195,34 @@ fn plan_release(state: State, issue: Int) -> Map<Text, Map<Text, Citation>> {
   plan
 }
 
-// Publishes an issue's drafts, and indexes all of its articles by today's headings and choices.
-pub fn release(edit state: State, number: Int) {
+// Publishes these drafts, or with no list all that the issue has. Then it indexes all the issue's
+// published articles by today's headings and choices.
+pub fn release(edit state: State, number: Int, drafts: List<NamedDraft>?) {
   claim if succeeds and (old state).is_sound() { state.is_sound() }
 
+  // Each one that's named was a draft of this issue at that revision, and is published as it was.
+  claim identical(state.articles.texts, old state.articles.texts)
+  claim if succeeds and drafts is some(all) {
+    every named in all {
+      (old state).articles.rows.row(named.id) is some(was)
+        and was.status is :draft
+        and was.issue == number
+        and was.revision == named.revision
+        and state.articles.rows.row(named.id) == some(Article { ..was, status: :published })
+    }
+  }
+
+  // No other article changes.
+  claim if succeeds and drafts is some(all) {
+    every id: Text {
+      all.any(named => named.id == id)
+        or state.articles.rows.row(id) == (old state).articles.rows.row(id)
+    }
+  }
+
   issue = error.found(state.issues.get(number))
-  plan = plan_release(state, number)
+  if drafts is some(named) { check_unchanged(state.articles, number, named) }
+  plan = plan_release(state, number, drafts)
   state.index.add_issue(number, issue.title)
   var changed = List<Text>()
   for id, citations in plan {
