@@ -27,6 +27,9 @@ pub fn place_with(name: Str, field: Str, items: [Text]) -> Text {
   json.object().put("name", name).put("kind", "place").put(field, items).finish()
 }
 
+// The same edit to a heading, with the editor's word that it may take names away.
+pub fn dropping_names(heading: Str) -> Text { heading.trim_suffix("}") + `,"drop_names":true}` }
+
 pub fn add_place(editor: TestClient, name: Str) -> Text {
   editor.post("/headings", place(name)).text_at("id")
 }

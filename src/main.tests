@@ -6,8 +6,8 @@ import server/request_search
 import server/scenarios { TestClient, anonymous, as_user, kill, start }
 import server/two_worlds
 import ./client {
-  add_member, add_place, choice, choose, draft, log_in, naming, place, place_with, printed,
-  proposal_path, release, volunteer, withdraw, write,
+  add_member, add_place, choice, choose, draft, dropping_names, log_in, naming, place, place_with,
+  printed, proposal_path, release, volunteer, withdraw, write,
 }
 import ./model { Gap, Model, Named, Phrase, Step, Steps }
 import ./model_index { Order, Slot }
@@ -473,6 +473,61 @@ test "another name gets its line once a published article uses it" with scenario
 
     expect editor.put("/headings/{eryri}", place("Eryri")).status() == 200
     expect printed() == ["Eryri; 1: 1; 2: 1"]
+  })
+}
+
+test "a name that published pages depend on is taken away only if the editor says to drop it"
+    with scenarios {
+  with_paper(editor => {
+    path = "/headings/{add_place(editor, "Bala")}"
+    expect editor.put("/issues/7", `{"title":"Gorffennaf"}`).status() == 201
+    _ = write(editor, 7, 3, ["i Bala"])
+    release(editor, 7)
+
+    refused = editor.put(path, place("Y Bala"))
+    expect refused.status() == 409 and refused.text_at("error") == "name_in_use"
+    expect refused.json_at("names") == `[{"name":"Bala","issues":[7]}]`
+    expect editor.get(path).text_at("name") == "Bala" and printed() == ["Bala; 7: 3"]
+
+    expect editor.put(path, place_with("Y Bala", "forms", ["bala"])).status() == 200
+    release(editor, 7)
+    expect printed() == ["Y Bala; 7: 3"]
+    expect editor.put(path, place("Y Bala")).text_at("error") == "name_in_use"
+
+    dropped = editor.put(path, dropping_names(place("Y Bala")))
+    expect dropped.status() == 200 and not dropped.contains("drop_names")
+    expect not editor.get(path).contains("drop_names")
+    release(editor, 7)
+    expect printed().is_empty()
+  })
+}
+
+test "a name is free if only a draft, a withdrawn article or a match that was turned down uses it"
+    with scenarios {
+  with_paper(editor => {
+    id = add_place(editor, "Bala")
+    withdrawn = write(editor, 1, 1, ["Bala"])
+    choose(editor, write(editor, 1, 2, ["Bala"]), 0, [])
+    release(editor, 1)
+    withdraw(editor, withdrawn)
+    _ = write(editor, 1, 3, ["Bala"])
+    expect editor.put("/headings/{id}", place("Y Bala")).status() == 200
+  })
+}
+
+test "a refusal gives each name in use, however it was written, and each of its issues once"
+    with scenarios {
+  with_paper(editor => {
+    before = `{"name":"Pen-y-bont","kind":"place","forms":["Pont"],"see_from":["Bridgend"]}`
+    path = "/headings/{editor.post("/headings", before).text_at("id")}"
+    for issue in [2, 1, 1] { _ = write(editor, issue, 1, ["ym MHEN Y BONT"]) }
+    _ = write(editor, 2, 2, ["Bridgend"])
+    for issue in [2, 1] { release(editor, issue) }
+
+    expect editor.put(path, place("Ogwr")).json_at("names")
+      == `[{"name":"Pen-y-bont","issues":[1,2]},{"name":"Bridgend","issues":[2]}]`
+    expect editor.put(path, place_with("BRIDGEND", "see_from", ["pen y bont"])).status() == 200
+    expect editor.put(path, place_with("Bridgend", "see_from", ["Pen-y-bônt"])).status() == 409
   })
 }
 
