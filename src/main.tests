@@ -729,11 +729,27 @@ test "the index agrees with the model as each heading is edited, in each alphabe
   steps.push(:write(false, 0, [(:ghwilog, :space)]))
   for slot in Slot.all.reversed() {
     steps.push(:save_heading(slot, true))
+    steps.push(:save_dropping_names(slot, true))
     for order in Order.all { steps.push(:set_alphabet(order)) }
     for is_second in [false, true] { steps.push(:answer_and_release(is_second, accept_all)) }
   }
 
   for which in 0..4 { steps.push(:withdraw(which)) }
+  follow_model(steps)
+}
+
+test "an edit is refused exactly when the model says that it takes a name in use" with scenarios {
+  set_time_limit(120s)
+  var steps = opening_steps()
+  for is_edited in [true, false] {
+    steps.push(:answer_and_release(true, accept_all))
+    for slot in Slot.all {
+      steps.extend([:save_heading(slot, is_edited), :save_dropping_names(slot, is_edited)])
+    }
+
+    steps.push(:write(true, 0, [(:bangor_llan_conwy, :full_stop), (:lan_conwy, :space)]))
+  }
+
   follow_model(steps)
 }
 
@@ -846,6 +862,20 @@ test "a release that names a draft never publishes a revision or a draft that ra
 
     expect (statuses == [200, 403, 201] and printed() == ["Bala; 1: 1"])
       or (statuses == [409, 200, 201] and printed().is_empty())
+  })
+}
+
+test "a renaming that races a release is refused, or comes before the name is used" with scenarios {
+  with_paper(editor => {
+    id = add_place(editor, "Bala")
+    _ = write(editor, 1, 1, ["i Bala"])
+    statuses = simulate(only: [], () => tasks.map_index(2, i => {
+      if i == 0 { return editor.post("/issues/1/release", "").status() }
+      editor.put("/headings/{id}", place("Y Bala")).status()
+    }))
+
+    expect (statuses == [200, 409] and printed() == ["Bala; 1: 1"])
+      or (statuses == [200, 200] and printed().is_empty())
   })
 }
 

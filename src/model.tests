@@ -3,8 +3,10 @@
 import json { Json }
 import server/scenarios { TestClient, kill, start }
 import ./articles
-import ./client { choose, draft, naming, withdraw, write }
-import ./model_index { Mention, ModelCitation, Order, PlacedWord, Slot, Vocabulary, Word, edition }
+import ./client { choose, draft, dropping_names, naming, withdraw, write }
+import ./model_index {
+  Mention, ModelCitation, ModelHeading, Order, PlacedWord, Slot, Vocabulary, Word, edition,
+}
 import ./welsh
 
 // What follows a word.
@@ -65,6 +67,7 @@ pub type Step =
   | withdraw(Small)
   | delete_article(Small)
   | save_heading(Slot, Bool)
+  | save_dropping_names(Slot, Bool)
   | delete_heading(Slot)
   | set_alphabet(Order)
   | set_nasals(Bool)
@@ -285,8 +288,28 @@ fn Model.delete_article(edit self, editor: TestClient, which: Int) {
   if not is_published { @articles.remove(which) }
 }
 
+// The names by which an article is indexed under this heading, and that the edit would take away.
+fn Model.names_lost(self, id: Text, edited: ModelHeading) -> List<LostName> {
+  cited = @articles.flat_map(article => article.cited).filter(it => it.heading == id)
+  heading = @vocabulary.headings.get(id) else panic("it was saved")
+  heading.names()
+    .map(name => LostName {
+      name,
+      issues: [1, 2].filter(issue => cited.any(it => it.name == name and it.issue == issue)),
+    })
+    .filter(it => not it.issues.is_empty() and not edited.names().has(it.name))
+}
+
+data LostName is Json { name: Text, issues: List<Int> }
+
 // Adds the heading, or replaces it. Eryri refers to all the others that there are by then.
-fn Model.save_heading(edit self, editor: TestClient, slot: Slot, is_edited: Bool) {
+fn Model.save_heading(
+  edit self,
+  editor: TestClient,
+  slot: Slot,
+  is_edited: Bool,
+  drops_names: Bool = false,
+) {
   var heading = edition(slot, is_edited)
   for other, id in @ids {
     if slot is :eryri and other != slot { heading.see_also.push(id) }
@@ -294,8 +317,14 @@ fn Model.save_heading(edit self, editor: TestClient, slot: Slot, is_edited: Bool
 
   body = json.encode(heading)
   reply = match @ids.get(slot) {
-    some(id) => editor.put("/headings/{id}", body)
+    some(id) => editor.put("/headings/{id}", if drops_names { dropping_names(body) } else { body })
     none => editor.post("/headings", body)
+  }
+
+  lost = @ids.get(slot).map(id => @names_lost(id, heading)) else []
+  if not drops_names and not lost.is_empty() {
+    expect reply.text_at("error") == "name_in_use" and reply.json_at("names") == json.encode(lost)
+    return
   }
 
   @ids[slot] = reply.text_at("id")
@@ -358,6 +387,8 @@ pub fn Model.take_step(edit self, editor: TestClient, step: Step) {
     }
     :delete_article(which) => if count > 0 { @delete_article(editor, which % count) }
     :save_heading(slot, is_edited) => @save_heading(editor, slot, is_edited)
+    :save_dropping_names(slot, is_edited) =>
+      @save_heading(editor, slot, is_edited, drops_names: true)
     :delete_heading(slot) => @delete_heading(editor, slot)
     :set_alphabet(order) => {
       expect editor.put("/alphabet", alphabet_json(order)).status() == 204

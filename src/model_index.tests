@@ -48,6 +48,8 @@ pub data ModelHeading is Json {
   mutates: Bool = true,
 }
 
+pub fn ModelHeading.names(self) -> List<Text> { [@name] + @forms + @see_from }
+
 // Each heading as it's first written, and as an editor may edit it.
 pub fn edition(slot: Slot, is_edited: Bool) -> ModelHeading {
   match (slot, is_edited) {
@@ -135,9 +137,7 @@ pub fn Vocabulary.mentions(self, text: [PlacedWord]) -> List<Mention> {
   var found = List<Mention>()
   for first in 0..text.size {
     for id, heading in @headings {
-      var names = heading.forms + heading.see_from
-      names.push(heading.name)
-      for name in names {
+      for name in heading.names() {
         for end in @ends(text, first, name.words().list(), heading.mutates) {
           found.push(Mention { first, end, heading: id, name })
         }
