@@ -1,9 +1,9 @@
 # Notes
 
 ## Open questions about the spec
-- **Should a renamed heading still match its old name?** Here it doesn't, unless the editor keeps that
-  as a form or a "see" name. Rename Bala to Y Bala, and each issue's next release drops its pages that
-  only say Bala, with no warning. The alternative is to keep the old name as a form automatically.
+- **Should an edit to `mutates: false` be refused too?** Here it isn't, since it takes no name away. But
+  each issue's next release then drops the pages that only have a mutated name, such as "i Fala", with
+  no warning. A table with fewer mutations does the same.
 
 ## Rules that must always hold
 1. Entries are in the order of the alphabet that the editors supplied, exceptions included.
@@ -15,6 +15,7 @@
 7. Only an editor changes what readers see.
 8. Part of a broken word is never indexed without an editor's choice.
 9. A release that names its drafts publishes those, at those revisions, and no others.
+10. No edit takes away a name that published pages depend on, unless the editor says to drop it.
 
 ## Other rules
 **Matching**
@@ -58,8 +59,12 @@
 - A new alphabet, and an edit to a listed heading, show at once. So a letter, a qualifier or a
   "see also" that's added for the sake of a draft can hint at it. An issue's new title shows at its
   next release.
-- A renamed heading keeps an issue's pages until its next release, which matches them afresh, and a
-  deleted one loses them.
+- A heading whose name was dropped keeps an issue's pages until its next release, which matches them
+  afresh. A deleted heading loses them at once, and needs no `drop_names`.
+- A name is in use if a published article was indexed by it at its issue's last release. Names are
+  compared as in matching, and may move between a heading's name, forms and "see" names.
+- Early versions recorded only the "see" names that an article used. Until its issue is released again,
+  such an article holds those, or if it used none, every name of the heading.
 - A new heading reaches a back issue only when an editor releases that issue again. Until then, a word
   that it makes ambiguous there keeps its entry.
 - Readers are never sent an article's title or text.

@@ -31,18 +31,33 @@ pub data Heading is Json {
   mutates: Bool = true,
 }
 
-spec fn Heading.is_called(self, name: Text) -> Bool {
+pub spec fn Heading.is_called(self, name: Text) -> Bool {
   @name == name or (any form in @forms { form == name }) or any other in @see_from { other == name }
 }
 
 fn Heading.names(self) -> List<Text> {
-  claim every name: Text {
-    if @is_called(name) { result.has(name) }
-  }
+  claim every name: Text { @is_called(name) == result.has(name) }
 
   var all: List<Text> = [@name]
   for name in @forms + @see_from { all.push(name) }
   all
+}
+
+// Whether one of its names is matched as this phrase.
+pub spec fn Heading.answers_to(self, phrase: Text) -> Bool {
+  any name: Text {
+    @is_called(name) and words.phrase(name) returns _ and words.phrase(name) == phrase
+  }
+}
+
+// Those of its names that the edited heading no longer has, as a name, a form or a "see" name.
+pub fn Heading.names_lost_in(self, edited: Heading) -> List<Text> {
+  claim every name: Text {
+    result.has(name) == (@is_called(name) and not edited.answers_to(words.phrase(name)))
+  }
+
+  kept = edited.names().map(name => words.phrase(name))
+  @names().filter(name => not kept.has(words.phrase(name)))
 }
 
 data HeadingIndexes {

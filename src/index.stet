@@ -24,6 +24,12 @@ pub fn Citation.add(edit self, pages: [PageNumber], phrase: Text) {
   @phrases.push_unique(phrase)
 }
 
+// Whether its pages may go if the heading loses this name. Citations were once saved with only
+// their "see" names, so one that has no names could depend on any.
+pub fn Citation.depends_on(self, phrase: Text) -> Bool {
+  @phrases.is_empty() or @phrases.has(phrase)
+}
+
 pub type CitationKey = (Text, Int, Text)  // the heading, the issue and the article
 data CitationIndexes { article: store.Index<Text>, phrase: store.Index<LineKey> }
 
@@ -324,6 +330,25 @@ pub fn Index.lists(self, heading: Str) -> Bool { @lines.has((heading, own_line))
 
 pub fn Index.cites(self, article: Str) -> Bool {
   @citations.count_by(it => it.article, article) > 0
+}
+
+// The issues, in order, in which a citation of the heading depends on this name.
+pub fn Index.issues_using(self, heading: Str, phrase: Text) -> List<Int> {
+  claim every issue: Int {
+    result.has(issue) == any key: CitationKey {
+      key.0 == heading
+        and key.1 == issue
+        and @citations.row(key) is some(citation)
+        and citation.depends_on(phrase)
+    }
+  }
+
+  var issues = List<Int>()
+  for (key, citation) in @citations.all().under(heading).to_list() {
+    if citation.depends_on(phrase) and issues.last() != some(key.1) { issues.push(key.1) }
+  }
+
+  issues
 }
 
 // Whether a change has left no line without a citation, and no cited heading without its line.

@@ -455,7 +455,7 @@ test "a new alphabet, a corrected heading and a deleted one show at once" with s
 
     expect editor.put("/alphabet", welsh.alphabet_json().replace(`"ban|gor", `, "")).status() == 204
     expect printed() == ["Bangor; 1: 1", "Bala; 1: 1", "Banc; 1: 1"]
-    expect editor.put("/headings/{ids[2]}", place("Y Bala")).status() == 200
+    expect editor.put("/headings/{ids[2]}", dropping_names(place("Y Bala"))).status() == 200
     expect editor.delete("/headings/{ids[0]}").status() == 204
     expect printed() == ["Banc; 1: 1", "Y Bala; 1: 1"]
   })
@@ -471,7 +471,7 @@ test "another name gets its line once a published article uses it" with scenario
     release(editor, 2)
     expect printed() == ["Eryri; 1: 1; 2: 1", "Snowdonia, see Eryri"]
 
-    expect editor.put("/headings/{eryri}", place("Eryri")).status() == 200
+    expect editor.put("/headings/{eryri}", dropping_names(place("Eryri"))).status() == 200
     expect printed() == ["Eryri; 1: 1; 2: 1"]
   })
 }
@@ -518,7 +518,7 @@ test "a name is free if only a draft, a withdrawn article or a match that was tu
 test "a refusal gives each name in use, however it was written, and each of its issues once"
     with scenarios {
   with_paper(editor => {
-    before = `{"name":"Pen-y-bont","kind":"place","forms":["Pont"],"see_from":["Bridgend"]}`
+    before = `{"name":"Pen-y-bont","kind":"place","forms":["Tref"],"see_from":["Bridgend"]}`
     path = "/headings/{editor.post("/headings", before).text_at("id")}"
     for issue in [2, 1, 1] { _ = write(editor, issue, 1, ["ym MHEN Y BONT"]) }
     _ = write(editor, 2, 2, ["Bridgend"])

@@ -1,12 +1,14 @@
 // The changes that readers can see. Each brings the index up to date in the same change.
 import error
+import json { Json }
 import ./alphabet { Alphabet }
 import ./articles { Article, Articles, NamedDraft, PageNumber }
 import ./headings { Heading }
-import ./index { Citation, CitationKey, LineKey }
+import ./index { Citation, CitationKey, Index, LineKey }
 import ./matching { Match, Matcher, Occurrence, Passage }
 import ./review { Review }
 import ./state { State }
+import ./words
 
 fn relist(edit state: State, ids: [Text], alphabet: Alphabet) {
   claim identical(state.index.citations, old state.index.citations)
@@ -281,11 +283,41 @@ pub fn set_alphabet(edit state: State, alphabet: Alphabet) {
   relist(edit state, state.index.listed_headings(), alphabet)
 }
 
-pub fn revise_heading(edit state: State, id: Str, heading: Heading) {
+pub data NameInUse is Json { name: Text, issues: List<Int> }
+pub data NamesInUse { names: List<NameInUse> }
+
+fn check_unused(index: Index, heading: Str, names: [Text]) {
+  var in_use = List<NameInUse>()
+  for name in names {
+    issues = index.issues_using(heading, words.phrase(name))
+    if not issues.is_empty() { in_use.push(NameInUse { name, issues }) }
+  }
+
+  if not in_use.is_empty() { fail NamesInUse { names: in_use } }
+}
+
+// Unless `drops_names`, it fails with `NamesInUse` if published pages depend on a name that would
+// go.
+pub fn revise_heading(edit state: State, id: Str, heading: Heading, drops_names: Bool) {
   claim if (old state).is_sound() { state.is_sound() }
 
-  if not state.headings.rows.has(id) { fail error.not_found() }
+  // The heading still answers to each of its names that an article is indexed by.
+  claim if succeeds and not drops_names and (old state).headings.rows.row(id) is some(was) {
+    every key: CitationKey {
+      if key.0 == id and state.index.citations.row(key) is some(citation) {
+        every phrase in citation.phrases {
+          if was.answers_to(phrase) { heading.answers_to(phrase) }
+        }
+      }
+    }
+  }
+
+  claim identical(state.index.citations, old state.index.citations)
+  claim if succeeds { state.headings.rows.row(id) == some(heading) }
+
+  before = error.found(state.headings.rows.get(id))
   state.headings.save(id, heading)
+  if not drops_names { check_unused(state.index, id, before.names_lost_in(heading)) }
   if state.index.lists(id) { relist(edit state, [id], state.alphabet_in_use()) }
 }
 

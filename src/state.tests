@@ -1,9 +1,11 @@
 // These break each of `State.rules` on purpose. The routes never do, so nothing else would notice
 // if a rule were weakened.
+import json
 import ./articles { Page }
 import ./headings { Heading }
 import ./index { Citation }
 import ./matching { Match }
+import ./publishing { NamesInUse }
 import ./review { Proposal, Review }
 import ./welsh
 
@@ -103,4 +105,29 @@ test "a line can't outlive its citations" {
     cite(edit state, "published", [])
     relist(edit state)
   }) == ""
+}
+
+fn names_held(take state: State) -> List<Text> {
+  renamed = Heading { name: "Gwynedd", kind: :place }
+  publishing.revise_heading(edit state, "eryri", renamed, false) catch NamesInUse(in_use) {
+    return in_use.names.map(it => it.name)
+  }
+
+  []
+}
+
+// No route makes such a citation now, but early versions did.
+test "a citation that was saved without its names holds them all, until its issue is released" {
+  var state = State {}
+  state.set_alphabet(welsh.letters())
+  state.set_mutations(json.decode<MutationTable>(welsh.mutations_json()))
+  state.headings.save("eryri", eryri)
+  state.issues.insert(1, Issue { title: "Ionawr" })
+  write(edit state, "published", "gwen")
+  publishing.release(edit state, 1, none)
+  cite(edit state, "published", [])
+  expect names_held(copy state) == ["Eryri", "Snowdonia"]
+
+  publishing.release(edit state, 1, none)
+  expect names_held(state) == ["Eryri"]
 }
