@@ -332,19 +332,32 @@ pub fn Index.cites(self, article: Str) -> Bool {
   @citations.count_by(it => it.article, article) > 0
 }
 
-// The issues, in order, in which a citation of the heading depends on this name.
-pub fn Index.issues_using(self, heading: Str, phrase: Text) -> List<Int> {
-  claim every issue: Int {
-    result.has(issue) == any key: CitationKey {
-      key.0 == heading
-        and key.1 == issue
-        and @citations.row(key) is some(citation)
-        and citation.depends_on(phrase)
-    }
+// Whether a citation of the heading in this issue depends on this name.
+pub spec fn Index.is_using(self, heading: [u8], issue: Int, phrase: Text) -> Bool {
+  any key: CitationKey {
+    key.0.bytes == heading
+      and key.1 == issue
+      and @citations.row(key) is some(citation)
+      and citation.depends_on(phrase)
   }
+}
 
+pub spec fn Index.can_spare(self, heading: [u8], phrase: Text) -> Bool {
+  every issue: Int { not @is_using(heading, issue, phrase) }
+}
+
+// The issues that depend on this name of the heading, in order.
+pub fn Index.issues_using(self, heading: Str, phrase: Text) -> List<Int> {
+  claim every issue: Int { result.has(issue) == @is_using(heading.bytes, issue, phrase) }
+
+  rows = @citations.all().under(heading).to_list()
   var issues = List<Int>()
-  for (key, citation) in @citations.all().under(heading).to_list() {
+  for at, (key, citation) in rows {
+    invariant every issue: Int {
+      issues.has(issue)
+        == any done in 0..at { rows[done].0.1 == issue and rows[done].1.depends_on(phrase) }
+    }
+
     if citation.depends_on(phrase) and issues.last() != some(key.1) { issues.push(key.1) }
   }
 

@@ -40,11 +40,9 @@ data Token { text: Text, end: Int }
 // The word at this position by itself, and joined to the next if there's a break between them.
 fn Passage.tokens_at(self, at: Int) -> List<Token> {
   require 0 <= at < @words.size
-  claim every token in result { @is_word(at, token.end) }
-  claim every end: Int {
-    if @is_word(at, end) {
-      any token in result { token.end == end and token.text.bytes == @spelling(at, end) }
-    }
+  claim every end: Int { @is_word(at, end) == (at < end <= at + result.size) }
+  claim every more, token in result {
+    token.end == at + more + 1 and token.text.bytes == @spelling(at, token.end)
   }
 
   alone = Token { text: @words[at].text, end: at + 1 }
@@ -176,25 +174,101 @@ fn Matcher.add_matches(
   }
 
   claim every it: Occurrence {
-    every count in 1..=it.ends.size {
-      if it.first == first
-          and it.reading.mutation == mutation
-          and @headings.has_naming(it.naming)
-          and it.is_spelled(passage)
-          and it.ends[count - 1] == end
-          and words.joined(it.naming.words, count) == phrase.bytes {
+    every count: Size {
+      if it.is_begun(passage, @headings, first, mutation) and it.reaches(count, phrase.bytes, end) {
         it.is_among(found)
       }
     }
   }
 
+  decreases max(passage.words.size - end, 0)
+
   @add_owners(edit found, passage, phrase, first, end, mutation)
   if not passage.runs_into(end) { return }
-  for next in passage.tokens_at(end) {
+  tokens = passage.tokens_at(end)
+  for at, next in tokens {
+    invariant if passage.marks_breaks(old found) { passage.marks_breaks(found) }
+    invariant every it: Occurrence {
+      if it.is_among(old found) { it.is_among(found) }
+    }
+
+    invariant every it: Occurrence {
+      every count: Size {
+        if it.is_begun(passage, @headings, first, mutation)
+            and it.reaches(count, phrase.bytes, end) {
+          it.is_among(found) or (count < it.ends.size and it.ends[count] > end + at)
+        }
+      }
+    }
+
     longer = phrase + passage.words[end].link + next.text
+    prove every it: Occurrence {
+      every count: Size {
+        if it.is_begun(passage, @headings, first, mutation)
+            and it.reaches(count, phrase.bytes, end)
+            and count < it.ends.size
+            and it.ends[count] == next.end {
+          it.reaches(count + 1, longer.bytes, next.end)
+        }
+      }
+    }
+
     if @headings.has_name_beginning(longer) {
+      // allow(deep-input): each call adds a word of some name, which has at most 100 characters.
       @add_matches(edit found, passage, longer, first, next.end, mutation)
     }
+  }
+}
+
+// Adds the matches whose first word is this one, however it has mutated.
+fn Matcher.add_matches_from(
+  edit self,
+  edit found: List<Match>,
+  passage: Passage,
+  first: Int,
+  token: Token,
+) {
+  claim if passage.marks_breaks(old found) { passage.marks_breaks(found) }
+  claim every it: Occurrence {
+    if it.is_among(old found) { it.is_among(found) }
+  }
+
+  claim every it: Occurrence {
+    if it.first == first
+        and it.is_in(passage, @language, @headings)
+        and it.ends[0] == token.end
+        and token.text.bytes == passage.spelling(first, token.end) {
+      it.is_among(found)
+    }
+  }
+
+  readings = @openings_of(token.text)
+  for at, reading in readings {
+    invariant if passage.marks_breaks(old found) { passage.marks_breaks(found) }
+    invariant every it: Occurrence {
+      if it.is_among(old found) { it.is_among(found) }
+    }
+
+    invariant every it: Occurrence {
+      if it.first == first
+          and it.is_in(passage, @language, @headings)
+          and it.ends[0] == token.end
+          and readings[..at].has(it.reading) {
+        it.is_among(found)
+      }
+    }
+
+    prove every it: Occurrence {
+      if it.first == first
+          and it.is_in(passage, @language, @headings)
+          and it.ends[0] == token.end
+          and it.reading == reading {
+        it.is_begun(passage, @headings, first, reading.mutation)
+          and it.reaches(1, reading.radical.bytes, token.end)
+      }
+    }
+
+    @add_matches(edit found, passage, reading.radical, first, token.end, reading.mutation)
   }
 }
 
@@ -215,10 +289,17 @@ pub fn Matcher.matches(edit self, passage: Passage) -> Matches {
       if it.first < first and it.is_in(passage, @language, @headings) { it.is_among(found) }
     }
 
-    for token in passage.tokens_at(first) {
-      for reading in @openings_of(token.text) {
-        @add_matches(edit found, passage, reading.radical, first, token.end, reading.mutation)
+    tokens = passage.tokens_at(first)
+    for at, token in tokens {
+      invariant passage.marks_breaks(found)
+      invariant every it: Occurrence {
+        if it.is_in(passage, @language, @headings)
+            and (it.first < first or (it.first == first and it.ends[0] <= first + at)) {
+          it.is_among(found)
+        }
       }
+
+      @add_matches_from(edit found, passage, first, token)
     }
 
     if found.size > max_matches {

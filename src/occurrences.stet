@@ -50,6 +50,27 @@ spec fn Passage.goes_on_with(self, word: Word, first: Int, end: Int) -> Bool {
     and @gaps[first] is not :blank
 }
 
+// Whether it's a heading's name that's spelled from `first` on, under this mutation.
+spec fn Occurrence.is_begun(
+  self,
+  passage: Passage,
+  headings: Headings,
+  first: Int,
+  mutation: Text?,
+) -> Bool {
+  @first == first
+    and @reading.mutation == mutation
+    and headings.has_naming(@naming)
+    and @is_spelled(passage)
+}
+
+// Whether its first `count` words make this phrase, and end at this position.
+spec fn Occurrence.reaches(self, count: Int, phrase: [u8], end: Int) -> Bool {
+  1 <= count <= @ends.size
+    and @ends[count - 1] == end
+    and words.joined(@naming.words, count) == phrase
+}
+
 // Whether the passage could really be naming that heading there.
 pub spec fn Occurrence.is_in(
   self,

@@ -141,13 +141,18 @@ fn about_article(take failure: error.Error, id: Str) -> error.Error {
   error.with_field(failure, "articles.{id}")
 }
 
+fn is_unchanged(articles: Articles, issue: Int, named: NamedDraft) -> Bool {
+  articles.rows.get(named.id) is some(article)
+    and article.status is :draft
+    and article.issue == issue
+    and article.revision == named.revision
+}
+
 fn check_unchanged(articles: Articles, issue: Int, drafts: [NamedDraft]) {
+  claim succeeds == every named in drafts { is_unchanged(articles, issue, named) }
+
   for named in drafts {
-    is_unchanged = articles.rows.get(named.id) is some(article)
-      and article.status is :draft
-      and article.issue == issue
-      and article.revision == named.revision
-    if not is_unchanged {
+    if not is_unchanged(articles, issue, named) {
       fail about_article(
         error.conflict("is not a draft of this issue at that revision", code: "drafts_changed"),
         named.id,
@@ -178,8 +183,24 @@ fn plan_release(
     }
   }
 
+  claim if succeeds {
+    every id: Text {
+      result.has(id)
+        == (state.articles.rows.row(id) is some(article)
+          and article.issue == issue
+          and is_indexed(id, article, drafts))
+    }
+  }
+
   var matcher = state.matcher(), plan = Map<Text, Map<Text, Citation>>()
-  for (id, article) in state.articles.in_issue(issue) {
+  all = state.articles.in_issue(issue)
+  for at, (id, article) in all {
+    invariant every other: Text {
+      plan.has(other) == any done in 0..at {
+        all[done].0 == other and is_indexed(other, all[done].1, drafts)
+      }
+    }
+
     if not is_indexed(id, article, drafts) { continue }
     passage = Passage(state.articles.pages(id))
     accepted = accepted_in(edit matcher, passage, state.articles.review(id)) catch e {
@@ -229,6 +250,17 @@ pub fn release(edit state: State, number: Int, drafts: List<NamedDraft>?) {
   var changed = List<Text>()
   for id, citations in plan {
     invariant every planned, _ in plan { state.articles.rows.row(planned)?.issue == some(number) }
+    invariant every other: Text {
+      state.articles.rows.row(other)
+        == if plan.has(other)
+            and not _rest.has(other)
+            and (old state).articles.rows.row(other) is some(was) {
+              some(Article { ..was, status: :published })
+            } else {
+              (old state).articles.rows.row(other)
+            }
+    }
+
     invariant if (old state).is_sound() {
       every key: CitationKey { state.may_cite(key) }
     }
@@ -286,10 +318,34 @@ pub fn set_alphabet(edit state: State, alphabet: Alphabet) {
 pub data NameInUse is Json { name: Text, issues: List<Int> }
 pub data NamesInUse { names: List<NameInUse> }
 
-fn check_unused(index: Index, heading: Str, names: [Text]) {
+fn check_names_kept(index: Index, heading: Str, before: Heading, edited: Heading) {
+  claim succeeds == every phrase: Text {
+    if before.answers_to(phrase) and not edited.answers_to(phrase) {
+      index.can_spare(heading.bytes, phrase)
+    }
+  }
+
+  names = before.names_lost_in(edited)
+  prove every name in names {
+    before.answers_to(words.phrase(name)) and not edited.answers_to(words.phrase(name))
+  }
+
+  prove every phrase: Text {
+    if before.answers_to(phrase) and not edited.answers_to(phrase) {
+      any name in names { words.phrase(name) == phrase }
+    }
+  }
+
   var in_use = List<NameInUse>()
-  for name in names {
+  for at, name in names {
+    invariant in_use.is_empty()
+      == every done in 0..at { index.can_spare(heading.bytes, words.phrase(names[done])) }
+
     issues = index.issues_using(heading, words.phrase(name))
+    prove if issues.first() is some(issue) {
+      index.is_using(heading.bytes, issue, words.phrase(name))
+    }
+
     if not issues.is_empty() { in_use.push(NameInUse { name, issues }) }
   }
 
@@ -317,7 +373,18 @@ pub fn revise_heading(edit state: State, id: Str, heading: Heading, drops_names:
 
   before = error.found(state.headings.rows.get(id))
   state.headings.save(id, heading)
-  if not drops_names { check_unused(state.index, id, before.names_lost_in(heading)) }
+  if not drops_names { check_names_kept(state.index, id, before, heading) }
+  prove if not drops_names {
+    every key: CitationKey {
+      if key.0 == id and state.index.citations.row(key) is some(citation) {
+        every phrase in citation.phrases {
+          state.index.is_using(id.bytes, key.1, phrase)
+            and not state.index.can_spare(id.bytes, phrase)
+        }
+      }
+    }
+  }
+
   if state.index.lists(id) { relist(edit state, [id], state.alphabet_in_use()) }
 }
 
