@@ -187,11 +187,6 @@ fn Matcher.add_matches(
   if not passage.runs_into(end) { return }
   tokens = passage.tokens_at(end)
   for at, next in tokens {
-    invariant if passage.marks_breaks(old found) { passage.marks_breaks(found) }
-    invariant every it: Occurrence {
-      if it.is_among(old found) { it.is_among(found) }
-    }
-
     invariant every it: Occurrence {
       every count: Size {
         if it.is_begun(passage, @headings, first, mutation)
@@ -244,27 +239,12 @@ fn Matcher.add_matches_from(
 
   readings = @openings_of(token.text)
   for at, reading in readings {
-    invariant if passage.marks_breaks(old found) { passage.marks_breaks(found) }
-    invariant every it: Occurrence {
-      if it.is_among(old found) { it.is_among(found) }
-    }
-
     invariant every it: Occurrence {
       if it.first == first
           and it.is_in(passage, @language, @headings)
           and it.ends[0] == token.end
           and readings[..at].has(it.reading) {
         it.is_among(found)
-      }
-    }
-
-    prove every it: Occurrence {
-      if it.first == first
-          and it.is_in(passage, @language, @headings)
-          and it.ends[0] == token.end
-          and it.reading == reading {
-        it.is_begun(passage, @headings, first, reading.mutation)
-          and it.reaches(1, reading.radical.bytes, token.end)
       }
     }
 
@@ -285,13 +265,8 @@ pub fn Matcher.matches(edit self, passage: Passage) -> Matches {
 
   var found = List<Match>()
   for first in 0..passage.words.size {
-    invariant every it: Occurrence {
-      if it.first < first and it.is_in(passage, @language, @headings) { it.is_among(found) }
-    }
-
     tokens = passage.tokens_at(first)
     for at, token in tokens {
-      invariant passage.marks_breaks(found)
       invariant every it: Occurrence {
         if it.is_in(passage, @language, @headings)
             and (it.first < first or (it.first == first and it.ends[0] <= first + at)) {

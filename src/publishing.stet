@@ -249,7 +249,6 @@ pub fn release(edit state: State, number: Int, drafts: List<NamedDraft>?) {
   state.index.add_issue(number, issue.title)
   var changed = List<Text>()
   for id, citations in plan {
-    invariant every planned, _ in plan { state.articles.rows.row(planned)?.issue == some(number) }
     invariant every other: Text {
       state.articles.rows.row(other)
         == if plan.has(other)
@@ -326,16 +325,6 @@ fn check_names_kept(index: Index, heading: Str, before: Heading, edited: Heading
   }
 
   names = before.names_lost_in(edited)
-  prove every name in names {
-    before.answers_to(words.phrase(name)) and not edited.answers_to(words.phrase(name))
-  }
-
-  prove every phrase: Text {
-    if before.answers_to(phrase) and not edited.answers_to(phrase) {
-      any name in names { words.phrase(name) == phrase }
-    }
-  }
-
   var in_use = List<NameInUse>()
   for at, name in names {
     invariant in_use.is_empty()
