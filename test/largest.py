@@ -77,7 +77,7 @@ with Server() as server:
         server.call("POST", "/headings", {"name": name, "kind": "place"}, 201)
     for name, *others in batches(long_names, 20):
         heading = {"name": name, "qualifier": name, "kind": "subject", "see_from": others}
-        server.call("POST", "/headings", heading, 201)
+        last_id = server.call("POST", "/headings", heading, 201)["id"]
     refusal = server.call("POST", "/headings", {"name": "Un arall", "kind": "place"}, 409)
     assert refusal["error"] == "too_many_headings"
 
@@ -87,7 +87,9 @@ with Server() as server:
     for page in range(1, 201):
         server.write(1, page, " ".join(itertools.islice(mutated, 357)))
     assert server.write(1, 1, "", 409)["error"] == "issue_full"
-    server.call("POST", "/issues/1/release")
+    drafts = server.call("GET", "/issues/1")["articles"]
+    named = [{"id": draft["id"], "revision": draft["revision"]} for draft in drafts]
+    server.call("POST", "/issues/1/release", {"drafts": named})
 
     # The other names come in the longest articles.
     for issue, articles in enumerate(batches(batches(long_names, 990), 5), start=2):
@@ -98,6 +100,15 @@ with Server() as server:
             assert len(proposed) == len(article)
         server.call("POST", f"/issues/{issue}/release")
     assert [entry["name"] for entry in server.index()] == sorted(names)
+    refusal = server.call("PUT", f"/headings/{last_id}", {"name": "Arall", "kind": "place"}, 409)
+    assert refusal["names"] == [{"name": name, "issues": [issue]} for name in long_names[-20:]]
+
+    # In this full issue every word is broken.
+    server.call("PUT", "/issues/99", {"title": "Cul"}, 201)
+    broken = itertools.cycle(f"g{name[1:3]}-\n{name[3:]}" for name in short_names)
+    for page in range(1, 6):
+        server.write(99, page, " ".join(itertools.islice(broken, 11_111)))
+    server.call("POST", "/issues/99/release")
 
     server.call("PUT", "/alphabet", {**alphabet, "letters": LETTERS[::-1]}, 204)
     server.call("POST", f"/articles/{last}/withdraw")
@@ -108,3 +119,5 @@ with Server() as server:
     assert [entry["name"] for entry in server.index()] == remaining
     [found] = server.call("GET", "/index?q=g" + short_names[0][1:])["entries"]
     assert found["issues"][0]["pages"].startswith("1, 15, 29")
+    assert found["issues"][1]["pages"] == "1–5"
+    assert server.call("GET", "/index?q=c%C3%A3" + short_names[0][2:])["entries"] == [found]
