@@ -42,6 +42,8 @@
 - A choice is about one place in one article. It's refused if the text or the candidates have changed
   since they were listed, and asked again if a new candidate appears. So a word goes under two headings
   only if one choice accepted both, even if a heading is edited later.
+- A choice accepts a heading by every name that it has there, so by both a broken word and its part if
+  they're two of its names.
 - Changing a draft's pages ends its choices. A heading that was turned down there is then always
   asked about.
 - An open question in any article that a release would index holds up the whole release.

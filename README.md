@@ -100,14 +100,15 @@ accepted, and that a release saves the citations that were worked out for it.
 
 **2. Ambiguous words** (src/occurrences.stet, `accepted_in` in src/publishing.stet)
 - Proved: wherever an article's words spell a heading's name, form or "see" name, as written or under
-  a mutation in the table, that's found, along with which name it is. A match is accepted only by an
-  editor's choice if the text could give one of its words to another heading. When nothing waits, a
-  match is left out exactly if an editor turned it down.
+  a mutation in the table, with no blank line or empty page inside, that's found, along with which name
+  it is. A match is accepted only by an editor's choice if the text could give one of its words to
+  another heading. When nothing waits, a match is left out exactly if an editor turned it down.
 - Proved: a choice is recorded as it was given, and takes its words from any heading that it didn't
   accept. Nothing waits once every match is decided, or in a new article where no two headings'
-  matches share a word.
-- Only tested: dividing text into words; what a word's first letter is; that nothing else is matched;
-  and that the routes save these choices.
+  matches share a word, and none begins or ends at a break.
+- Only tested: dividing text into words; finding blank lines and empty pages, and that no name runs
+  over one; what a word's first letter is; that nothing else is matched; and that the routes save these
+  choices.
 - Not covered: a word that becomes ambiguous after its release. It keeps its entry until the next.
 
 **3. Unpublished articles** (src/reader_replies.stet, `State.is_sound` in src/state.stet)
@@ -125,7 +126,8 @@ accepted, and that a release saves the citations that were worked out for it.
 **4. Empty entries** (`State.is_sound`, src/entries.stet)
 - Proved for every route: a heading is listed exactly if it's cited, and every citation has a page.
 - Proved: each entry, "see" and "see also" in a reply names a listed heading.
-- Only tested: that a list or a search leaves out no entry or reference that belongs in it.
+- Only tested: that a list or a search leaves out no entry or reference that belongs in it, whatever
+  its accents.
 
 **5. Withdrawal** (`withdraw` in src/publishing.stet)
 - Proved: it's refused only if there's no such article. The article's citations go, and every other
@@ -143,9 +145,30 @@ accepted, and that a release saves the citations that were worked out for it.
 **7. Editors** (`State.rules` in src/state.stet)
 - Proved for every route: only an editor changes the index, the tables, the headings or the issues, or
   makes a choice, and a volunteer changes only their own drafts.
-- Not covered: that the editor who releases an issue has seen its drafts as they then are.
 - Only tested: signing in, and src/access.stet, which tells both the routes and the rules who is an
   editor and whose draft it is.
+
+**8. Broken words** (src/occurrences.stet, `accepted_in` in src/publishing.stet)
+- Proved: a match that begins or ends at a break is accepted only by an editor's choice. A name is found
+  even if each of its words is joined over a break, and that counts as a rival under rule 2.
+- Only tested: finding the breaks.
+- Not covered: a part that an earlier version indexed. It keeps its entry until its issue's next
+  release, which waits for a choice about it.
+
+**9. Named drafts** (`release` in src/publishing.stet)
+- Proved: if a release that names its drafts succeeds, each was a draft of that issue at that revision,
+  and is now published with the same text. No other article's status changes.
+- Only tested: that the route passes the list on; that a revision goes up when the pages change; that a
+  draft that's left out can't hold up the release; and which refusal is sent.
+- Not covered: a release without `drafts`, which publishes whatever drafts there are.
+
+**10. Names in use** (`revise_heading` in src/publishing.stet)
+- Proved: after an edit without `drop_names`, the heading still has each of its names that one of its
+  citations has. By rule 5, those are the names that its accepted matches used.
+- Only tested: that the route passes the flag on; that other edits are accepted; what a refusal lists;
+  and that it changes nothing.
+- Not covered: a heading's own name and forms, in an article that also used a "see" name and that an
+  early version indexed, until its issue is released again.
 
 **Checked on every change too,** which isn't saved if it would break one of these: rule 7, that a
 withdrawal is final, that work on a draft shows readers nothing, that only published articles are
@@ -154,8 +177,11 @@ these checks cover rows that got there some other way.
 
 **Also tested**
 - Random runs of the whole service agree with a plain model, in each proposal and in the index, through
-  names of several words, overlaps, edited and deleted headings, new tables and restarts.
+  names of several words, overlaps, broken words, named drafts, edited and deleted headings, new tables
+  and restarts.
 - A release is all or nothing through crashes, disk faults and races.
 - A full issue, and an index with as many lines as the limits allow. There a release or a new alphabet
   takes about 3 seconds, during which other requests may wait. Tried by hand, an issue packed with
-  two-letter names took 7 seconds, and 25,000 headings of 100 characters took 700 MB.
+  two-letter names took 7 seconds, and 25,000 headings of 100 characters took 700 MB. An issue
+  that's nothing but "a-" on every line, with 100 long names made of "a" and "aa" to match it, runs into
+  a request's 20 seconds of CPU time, and its release is refused.
