@@ -118,6 +118,13 @@ test "a hyphen breaks a word in any layout that ends a line or a page and has no
   }
 }
 
+// The words come from the pages when they're joined, and the gaps from each page by itself.
+test "any pages have the same words apart as together" (texts: List<Text>) {
+  pages = List.filled_by(texts.size, at => Page { number: 1, text: texts[at] })
+  apart = texts.flat_map(text => words.split(text))
+  expect Passage(pages).words.map(word => word.text) == apart.map(word => word.text)
+}
+
 test "only a hyphen that's alone between two words is a break" {
   for between in ["\n", " -\n", " \u{ad}\n", "--\n", "–\n", "'\n", ".-\n", "\n-", "-\n'", "-\n("] {
     expect outcome("Caernarfon", ["Caer{between}narfon"]) == "missed"
