@@ -1,9 +1,9 @@
 # Notes
 
 ## Open questions about the spec
-- **Should an edit to `mutates: false` be refused too?** Here it isn't, since it takes no name away. But
-  each issue's next release then drops the pages that only have a mutated name, such as "i Fala", with
-  no warning. A table with fewer mutations does the same.
+- **Should a name that's broken at its own hyphen be the same wording as the unbroken name?** Here it
+  isn't, since every break in a wording is joined. So a standing choice about "Pen-y-bont" doesn't
+  answer a "Pen-y-" that ends its line, followed by "bont". That place is treated as if there were none.
 
 ## Rules that must always hold
 1. Entries are in the order of the alphabet that the editors supplied, exceptions included.
@@ -16,6 +16,10 @@
 8. Part of a broken word is never indexed without an editor's choice.
 9. A release that names its drafts publishes those, at those revisions, and no others.
 10. No edit takes away a name that published pages depend on, unless the editor says to drop it.
+11. A standing choice answers only its own wording, and only about headings that its editor was shown.
+12. A standing choice never overrides an editor's choice about one place.
+13. An issue's list of questions is empty exactly when no question would hold up a release of all its
+    drafts.
 
 ## Other rules
 **Matching**
@@ -44,10 +48,34 @@
   only if one choice accepted both, even if a heading is edited later.
 - A choice accepts a heading by every name that it has there, so by both a broken word and its part if
   they're two of its names.
-- Changing a draft's pages ends its choices. A heading that was turned down there is then always
-  asked about.
+- Changing a draft's pages ends the choices at its places. A heading that was turned down there is then
+  always asked about, unless a standing choice turns it down too.
 - An open question in any article that a release would index holds up the whole release.
 - A published article can get new questions and choices. Its entries stand until the next release.
+
+**Standing choices**
+- A wording is all of a proposal's words as written, with any break inside it joined. Capitals, accents
+  and mutations count. How an accent was typed doesn't, nor does a soft hyphen or another invisible
+  character. What lies between the words is compared as in matching.
+- A wording has one standing choice. A newer one replaces it, and has a new id.
+- It answers a proposal with its wording, in any article, if its editor was shown every candidate there.
+- It never answers a proposal that shares a word with one that an editor chose about in this revision.
+  That includes the place where it was made, which keeps its answer if the standing choice goes.
+- A proposal with a match that begins or ends at a break neither takes one nor makes one.
+- It still answers a revised draft. But the proposal is a question if it would accept a heading that a
+  choice anywhere in an earlier revision turned down, or turn down one that such a choice accepted.
+  Earlier versions didn't record what was accepted when a draft was revised.
+- It outlives its article. A deleted heading drops out of its candidates, and with none left it goes.
+- Making or deleting one changes no entry until each issue's next release.
+- They're listed oldest first, and only to the team.
+
+**An issue's questions**
+- The list has every open question in the issue's drafts and published articles, in the issue's order
+  and then in reading order. `total` counts them all, whichever page is asked for.
+- Answering questions between two pages skips no others. If the draft that a page ended in is revised,
+  the next page begins that draft again. A cursor that isn't this list's gives the first page.
+- It fails as a list of proposals does, and names the first article at fault. Without the tables it
+  fails even for an empty issue, as a release does.
 
 **The index**
 - Sorting is word by word, with a hyphen, an apostrophe or any other punctuation as a space. So
@@ -65,6 +93,8 @@
   afresh. A deleted heading loses them at once, and needs no `drop_names`.
 - A name is in use if a published article was indexed by it at its issue's last release. Names are
   compared as in matching, and may move between a heading's name, forms and "see" names.
+- An edit to `mutates: false` isn't refused, nor is a smaller mutation table. The editor means those
+  matches to go.
 - Early versions recorded only the "see" names that an article used. Until its issue is released again,
   such an article holds those, or if it used none, every name of the heading.
 - A new heading reaches a back issue only when an editor releases that issue again. Until then, a word
@@ -89,3 +119,4 @@
   each of forms, "see" names and "see also" references.
 - The alphabet has up to 200 letters of up to 4 characters, 500 variants and 5,000 exceptions. There
   can be 100 mutations.
+- There can be 25,000 standing choices, with 30,000,000 bytes of wordings and candidates in all.
