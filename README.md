@@ -76,6 +76,9 @@ An edit that takes away a name by which a published article is indexed gets 409 
 `names` such as `[{"name":"Bala","issues":[7]}]`. Keep the name as a form or a "see" name, or add
 `"drop_names": true` to the edit. The pages that depend on it then go at each issue's next release.
 
+An edit to `mutates: false` is never refused, and nor is a smaller mutation table. Pages that have only
+a mutated name that no longer matches, such as "i Fala", go at their issue's next release.
+
 **A release** may take `drafts`, each with the `id` and `revision` that `GET /issues/:number` gave. It
 publishes exactly those, so an empty list publishes none. If one isn't now a draft of that issue at that
 revision, the answer is 409 `drafts_changed`, with the article in `field`. Without `drafts`, it

@@ -502,6 +502,26 @@ test "a name that published pages depend on is taken away only if the editor say
   })
 }
 
+test "an editor may stop a name mutating, and its mutated pages go at the next release"
+    with scenarios {
+  with_paper(editor => {
+    id = add_place(editor, "Bala")
+    _ = write(editor, 1, 1, ["Bala", "i Fala"])
+    release(editor, 1)
+    if each(false, true) {
+      fixed = `{"name":"Bala","kind":"place","mutates":false}`
+      expect editor.put("/headings/{id}", fixed).status() == 200
+    } else {
+      smaller = `{"mutations":[{"name":"soft","from":"c","to":"g"}]}`
+      expect editor.put("/mutations", smaller).status() == 204
+    }
+
+    expect printed() == ["Bala; 1: 1–2"]
+    release(editor, 1)
+    expect printed() == ["Bala; 1: 1"]
+  })
+}
+
 test "a name is free if only a draft, a withdrawn article or a match that was turned down uses it"
     with scenarios {
   with_paper(editor => {
