@@ -130,7 +130,7 @@ fn ModelArticle.verdict(self, mention: Mention) -> Bool? {
   true
 }
 
-fn ModelArticle.standing(self, proposal: [Mention]) -> Text {
+fn ModelArticle.status_of(self, proposal: [Mention]) -> Text {
   if proposal.all(it => @verdict(it) is not none) { return "decided" }
   is_plain = proposal.all(it => {
     it.heading == proposal[0].heading
@@ -177,7 +177,7 @@ pub fn Model.check_proposals(self, editor: TestClient) {
     expect sent.int_at("proposals.size") == proposals.size
     for at, proposal in proposals {
       candidates = Set.of(proposal.map(it => it.heading))
-      expect sent.text_at("proposals.{at}.status") == article.standing(proposal)
+      expect sent.text_at("proposals.{at}.status") == article.status_of(proposal)
       expect sent.int_at("proposals.{at}.candidates.size") == candidates.size
       expect candidates.all(id => sent.json_at("proposals.{at}.candidates").contains(id))
     }
@@ -197,7 +197,7 @@ pub fn Model.check_issues(self, editor: TestClient) {
 
 // Returns none if the article has an open question.
 fn Model.citations(self, article: ModelArticle) -> List<ModelCitation>? {
-  if @proposals(article).any(it => article.standing(it) == "question") { return none }
+  if @proposals(article).any(it => article.status_of(it) == "question") { return none }
   var cited = List<ModelCitation>()
   for mention in @vocabulary.mentions(article.words) {
     if article.verdict(mention) == some(false) { continue }
@@ -274,7 +274,7 @@ fn Model.choose(edit self, editor: TestClient, which: Int, position: Int, accept
 fn Model.answer_questions(edit self, editor: TestClient, issue: Int, accepts: u8) {
   for which, article in copy @articles {
     for position, proposal in @proposals(article) {
-      if article.issue == issue and article.standing(proposal) == "question" {
+      if article.issue == issue and article.status_of(proposal) == "question" {
         @choose(editor, which, position, accepts)
       }
     }

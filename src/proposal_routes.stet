@@ -8,7 +8,7 @@ import server/verbs { Verbs }
 import ./articles { PageNumber }
 import ./headings { Headings, Kind }
 import ./matching { Passage }
-import ./review { Proposal, Review, Standing }
+import ./review { Proposal, Review, ProposalStatus }
 import ./state { database, State }
 
 pub fn add_routes(edit router: http.Router<Text>) {
@@ -46,7 +46,7 @@ data Candidate is Json {
 
 data ProposalView is Json {
   id: Text,
-  status: Standing,
+  status: ProposalStatus,
   words: Text,
   context: Text,
   pages: List<PageNumber>,
@@ -75,7 +75,7 @@ fn Scan.view(self, proposal: Proposal, headings: Headings) -> ProposalView {
 
   ProposalView {
     id: @id_of(proposal),
-    status: @review.standing(proposal),
+    status: @review.status(proposal),
     words: @passage.quote(first, end),
     context: @passage.context(first, end),
     pages: @passage.pages_of(first, end),

@@ -127,10 +127,10 @@ pub spec fn Review.has_turned_down(self, first: Size, heading: Text) -> Bool {
 }
 
 // A `proposed` entry goes in unless an editor turns it down. A `question` holds up the release.
-pub type Standing = proposed | question | decided
-pub Standing is Json
+pub type ProposalStatus = proposed | question | decided
+pub ProposalStatus is Json
 
-pub fn Review.standing(self, proposal: Proposal) -> Standing {
+pub fn Review.status(self, proposal: Proposal) -> ProposalStatus {
   matches = proposal.matches
   if matches.all(it => @verdict(it) is not none) { return :decided }
   heading = matches[0].heading
@@ -148,10 +148,10 @@ pub fn Review.accepted(self, proposal: Proposal) -> List<Match> {
 
   claim every found in result { @verdict(found) == some(true) or not found.touches_break }
   claim every found in result { @verdict(found) != some(false) }
-  claim @standing(proposal) is :question
+  claim @status(proposal) is :question
     or every found in proposal.matches { result.has(found) or @verdict(found) == some(false) }
 
-  match @standing(proposal) {
+  match @status(proposal) {
     :proposed => proposal.matches
     :question => []
     :decided => proposal.matches.filter(it => @verdict(it) == some(true))
@@ -244,7 +244,7 @@ pub fn Review.settled(self, matches: Matches) -> List<Match>? {
   }
 
   all = proposals(matches)
-  if all.any(proposal => @standing(proposal) is :question) { return none }
+  if all.any(proposal => @status(proposal) is :question) { return none }
 
   // A proposal has all that overlaps its matches, so one heading there is one heading anywhere.
   prove every proposal in all {
