@@ -60,6 +60,28 @@ pub fn Passage.context(self, first: Int, end: Int) -> Str {
   @quote(max(first - 6, 0), min(end + 6, @words.size))
 }
 
+// The words `first..end`, with each break joined, and elsewhere what `before` gives for a position.
+fn Passage.unbroken(self, first: Int, end: Int, before: fn(Int) -> Str) -> Text {
+  var text = ""
+  for at in first..end {
+    if at > first and not @is_break(at) { text.add(before(at)) }
+    text.add(words.as_written(@quote(at, at + 1)))
+  }
+
+  text
+}
+
+// What a standing choice knows these words by. Their links are those that names are matched by.
+pub fn Passage.wording(self, first: Int, end: Int) -> Text {
+  @unbroken(first, end, at => @words[at].link)
+}
+
+// The same for people to read: on one line, with its own hyphens and apostrophes.
+pub fn Passage.wording_to_show(self, first: Int, end: Int) -> Text {
+  text = @unbroken(first, end, at => @text[@words[at - 1].end..@words[at].start])
+  unicode.split_where(text, c => c.is_space()).filter(it => not it.is_empty()).join(" ")
+}
+
 // Whether one of the words `first..end` is on this page.
 pub spec fn Passage.is_on(self, first: Int, end: Int, page: PageNumber) -> Bool {
   any at, number in @pages { first <= at < end and number == page }

@@ -165,3 +165,39 @@ test "an article with too many matches is refused, and not cut short" {
     ..,
   }
 }
+
+fn passage_of(texts: [Str]) -> Passage { scan([], texts).0 }
+
+fn wording_of(texts: [Str]) -> Text {
+  passage = passage_of(texts)
+  passage.wording(0, passage.words.size)
+}
+
+test "a wording is the same however its words were broken, spaced or typed" {
+  for text in [
+    "Ysgol\nBethel",
+    "Ysgol-Bethel",
+    "Ysgol \u{a0}Be\u{ad}thel",
+    "Ysgol Be-\nthel",
+    "Ys\u{ad} \r\n gol Be-\nthel",
+  ] {
+    expect wording_of([text]) == wording_of(["Ysgol Bethel"])
+  }
+
+  expect wording_of(["Ysgol", "Be-", "thel"]) == wording_of(["Ysgol Bethel"])
+  expect wording_of([each("Mo\u{302}n", "Mo\u{ad}\u{302}n", "Mô-\nn")]) == wording_of(["Môn"])
+  expect wording_of(["St. Clears"]) == wording_of(["St.Clears"])
+}
+
+test "capitals, accents, mutations and punctuation make another wording" {
+  texts = [
+    "Tân Du", "tân Du", "TÂN Du", "Tân du", "Tan Du", "Dân Du", "TânDu", "Tân. Du", "Tân, Du",
+  ]
+  expect Set.of(texts.map(text => wording_of([text]))).size == texts.size
+}
+
+test "a wording has nothing from around its words, and is shown with its own hyphens" {
+  passage = passage_of(["o'r Ys-\ngol\r\n Tre'r-ddo\u{302}l, ger"])
+  expect passage.wording(2, 7) == "Ysgol Tre r ddôl"
+  expect passage.wording_to_show(2, 7) == "Ysgol Tre'r-ddôl"
+}

@@ -20,6 +20,12 @@ pub fn fold(text: Str) -> Text {
   unicode.name_key(visible)
 }
 
+// Like `fold`, but it keeps the case, which may be all that tells Arth from arth.
+pub fn as_written(text: Str) -> Text {
+  if text.is_ascii() { return text }
+  unicode.nfc(unicode.split_where(text, unicode.is_default_ignorable).join(""))
+}
+
 // Spaces, hyphens and apostrophes end a word, but not a name: Pen-y-bont, Tre'r-ddôl.
 fn is_joiner(c: Char) -> Bool {
   c is '-' | '\u{2010}' | '\u{2011}' | '\'' | '\u{2018}' | '\u{2019}' | '\u{2bc}'
