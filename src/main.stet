@@ -16,6 +16,7 @@ import ./heading_routes
 import ./index_routes
 import ./issue_routes
 import ./proposal_routes
+import ./standing_routes
 import ./state { database }
 import ./table_routes
 
@@ -31,6 +32,7 @@ fn add_routes(edit router: http.Router<Text>) {
     issue_routes.add_routes(edit team)
     article_routes.add_routes(edit team)
     proposal_routes.add_routes(edit team)
+    standing_routes.add_routes(edit team)
   })
 
   router.health("/healthz", () => true)

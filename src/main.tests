@@ -6,8 +6,9 @@ import server/request_search
 import server/scenarios { TestClient, anonymous, as_user, kill, start }
 import server/two_worlds
 import ./client {
-  add_member, add_place, choice, choose, draft, dropping_names, log_in, naming, place, place_with,
-  printed, proposal_path, release, volunteer, withdraw, write,
+  add_member, add_place, choice, choose, choose_for_good, draft, dropping_names, kept_choices,
+  log_in, naming, place, place_with, printed, proposal_path, release, standing_choice, volunteer,
+  withdraw, write,
 }
 import ./model { Gap, Model, Named, Phrase, Step, Steps }
 import ./model_index { Order, Slot }
@@ -630,6 +631,74 @@ test "a withdrawn draft doesn't hold up its issue, and its writer can't revive i
   })
 }
 
+test "a wording keeps its newest standing choice, which outlives its article and a restart"
+    with scenarios {
+  with_paper(editor => {
+    (llan, glan) = (add_place(editor, "Llan"), add_place(editor, "Glan"))
+    _ = add_place(editor, "Garth")
+    article = write(editor, 1, 1, ["Lan, arth, La-\nn, lan, Llan"])
+    replaced = choose_for_good(editor, article, 0, [llan])
+    _ = choose_for_good(editor, article, 1, [])
+    _ = choose_for_good(editor, article, 2, [glan])
+    last = choose_for_good(editor, article, 3, [llan, glan])
+    choose(editor, article, 4, [llan])
+    expect editor.delete("/articles/{article}").status() == 204
+
+    kill()
+    start([])
+    expect kept_choices(editor) == ["arth: -Garth", "Lan: +Glan -Llan", "lan: +Glan +Llan"]
+    next = editor.get("/standing-choices?limit=2").text_at("next")
+    expect kept_choices(editor, "/standing-choices?limit=2&cursor={next}") == ["lan: +Glan +Llan"]
+    expect editor.delete("/standing-choices/{replaced}").status() == 404
+    expect editor.delete("/standing-choices/{last}").status() == 204
+    expect kept_choices(editor) == ["arth: -Garth", "Lan: +Glan -Llan"]
+
+    expect editor.delete("/headings/{glan}").status() == 204
+    expect kept_choices(editor) == ["arth: -Garth", "Lan: -Llan"]
+    expect editor.delete("/headings/{llan}").status() == 204
+    expect kept_choices(editor) == ["arth: -Garth"]
+  })
+}
+
+test "volunteers read standing choices, and only editors make or delete them" with scenarios {
+  with_paper(editor => {
+    (gwen, garth) = (volunteer(editor, "gwen"), add_place(editor, "Garth"))
+    article = write(gwen, 1, 1, ["arth"])
+    id = choose_for_good(editor, article, 0, [])
+    expect gwen.put(proposal_path(gwen, article, 0), standing_choice([garth])).status() == 403
+    expect gwen.delete("/standing-choices/{id}").status() == 403
+    expect kept_choices(gwen) == ["arth: -Garth"]
+    expect anonymous().get("/standing-choices").status() == 401
+    expect editor.delete("/standing-choices/nothing").status() == 404
+  })
+}
+
+test "a choice that's refused isn't kept" with scenarios {
+  with_paper(editor => {
+    (article, llan) = (write(editor, 1, 1, ["Lan"]), add_place(editor, "Llan"))
+    path = proposal_path(editor, article, 0)
+    expect editor.put(path, standing_choice([add_place(editor, "Bala")])).status() == 400
+    _ = add_place(editor, "Glan")
+    expect editor.put(path, standing_choice([llan])).text_at("error") == "stale_proposal"
+    expect kept_choices(editor).is_empty()
+  })
+}
+
+test "part of a broken word takes no standing choice, and makes none" with scenarios {
+  with_paper(editor => {
+    caer = add_place(editor, "Caer")
+    article = write(editor, 1, 1, ["i Gaer", "i Gaer-\nnarfon"])
+    _ = choose_for_good(editor, article, 0, [caer])
+    expect proposed(editor, article) == ["decided: Caer", "question: Caer"]
+
+    refused = editor.put(proposal_path(editor, article, 1), standing_choice([]))
+    expect refused.status() == 409 and refused.text_at("error") == "broken_word"
+    expect proposed(editor, article) == ["decided: Caer", "question: Caer"]
+    expect kept_choices(editor) == ["Gaer: +Caer"]
+    choose(editor, article, 1, [])
+  })
+}
+
 fn names_found(query: Str) -> Text {
   printed("/index?{query}").map(line => line.cut(';').0).join(" | ")
 }
@@ -827,7 +896,9 @@ test "a reader can't tell that there's a draft, or a heading or a name that was 
         .put("see_from", ["Penllyn"])
         .put("see_also", [secret])
       expect editor.put("/headings/{bala}", heading.finish()).status() == 200
-      editor.post("/issues/1/articles", draft(2, ["Bala, Celyn, Penllyn a Thryweryn"]))
+      article = editor.post("/issues/1/articles", draft(2, ["Bala, Celyn, Penllyn a Thryweryn"]))
+      _ = choose_for_good(editor, article.text_at("id"), 0, [])
+      article
     })
 
     worlds.also_get(["/index?q=celyn", "/index?q=penllyn", "/index?letter=t", "/index?limit=1"])
@@ -934,6 +1005,7 @@ fn set_up_team(name: Str) -> Customer {
   expect editor.put("/alphabet", welsh.alphabet_json()).status() == 204
   published = write(writer, 1, 1, ["Hen {name}"])
   choose(editor, published, 0, [heading])
+  _ = choose_for_good(editor, published, 0, [heading])
   withdraw(editor, write(writer, 1, 2, [name]))
   both = naming([(published, 1), (write(writer, 1, 3, [name]), 1)])
   expect editor.post("/issues/1/release", both).status() == 200

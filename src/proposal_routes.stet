@@ -35,13 +35,31 @@ fn Scan.id_of(self, proposal: Proposal) -> Text {
   codec.hex(sha256.sha256("{@revision} {shown}")[..12])
 }
 
-data Candidate is Json {
+pub data Candidate is Json {
   heading: Text,
   name: Text,
   qualifier: Text?,
   kind: Kind,
   mutation: Text?,
   is_accepted: Bool,
+}
+
+pub fn Candidate.new(
+  headings: Headings,
+  id: Str,
+  is_accepted: Bool,
+  mutation: Text? = none,
+) -> Candidate {
+  candidate = headings.rows.read(id, heading => Candidate {
+    heading: id,
+    name: heading.name,
+    qualifier: heading.qualifier,
+    kind: heading.kind,
+    mutation,
+    is_accepted,
+  })
+
+  candidate else panic("only a heading that exists is a candidate")
 }
 
 data ProposalView is Json {
@@ -61,16 +79,7 @@ fn Scan.view(self, proposal: Proposal, headings: Headings) -> ProposalView {
   var candidates = List<Candidate>(), seen = Set<Text>()
   for found in proposal.matches {
     if not seen.add(found.heading) { continue }
-    candidate = headings.rows.read(found.heading, heading => Candidate {
-      heading: found.heading,
-      name: heading.name,
-      qualifier: heading.qualifier,
-      kind: heading.kind,
-      mutation: found.mutation,
-      is_accepted: accepted.has(found.heading),
-    })
-
-    candidates.push(candidate else panic("the match came from these headings"))
+    candidates.push(Candidate(headings, found.heading, accepted.has(found.heading), found.mutation))
   }
 
   ProposalView {
@@ -91,7 +100,7 @@ fn list(_: SignedIn<Text>, request: Request, id: Str) -> ProposalList {
   })
 }
 
-data Choice is Json { headings: List<Text> }
+data Choice is Json { headings: List<Text>, standing: Bool = false }
 
 fn decide(
   editor: Staff<Text>,
@@ -100,7 +109,7 @@ fn decide(
   proposal: Str,
   choice: Choice,
 ) -> Response {
-  database.write(request, editor, (state, _) => {
+  database.write(request, editor, (state, tx) => {
     var scan = Scan(state, id)
     asked = scan.proposals.first_where(it => scan.id_of(it) == proposal) else fail error.conflict(
       "the article has no such proposal now, so list them again",
@@ -110,6 +119,10 @@ fn decide(
     offered = Set.of(asked.matches.map(it => it.heading))
     if not choice.headings.all(heading => offered.has(heading)) {
       fail error.with_field(error.bad_request("must be among the candidates"), "headings")
+    }
+
+    if choice.standing {
+      state.standing_choices.keep(tx.new_id(), scan.passage, asked, choice.headings)
     }
 
     scan.review.decide(asked, choice.headings)

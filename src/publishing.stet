@@ -382,5 +382,6 @@ pub fn remove_heading(edit state: State, id: Str) {
 
   if not state.headings.rows.has(id) { fail error.not_found() }
   state.headings.remove(id)
+  state.standing_choices.remove_heading(id)
   state.index.remove_heading(id)
 }

@@ -8,6 +8,7 @@ import ./headings { Headings, Kind }
 import ./issues { Issue }
 import ./paging
 import ./search { Search }
+import ./standing_choices { StandingChoices }
 import ./state { State }
 
 type SearchText = Text where it.char_count() <= 200
@@ -41,6 +42,7 @@ pub fn hides_the_teams_work(
   edit state: State,
   get: Get,
   take articles: Articles,
+  take standing_choices: StandingChoices,
   take headings: Headings,
   take issues: store.Table<Int, Issue>,
 ) -> ProofOnly<Bool> fails nothing {
@@ -48,6 +50,7 @@ pub fn hides_the_teams_work(
 
   before = outcome_of(state, get)
   (state.articles, state.headings, state.issues) = (articles, headings, issues)
+  state.standing_choices = standing_choices
   after = outcome_of(state, get)
   proof_only(identical(before, after))
 }

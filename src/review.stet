@@ -19,6 +19,9 @@ pub fn Proposal.span(self) -> (Int, Int) {
   (first, end)
 }
 
+// Whether one of its matches may be only part of a broken word.
+pub fn Proposal.touches_break(self) -> Bool { @matches.any(it => it.touches_break) }
+
 spec fn overlap(a: Match, b: Match) -> Bool { a.first < b.end and b.first < a.end }
 
 // Whether no word is matched by two headings.

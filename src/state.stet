@@ -10,6 +10,7 @@ import ./index { CitationKey, Index, LineKey, own_line }
 import ./issues { Issue }
 import ./matching { Matcher }
 import ./mutations { Language, MutationTable }
+import ./standing_choices { StandingChoices }
 import ./words
 
 pub type State {
@@ -20,6 +21,7 @@ pub type State {
   pub headings: Headings = Headings(),
   pub issues: store.Table<Int, Issue> = store.Table(),
   pub articles: Articles = Articles(),
+  pub standing_choices: StandingChoices = StandingChoices(),
   pub index: Index = Index(),
 }
 
@@ -99,7 +101,8 @@ pub State is saved_state.Stored {
 
   fn rules(before: State, after: State, edit tx: Tx) {
     // A new table won't compile until it's listed here.
-    State { alphabets, mutation_tables, headings, issues, articles, index } = after
+    State { alphabets, mutation_tables, headings, issues, articles, standing_choices, index } =
+      after
 
     by_editor = access.is_by_editor(tx)
     readers_see_no_change = alphabets.all_changes(before.alphabets, (_, _, _) => false)
@@ -127,6 +130,21 @@ pub State is saved_state.Stored {
 
     kept_editors_choose = tx.keeps_rule("only an editor makes a choice", editors_choose)
     proved require kept_editors_choose
+
+    // A heading that's deleted leaves both the standing choices and the index.
+    choices_stand_aside = standing_choices.rows.all_changes(
+      before.standing_choices.rows,
+      (_, _, _) => false,
+    )
+      or (by_editor
+        and (readers_see_no_change
+          or not headings.rows.all_changes(before.headings.rows, (_, _, now) => now is not none)))
+
+    kept_choices_stand_aside = tx.keeps_rule(
+      "only an editor changes standing choices, and readers see nothing of it",
+      choices_stand_aside,
+    )
+    proved require kept_choices_stand_aside
 
     is_no_drafting = articles.texts.all_changes(before.articles.texts, (_, _, _) => false)
       and articles.reviews.all_changes(before.articles.reviews, (_, _, _) => false)

@@ -4,7 +4,7 @@ import json
 import ./articles { Page }
 import ./headings { Heading }
 import ./index { Citation }
-import ./matching { Match }
+import ./matching { Match, Passage }
 import ./publishing { NamesInUse }
 import ./review { Proposal, Review }
 import ./welsh
@@ -60,6 +60,21 @@ fn choose(edit state: State) {
 test "a volunteer can't make a choice, even in their own draft" {
   expect broken_by("gwen", 0, choose).contains("makes a choice")
   expect broken_by_editor(choose) == ""
+}
+
+fn choose_for_good(edit state: State) {
+  found = Match { first: 0, end: 1, heading: "eryri", phrase: "eryri" }
+  passage = Passage(state.articles.pages("draft"))
+  state.standing_choices.keep("choice", passage, Proposal { matches: [found] }, [])
+}
+
+test "a standing choice is an editor's, and changes nothing that readers see" {
+  expect broken_by("gwen", 0, state => choose_for_good(edit state)).contains("standing choices")
+  expect broken_by_editor(state => choose_for_good(edit state)) == ""
+  expect broken_by_editor(state => {
+    choose_for_good(edit state)
+    state.index.remove_heading("eryri")
+  }).contains("standing choices")
 }
 
 test "an article can't skip being a draft, or come back once withdrawn" {
