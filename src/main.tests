@@ -699,6 +699,129 @@ test "part of a broken word takes no standing choice, and makes none" with scena
   })
 }
 
+// Each proposal's status, or the id of the standing choice that decided it.
+fn answers(member: TestClient, article: Str) -> List<Text> {
+  reply = json.parse(member.get("/articles/{article}/proposals").body)
+  reply.at("proposals").items().map(proposal => {
+    status = proposal.at("status").text()
+    id = proposal.at("standing_choice").opt_text() else return status
+    expect status == "decided"
+    id
+  })
+}
+
+test "a standing choice answers its wording in every article and issue" with scenarios {
+  with_paper(editor => {
+    school = add_place(editor, "Ysgol Bethel")
+    _ = add_place(editor, "Bethel")
+    first = write(editor, 1, 1, ["Ysgol Bethel. Ysgol Bethel."])
+    second = write(editor, 1, 2, ["Ysgol\nBethel. Capel Bethel."])
+    id = choose_for_good(editor, first, 0, [school])
+    expect answers(editor, first) == ["decided", id] and answers(editor, second) == [id, "proposed"]
+    release(editor, 1)
+    expect printed() == ["Bethel; 1: 2", "Ysgol Bethel; 1: 1–2"]
+
+    kill()
+    start([])
+    later = write(editor, 2, 1, ["Ysgol Be-\nthel. ysgol Bethel. Hysgol Bethel."])
+    expect answers(editor, later) == [id, "question", "question"]
+  })
+}
+
+test "a standing choice turns a word down, until it's deleted and the issue is released again"
+    with scenarios {
+  with_paper(editor => {
+    _ = add_place(editor, "Garth")
+    article = write(editor, 1, 1, ["arth", "arth", "i Arth"])
+    id = choose_for_good(editor, article, 0, [])
+    expect answers(editor, article) == ["decided", id, "proposed"]
+    release(editor, 1)
+    expect printed() == ["Garth; 1: 3"]
+
+    expect editor.delete("/standing-choices/{id}").status() == 204
+    expect answers(editor, article) == ["decided", "proposed", "proposed"]
+    expect printed() == ["Garth; 1: 3"]
+    release(editor, 1)
+    expect printed() == ["Garth; 1: 2–3"]
+  })
+}
+
+test "a choice about one place outranks a standing choice, older or newer" with scenarios {
+  with_paper(editor => {
+    (llan, glan) = (add_place(editor, "Llan"), add_place(editor, "Glan"))
+    article = write(editor, 1, 1, ["Lan", "Lan", "Lan"])
+    choose(editor, article, 1, [glan])
+    _ = choose_for_good(editor, article, 0, [llan])
+    release(editor, 1)
+    expect printed() == ["Glan; 1: 2", "Llan; 1: 1, 3"]
+
+    _ = choose_for_good(editor, article, 1, [glan])
+    expect kept_choices(editor) == ["Lan: +Glan -Llan"]
+    release(editor, 1)
+    expect printed() == ["Glan; 1: 2–3", "Llan; 1: 1"]
+
+    reply = editor.put(proposal_path(editor, article, 2), choice([llan]))
+    expect reply.text_at("status") == "decided" and not reply.contains("standing_choice")
+    release(editor, 1)
+    expect printed() == ["Glan; 1: 2", "Llan; 1: 1, 3"]
+  })
+}
+
+test "a place that's being asked about again takes no standing choice" with scenarios {
+  with_paper(editor => {
+    (article, llan) = (write(editor, 1, 1, ["Lan, Lan, Lan"]), add_place(editor, "Llan"))
+    choose(editor, article, 0, [llan])
+    id = choose_for_good(editor, article, 1, [add_place(editor, "Glan")])
+    expect answers(editor, article) == ["question", "decided", id]
+  })
+}
+
+test "a new candidate brings the question back, and a deleted one drops out" with scenarios {
+  with_paper(editor => {
+    (llan, glan) = (add_place(editor, "Llan"), add_place(editor, "Glan"))
+    article = write(editor, 1, 1, ["Lan", "Lan"])
+    id = choose_for_good(editor, article, 0, [llan])
+    release(editor, 1)
+    lan = add_place(editor, "Lan")
+    expect printed() == ["Llan; 1: 1–2"] and answers(editor, article) == ["question", "question"]
+    expect editor.post("/issues/1/release", "").text_at("error") == "open_questions"
+
+    for heading in [lan, llan] { expect editor.delete("/headings/{heading}").status() == 204 }
+    expect answers(editor, article) == ["decided", id]
+    expect editor.get("/articles/{article}/proposals")
+        .json_at("proposals.1.candidates.0.is_accepted")
+      == "false"
+    release(editor, 1)
+    expect printed().is_empty()
+    expect editor.delete("/headings/{glan}").status() == 204
+    expect kept_choices(editor).is_empty()
+  })
+}
+
+test "standing choices answer a revised draft, unless that would reverse an editor" with scenarios {
+  with_paper(editor => {
+    (llan, glan) = (add_place(editor, "Llan"), add_place(editor, "Glan"))
+    (garth, gwen) = (add_place(editor, "Garth"), volunteer(editor, "gwen"))
+    first = write(editor, 1, 1, ["Lan, arth"])
+    ids: List<Text> = [
+      choose_for_good(editor, first, 0, [llan]),
+      choose_for_good(editor, first, 1, []),
+    ]
+    expect editor.delete("/articles/{first}").status() == 204
+
+    second = write(gwen, 1, 1, ["o Lan, arth"])
+    expect answers(editor, second) == ids
+    expect gwen.put("/articles/{second}", draft(2, ["o Lan, arth"])).status() == 200
+    expect answers(editor, second) == ids
+
+    choose(editor, second, 0, [glan])
+    choose(editor, second, 1, [garth])
+    expect gwen.put("/articles/{second}", draft(2, ["o Lan, arth fawr"])).status() == 200
+    expect answers(editor, second) == ["question", "question"]
+    expect editor.post("/issues/1/release", "").text_at("error") == "open_questions"
+  })
+}
+
 fn names_found(query: Str) -> Text {
   printed("/index?{query}").map(line => line.cut(';').0).join(" | ")
 }

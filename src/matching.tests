@@ -2,6 +2,7 @@ import json
 import ./mutations { MutationTable }
 import ./headings { Heading, Name }
 import ./review { Review }
+import ./standing_choices { StandingChoices }
 import ./welsh
 
 fn place(name: Name) -> Heading { Heading { name, kind: :place } }
@@ -26,8 +27,8 @@ fn find(known: [Heading], texts: [Str]) -> List<Text> {
 
 // What a release does about this name, if it's the only heading and no editor has chosen.
 fn outcome(name: Name, texts: [Text]) -> Text {
-  (_, matches) = scan([place(name)], texts.map(it => it[..]))
-  indexed = Review().settled(matches) else return "asked"
+  (passage, matches) = scan([place(name)], texts.map(it => it[..]))
+  indexed = Review().settled(matches, passage, StandingChoices()) else return "asked"
   if indexed.is_empty() { "missed" } else { "indexed" }
 }
 

@@ -8,7 +8,7 @@ import server/verbs { Verbs }
 import ./articles { PageNumber }
 import ./headings { Headings, Kind }
 import ./matching { Passage }
-import ./review { Proposal, Review, ProposalStatus }
+import ./review { Proposal, ProposalStatus, Review, Ruling }
 import ./state { database, State }
 
 pub fn add_routes(edit router: http.Router<Text>) {
@@ -26,6 +26,10 @@ fn Scan.new(state: State, id: Str) -> Scan {
   var matcher = state.matcher()
   proposals = review.proposals(matcher.matches(passage))
   Scan { revision, passage, review: state.articles.review(id), proposals }
+}
+
+fn Scan.rulings(self, state: State) -> List<Ruling> {
+  @review.rulings(@proposals, @passage, state.standing_choices)
 }
 
 // The id stands for all that the editor was shown, so an answer can't land on other words, or turn
@@ -69,13 +73,15 @@ data ProposalView is Json {
   context: Text,
   pages: List<PageNumber>,
   candidates: List<Candidate>,
+  standing_choice: Text?,
 }
 
 data ProposalList is Json { questions: Int, proposals: List<ProposalView> }
 
-fn Scan.view(self, proposal: Proposal, headings: Headings) -> ProposalView {
+fn Scan.view(self, ruling: Ruling, headings: Headings) -> ProposalView {
+  proposal = ruling.proposal
   (first, end) = proposal.span()
-  accepted = Set.of(@review.accepted(proposal).map(it => it.heading))
+  accepted = Set.of(ruling.accepted.map(it => it.heading))
   var candidates = List<Candidate>(), seen = Set<Text>()
   for found in proposal.matches {
     if not seen.add(found.heading) { continue }
@@ -84,18 +90,19 @@ fn Scan.view(self, proposal: Proposal, headings: Headings) -> ProposalView {
 
   ProposalView {
     id: @id_of(proposal),
-    status: @review.status(proposal),
+    status: ruling.status,
     words: @passage.quote(first, end),
     context: @passage.context(first, end),
     pages: @passage.pages_of(first, end),
     candidates,
+    standing_choice: ruling.standing_choice,
   }
 }
 
 fn list(_: SignedIn<Text>, request: Request, id: Str) -> ProposalList {
   database.read(request, state => {
     scan = Scan(state, id)
-    proposals = scan.proposals.map(proposal => scan.view(proposal, state.headings))
+    proposals = scan.rulings(state).map(ruling => scan.view(ruling, state.headings))
     ProposalList { questions: proposals.count(it => it.status is :question), proposals }
   })
 }
@@ -127,6 +134,6 @@ fn decide(
 
     scan.review.decide(asked, choice.headings)
     state.articles.set_review(id, scan.review)
-    http.json_of(200, scan.view(asked, state.headings))
+    http.json_of(200, scan.view(scan.review.own_ruling(asked), state.headings))
   })
 }

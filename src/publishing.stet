@@ -7,6 +7,7 @@ import ./headings { Heading }
 import ./index { Citation, CitationKey, Index, LineKey }
 import ./matching { Match, Matcher, Occurrence, Passage }
 import ./review { Review }
+import ./standing_choices { StandingChoices }
 import ./state { State }
 import ./words
 
@@ -47,7 +48,12 @@ fn relist(edit state: State, ids: [Text], alphabet: Alphabet) {
 }
 
 // The matches that go into the index, or none while a question is open.
-fn accepted_in(edit matcher: Matcher, passage: Passage, review: Review) -> List<Match>? {
+fn accepted_in(
+  edit matcher: Matcher,
+  passage: Passage,
+  review: Review,
+  standing: StandingChoices,
+) -> List<Match>? {
   // If the text could give one of a match's words to another heading, an editor chose that match.
   claim if succeeds and result is some(indexed) {
     every found in indexed {
@@ -80,7 +86,7 @@ fn accepted_in(edit matcher: Matcher, passage: Passage, review: Review) -> List<
     }
   }
 
-  review.settled(matcher.matches(passage))
+  review.settled(matcher.matches(passage), passage, standing)
 }
 
 // Each heading is cited on the pages of its matches, and on no others.
@@ -203,7 +209,8 @@ fn plan_release(
 
     if not is_indexed(id, article, drafts) { continue }
     passage = Passage(state.articles.pages(id))
-    accepted = accepted_in(edit matcher, passage, state.articles.review(id)) catch e {
+    review = state.articles.review(id)
+    accepted = accepted_in(edit matcher, passage, review, state.standing_choices) catch e {
       fail about_article(e, id)
     }
 

@@ -1,7 +1,8 @@
 // Which matches go into the index by themselves, and which wait for an editor.
 import json { Json }
 import server/store
-import ./matching { Match, Matches }
+import ./matching { Match, Matches, Passage }
+import ./standing_choices { Answer, StandingChoices }
 
 // Matches that overlap, directly or through one another. An editor decides them together.
 pub data Proposal { matches: List<Match> }
@@ -100,11 +101,15 @@ pub fn proposals(matches: Matches) -> List<Proposal> {
 // What editors have decided about one article.
 // - `verdicts` says whether the match that begins at a word is that heading.
 // - `reaches` says where the words that each verdict was given for end.
-// - `doubted` has the headings that were turned down in an earlier revision.
+// - `places` has the words `first..end` of each choice, which a later choice doesn't cut short.
+// - `doubted` has the headings that were turned down in an earlier revision, and `upheld` has those
+//   that were accepted.
 pub type Review {
   verdicts: Map<(Int, Text), Bool> = Map(),
   doubted: Set<Text> = Set(),
   reaches: Map<(Int, Text), Int> = Map(),
+  places: Set<(Int, Int)> = Set(),
+  upheld: Set<Text> = Set(),
 }
 
 pub Review is store.Row
@@ -112,7 +117,7 @@ pub Review is Equal
 
 pub fn Review.new() -> Review { Review {} }
 
-pub fn Review.has_choices(self) -> Bool { not @verdicts.is_empty() }
+pub fn Review.has_choices(self) -> Bool { not @verdicts.is_empty() or not @places.is_empty() }
 
 // A verdict that was saved before there were `reaches` is good for one word.
 fn Review.reach(self, key: (Int, Text)) -> Int { @reaches.get(key) else (key.0 + 1) }
@@ -161,6 +166,74 @@ pub fn Review.accepted(self, proposal: Proposal) -> List<Match> {
   }
 }
 
+// The positions of the words that editors have chosen about. A choice that was saved before there
+// were `places` has only its verdicts.
+fn Review.chosen_words(self) -> Set<Int> {
+  var spans = @places.keys()
+  for key, _ in @verdicts { spans.push((key.0, max(@reach(key), key.0 + 1))) }
+  spans.sort()
+
+  var chosen = Set<Int>(), reached = Int.min_value()
+  for (first, end) in spans {
+    for at in max(first, reached)..end { chosen.add(at) }
+    reached = max(reached, end)
+  }
+
+  chosen
+}
+
+// How a proposal stands, with the id of any standing choice that decided it.
+pub data Ruling {
+  proposal: Proposal,
+  status: ProposalStatus,
+  accepted: List<Match>,
+  standing_choice: Text? = none,
+}
+
+// What the choices at its own place make of it.
+pub fn Review.own_ruling(self, proposal: Proposal) -> Ruling {
+  Ruling { proposal, status: @status(proposal), accepted: @accepted(proposal) }
+}
+
+// Fixing a typo ends the choices in a draft, which mustn't let a standing choice reverse one.
+fn Review.ruling_by(self, answer: Answer, proposal: Proposal) -> Ruling {
+  reverses_editor = proposal.matches.any(it => {
+    if answer.accepted.has(it.heading) { @doubted.has(it.heading) } else { @upheld.has(it.heading) }
+  })
+
+  if reverses_editor { return Ruling { proposal, status: :question, accepted: [] } }
+  accepted = proposal.matches.filter(it => answer.accepted.has(it.heading))
+  Ruling { proposal, status: :decided, accepted, standing_choice: answer.id }
+}
+
+// `chosen` has the words that editors have chosen about, which no standing choice may answer for.
+fn Review.ruling(
+  self,
+  proposal: Proposal,
+  passage: Passage,
+  standing: StandingChoices,
+  chosen: Set<Int>,
+) -> Ruling {
+  answer = standing.answer(passage, proposal) else return @own_ruling(proposal)
+  (first, end) = proposal.span()
+  for at in first..end {
+    if chosen.has(at) { return @own_ruling(proposal) }
+  }
+
+  @ruling_by(answer, proposal)
+}
+
+// One for each of an article's proposals. Its lists and its release all go by these.
+pub fn Review.rulings(
+  self,
+  all: [Proposal],
+  passage: Passage,
+  standing: StandingChoices,
+) -> List<Ruling> {
+  chosen = @chosen_words()
+  all.map(proposal => @ruling(proposal, passage, standing, chosen))
+}
+
 // Accepts the chosen headings, and turns down the proposal's others.
 pub fn Review.decide(edit self, proposal: Proposal, chosen: [Text]) {
   claim every found in proposal.matches { @verdict(found) == some(chosen.has(found.heading)) }
@@ -182,6 +255,7 @@ pub fn Review.decide(edit self, proposal: Proposal, chosen: [Text]) {
   }
 
   (first, end) = proposal.span()
+  @places.add((first, end))
   for key, _ in @verdicts {
     invariant every done, _ in @verdicts {
       _rest.has(done) or done.0 >= end or @reach(done) <= first
@@ -204,14 +278,20 @@ pub fn Review.decide(edit self, proposal: Proposal, chosen: [Text]) {
 // down then has to be asked about, or fixing a typo would slip it back into the index.
 pub fn Review.start_again(edit self) {
   for (_, heading), is_accepted in @verdicts {
-    if not is_accepted { @doubted.add(heading) }
+    if is_accepted { @upheld.add(heading) } else { @doubted.add(heading) }
   }
 
   @verdicts = Map()
+  @places = Set()
 }
 
 // The matches that a release would index, or none while a question is open.
-pub fn Review.settled(self, matches: Matches) -> List<Match>? {
+pub fn Review.settled(
+  self,
+  matches: Matches,
+  passage: Passage,
+  standing: StandingChoices,
+) -> List<Match>? {
   // A word that could be two headings is indexed only as an editor chose.
   claim if result is some(indexed) {
     every found in indexed {
@@ -246,21 +326,7 @@ pub fn Review.settled(self, matches: Matches) -> List<Match>? {
     result is not none
   }
 
-  all = proposals(matches)
-  if all.any(proposal => @status(proposal) is :question) { return none }
-
-  // A proposal has all that overlaps its matches, so one heading there is one heading anywhere.
-  prove every proposal in all {
-    every found in @accepted(proposal) {
-      @verdict(found) == some(true) or every other in matches {
-        if overlap(found, other) { other.heading == found.heading }
-      }
-    }
-  }
-
-  prove every proposal in all {
-    every found in @accepted(proposal) { matches.has(found) and @verdict(found) != some(false) }
-  }
-
-  all.flat_map(proposal => @accepted(proposal))
+  all = @rulings(proposals(matches), passage, standing)
+  if all.any(ruling => ruling.status is :question) { return none }
+  all.flat_map(ruling => ruling.accepted)
 }

@@ -1,9 +1,14 @@
+import ./articles { Page }
+
 fn at(first: Int, end: Int, heading: Str) -> Match {
   Match { first, end, heading, phrase: heading }
 }
 
-fn Review.indexed(self, matches: Matches) -> Text {
-  (@settled(matches) else return "waiting").map(it => it.heading).join(" ")
+// Every word is the same, so a standing choice about one could answer any other.
+fn passage() -> Passage { Passage([Page { number: 1, text: "Lan ".repeat(8) }]) }
+
+fn Review.indexed(self, matches: Matches, standing: StandingChoices = StandingChoices()) -> Text {
+  (@settled(matches, passage(), standing) else return "waiting").map(it => it.heading).join(" ")
 }
 
 test "a word with one heading needs no editor, though one may turn it down" {
@@ -56,4 +61,47 @@ test "a heading that was turned down doesn't come back by itself" {
   expect review.indexed([at(7, 8, "glan")]) == "waiting"
   expect review.indexed([at(7, 8, "llan")]) == "llan"
   expect review.indexed([at(0, 1, "llan"), at(0, 1, "bala")]) == "waiting"
+}
+
+// A standing choice about one word, whose editor was shown Llan and Glan.
+fn standing_for(chosen: Str) -> StandingChoices {
+  var standing = StandingChoices()
+  shown = Proposal { matches: [at(7, 8, "llan"), at(7, 8, "glan")] }
+  standing.keep("id", passage(), shown, chosen.words().map(word => copy word))
+  standing
+}
+
+test "a standing choice answers its own wording, about some or all of the headings that it knew" {
+  standing = standing_for("llan")
+  expect Review().indexed([at(0, 1, "llan"), at(0, 1, "glan")], standing) == "llan"
+  expect Review().indexed([at(0, 1, "glan")], standing) == ""
+  expect Review().indexed([at(0, 1, "glan"), at(0, 1, "lan")], standing) == "waiting"
+  expect Review().indexed([at(0, 2, "glan")], standing) == "glan"
+}
+
+test "a standing choice leaves alone each word that an editor chose about, whatever it is now" {
+  var review = Review()
+  review.decide(Proposal { matches: [at(1, 4, "deleted")] }, [])
+  match each(0..3) {
+    0 => {}
+    1 => review.decide(Proposal { matches: [at(1, 2, "also deleted")] }, [])
+    else => review.places = Set()  // as an earlier version saved it
+  }
+
+  word = each(0..5)
+  expect review.indexed([at(word, word + 1, "glan")], standing_for(""))
+    == if 1 <= word < 4 { "glan" } else { "" }
+}
+
+test "after any number of revisions, a standing choice may agree with an editor, but not differ" {
+  answers = ["", "llan", "glan", "llan glan"]
+  (earlier, kept) = (answers[each(0..4)], answers[each(0..4)])
+  matches: Matches = [at(0, 1, "llan"), at(0, 1, "glan")]
+  var review = Review()
+  review.decide(proposals(matches)[0], earlier.words().map(word => copy word))
+  for _ in 0..2 {
+    review.start_again()
+    expect review.indexed(matches, standing_for(kept))
+      == if kept == earlier { kept } else { "waiting" }
+  }
 }

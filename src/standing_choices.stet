@@ -71,6 +71,27 @@ pub fn StandingChoices.keep(
   }
 }
 
+// A standing choice's id, and those of a proposal's candidates that it accepts.
+pub data Answer { id: Text, accepted: Set<Text> }
+
+// What the standing choice for this proposal's wording says, if it knew of every candidate.
+pub fn StandingChoices.answer(self, passage: Passage, proposal: Proposal) -> Answer? {
+  if @rows.size() == 0 or proposal.touches_break() { return none }
+  (first, end) = proposal.span()
+  wording = passage.wording(first, end)
+  try @rows.read(digest(wording), choice => choice.answer(wording, proposal))
+}
+
+fn StandingChoice.answer(self, wording: Str, proposal: Proposal) -> Answer? {
+  if @wording != wording { return none }
+  var accepted = Set<Text>()
+  for found in proposal.matches {
+    if try @verdicts.get(found.heading) { accepted.add(found.heading) }
+  }
+
+  Answer { id: @id, accepted }
+}
+
 pub fn StandingChoices.remove(edit self, id: Str) {
   (key, _) = error.found(@rows.find(it => it.id, id))
   @rows.remove(key)
