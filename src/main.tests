@@ -10,7 +10,7 @@ import ./client {
   log_in, naming, place, place_with, printed, proposal_path, release, standing_choice, volunteer,
   withdraw, write,
 }
-import ./model { Gap, Model, Named, Phrase, Step, Steps }
+import ./model { Gap, Model, Named, Phrase, Step, Steps, Story }
 import ./model_index { Order, Slot }
 import ./welsh
 
@@ -894,6 +894,7 @@ fn follow_model(steps: [Step]) {
     for step in steps {
       model.take_step(editor, step)
       model.check_proposals(editor)
+      model.check_standing(editor)
       model.check_issues(editor)
       expect printed() == model.printed()
     }
@@ -932,6 +933,64 @@ test "the index agrees with a plain model, whatever the editors do" (steps: Step
     :answer_and_release(true, accept_all),
   ]
   follow_model(opening_steps() + steps + closing)
+}
+
+// Random stories seldom repeat a wording, so these steps make sure of it.
+fn standing_steps(accepts: u8) -> List<Step> {
+  story: Story = [
+    (:lan, :full_stop),
+    (:brifysgol_bangor, :full_stop),
+    (:nghonwy, :full_stop),
+    (:bangor_llan_conwy, :full_stop),
+  ]
+
+  broken: Story = [
+    (:ngho_nwy, :full_stop),
+    (:brifysgol_ban_gor, :full_stop),
+    (:lan, :broken_line),
+    (:lan, :full_stop),
+    (:lan, :full_stop),
+  ]
+
+  var steps: List<Step> = [
+    :write(false, 0, story),
+    :write(false, 1, story),
+    :write(true, 2, broken),
+  ]
+  for position in 0..4 { steps.push(:choose_for_good(0, position, accepts)) }
+  steps
+}
+
+test "standing choices agree with the model, whatever follows them" (accepts: u8, steps: Steps)
+    with scenarios {
+  set_time_limit(5m)
+  closing: List<Step> = [:release(false), :answer_and_release(true, accept_all)]
+  follow_model(standing_steps(accepts) + steps + closing)
+}
+
+test "standing choices agree with the model through revisions, and as each heading changes"
+    with scenarios {
+  set_time_limit(120s)
+  accepts: u8 = each(0x0f, 0xf0)
+  var steps = standing_steps(accepts)
+  for position in 0..4 { steps.push(:choose_for_good(2, position, accepts)) }
+  steps.extend([:choose(1, 0, ~accepts), :choose(1, 2, ~accepts), :choose(1, 1, accepts)])
+  for which in 0..2 {
+    steps.push(:revise(which, [
+      (:nghonwy, :space),
+      (:brifysgol_bangor, :full_stop),
+      (:lan, :space),
+    ]))
+  }
+
+  steps.push(:write(true, 3, [(:lan_conwy, :full_stop), (:bangor_llan_conwy, :full_stop)]))
+  for slot in Slot.all {
+    steps.extend([:save_dropping_names(slot, true), :release(false), :release(true)])
+  }
+
+  steps.extend([:delete_standing(1), :answer_and_release(false, accept_all)])
+  for slot in Slot.all { steps.extend([:delete_heading(slot), :release(true)]) }
+  follow_model(steps)
 }
 
 test "the index agrees with the model as each heading is edited, in each alphabet" with scenarios {

@@ -3,7 +3,10 @@
 import json { Json }
 import server/scenarios { TestClient, kill, start }
 import ./articles
-import ./client { choose, draft, dropping_names, naming, withdraw, write }
+import ./client {
+  choose, choose_for_good, draft, dropping_names, naming, proposal_path, standing_choice, withdraw,
+  write,
+}
 import ./model_index {
   Mention, ModelCitation, ModelHeading, Order, PlacedWord, Slot, Vocabulary, Word, edition,
 }
@@ -61,6 +64,8 @@ pub type Step =
   | write(Bool, Small, Story)
   | revise(Small, Story)
   | choose(Small, Small, u8)
+  | choose_for_good(Small, Small, u8)
+  | delete_standing(Small)
   | release(Bool)
   | release_named(Bool, Named)
   | answer_and_release(Bool, u8)
@@ -110,6 +115,7 @@ data ModelArticle {
   revision: Int = 1,
   choices: List<Choice> = [],
   doubted: List<Text> = [],
+  upheld: List<Text> = [],
   cited: List<ModelCitation> = [],
 }
 
@@ -142,10 +148,31 @@ fn ModelArticle.status_of(self, proposal: [Mention]) -> Text {
   if is_plain { "proposed" } else { "question" }
 }
 
+fn ModelArticle.wording(self, proposal: [Mention]) -> Text {
+  var text = ""
+  for at, placed in @words {
+    if not proposal.any(it => it.covers(at)) { continue }
+    text.add(placed.word.written)
+    if not placed.is_broken { text.add(" ") }
+  }
+
+  copy text.trim()
+}
+
+fn ModelArticle.has_choice_about(self, mention: Mention) -> Bool {
+  @choices.any(choice => choice.shown.any(it => it.first < mention.end and mention.first < it.end))
+}
+
+data ModelStanding { id: Text, wording: Text, shown: List<Text>, accepted: List<Text> }
+
+// A proposal's status, the mentions that it puts in the index, and the standing choice behind that.
+data Outcome { status: Text, accepted: List<Mention> = [], standing_choice: Text? = none }
+
 pub type Model {
   vocabulary: Vocabulary = Vocabulary {},
   ids: Map<Slot, Text> = Map(),
   articles: List<ModelArticle> = [],
+  standing: List<ModelStanding> = [],
 }
 
 pub fn Model.new(editor: TestClient) -> Model {
@@ -170,17 +197,64 @@ fn Model.proposals(self, article: ModelArticle) -> List<List<Mention>> {
   all
 }
 
+fn Model.outcome(self, article: ModelArticle, proposal: [Mention]) -> Outcome {
+  is_open = proposal.all(it => {
+    not it.touches_break(article.words) and not article.has_choice_about(it)
+  })
+
+  for kept in @standing {
+    if not is_open or kept.wording != article.wording(proposal) { continue }
+    if not proposal.all(it => kept.shown.has(it.heading)) { continue }
+    accepted = proposal.filter(it => kept.accepted.has(it.heading))
+    if accepted.any(it => article.doubted.has(it.heading))
+        or proposal.any(it => not accepted.has(it) and article.upheld.has(it.heading)) {
+      return Outcome { status: "question" }
+    }
+
+    return Outcome { status: "decided", accepted, standing_choice: kept.id }
+  }
+
+  status = article.status_of(proposal)
+  if status == "question" { return Outcome { status } }
+  Outcome { status, accepted: proposal.filter(it => article.verdict(it) != some(false)) }
+}
+
+fn Model.is_question(self, article: ModelArticle, proposal: [Mention]) -> Bool {
+  @outcome(article, proposal).status == "question"
+}
+
+// Compares a list of candidates, in any order.
+fn check_candidates(sent: json.Node, shown: [Text], accepted: [Text]) {
+  found = sent.items().map(it => (it.at("heading").text(), it.at("is_accepted").bool()))
+  expect found.sorted() == Set.of(shown).map(id => (copy id, accepted.has(id))).sorted()
+}
+
 // Compares what the server proposes for each article.
 pub fn Model.check_proposals(self, editor: TestClient) {
   for article in @articles {
-    (sent, proposals) = (editor.get("/articles/{article.id}/proposals"), @proposals(article))
-    expect sent.int_at("proposals.size") == proposals.size
+    reply = json.parse(editor.get("/articles/{article.id}/proposals").body)
+    (all_sent, proposals) = (reply.at("proposals").items(), @proposals(article))
+    expect all_sent.count() == proposals.size
     for at, proposal in proposals {
-      candidates = Set.of(proposal.map(it => it.heading))
-      expect sent.text_at("proposals.{at}.status") == article.status_of(proposal)
-      expect sent.int_at("proposals.{at}.candidates.size") == candidates.size
-      expect candidates.all(id => sent.json_at("proposals.{at}.candidates").contains(id))
+      (sent, outcome) = (reply.at("proposals").item(at), @outcome(article, proposal))
+      expect sent.at("status").text() == outcome.status
+      expect sent.at("standing_choice").opt_text() == outcome.standing_choice
+      check_candidates(
+        sent.at("candidates"),
+        proposal.map(it => it.heading),
+        outcome.accepted.map(it => it.heading),
+      )
     }
+  }
+}
+
+pub fn Model.check_standing(self, editor: TestClient) {
+  reply = json.parse(editor.get("/standing-choices?limit=100").body)
+  expect reply.at("choices").items().map(it => it.at("id").text()) == @standing.map(it => it.id)
+  for at, kept in @standing {
+    sent = reply.at("choices").item(at)
+    expect sent.at("words").text().replace("-", " ") == kept.wording
+    check_candidates(sent.at("candidates"), kept.shown, kept.accepted)
   }
 }
 
@@ -197,10 +271,9 @@ pub fn Model.check_issues(self, editor: TestClient) {
 
 // Returns none if the article has an open question.
 fn Model.citations(self, article: ModelArticle) -> List<ModelCitation>? {
-  if @proposals(article).any(it => article.status_of(it) == "question") { return none }
+  if @proposals(article).any(it => @is_question(article, it)) { return none }
   var cited = List<ModelCitation>()
-  for mention in @vocabulary.mentions(article.words) {
-    if article.verdict(mention) == some(false) { continue }
+  for mention in @proposals(article).flat_map(it => @outcome(article, it).accepted) {
     for word in article.words[mention.first..mention.end] {
       cited.push(ModelCitation {
         heading: mention.heading,
@@ -251,14 +324,25 @@ fn Model.revise(edit self, editor: TestClient, which: Int, story: Story) {
   expect reply.status() == if article.status is :draft { 200 } else { 409 }
   if article.status is not :draft or pages == article.pages { return }
   for mention in article.choices.flat_map(it => it.shown) {
-    if article.verdict(mention) == some(false) { article.doubted.push(mention.heading) }
+    if article.verdict(mention) == some(false) {
+      article.doubted.push(mention.heading)
+    } else {
+      article.upheld.push(mention.heading)
+    }
   }
 
   (article.pages, article.words, article.choices) = (pages, words, [])
   article.revision += 1
 }
 
-fn Model.choose(edit self, editor: TestClient, which: Int, position: Int, accepts: u8) {
+fn Model.choose(
+  edit self,
+  editor: TestClient,
+  which: Int,
+  position: Int,
+  accepts: u8,
+  is_standing: Bool = false,
+) {
   proposals = @proposals(@articles[which])
   if proposals.is_empty() { return }
   shown = proposals[position % proposals.size]
@@ -267,14 +351,26 @@ fn Model.choose(edit self, editor: TestClient, which: Int, position: Int, accept
     if ((accepts >> Int(slot)) & 1) == 1 and shown.any(it => it.heading == id) { accepted.push(id) }
   }
 
-  choose(editor, @articles[which].id, position % proposals.size, accepted)
+  (article, at) = (@articles[which], position % proposals.size)
+  if not is_standing {
+    choose(editor, article.id, at, accepted)
+  } else if shown.any(it => it.touches_break(article.words)) {
+    reply = editor.put(proposal_path(editor, article.id, at), standing_choice(accepted))
+    expect reply.text_at("error") == "broken_word"
+    return
+  } else {
+    (id, wording) = (choose_for_good(editor, article.id, at, accepted), article.wording(shown))
+    @standing.retain(it => it.wording != wording)
+    @standing.push(ModelStanding { id, wording, shown: shown.map(it => it.heading), accepted })
+  }
+
   @articles[which].choices.push(Choice { shown, accepted })
 }
 
 fn Model.answer_questions(edit self, editor: TestClient, issue: Int, accepts: u8) {
   for which, article in copy @articles {
     for position, proposal in @proposals(article) {
-      if article.issue == issue and article.status_of(proposal) == "question" {
+      if article.issue == issue and @is_question(article, proposal) {
         @choose(editor, which, position, accepts)
       }
     }
@@ -335,6 +431,8 @@ fn Model.delete_heading(edit self, editor: TestClient, slot: Slot) {
   id = @ids.swap_remove(slot) else return
   expect editor.delete("/headings/{id}").status() == 204
   _ = @vocabulary.headings.swap_remove(id)
+  for edit kept in @standing { kept.shown.retain(it => it != id) }
+  @standing.retain(it => not it.shown.is_empty())
 }
 
 fn alphabet_json(order: Order) -> Text {
@@ -363,6 +461,13 @@ pub fn Model.take_step(edit self, editor: TestClient, step: Step) {
     :revise(which, story) => if count > 0 { @revise(editor, which % count, story) }
     :choose(which, position, accepts) => if count > 0 {
       @choose(editor, which % count, position, accepts)
+    }
+    :choose_for_good(which, position, accepts) => if count > 0 {
+      @choose(editor, which % count, position, accepts, is_standing: true)
+    }
+    :delete_standing(which) => if not @standing.is_empty() {
+      removed = @standing.remove(which % @standing.size)
+      expect editor.delete("/standing-choices/{removed.id}").status() == 204
     }
     :release(is_second) => @release(editor, issue_number(is_second))
     :release_named(is_second, named) => if count > 0 {
