@@ -1,103 +1,17 @@
 // The routes that show what an article would add to the index, and take an editor's choices.
-import codec
 import error
 import json { Json }
-import sha256
 import server/http { Request, Response, SignedIn, Staff }
 import server/verbs { Verbs }
-import ./articles { PageNumber }
-import ./headings { Headings, Kind }
-import ./matching { Passage }
-import ./review { Proposal, ProposalStatus, Review, Ruling }
-import ./state { database, State }
+import ./scans { ProposalView, Scan }
+import ./state { database }
 
 pub fn add_routes(edit router: http.Router<Text>) {
   router.read("GET /articles/:id/proposals", list)
   router.write("PUT /articles/:id/proposals/:proposal", decide)
 }
 
-// An article as it reads under today's tables and headings. Proposals aren't stored, so they can't
-// fall behind either.
-type Scan { revision: Int, passage: Passage, review: Review, proposals: List<Proposal> }
-
-fn Scan.new(state: State, id: Str) -> Scan {
-  revision = state.articles.get(id).revision
-  passage = Passage(state.articles.pages(id))
-  var matcher = state.matcher()
-  proposals = review.proposals(matcher.matches(passage))
-  Scan { revision, passage, review: state.articles.review(id), proposals }
-}
-
-fn Scan.rulings(self, state: State) -> List<Ruling> {
-  @review.rulings(@proposals, @passage, state.standing_choices)
-}
-
-// The id stands for all that the editor was shown, so an answer can't land on other words, or turn
-// down a heading that was added meanwhile.
-fn Scan.id_of(self, proposal: Proposal) -> Text {
-  shown = proposal.matches.map(it => "{it.first} {it.end} {it.heading}").join(" ")
-  codec.hex(sha256.sha256("{@revision} {shown}")[..12])
-}
-
-pub data Candidate is Json {
-  heading: Text,
-  name: Text,
-  qualifier: Text?,
-  kind: Kind,
-  mutation: Text?,
-  is_accepted: Bool,
-}
-
-pub fn Candidate.new(
-  headings: Headings,
-  id: Str,
-  is_accepted: Bool,
-  mutation: Text? = none,
-) -> Candidate {
-  candidate = headings.rows.read(id, heading => Candidate {
-    heading: id,
-    name: heading.name,
-    qualifier: heading.qualifier,
-    kind: heading.kind,
-    mutation,
-    is_accepted,
-  })
-
-  candidate else panic("only a heading that exists is a candidate")
-}
-
-data ProposalView is Json {
-  id: Text,
-  status: ProposalStatus,
-  words: Text,
-  context: Text,
-  pages: List<PageNumber>,
-  candidates: List<Candidate>,
-  standing_choice: Text?,
-}
-
 data ProposalList is Json { questions: Int, proposals: List<ProposalView> }
-
-fn Scan.view(self, ruling: Ruling, headings: Headings) -> ProposalView {
-  proposal = ruling.proposal
-  (first, end) = proposal.span()
-  accepted = Set.of(ruling.accepted.map(it => it.heading))
-  var candidates = List<Candidate>(), seen = Set<Text>()
-  for found in proposal.matches {
-    if not seen.add(found.heading) { continue }
-    candidates.push(Candidate(headings, found.heading, accepted.has(found.heading), found.mutation))
-  }
-
-  ProposalView {
-    id: @id_of(proposal),
-    status: ruling.status,
-    words: @passage.quote(first, end),
-    context: @passage.context(first, end),
-    pages: @passage.pages_of(first, end),
-    candidates,
-    standing_choice: ruling.standing_choice,
-  }
-}
 
 fn list(_: SignedIn<Text>, request: Request, id: Str) -> ProposalList {
   database.read(request, state => {

@@ -4,7 +4,7 @@ import server/http { Request, Response, SignedIn, Staff }
 import server/verbs { Verbs }
 import ./headings { Headings }
 import ./paging
-import ./proposal_routes { Candidate }
+import ./scans { Candidate }
 import ./standing_choices { StandingChoice }
 import ./state { database }
 
