@@ -7,11 +7,13 @@ import ./articles { NamedDraft, Status }
 import ./issues { Issue, IssueNumber, Title }
 import ./paging
 import ./publishing
+import ./questions { QuestionList }
 import ./state { database, State }
 
 pub fn add_routes(edit router: http.Router<Text>) {
   router.read("GET /issues", list)
   router.read("GET /issues/:number", show)
+  router.read("GET /issues/:number/questions", list_questions)
   router.write("PUT /issues/:number", save)
   router.write("POST /issues/:number/release", release)
 }
@@ -54,6 +56,15 @@ fn view(state: State, number: Int) -> IssueView {
 
 fn show(_: SignedIn<Text>, request: Request, number: IssueNumber) -> IssueView {
   database.read(request, state => view(state, number))
+}
+
+fn list_questions(
+  _: SignedIn<Text>,
+  request: Request,
+  number: IssueNumber,
+  page: paging.Page,
+) -> QuestionList {
+  database.read(request, state => questions.list(state, number, page))
 }
 
 fn save(editor: Staff<Text>, request: Request, number: IssueNumber, input: IssueInput) -> Response {

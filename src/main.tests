@@ -293,6 +293,8 @@ test "nothing is proposed until both tables are there" with scenarios {
     expect editor.put("/alphabet", welsh.alphabet_json()).status() == 204
     article = write(editor, 1, 1, ["Conwy"])
     expect editor.get("/articles/{article}/proposals").text_at("error") == "no_tables"
+    expect editor.get("/issues/1/questions").text_at("error") == "no_tables"
+    expect editor.get(each("/issues/2/questions", "/articles/a/proposals")).status() == 404
   })
 }
 
@@ -422,8 +424,11 @@ test "a release names the article that has too many matches, unless it leaves th
     refused = editor.post("/issues/1/release", "")
     expect refused.status() == 409 and refused.text_at("error") == "too_many_matches"
     expect refused.text_at("field") == "articles.{long}"
+    expect editor.get("/issues/1/questions").body == refused.body
     expect editor.post("/issues/1/release", naming([(short, 1)])).status() == 200
     expect printed() == ["Y; 1: 1"]
+    withdraw(editor, long)
+    expect editor.get("/issues/1/questions").int_at("total") == 0
   })
 }
 
@@ -716,7 +721,9 @@ test "a standing choice answers its wording in every article and issue" with sce
     _ = add_place(editor, "Bethel")
     first = write(editor, 1, 1, ["Ysgol Bethel. Ysgol Bethel."])
     second = write(editor, 1, 2, ["Ysgol\nBethel. Capel Bethel."])
+    expect editor.get("/issues/1/questions").int_at("total") == 3
     id = choose_for_good(editor, first, 0, [school])
+    expect editor.get("/issues/1/questions").body == `{"total":0,"questions":[]}`
     expect answers(editor, first) == ["decided", id] and answers(editor, second) == [id, "proposed"]
     release(editor, 1)
     expect printed() == ["Bethel; 1: 2", "Ysgol Bethel; 1: 1–2"]
@@ -784,6 +791,7 @@ test "a new candidate brings the question back, and a deleted one drops out" wit
     release(editor, 1)
     lan = add_place(editor, "Lan")
     expect printed() == ["Llan; 1: 1–2"] and answers(editor, article) == ["question", "question"]
+    expect editor.get("/issues/1/questions").int_at("total") == 2
     expect editor.post("/issues/1/release", "").text_at("error") == "open_questions"
 
     for heading in [lan, llan] { expect editor.delete("/headings/{heading}").status() == 204 }
@@ -819,6 +827,77 @@ test "standing choices answer a revised draft, unless that would reverse an edit
     expect gwen.put("/articles/{second}", draft(2, ["o Lan, arth fawr"])).status() == 200
     expect answers(editor, second) == ["question", "question"]
     expect editor.post("/issues/1/release", "").text_at("error") == "open_questions"
+  })
+}
+
+// The path at which to answer the first question in this page of an issue's list.
+fn first_question(page: scenarios.Reply) -> Text {
+  "/articles/{page.text_at("questions.0.article.id")}/proposals/{page.text_at("questions.0.id")}"
+}
+
+test "an issue lists the questions in its drafts and published articles, for the team"
+    with scenarios {
+  with_paper(editor => {
+    llan = add_place(editor, "Llan")
+    published = write(editor, 1, 5, ["Lan, Lan"])
+    release(editor, 1)
+    _ = add_place(editor, "Glan")
+    unpublished = write(editor, 1, 1, ["Lan"])
+    withdraw(editor, write(editor, 1, 1, ["Lan"]))
+    paths = [(published, 0), (published, 1), (unpublished, 0)].map(
+      ((article, at)) => proposal_path(editor, article, at)
+    )
+
+    first = volunteer(editor, "gwen").get("/issues/1/questions?limit=1")
+    expect first.int_at("total") == 3 and first_question(first) == paths[0]
+    expect first.json_at("questions.0.article")
+      == json.object()
+        .put("id", published)
+        .put("title", "Stori")
+        .put("status", "published")
+        .finish()
+    expect editor.put(paths[0], choice([llan])).status() == 200
+
+    second = editor.get("/issues/1/questions?limit=1&cursor={first.text_at("next")}")
+    expect second.int_at("total") == 2 and first_question(second) == paths[1]
+    third = editor.get("/issues/1/questions?limit=1&cursor={second.text_at("next")}")
+    expect first_question(third) == paths[2] and not third.contains("next")
+    expect third.text_at("questions.0.article.status") == "draft"
+    expect editor.get("/issues/3/questions").status() == 404
+    expect anonymous().get("/issues/1/questions").status() == 401
+  })
+}
+
+test "the next page of questions skips none, whatever became of the article that the last ended in"
+    with scenarios {
+  with_paper(editor => {
+    for name in ["Llan", "Glan"] { _ = add_place(editor, name) }
+    other = write(editor, 2, 1, ["Lan"])
+    first = write(editor, 1, 1, ["ar y Lan, lan"])
+    _ = write(editor, 1, 2, ["Lan, LAN"])
+    cursor = editor.get("/issues/1/questions?limit=1").text_at("next")
+    expect first_question(editor.get("/issues/2/questions?cursor={cursor}")).contains(other)
+    for unread in ["x", "1.x", "1.x.1.x", "{cursor}.1"] {
+      expect editor.get("/issues/1/questions?cursor={unread}").int_at("questions.size") == 4
+    }
+
+    expected = match each(0..3) {
+      0 => {
+        _ = choose_for_good(editor, first, 0, [])
+        "lan LAN"
+      }
+      1 => {
+        expect editor.put("/articles/{first}", draft(1, ["lan"])).status() == 200
+        "lan Lan LAN"
+      }
+      else => {
+        expect editor.delete("/articles/{first}").status() == 204
+        "Lan LAN"
+      }
+    }
+
+    rest = json.parse(editor.get("/issues/1/questions?cursor={cursor}").body)
+    expect rest.at("questions").items().map(it => it.at("words").text()).join(" ") == expected
   })
 }
 
@@ -895,6 +974,7 @@ fn follow_model(steps: [Step]) {
       model.take_step(editor, step)
       model.check_proposals(editor)
       model.check_standing(editor)
+      model.check_questions(editor)
       model.check_issues(editor)
       expect printed() == model.printed()
     }

@@ -258,6 +258,41 @@ pub fn Model.check_standing(self, editor: TestClient) {
   }
 }
 
+// Each of the issue's questions, by its article and its position among that article's proposals.
+fn Model.questions(self, issue: Int) -> List<(Text, Int)> {
+  var found = List<(Text, Int)>()
+  for article in @articles {
+    if article.issue != issue or article.status is :withdrawn { continue }
+    for at, proposal in @proposals(article) {
+      if @is_question(article, proposal) { found.push((article.id, at)) }
+    }
+  }
+
+  found
+}
+
+// Follows each issue's list to its end, and compares it with what the articles show.
+pub fn Model.check_questions(self, editor: TestClient) {
+  for issue in 1..=2 {
+    var expected = @questions(issue), cursor: Text? = ""
+    total = expected.size
+    while cursor is some(from) {
+      reply = editor.get("/issues/{issue}/questions?limit=8&cursor={from}")
+      expect reply.int_at("total") == total
+      expect reply.int_at("questions.size") == min(expected.size, 8)
+      for place in 0..min(expected.size, 8) {
+        (id, at) = expected.remove(0)
+        shown = editor.get("/articles/{id}/proposals").json_at("proposals.{at}")
+        expect reply.json_at("questions.{place}").starts_with(shown.trim_suffix("}"))
+        expect reply.text_at("questions.{place}.article.id") == id
+      }
+
+      cursor = json.parse(reply.body).at("next").opt_text()
+      expect (cursor is none) == expected.is_empty()
+    }
+  }
+}
+
 // Compares what each issue says of its articles.
 pub fn Model.check_issues(self, editor: TestClient) {
   for issue in 1..=2 {
@@ -290,7 +325,9 @@ fn Model.citations(self, article: ModelArticle) -> List<ModelCitation>? {
 // `named` has positions among the articles, and revisions.
 fn Model.release(edit self, editor: TestClient, issue: Int, named: List<(Int, Int)>? = none) {
   body = named.map(all => naming(all.map(((at, revision)) => (@articles[at].id, revision)))) else ""
+  has_questions = editor.get("/issues/{issue}/questions").int_at("questions.size") > 0
   reply = editor.post("/issues/{issue}/release", body)
+  if named is none { expect has_questions == reply.contains("open_questions") }
   for (at, revision) in named else [] {
     article = @articles[at]
     if article.issue != issue or article.status is not :draft or article.revision != revision {

@@ -143,7 +143,7 @@ spec fn is_named(citations: Map<Text, Citation>, heading: Text, phrase: Text) ->
   citations.get(heading) is some(citation) and citation.phrases.has(phrase)
 }
 
-fn about_article(take failure: error.Error, id: Str) -> error.Error {
+pub fn about_article(take failure: error.Error, id: Str) -> error.Error {
   error.with_field(failure, "articles.{id}")
 }
 
@@ -168,7 +168,7 @@ fn check_unchanged(articles: Articles, issue: Int, drafts: [NamedDraft]) {
 }
 
 // Whether a release of its issue indexes this article.
-fn is_indexed(id: Text, article: Article, drafts: List<NamedDraft>?) -> Bool {
+pub fn is_indexed(id: Text, article: Article, drafts: List<NamedDraft>?) -> Bool {
   match article.status {
     :draft => drafts is not some(named) or named.any(it => it.id == id)
     :published => true

@@ -1,10 +1,11 @@
 // An article's proposals, and how the team is shown them.
 import codec
+import error
 import json { Json }
 import sha256
-import ./articles { PageNumber }
+import ./articles { Articles, PageNumber }
 import ./headings { Headings, Kind }
-import ./matching { Passage }
+import ./matching { Matcher, Passage }
 import ./review { Proposal, ProposalStatus, Review, Ruling }
 import ./state { State }
 
@@ -13,11 +14,16 @@ import ./state { State }
 pub data Scan { revision: Int, passage: Passage, review: Review, proposals: List<Proposal> }
 
 pub fn Scan.new(state: State, id: Str) -> Scan {
-  revision = state.articles.get(id).revision
-  passage = Passage(state.articles.pages(id))
+  if not state.articles.rows.has(id) { fail error.not_found() }
   var matcher = state.matcher()
+  Scan.by(edit matcher, state.articles, id)
+}
+
+// For scanning several articles with one matcher.
+pub fn Scan.by(edit matcher: Matcher, articles: Articles, id: Str) -> Scan {
+  passage = Passage(articles.pages(id))
   proposals = review.proposals(matcher.matches(passage))
-  Scan { revision, passage, review: state.articles.review(id), proposals }
+  Scan { revision: articles.get(id).revision, passage, review: articles.review(id), proposals }
 }
 
 pub fn Scan.rulings(self, state: State) -> List<Ruling> {

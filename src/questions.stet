@@ -1,0 +1,65 @@
+// The open questions of a whole issue, a page at a time.
+import error
+import format
+import json { Json }
+import ./articles { Status }
+import ./paging
+import ./publishing
+import ./scans { ProposalView, Scan }
+import ./state { State }
+
+data ArticleLabel is Json { id: Text, title: Text, status: Status }
+data Question is Json { proposal: format.Flat<ProposalView>, article: ArticleLabel }
+pub data QuestionList is Json { total: Int, questions: List<Question>, next: Text? }
+
+// Where a question's words end. A page goes on from such a place, and not from a count of
+// questions, which each answer would change.
+data Place { article: Text, revision: Int, end: Int }
+
+fn Place.cursor(self, issue: Int) -> Text { "{issue}.{@article}.{@revision}.{@end}" }
+
+fn Place.from_cursor(cursor: Str, issue: Int) -> Place? {
+  parts = (try cursor.strip_prefix("{issue}.")).split('.').list()
+  [article, revision, end] = parts else return none
+  Place { article, revision: try revision.to_int(), end: try end.to_int() }
+}
+
+// An issue's articles are in the order of their ids. Revising a draft moves its words, so all of
+// it is then still to come.
+fn Place.is_after(self, other: Place) -> Bool {
+  if @article != other.article { return @article > other.article }
+  @revision != other.revision or @end > other.end
+}
+
+// As in the other lists, a cursor that can't be read gives the first page.
+pub fn list(state: State, issue: Int, page: paging.Page) -> QuestionList {
+  if not state.issues.has(issue) { fail error.not_found() }
+  start = Place.from_cursor(page.cursor, issue)
+  var matcher = state.matcher(), found = QuestionList { total: 0, questions: [], next: none }
+  var last_cursor = ""
+  for (id, article) in state.articles.in_issue(issue) {
+    if not publishing.is_indexed(id, article, none) { continue }
+    scan = Scan.by(edit matcher, state.articles, id) catch e {
+      fail publishing.about_article(e, id)
+    }
+
+    for ruling in scan.rulings(state) {
+      if ruling.status is not :question { continue }
+      found.total += 1
+      place = Place { article: id, revision: article.revision, end: ruling.proposal.span().1 }
+      if start is some(reached) and not place.is_after(reached) { continue }
+      if found.questions.size == page.limit {
+        found.next = last_cursor
+        continue
+      }
+
+      last_cursor = place.cursor(issue)
+      found.questions.push(Question {
+        proposal: format.Flat(scan.view(ruling, state.headings)),
+        article: ArticleLabel { id, title: article.title, status: article.status },
+      })
+    }
+  }
+
+  found
+}
