@@ -1232,6 +1232,56 @@ test "a renaming that races a release is refused, or comes before the name is us
   })
 }
 
+test "two editors' standing choices race a release, and each keeps their own place" with scenarios {
+  with_paper(eleri => {
+    _ = add_member(eleri, "huw", "editor")
+    editors = [eleri, log_in("huw")]
+    ids = [add_place(eleri, "Glan"), add_place(eleri, "Llan")]
+    article = write(eleri, 1, 1, ["Lan", "Lan", "Lan"])
+    paths = [proposal_path(eleri, article, 0), proposal_path(eleri, article, 1)]
+    statuses = simulate(only: [], () => tasks.map_index(3, i => {
+      if i == 2 { return eleri.post("/issues/1/release", "").status() }
+      editors[i].put(paths[i], standing_choice([ids[i]])).status()
+    }))
+
+    expect statuses is [200, 200, 200 | 409]  // The release may come before both answers.
+    expect printed().is_empty() == (statuses[2] == 409)
+    release(eleri, 1)
+    expect (kept_choices(eleri) == ["Lan: +Glan -Llan"]
+        and printed() == ["Glan; 1: 1, 3", "Llan; 1: 2"])
+      or (kept_choices(eleri) == ["Lan: -Glan +Llan"]
+        and printed() == ["Glan; 1: 1", "Llan; 1: 2–3"])
+  })
+}
+
+test "a standing choice that races its heading's deletion doesn't keep the heading" with scenarios {
+  with_paper(editor => {
+    garth = add_place(editor, "Garth")
+    path = proposal_path(editor, write(editor, 1, 1, ["arth"]), 0)
+    statuses = simulate(only: [], () => tasks.map_index(2, i => {
+      if i == 0 { return editor.delete("/headings/{garth}").status() }
+      editor.put(path, standing_choice([garth])).status()
+    }))
+
+    expect statuses is [204, 200 | 409] and kept_choices(editor).is_empty()
+  })
+}
+
+test "whatever fails, a standing choice is saved along with its own place, or not at all"
+    with scenarios {
+  set_time_limit(120s)
+  with_paper(editor => {
+    _ = add_place(editor, "Garth")
+    article = write(editor, 1, 1, ["arth, arth"])
+    path = proposal_path(editor, article, 0)
+    reply = simulate(() => editor.put(path, standing_choice([])))
+    id = json.parse(editor.get("/standing-choices").body).at("choices").item(0).at("id").opt_text()
+    if reply.end is :status(200) { expect id is not none }
+    expect answers(editor, article)
+      == if id is some(kept) { ["decided", kept] } else { ["proposed", "proposed"] }
+  })
+}
+
 test "a withdrawal wins, whichever way it races a release" with scenarios {
   with_paper(editor => {
     _ = add_place(editor, "Conwy")
