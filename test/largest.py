@@ -1,66 +1,11 @@
 #!/usr/bin/env python3
 """Fills the built server to its limits, and checks that it still releases, sorts and restarts."""
-import http.client
 import itertools
-import json
-import os
-import subprocess
-import time
 
-LOGIN = {"name": "eleri", "password": "cyfrinair eleri"}
+from server import Server, batches
+
 LETTERS = "a b c ch d dd e f ff g ng h i j l ll m n o p ph r rh s t th u w y".split()
 MAX_LINES = 25_000
-
-
-class Server:
-    def __init__(self):
-        settings = {"EDITOR_NAME": LOGIN["name"], "EDITOR_PASSWORD": LOGIN["password"]}
-        self.process = subprocess.Popen(
-            [os.environ["PROGRAM"]],
-            env={**os.environ, **settings},
-            stdout=subprocess.PIPE,
-            stderr=open("server.log", "a"),
-        )
-        assert self.process.stdout.readline(), "the server didn't start"
-        self.connection = http.client.HTTPConnection("127.0.0.1", int(os.environ["PORT"]))
-        self.headers = {"content-type": "application/json"}
-
-    def __enter__(self):
-        return self
-
-    def __exit__(self, *_):
-        self.process.kill()
-        self.process.wait()
-
-    def log_in(self):
-        self.headers["authorization"] = "Bearer " + self.call("POST", "/login", LOGIN)["token"]
-
-    def call(self, method, path, body=None, status=200):
-        began = time.monotonic()
-        self.connection.request(method, path, body and json.dumps(body), self.headers)
-        reply = self.connection.getresponse()
-        text = reply.read()
-        assert reply.status == status, f"{method} {path}: {reply.status} {text[:200]}"
-        if (seconds := time.monotonic() - began) > 0.25:
-            print(f"{method} {path} took {seconds:.1f} s")
-        return text and json.loads(text)
-
-    def write(self, issue, page, text, status=201):
-        draft = {"title": "Stori", "pages": [{"number": page, "text": text}]}
-        return self.call("POST", f"/issues/{issue}/articles", draft, status)
-
-    def index(self):
-        entries, cursor = [], ""
-        while cursor is not None:
-            page = self.call("GET", f"/index?limit=100&cursor={cursor}")
-            entries += page["entries"]
-            cursor = page.get("next")
-        return entries
-
-
-def batches(items, size):
-    return [items[at:at + size] for at in range(0, len(items), size)]
-
 
 # No two of these letters make a pair, so the names' order is simply that of their characters.
 words = ["c" + "".join(rest) for rest in itertools.product("abeimosuwy", repeat=5)][:MAX_LINES]
@@ -88,6 +33,7 @@ with Server() as server:
         server.write(1, page, " ".join(itertools.islice(mutated, 357)))
     assert server.write(1, 1, "", 409)["error"] == "issue_full"
     drafts = server.call("GET", "/issues/1")["articles"]
+    assert server.call("GET", "/issues/1/questions")["total"] == 0
     named = [{"id": draft["id"], "revision": draft["revision"]} for draft in drafts]
     server.call("POST", "/issues/1/release", {"drafts": named})
 

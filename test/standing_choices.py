@@ -1,0 +1,66 @@
+#!/usr/bin/env python3
+"""Makes as many standing choices as there can be, and the longest, in the built server."""
+import itertools
+
+from server import Server, batches
+
+MAX_STANDING = 25_000
+
+# Each wording is one name in other capitals, so both its headings are in every standing choice.
+name = "abcdefghijklmno"
+*wordings, extra = map("".join, itertools.product(*zip(name, name.upper())))
+wordings = wordings[:MAX_STANDING]
+
+with Server() as server:
+    server.log_in()
+    server.call("PUT", "/alphabet", {"letters": list(name)}, 204)
+    server.call("PUT", "/mutations", {"mutations": [{"name": "soft", "from": "c", "to": "g"}]}, 204)
+    for issue in [1, 2]:
+        server.call("PUT", f"/issues/{issue}", {"title": "Dewis"}, 201)
+    chosen, other = (
+        server.call("POST", "/headings", {"name": name, "kind": kind}, 201)["id"]
+        for kind in ["place", "subject"]
+    )
+    for page, batch in enumerate(batches(wordings, 1_000), start=1):
+        server.write(1, page, " ".join(batch))
+    assert server.call("GET", "/issues/1/questions?limit=100")["total"] == MAX_STANDING
+
+    for batch in batches(wordings, 10):
+        asked = server.write(2, 1, " ".join(batch))["id"]
+        for question in server.list("/issues/2/questions", "questions"):
+            server.choose_for_good(question, [chosen])
+        server.call("DELETE", f"/articles/{asked}", status=204)
+    server.write(2, 1, extra)
+    [question] = server.list("/issues/2/questions", "questions")
+    assert server.choose_for_good(question, [chosen], 409)["error"] == "too_many_standing_choices"
+    assert server.list("/issues/2/questions", "questions") == [question]
+
+# That was a kill.
+with Server() as server:
+    server.log_in()
+    assert [choice["words"] for choice in server.list("/standing-choices", "choices")] == wordings
+    assert server.call("GET", "/issues/1/questions")["total"] == 0
+    server.call("POST", "/issues/1/release")
+    [entry] = server.index()
+    assert server.call("GET", f"/index/{chosen}") == entry and entry["issues"][0]["pages"] == "1–25"
+    for heading in [other, chosen]:
+        server.call("DELETE", f"/headings/{heading}", status=204)
+    assert server.list("/standing-choices", "choices") == []
+
+    # These names overlap from the beginning of an article to its end, which makes it one wording.
+    chosen, other = (
+        server.call("POST", "/headings", {"name": f"{name} {name}", "kind": kind}, 201)["id"]
+        for kind in ["place", "subject"]
+    )
+    texts = [first + f" {name}" * 6_249 for first in wordings[:150]]
+    for text in texts:
+        asked = server.write(2, 1, text)["id"]
+        [question] = server.list("/issues/2/questions", "questions")
+        server.choose_for_good(question, [chosen], 409 if text == texts[-1] else 200)
+        server.call("DELETE", f"/articles/{asked}", status=204)
+    for text in texts[-5:-1]:
+        server.write(2, 1, text)
+    assert server.call("GET", "/issues/2/questions")["total"] == 0
+    server.call("POST", "/issues/2/release")
+    server.call("DELETE", f"/headings/{other}", status=204)
+    assert [choice["words"] for choice in server.list("/standing-choices", "choices")] == texts[:-1]
