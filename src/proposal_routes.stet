@@ -16,7 +16,11 @@ data ProposalList is Json { questions: Int, proposals: List<ProposalView> }
 fn list(_: SignedIn<Text>, request: Request, id: Str) -> ProposalList {
   database.read(request, state => {
     scan = Scan(state, id)
-    proposals = scan.rulings(state).map(ruling => scan.view(ruling, state.headings))
+    rulings = scan.rulings(state)
+    proposals = List.filled_by(rulings.size, at => {
+      scan.view(scan.proposals[at], rulings[at], state.headings)
+    })
+
     ProposalList { questions: proposals.count(it => it.status is :question), proposals }
   })
 }
@@ -48,6 +52,6 @@ fn decide(
 
     scan.review.decide(asked, choice.headings)
     state.articles.set_review(id, scan.review)
-    http.json_of(200, scan.view(scan.review.own_ruling(asked), state.headings))
+    http.json_of(200, scan.view(asked, scan.review.own_ruling(asked), state.headings))
   })
 }

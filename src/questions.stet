@@ -43,10 +43,11 @@ pub fn list(state: State, issue: Int, page: paging.Page) -> QuestionList {
       fail publishing.about_article(e, id)
     }
 
-    for ruling in scan.rulings(state) {
+    for at, ruling in scan.rulings(state) {
       if ruling.status is not :question { continue }
       found.total += 1
-      place = Place { article: id, revision: article.revision, end: ruling.proposal.span().1 }
+      proposal = scan.proposals[at]
+      place = Place { article: id, revision: article.revision, end: proposal.span().1 }
       if start is some(reached) and not place.is_after(reached) { continue }
       if found.questions.size == page.limit {
         found.next = last_cursor
@@ -55,7 +56,7 @@ pub fn list(state: State, issue: Int, page: paging.Page) -> QuestionList {
 
       last_cursor = place.cursor(issue)
       found.questions.push(Question {
-        proposal: format.Flat(scan.view(ruling, state.headings)),
+        proposal: format.Flat(scan.view(proposal, ruling, state.headings)),
         article: ArticleLabel { id, title: article.title, status: article.status },
       })
     }

@@ -183,27 +183,22 @@ fn Review.chosen_words(self) -> Set<Int> {
 }
 
 // How a proposal stands, with the id of any standing choice that decided it.
-pub data Ruling {
-  proposal: Proposal,
-  status: ProposalStatus,
-  accepted: List<Match>,
-  standing_choice: Text? = none,
-}
+pub data Ruling { status: ProposalStatus, accepted: List<Match>, standing_choice: Text? = none }
 
 // What the choices at its own place make of it.
 pub fn Review.own_ruling(self, proposal: Proposal) -> Ruling {
-  Ruling { proposal, status: @status(proposal), accepted: @accepted(proposal) }
+  Ruling { status: @status(proposal), accepted: @accepted(proposal) }
 }
 
 // Fixing a typo ends the choices in a draft, which mustn't let a standing choice reverse one.
-fn Review.ruling_by(self, answer: Answer, proposal: Proposal) -> Ruling {
-  reverses_editor = proposal.matches.any(it => {
-    if answer.accepted.has(it.heading) { @doubted.has(it.heading) } else { @upheld.has(it.heading) }
-  })
+fn Review.ruling_by(self, take answer: Answer) -> Ruling {
+  Answer { id, accepted, turned_down } = take answer
+  if accepted.any(it => @doubted.has(it.heading))
+      or turned_down.any(it => @upheld.has(it.heading)) {
+    return Ruling { status: :question, accepted: [] }
+  }
 
-  if reverses_editor { return Ruling { proposal, status: :question, accepted: [] } }
-  accepted = proposal.matches.filter(it => answer.accepted.has(it.heading))
-  Ruling { proposal, status: :decided, accepted, standing_choice: answer.id }
+  Ruling { status: :decided, accepted, standing_choice: id }
 }
 
 // `chosen` has the words that editors have chosen about, which no standing choice may answer for.
@@ -220,10 +215,10 @@ fn Review.ruling(
     if chosen.has(at) { return @own_ruling(proposal) }
   }
 
-  @ruling_by(answer, proposal)
+  @ruling_by(answer)
 }
 
-// One for each of an article's proposals. Its lists and its release all go by these.
+// One for each of an article's proposals, in order. Its lists and its release all go by these.
 pub fn Review.rulings(
   self,
   all: [Proposal],
@@ -328,5 +323,7 @@ pub fn Review.settled(
 
   all = @rulings(proposals(matches), passage, standing)
   if all.any(ruling => ruling.status is :question) { return none }
-  all.flat_map(ruling => ruling.accepted)
+  var indexed = List<Match>()
+  for ruling in take all { indexed.append(ruling.accepted) }
+  indexed
 }

@@ -74,8 +74,7 @@ pub data ProposalView is Json {
   standing_choice: Text?,
 }
 
-pub fn Scan.view(self, ruling: Ruling, headings: Headings) -> ProposalView {
-  proposal = ruling.proposal
+pub fn Scan.view(self, proposal: Proposal, ruling: Ruling, headings: Headings) -> ProposalView {
   (first, end) = proposal.span()
   accepted = Set.of(ruling.accepted.map(it => it.heading))
   var candidates = List<Candidate>(), seen = Set<Text>()

@@ -3,7 +3,7 @@
 import error
 import sha256
 import server/store
-import ./matching { Passage }
+import ./matching { Match, Passage }
 import ./review { Proposal }
 
 // Deleting a heading may rewrite them all in one change.
@@ -71,8 +71,8 @@ pub fn StandingChoices.keep(
   }
 }
 
-// A standing choice's id, and those of a proposal's candidates that it accepts.
-pub data Answer { id: Text, accepted: Set<Text> }
+// A standing choice's id, and what it does with each of a proposal's matches.
+pub data Answer { id: Text, accepted: List<Match>, turned_down: List<Match> }
 
 // What the standing choice for this proposal's wording says, if it knew of every candidate.
 pub fn StandingChoices.answer(self, passage: Passage, proposal: Proposal) -> Answer? {
@@ -83,13 +83,13 @@ pub fn StandingChoices.answer(self, passage: Passage, proposal: Proposal) -> Ans
 }
 
 fn StandingChoice.answer(self, wording: Str, proposal: Proposal) -> Answer? {
-  if @wording != wording { return none }
-  var accepted = Set<Text>()
-  for found in proposal.matches {
-    if try @verdicts.get(found.heading) { accepted.add(found.heading) }
+  matches = proposal.matches
+  if @wording != wording or not matches.all(it => @verdicts.has(it.heading)) { return none }
+  Answer {
+    id: @id,
+    accepted: matches.filter(it => @verdicts.get(it.heading) == some(true)),
+    turned_down: matches.filter(it => @verdicts.get(it.heading) == some(false)),
   }
-
-  Answer { id: @id, accepted }
 }
 
 pub fn StandingChoices.remove(edit self, id: Str) {
