@@ -101,14 +101,14 @@ pub fn proposals(matches: Matches) -> List<Proposal> {
 // What editors have decided about one article.
 // - `verdicts` says whether the match that begins at a word is that heading.
 // - `reaches` says where the words that each verdict was given for end.
-// - `places` has the words `first..end` of each choice, which a later choice doesn't cut short.
+// - `cut_short` has the words `first..end` that a verdict was for, until a later choice took some.
 // - `doubted` has the headings that were turned down in an earlier revision, and `upheld` has those
 //   that were accepted.
 pub type Review {
   verdicts: Map<(Int, Text), Bool> = Map(),
   doubted: Set<Text> = Set(),
   reaches: Map<(Int, Text), Int> = Map(),
-  places: Set<(Int, Int)> = Set(),
+  cut_short: Set<(Int, Int)> = Set(),
   upheld: Set<Text> = Set(),
 }
 
@@ -117,7 +117,7 @@ pub Review is Equal
 
 pub fn Review.new() -> Review { Review {} }
 
-pub fn Review.has_choices(self) -> Bool { not @verdicts.is_empty() or not @places.is_empty() }
+pub fn Review.has_choices(self) -> Bool { not @verdicts.is_empty() or not @cut_short.is_empty() }
 
 // A verdict that was saved before there were `reaches` is good for one word.
 fn Review.reach(self, key: (Int, Text)) -> Int { @reaches.get(key) else (key.0 + 1) }
@@ -166,10 +166,9 @@ pub fn Review.accepted(self, proposal: Proposal) -> List<Match> {
   }
 }
 
-// The positions of the words that editors have chosen about. A choice that was saved before there
-// were `places` has only its verdicts.
+// The positions of the words that editors have chosen about.
 fn Review.chosen_words(self) -> Set<Int> {
-  var spans = @places.keys()
+  var spans = @cut_short.keys()
   for key, _ in @verdicts { spans.push((key.0, max(@reach(key), key.0 + 1))) }
   spans.sort()
 
@@ -250,13 +249,15 @@ pub fn Review.decide(edit self, proposal: Proposal, chosen: [Text]) {
   }
 
   (first, end) = proposal.span()
-  @places.add((first, end))
   for key, _ in @verdicts {
     invariant every done, _ in @verdicts {
       _rest.has(done) or done.0 >= end or @reach(done) <= first
     }
 
-    if key.0 < end and @reach(key) > first { @reaches[key] = first }
+    if key.0 < end and @reach(key) > first {
+      @cut_short.add((key.0, @reach(key)))
+      @reaches[key] = first
+    }
   }
 
   for found in proposal.matches {
@@ -277,7 +278,7 @@ pub fn Review.start_again(edit self) {
   }
 
   @verdicts = Map()
-  @places = Set()
+  @cut_short = Set()
 }
 
 // The matches that a release would index, or none while a question is open.

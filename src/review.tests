@@ -82,10 +82,8 @@ test "a standing choice answers its own wording, about some or all of the headin
 test "a standing choice leaves alone each word that an editor chose about, whatever it is now" {
   var review = Review()
   review.decide(Proposal { matches: [at(1, 4, "deleted")] }, [])
-  match each(0..3) {
-    0 => {}
-    1 => review.decide(Proposal { matches: [at(1, 2, "also deleted")] }, [])
-    else => review.places = Set()  // as an earlier version saved it
+  for _ in 0..each(0..3) {
+    review.decide(Proposal { matches: [at(1, 2, "also deleted")] }, [])
   }
 
   word = each(0..5)
