@@ -6,7 +6,7 @@ import ./articles { Article, Articles, NamedDraft, PageNumber }
 import ./headings { Heading }
 import ./index { Citation, CitationKey, Index, LineKey }
 import ./matching { Match, Matcher, Occurrence, Passage }
-import ./review { Review }
+import ./review { Proposal, Review }
 import ./standing_choices { StandingChoices }
 import ./state { State }
 import ./words
@@ -54,7 +54,8 @@ fn accepted_in(
   review: Review,
   standing: StandingChoices,
 ) -> List<Match>? {
-  // If the text could give one of a match's words to another heading, an editor chose that match.
+  // If the text could give one of a match's words to another heading, an editor chose that match:
+  // at its own place, or by a standing choice for which they were shown both.
   claim if succeeds and result is some(indexed) {
     every found in indexed {
       every rival: Occurrence {
@@ -62,7 +63,11 @@ fn accepted_in(
             and rival.naming.id != found.heading
             and rival.first < found.end
             and found.first < rival.end() {
-          review.verdict(found) == some(true)
+          review.verdict(found) == some(true) or any proposal: Proposal {
+            proposal.matches.has(found)
+              and rival.is_among(proposal.matches)
+              and review.standing_verdict(proposal, found.heading, passage, standing) == some(true)
+          }
         }
       }
     }
@@ -81,7 +86,12 @@ fn accepted_in(
   claim if succeeds and result is some(indexed) {
     every it: Occurrence {
       if it.is_in(passage, matcher.language, matcher.headings) {
-        it.is_among(indexed) or review.has_turned_down(it.first, it.naming.id)
+        it.is_among(indexed)
+          or review.has_turned_down(it.first, it.naming.id)
+          or any proposal: Proposal {
+            it.is_among(proposal.matches)
+              and review.standing_verdict(proposal, it.naming.id, passage, standing) == some(false)
+          }
       }
     }
   }

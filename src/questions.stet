@@ -33,6 +33,11 @@ fn Place.is_after(self, other: Place) -> Bool {
 
 // As in the other lists, a cursor that can't be read gives the first page.
 pub fn list(state: State, issue: Int, page: paging.Page) -> QuestionList {
+  // The first page is empty only if no question was counted.
+  claim if succeeds and page.cursor.is_empty() {
+    result.questions.is_empty() == (result.total == 0)
+  }
+
   if not state.issues.has(issue) { fail error.not_found() }
   start = Place.from_cursor(page.cursor, issue)
   var matcher = state.matcher(), found = QuestionList { total: 0, questions: [], next: none }

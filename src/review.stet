@@ -2,7 +2,7 @@
 import json { Json }
 import server/store
 import ./matching { Match, Matches, Passage }
-import ./standing_choices { Answer, StandingChoices }
+import ./standing_choices { Answer, StandingChoice, StandingChoices }
 
 // Matches that overlap, directly or through one another. An editor decides them together.
 pub data Proposal { matches: List<Match> }
@@ -22,6 +22,30 @@ pub fn Proposal.span(self) -> (Int, Int) {
 
 // Whether one of its matches may be only part of a broken word.
 pub fn Proposal.touches_break(self) -> Bool { @matches.any(it => it.touches_break) }
+
+fn Proposal.has_word_among(self, positions: Set<Int>) -> Bool {
+  claim result == any at: Int {
+    positions.has(at) and any found in @matches { found.first <= at < found.end }
+  }
+
+  for done, found in @matches {
+    invariant every at: Int {
+      if positions.has(at) {
+        every i in 0..done { not (@matches[i].first <= at < @matches[i].end) }
+      }
+    }
+
+    for next in found.first..found.end {
+      invariant every at: Int {
+        if found.first <= at < next { not positions.has(at) }
+      }
+
+      if positions.has(next) { return true }
+    }
+  }
+
+  false
+}
 
 spec fn overlap(a: Match, b: Match) -> Bool { a.first < b.end and b.first < a.end }
 
@@ -166,19 +190,70 @@ pub fn Review.accepted(self, proposal: Proposal) -> List<Match> {
   }
 }
 
-// The positions of the words that editors have chosen about.
-fn Review.chosen_words(self) -> Set<Int> {
-  var spans = @cut_short.keys()
-  for key, _ in @verdicts { spans.push((key.0, max(@reach(key), key.0 + 1))) }
-  spans.sort()
+// Whether the verdict under this key was given for the word at this position.
+spec fn Review.is_about(self, key: (Int, Text), at: Int) -> Bool {
+  key.0 == at or key.0 <= at < (@reaches.get(key) else key.0)
+}
 
-  var chosen = Set<Int>(), reached = Int.min_value()
-  for (first, end) in spans {
-    for at in max(first, reached)..end { chosen.add(at) }
+// Whether an editor has chosen about the word at this position, in this revision.
+spec fn Review.has_chosen_at(self, at: Int) -> Bool {
+  (any span in @cut_short { span.0 <= at < span.1 })
+    or any key, _ in @verdicts { @is_about(key, at) }
+}
+
+spec fn Review.has_chosen_in(self, proposal: Proposal) -> Bool {
+  any at: Int {
+    @has_chosen_at(at) and any found in proposal.matches { found.first <= at < found.end }
+  }
+}
+
+spec fn is_covered(at: Int, spans: [(Int, Int)]) -> Bool {
+  any span in spans { span.0 <= at < span.1 }
+}
+
+// Each position is visited once, since a long proposal's verdicts all reach to its end.
+fn positions_in(unsorted: [(Int, Int)]) -> Set<Int> {
+  claim every at: Int { result.has(at) == is_covered(at, unsorted) }
+
+  spans = unsorted.sorted_by(it => it.0)
+  var found = Set<Int>(), reached = Int.min_value()
+  for done, (first, end) in spans {
+    invariant every at: Int {
+      found.has(at) == any i in 0..done { spans[i].0 <= at < spans[i].1 }
+    }
+
+    invariant reached == Int.min_value() or any i in 0..done { spans[i].1 == reached }
+
+    spec before = found
+    from = max(first, reached)
+    for next in from..end {
+      invariant every at: Int { found.has(at) == (before.has(at) or from <= at < next) }
+
+      found.add(next)
+    }
+
     reached = max(reached, end)
   }
 
-  chosen
+  found
+}
+
+// The positions of the words that editors have chosen about.
+fn Review.chosen_words(self) -> Set<Int> {
+  claim every at: Int { result.has(at) == @has_chosen_at(at) }
+
+  var spans = @cut_short.keys()
+  for key, _ in @verdicts {
+    invariant every at: Int {
+      is_covered(at, spans)
+        == ((any span in @cut_short { span.0 <= at < span.1 })
+          or any done, _ in @verdicts { not _rest.has(done) and @is_about(done, at) })
+    }
+
+    spans.push((key.0, max(@reach(key), key.0 + 1)))
+  }
+
+  positions_in(spans)
 }
 
 // How a proposal stands, with the id of any standing choice that decided it.
@@ -200,6 +275,95 @@ fn Review.ruling_by(self, take answer: Answer) -> Ruling {
   Ruling { status: :decided, accepted, standing_choice: id }
 }
 
+// The standing choice for a proposal, unless an editor has chosen about one of its words.
+spec fn Review.choice_for(
+  self,
+  proposal: Proposal,
+  passage: Passage,
+  standing: StandingChoices,
+) -> StandingChoice? {
+  if @has_chosen_in(proposal) { none } else { standing.choice_for(passage, proposal) }
+}
+
+// Whether it would reverse a choice that an editor made in an earlier revision.
+spec fn Review.is_reversed_by(self, choice: StandingChoice, proposal: Proposal) -> Bool {
+  any found in proposal.matches {
+    (choice.verdicts.get(found.heading) == some(true) and @doubted.has(found.heading))
+      or (choice.verdicts.get(found.heading) == some(false) and @upheld.has(found.heading))
+  }
+}
+
+// What a standing choice may say of a heading in this proposal.
+pub spec fn Review.standing_verdict(
+  self,
+  proposal: Proposal,
+  heading: Text,
+  passage: Passage,
+  standing: StandingChoices,
+) -> Bool? {
+  choice = try @choice_for(proposal, passage, standing)
+  if @is_reversed_by(choice, proposal) { none } else { choice.verdicts.get(heading) }
+}
+
+spec fn Review.is_right(
+  self,
+  ruling: Ruling,
+  proposal: Proposal,
+  passage: Passage,
+  standing: StandingChoices,
+) -> Bool {
+  choice = @choice_for(proposal, passage, standing)
+    else return @own_ruling(proposal) returns _ and ruling == @own_ruling(proposal)
+
+  if @is_reversed_by(choice, proposal) {
+    return ruling.status is :question
+      and ruling.accepted.is_empty()
+      and ruling.standing_choice is none
+  }
+
+  ruling.status is :decided and ruling.standing_choice == some(choice.id) and every found: Match {
+    ruling.accepted.has(found)
+      == (proposal.matches.has(found) and choice.verdicts.get(found.heading) == some(true))
+  }
+}
+
+// What a release needs to know of each ruling.
+spec fn Review.is_safe(
+  self,
+  ruling: Ruling,
+  proposal: Proposal,
+  passage: Passage,
+  standing: StandingChoices,
+) -> Bool {
+  (every found in ruling.accepted {
+    proposal.matches.has(found)
+      and @verdict(found) != some(false)
+      and (@verdict(found) == some(true)
+        or (not found.touches_break
+          and (proposal.has_one_heading()
+            or @standing_verdict(proposal, found.heading, passage, standing) == some(true))))
+  })
+    and if ruling.status is :question {
+      @may_ask(proposal)
+    } else {
+      every found in proposal.matches {
+        ruling.accepted.has(found)
+          or @verdict(found) == some(false)
+          or (@verdict(found) is none
+            and @standing_verdict(proposal, found.heading, passage, standing) == some(false))
+      }
+    }
+}
+
+spec fn Review.may_ask(self, proposal: Proposal) -> Bool {
+  (any found in proposal.matches { @verdict(found) is none })
+    and not (@verdicts.is_empty()
+      and @doubted.is_empty()
+      and @upheld.is_empty()
+      and proposal.has_one_heading()
+      and every found in proposal.matches { not found.touches_break })
+}
+
 // `chosen` has the words that editors have chosen about, which no standing choice may answer for.
 fn Review.ruling(
   self,
@@ -208,13 +372,16 @@ fn Review.ruling(
   standing: StandingChoices,
   chosen: Set<Int>,
 ) -> Ruling {
-  answer = standing.answer(passage, proposal) else return @own_ruling(proposal)
-  (first, end) = proposal.span()
-  for at in first..end {
-    if chosen.has(at) { return @own_ruling(proposal) }
+  proved require every at: Int { chosen.has(at) == @has_chosen_at(at) }
+  claim @is_right(result, proposal, passage, standing)
+  claim @is_safe(result, proposal, passage, standing)
+
+  prove every found in proposal.matches {
+    if @verdicts.has((found.first, found.heading)) { @has_chosen_at(found.first) }
   }
 
-  @ruling_by(answer)
+  answer = standing.answer(passage, proposal) else return @own_ruling(proposal)
+  if proposal.has_word_among(chosen) { @own_ruling(proposal) } else { @ruling_by(answer) }
 }
 
 // One for each of an article's proposals, in order. Its lists and its release all go by these.
@@ -224,6 +391,10 @@ pub fn Review.rulings(
   passage: Passage,
   standing: StandingChoices,
 ) -> List<Ruling> {
+  claim result.size == all.size
+  claim every at, ruling in result { @is_right(ruling, all[at], passage, standing) }
+  claim every at, ruling in result { @is_safe(ruling, all[at], passage, standing) }
+
   chosen = @chosen_words()
   all.map(proposal => @ruling(proposal, passage, standing, chosen))
 }
@@ -248,10 +419,22 @@ pub fn Review.decide(edit self, proposal: Proposal, chosen: [Text]) {
     }
   }
 
+  // Its words, and those of every earlier choice, are then out of a standing choice's reach.
+  claim every at: Int {
+    if (old self).has_chosen_at(at)
+        or any found in proposal.matches { found.first <= at < found.end } {
+      @has_chosen_at(at)
+    }
+  }
+
   (first, end) = proposal.span()
   for key, _ in @verdicts {
     invariant every done, _ in @verdicts {
       _rest.has(done) or done.0 >= end or @reach(done) <= first
+    }
+
+    invariant every at: Int {
+      if (old self).has_chosen_at(at) { @has_chosen_at(at) }
     }
 
     if key.0 < end and @reach(key) > first {
@@ -260,9 +443,19 @@ pub fn Review.decide(edit self, proposal: Proposal, chosen: [Text]) {
     }
   }
 
-  for found in proposal.matches {
+  for done, found in proposal.matches {
     invariant every key, is_accepted in @verdicts {
       if is_accepted and key.0 < end and @reach(key) > first { chosen.has(key.1) }
+    }
+
+    invariant every key, _ in @verdicts { key.0 >= end or @reach(key) <= end }
+    invariant every at: Int {
+      if (old self).has_chosen_at(at) { @has_chosen_at(at) }
+    }
+
+    invariant every i in 0..done {
+      key = (proposal.matches[i].first, proposal.matches[i].heading)
+      @verdicts.has(key) and @reaches.get(key) == some(end)
     }
 
     @verdicts[(found.first, found.heading)] = chosen.has(found.heading)
@@ -273,12 +466,33 @@ pub fn Review.decide(edit self, proposal: Proposal, chosen: [Text]) {
 // Verdicts are about words by their position, so they end when the text changes. What was turned
 // down then has to be asked about, or fixing a typo would slip it back into the index.
 pub fn Review.start_again(edit self) {
+  claim @doubted.has_all(old @doubted) and @upheld.has_all(old @upheld)
+  claim every key, is_accepted in old @verdicts {
+    if is_accepted { @upheld.has(key.1) } else { @doubted.has(key.1) }
+  }
+
   for (_, heading), is_accepted in @verdicts {
     if is_accepted { @upheld.add(heading) } else { @doubted.add(heading) }
   }
 
   @verdicts = Map()
   @cut_short = Set()
+}
+
+// Whether a standing choice says this of a match, in a proposal that has all its rivals.
+pub spec fn Review.is_answered(
+  self,
+  found: Match,
+  is_accepted: Bool,
+  matches: [Match],
+  passage: Passage,
+  standing: StandingChoices,
+) -> Bool {
+  any proposal: Proposal {
+    proposal.matches.has(found)
+      and is_whole(proposal.matches, matches)
+      and @standing_verdict(proposal, found.heading, passage, standing) == some(is_accepted)
+  }
 }
 
 // The matches that a release would index, or none while a question is open.
@@ -288,16 +502,18 @@ pub fn Review.settled(
   passage: Passage,
   standing: StandingChoices,
 ) -> List<Match>? {
-  // A word that could be two headings is indexed only as an editor chose.
+  // A word that could be two headings is indexed only as an editor chose, there or for good.
   claim if result is some(indexed) {
     every found in indexed {
-      @verdict(found) == some(true) or every other in matches {
-        if overlap(found, other) { other.heading == found.heading }
-      }
+      @verdict(found) == some(true)
+        or @is_answered(found, true, matches, passage, standing)
+        or every other in matches {
+          if overlap(found, other) { other.heading == found.heading }
+        }
     }
   }
 
-  // So is what may be only part of a word.
+  // What may be only part of a word needs a choice at its own place.
   claim if result is some(indexed) {
     every found in indexed { @verdict(found) == some(true) or not found.touches_break }
   }
@@ -308,8 +524,23 @@ pub fn Review.settled(
   }
 
   claim if result is some(indexed) {
-    every found in matches { indexed.has(found) or @verdict(found) == some(false) }
+    every found in matches {
+      indexed.has(found)
+        or @verdict(found) == some(false)
+        or @is_answered(found, false, matches, passage, standing)
+    }
   }
+
+  // What an editor said about a place holds, whatever the standing choices are.
+  claim if result is some(indexed) {
+    every found in matches {
+      if @verdict(found) is some(is_accepted) { indexed.has(found) == is_accepted }
+    }
+  }
+
+  // It waits exactly if one of the article's proposals is shown as a question.
+  claim (result is none)
+    == @rulings(proposals(matches), passage, standing).any(it => it.status is :question)
 
   // Once editors have decided everything, nothing waits.
   claim if matches.all(it => @verdict(it) is not none) { result is not none }
@@ -317,14 +548,55 @@ pub fn Review.settled(
   // Nor does anything in a new article whose matches touch no break and have no rivals.
   claim if @verdicts.is_empty()
       and @doubted.is_empty()
+      and @upheld.is_empty()
       and has_no_rivals(matches)
       and matches.all(it => not it.touches_break) {
     result is not none
   }
 
-  all = @rulings(proposals(matches), passage, standing)
-  if all.any(ruling => ruling.status is :question) { return none }
-  var indexed = List<Match>()
-  for ruling in take all { indexed.append(ruling.accepted) }
-  indexed
+  all = proposals(matches)
+  rulings = @rulings(all, passage, standing)
+  if rulings.any(ruling => ruling.status is :question) { return none }
+
+  // A proposal has all that overlaps its matches, so one heading there is one heading anywhere.
+  prove every ruling in rulings {
+    every found in ruling.accepted {
+      @verdict(found) == some(true)
+        or @is_answered(found, true, matches, passage, standing)
+        or every other in matches {
+          if overlap(found, other) { other.heading == found.heading }
+        }
+    }
+  }
+
+  prove every ruling in rulings {
+    every found in ruling.accepted { matches.has(found) and @verdict(found) != some(false) }
+  }
+
+  prove every at, proposal in all {
+    every found in proposal.matches {
+      rulings[at].accepted.has(found)
+        or @verdict(found) == some(false)
+        or (@verdict(found) is none and @is_answered(found, false, matches, passage, standing))
+    }
+  }
+
+  all_accepted(rulings)
+}
+
+fn all_accepted(take rulings: List<Ruling>) -> List<Match> {
+  claim every found: Match {
+    result.has(found) == any ruling in old rulings { ruling.accepted.has(found) }
+  }
+
+  var all = List<Match>()
+  for done, ruling in take rulings {
+    invariant every found: Match {
+      all.has(found) == any i in 0..done { (old rulings)[i].accepted.has(found) }
+    }
+
+    all.append(ruling.accepted)
+  }
+
+  all
 }

@@ -27,6 +27,10 @@ pub data ChoiceIndexes {
 
 ChoiceIndexes is store.Indexes<Digest, StandingChoice> {
   fn add_keys(edit self, _key: Digest, choice: StandingChoice) {
+    claim every id: Text {
+      @heading.has(id) == ((old self).heading.has(id) or choice.verdicts.has(id))
+    }
+
     headings = choice.verdicts.keys()
     @id.add_unique(choice.id)
     @bytes.add_amount("all", choice.wording.size + choice.words.size + headings.sum(it => it.size))
@@ -43,6 +47,29 @@ pub StandingChoices is store.Tables
 
 pub fn StandingChoices.new() -> StandingChoices { StandingChoices {} }
 
+fn wording_of(proposal: Proposal, passage: Passage) -> Text {
+  (first, end) = proposal.span()
+  passage.wording(first, end)
+}
+
+// The choice that has exactly this proposal's wording, if its editor was shown every candidate, and
+// none of those may be part of a broken word.
+pub spec fn StandingChoices.choice_for(
+  self,
+  passage: Passage,
+  proposal: Proposal,
+) -> StandingChoice? {
+  if not (wording_of(proposal, passage) returns _) { return none }
+  wording = wording_of(proposal, passage)
+  if not (digest(wording) returns _) { return none }
+  choice = try @rows.row(digest(wording))
+  knows_all = every found in proposal.matches {
+    choice.verdicts.has(found.heading) and not found.touches_break
+  }
+
+  if choice.wording == wording and knows_all { choice } else { none }
+}
+
 // Keeps an editor's answer to this proposal, in place of any other for its wording.
 pub fn StandingChoices.keep(
   edit self,
@@ -51,6 +78,20 @@ pub fn StandingChoices.keep(
   proposal: Proposal,
   chosen: [Text],
 ) {
+  // It's kept as it was given, about the headings that were shown and no others.
+  claim if succeeds {
+    @choice_for(passage, proposal) is some(choice) and choice.id == id and every heading: Text {
+      choice.verdicts.get(heading)
+        == if proposal.matches.any(it => it.heading == heading) {
+          some(chosen.has(heading))
+        } else {
+          none
+        }
+    }
+  }
+
+  claim @rows.differs_only_at(old @rows, digest(wording_of(proposal, passage)))
+
   if proposal.touches_break() {
     fail error.conflict(
       "this may be part of a broken word, so choose for this place alone",
@@ -59,7 +100,7 @@ pub fn StandingChoices.keep(
   }
 
   (first, end) = proposal.span()
-  wording = passage.wording(first, end)
+  wording = wording_of(proposal, passage)
   verdicts = Map.of(proposal.matches, it => (it.heading, chosen.has(it.heading)))
   words = passage.wording_to_show(first, end)
   @rows.put(digest(wording), StandingChoice { id, wording, words, verdicts })
@@ -74,11 +115,24 @@ pub fn StandingChoices.keep(
 // A standing choice's id, and what it does with each of a proposal's matches.
 pub data Answer { id: Text, accepted: List<Match>, turned_down: List<Match> }
 
+pub spec fn Answer.is_from(self, choice: StandingChoice, proposal: Proposal) -> Bool {
+  @id == choice.id and every found: Match {
+    @accepted.has(found)
+        == (proposal.matches.has(found) and choice.verdicts.get(found.heading) == some(true))
+      and @turned_down.has(found)
+        == (proposal.matches.has(found) and choice.verdicts.get(found.heading) == some(false))
+  }
+}
+
 // What the standing choice for this proposal's wording says, if it knew of every candidate.
 pub fn StandingChoices.answer(self, passage: Passage, proposal: Proposal) -> Answer? {
+  claim (result is none) == (@choice_for(passage, proposal) is none)
+  claim if result is some(answer) and @choice_for(passage, proposal) is some(choice) {
+    answer.is_from(choice, proposal)
+  }
+
   if @rows.size() == 0 or proposal.touches_break() { return none }
-  (first, end) = proposal.span()
-  wording = passage.wording(first, end)
+  wording = wording_of(proposal, passage)
   try @rows.read(digest(wording), choice => choice.answer(wording, proposal))
 }
 
@@ -97,9 +151,39 @@ pub fn StandingChoices.remove(edit self, id: Str) {
   @rows.remove(key)
 }
 
+spec fn StandingChoices.verdict(self, key: Digest, heading: Str) -> Bool? {
+  (try @rows.row(key)).verdicts.get(heading)
+}
+
 // Takes a heading out of every choice's candidates, and removes those that had no other.
 pub fn StandingChoices.remove_heading(edit self, heading: Str) {
-  for (key, choice) in @rows.all_with_key(it => it.heading, heading).to_list() {
+  claim every key: Digest {
+    every other: Text {
+      @verdict(key, other) == if other == heading { none } else { (old self).verdict(key, other) }
+    }
+  }
+
+  claim every key: Digest {
+    (old self).verdict(key, heading) is not none or identical(@rows.row(key), (old @rows).row(key))
+  }
+
+  all = @rows.all_with_key(it => it.heading, heading).to_list()
+  for done, (key, choice) in all {
+    invariant every at: Digest {
+      every other: Text {
+        @verdict(at, other)
+          == if other == heading and any i in 0..done { all[i].0 == at } {
+            none
+          } else {
+            (old self).verdict(at, other)
+          }
+      }
+    }
+
+    invariant every at: Digest {
+      (old self).verdict(at, heading) is not none or identical(@rows.row(at), (old @rows).row(at))
+    }
+
     var rest = copy choice
     rest.verdicts.retain((other, _) => other != heading)
     if rest.verdicts.is_empty() { @rows.remove(key) } else { @rows.put(key, rest) }

@@ -131,14 +131,15 @@ pub State is saved_state.Stored {
     kept_editors_choose = tx.keeps_rule("only an editor makes a choice", editors_choose)
     proved require kept_editors_choose
 
-    // A heading that's deleted leaves both the standing choices and the index.
+    // Only a heading that's deleted changes both a standing choice and the index.
     choices_stand_aside = standing_choices.rows.all_changes(
       before.standing_choices.rows,
-      (_, _, _) => false,
+      (_, was, _) => {
+        lost_heading =
+          was is some(choice) and choice.verdicts.any((id, _) => not headings.rows.has(id))
+        by_editor and (readers_see_no_change or lost_heading)
+      },
     )
-      or (by_editor
-        and (readers_see_no_change
-          or not headings.rows.all_changes(before.headings.rows, (_, _, now) => now is not none)))
 
     kept_choices_stand_aside = tx.keeps_rule(
       "only an editor changes standing choices, and readers see nothing of it",
