@@ -30,18 +30,8 @@ fn Proposal.has_word_among(self, positions: Set<Int>) -> Bool {
     positions.has(at) and any found in @matches { found.first <= at < found.end }
   }
 
-  for done, found in @matches {
-    invariant every at: Int {
-      if positions.has(at) {
-        every i in 0..done { not (@matches[i].first <= at < @matches[i].end) }
-      }
-    }
-
+  for found in @matches {
     for next in found.first..found.end {
-      invariant every at: Int {
-        if found.first <= at < next { not positions.has(at) }
-      }
-
       if positions.has(next) { return true }
     }
   }

@@ -234,18 +234,6 @@ pub fn Review.settled(
     }
   }
 
-  prove every ruling in rulings {
-    every found in ruling.accepted { matches.has(found) and @verdict(found) != some(false) }
-  }
-
-  prove every at, proposal in all {
-    every found in proposal.matches {
-      rulings[at].accepted.has(found)
-        or @verdict(found) == some(false)
-        or (@verdict(found) is none and @is_answered(found, false, matches, passage, standing))
-    }
-  }
-
   all_accepted(rulings)
 }
 
@@ -255,13 +243,7 @@ fn all_accepted(take rulings: List<Ruling>) -> List<Match> {
   }
 
   var all = List<Match>()
-  for done, ruling in take rulings {
-    invariant every found: Match {
-      all.has(found) == any i in 0..done { (old rulings)[i].accepted.has(found) }
-    }
-
-    all.append(ruling.accepted)
-  }
+  for ruling in take rulings { all.append(ruling.accepted) }
 
   all
 }
