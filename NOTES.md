@@ -119,4 +119,4 @@
   each of forms, "see" names and "see also" references.
 - The alphabet has up to 200 letters of up to 4 characters, 500 variants and 5,000 exceptions. There
   can be 100 mutations.
-- There can be 25,000 standing choices, with 30,000,000 bytes of wordings and candidates in all.
+- There can be 25,000 standing choices, of 30,000,000 bytes in all. One can be replaced at the limit.

@@ -37,6 +37,22 @@ its data in the folder `DATA` (data). Then, from this folder:
 
     curl -s '127.0.0.1:8080/index?q=Nghaerdydd'    # Caerdydd, in issue 412, on pages 3–4
 
+An editor can clear an issue's questions from one list, and answer each wording only once:
+
+    api PUT /issues/413 '{"title":"Chwefror 2027"}'
+    api POST /issues/413/articles '{"title":"Ffair","pages":[{"number":1,"text":"O Lan i Lan."}]}'
+    api POST /issues/413/articles '{"title":"Oedfa","pages":[{"number":2,"text":"Daeth o Lan."}]}'
+    api GET /issues/413/questions | field '["total"]'    # 3
+
+    FIRST=$(api GET '/issues/413/questions?limit=1')
+    ARTICLE=$(echo "$FIRST" | field '["questions"][0]["article"]["id"]')
+    QUESTION=$(echo "$FIRST" | field '["questions"][0]["id"]')
+    api PUT /articles/$ARTICLE/proposals/$QUESTION "{\"headings\":[\"$LLAN\"],\"standing\":true}"
+
+    api GET /issues/413/questions | field '["total"]'    # 0
+    api POST /issues/413/release
+    api GET /standing-choices    # "Lan" is Llan and not Glan, in later issues too
+
 ## Routes
 
 | Who | Route | What it takes or does |
@@ -48,17 +64,20 @@ its data in the folder `DATA` (data). Then, from this folder:
 | | `POST /issues/:number/articles`, `PUT /articles/:id` | A draft: `title`, and `pages` of `number` and `text`, in reading order |
 | | `DELETE /articles/:id` | Deletes a draft. An editor can delete a withdrawn article too |
 | | `GET /articles/:id/proposals` | What was found, each `proposed`, a `question` or `decided` |
+| | `GET /issues/:number/questions` | `total`, and the open `questions` in its drafts and published articles, each with its `article` |
+| | `GET /standing-choices` | `choices`, each with `id`, `words` and `candidates` |
 | | `POST /password`, `POST /logout` | The first takes `password` and `new_password` |
 | Editors | `PUT /alphabet`, `PUT /mutations` | See below |
 | | `POST /headings`, `PUT` and `DELETE /headings/:id` | See below |
-| | `PUT /articles/:id/proposals/:proposal` | `headings`: the ids of the candidates to accept, which may be none or several |
+| | `PUT /articles/:id/proposals/:proposal` | `headings`: the ids of the candidates to accept, which may be none or several. `standing: true` keeps the answer |
+| | `DELETE /standing-choices/:id` | The proposals that it answered lose that answer |
 | | `PUT /issues/:number` | `title` |
 | | `POST /issues/:number/release` | Publishes drafts, and indexes all its published articles afresh. See below |
 | | `POST /articles/:id/withdraw` | Final, for a draft or a published article |
 | | `GET` and `POST /members`, `DELETE /members/:id` | `name`, `password`, and a `role` of `volunteer` or `editor` |
 
-Editors are volunteers too. The lists of entries, headings and issues take `limit` and `cursor`, and
-give `next` if there's more. An error has a code in `error`, and a `message`.
+Editors are volunteers too. The lists of entries, headings, issues, questions and standing choices take
+`limit` and `cursor`, and give `next` if there's more. An error has a code in `error`, and a `message`.
 
 **The alphabet** has `letters` in order, `variants` that sort as one of them (`"ŵ": "w"`), and
 `exceptions`, where a bar divides what looks like a pair. `ban|gor` is about that word, and `llan|g*`
@@ -88,6 +107,16 @@ publishes every draft that the issue has by then, seen or not.
 parts, and a part is always a question. A word is joined over one break at most, so Llanfairpwll isn't
 found if it's spread over three lines.
 
+**A standing choice** answers every proposal with the same wording, in any article, so long as its
+editor was shown all the candidates there. Such a proposal is `decided`, and has the choice's id in
+`standing_choice`. Capitals, accents and mutations count, so "arth" isn't "Arth". Breaks are joined.
+- A choice about one place always comes first. After a draft's pages change, a standing choice that
+  would reverse an earlier choice in that draft gives a question instead.
+- It never answers for part of a broken word, and making one there gets 409 `broken_word`.
+- A wording has one, and a newer one replaces it. Entries change only at each issue's next release.
+- There can be 25,000, of 30,000,000 bytes in all. Each counts about twice its words, and 24 bytes for
+  each candidate. Past either limit, the answer is 409 `too_many_standing_choices`, and nothing changes.
+
 ## How sure it is
 
 The numbers are those of the rules in NOTES.md. The proofs are about calls that return, and take the
@@ -105,7 +134,8 @@ accepted, and that a release saves the citations that were worked out for it.
 - Proved: wherever an article's words spell a heading's name, form or "see" name, as written or under
   a mutation in the table, with no blank line or empty page inside, that's found, along with which name
   it is. A match is accepted only by an editor's choice if the text could give one of its words to
-  another heading. When nothing waits, a match is left out exactly if an editor turned it down.
+  another heading. That's a choice at its place, or a standing choice that knew of both. When nothing
+  waits, a match is left out exactly if an editor turned it down in one of those ways.
 - Proved: a choice is recorded as it was given, and takes its words from any heading that it didn't
   accept. Nothing waits once every match is decided, or in a new article where no two headings'
   matches share a word, and none begins or ends at a break.
@@ -117,7 +147,8 @@ accepted, and that a release saves the citations that were worked out for it.
 **3. Unpublished articles** (src/reader_replies.stet, `State.is_sound` in src/state.stet)
 - Proved for every route: the index cites only published articles, each of its lines has such a
   citation behind it, and a "see" line has one that has its name. Writing, revising,
-  deleting or withdrawing a draft, or making a choice, changes neither the index nor the tables.
+  deleting or withdrawing a draft, or making a choice, changes neither the index nor the tables. Nor
+  does changing a standing choice, unless one of its headings has been deleted.
 - Proved: given the index and the two tables, `GET /index` and `GET /index/:id` make the same reply or
   refusal whatever articles, choices, headings and issues the team has.
 - Only tested: that a "see" line prints the name that the article used; and that the whole server
@@ -147,13 +178,14 @@ accepted, and that a release saves the citations that were worked out for it.
 
 **7. Editors** (`State.rules` in src/state.stet)
 - Proved for every route: only an editor changes the index, the tables, the headings or the issues, or
-  makes a choice, and a volunteer changes only their own drafts.
+  makes a choice, or changes a standing one, and a volunteer changes only their own drafts.
 - Only tested: signing in, and src/access.stet, which tells both the routes and the rules who is an
   editor and whose draft it is.
 
 **8. Broken words** (src/occurrences.stet, `accepted_in` in src/publishing.stet)
-- Proved: a match that begins or ends at a break is accepted only by an editor's choice. A name is found
-  even if each of its words is joined over a break, and that counts as a rival under rule 2.
+- Proved: a match that begins or ends at a break is accepted only by an editor's choice at that place.
+  A name is found even if each of its words is joined over a break, and that counts as a rival under
+  rule 2.
 - Only tested: finding the breaks.
 - Not covered: a part that an earlier version indexed. It keeps its entry until its issue's next
   release, which waits for a choice about it.
@@ -173,6 +205,30 @@ accepted, and that a release saves the citations that were worked out for it.
 - Not covered: a heading's own name and forms, in an article that also used a "see" name and that an
   early version indexed, until its issue is released again.
 
+**11. What a standing choice answers** (src/standing_choices.stet, src/rulings.stet)
+- Proved: it's kept as it was given, about the proposal's candidates and no other heading, and changes
+  no other row. Deleting a heading takes that out of each, and leaves their other answers.
+- Proved: it decides a proposal exactly if it has that wording, knew every candidate, no match there
+  begins or ends at a break, and rule 12 allows it. Just the candidates that it accepted then go in.
+- Only tested: working out a wording; that the routes make these changes, and show what it decided;
+  deleting one; that one with no candidates left goes; and the limits.
+
+**12. A choice about one place** (src/review.stet, src/rulings.stet)
+- Proved: a proposal with a word that an editor has chosen about stands as it would with no standing
+  choices. A choice marks all its words so, and no later choice unmarks any. In the matches that a
+  release indexes, what an editor said at a place holds, whatever the standing choices are.
+- Proved: starting a review again remembers each heading that it accepted or turned down, and a standing
+  choice that would reverse one of those makes the proposal a question.
+- Only tested: that changing a draft's pages is what starts its review again.
+- Not covered: a heading that was accepted before a draft was revised under an earlier version, which
+  remembered only those that were turned down.
+
+**13. An issue's questions** (src/questions.stet, `Review.settled` in src/rulings.stet)
+- Proved: given an article's matches, it holds up a release exactly if one of its proposals is ruled a
+  question. The list's first page is empty exactly if its `total` is 0.
+- Only tested: that the list goes through the same articles and matches as a release, and counts each
+  such ruling; its order; and its pages. The model's runs compare it with each release of all drafts.
+
 **Checked on every change too,** which isn't saved if it would break one of these: rule 7, that a
 withdrawal is final, that work on a draft shows readers nothing, that only published articles are
 cited, and that lines follow citations. The proofs about the index start from an empty store, so only
@@ -180,9 +236,12 @@ these checks cover rows that got there some other way.
 
 **Also tested**
 - Random runs of the whole service agree with a plain model, in each proposal and in the index, through
-  names of several words, overlaps, broken words, named drafts, edited and deleted headings, new tables
-  and restarts.
-- A release is all or nothing through crashes, disk faults and races.
+  names of several words, overlaps, broken words, named drafts, standing choices, edited and deleted
+  headings, new tables and restarts.
+- A release is all or nothing through crashes, disk faults and races, and so is a standing choice.
+- As many standing choices as the limits allow, and the longest. Tried by hand, 10,000 that answer every
+  word of a full issue add 0.1 to 0.2 seconds to its release. Each page of an issue's questions
+  reads the whole issue, which took up to 0.4 seconds.
 - A full issue, and an index with as many lines as the limits allow. There a release or a new alphabet
   takes about 3 seconds, during which other requests may wait. Tried by hand, an issue packed with
   two-letter names took 7 seconds, and 25,000 headings of 100 characters took 700 MB. An issue
