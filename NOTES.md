@@ -1,9 +1,10 @@
 # Notes
 
 ## Open questions about the spec
-- **Should a name that's broken at its own hyphen be the same wording as the unbroken name?** Here it
-  isn't, since every break in a wording is joined. So a standing choice about "Pen-y-bont" doesn't
-  answer a "Pen-y-" that ends its line, followed by "bont". That place is treated as if there were none.
+- **Should a new title be a new revision of a draft?** Here it is, now that readers see titles. Otherwise
+  a volunteer could retitle a draft after an editor had read it, and a release that named that revision
+  would publish a title that the editor never saw, against rules 7 and 9. The cost is that such a release
+  gets `drafts_changed` after even a small correction to a title.
 
 ## Rules that must always hold
 1. Entries are in the order of the alphabet that the editors supplied, exceptions included.
@@ -20,6 +21,9 @@
 12. A standing choice never overrides an editor's choice about one place.
 13. An issue's list of questions is empty exactly when no question would hold up a release of all its
     drafts.
+14. Under a heading, an article is shown with every page on which it's indexed by that heading, and no
+    other.
+15. Where an issue shows articles, their pages together are exactly the issue's pages for that heading.
 
 ## Other rules
 **Matching**
@@ -99,13 +103,19 @@
   such an article holds those, or if it used none, every name of the heading.
 - A new heading reaches a back issue only when an editor releases that issue again. Until then, a word
   that it makes ambiguous there keeps its entry.
-- Readers are never sent an article's title or text.
+- Readers are never sent an article's text. They get its title only from `GET /index/:id`, under a heading
+  that it's indexed by, and not once it's withdrawn.
+- An issue's articles go there by their lowest page for the heading, and then in the issue's order. Two
+  with the same title are two items.
+- An issue that was last released before titles were shown has no articles there until its next release,
+  even one that publishes no draft.
 
 **The team**
 - Every member can read every article. A volunteer can change only their own drafts.
 - A published article can't be edited. To correct one, withdraw it, add a new draft to the issue, and
   release the issue again.
-- A draft's revision goes up when its pages change. Its title, which readers never see, doesn't count.
+- A draft's revision goes up by one when its title or its pages change. For choices, proposals and pages of
+  questions, only a change to its pages counts as revising it.
 - A draft that a release leaves out doesn't hold it up. `drafts_changed` comes before `open_questions`,
   and each names the first article at fault, as a release's `too_many_matches` does.
 - A release whose body can't be read gets 400, as for `"drafts": null` or an unknown field, so that a
