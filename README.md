@@ -109,7 +109,9 @@ found if it's spread over three lines.
 
 **A standing choice** answers every proposal with the same wording, in any article, so long as its
 editor was shown all the candidates there. Such a proposal is `decided`, and has the choice's id in
-`standing_choice`. Capitals, accents and mutations count, so "arth" isn't "Arth". Breaks are joined.
+`standing_choice`. Capitals, accents and mutations count, so "arth" isn't "Arth".
+- Every break in a wording is joined, even at a name's own hyphen. So "Pen-y-" at a line's end, followed
+  by "bont", isn't the wording "Pen-y-bont", and a standing choice about one doesn't answer the other.
 - A choice about one place always comes first. After a draft's pages change, a standing choice that
   would reverse an earlier choice in that draft gives a question instead.
 - It never answers for part of a broken word, and making one there gets 409 `broken_word`.

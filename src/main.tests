@@ -735,6 +735,15 @@ test "a standing choice answers its wording in every article and issue" with sce
   })
 }
 
+test "a name that's broken at its own hyphen is another wording" with scenarios {
+  with_paper(editor => {
+    _ = add_place(editor, "Pen-y-bont")
+    article = write(editor, 1, 1, ["Pen-y-bont. Pen-y-bont. Pen-y-\nbont."])
+    id = choose_for_good(editor, article, 0, [])
+    expect answers(editor, article) == ["decided", id, "proposed"]
+  })
+}
+
 test "a standing choice turns a word down, until it's deleted and the issue is released again"
     with scenarios {
   with_paper(editor => {
