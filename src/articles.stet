@@ -18,7 +18,9 @@ pub type Pages = List<Page> where 1 <= it.size <= 100
 pub type Status = draft | published | withdrawn
 pub Status is Json
 
-// `revision` goes up whenever the pages change, and `bytes` is the size of their text.
+// `revision` goes up whenever the title or the pages change, so that a release that names it
+// publishes what its editor saw. `retitlings` counts the revisions that changed only the title, and
+// `bytes` is the size of the pages' text.
 pub data Article {
   issue: Int,
   title: Title,
@@ -26,7 +28,11 @@ pub data Article {
   status: Status,
   revision: Int,
   bytes: Size,
+  retitlings: Int = 0,
 }
+
+// This goes up only when the pages change. A new title moves no words.
+pub fn Article.pages_revision(self) -> Int { @revision - @retitlings }
 
 // A draft as an editor saw it.
 pub data NamedDraft is Json { id: Text, revision: Int }
@@ -106,14 +112,17 @@ pub fn Articles.revise(edit self, id: Str, title: Title, pages: Pages) {
     fail error.conflict("only a draft can be revised", code: "not_a_draft")
   }
 
-  article.title = title
   if pages != @pages(id) {
     article.bytes = checked_size(pages)
     article.revision += 1
     @texts.put(id, pages)
     _ = @reviews.update(id, review => review.start_again())
+  } else if title != article.title {
+    article.revision += 1
+    article.retitlings += 1
   }
 
+  article.title = title
   @rows.put(id, article)
   @check_room(article.issue)
 }

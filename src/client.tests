@@ -35,13 +35,19 @@ pub fn add_place(editor: TestClient, name: Str) -> Text {
 }
 
 // A draft that begins on page `first`, and has a page for each text.
-pub fn draft(first: Int, texts: [Str]) -> Text {
+pub fn draft(first: Int, texts: [Str], title: Str = "Stori") -> Text {
   pages = List.filled_by(texts.size, at => articles.Page { number: first + at, text: texts[at] })
-  json.object().put("title", "Stori").put("pages", pages).finish()
+  json.object().put("title", title).put("pages", pages).finish()
 }
 
-pub fn write(member: TestClient, issue: Int, first: Int, texts: [Str]) -> Text {
-  member.post("/issues/{issue}/articles", draft(first, texts)).text_at("id")
+pub fn write(
+  member: TestClient,
+  issue: Int,
+  first: Int,
+  texts: [Str],
+  title: Str = "Stori",
+) -> Text {
+  member.post("/issues/{issue}/articles", draft(first, texts, title)).text_at("id")
 }
 
 pub fn proposal_path(member: TestClient, article: Str, position: Int) -> Text {

@@ -401,6 +401,18 @@ test "a release that names a draft publishes that alone, and only as the editor 
   })
 }
 
+test "a release that names a draft is refused if the title has changed since" with scenarios {
+  with_paper(editor => {
+    gwen = volunteer(editor, "gwen")
+    id = write(gwen, 1, 1, ["Bala"], "Ffair")
+    expect gwen.put("/articles/{id}", draft(1, ["Bala"], "Ffrae")).int_at("revision") == 2
+    expect editor.post("/issues/1/release", naming([(id, 1)])).text_at("error") == "drafts_changed"
+
+    expect gwen.put("/articles/{id}", draft(1, ["y Bala"], "Ffair")).int_at("revision") == 3
+    expect editor.post("/issues/1/release", naming([(id, 3)])).status() == 200
+  })
+}
+
 test "a back issue is indexed afresh without the draft that was since added to it" with scenarios {
   with_paper(editor => {
     _ = add_place(editor, "Bala")
@@ -907,6 +919,21 @@ test "the next page of questions skips none, whatever became of the article that
 
     rest = json.parse(editor.get("/issues/1/questions?cursor={cursor}").body)
     expect rest.at("questions").items().map(it => it.at("words").text()).join(" ") == expected
+  })
+}
+
+test "a new title leaves a draft's choices and questions as they were" with scenarios {
+  with_paper(editor => {
+    (llan, _) = (add_place(editor, "Llan"), add_place(editor, "Glan"))
+    article = write(editor, 1, 1, ["Lan, Lan, Lan"])
+    choose(editor, article, 0, [llan])
+    first = editor.get("/issues/1/questions?limit=1")
+    last = proposal_path(editor, article, 2)
+
+    expect editor.put("/articles/{article}", draft(1, ["Lan, Lan, Lan"], "Taith")).status() == 200
+    expect first_question(editor.get("/issues/1/questions?cursor={first.text_at("next")}")) == last
+    expect editor.put(first_question(first), choice([llan])).status() == 200
+    expect answers(editor, article) == ["decided", "decided", "question"]
   })
 }
 

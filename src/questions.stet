@@ -13,7 +13,7 @@ data Question is Json { proposal: format.Flat<ProposalView>, article: ArticleLab
 pub data QuestionList is Json { total: Int, questions: List<Question>, next: Text? }
 
 // Where a question's words end. A page goes on from such a place, and not from a count of
-// questions, which each answer would change.
+// questions, which each answer would change. `revision` is that of the article's pages.
 data Place { article: Text, revision: Int, end: Int }
 
 fn Place.cursor(self, issue: Int) -> Text { "{issue}.{@article}.{@revision}.{@end}" }
@@ -52,7 +52,7 @@ pub fn list(state: State, issue: Int, page: paging.Page) -> QuestionList {
       if ruling.status is not :question { continue }
       found.total += 1
       proposal = scan.proposals[at]
-      place = Place { article: id, revision: article.revision, end: proposal.span().1 }
+      place = Place { article: id, revision: scan.pages_revision, end: proposal.span().1 }
       if start is some(reached) and not place.is_after(reached) { continue }
       if found.questions.size == page.limit {
         found.next = last_cursor

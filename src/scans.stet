@@ -11,7 +11,7 @@ import ./state { State }
 
 // An article as it reads under today's tables and headings. Proposals aren't stored, so they can't
 // fall behind either.
-pub data Scan { revision: Int, passage: Passage, review: Review, proposals: List<Proposal> }
+pub data Scan { pages_revision: Int, passage: Passage, review: Review, proposals: List<Proposal> }
 
 pub fn Scan.new(state: State, id: Str) -> Scan {
   if not state.articles.rows.has(id) { fail error.not_found() }
@@ -23,7 +23,8 @@ pub fn Scan.new(state: State, id: Str) -> Scan {
 pub fn Scan.by(edit matcher: Matcher, articles: Articles, id: Str) -> Scan {
   passage = Passage(articles.pages(id))
   proposals = review.proposals(matcher.matches(passage))
-  Scan { revision: articles.get(id).revision, passage, review: articles.review(id), proposals }
+  pages_revision = articles.get(id).pages_revision()
+  Scan { pages_revision, passage, review: articles.review(id), proposals }
 }
 
 pub fn Scan.rulings(self, state: State) -> List<Ruling> {
@@ -34,7 +35,7 @@ pub fn Scan.rulings(self, state: State) -> List<Ruling> {
 // down a heading that was added meanwhile.
 pub fn Scan.id_of(self, proposal: Proposal) -> Text {
   shown = proposal.matches.map(it => "{it.first} {it.end} {it.heading}").join(" ")
-  codec.hex(sha256.sha256("{@revision} {shown}")[..12])
+  codec.hex(sha256.sha256("{@pages_revision} {shown}")[..12])
 }
 
 pub data Candidate is Json {
