@@ -136,6 +136,10 @@ pub type Index {
 
   // The title of each released issue, as it was at its latest release.
   pub readonly issue_titles: store.Table<Int, Text> = store.Table(),
+
+  // The title of each published article, unless its issue was last released before these were kept.
+  // A copy in each citation could make a release too large to save.
+  pub readonly article_titles: store.Table<Text, Text> = store.Table(),
 }
 
 pub Index is store.Tables
@@ -143,6 +147,9 @@ pub Index is store.Tables
 pub fn Index.new() -> Index { Index {} }
 
 pub fn Index.add_issue(edit self, number: Int, title: Str) { @issue_titles.put(number, title) }
+
+pub fn Index.add_title(edit self, article: Str, title: Str) { @article_titles.put(article, title) }
+pub fn Index.remove_title(edit self, article: Str) { @article_titles.remove(article) }
 
 // Replaces an article's citations. Returns the headings whose lines then need `relist`.
 pub fn Index.cite(

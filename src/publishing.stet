@@ -286,6 +286,7 @@ pub fn release(edit state: State, number: Int, drafts: List<NamedDraft>?) {
     }
 
     state.articles.publish(id)
+    state.index.add_title(id, state.articles.get(id).title)
     changed.append(state.index.cite(number, id, citations))
   }
 
@@ -314,6 +315,7 @@ pub fn withdraw(edit state: State, id: Str) {
   article = state.articles.get(id)
   state.articles.withdraw(id)
   if article.status is :published {
+    state.index.remove_title(id)
     changed = state.index.cite(article.issue, id, Map())
     relist(edit state, changed, state.alphabet_in_use())
   }

@@ -110,6 +110,7 @@ pub State is saved_state.Stored {
       and index.citations.all_changes(before.index.citations, (_, _, _) => false)
       and index.lines.all_changes(before.index.lines, (_, _, _) => false)
       and index.issue_titles.all_changes(before.index.issue_titles, (_, _, _) => false)
+      and index.article_titles.all_changes(before.index.article_titles, (_, _, _) => false)
     editors_only = (by_editor or readers_see_no_change)
       and headings.rows.all_changes(before.headings.rows, (_, _, _) => by_editor)
       and issues.all_changes(before.issues, (_, _, _) => by_editor)
@@ -180,7 +181,10 @@ pub State is saved_state.Stored {
       index.lines_follow_citations(before.index),
     )
 
-    // This covers more than those two guards do, but it takes the saved rows to be sound.
+    tx.guard_rule("the index's titles are its published articles'", titles_follow(before, after))
+
+    // This covers more than the first two of those guards do, but it takes the saved rows to be
+    // sound.
     if not tx.skips_proof {
       proved require if before.is_sound() { after.is_sound() }
     }
@@ -195,6 +199,26 @@ fn may_become(was: Status?, now: Status?) -> Bool {
       | (some(:published), some(:published | :withdrawn))
       | (some(:withdrawn), some(:withdrawn) | none) => true
     else => false
+  }
+}
+
+fn titles_follow(before: State, after: State) -> Bool {
+  after.index.article_titles.all_changes(
+    before.index.article_titles,
+    (id, _, _) => after.has_right_title(id),
+  )
+    and after.articles.rows.all_changes(
+      before.articles.rows,
+      (id, _, _) => after.has_right_title(id),
+    )
+}
+
+fn State.has_right_title(self, id: Str) -> Bool {
+  title = @index.article_titles.get(id)
+  if @articles.rows.get(id) is some(article) and article.status is :published {
+    title == some(article.title)
+  } else {
+    title is none
   }
 }
 

@@ -28,6 +28,7 @@ fn broken_by(user: Str, role: Int, make_edit: fn(edit State)) -> Text {
   write(edit before, "draft", "gwen")
   write(edit before, "published", "gwen")
   before.articles.publish("published")
+  before.index.add_title("published", "Stori")
   cite(edit before, "published", ["snowdonia"])
   relist(edit before)
 
@@ -48,6 +49,7 @@ test "volunteers change nothing but their own drafts" {
   expect broken_by("gwen", 0, state => state.headings.save("eryri", eryri)).contains("but drafts")
   expect broken_by("gwen", 0, state => state.set_alphabet(welsh.letters())).contains("but drafts")
   expect broken_by("gwen", 0, state => state.index.remove_heading("eryri")).contains("but drafts")
+  expect broken_by("gwen", 0, state => state.index.remove_title("published")).contains("but drafts")
 }
 
 fn choose(edit state: State) {
@@ -97,6 +99,17 @@ test "text can't be changed on its way into the index" {
 test "the index can't cite a draft, or go on citing a withdrawn article" {
   expect broken_by_editor(state => cite(edit state, "draft", [])).contains("only published")
   expect broken_by_editor(state => state.articles.withdraw("published")).contains("only published")
+}
+
+test "the index has an article's own title while it's published, and at no other time" {
+  expect broken_by_editor(state => state.index.add_title("draft", "Stori")).contains("titles")
+  expect broken_by_editor(state => state.index.add_title("published", "Arall")).contains("titles")
+  expect broken_by_editor(state => state.index.remove_title("published")).contains("titles")
+  expect broken_by_editor(state => state.articles.publish("draft")).contains("titles")
+  expect broken_by_editor(state => {
+    state.articles.withdraw("published")
+    state.index.remove_heading("eryri")
+  }).contains("titles")
 }
 
 test "work on a draft can't change what readers see, even if an editor does it" {
