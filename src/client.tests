@@ -103,6 +103,20 @@ fn label(name: Str, qualifier: Text?) -> Text {
   if qualifier is some(text) { "{name} ({text})" } else { name }
 }
 
+// The articles that a reader is shown under this heading, as in "1: Taith on 2, 9".
+pub fn titles(heading: Str) -> List<Text> {
+  json.parse(anonymous().get("/index/{heading}").body)
+    .at("issues")
+    .items()
+    .list()
+    .flat_map(issue => {
+      number = issue.at("issue").int()
+      issue.at("articles")
+        .items()
+        .map(it => "{number}: {it.at("title").text()} on {it.at("pages").text()}")
+    })
+}
+
 // What a reader gets from this path, as a printed index would have it.
 pub fn printed(path: Str = "/index") -> List<Text> {
   json.decode<entries.EntryList>(anonymous().get(path).body).entries.map(entry => match entry {

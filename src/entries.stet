@@ -2,12 +2,21 @@
 import json { Json }
 import ./articles { PageNumber }
 import ./headings { Kind }
-import ./index { CitationKey, Index, Line, LineKey, own_line }
+import ./index { Citation, CitationKey, Index, Line, LineKey, own_line }
 import ./page_ranges { PageRange }
 import ./search { Search }
 
-// `pages` is `ranges` as an index prints them.
-pub data Locator is Json { issue: Int, title: Text, pages: Text, ranges: List<PageRange> }
+// In both of these, `pages` is `ranges` as an index prints them. A list of entries has no
+// `articles`.
+pub data CitedArticle { title: Text, pages: Text, ranges: List<PageRange> }
+
+pub data Locator is Json {
+  issue: Int,
+  title: Text,
+  pages: Text,
+  ranges: List<PageRange>,
+  articles: List<CitedArticle>? = none,
+}
 
 pub data Reference { id: Text, name: Text, qualifier: Text? }
 
@@ -100,6 +109,24 @@ fn locators(index: Index, heading: Str) -> List<Locator> {
   pages_by_issue(index, heading).map((issue, pages) => locator(index, issue, pages))
 }
 
+fn cited_article(index: Index, id: Str, citation: Citation) -> CitedArticle? {
+  title = try index.article_titles.get(id)
+  ranges = page_ranges.fold(citation.pages)
+  CitedArticle { title, pages: page_ranges.text(ranges), ranges }
+}
+
+// It's empty if the issue was last released before the index kept titles.
+fn cited_articles(index: Index, heading: Str, issue: Int) -> List<CitedArticle> {
+  var found = List<CitedArticle>()
+  for (key, citation) in index.citations.all().under((heading, issue)).to_list() {
+    found.push(cited_article(index, key.2, citation) else return [])
+  }
+
+  // Citations are in the order of their articles' ids, which is the issue's, and a tie keeps that.
+  found.sort_by(it => it.ranges[0].first)
+  found
+}
+
 // Every reference is made here, in the index's order. Headings that aren't listed are left out.
 fn references(index: Index, ids: [Text]) -> List<Reference> {
   claim every reference in result {
@@ -146,7 +173,9 @@ pub fn find(index: Index, id: Str) -> Entry? {
     found is :heading(heading) and heading.id == id and is_right(index, found)
   }
 
-  :heading(heading_entry(index, id, try index.lines.get((id, own_line))))
+  var heading = heading_entry(index, id, try index.lines.get((id, own_line)))
+  for edit it in heading.issues { it.articles = cited_articles(index, id, it.issue) }
+  :heading(heading)
 }
 
 pub fn list(index: Index, search: Search, cursor: Str, limit: Int) -> EntryList {

@@ -7,8 +7,8 @@ import server/scenarios { TestClient, anonymous, as_user, kill, start }
 import server/two_worlds
 import ./client {
   add_member, add_place, choice, choose, choose_for_good, draft, dropping_names, kept_choices,
-  log_in, naming, place, place_with, printed, proposal_path, release, standing_choice, volunteer,
-  withdraw, write,
+  log_in, naming, place, place_with, printed, proposal_path, release, standing_choice, titles,
+  volunteer, withdraw, write,
 }
 import ./model { Gap, Model, Named, Phrase, Step, Steps, Story }
 import ./model_index { Order, Slot }
@@ -996,6 +996,119 @@ test "a letter that folds to many characters has its place in the index" with sc
     _ = write(editor, 1, 1, ["a ﬃﬃ"])
     release(editor, 1)
     expect printed() == ["ﬃﬃ; 1: 1", "a; 1: 1"]
+  })
+}
+
+test "a heading's entry has its articles, and the list of entries doesn't" with scenarios {
+  with_paper(editor => {
+    bethel = add_place(editor, "Bethel")
+    _ = write(editor, 1, 3, ["Bethel.", "Bethel."], "Ffair yr ysgol")
+    _ = write(editor, 1, 5, ["ym Methel"], "Oedfa")
+    release(editor, 1)
+
+    entry = anonymous().get("/index/{bethel}")
+    expect entry.text_at("issues.0.pages") == "3–5"
+    expect entry.json_at("issues.0.articles")
+      == `[{"title":"Ffair yr ysgol","pages":"3–4","ranges":[{"first":3,"last":4}]},`
+        + `{"title":"Oedfa","pages":"5","ranges":[{"first":5,"last":5}]}]`
+    expect anonymous().get("/index").json_at("entries.0.issues")
+      == `[{"issue":1,"title":"Ionawr","pages":"3–5","ranges":[{"first":3,"last":5}]}]`
+  })
+}
+
+test "articles go by their lowest page, and then in the issue's order" with scenarios {
+  with_paper(editor => {
+    bethel = add_place(editor, "Bethel")
+    backward = draft(1, ["Bethel.", "Bethel."], "Taith").replace(`"number":1`, `"number":9`)
+    expect editor.post("/issues/1/articles", backward).status() == 201
+    _ = write(editor, 1, 7, ["Bethel."], "Cinio")
+    _ = write(editor, 1, 2, ["Bethel."], "Apêl")
+    release(editor, 1)
+    expect titles(bethel) == ["1: Taith on 2, 9", "1: Apêl on 2", "1: Cinio on 7"]
+  })
+}
+
+test "articles with the same title are shown apart, each in its own issue" with scenarios {
+  with_paper(editor => {
+    bethel = add_place(editor, "Bethel")
+    for (issue, page) in [(1, 1), (1, 2), (2, 6)] {
+      _ = write(editor, issue, page, ["Bethel"], "Newyddion")
+    }
+
+    for issue in [1, 2] { release(editor, issue) }
+    expect printed() == ["Bethel; 1: 1–2; 2: 6"]
+    expect titles(bethel) == ["1: Newyddion on 1", "1: Newyddion on 2", "2: Newyddion on 6"]
+  })
+}
+
+test "an article is shown with only the pages on which it's indexed by that heading"
+    with scenarios {
+  with_paper(editor => {
+    (llan, glan) = (add_place(editor, "Llan"), add_place(editor, "Glan"))
+    choose(editor, write(editor, 1, 1, ["Llan.", "o Lan.", "Diolch."], "Taith"), 1, [glan])
+    choose(editor, write(editor, 1, 4, ["Lan"], "Cwyn"), 0, [])
+    release(editor, 1)
+    expect titles(llan) == ["1: Taith on 1"] and titles(glan) == ["1: Taith on 2"]
+  })
+}
+
+test "an article is one item by whatever names, and a search doesn't look in its title"
+    with scenarios {
+  with_paper(editor => {
+    id = editor.post("/headings", place_with("Caergybi", "see_from", ["Holyhead"])).text_at("id")
+    _ = write(editor, 1, 1, ["Holyhead.", "i Gaer-", "gybi"], "Y fferi")
+    release(editor, 1)
+    expect titles(id) == ["1: Y fferi on 1–3"]
+    expect names_found("q=fferi") == ""
+  })
+}
+
+test "a title is shown as written, after a restart and after its heading is renamed"
+    with scenarios {
+  with_paper(editor => {
+    (bethel, title) = (add_place(editor, "Bethel"), "Côr “Y Wawr” a'r ŵyn")
+    _ = write(editor, 1, 1, ["Bethel"], title)
+    release(editor, 1)
+    expect titles(bethel) == ["1: {title} on 1"]
+
+    kill()
+    start([])
+    expect titles(bethel) == ["1: {title} on 1"]
+    expect editor.put("/headings/{bethel}", place_with("Bethel Arfon", "forms", ["Bethel"]))
+        .status()
+      == 200
+    expect titles(bethel) == ["1: {title} on 1"]
+  })
+}
+
+test "a title isn't shown before its article is published, or once it's withdrawn" with scenarios {
+  with_paper(editor => {
+    bethel = add_place(editor, "Bethel")
+    first = write(editor, 1, 1, ["Bethel"], "Ffair")
+    _ = write(editor, 1, 1, ["Bethel"], "Oedfa")
+    expect editor.post("/issues/1/release", naming([(first, 1)])).status() == 200
+    expect titles(bethel) == ["1: Ffair on 1"]
+
+    release(editor, 1)
+    withdraw(editor, first)
+    expect titles(bethel) == ["1: Oedfa on 1"]
+  })
+}
+
+test "a release that names a draft never shows a title that races it" with scenarios {
+  with_paper(editor => {
+    (bala, gwen) = (add_place(editor, "Bala"), volunteer(editor, "gwen"))
+    article = write(gwen, 1, 1, ["Bala"], "Ffair")
+    statuses = simulate(only: [], () => tasks.map_index(2, i => {
+      if i == 0 {
+        return editor.post("/issues/1/release", naming([(article, 1)])).status()
+      }
+
+      gwen.put("/articles/{article}", draft(1, ["Bala"], "Ffrae")).status()
+    }))
+
+    expect (statuses == [200, 403] and titles(bala) == ["1: Ffair on 1"])
+      or (statuses == [409, 200] and printed().is_empty())
   })
 }
 

@@ -42,7 +42,10 @@ with Server() as server:
     assert server.call("GET", "/issues/1/questions")["total"] == 0
     server.call("POST", "/issues/1/release")
     [entry] = server.index()
-    assert server.call("GET", f"/index/{chosen}") == entry and entry["issues"][0]["pages"] == "1–25"
+    shown = server.call("GET", f"/index/{chosen}")
+    articles = shown["issues"][0].pop("articles")
+    assert [article["pages"] for article in articles] == [str(page) for page in range(1, 26)]
+    assert shown == entry and entry["issues"][0]["pages"] == "1–25"
     for heading in [other, chosen]:
         server.call("DELETE", f"/headings/{heading}", status=204)
     assert server.list("/standing-choices", "choices") == []
