@@ -1126,6 +1126,7 @@ fn follow_model(steps: [Step]) {
       model.check_questions(editor)
       model.check_issues(editor)
       expect printed() == model.printed()
+      model.check_titles()
     }
   })
 }

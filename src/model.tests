@@ -4,11 +4,12 @@ import json { Json }
 import server/scenarios { TestClient, kill, start }
 import ./articles
 import ./client {
-  choose, choose_for_good, draft, dropping_names, naming, proposal_path, standing_choice, withdraw,
-  write,
+  choose, choose_for_good, draft, dropping_names, naming, proposal_path, standing_choice, titles,
+  withdraw, write,
 }
 import ./model_index {
   Mention, ModelCitation, ModelHeading, Order, PlacedWord, Slot, Vocabulary, Word, edition,
+  page_text,
 }
 import ./welsh
 
@@ -63,6 +64,7 @@ pub type Named = List<(Int, Bool)> where it.size <= 6
 pub type Step =
   | write(Bool, Small, Story)
   | revise(Small, Story)
+  | retitle(Small, Small)
   | choose(Small, Small, u8)
   | choose_for_good(Small, Small, u8)
   | delete_standing(Small)
@@ -108,6 +110,7 @@ data Choice { shown: List<Mention>, accepted: List<Text> }
 data ModelArticle {
   id: Text,
   issue: Int,
+  title: Text,
   first_page: Int,
   pages: List<Text>,
   words: List<PlacedWord>,
@@ -161,6 +164,14 @@ fn ModelArticle.wording(self, proposal: [Mention]) -> Text {
 
 fn ModelArticle.has_choice_about(self, mention: Mention) -> Bool {
   @choices.any(choice => choice.shown.any(it => it.first < mention.end and mention.first < it.end))
+}
+
+fn ModelArticle.pages_under(self, heading: Str) -> List<Int> {
+  @cited.filter(it => it.heading == heading).map(it => it.page)
+}
+
+fn ModelArticle.as_draft(self, title: Str, pages: [Text]) -> Text {
+  draft(@first_page, pages.map(it => it[..]), title)
 }
 
 data ModelStanding { id: Text, wording: Text, shown: List<Text>, accepted: List<Text> }
@@ -304,6 +315,25 @@ pub fn Model.check_issues(self, editor: TestClient) {
   }
 }
 
+// Compares the articles that a reader is shown under each heading.
+pub fn Model.check_titles(self) {
+  for _, id in @ids {
+    var expected = List<Text>()
+    for issue in 1..=2 {
+      for lowest in 1..=(@articles.flat_map(it => it.pages_under(id)).max() else 0) {
+        for article in @articles {
+          pages = article.pages_under(id)
+          if article.issue == issue and pages.min() == some(lowest) {
+            expected.push("{issue}: {article.title} on {page_text(pages)}")
+          }
+        }
+      }
+    }
+
+    if not expected.is_empty() { expect titles(id) == expected }
+  }
+}
+
 // Returns none if the article has an open question.
 fn Model.citations(self, article: ModelArticle) -> List<ModelCitation>? {
   if @proposals(article).any(it => @is_question(article, it)) { return none }
@@ -357,7 +387,7 @@ fn Model.release(edit self, editor: TestClient, issue: Int, named: List<(Int, In
 fn Model.revise(edit self, editor: TestClient, which: Int, story: Story) {
   edit article = @articles[which]
   (pages, words) = lay_out(story, article.first_page)
-  reply = editor.put("/articles/{article.id}", draft(article.first_page, pages.map(it => it[..])))
+  reply = editor.put("/articles/{article.id}", article.as_draft(article.title, pages))
   expect reply.status() == if article.status is :draft { 200 } else { 409 }
   if article.status is not :draft or pages == article.pages { return }
   for mention in article.choices.flat_map(it => it.shown) {
@@ -369,6 +399,15 @@ fn Model.revise(edit self, editor: TestClient, which: Int, story: Story) {
   }
 
   (article.pages, article.words, article.choices) = (pages, words, [])
+  article.revision += 1
+}
+
+fn Model.retitle(edit self, editor: TestClient, which: Int, title: Text) {
+  edit article = @articles[which]
+  reply = editor.put("/articles/{article.id}", article.as_draft(title, article.pages))
+  expect reply.status() == if article.status is :draft { 200 } else { 409 }
+  if article.status is not :draft or title == article.title { return }
+  article.title = title
   article.revision += 1
 }
 
@@ -492,10 +531,12 @@ pub fn Model.take_step(edit self, editor: TestClient, step: Step) {
     :write(is_second, page, story) => {
       (issue, first_page) = (issue_number(is_second), page + 1)
       (pages, words) = lay_out(story, first_page)
-      id = write(editor, issue, first_page, pages.map(it => it[..]))
-      @articles.push(ModelArticle { id, issue, first_page, pages, words })
+      title = "Stori {count}"
+      id = write(editor, issue, first_page, pages.map(it => it[..]), title)
+      @articles.push(ModelArticle { id, issue, title, first_page, pages, words })
     }
     :revise(which, story) => if count > 0 { @revise(editor, which % count, story) }
+    :retitle(which, number) => if count > 0 { @retitle(editor, which % count, "Stori {number}") }
     :choose(which, position, accepts) => if count > 0 {
       @choose(editor, which % count, position, accepts)
     }

@@ -152,7 +152,7 @@ fn ModelHeading.label(self) -> Text {
   if @qualifier is some(qualifier) { "{@name} ({qualifier})" } else { @name }
 }
 
-fn page_text(pages: [Int]) -> Text {
+pub fn page_text(pages: [Int]) -> Text {
   var text = ""
   for page in 1..=(pages.max() else 0) {
     if not pages.has(page) { continue }
