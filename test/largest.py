@@ -6,6 +6,7 @@ from server import Server, batches
 
 LETTERS = "a b c ch d dd e f ff g ng h i j l ll m n o p ph r rh s t th u w y".split()
 MAX_LINES = 25_000
+LONGEST_TITLE = "\U0001f409" * 200
 
 # No two of these letters make a pair, so the names' order is simply that of their characters.
 words = ["c" + "".join(rest) for rest in itertools.product("abeimosuwy", repeat=5)][:MAX_LINES]
@@ -26,11 +27,11 @@ with Server() as server:
     refusal = server.call("POST", "/headings", {"name": "Un arall", "kind": "place"}, 409)
     assert refusal["error"] == "too_many_headings"
 
-    # The fullest issue has 200 articles, whose every word is a mutated heading.
+    # The fullest issue has 200 articles, with the longest titles. Every word is a mutated heading.
     server.call("PUT", "/issues/1", {"title": "Llawn"}, 201)
     mutated = itertools.cycle("g" + name[1:] for name in short_names)
     for page in range(1, 201):
-        server.write(1, page, " ".join(itertools.islice(mutated, 357)))
+        server.write(1, page, " ".join(itertools.islice(mutated, 357)), title=LONGEST_TITLE)
     assert server.write(1, 1, "", 409)["error"] == "issue_full"
     drafts = server.call("GET", "/issues/1")["articles"]
     assert server.call("GET", "/issues/1/questions")["total"] == 0
@@ -67,3 +68,6 @@ with Server() as server:
     assert found["issues"][0]["pages"].startswith("1, 15, 29")
     assert found["issues"][1]["pages"] == "1–5"
     assert server.call("GET", "/index?q=c%C3%A3" + short_names[0][2:])["entries"] == [found]
+    shown = server.call("GET", f"/index/{found['id']}")["issues"][0]["articles"]
+    assert [article["title"] for article in shown] == [LONGEST_TITLE] * 15
+    assert ", ".join(article["pages"] for article in shown) == found["issues"][0]["pages"]

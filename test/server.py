@@ -41,8 +41,8 @@ class Server:
             print(f"{method} {path} took {seconds:.1f} s")
         return text and json.loads(text)
 
-    def write(self, issue, page, text, status=201):
-        draft = {"title": "Stori", "pages": [{"number": page, "text": text}]}
+    def write(self, issue, page, text, status=201, title="Stori"):
+        draft = {"title": title, "pages": [{"number": page, "text": text}]}
         return self.call("POST", f"/issues/{issue}/articles", draft, status)
 
     def list(self, path, field):
