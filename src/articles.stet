@@ -107,6 +107,16 @@ pub fn Articles.add_draft(edit self, id: Str, issue: Int, author: Str, title: Ti
 }
 
 pub fn Articles.revise(edit self, id: Str, title: Title, pages: Pages) {
+  // A revision stands for one title and one text.
+  claim if succeeds and (old self).rows.row(id) is some(was) {
+    @rows.row(id) is some(now)
+      and now.title == title
+      and @texts.row(id) == some(pages)
+      and now.revision
+        == was.revision
+          + if was.title == title and (old self).texts.row(id) == some(pages) { 0 } else { 1 }
+  }
+
   var article = @get(id)
   if article.status is not :draft {
     fail error.conflict("only a draft can be revised", code: "not_a_draft")

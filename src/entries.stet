@@ -59,6 +59,43 @@ spec fn are_pages_of(index: Index, heading: [u8], all: [Locator]) -> Bool {
   }
 }
 
+spec fn CitedArticle.has(self, page: PageNumber) -> Bool {
+  any range in @ranges { range.first <= page <= range.last }
+}
+
+// Whether it has this citation's title and every one of its pages, and no other page.
+spec fn CitedArticle.shows(self, index: Index, key: CitationKey) -> Bool {
+  index.article_titles.row(key.2) == some(@title)
+    and index.citations.row(key) is some(citation)
+    and every page: PageNumber { @has(page) == citation.pages.has(page) }
+}
+
+spec fn is_citation_in(index: Index, heading: [u8], issue: Int, key: CitationKey) -> Bool {
+  key.0.bytes == heading and key.1 == issue and index.citations.row(key) is not none
+}
+
+spec fn lacks_title(index: Index, heading: [u8], issue: Int) -> Bool {
+  any key: CitationKey {
+    is_citation_in(index, heading, issue, key) and index.article_titles.row(key.2) is none
+  }
+}
+
+// Whether these show every citation of the heading in this issue, and nothing else. If the index
+// lacks one of their titles, there have to be none.
+spec fn are_articles_of(index: Index, heading: [u8], issue: Int, all: [CitedArticle]) -> Bool {
+  if lacks_title(index, heading, issue) { return all.is_empty() }
+  (every it in all {
+    any key: CitationKey {
+      is_citation_in(index, heading, issue, key) and it.shows(index, key)
+    }
+  })
+    and every key: CitationKey {
+      if is_citation_in(index, heading, issue, key) {
+        any it in all { it.shows(index, key) }
+      }
+    }
+}
+
 // Whether an entry has the right pages, and names only headings that are listed.
 spec fn is_right(index: Index, entry: Entry) -> Bool {
   match entry {
@@ -105,11 +142,21 @@ fn locator(index: Index, issue: Int, pages: [PageNumber]) -> Locator {
 // Pages fold across an issue's articles, but never from one issue into the next.
 fn locators(index: Index, heading: Str) -> List<Locator> {
   claim are_pages_of(index, heading.bytes, result)
+  claim every it in result {
+    every page: PageNumber {
+      it.has(it.issue, page) == is_cited(index, heading.bytes, it.issue, page)
+    }
+  }
 
   pages_by_issue(index, heading).map((issue, pages) => locator(index, issue, pages))
 }
 
 fn cited_article(index: Index, id: Str, citation: Citation) -> CitedArticle? {
+  claim result?.title == index.article_titles.row(id)
+  claim if result is some(it) {
+    every page: PageNumber { it.has(page) == citation.pages.has(page) }
+  }
+
   title = try index.article_titles.get(id)
   ranges = page_ranges.fold(citation.pages)
   CitedArticle { title, pages: page_ranges.text(ranges), ranges }
@@ -117,8 +164,14 @@ fn cited_article(index: Index, id: Str, citation: Citation) -> CitedArticle? {
 
 // It's empty if the issue was last released before the index kept titles.
 fn cited_articles(index: Index, heading: Str, issue: Int) -> List<CitedArticle> {
+  claim are_articles_of(index, heading.bytes, issue, result)
+  claim result.is_empty() or result.size == index.citations.count_under((heading, issue))
+
+  rows = index.citations.all().under((heading, issue)).to_list()
   var found = List<CitedArticle>()
-  for (key, citation) in index.citations.all().under((heading, issue)).to_list() {
+  for at, (key, citation) in rows {
+    invariant found.size == at and every done in 0..at { found[done].shows(index, rows[done].0) }
+
     found.push(cited_article(index, key.2, citation) else return [])
   }
 
@@ -171,6 +224,24 @@ pub fn find(index: Index, id: Str) -> Entry? {
   claim (result is not none) == index.has_line((id, own_line))
   claim if result is some(found) {
     found is :heading(heading) and heading.id == id and is_right(index, found)
+  }
+
+  // Each issue has the articles that cite the heading, each with its own pages.
+  claim if result is some(:heading(heading)) {
+    every it in heading.issues {
+      it.articles is some(all) and are_articles_of(index, id.bytes, it.issue, all)
+    }
+  }
+
+  // If it shows any, their pages together are its own.
+  claim if result is some(:heading(heading)) {
+    every it in heading.issues {
+      if it.articles is some(all) and not all.is_empty() {
+        every page: PageNumber {
+          it.has(it.issue, page) == any article in all { article.has(page) }
+        }
+      }
+    }
   }
 
   var heading = heading_entry(index, id, try index.lines.get((id, own_line)))

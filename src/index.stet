@@ -159,6 +159,7 @@ pub fn Index.cite(
   citations: Map<Text, Citation>,
 ) -> List<Text> {
   claim identical(@lines, old @lines) and identical(@issue_titles, old @issue_titles)
+  claim identical(@article_titles, old @article_titles)
   claim every key: CitationKey {
     @citations.row(key)
       == if key.2 == article and (key.1 == issue or not citations.has(key.0)) {
@@ -243,6 +244,7 @@ pub fn Index.supports(self, key: LineKey) -> Bool {
 // Makes a heading's lines agree with the heading, the alphabet and its citations.
 pub fn Index.relist(edit self, id: Str, heading: Heading, alphabet: Alphabet) {
   claim identical(@citations, old @citations) and identical(@issue_titles, old @issue_titles)
+  claim identical(@article_titles, old @article_titles)
   claim every line: LineKey {
     if line.0 == id { @is_right_about(line) } else { @lines.row(line) == (old @lines).row(line) }
   }
@@ -287,6 +289,7 @@ fn Index.lines_for(self, id: Str, heading: Heading, alphabet: Alphabet) -> Map<L
 fn Index.replace_lines(edit self, id: Str, wanted: Map<LineKey, Line>) {
   proved require every key, _ in wanted { key.0 == id }
   claim identical(@citations, old @citations) and identical(@issue_titles, old @issue_titles)
+  claim identical(@article_titles, old @article_titles)
   claim every key: LineKey {
     @lines.row(key) == if key.0 == id { wanted.get(key) } else { (old @lines).row(key) }
   }
@@ -321,6 +324,7 @@ fn Index.replace_lines(edit self, id: Str, wanted: Map<LineKey, Line>) {
 
 pub fn Index.remove_heading(edit self, id: Str) {
   claim identical(@issue_titles, old @issue_titles)
+  claim identical(@article_titles, old @article_titles)
   claim every key: CitationKey {
     @citations.row(key) == if key.0 == id { none } else { (old @citations).row(key) }
   }

@@ -14,6 +14,7 @@ import ./words
 fn relist(edit state: State, ids: [Text], alphabet: Alphabet) {
   claim identical(state.index.citations, old state.index.citations)
   claim identical(state.index.issue_titles, old state.index.issue_titles)
+  claim identical(state.index.article_titles, old state.index.article_titles)
   claim every line: LineKey {
     if ids.has(line.0) {
       state.index.is_right_about(line)
@@ -260,6 +261,20 @@ pub fn release(edit state: State, number: Int, drafts: List<NamedDraft>?) {
     }
   }
 
+  // The index has the title of each of the issue's published articles, and other issues' are kept.
+  claim if succeeds {
+    every id: Text {
+      state.index.article_titles.row(id)
+        == if state.articles.rows.row(id) is some(article)
+            and article.issue == number
+            and article.status is :published {
+              some(article.title)
+            } else {
+              (old state).index.article_titles.row(id)
+            }
+    }
+  }
+
   issue = error.found(state.issues.get(number))
   if drafts is some(named) { check_unchanged(state.articles, number, named) }
   plan = plan_release(state, number, drafts)
@@ -275,6 +290,15 @@ pub fn release(edit state: State, number: Int, drafts: List<NamedDraft>?) {
             } else {
               (old state).articles.rows.row(other)
             }
+    }
+
+    invariant every other: Text {
+      state.index.article_titles.row(other)
+        == if plan.has(other) and not _rest.has(other) {
+          (old state).articles.rows.row(other)?.title
+        } else {
+          (old state).index.article_titles.row(other)
+        }
     }
 
     invariant if (old state).is_sound() {
@@ -299,9 +323,14 @@ pub fn withdraw(edit state: State, id: Str) {
   claim succeeds == ((old state).articles.rows.row(id) is not none)
   claim if succeeds { state.articles.rows.row(id)?.status is some(:withdrawn) }
 
-  // Every other article keeps its citations.
+  // Every other article keeps its citations and its title.
   claim every key: CitationKey {
     key.2 == id or state.index.citations.row(key) == (old state).index.citations.row(key)
+  }
+
+  claim every other: Text {
+    other == id
+      or state.index.article_titles.row(other) == (old state).index.article_titles.row(other)
   }
 
   // A heading's lines are left alone, or it gets each "see" line whose name one of those uses.

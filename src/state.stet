@@ -58,7 +58,16 @@ pub fn State.matcher(self) -> Matcher {
 // Whether the index rests on published articles alone, and has no entry that's empty or missing.
 pub spec fn State.is_sound(self) -> Bool {
   (every key: CitationKey { @may_cite(key) })
+    and (every id: Text { @may_show_title(id) })
     and every line: LineKey { @index.is_right_about(line) }
+}
+
+// A title in the index has to be a published article's own.
+pub spec fn State.may_show_title(self, id: Text) -> Bool {
+  title = @index.article_titles.row(id) else return true
+  @articles.rows.row(id) is some(article)
+    and article.status is :published
+    and article.title == title
 }
 
 // A citation needs a page, and a published article in a released issue.
@@ -183,8 +192,8 @@ pub State is saved_state.Stored {
 
     tx.guard_rule("the index's titles are its published articles'", titles_follow(before, after))
 
-    // This covers more than the first two of those guards do, but it takes the saved rows to be
-    // sound.
+    // This covers all that those guards do and more, but for a missing title, since old data has
+    // those. It takes the saved rows to be sound.
     if not tx.skips_proof {
       proved require if before.is_sound() { after.is_sound() }
     }
