@@ -37,6 +37,11 @@ its data in the folder `DATA` (data). Then, from this folder:
 
     curl -s '127.0.0.1:8080/index?q=Nghaerdydd'    # Caerdydd, in issue 412, on pages 3–4
 
+A reader gets from a search to the titles of the articles by the entry's `id`:
+
+    HEADING=$(curl -s '127.0.0.1:8080/index?q=Nghaerdydd' | field '["entries"][0]["id"]')
+    curl -s 127.0.0.1:8080/index/$HEADING | field '["issues"][0]["articles"]'    # Taith y côr, on 3–4
+
 An editor can clear an issue's questions from one list, and answer each wording only once:
 
     api PUT /issues/413 '{"title":"Chwefror 2027"}'
@@ -58,7 +63,7 @@ An editor can clear an issue's questions from one list, and answer each wording 
 | Who | Route | What it takes or does |
 |-|-|-|
 | Anyone | `GET /index` | The index, in order. Narrow it by `q` (words), `letter` (such as `ll`) or `kind` |
-| | `GET /index/:id` | One heading's entry |
+| | `GET /index/:id` | One heading's entry, with each issue's `articles` |
 | | `POST /login` | `name`, `password`. Returns a bearer `token` |
 | Volunteers | `GET /alphabet`, `/mutations`, `/headings`, `/headings/:id`, `/issues`, `/issues/:number`, `/articles/:id` | |
 | | `POST /issues/:number/articles`, `PUT /articles/:id` | A draft: `title`, and `pages` of `number` and `text`, in reading order |
@@ -98,10 +103,17 @@ An edit that takes away a name by which a published article is indexed gets 409 
 An edit to `mutates: false` is never refused, and nor is a smaller mutation table. Pages that have only
 a mutated name that no longer matches, such as "i Fala", go at their issue's next release.
 
+**An entry's articles** each have a `title`, and their own `pages` and `ranges` for that heading. They go
+by their lowest such page, and then in the issue's order. `GET /index` leaves them out, and a search
+doesn't look in titles. A "see" line has its heading's id in `see.id`. An issue that was last released
+before titles were shown has an empty `articles` until it's released again, which `{"drafts":[]}` does
+without publishing a draft.
+
 **A release** may take `drafts`, each with the `id` and `revision` that `GET /issues/:number` gave. It
 publishes exactly those, so an empty list publishes none. If one isn't now a draft of that issue at that
 revision, the answer is 409 `drafts_changed`, with the article in `field`. Without `drafts`, it
-publishes every draft that the issue has by then, seen or not.
+publishes every draft that the issue has by then, seen or not. A draft's revision goes up when its title
+or its pages change, since readers see the title.
 
 **A word that's broken** by a hyphen at the end of a line or a page is read both whole and in its two
 parts, and a part is always a question. A word is joined over one break at most, so Llanfairpwll isn't
@@ -151,6 +163,7 @@ accepted, and that a release saves the citations that were worked out for it.
   citation behind it, and a "see" line has one that has its name. Writing, revising,
   deleting or withdrawing a draft, or making a choice, changes neither the index nor the tables. Nor
   does changing a standing choice, unless one of its headings has been deleted.
+- Proved for every route: each title of an article in the index is a published article's own.
 - Proved: given the index and the two tables, `GET /index` and `GET /index/:id` make the same reply or
   refusal whatever articles, choices, headings and issues the team has.
 - Only tested: that a "see" line prints the name that the article used; and that the whole server
@@ -166,8 +179,8 @@ accepted, and that a release saves the citations that were worked out for it.
   its accents.
 
 **5. Withdrawal** (`withdraw` in src/publishing.stet)
-- Proved: it's refused only if there's no such article. The article's citations go, and every other
-  article's stay as they were. A heading or a "see" line stays exactly if one of those supports it.
+- Proved: it's refused only if there's no such article. The article's citations and title go, and every
+  other article's stay as they were. A heading or a "see" line stays exactly if one of those supports it.
   No route makes a withdrawn article a draft or published again.
 - Proved: a citation has every name that its accepted matches call the heading by, and no other. So it
   supports a "see" line for any of them, even one that only becomes a "see" name later.
@@ -194,9 +207,10 @@ accepted, and that a release saves the citations that were worked out for it.
 
 **9. Named drafts** (`release` in src/publishing.stet)
 - Proved: if a release that names its drafts succeeds, each was a draft of that issue at that revision,
-  and is now published with the same text. No other article's status changes.
-- Only tested: that the route passes the list on; that a revision goes up when the pages change; that a
-  draft that's left out can't hold up the release; and which refusal is sent.
+  and is now published with the same title and text. No other article's status changes. Editing a draft
+  raises its revision exactly if its title or its pages change.
+- Only tested: that the route passes the list on; that a draft that's left out can't hold up the release;
+  and which refusal is sent.
 - Not covered: a release without `drafts`, which publishes whatever drafts there are.
 
 **10. Names in use** (`revise_heading` in src/publishing.stet)
@@ -231,19 +245,32 @@ accepted, and that a release saves the citations that were worked out for it.
 - Only tested: that the list goes through the same articles and matches as a release, and counts each
   such ruling; its order; and its pages. The model's runs compare it with each release of all drafts.
 
+**14 and 15. An entry's articles** (`find` in src/entries.stet, `release` in src/publishing.stet)
+- Proved: an issue in a heading's entry has as many items as it has articles cited under that heading.
+  Each of those is shown with its title, and ranges that have its cited pages and no others, and nothing
+  else is shown. Together the items have exactly the issue's pages. The one exception is that there are no
+  items if the index lacks one of those titles.
+- Proved: a release leaves the index with the title of each of that issue's published articles.
+- Only tested: the items' order; printing their ranges; that `GET /index` has none; and data from before
+  titles were kept. The test makes that by taking the titles out, and the real thing was tried by hand.
+
 **Checked on every change too,** which isn't saved if it would break one of these: rule 7, that a
 withdrawal is final, that work on a draft shows readers nothing, that only published articles are
-cited, and that lines follow citations. The proofs about the index start from an empty store, so only
-these checks cover rows that got there some other way.
+cited, that lines follow citations, and that an article's title joins the index when it's published and
+leaves only when it's withdrawn. The proofs about the index start from an empty store, so only these
+checks cover rows that got there some other way.
 
 **Also tested**
 - Random runs of the whole service agree with a plain model, in each proposal and in the index, through
   names of several words, overlaps, broken words, named drafts, standing choices, edited and deleted
-  headings, new tables and restarts.
+  headings, new titles, new tables and restarts.
 - A release is all or nothing through crashes, disk faults and races, and so is a standing choice.
 - As many standing choices as the limits allow, and the longest. Tried by hand, 10,000 that answer every
   word of a full issue add 0.1 to 0.2 seconds to its release. Each page of an issue's questions
   reads the whole issue, which took up to 0.4 seconds.
+- A heading that's on 100 pages of each of 200 articles with the longest titles, in ten issues. An entry
+  isn't sent in pages. Tried by hand, 100 such issues made a reply of 76 MB in 0.2 seconds, and with 150
+  `GET /index/:id` ran into a reader's CPU limit, and got 500.
 - A full issue, and an index with as many lines as the limits allow. There a release or a new alphabet
   takes about 3 seconds, during which other requests may wait. Tried by hand, an issue packed with
   two-letter names took 7 seconds, and 25,000 headings of 100 characters took 700 MB. An issue
