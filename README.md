@@ -137,6 +137,15 @@ The numbers are those of the rules in NOTES.md. The proofs are about calls that 
 store's word for what its tables and indexes do. It's only tested that a good table or article is
 accepted, and that a release saves the citations that were worked out for it.
 
+A *match* is a place where an article's words could be a heading, and matches that overlap make one
+*proposal*. A *citation* is one article's pages for one heading. A *line* of the index is a heading's
+entry or a "see" line.
+
+**A gap in rules 2 and 12.** What's proved of a choice at a place holds for a match that begins at the
+word where it began when the editor chose. If a heading is renamed so that it begins at another word,
+as from Y Bala to Bala, a place where it was turned down can be indexed with no question. REVIEWS.md has
+this bug.
+
 **1. Order** (src/alphabet_order.stet)
 - Proved: each letter has its place in the supplied table, and each variant has its letter's. Of two
   lines, the one whose name comes first, word by word and letter by letter, gets the lesser sort key.
@@ -145,17 +154,17 @@ accepted, and that a release saves the citations that were worked out for it.
   changes use the saved alphabet; and sending entries and "see also" lists in their keys' order.
 
 **2. Ambiguous words** (src/occurrences.stet, `accepted_in` in src/publishing.stet)
-- Proved: wherever an article's words spell a heading's name, form or "see" name, as written or under
-  a mutation in the table, with no blank line or empty page inside, that's found, along with which name
-  it is. A match is accepted only by an editor's choice if the text could give one of its words to
-  another heading. That's a choice at its place, or a standing choice that knew of both. When nothing
-  waits, a match is left out exactly if an editor turned it down in one of those ways.
-- Proved: a choice is recorded as it was given, and takes its words from any heading that it didn't
-  accept. Nothing waits once every match is decided, or in a new article where no two headings'
-  matches share a word, and none begins or ends at a break.
-- Only tested: dividing text into words; finding blank lines and empty pages, and that no name runs
-  over one; what a word's first letter is; that nothing else is matched; and that the routes save these
-  choices.
+- Proved: each of a heading's names, forms and "see" names is found wherever an article spells it, as
+  written or under a mutation in the table, with no blank line or empty page inside.
+- Proved: if a word could belong to two headings, it's indexed only as an editor chose, either at that
+  place or by a standing choice that knew of both. A match is left out only if an editor turned it down.
+- Proved: a choice is recorded as it was given. It cancels any earlier choice that gave its words to a
+  heading that it doesn't accept.
+- Proved: an article doesn't wait once every match is decided. Nor does a new one, unless two headings'
+  matches share a word, or a match begins or ends at a break.
+- Only tested: dividing text into words, and ignoring their case; finding blank lines and empty pages,
+  and that no name runs over one; what a word's first letter is; that nothing else is matched; and that
+  the routes save these choices.
 - Not covered: a word that becomes ambiguous after its release. It keeps its entry until the next.
 
 **3. Unpublished articles** (src/reader_replies.stet, `State.is_sound` in src/state.stet)
@@ -193,15 +202,20 @@ accepted, and that a release saves the citations that were worked out for it.
 
 **7. Editors** (`State.rules` in src/state.stet)
 - Proved for every route: only an editor changes the index, the tables, the headings or the issues, or
-  makes a choice, or changes a standing one, and a volunteer changes only their own drafts.
-- Only tested: signing in, and src/access.stet, which tells both the routes and the rules who is an
-  editor and whose draft it is.
+  makes a choice, or changes a standing one. A volunteer adds, deletes or retitles only their own drafts,
+  and changes no article's status. Only a draft's text ever changes.
+- Only tested: that a volunteer can't change the text of someone else's draft, or clear the choices in
+  someone else's article. The route that revises a draft refuses that, but no rule covers every route.
+- Only tested: signing in; who may add or remove a member; and src/access.stet, which tells both the
+  routes and the rules who is an editor and whose draft it is.
 
 **8. Broken words** (src/occurrences.stet, `accepted_in` in src/publishing.stet)
 - Proved: a match that begins or ends at a break is accepted only by an editor's choice at that place.
   A name is found even if each of its words is joined over a break, and that counts as a rival under
   rule 2.
 - Only tested: finding the breaks.
+- Not covered: a hyphen that's followed by a blank line, even at a page's bottom. That isn't a break, so
+  "Caer-" there is indexed as Caer with no question.
 - Not covered: a part that an earlier version indexed. It keeps its entry until its issue's next
   release, which waits for a choice about it.
 
@@ -218,24 +232,25 @@ accepted, and that a release saves the citations that were worked out for it.
   citations has. By rule 5, those are the names that its accepted matches used.
 - Only tested: that the route passes the flag on; that other edits are accepted; what a refusal lists;
   and that it changes nothing.
+- Not covered: `mutates: false`, or a smaller mutation table, which can lose pages without `drop_names`.
 - Not covered: a heading's own name and forms, in an article that also used a "see" name and that an
   early version indexed, until its issue is released again.
 
 **11. What a standing choice answers** (src/standing_choices.stet, src/rulings.stet)
 - Proved: it's kept as it was given, about the proposal's candidates and no other heading, and changes
-  no other row. Deleting a heading takes that out of each, and leaves their other answers.
+  no other standing choice. Deleting a heading takes that out of each, and leaves their other answers.
 - Proved: it decides a proposal exactly if it has that wording, knew every candidate, no match there
   begins or ends at a break, and rule 12 allows it. Just the candidates that it accepted then go in.
 - Only tested: working out a wording; that the routes make these changes, and show what it decided;
   deleting one; that one with no candidates left goes; and the limits.
 
 **12. A choice about one place** (src/review.stet, src/rulings.stet)
-- Proved: a proposal with a word that an editor has chosen about stands as it would with no standing
-  choices. A choice marks all its words so, and no later choice unmarks any. In the matches that a
-  release indexes, what an editor said at a place holds, whatever the standing choices are.
-- Proved: starting a review again remembers each heading that it accepted or turned down, and a standing
-  choice that would reverse one of those makes the proposal a question.
-- Only tested: that changing a draft's pages is what starts its review again.
+- Proved: once an editor has chosen about a word at one place, standing choices have no say in any
+  proposal with that word, whatever is chosen later. A release follows the choice at that place, but for
+  the gap above.
+- Proved: when a draft's choices are ended, it remembers each heading that they accepted or turned down.
+  A standing choice that would reverse one of those makes the proposal a question.
+- Only tested: that changing a draft's pages is what ends its choices.
 - Not covered: a heading that was accepted before a draft was revised under an earlier version, which
   remembered only those that were turned down.
 
@@ -254,11 +269,11 @@ accepted, and that a release saves the citations that were worked out for it.
 - Only tested: the items' order; printing their ranges; that `GET /index` has none; and data from before
   titles were kept. The test makes that by taking the titles out, and the real thing was tried by hand.
 
-**Checked on every change too,** which isn't saved if it would break one of these: rule 7, that a
-withdrawal is final, that work on a draft shows readers nothing, that only published articles are
-cited, that lines follow citations, and that an article's title joins the index when it's published and
-leaves only when it's withdrawn. The proofs about the index start from an empty store, so only these
-checks cover rows that got there some other way.
+**Checked on every change too,** which isn't saved if it would break one of these: what's proved of
+rule 7, that a withdrawal is final, that work on a draft shows readers nothing, that only published
+articles are cited, that lines follow citations, and that an article's title joins the index when it's
+published and leaves only when it's withdrawn. The proofs about the index start from an empty store, so
+only these checks cover rows that got there some other way.
 
 **Also tested**
 - Random runs of the whole service agree with a plain model, in each proposal and in the index, through
