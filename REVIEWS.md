@@ -60,3 +60,52 @@ These aren't counted as bugs, and README.md or NOTES.md allows most of them. Eac
 
 Data from the first version (0bd6451) also asks again about an accepted name of two words, such as
 Prifysgol Bangor, which holds up that issue's next release. That's safe, but no document says so.
+
+## 2027-01-08, at bb2bb35
+
+A second look at the same code, in places that the first didn't try. **It found no new bug.** The one above
+is still open.
+
+Tried on the built server:
+- Standing choices after a heading is given a form, renamed, deleted or added again.
+- Ordinary text that resembles a name: web addresses, lists, ligatures, footnote marks and compound names.
+  Also a 99,999-byte word, 48,000 accents on one letter, and a choice about 25,000 overlapping matches.
+- Searches of 25,000 headings of up to 10 words, with nearly 5,000 exceptions (0.16 s at most), and 1,000
+  issues of 60 articles that each cite 15 headings (0.04 s for a page of the index).
+- Equal names across the pages of a list, and 200 tied articles that were written over four restarts.
+- Editors who remove each other at once, a member's name used again, a changed password, and a release
+  whose body is cut short.
+- A reader straight after each of 200 withdrawals. Timing, where a search for a draft's heading took as
+  long as one for no heading.
+- Data that's cut short, replaced while in use, reached by a link, or opened by two servers. Choices made
+  under 3535278, 43a4ffe and b05e240, and going back to each, which is refused and harms nothing.
+- README.md's commands, as written.
+
+### For the owner to decide
+
+Each was seen, and could hurt. The first three follow the rules for standing choices to the letter, so
+they aren't counted as bugs. But like the bug above, each indexes words that an editor turned down, with no
+question. Whoever fixes that bug should try them too.
+- **Adding a form undoes a standing refusal.** With the heading Bala, turn down "bala" with
+  `"standing":true`. Release another article that says `wrth y bala`, and the index is empty. Add the form
+  "Y Bala". The wording there is now "y bala", so it's `proposed`, and the issue's next release lists Bala.
+  Only the place where the choice was made is asked about again.
+- **So does deleting a longer rival.** With Bangor and Bangor-is-y-coed, make a standing choice of the
+  second alone for "Bangor-is-y-coed", and delete that heading. Other articles with those words go under
+  Bangor at their next release. `GET /standing-choices` still shows Bangor as turned down for them.
+- **A choice about a deleted heading still shuts out standing choices.** Turn down "arth" for Arth, delete
+  Arth, and add it again. Turn down "arth" in another article with `"standing":true`. The first is now
+  `proposed`, and is indexed, though the editor has said no twice.
+- **Part of a hyphenated name goes in unasked,** if the whole has no heading. "Bangor-is-y-coed" is
+  `proposed` for Bangor and for Coed, and "Pen-y-bont" for Pont. So are "www.bangor.ac.uk" for Bangor, and
+  an address that ends ".cymru" for Cymru.
+- **Some ways to type a name get no entry and no question:** ``Tre`r-ddôl``, `Tre´r-ddôl`, `Pen–y–bont`
+  with en dashes, and `Glyndw^r`. `Caer¬` at a line's end, as a scanner may give it, is `proposed` for Caer.
+- **A volunteer's save can wipe out an editor's correction to a draft.** `PUT /articles/:id` names no
+  revision, so the later save wins. A release that names its drafts does notice.
+- **Rule 12's gap for old drafts is real.** Accept "Arth" and revise the draft under 43a4ffe, and upgrade.
+  A standing refusal of "Arth" then turns it down there with no question.
+- **A data file that loses its end can bring back a withdrawn article.** With the last byte cut off, the
+  server started without its last change, a withdrawal, and said so only in its log. And when the data
+  folder was swapped for a copy while in use, the next write got 201, but was missing after a restart. A
+  write 15 s later got 503. Both are the store's way.
