@@ -232,6 +232,77 @@ fn proposed(member: TestClient, article: Str) -> List<Text> {
   })
 }
 
+fn words_of(member: TestClient, article: Str, position: Int) -> Text {
+  member.get("/articles/{article}/proposals").text_at("proposals.{position}.words")
+}
+
+fn expect_held_up(editor: TestClient, issue: Int) {
+  refused = editor.post("/issues/{issue}/release", "")
+  expect refused.status() == 409 and refused.text_at("error") == "open_questions"
+}
+
+test "words that were turned down are asked about when their heading loses its first word"
+    with scenarios {
+  with_paper(editor => {
+    bala = add_place(editor, "Y Bala")
+    article = write(editor, 1, 1, ["Mae'r afon yn gadael y llyn wrth y bala."])
+    choose(editor, article, 0, [])
+    release(editor, 1)
+    expect editor.put("/headings/{bala}", place("Bala")).status() == 200
+    expect proposed(editor, article) == ["question: Bala"]
+      and words_of(editor, article, 0) == "bala"
+    expect_held_up(editor, 1)
+    expect printed().is_empty()
+
+    choose(editor, article, 0, [])
+    release(editor, 1)
+    expect printed().is_empty()
+  })
+}
+
+test "a word that was turned down is asked about when its heading gains a first word"
+    with scenarios {
+  with_paper(editor => {
+    (rhyl, article) = (add_place(editor, "Rhyl"), write(editor, 1, 1, ["Cwch o'r enw Y Rhyl."]))
+    choose(editor, article, 0, [])
+    expect editor.put("/headings/{rhyl}", place("Y Rhyl")).status() == 200
+    expect proposed(editor, article) == ["question: Y Rhyl"]
+    expect words_of(editor, article, 0) == "Y Rhyl"
+
+    choose(editor, article, 0, [rhyl])
+    release(editor, 1)
+    expect printed() == ["Y Rhyl; 1: 1"]
+  })
+}
+
+test "a heading that was accepted needs no new choice when it gains or loses a first word"
+    with scenarios {
+  with_paper(editor => {
+    (name, renamed) = each(("Bala", "Y Bala"), ("Y Bala", "Bala"))
+    (bala, rival) = (add_place(editor, name), add_place(editor, renamed))
+    article = write(editor, 1, 1, ["Aeth y bws o Y Bala."])
+    choose(editor, article, 0, [bala])
+    expect editor.delete("/headings/{rival}").status() == 204
+    expect editor.put("/headings/{bala}", place(renamed)).status() == 200
+    expect proposed(editor, article) == ["proposed: {renamed}"]
+  })
+}
+
+test "a new candidate is asked about, even if it's the only one left" with scenarios {
+  with_paper(editor => {
+    (llan, article) = (add_place(editor, "Llan"), write(editor, 1, 1, ["o Lan"]))
+    choose(editor, article, 0, [llan])
+    expect editor.delete("/headings/{llan}").status() == 204
+    _ = add_place(editor, "Glan")
+    expect proposed(editor, article) == ["question: Glan"]
+
+    kill()
+    start([])
+    expect proposed(editor, article) == ["question: Glan"]
+    expect proposed(editor, write(editor, 1, 1, ["o Lan"])) == ["proposed: Glan"]
+  })
+}
+
 test "a name stops at a blank line at a page's top or bottom, and at an empty page" with scenarios {
   with_paper(editor => {
     _ = add_place(editor, "Ysgol Bethel")
