@@ -1212,6 +1212,7 @@ fn opening_steps() -> List<Step> {
       (:snowdonia, :new_page),
       (:llan, :space),
       (:chwilog, :space),
+      (:y_rhyl, :space),
     ]),
     :write(false, 3, [(:brifysgol_bangor, :new_page), (:lan, :hyphen), (:conwy, :space)]),
     :answer_and_release(false, accept_all),
@@ -1308,6 +1309,25 @@ test "the index agrees with the model as each heading is edited, in each alphabe
 
   for which in 0..4 { steps.push(:withdraw(which)) }
   follow_model(steps)
+}
+
+test "choices agree with the model as each heading is edited, deleted and added again"
+    with scenarios {
+  set_time_limit(120s)
+  (accepts, is_edited) = (each<u8>(0x0f, 0xf0), each(false, true))
+  var steps = Slot.all.map(slot => Step.save_heading(slot, is_edited))
+  steps.push(:write(false, 0, [
+    (:y_rhyl, :full_stop),
+    (:brifysgol_bangor, :full_stop),
+    (:lan_conwy, :full_stop),
+    (:bangor_llan_conwy, :full_stop),
+  ]))
+
+  for position in 0..4 { steps.push(:choose(0, position, accepts)) }
+  for slot in Slot.all { steps.push(:save_heading(slot, not is_edited)) }
+  for slot in Slot.all { steps.push(:delete_heading(slot)) }
+  for slot in Slot.all.reversed() { steps.push(:save_heading(slot, is_edited)) }
+  follow_model(steps + [:answer_and_release(false, accepts)])
 }
 
 test "an edit is refused exactly when the model says that it takes a name in use" with scenarios {

@@ -40,6 +40,7 @@ pub table Phrase      | words: [Word] {
   brifysgol_bangor    | [:brifysgol, :bangor]
   bangor_llan         | [:bangor, :llan]
   bangor_llan_conwy   | [:bangor, :llan, :conwy]
+  y_rhyl              | [:y, :rhyl]
   l_lan               | [:l, :lan]
   ngho_nwy            | [:ngho, :nwy]
   brifysgol_ban_gor   | [:brifysgol, :ban, :gor]
@@ -130,9 +131,32 @@ fn ModelArticle.verdict(self, mention: Mention) -> Bool? {
   })
 
   if not @choices[latest].accepted.has(mention.heading) { return false }
+  if @is_latest(latest, mention.first, mention.end - 1) { true } else { none }
+}
+
+fn ModelArticle.latest_choice(self, at: Int) -> Int? {
+  @choices.find_last_where(choice => choice.shown.any(it => it.covers(at)))
+}
+
+// Whether this is the latest choice about both these words, and all those between.
+fn ModelArticle.is_latest(self, which: Int, one: Int, other: Int) -> Bool {
+  for at in min(one, other)..=max(one, other) {
+    if @latest_choice(at) != some(which) { return false }
+  }
+
+  true
+}
+
+// Whether the latest choice about each of its words accepted its heading. A later choice ends what
+// was said of a mention, from the first word that it takes.
+fn ModelArticle.allows(self, mention: Mention) -> Bool {
   for at in mention.first..mention.end {
-    if @choices.find_last_where(choice => choice.shown.any(it => it.covers(at))) != some(latest) {
-      return none
+    latest = @latest_choice(at) else continue
+    standing = @choices[latest].shown.filter(it => @is_latest(latest, it.first, at))
+    if not @choices[latest].accepted.has(mention.heading)
+        or not standing.any(it => it.first <= at)
+        or not standing.any(it => it.heading == mention.heading) {
+      return false
     }
   }
 
@@ -144,6 +168,7 @@ fn ModelArticle.status_of(self, proposal: [Mention]) -> Text {
   is_plain = proposal.all(it => {
     it.heading == proposal[0].heading
       and @verdict(it) is none
+      and @allows(it)
       and not @doubted.has(it.heading)
       and not it.touches_break(@words)
   })

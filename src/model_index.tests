@@ -17,6 +17,8 @@ pub table Word | written: Str | radicals: [Str]  | needs: Need {
   brifysgol    | "Brifysgol"  | ["Prifysgol"]    | :nothing
   bangor       | "Bangor"     | []               | :nothing
   fangor       | "Fangor"     | ["Bangor"]       | :nothing
+  y            | "Y"          | []               | :nothing
+  rhyl         | "Rhyl"       | []               | :nothing
   l            | "L"          | []               | :nothing
   ngho         | "Ngho"       | []               | :nothing
   nwy          | "nwy"        | []               | :nothing
@@ -35,7 +37,7 @@ table joined(first: Word, second: Word) -> Word? {
 // `is_broken` says that it has a hyphen, and then its line or its page ends.
 pub data PlacedWord { word: Word, page: Int, stops_name: Bool, is_broken: Bool }
 
-pub type Slot = conwy | chwilog | eryri | glan | llan | bangor | prifysgol
+pub type Slot = conwy | chwilog | eryri | glan | llan | bangor | prifysgol | rhyl
 
 // `see_also` has ids.
 pub data ModelHeading is Json {
@@ -66,6 +68,8 @@ pub fn edition(slot: Slot, is_edited: Bool) -> ModelHeading {
     (:bangor, true) => ModelHeading { name: "Bangor", qualifier: "Cymru" }
     (:prifysgol, false) => ModelHeading { name: "Prifysgol Bangor" }
     (:prifysgol, true) => ModelHeading { name: "Coleg", see_from: ["Prifysgol Bangor"] }
+    (:rhyl, false) => ModelHeading { name: "Rhyl" }
+    (:rhyl, true) => ModelHeading { name: "Y Rhyl" }
   }
 }
 
@@ -79,7 +83,8 @@ fn names_in(order: Order) -> List<Text> {
     :english => "Banc,Bangor,Bangor (Chwarel),Bangor (Cymru),Chwilog,Coleg,Conwy"
   }
 
-  "{beginning},Eryri,Glan,Glan Conwy,Llan,Prifysgol Bangor,Snowdonia".split(',').map(it => copy it)
+  rest = "Eryri,Glan,Glan Conwy,Llan,Prifysgol Bangor,Rhyl,Snowdonia,Y Rhyl"
+  "{beginning},{rest}".split(',').map(it => copy it)
 }
 
 // The words `first..end` could be this heading, by this one of its names.

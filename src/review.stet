@@ -199,6 +199,31 @@ spec fn Review.has_chosen_in(self, proposal: Proposal) -> Bool {
   }
 }
 
+// Whether the verdict under this key was given for this word, and no later choice has cut it short.
+spec fn Review.stands_at(self, key: (Int, Text), at: Int) -> Bool {
+  end = @reaches.get(key) else return at == key.0
+  key.0 <= at < end
+}
+
+// Whether the choice that stands at this word accepted the heading. Verdicts that stand at the same
+// word come from one choice.
+spec fn Review.has_accepted_at(self, at: Int, heading: Text) -> Bool {
+  any key, _ in @verdicts {
+    @stands_at(key, at) and any other, is_accepted in @verdicts {
+      is_accepted
+        and other.1 == heading
+        and any word: Int { @stands_at(key, word) and @stands_at(other, word) }
+    }
+  }
+}
+
+// Whether its heading was accepted at each of its words that an editor has chosen about.
+spec fn Review.allows(self, found: Match) -> Bool {
+  every at in found.first..found.end {
+    if @has_chosen_at(at) { @has_accepted_at(at, found.heading) }
+  }
+}
+
 spec fn is_covered(at: Int, spans: [(Int, Int)]) -> Bool {
   any span in spans { span.0 <= at < span.1 }
 }
@@ -264,6 +289,19 @@ pub fn Review.decide(edit self, proposal: Proposal, chosen: [Text]) {
     if @verdict(other) == some(true) {
       (old self).verdict(other) == some(true) or any found in proposal.matches {
         found.first == other.first and found.heading == other.heading
+      }
+    }
+  }
+
+  // Its words may go under the chosen headings alone, and no other word gains a heading.
+  claim every at: Int {
+    every heading: Text {
+      if @has_accepted_at(at, heading) {
+        if proposal.span().0 <= at < proposal.span().1 {
+          chosen.has(heading)
+        } else {
+          (old self).has_accepted_at(at, heading)
+        }
       }
     }
   }

@@ -178,6 +178,11 @@ pub fn Review.settled(
     }
   }
 
+  // Whatever matches them now, words that an editor chose about go under no other heading.
+  claim if result is some(indexed) {
+    every found in indexed { @allows(found) }
+  }
+
   // What may be only part of a word needs a choice at its own place.
   claim if result is some(indexed) {
     every found in indexed { @verdict(found) == some(true) or not found.touches_break }
