@@ -24,6 +24,8 @@
 14. Under a heading, an article is shown with every page on which it's indexed by that heading, and no
     other.
 15. Where an issue shows articles, their pages together are exactly the issue's pages for that heading.
+16. Where an editor has chosen about words at one place, no change to the headings or the tables indexes
+    any of them under a heading that the choice didn't accept, without a new choice.
 
 ## Other rules
 **Matching**
@@ -52,6 +54,9 @@
   only if one choice accepted both, even if a heading is edited later.
 - A choice accepts a heading by every name that it has there, so by both a broken word and its part if
   they're two of its names.
+- A choice is about all of a proposal's words. If an edit gives one of them a match that the choice has no
+  answer for, that's a question, even with one candidate. It's `proposed` only if the choice accepted that
+  heading, and no later choice has come between that word and the match that was accepted.
 - Changing a draft's pages ends the choices at its places. A heading that was turned down there is then
   always asked about, unless a standing choice turns it down too.
 - An open question in any article that a release would index holds up the whole release.

@@ -273,6 +273,48 @@ fn Review.chosen_words(self) -> Set<Int> {
   positions_in(spans)
 }
 
+// An article's choices by the words that they're about, since headings come and go. `ends` says
+// where the choice that stands at a word ends, and `accepted` knows each choice by that end.
+data ChosenWords { words: Set<Int>, ends: Map<Int, Int>, accepted: Set<(Int, Text)> }
+
+spec fn ChosenWords.is_from(self, review: Review) -> Bool {
+  (every at: Int { @words.has(at) == review.has_chosen_at(at) })
+    and (every at, end in @ends {
+      any key, _ in review.verdicts { review.stands_at(key, at) and review.stands_at(key, end - 1) }
+    })
+    and every (end, heading) in @accepted {
+      any key, is_accepted in review.verdicts {
+        is_accepted and key.1 == heading and review.stands_at(key, end - 1)
+      }
+    }
+}
+
+fn Review.by_word(self) -> ChosenWords {
+  claim result.is_from(self)
+
+  var chosen = ChosenWords { words: @chosen_words(), ends: Map(), accepted: Set() }
+  for key, is_accepted in @verdicts {
+    end = @reach(key)
+    if is_accepted and key.0 < end { chosen.accepted.add((end, key.1)) }
+    for at in key.0..end {
+      if chosen.ends.has(at) { break }  // Another of this choice's verdicts has done the rest.
+      chosen.ends[at] = end
+    }
+  }
+
+  chosen
+}
+
+fn ChosenWords.allows(self, found: Match) -> Bool {
+  for at in found.first..found.end {
+    if not @words.has(at) { continue }
+    end = @ends.get(at) else return false
+    if not @accepted.has((end, found.heading)) { return false }
+  }
+
+  true
+}
+
 // Accepts the chosen headings, and turns down the proposal's others.
 pub fn Review.decide(edit self, proposal: Proposal, chosen: [Text]) {
   claim every found in proposal.matches { @verdict(found) == some(chosen.has(found.heading)) }
@@ -324,6 +366,12 @@ pub fn Review.decide(edit self, proposal: Proposal, chosen: [Text]) {
       if (old self).has_chosen_at(at) { @has_chosen_at(at) }
     }
 
+    invariant every other, _ in @verdicts {
+      every at: Int {
+        if @stands_at(other, at) { (old self).stands_at(other, at) }
+      }
+    }
+
     if key.0 < end and @reach(key) > first {
       @cut_short.add((key.0, @reach(key)))
       @reaches[key] = first
@@ -338,6 +386,14 @@ pub fn Review.decide(edit self, proposal: Proposal, chosen: [Text]) {
     invariant every key, _ in @verdicts { key.0 >= end or @reach(key) <= end }
     invariant every at: Int {
       if (old self).has_chosen_at(at) { @has_chosen_at(at) }
+    }
+
+    // Each verdict is this choice's, or an earlier one's that has none of its words.
+    invariant every key, is_accepted in @verdicts {
+      (first <= key.0 and @reaches.get(key) == some(end) and is_accepted == chosen.has(key.1))
+        or ((old self).verdicts.get(key) == some(is_accepted) and every at: Int {
+          if @stands_at(key, at) { (at < first or end <= at) and (old self).stands_at(key, at) }
+        })
     }
 
     invariant every i in 0..done {

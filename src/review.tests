@@ -88,7 +88,7 @@ test "a standing choice leaves alone each word that an editor chose about, whate
 
   word = each(0..5)
   expect review.indexed([at(word, word + 1, "glan")], standing_for(""))
-    == if 1 <= word < 4 { "glan" } else { "" }
+    == if 1 <= word < 4 { "waiting" } else { "" }
 }
 
 test "after any number of revisions, a standing choice may agree with an editor, but not differ" {

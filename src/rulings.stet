@@ -57,14 +57,16 @@ spec fn Review.is_right(
   passage: Passage,
   standing: StandingChoices,
 ) -> Bool {
-  choice = @choice_for(proposal, passage, standing)
-    else return @own_ruling(proposal) returns _ and ruling == @own_ruling(proposal)
+  is_question =
+    ruling.status is :question and ruling.accepted.is_empty() and ruling.standing_choice is none
 
-  if @is_reversed_by(choice, proposal) {
-    return ruling.status is :question
-      and ruling.accepted.is_empty()
-      and ruling.standing_choice is none
+  choice = @choice_for(proposal, passage, standing) else {
+    if not (@own_ruling(proposal) returns _) { return false }
+    own = @own_ruling(proposal)
+    return ruling == own or (is_question and own.status is :proposed and @has_chosen_in(proposal))
   }
+
+  if @is_reversed_by(choice, proposal) { return is_question }
 
   ruling.status is :decided and ruling.standing_choice == some(choice.id) and every found: Match {
     ruling.accepted.has(found)
@@ -83,6 +85,7 @@ spec fn Review.is_safe(
   (every found in ruling.accepted {
     proposal.matches.has(found)
       and @verdict(found) != some(false)
+      and @allows(found)
       and (@verdict(found) == some(true)
         or (not found.touches_break
           and (proposal.has_one_heading()
@@ -102,22 +105,22 @@ spec fn Review.is_safe(
 
 spec fn Review.may_ask(self, proposal: Proposal) -> Bool {
   (any found in proposal.matches { @verdict(found) is none })
-    and not (@verdicts.is_empty()
+    and not (not @has_choices()
       and @doubted.is_empty()
       and @upheld.is_empty()
       and proposal.has_one_heading()
       and every found in proposal.matches { not found.touches_break })
 }
 
-// `chosen` has the words that editors have chosen about, which no standing choice may answer for.
+// No standing choice may answer for a word that an editor has chosen about.
 fn Review.ruling(
   self,
   proposal: Proposal,
   passage: Passage,
   standing: StandingChoices,
-  chosen: Set<Int>,
+  chosen: ChosenWords,
 ) -> Ruling {
-  proved require every at: Int { chosen.has(at) == @has_chosen_at(at) }
+  proved require chosen.is_from(self)
   claim @is_right(result, proposal, passage, standing)
   claim @is_safe(result, proposal, passage, standing)
 
@@ -125,8 +128,17 @@ fn Review.ruling(
     if @verdicts.has((found.first, found.heading)) { @has_chosen_at(found.first) }
   }
 
-  answer = standing.answer(passage, proposal) else return @own_ruling(proposal)
-  if proposal.has_word_among(chosen) { @own_ruling(proposal) } else { @ruling_by(answer) }
+  if standing.answer(passage, proposal) is some(answer)
+      and not proposal.has_word_among(chosen.words) {
+    return @ruling_by(answer)
+  }
+
+  own = @own_ruling(proposal)
+  if own.status is :proposed and not proposal.matches.all(it => chosen.allows(it)) {
+    return Ruling { status: :question, accepted: [] }
+  }
+
+  own
 }
 
 // One for each of an article's proposals, in order. Its lists and its release all go by these.
@@ -140,7 +152,7 @@ pub fn Review.rulings(
   claim every at, ruling in result { @is_right(ruling, all[at], passage, standing) }
   claim every at, ruling in result { @is_safe(ruling, all[at], passage, standing) }
 
-  chosen = @chosen_words()
+  chosen = @by_word()
   all.map(proposal => @ruling(proposal, passage, standing, chosen))
 }
 
@@ -216,7 +228,7 @@ pub fn Review.settled(
   claim if matches.all(it => @verdict(it) is not none) { result is not none }
 
   // Nor does anything in a new article whose matches touch no break and have no rivals.
-  claim if @verdicts.is_empty()
+  claim if not @has_choices()
       and @doubted.is_empty()
       and @upheld.is_empty()
       and has_no_rivals(matches)
