@@ -357,6 +357,31 @@ test "a longer name may be broken at its own hyphen, or in a word that goes over
   })
 }
 
+test "blank lines, a form feed or an empty page don't stop a break between pages" with scenarios {
+  with_paper(editor => {
+    _ = add_place(editor, "Caer")
+    whole = add_place(editor, "Caergybi")
+    (between, pages) =
+      each(("\n\u{c}|", "1–2"), ("\n\n|", "1–2"), ("|\n\n", "1–2"), ("\n\u{c}||", "1, 3"))
+    article = write(editor, 1, 1, "Aeth y bws i Gaer-{between}gybi ddoe.".split('|').list())
+    expect proposed(editor, article) == ["question: Caer, Caergybi"]
+    expect_held_up(editor, 1)
+
+    choose(editor, article, 0, [whole])
+    release(editor, 1)
+    expect printed() == ["Caergybi; 1: {pages}"]
+  })
+}
+
+test "a blank line within a page stops a name only where there's no break" with scenarios {
+  with_paper(editor => {
+    for name in ["Caer", "Pen-y-bont", "Prifysgol Bangor"] { _ = add_place(editor, name) }
+    expect proposed(editor, write(editor, 1, 1, ["i Gaer-\n\ngybi"])) == ["question: Caer"]
+    expect proposed(editor, write(editor, 1, 1, ["Pen-y-\n\nbont"])) == ["proposed: Pen-y-bont"]
+    expect proposed(editor, write(editor, 1, 1, ["Prifysgol\n\nBangor"])).is_empty()
+  })
+}
+
 test "nothing is proposed until both tables are there" with scenarios {
   with_server(() => {
     editor = log_in("eleri")
