@@ -75,6 +75,7 @@ table Spacing | written: Str {
   line_feed   | "\n"
   return_feed | "\r\n"
   separator   | "\u{2028}"
+  form_feed   | "\u{c}"
   new_page    | "|"
 }
 
@@ -108,15 +109,34 @@ test "a name runs over any layout that has no blank line or empty page, and over
   }
 }
 
-test "a hyphen breaks a word in any layout that ends a line or a page and has no blank" {
+test "a hyphen breaks a word in any layout that ends a line or a page" {
   set_time_limit(120s)
   hyphen = each("-", "\u{ad}", "\u{2010}")
   for layout in layouts() {
-    is_break = layout.any(it => it is not :space) and not has_blank(layout)
+    is_break = layout.any(it => it is not :space)
     pages = set_in_pages("i Gaer{hyphen}", layout, "narfon")
     expect ["Caernarfon", "Caer", "Narfon"].map(name => outcome(Name(name), pages))
       == if is_break { ["indexed", "asked", "asked"] } else { ["missed", "indexed", "indexed"] }
   }
+}
+
+test "a name runs over a break at its own hyphen in any layout, and is on its words' pages alone" {
+  for layout in layouts() {
+    pages = set_in_pages("Pen-y-", layout, "bont")
+    (passage, matches) = scan([place("Pen-y-bont")], pages.map(it => it[..]))
+    expected: List<PageNumber> = if pages.size == 1 { [1] } else { [1, PageNumber(pages.size)] }
+    expect (layout, matches.map(it => passage.pages_of(it.first, it.end))) == (layout, [expected])
+  }
+}
+
+test "any white space may follow a break, but a page with anything else on it stops one" {
+  for code in 0..=0x3000 {
+    c = Char.of(u32(code)) else panic("it's below the surrogates")
+    if not c.is_space() { continue }
+    expect outcome("Caer", ["Caer-{c}\n{c}", "{c}{c}", "{c}narfon"]) == "asked"
+  }
+
+  expect outcome("Caernarfon", ["Caer-", "* * *", "narfon"]) == "missed"
 }
 
 // The words come from the pages when they're joined, and the gaps from each page by itself.

@@ -14,14 +14,15 @@ import ./model_index {
 import ./welsh
 
 // What follows a word.
-pub table Gap | written: Str | ends_page: Bool | stops_name: Bool | is_break: Bool {
-  space       | " "          | false           | false            | false
-  hyphen      | "-"          | false           | false            | false
-  full_stop   | ". "         | false           | true             | false
-  new_page    | "\n"         | true            | false            | false
-  blank_foot  | "-\n\n"      | true            | true             | false
-  broken_line | "-\n"        | false           | false            | true
-  broken_page | "\u{ad}"     | true            | false            | true
+pub table Gap | written: Str | page_turns: Int | stops_name: Bool | is_break: Bool {
+  space       | " "          | 0               | false            | false
+  hyphen      | "-"          | 0               | false            | false
+  full_stop   | ". "         | 0               | true             | false
+  new_page    | "\n"         | 1               | false            | false
+  blank_foot  | "\n\n"       | 1               | true             | false
+  broken_line | "-\n"        | 0               | false            | true
+  broken_page | "\u{ad}"     | 1               | false            | true
+  broken_far  | "-\n\u{c}"   | 2               | false            | true
 }
 
 // A drawn text is made of these, so that it's likely to have names of several words.
@@ -49,9 +50,10 @@ pub table Phrase      | words: [Word] {
 
 // What follows a word inside a phrase.
 table gap_after(word: Word) -> Gap {
-  :l or :ban => :broken_line
-  :ngho      => :broken_page
-  else       => :space
+  :ban  => :broken_line
+  :l    => :broken_far
+  :ngho => :broken_page
+  else  => :space
 }
 
 pub type Story = List<(Phrase, Gap)> where it.size <= 6
@@ -98,7 +100,7 @@ fn lay_out(story: Story, first_page: Int) -> (List<Text>, List<PlacedWord>) {
       })
 
       pages[page].add("{word.written}{gap.written}")
-      if gap.ends_page { pages.push("") }
+      for _ in 0..gap.page_turns { pages.push("") }
     }
   }
 
