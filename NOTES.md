@@ -14,7 +14,8 @@
 5. Withdrawing an article removes what depended on it alone, and nothing that another article supports.
 6. A range of pages has every page that was cited, and no other.
 7. Only an editor changes what readers see.
-8. Part of a broken word is never indexed without an editor's choice.
+8. Part of a broken word is never indexed without an editor's choice, whatever white space lies between
+   the parts.
 9. A release that names its drafts publishes those, at those revisions, and no others.
 10. No edit takes away a name that published pages depend on, unless the editor says to drop it.
 11. A standing choice answers only its own wording, and only about headings that its editor was shown.
@@ -37,12 +38,13 @@
 - A name may run over spaces, hyphens, apostrophes and the end of a page, where it's cited on both
   pages. Other punctuation has to be the same as the name's, so St. Clears needs a form to match
   St Clears.
-- No name runs over a blank line (two line ends on one page with only spaces between), even at a
-  page's top or bottom, nor over a page with no words.
+- Except at a break, no name runs over a blank line (two line ends on one page with only spaces between),
+  even at a page's top or bottom, nor over a page with no words. A form feed counts as one line end.
 - Names that overlap are a question too, as Bangor is in Prifysgol Bangor. So is a word that's one
   heading as written and another's mutation.
 - A break is a hyphen or soft hyphen straight after a word, then the end of a line or a page, then
-  another word. Spaces may surround the line's end, but not a blank line or a page with no words.
+  another word. Any white space may lie between, including blank lines, form feeds and whole pages of
+  it. A page with none of a name's words isn't cited.
 - A break is read both as two words and as one. The joined word can mutate, and can be any word of a
   longer name. A match that begins or ends at a break is always a question, even with one candidate.
 - Any other word with one possible heading is indexed unless an editor turns it down.

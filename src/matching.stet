@@ -23,9 +23,14 @@ pub fn Passage.new(pages: [Page]) -> Passage {
     page_ends.push(text.size)
   }
 
-  all = words.split(text)
+  gaps = words.gaps(pages.map(it => it.text[..]))
+  var all = words.split(text)
+  for at, gap in gaps {
+    if gap is :broken { all[at].link = " " }  // A name runs over a break, even past a blank line.
+  }
+
   page_of_word = all.map(word => pages[page_ends.partition_point(end => end <= word.start)].number)
-  Passage { text, words: all, pages: page_of_word, gaps: words.gaps(pages.map(it => it.text[..])) }
+  Passage { text, words: all, pages: page_of_word, gaps }
 }
 
 // Whether a name can run on into the word at this position.

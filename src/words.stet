@@ -79,7 +79,7 @@ pub fn split(text: Str) -> List<Word> {
 }
 
 // How a word stands to the one before it. If it's `broken`, the two may be one word that didn't fit
-// its line. A `blank` is a blank line, or a page with no words.
+// its line. A `blank` is a blank line, or a page with no words, where there's no break.
 pub type Gap = plain | broken | blank
 
 fn is_unseen(c: Char) -> Bool { c.is_space() or unicode.is_default_ignorable(c) }
@@ -100,10 +100,14 @@ fn past_hyphen(word: Str, after: Str) -> Str? {
 // `between` has what lies between this word and the next, in a piece for each page that it touches.
 fn gap_after(word: Str, between: [Str]) -> Gap {
   if between is [" "] { return :plain }
-  if between.size > 2 or between.any(has_blank_line) { return :blank }
   one_page = between.join("\n")
-  rest = past_hyphen(word, one_page) else return :plain
-  if count_line_ends(rest) > 0 and rest.chars.all(is_unseen) { :broken } else { :plain }
+  if past_hyphen(word, one_page) is some(rest)
+      and count_line_ends(rest) > 0
+      and rest.chars.all(is_unseen) {
+    return :broken
+  }
+
+  if between.size > 2 or between.any(has_blank_line) { :blank } else { :plain }
 }
 
 // The gap before each word of these pages.
