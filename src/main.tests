@@ -947,6 +947,55 @@ test "standing choices answer a revised draft, unless that would reverse an edit
   })
 }
 
+test "a standing refusal is asked about where a new form takes in its wording" with scenarios {
+  with_paper(editor => {
+    bala = add_place(editor, "Bala")
+    _ = choose_for_good(editor, write(editor, 1, 1, ["wrth y bala"]), 0, [])
+    article = write(editor, 2, 1, ["wrth y bala", "Aeth i'r Bala."])
+    release(editor, 2)
+    expect printed() == ["Bala; 2: 2"]
+
+    expect editor.put("/headings/{bala}", place_with("Bala", "forms", ["Y Bala"])).status() == 200
+    expect answers(editor, article) == ["question", "proposed"]
+    expect words_of(editor, article, 0) == "y bala" and words_of(editor, article, 1) == "Bala"
+    expect_held_up(editor, 2)
+
+    id = choose_for_good(editor, article, 0, [])
+    release(editor, 2)
+    expect printed() == ["Bala; 2: 2"]
+    later = write(editor, 1, 1, ["wrth y bala"])
+    expect answers(editor, later) == [id]
+    expect editor.get("/articles/{later}/proposals").json_at("proposals.0.candidates.0.is_accepted")
+      == "false"
+  })
+}
+
+test "a standing refusal is asked about once the longer heading that was chosen has gone"
+    with scenarios {
+  with_paper(editor => {
+    (bangor, longer) = (add_place(editor, "Bangor"), add_place(editor, "Bangor-is-y-coed"))
+    id = choose_for_good(editor, write(editor, 1, 1, ["Bangor-is-y-coed"]), 0, [longer])
+    article = write(editor, 2, 1, ["Rasys Bangor-is-y-coed.", "Gorsaf Bangor."])
+    release(editor, 2)
+    expect editor.delete("/headings/{longer}").status() == 204
+
+    kill()
+    start([])
+    expect proposed(editor, article) == ["question: Bangor", "proposed: Bangor"]
+    expect editor.get("/issues/2/questions").int_at("total") == 1
+    expect printed() == ["Bangor; 2: 2"]
+
+    match each(0..3) {
+      0 => choose(editor, article, 0, [bangor])
+      1 => { _ = choose_for_good(editor, article, 1, [bangor]) }
+      else => expect editor.delete("/standing-choices/{id}").status() == 204
+    }
+
+    release(editor, 2)
+    expect printed() == ["Bangor; 2: 1–2"]
+  })
+}
+
 // The path at which to answer the first question in this page of an issue's list.
 fn first_question(page: scenarios.Reply) -> Text {
   "/articles/{page.text_at("questions.0.article.id")}/proposals/{page.text_at("questions.0.id")}"
