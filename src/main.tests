@@ -1369,6 +1369,24 @@ test "standing choices agree with the model through revisions, and as each headi
   follow_model(steps)
 }
 
+test "standing choices agree with the model as names grow, shrink and lose their rivals"
+    with scenarios {
+  set_time_limit(120s)
+  (accepts, is_edited) = (each<u8>(0x4a, 0xb5), each(false, true))
+  var steps = Slot.all.map(slot => Step.save_heading(slot, is_edited))
+  for phrases in [
+    [Phrase.y_rhyl, :brifysgol_bangor, :lan_conwy, :bangor_llan_conwy],
+    [Phrase.y_rhyl, :brifysgol_ban_gor, :lan_conwy, :ban_gor_l_lan_conwy],
+  ] {
+    steps.push(:write(false, 0, phrases.map(phrase => (phrase, Gap.full_stop))))
+  }
+
+  for position in 0..4 { steps.push(:choose_for_good(0, position, accepts)) }
+  for slot in Slot.all { steps.push(:save_heading(slot, not is_edited)) }
+  for slot in Slot.all.reversed() { steps.push(:delete_heading(slot)) }
+  follow_model(steps)
+}
+
 test "the index agrees with the model as each heading is edited, in each alphabet" with scenarios {
   set_time_limit(120s)
   var steps = opening_steps()

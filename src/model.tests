@@ -235,6 +235,23 @@ fn Model.proposals(self, article: ModelArticle) -> List<List<Mention>> {
   all
 }
 
+// Whether it shares a word with any run of words that a standing choice turned down for its
+// heading.
+fn Model.is_refused(self, article: ModelArticle, mention: Mention) -> Bool {
+  for kept in @standing {
+    if not kept.shown.has(mention.heading) or kept.accepted.has(mention.heading) { continue }
+    for first in 0..mention.end {
+      for end in first + 1..=article.words.size {
+        wording = article.wording([Mention { ..mention, first, end }])
+        if end > mention.first and wording == kept.wording { return true }
+        if article.words[end - 1].stops_name { break }
+      }
+    }
+  }
+
+  false
+}
+
 fn Model.outcome(self, article: ModelArticle, proposal: [Mention]) -> Outcome {
   is_open = proposal.all(it => {
     not it.touches_break(article.words) and not article.has_choice_about(it)
@@ -253,7 +270,11 @@ fn Model.outcome(self, article: ModelArticle, proposal: [Mention]) -> Outcome {
   }
 
   status = article.status_of(proposal)
-  if status == "question" { return Outcome { status } }
+  if status == "question"
+      or (status == "proposed" and proposal.any(it => @is_refused(article, it))) {
+    return Outcome { status: "question" }
+  }
+
   Outcome { status, accepted: proposal.filter(it => article.verdict(it) != some(false)) }
 }
 
