@@ -27,6 +27,7 @@
 15. Where an issue shows articles, their pages together are exactly the issue's pages for that heading.
 16. Where an editor has chosen about words at one place, no change to the headings or the tables indexes
     any of them under a heading that the choice didn't accept, without a new choice.
+17. Words that a standing choice turned down for a heading go under it only by another choice.
 
 ## Other rules
 **Matching**
@@ -47,7 +48,7 @@
   it. A page with none of a name's words isn't cited.
 - A break is read both as two words and as one. The joined word can mutate, and can be any word of a
   longer name. A match that begins or ends at a break is always a question, even with one candidate.
-- Any other word with one possible heading is indexed unless an editor turns it down.
+- Any other word with one possible heading is indexed, unless a choice turns it down or makes it a question.
 - Nothing is proposed or released until both tables have been supplied.
 
 **Choices**
@@ -70,6 +71,9 @@
   character. What lies between the words is compared as in matching.
 - A wording has one standing choice. A newer one replaces it, and has a new id.
 - It answers a proposal with its wording, in any article, if its editor was shown every candidate there.
+- Wherever an article has its wording, a match that shares a word with that, for a heading that it turned
+  down, is never just `proposed`. It's a question until a choice answers it, at that place or by its own
+  wording. The wording may begin or end at a break there, but doesn't run over a blank line or page.
 - It never answers a proposal that shares a word with one that an editor chose about in this revision.
   That includes the place where it was made, which keeps its answer if the standing choice goes.
 - A proposal with a match that begins or ends at a break neither takes one nor makes one.

@@ -81,7 +81,30 @@ pub fn Passage.wording(self, first: Int, end: Int) -> Text {
   @unbroken(first, end, at => @words[at].link)
 }
 
-// The same for people to read: on one line, with its own hyphens and apostrophes.
+// All of a passage as one wording, and the bytes at which each of its words starts and ends.
+pub data WholeWording { text: Text, starts: List<Int>, ends: List<Int> }
+
+pub fn WholeWording.of(self, first: Int, end: Int) -> Str { @text[@starts[first]..@ends[end - 1]] }
+
+// A blank is a line's end here, which no standing choice's wording has.
+pub fn Passage.whole_wording(self) -> WholeWording {
+  var whole = WholeWording { text: "", starts: [], ends: [] }
+  for at, gap in @gaps {
+    match gap {
+      :plain => whole.text.add(@words[at].link)
+      :broken => {}
+      :blank => whole.text.push('\n')
+    }
+
+    whole.starts.push(whole.text.size)
+    whole.text.add(words.as_written(@quote(at, at + 1)))
+    whole.ends.push(whole.text.size)
+  }
+
+  whole
+}
+
+// A wording for people to read: on one line, with its own hyphens and apostrophes.
 pub fn Passage.wording_to_show(self, first: Int, end: Int) -> Text {
   text = @unbroken(first, end, at => @text[@words[at - 1].end..@words[at].start])
   unicode.split_where(text, c => c.is_space()).filter(it => not it.is_empty()).join(" ")

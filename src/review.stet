@@ -4,7 +4,7 @@ part rulings
 import json { Json }
 import server/store
 import ./matching { Match, Matches, Passage }
-import ./standing_choices { Answer, StandingChoice, StandingChoices }
+import ./standing_choices { Answer, Refusals, StandingChoice, StandingChoices }
 
 // Matches that overlap, directly or through one another. An editor decides them together.
 pub data Proposal { matches: List<Match> }

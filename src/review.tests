@@ -76,7 +76,8 @@ test "a standing choice answers its own wording, about some or all of the headin
   expect Review().indexed([at(0, 1, "llan"), at(0, 1, "glan")], standing) == "llan"
   expect Review().indexed([at(0, 1, "glan")], standing) == ""
   expect Review().indexed([at(0, 1, "glan"), at(0, 1, "lan")], standing) == "waiting"
-  expect Review().indexed([at(0, 2, "glan")], standing) == "glan"
+  expect Review().indexed([at(0, 2, "glan")], standing) == "waiting"
+  expect Review().indexed([at(0, 2, "llan")], standing) == "llan"
 }
 
 test "a standing choice leaves alone each word that an editor chose about, whatever it is now" {

@@ -56,6 +56,7 @@ spec fn Review.is_right(
   proposal: Proposal,
   passage: Passage,
   standing: StandingChoices,
+  refusals: Refusals,
 ) -> Bool {
   is_question =
     ruling.status is :question and ruling.accepted.is_empty() and ruling.standing_choice is none
@@ -63,7 +64,9 @@ spec fn Review.is_right(
   choice = @choice_for(proposal, passage, standing) else {
     if not (@own_ruling(proposal) returns _) { return false }
     own = @own_ruling(proposal)
-    return ruling == own or (is_question and own.status is :proposed and @has_chosen_in(proposal))
+    if own.status is not :proposed { return ruling == own }
+    if any found in proposal.matches { refusals.covers(found) } { return is_question }
+    return ruling == own or (is_question and @has_chosen_in(proposal))
   }
 
   if @is_reversed_by(choice, proposal) { return is_question }
@@ -81,6 +84,7 @@ spec fn Review.is_safe(
   proposal: Proposal,
   passage: Passage,
   standing: StandingChoices,
+  refusals: Refusals,
 ) -> Bool {
   (every found in ruling.accepted {
     proposal.matches.has(found)
@@ -88,11 +92,11 @@ spec fn Review.is_safe(
       and @allows(found)
       and (@verdict(found) == some(true)
         or (not found.touches_break
-          and (proposal.has_one_heading()
+          and ((proposal.has_one_heading() and not refusals.covers(found))
             or @standing_verdict(proposal, found.heading, passage, standing) == some(true))))
   })
     and if ruling.status is :question {
-      @may_ask(proposal)
+      @may_ask(proposal, refusals)
     } else {
       every found in proposal.matches {
         ruling.accepted.has(found)
@@ -103,13 +107,15 @@ spec fn Review.is_safe(
     }
 }
 
-spec fn Review.may_ask(self, proposal: Proposal) -> Bool {
+spec fn Review.may_ask(self, proposal: Proposal, refusals: Refusals) -> Bool {
   (any found in proposal.matches { @verdict(found) is none })
     and not (not @has_choices()
       and @doubted.is_empty()
       and @upheld.is_empty()
       and proposal.has_one_heading()
-      and every found in proposal.matches { not found.touches_break })
+      and every found in proposal.matches {
+        not found.touches_break and not refusals.covers(found)
+      })
 }
 
 // No standing choice may answer for a word that an editor has chosen about.
@@ -119,10 +125,11 @@ fn Review.ruling(
   passage: Passage,
   standing: StandingChoices,
   chosen: ChosenWords,
+  refusals: Refusals,
 ) -> Ruling {
   proved require chosen.is_from(self)
-  claim @is_right(result, proposal, passage, standing)
-  claim @is_safe(result, proposal, passage, standing)
+  claim @is_right(result, proposal, passage, standing, refusals)
+  claim @is_safe(result, proposal, passage, standing, refusals)
 
   prove every found in proposal.matches {
     if @verdicts.has((found.first, found.heading)) { @has_chosen_at(found.first) }
@@ -134,7 +141,8 @@ fn Review.ruling(
   }
 
   own = @own_ruling(proposal)
-  if own.status is :proposed and not proposal.matches.all(it => chosen.allows(it)) {
+  if own.status is :proposed
+      and proposal.matches.any(it => not chosen.allows(it) or refusals.covers(it)) {
     return Ruling { status: :question, accepted: [] }
   }
 
@@ -149,11 +157,17 @@ pub fn Review.rulings(
   standing: StandingChoices,
 ) -> List<Ruling> {
   claim result.size == all.size
-  claim every at, ruling in result { @is_right(ruling, all[at], passage, standing) }
-  claim every at, ruling in result { @is_safe(ruling, all[at], passage, standing) }
+  claim every at, ruling in result {
+    @is_right(ruling, all[at], passage, standing, standing.refusals(passage, all))
+  }
+
+  claim every at, ruling in result {
+    @is_safe(ruling, all[at], passage, standing, standing.refusals(passage, all))
+  }
 
   chosen = @by_word()
-  all.map(proposal => @ruling(proposal, passage, standing, chosen))
+  refusals = standing.refusals(passage, all)
+  all.map(proposal => @ruling(proposal, passage, standing, chosen, refusals))
 }
 
 // Whether a standing choice says this of a match, in a proposal that has all its rivals.
@@ -195,6 +209,15 @@ pub fn Review.settled(
     every found in indexed { @allows(found) }
   }
 
+  // Words that a standing choice turned down for a heading go under it only by another choice.
+  claim if result is some(indexed) {
+    every found in indexed {
+      if standing.refusals(passage, proposals(matches)).covers(found) {
+        @verdict(found) == some(true) or @is_answered(found, true, matches, passage, standing)
+      }
+    }
+  }
+
   // What may be only part of a word needs a choice at its own place.
   claim if result is some(indexed) {
     every found in indexed { @verdict(found) == some(true) or not found.touches_break }
@@ -227,12 +250,14 @@ pub fn Review.settled(
   // Once editors have decided everything, nothing waits.
   claim if matches.all(it => @verdict(it) is not none) { result is not none }
 
-  // Nor does anything in a new article whose matches touch no break and have no rivals.
+  // Nor does anything in a new article whose matches have no rivals, and touch no break or refusal.
   claim if not @has_choices()
       and @doubted.is_empty()
       and @upheld.is_empty()
       and has_no_rivals(matches)
-      and matches.all(it => not it.touches_break) {
+      and every found in matches {
+        not found.touches_break and not standing.refusals(passage, proposals(matches)).covers(found)
+      } {
     result is not none
   }
 

@@ -1,9 +1,11 @@
 // The answers that editors have kept for a wording, wherever it comes up. They're private to the
 // team, since one may have been made in a draft.
+part refusals
+
 import error
 import sha256
 import server/store
-import ./matching { Match, Passage }
+import ./matching { Match, Passage, WholeWording }
 import ./review { Proposal }
 
 // Deleting a heading may rewrite them all in one change.
@@ -23,6 +25,7 @@ pub data ChoiceIndexes {
   id: store.Index<Text>,
   heading: store.Index<Text>,
   bytes: store.Index<Text>,
+  refused: store.Index<Fingerprint>,
 }
 
 ChoiceIndexes is store.Indexes<Digest, StandingChoice> {
@@ -34,6 +37,10 @@ ChoiceIndexes is store.Indexes<Digest, StandingChoice> {
     headings = choice.verdicts.keys()
     @id.add_unique(choice.id)
     @bytes.add_amount("all", choice.wording.size + choice.words.size + headings.sum(it => it.size))
+    if choice.verdicts.any((_, is_accepted) => not is_accepted) {
+      @refused.add(fingerprint(choice.wording))
+    }
+
     for heading in headings { @heading.add(heading) }
   }
 }

@@ -21,3 +21,80 @@ test "a wording may be as long as an article, until they come to 30,000,000 byte
   for n in 0..150 { choices.keep_for("{n}", "{n}".pad_start(99_999, 'w')) }
   expect choices.keep_for("extra", "w".repeat(100)) fails error.Error { status: 409, .. }
 }
+
+// A page's text is drawn from these, and a bar begins the next page.
+table Piece  | written: Str {
+  short      | "a "
+  long       | "aa "
+  capital    | "A "
+  accented   | "â-"
+  combining  | "a\u{302} "
+  full_stop  | "a. "
+  broken     | "a-\n\n"
+  new_page   | "a|"
+  blank_foot | "a\n\n|"
+}
+
+type Pieces = List<Piece> where 1 <= it.size <= 12
+type Small = Int where 0 <= it <= 11
+
+// Where a wording begins, how many more words it has, and whether each of two headings is accepted.
+type Drawn = List<(Small, Small, Bool?, Bool)> where it.size <= 5
+
+fn StandingChoices.refuses(self, passage: Passage, found: Match) -> Bool {
+  @refusals(passage, [Proposal { matches: [found] }]).covers(found)
+}
+
+// The runs of words that a proposal could have.
+fn runs_in(passage: Passage) -> List<(Int, Int)> {
+  var runs = List<(Int, Int)>()
+  for first in 0..passage.words.size {
+    for end in first + 1..=passage.words.size {
+      runs.push((first, end))
+      if passage.gaps.get(end) is some(:blank) { break }
+    }
+  }
+
+  runs
+}
+
+test "a word is refused exactly if it's in a run with a wording that turned its heading down" (
+  pieces: Pieces,
+  drawn: Drawn,
+) {
+  texts = pieces.map(it => it.written).join("").split('|').map(text => copy text)
+  passage = Passage(texts.map(text => Page { number: 1, text }))
+  runs = runs_in(passage)
+  var choices = StandingChoices()
+  for (first, more, one, other) in drawn {
+    if not runs.has((first, first + more + 1)) { continue }
+    wording = passage.wording(first, first + more + 1)
+    var verdicts = Map<Text, Bool>.of_pairs([("other", other)])
+    if one is some(is_accepted) { verdicts["one"] = is_accepted }
+    choices.rows.put(digest(wording), StandingChoice { id: wording, wording, words: "", verdicts })
+  }
+
+  for heading in ["one", "other"] {
+    refused = runs.filter(((first, end)) => {
+      choices.rows.get(digest(passage.wording(first, end)))?.verdicts.get(heading) == some(false)
+    })
+
+    for (first, end) in runs {
+      expect choices.refuses(passage, Match { first, end, heading, phrase: "" })
+        == refused.any(it => it.0 < end and first < it.1)
+    }
+  }
+}
+
+test "a refusal covers its own wording, and not another with the same fingerprint" {
+  var word = "a", twin = "b"
+  for _ in 0..11 { (word, twin) = (word + twin, twin + word) }
+  expect fingerprint(word) == fingerprint(twin)
+
+  var choices = StandingChoices()
+  choices.keep_for("id", word)
+  passage = Passage([Page { number: 1, text: "{twin} {word}" }])
+  first = each(0, 1)
+  expect choices.refuses(passage, Match { first, end: first + 1, heading: "h", phrase: "" })
+    == (first == 1)
+}
