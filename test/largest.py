@@ -57,6 +57,14 @@ with Server() as server:
         server.write(99, page, " ".join(itertools.islice(broken, 11_111)))
     server.call("POST", "/issues/99/release")
 
+    # And here one word is broken over as much white space as an article can have.
+    server.call("PUT", "/issues/100", {"title": "Gwag"}, 201)
+    texts = [short_names[1][:3] + "-"] + ["\n \f" * 340] * 98 + [short_names[1][3:]]
+    pages = [{"number": number, "text": text} for number, text in enumerate(texts, start=1)]
+    spread = server.call("POST", "/issues/100/articles", {"title": "Bwlch", "pages": pages}, 201)
+    [whole] = server.call("GET", f"/articles/{spread['id']}/proposals")["proposals"]
+    assert whole["status"] == "proposed" and whole["pages"] == [1, 100]
+
     server.call("PUT", "/alphabet", {**alphabet, "letters": LETTERS[::-1]}, 204)
     server.call("POST", f"/articles/{last}/withdraw")
     remaining = sorted(set(names) - set(article), reverse=True)
