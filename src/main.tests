@@ -163,6 +163,22 @@ test "a draft has to fit its issue" with scenarios {
   })
 }
 
+fn expect_bad_field(reply: scenarios.Reply, field: Str) {
+  expect reply.status() == 400 and reply.text_at("error") == "bad_request"
+  expect reply.text_at("field") == field
+}
+
+test "a title or a heading can't have a control character, and a page's text can" with scenarios {
+  with_paper(editor => {
+    expect_bad_field(editor.post("/issues/1/articles", draft(1, ["Un"], "Ffair\u{0}")), "title")
+    expect_bad_field(editor.put("/issues/1", `{"title":"Ionawr\n2027"}`), "title")
+    expect_bad_field(editor.post("/headings", place("Y \u{202e}Bala")), "name")
+    expect_bad_field(editor.post("/headings", place_with("Bala", "forms", ["Y\tBala"])), "forms[0]")
+    allowed = draft(1, ["Un\tdau\u{0}"], "Côr “Y Wawr” a'r ŵyn")
+    expect editor.post("/issues/1/articles", allowed).status() == 201
+  })
+}
+
 test "a draft's entries are proposed, and an editor answers its questions" with scenarios {
   with_paper(editor => {
     gwen = volunteer(editor, "gwen")
