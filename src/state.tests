@@ -193,3 +193,12 @@ test "an issue that was released without titles shows no articles, until it's re
   publishing.release(edit state, 1, if each(false, true) { some([]) } else { none })
   expect shown_for_bethel(state) == ["3–5", "Ffair yr ysgol on 3–4", "Oedfa on 5"]
 }
+
+// No route accepts these now, but earlier versions did.
+test "saved titles and headings with control characters are still released and read" {
+  var state = paper_with("bethel", Heading { name: "Bethel\u{202e}", kind: :place })
+  state.issues.put(1, Issue { title: "Ionawr\n2027" })
+  state.articles.add_draft("a", 1, "gwen", "Ffair\u{0}", [Page { number: 3, text: "Bethel" }])
+  publishing.release(edit state, 1, none)
+  expect shown_for_bethel(state) == ["3", "Ffair\u{0} on 3"]
+}
