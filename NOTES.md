@@ -131,6 +131,8 @@
   and each names the first article at fault, as a release's `too_many_matches` does.
 - A release whose body can't be read gets 400, as for `"drafts": null` or an unknown field, so that a
   slip never publishes every draft.
+- A title or a name that was saved with a control character stays, but an edit that sends it back is
+  refused like any other.
 - An editor can remove any member but themselves. The member's articles stay.
 
 **Limits**

@@ -6,6 +6,7 @@ import server/verbs { Verbs }
 import ./access
 import ./articles { Article, Articles, Pages, Status }
 import ./issues { IssueNumber, Title }
+import ./labels
 import ./publishing
 import ./state { database }
 
@@ -40,6 +41,7 @@ fn view(articles: Articles, id: Str) -> ArticleView {
 fn show(_: SignedIn<Text>, id: Str) -> ArticleView { view(database.state().articles, id) }
 
 fn add(caller: SignedIn<Text>, request: Request, number: IssueNumber, draft: Draft) -> Response {
+  labels.check_no_controls("title", draft.title)
   database.write(request, caller, (state, tx) => {
     if not state.issues.has(number) { fail error.not_found() }
     id = tx.new_id()
@@ -49,6 +51,7 @@ fn add(caller: SignedIn<Text>, request: Request, number: IssueNumber, draft: Dra
 }
 
 fn revise(caller: SignedIn<Text>, request: Request, id: Str, draft: Draft) -> Response {
+  labels.check_no_controls("title", draft.title)
   database.write(request, caller, (state, tx) => {
     access.check_may_change(tx, state.articles.get(id))
     state.articles.revise(id, draft.title, draft.pages)

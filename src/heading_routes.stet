@@ -6,6 +6,7 @@ import json { Json }
 import server/http { Request, Response, SignedIn, Staff }
 import server/verbs { Verbs }
 import ./headings { Heading }
+import ./labels
 import ./paging
 import ./publishing { NameInUse, NamesInUse }
 import ./state { database }
@@ -41,7 +42,16 @@ fn show(_: SignedIn<Text>, id: Str) -> HeadingView {
   view(id, error.found(database.state().headings.rows.get(id)))
 }
 
+fn check_names(heading: Heading) {
+  labels.check_no_controls("name", heading.name)
+  if heading.qualifier is some(qualifier) { labels.check_no_controls("qualifier", qualifier) }
+  for at, form in heading.forms { labels.check_no_controls("forms[{at}]", form) }
+  for at, name in heading.see_from { labels.check_no_controls("see_from[{at}]", name) }
+}
+
 fn add(editor: Staff<Text>, request: Request, heading: Heading) -> Response {
+  check_names(heading)
+
   // Readers see this id. The store's own ids have a counter, whose gaps would count the drafts.
   id = codec.hex(Random.bytes(12))
   database.write(request, editor, (state, _) => {
@@ -62,6 +72,7 @@ fn refuse_names(names: List<NameInUse>) -> Response {
 
 fn replace_heading(editor: Staff<Text>, request: Request, id: Str, input: HeadingEdit) -> Response {
   heading = input.heading.value
+  check_names(heading)
   database.write(request, editor, (state, _) => {
     publishing.revise_heading(edit state, id, heading, input.drop_names) catch NamesInUse(in_use) {
       return refuse_names(in_use.names)  // A change that answers with a 409 isn't saved.

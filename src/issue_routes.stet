@@ -5,6 +5,7 @@ import server/http { Request, Response, SignedIn, Staff }
 import server/verbs { Verbs }
 import ./articles { NamedDraft, Status }
 import ./issues { Issue, IssueNumber, Title }
+import ./labels
 import ./paging
 import ./publishing
 import ./questions { QuestionList }
@@ -68,6 +69,7 @@ fn list_questions(
 }
 
 fn save(editor: Staff<Text>, request: Request, number: IssueNumber, input: IssueInput) -> Response {
+  labels.check_no_controls("title", input.title)
   database.write(request, editor, (state, _) => {
     is_new = not state.issues.update(number, issue => { issue.title = input.title })
     if is_new { state.issues.insert(number, Issue { title: input.title }) }
