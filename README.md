@@ -131,6 +131,17 @@ editor was shown all the candidates there. Such a proposal is `decided`, and has
 - There can be 25,000, of 30,000,000 bytes in all. Each counts about twice its words, and 24 bytes for
   each candidate. Past either limit, the answer is 409 `too_many_standing_choices`, and nothing changes.
 
+## Limits of matching
+
+- **Part of a hyphenated name or a web address is `proposed` if the whole has no heading,** as "bont" in
+  "Pen-y-bont" is for Pont, and "bangor" in "www.bangor.ac.uk" is for Bangor. An editor can turn it down
+  at that place, by answering with no headings. If it comes up often, they can add a heading for the
+  whole, which makes it a question, and answer that with a standing choice. A standing refusal of the part
+  alone would turn down every "bont".
+- **Spellings such as "Glyndw^r", and en dashes for hyphens, aren't found,** so they get no entry and no
+  question. An editor can correct the draft, or add that spelling to the heading's `forms`. A form reaches
+  a published article when its issue is released again.
+
 ## How sure it is
 
 The numbers are those of the rules in NOTES.md. The proofs are about calls that return, and take the

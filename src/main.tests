@@ -460,6 +460,29 @@ test "a blank line within a page stops a name only where there's no break" with 
   })
 }
 
+test "part of a hyphenated name or a web address is proposed, until the whole has a heading"
+    with scenarios {
+  with_paper(editor => {
+    for name in ["Pont", "Bangor"] { _ = add_place(editor, name) }
+    article = write(editor, 1, 1, ["Pen-y-bont, www.bangor.ac.uk"])
+    expect proposed(editor, article) == ["proposed: Pont", "proposed: Bangor"]
+
+    for name in ["Pen-y-bont", "bangor.ac.uk"] { _ = add_place(editor, name) }
+    expect proposed(editor, article)
+      == ["question: Pen-y-bont, Pont", "question: Bangor, bangor.ac.uk"]
+  })
+}
+
+test "a spelling with a caret or en dashes is found only once it's a form" with scenarios {
+  with_paper(editor => {
+    (name, typed) = each(("Glyndŵr", "Glyndw^r"), ("Pen-y-bont", "Pen–y–bont"))
+    (id, article) = (add_place(editor, name), write(editor, 1, 1, [typed]))
+    expect proposed(editor, article).is_empty()
+    expect editor.put("/headings/{id}", place_with(name, "forms", [typed])).status() == 200
+    expect proposed(editor, article) == ["proposed: {name}"]
+  })
+}
+
 test "nothing is proposed until both tables are there" with scenarios {
   with_server(() => {
     editor = log_in("eleri")
