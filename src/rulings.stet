@@ -109,13 +109,11 @@ spec fn Review.is_safe(
 
 spec fn Review.may_ask(self, proposal: Proposal, refusals: Refusals) -> Bool {
   (any found in proposal.matches { @verdict(found) is none })
-    and not (not @has_choices()
-      and @doubted.is_empty()
-      and @upheld.is_empty()
-      and proposal.has_one_heading()
-      and every found in proposal.matches {
-        not found.touches_break and not refusals.covers(found)
-      })
+    and (@has_choices()
+      or not @doubted.is_empty()
+      or not @upheld.is_empty()
+      or not proposal.has_one_heading()
+      or any found in proposal.matches { found.touches_break or refusals.covers(found) })
 }
 
 // No standing choice may answer for a word that an editor has chosen about.
