@@ -1,10 +1,11 @@
 # Notes
 
 ## Open questions about the spec
-- **Should a new title be a new revision of a draft?** Here it is, now that readers see titles. Otherwise
-  a volunteer could retitle a draft after an editor had read it, and a release that named that revision
-  would publish a title that the editor never saw, against rules 7 and 9. The cost is that such a release
-  gets `drafts_changed` after even a small correction to a title.
+- **Should a standing refusal reach a name that's broken at its own hyphen?** Here it doesn't, since that's
+  another wording. So with Bangor turned down for "Bangor-is-y-coed", and the longer heading deleted, Bangor
+  is still `proposed` where "Bangor-is-" ends a line and "y-coed" begins the next.
+- **Should a form feed by itself stop a name?** Here it's one line end, so "Prifysgol Bangor" runs over it.
+  With another line end beside it, it makes a blank line, which stops the name.
 
 ## Rules that must always hold
 1. Entries are in the order of the alphabet that the editors supplied, exceptions included.

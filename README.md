@@ -84,6 +84,10 @@ An editor can clear an issue's questions from one list, and answer each wording 
 Editors are volunteers too. The lists of entries, headings, issues, questions and standing choices take
 `limit` and `cursor`, and give `next` if there's more. An error has a code in `error`, and a `message`.
 
+A title, and a heading's name, qualifier, forms and "see" names, can't have the control characters
+U+0000–U+001F, U+007F–U+009F, U+2028–U+202E or U+2066–U+2069. The answer is 400 `bad_request`, with a
+`field` such as `forms[0]`. A page's text may have them, and what's already saved stays.
+
 **The alphabet** has `letters` in order, `variants` that sort as one of them (`"ŵ": "w"`), and
 `exceptions`, where a bar divides what looks like a pair. `ban|gor` is about that word, and `llan|g*`
 is about every word that begins so. **A mutation** has a `name`, and says that the first letter `from`
@@ -116,8 +120,13 @@ publishes every draft that the issue has by then, seen or not. A draft's revisio
 or its pages change, since readers see the title.
 
 **A word that's broken** by a hyphen at the end of a line or a page is read both whole and in its two
-parts, and a part is always a question. A word is joined over one break at most, so Llanfairpwll isn't
-found if it's spread over three lines.
+parts, and a part is always a question. Any white space may lie between the parts, such as blank lines, a
+form feed or an empty page. A word is joined over one break at most, so Llanfairpwll isn't found if it's
+spread over three lines.
+
+**A choice about one place** holds for its words, whatever becomes of the headings and the tables. If they
+come to match a heading in a way that it didn't accept, as when Y Bala was turned down and is renamed
+Bala, they're a question again, even with one candidate.
 
 **A standing choice** answers every proposal with the same wording, in any article, so long as its
 editor was shown all the candidates there. Such a proposal is `decided`, and has the choice's id in
@@ -126,6 +135,9 @@ editor was shown all the candidates there. Such a proposal is `decided`, and has
   by "bont", isn't the wording "Pen-y-bont", and a standing choice about one doesn't answer the other.
 - A choice about one place always comes first. After a draft's pages change, a standing choice that
   would reverse an earlier choice in that draft gives a question instead.
+- A match that shares a word with its wording, for a heading that it turned down, is never just
+  `proposed`. So with "bala" turned down for Bala, "y bala" is a question for the form "Y Bala", until
+  that's answered at its place or by its own wording.
 - It never answers for part of a broken word, and making one there gets 409 `broken_word`.
 - A wording has one, and a newer one replaces it. Entries change only at each issue's next release.
 - There can be 25,000, of 30,000,000 bytes in all. Each counts about twice its words, and 24 bytes for
@@ -152,11 +164,6 @@ A *match* is a place where an article's words could be a heading, and matches th
 *proposal*. A *citation* is one article's pages for one heading. A *line* of the index is a heading's
 entry or a "see" line.
 
-**A gap in rules 2 and 12.** What's proved of a choice at a place holds for a match that begins at the
-word where it began when the editor chose. If a heading is renamed so that it begins at another word,
-as from Y Bala to Bala, a place where it was turned down can be indexed with no question. REVIEWS.md has
-this bug.
-
 **1. Order** (src/alphabet_order.stet)
 - Proved: each letter has its place in the supplied table, and each variant has its letter's. Of two
   lines, the one whose name comes first, word by word and letter by letter, gets the lesser sort key.
@@ -166,13 +173,13 @@ this bug.
 
 **2. Ambiguous words** (src/occurrences.stet, `accepted_in` in src/publishing.stet)
 - Proved: each of a heading's names, forms and "see" names is found wherever an article spells it, as
-  written or under a mutation in the table, with no blank line or empty page inside.
+  written or under a mutation in the table, with no blank line or empty page inside but at a break.
 - Proved: if a word could belong to two headings, it's indexed only as an editor chose, either at that
   place or by a standing choice that knew of both. A match is left out only if an editor turned it down.
 - Proved: a choice is recorded as it was given. It cancels any earlier choice that gave its words to a
   heading that it doesn't accept.
 - Proved: an article doesn't wait once every match is decided. Nor does a new one, unless two headings'
-  matches share a word, or a match begins or ends at a break.
+  matches share a word, a match begins or ends at a break, or rule 17 asks about it.
 - Only tested: dividing text into words, and ignoring their case; finding blank lines and empty pages,
   and that no name runs over one; what a word's first letter is; that nothing else is matched; and that
   the routes save these choices.
@@ -224,9 +231,7 @@ this bug.
 - Proved: a match that begins or ends at a break is accepted only by an editor's choice at that place.
   A name is found even if each of its words is joined over a break, and that counts as a rival under
   rule 2.
-- Only tested: finding the breaks.
-- Not covered: a hyphen that's followed by a blank line, even at a page's bottom. That isn't a break, so
-  "Caer-" there is indexed as Caer with no question.
+- Only tested: finding the breaks, whatever white space is in them.
 - Not covered: a part that an earlier version indexed. It keeps its entry until its issue's next
   release, which waits for a choice about it.
 
@@ -256,9 +261,9 @@ this bug.
   deleting one; that one with no candidates left goes; and the limits.
 
 **12. A choice about one place** (src/review.stet, src/rulings.stet)
-- Proved: once an editor has chosen about a word at one place, standing choices have no say in any
-  proposal with that word, whatever is chosen later. A release follows the choice at that place, but for
-  the gap above.
+- Proved: once an editor has chosen about a word at one place, no standing choice answers a
+  proposal with that word, whatever is chosen later. A release follows the choice for each match that it
+  answered, and rule 16 covers any other.
 - Proved: when a draft's choices are ended, it remembers each heading that they accepted or turned down.
   A standing choice that would reverse one of those makes the proposal a question.
 - Only tested: that changing a draft's pages is what ends its choices.
@@ -280,6 +285,20 @@ this bug.
 - Only tested: the items' order; printing their ranges; that `GET /index` has none; and data from before
   titles were kept. The test makes that by taking the titles out, and the real thing was tried by hand.
 
+**16. Chosen words** (`Review.decide` in src/review.stet, `Review.settled` in src/rulings.stet)
+- Proved: whatever an article's matches now are, a word that an editor chose about in this revision is
+  indexed only under a heading that's recorded as accepted there. A choice records no heading for its words
+  but those that were chosen, and none for any other word.
+- Only tested: that such a word isn't asked about again if its heading was accepted.
+- Not covered: words that earlier versions didn't record. The very first kept only the word at which each
+  match began, so its refusal of "y bala" doesn't hold for "bala" alone. And until there were standing
+  choices, a choice lost the rest of its words when a later one took some. Choosing again mends either.
+
+**17. Standing refusals** (src/refusals.stet, `Review.settled` in src/rulings.stet)
+- Proved: a match that's found to share a word with a wording that was turned down for its heading is
+  indexed only if it was accepted at its place, or by the standing choice for its proposal's own wording.
+- Only tested: finding those wordings in an article, against trying every run of its words.
+
 **Checked on every change too,** which isn't saved if it would break one of these: what's proved of
 rule 7, that a withdrawal is final, that work on a draft shows readers nothing, that only published
 articles are cited, that lines follow citations, and that an article's title joins the index when it's
@@ -290,10 +309,13 @@ only these checks cover rows that got there some other way.
 - Random runs of the whole service agree with a plain model, in each proposal and in the index, through
   names of several words, overlaps, broken words, named drafts, standing choices, edited and deleted
   headings, new titles, new tables and restarts.
+- Each control character is refused in each title and name, on each route that takes one.
 - A release is all or nothing through crashes, disk faults and races, and so is a standing choice.
 - As many standing choices as the limits allow, and the longest. Tried by hand, 10,000 that answer every
   word of a full issue add 0.1 to 0.2 seconds to its release. Each page of an issue's questions
-  reads the whole issue, which took up to 0.4 seconds.
+  reads the whole issue, which took up to 0.4 seconds. Looking for 2,000 refused wordings added 0.05
+  seconds to that. The search grows with how many different lengths they have. In an issue that's nothing
+  but "a", refusals of 100 different runs of "a" took up to 17 seconds, and with 600 the request timed out.
 - A heading that's on 100 pages of each of 200 articles with the longest titles, in ten issues. An entry
   isn't sent in pages. Tried by hand, 100 such issues made a reply of 76 MB in 0.2 seconds, and with 150
   `GET /index/:id` ran into a reader's CPU limit, and got 500.
