@@ -133,6 +133,7 @@ editor was shown all the candidates there. Such a proposal is `decided`, and has
 `standing_choice`. Capitals, accents and mutations count, so "arth" isn't "Arth".
 - Every break in a wording is joined, even at a name's own hyphen. So "Pen-y-" at a line's end, followed
   by "bont", isn't the wording "Pen-y-bont", and a standing choice about one doesn't answer the other.
+  Nor does a standing refusal of one reach the other.
 - A choice about one place always comes first. After a draft's pages change, a standing choice that
   would reverse an earlier choice in that draft gives a question instead.
 - A match that shares a word with its wording, for a heading that it turned down, is never just
@@ -179,7 +180,7 @@ entry or a "see" line.
 - Proved: a choice is recorded as it was given. It cancels any earlier choice that gave its words to a
   heading that it doesn't accept.
 - Proved: an article doesn't wait once every match is decided. Nor does a new one, unless two headings'
-  matches share a word, a match begins or ends at a break, or rule 17 asks about it.
+  matches share a word, a match begins or ends at a break, or rule 15 asks about it.
 - Only tested: dividing text into words, and ignoring their case; finding blank lines and empty pages,
   and that no name runs over one; what a word's first letter is; that nothing else is matched; and that
   the routes save these choices.
@@ -263,29 +264,12 @@ entry or a "see" line.
 **12. A choice about one place** (src/review.stet, src/rulings.stet)
 - Proved: once an editor has chosen about a word at one place, no standing choice answers a
   proposal with that word, whatever is chosen later. A release follows the choice for each match that it
-  answered, and rule 16 covers any other.
+  answered.
 - Proved: when a draft's choices are ended, it remembers each heading that they accepted or turned down.
   A standing choice that would reverse one of those makes the proposal a question.
 - Only tested: that changing a draft's pages is what ends its choices.
 - Not covered: a heading that was accepted before a draft was revised under an earlier version, which
   remembered only those that were turned down.
-
-**13. An issue's questions** (src/questions.stet, `Review.settled` in src/rulings.stet)
-- Proved: given an article's matches, it holds up a release exactly if one of its proposals is ruled a
-  question. The list's first page is empty exactly if its `total` is 0.
-- Only tested: that the list goes through the same articles and matches as a release, and counts each
-  such ruling; its order; and its pages. The model's runs compare it with each release of all drafts.
-
-**14 and 15. An entry's articles** (`find` in src/entries.stet, `release` in src/publishing.stet)
-- Proved: an issue in a heading's entry has as many items as it has articles cited under that heading.
-  Each of those is shown with its title, and ranges that have its cited pages and no others, and nothing
-  else is shown. Together the items have exactly the issue's pages. The one exception is that there are no
-  items if the index lacks one of those titles.
-- Proved: a release leaves the index with the title of each of that issue's published articles.
-- Only tested: the items' order; printing their ranges; that `GET /index` has none; and data from before
-  titles were kept. The test makes that by taking the titles out, and the real thing was tried by hand.
-
-**16. Chosen words** (`Review.decide` in src/review.stet, `Review.settled` in src/rulings.stet)
 - Proved: whatever an article's matches now are, a word that an editor chose about in this revision is
   indexed only under a heading that's recorded as accepted there. A choice records no heading for its words
   but those that were chosen, and none for any other word.
@@ -294,7 +278,22 @@ entry or a "see" line.
   match began, so its refusal of "y bala" doesn't hold for "bala" alone. And until there were standing
   choices, a choice lost the rest of its words when a later one took some. Choosing again mends either.
 
-**17. Standing refusals** (src/refusals.stet, `Review.settled` in src/rulings.stet)
+**13. An issue's questions** (src/questions.stet, `Review.settled` in src/rulings.stet)
+- Proved: given an article's matches, it holds up a release exactly if one of its proposals is ruled a
+  question. The list's first page is empty exactly if its `total` is 0.
+- Only tested: that the list goes through the same articles and matches as a release, and counts each
+  such ruling; its order; and its pages. The model's runs compare it with each release of all drafts.
+
+**14. An entry's articles** (`find` in src/entries.stet, `release` in src/publishing.stet)
+- Proved: an issue in a heading's entry has as many items as it has articles cited under that heading.
+  Each of those is shown with its title, and ranges that have its cited pages and no others, and nothing
+  else is shown. Together the items have exactly the issue's pages. The one exception is that there are no
+  items if the index lacks one of those titles.
+- Proved: a release leaves the index with the title of each of that issue's published articles.
+- Only tested: the items' order; printing their ranges; that `GET /index` has none; and data from before
+  titles were kept. The test makes that by taking the titles out, and the real thing was tried by hand.
+
+**15. Standing refusals** (src/refusals.stet, `Review.settled` in src/rulings.stet)
 - Proved: a match that's found to share a word with a wording that was turned down for its heading is
   indexed only if it was accepted at its place, or by the standing choice for its proposal's own wording.
 - Only tested: finding those wordings in an article, against trying every run of its words.
