@@ -1,5 +1,5 @@
-// The requests that the server's tests make most often.
-import json
+// The requests that the server's tests share, and how they read the replies.
+import json { Json }
 import server/scenarios { TestClient, anonymous, as_user }
 import ./articles
 import ./entries
@@ -50,9 +50,48 @@ pub fn write(
   member.post("/issues/{issue}/articles", draft(first, texts, title)).text_at("id")
 }
 
+// These are written out here, so that a test notices if the server renames a field.
+pub data ShownCandidate { name: Text, is_accepted: Bool }
+
+pub data ShownProposal {
+  id: Text,
+  status: Text,
+  words: Text,
+  pages: List<Int>,
+  candidates: List<ShownCandidate>,
+  standing_choice: Text?,
+}
+
+data ShownProposals is Json { proposals: List<ShownProposal> }
+
+pub fn proposals(member: TestClient, article: Str) -> List<ShownProposal> {
+  body = member.get("/articles/{article}/proposals").body
+  shown = json.try_decode<ShownProposals>(body) else panic("the reply is a list of proposals")
+  shown.proposals
+}
+
+// Each proposal's status and candidates, as in "question: Caer, Caernarfon".
+pub fn proposed(member: TestClient, article: Str) -> List<Text> {
+  proposals(member, article).map(proposal => {
+    "{proposal.status}: {proposal.candidates.map(it => it.name).join(", ")}"
+  })
+}
+
+// Each proposal's status, or the id of the standing choice that decided it.
+pub fn answers(member: TestClient, article: Str) -> List<Text> {
+  proposals(member, article).map(proposal => {
+    expect proposal.standing_choice is none or proposal.status == "decided"
+    proposal.standing_choice else proposal.status
+  })
+}
+
 pub fn proposal_path(member: TestClient, article: Str, position: Int) -> Text {
-  id = member.get("/articles/{article}/proposals").text_at("proposals.{position}.id")
-  "/articles/{article}/proposals/{id}"
+  "/articles/{article}/proposals/{proposals(member, article)[position].id}"
+}
+
+// The path at which to answer the first question in this page of an issue's list.
+pub fn first_question(page: scenarios.Reply) -> Text {
+  "/articles/{page.text_at("questions.0.article.id")}/proposals/{page.text_at("questions.0.id")}"
 }
 
 pub fn choice(headings: [Text]) -> Text { json.object().put("headings", headings).finish() }
@@ -86,6 +125,13 @@ pub fn kept_choices(member: TestClient, path: Str = "/standing-choices?limit=100
 
 pub fn release(editor: TestClient, issue: Int) {
   expect editor.post("/issues/{issue}/release", "").status() == 200
+}
+
+// Tries to release all the issue's drafts, which has to wait for a question in this article.
+pub fn expect_held_up(editor: TestClient, issue: Int, article: Str) {
+  reply = editor.post("/issues/{issue}/release", "")
+  expect reply.status() == 409 and reply.text_at("error") == "open_questions"
+  expect reply.text_at("field") == "articles.{article}"
 }
 
 // The body of a release that names these drafts, each by its id and its revision.
@@ -128,4 +174,14 @@ pub fn printed(path: Str = "/index") -> List<Text> {
       parts.join("; ")
     }
   })
+}
+
+// The names that a reader's search finds, as in "Caer | Conwy".
+pub fn names_found(query: Str) -> Text {
+  printed("/index?{query}").map(line => line.cut(';').0).join(" | ")
+}
+
+pub fn expect_bad_field(reply: scenarios.Reply, field: Str) {
+  expect reply.status() == 400 and reply.text_at("error") == "bad_request"
+  expect reply.text_at("field") == field
 }

@@ -6,17 +6,15 @@ import server/request_search
 import server/scenarios { TestClient, anonymous, as_user, kill, start }
 import server/two_worlds
 import ./client {
-  add_member, add_place, choice, choose, choose_for_good, draft, dropping_names, kept_choices,
-  log_in, naming, place, place_with, printed, proposal_path, release, standing_choice, titles,
-  volunteer, withdraw, write,
+  add_member, add_place, answers, expect_bad_field, expect_held_up, first_question, names_found,
+  proposals, proposed, choice, choose, choose_for_good, draft, dropping_names, kept_choices, log_in,
+  naming, place, place_with, printed, proposal_path, release, standing_choice, titles, volunteer,
+  withdraw, write,
 }
 import ./model { Gap, Model, Named, Phrase, Step, Steps, Story }
 import ./model_index { Order, Slot }
+import ./scenes/paper { set_up_paper, with_paper, with_server }
 import ./welsh
-
-fn with_server(scene: fn()) {
-  scenarios.run(main, settings: ["EDITOR_NAME=eleri", "EDITOR_PASSWORD=cyfrinair eleri"], scene)
-}
 
 test "an editor opens an issue, which outlasts a crash" with scenarios {
   with_server(() => {
@@ -118,18 +116,6 @@ test "a heading refers only to other headings that exist" with scenarios {
   })
 }
 
-// Gives the paper the sample tables and issues 1 and 2, and returns its editor.
-fn set_up_paper() -> TestClient {
-  editor = log_in("eleri")
-  expect editor.put("/alphabet", welsh.alphabet_json()).status() == 204
-  expect editor.put("/mutations", welsh.mutations_json()).status() == 204
-  expect editor.put("/issues/1", `{"title":"Ionawr"}`).status() == 201
-  expect editor.put("/issues/2", `{"title":"Chwefror"}`).status() == 201
-  editor
-}
-
-fn with_paper(scene: fn(TestClient)) { with_server(() => scene(set_up_paper())) }
-
 test "the team reads every draft, and only its writer or an editor changes it" with scenarios {
   with_paper(editor => {
     (gwen, huw) = (volunteer(editor, "gwen"), volunteer(editor, "huw"))
@@ -161,11 +147,6 @@ test "a draft has to fit its issue" with scenarios {
     expect editor.post("/issues/1/articles", draft(1, ["a"])).text_at("error") == "issue_full"
     expect editor.put("/articles/{empty}", draft(1, ["a"])).text_at("error") == "issue_full"
   })
-}
-
-fn expect_bad_field(reply: scenarios.Reply, field: Str) {
-  expect reply.status() == 400 and reply.text_at("error") == "bad_request"
-  expect reply.text_at("field") == field
 }
 
 test "a title or a heading can't have a control character, and a page's text can" with scenarios {
@@ -290,33 +271,12 @@ test "a name that's edited to run into another heading's word is asked about aga
     choose(editor, article, 0, [glan])
     choose(editor, article, 1, [conwy])
     expect editor.put("/headings/{glan}", place("Glan Conwy")).status() == 200
-    expect editor.post("/issues/1/release", "").text_at("error") == "open_questions"
+    expect_held_up(editor, 1, article)
 
     choose(editor, article, 0, [glan])
     release(editor, 1)
     expect printed() == ["Glan Conwy; 1: 3"]
   })
-}
-
-// What the team is shown of each proposal, as in "question: Caer, Caernarfon".
-fn proposed(member: TestClient, article: Str) -> List<Text> {
-  reply = member.get("/articles/{article}/proposals")
-  List.filled_by(reply.int_at("proposals.size"), at => {
-    names = List.filled_by(reply.int_at("proposals.{at}.candidates.size"), which => {
-      reply.text_at("proposals.{at}.candidates.{which}.name")
-    })
-
-    "{reply.text_at("proposals.{at}.status")}: {names.join(", ")}"
-  })
-}
-
-fn words_of(member: TestClient, article: Str, position: Int) -> Text {
-  member.get("/articles/{article}/proposals").text_at("proposals.{position}.words")
-}
-
-fn expect_held_up(editor: TestClient, issue: Int) {
-  refused = editor.post("/issues/{issue}/release", "")
-  expect refused.status() == 409 and refused.text_at("error") == "open_questions"
 }
 
 test "words that were turned down are asked about when their heading loses its first word"
@@ -328,8 +288,8 @@ test "words that were turned down are asked about when their heading loses its f
     release(editor, 1)
     expect editor.put("/headings/{bala}", place("Bala")).status() == 200
     expect proposed(editor, article) == ["question: Bala"]
-      and words_of(editor, article, 0) == "bala"
-    expect_held_up(editor, 1)
+      and proposals(editor, article)[0].words == "bala"
+    expect_held_up(editor, 1, article)
     expect printed().is_empty()
 
     choose(editor, article, 0, [])
@@ -345,7 +305,7 @@ test "a word that was turned down is asked about when its heading gains a first 
     choose(editor, article, 0, [])
     expect editor.put("/headings/{rhyl}", place("Y Rhyl")).status() == 200
     expect proposed(editor, article) == ["question: Y Rhyl"]
-    expect words_of(editor, article, 0) == "Y Rhyl"
+    expect proposals(editor, article)[0].words == "Y Rhyl"
 
     choose(editor, article, 0, [rhyl])
     release(editor, 1)
@@ -391,7 +351,7 @@ test "a name stops at a blank line at a page's top or bottom, and at an empty pa
 
     article = write(editor, 1, 1, ["Ysgol\n", "Bethel"])
     expect proposed(editor, article) == ["proposed: Ysgol Bethel"]
-    expect editor.get("/articles/{article}/proposals").json_at("proposals.0.pages") == "[1,2]"
+    expect proposals(editor, article)[0].pages == [1, 2]
   })
 }
 
@@ -402,7 +362,7 @@ test "a word that's broken over a line is a question between its part and its wh
     whole = add_place(editor, "Caernarfon")
     article = write(editor, 1, 3, ["i Gaer{each("-\n", "\u{ad}\n", "-\r\n")}narfon"])
     expect proposed(editor, article) == ["question: Caer, Caernarfon"]
-    expect editor.post("/issues/1/release", "").text_at("error") == "open_questions"
+    expect_held_up(editor, 1, article)
 
     choose(editor, article, 0, [whole])
     release(editor, 1)
@@ -443,7 +403,7 @@ test "blank lines, a form feed or an empty page don't stop a break between pages
       each(("\n\u{c}|", "1–2"), ("\n\n|", "1–2"), ("|\n\n", "1–2"), ("\n\u{c}||", "1, 3"))
     article = write(editor, 1, 1, "Aeth y bws i Gaer-{between}gybi ddoe.".split('|').list())
     expect proposed(editor, article) == ["question: Caer, Caergybi"]
-    expect_held_up(editor, 1)
+    expect_held_up(editor, 1, article)
 
     choose(editor, article, 0, [whole])
     release(editor, 1)
@@ -548,8 +508,7 @@ test "an open question holds up the whole release" with scenarios {
     (llan, glan) = (add_place(editor, "Llan"), add_place(editor, "Glan"))
     _ = write(editor, 1, 1, ["Llan"])
     article = write(editor, 1, 3, ["ar Lan"])
-    refused = editor.post("/issues/1/release", "")
-    expect refused.text_at("error") == "open_questions" and refused.contains(article)
+    expect_held_up(editor, 1, article)
     expect printed().is_empty() and editor.get("/issues/1").json_at("is_released") == "false"
 
     choose(editor, article, 0, [llan])
@@ -913,17 +872,6 @@ test "part of a broken word takes no standing choice, and makes none" with scena
   })
 }
 
-// Each proposal's status, or the id of the standing choice that decided it.
-fn answers(member: TestClient, article: Str) -> List<Text> {
-  reply = json.parse(member.get("/articles/{article}/proposals").body)
-  reply.at("proposals").items().map(proposal => {
-    status = proposal.at("status").text()
-    id = proposal.at("standing_choice").opt_text() else return status
-    expect status == "decided"
-    id
-  })
-}
-
 test "a standing choice answers its wording in every article and issue" with scenarios {
   with_paper(editor => {
     school = add_place(editor, "Ysgol Bethel")
@@ -1010,13 +958,11 @@ test "a new candidate brings the question back, and a deleted one drops out" wit
     lan = add_place(editor, "Lan")
     expect printed() == ["Llan; 1: 1–2"] and answers(editor, article) == ["question", "question"]
     expect editor.get("/issues/1/questions").int_at("total") == 2
-    expect editor.post("/issues/1/release", "").text_at("error") == "open_questions"
+    expect_held_up(editor, 1, article)
 
     for heading in [lan, llan] { expect editor.delete("/headings/{heading}").status() == 204 }
     expect answers(editor, article) == ["decided", id]
-    expect editor.get("/articles/{article}/proposals")
-        .json_at("proposals.1.candidates.0.is_accepted")
-      == "false"
+    expect not proposals(editor, article)[1].candidates[0].is_accepted
     release(editor, 1)
     expect printed().is_empty()
     expect editor.delete("/headings/{glan}").status() == 204
@@ -1044,7 +990,7 @@ test "standing choices answer a revised draft, unless that would reverse an edit
     choose(editor, second, 1, [garth])
     expect gwen.put("/articles/{second}", draft(2, ["o Lan, arth fawr"])).status() == 200
     expect answers(editor, second) == ["question", "question"]
-    expect editor.post("/issues/1/release", "").text_at("error") == "open_questions"
+    expect_held_up(editor, 1, second)
   })
 }
 
@@ -1058,16 +1004,16 @@ test "a standing refusal is asked about where a new form takes in its wording" w
 
     expect editor.put("/headings/{bala}", place_with("Bala", "forms", ["Y Bala"])).status() == 200
     expect answers(editor, article) == ["question", "proposed"]
-    expect words_of(editor, article, 0) == "y bala" and words_of(editor, article, 1) == "Bala"
-    expect_held_up(editor, 2)
+    expect proposals(editor, article)[0].words == "y bala"
+      and proposals(editor, article)[1].words == "Bala"
+    expect_held_up(editor, 2, article)
 
     id = choose_for_good(editor, article, 0, [])
     release(editor, 2)
     expect printed() == ["Bala; 2: 2"]
     later = write(editor, 1, 1, ["wrth y bala"])
     expect answers(editor, later) == [id]
-    expect editor.get("/articles/{later}/proposals").json_at("proposals.0.candidates.0.is_accepted")
-      == "false"
+    expect not proposals(editor, later)[0].candidates[0].is_accepted
   })
 }
 
@@ -1095,11 +1041,6 @@ test "a standing refusal is asked about once the longer heading that was chosen 
     release(editor, 2)
     expect printed() == ["Bangor; 2: 1–2"]
   })
-}
-
-// The path at which to answer the first question in this page of an issue's list.
-fn first_question(page: scenarios.Reply) -> Text {
-  "/articles/{page.text_at("questions.0.article.id")}/proposals/{page.text_at("questions.0.id")}"
 }
 
 test "an issue lists the questions in its drafts and published articles, for the team"
@@ -1181,10 +1122,6 @@ test "a new title leaves a draft's choices and questions as they were" with scen
     expect editor.put(first_question(first), choice([llan])).status() == 200
     expect answers(editor, article) == ["decided", "decided", "question"]
   })
-}
-
-fn names_found(query: Str) -> Text {
-  printed("/index?{query}").map(line => line.cut(';').0).join(" | ")
 }
 
 test "a search knows mutations, accents and pairs of letters" with scenarios {
