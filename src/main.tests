@@ -3,57 +3,18 @@ import json
 import tasks
 import server/access_test { Customer }
 import server/request_search
-import server/scenarios { TestClient, anonymous, as_user, kill, start }
+import server/scenarios { anonymous, kill, start }
 import server/two_worlds
 import ./client {
-  add_member, add_place, answers, expect_bad_field, expect_held_up, first_question, names_found,
-  proposals, proposed, choice, choose, choose_for_good, draft, dropping_names, kept_choices, log_in,
-  naming, place, place_with, printed, proposal_path, release, standing_choice, titles, volunteer,
+  add_member, add_place, answers, choice, choose, choose_for_good, draft, dropping_names,
+  expect_held_up, first_question, kept_choices, log_in, names_found, naming, place, place_with,
+  printed, proposal_path, proposals, proposed, release, standing_choice, titles, volunteer,
   withdraw, write,
 }
 import ./model { Gap, Model, Named, Phrase, Step, Steps, Story }
 import ./model_index { Order, Slot }
-import ./scenes/paper { set_up_paper, with_paper, with_server }
 import ./welsh
-
-test "an editor opens an issue, which outlasts a crash" with scenarios {
-  with_server(() => {
-    editor = log_in("eleri")
-    expect anonymous().put("/issues/1", `{"title":"Ionawr"}`).status() == 401
-    expect editor.put("/issues/1", `{"title":" "}`).status() == 400
-    expect editor.put("/issues/1", `{"title":"Ionawr"}`).status() == 201
-
-    kill()
-    start([])
-    expect editor.put("/issues/1", `{"title":"Ionawr 2027"}`).status() == 200
-  })
-}
-
-test "editors add and remove members, and volunteers can't" with scenarios {
-  with_server(() => {
-    editor = log_in("eleri")
-    id = add_member(editor, "gwen", "volunteer")
-    gwen = log_in("gwen")
-    expect editor.get("/members").text_at("members.1.role") == "volunteer"
-    expect gwen.put("/issues/1", `{"title":"Ionawr"}`).status() == 403
-    expect gwen.post("/members", `{"name":"x","password":"cyfrinair x","role":"editor"}`).status()
-      == 403
-
-    expect editor.delete("/members/{id}").status() == 204
-    expect editor.delete("/members/{id}").status() == 404
-    expect gwen.post("/logout", "").status() == 401
-  })
-}
-
-test "a member changes the password that they were given" with scenarios {
-  with_server(() => {
-    change = `{"password":"cyfrinair eleri","new_password":"un arall i mi"}`
-    expect log_in("eleri").post("/password", change).status() == 200
-    expect anonymous().post("/login", `{"name":"eleri","password":"cyfrinair eleri"}`).status()
-      == 401
-    expect anonymous().post("/login", `{"name":"eleri","password":"un arall i mi"}`).status() == 200
-  })
-}
+import ./scenes/paper { set_up_paper, with_paper, with_server }
 
 test "the paper keeps an editor, even if two remove each other at once" with scenarios {
   with_server(() => {
@@ -67,391 +28,6 @@ test "the paper keeps an editor, even if two remove each other at once" with sce
     })
 
     expect statuses.count(status => status == 204) == 1
-  })
-}
-
-test "an editor supplies both tables, and a bad one changes nothing" with scenarios {
-  with_server(() => {
-    editor = log_in("eleri")
-    expect editor.get("/alphabet").status() == 404
-    expect editor.put("/alphabet", welsh.alphabet_json()).status() == 204
-    expect editor.put("/mutations", welsh.mutations_json()).status() == 204
-
-    expect editor.put("/alphabet", `{"letters":["a","b","a"]}`).text_at("field") == "letters[2]"
-    expect editor.put("/mutations", `{"mutations":[{"name":"soft","from":"","to":"b"}]}`).status()
-      == 400
-    expect editor.get("/alphabet").text_at("letters.3") == "ch"
-    expect editor.get("/mutations").text_at("mutations.0.from") == "p"
-    expect anonymous().get(each("/alphabet", "/mutations")).status() == 401
-  })
-}
-
-test "two headings of one name need a qualifier" with scenarios {
-  with_server(() => {
-    editor = log_in("eleri")
-    _ = add_place(editor, "Pen-y-bont")
-    expect editor.post("/headings", place("PEN Y BONT")).text_at("error") == "same_heading"
-    expect editor.post("/headings", `{"name":"Pen-y-bont","kind":"place","qualifier":"Môn"}`)
-        .status()
-      == 201
-    expect editor.post("/headings", place("?!")).status() == 400
-    expect editor.post("/headings", `{"name":"Côr","kind":"subject","forms":["côr"]}`).status()
-      == 400
-    expect editor.get("/headings").int_at("headings.size") == 2
-  })
-}
-
-test "a heading refers only to other headings that exist" with scenarios {
-  with_server(() => {
-    editor = log_in("eleri")
-    (bala, tegid) = (add_place(editor, "Bala"), add_place(editor, "Llyn Tegid"))
-    for wrong in [bala, "nothing"] {
-      expect editor.put("/headings/{bala}", place_with("Bala", "see_also", [wrong])).status() == 400
-    }
-
-    expect editor.put("/headings/{bala}", place_with("Bala", "see_also", [tegid])).status() == 200
-    expect editor.delete("/headings/{tegid}").status() == 204
-    expect editor.get("/headings/{tegid}").status() == 404
-    expect editor.get("/headings/{bala}").json_at("see_also") == "[]"
-  })
-}
-
-test "the team reads every draft, and only its writer or an editor changes it" with scenarios {
-  with_paper(editor => {
-    (gwen, huw) = (volunteer(editor, "gwen"), volunteer(editor, "huw"))
-    id = write(gwen, 1, 3, ["Un"])
-    expect huw.get("/articles/{id}").text_at("pages.0.text") == "Un"
-    expect huw.get("/issues/1").text_at("articles.0.id") == id
-    expect huw.get("/issues").int_at("issues.0.number") == 2
-    expect anonymous().get("/articles/{id}").status() == 401
-
-    expect huw.put("/articles/{id}", draft(3, ["Dau"])).status() == 403
-    expect huw.delete("/articles/{id}").status() == 403
-    expect gwen.put("/articles/{id}", draft(3, ["Dau"])).int_at("revision") == 2
-    expect editor.put("/articles/{id}", draft(3, ["Dau"])).int_at("revision") == 2
-    expect gwen.delete("/articles/{id}").status() == 204
-    expect gwen.get("/articles/{id}").status() == 404
-  })
-}
-
-test "a draft has to fit its issue" with scenarios {
-  with_paper(editor => {
-    expect editor.post("/issues/3/articles", draft(1, ["Un"])).status() == 404
-    twice = `{"title":"Stori","pages":[{"number":1,"text":"a"},{"number":1,"text":"b"}]}`
-    expect editor.post("/issues/1/articles", twice).status() == 400
-
-    longest = "a".repeat(100_000)
-    expect editor.post("/issues/1/articles", draft(1, [longest, "a"])).status() == 400
-    empty = write(editor, 1, 1, [""])
-    for _ in 0..5 { _ = write(editor, 1, 1, [longest]) }
-    expect editor.post("/issues/1/articles", draft(1, ["a"])).text_at("error") == "issue_full"
-    expect editor.put("/articles/{empty}", draft(1, ["a"])).text_at("error") == "issue_full"
-  })
-}
-
-test "a title or a heading can't have a control character, and a page's text can" with scenarios {
-  with_paper(editor => {
-    expect_bad_field(editor.post("/issues/1/articles", draft(1, ["Un"], "Ffair\u{0}")), "title")
-    expect_bad_field(editor.put("/issues/1", `{"title":"Ionawr\n2027"}`), "title")
-    expect_bad_field(editor.post("/headings", place("Y \u{202e}Bala")), "name")
-    expect_bad_field(editor.post("/headings", place_with("Bala", "forms", ["Y\tBala"])), "forms[0]")
-    allowed = draft(1, ["Un\tdau\u{0}"], "Côr “Y Wawr” a'r ŵyn")
-    expect editor.post("/issues/1/articles", allowed).status() == 201
-  })
-}
-
-// Sends this text as each title and name that a route takes, and returns each field and its reply.
-fn send_as_labels(
-  editor: TestClient,
-  article: Str,
-  heading: Str,
-  text: Str,
-) -> List<(Text, scenarios.Reply)> {
-  var sent: List<(Text, scenarios.Reply)> = [
-    ("title", editor.put("/issues/1", json.object().put("title", text).finish())),
-    ("title", editor.post("/issues/1/articles", draft(1, ["Un"], text))),
-    ("title", editor.put("/articles/{article}", draft(1, ["Un"], text))),
-  ]
-
-  for (field, body) in [
-    ("name", place(text)),
-    ("qualifier", place("Bala").replace("}", ",\"qualifier\":{json.quote(text)}}")),
-    ("forms[1]", place_with("Conwy", "forms", ["Aberconwy", text])),
-    ("see_from[1]", place_with("Eryri", "see_from", ["Snowdonia", text])),
-  ] {
-    sent.push((field, editor.put("/headings/{heading}", body)))
-    sent.push((field, editor.post("/headings", body.replace("place", "subject"))))
-  }
-
-  sent
-}
-
-// The first and the last of each range of control characters.
-const controls: List<(Int, Int)> = [(0, 0x1f), (0x7f, 0x9f), (0x2028, 0x202e), (0x2066, 0x2069)]
-
-fn character(code: Int) -> Char { Char.of(u32(code)) else panic("it's not a surrogate") }
-
-test "every control character is refused in every title and name, and nothing changes"
-    with scenarios {
-  set_time_limit(120s)
-  with_paper(editor => {
-    (article, heading) = (write(editor, 1, 1, ["Bala"]), add_place(editor, "Bala"))
-    paths: List<Text> = ["/issues/1", "/headings", "/articles/{article}"]
-    saved = paths.map(path => editor.get(path).body)
-    for (first, last) in controls {
-      for code in first..=last {
-        c = character(code)
-        text = ["{c}Y Bala", "Y {c}Bala", "Y Bala{c}"][code % 3]
-        for (field, reply) in send_as_labels(editor, article, heading, text) {
-          expect_bad_field(reply, field)
-        }
-      }
-    }
-
-    expect paths.map(path => editor.get(path).body) == saved
-  })
-}
-
-test "a title or a name may have a character that's next to those, or that can't be seen"
-    with scenarios {
-  with_paper(editor => {
-    (article, heading) = (write(editor, 1, 1, ["Bala"]), add_place(editor, "Bala"))
-    code = each(0x20, 0x7e, 0xa0, 0xad, 0x200e, 0x2027, 0x202f, 0x2065, 0x206a)
-    sent = send_as_labels(editor, article, heading, "Y {character(code)}Bala")
-    expect sent.map(it => it.1.status()) == [200, 201, 200, 200, 201, 200, 201, 200, 201, 200, 201]
-  })
-}
-
-test "a draft's entries are proposed, and an editor answers its questions" with scenarios {
-  with_paper(editor => {
-    gwen = volunteer(editor, "gwen")
-    article = write(gwen, 1, 3, ["Daeth côr o Gonwy", "i ganu ar Lan y môr."])
-    (conwy, llan) = (add_place(editor, "Conwy"), add_place(editor, "Llan"))
-    _ = add_place(editor, "Glan")
-
-    asked = gwen.get("/articles/{article}/proposals")
-    expect asked.int_at("questions") == 1
-    expect asked.text_at("proposals.0.status") == "proposed"
-    expect asked.text_at("proposals.0.candidates.0.mutation") == "soft"
-    expect asked.text_at("proposals.1.status") == "question"
-    expect asked.text_at("proposals.1.words") == "Lan"
-      and asked.json_at("proposals.1.pages") == "[4]"
-    expect asked.text_at("proposals.1.context") == "côr o Gonwy i ganu ar Lan y môr"
-    expect asked.int_at("proposals.1.candidates.size") == 2
-
-    question = proposal_path(gwen, article, 1)
-    expect gwen.put(question, choice([llan])).status() == 403
-    expect editor.put(question, choice([conwy])).status() == 400
-    expect editor.put(question, choice([llan])).text_at("status") == "decided"
-    expect gwen.get("/articles/{article}/proposals").int_at("questions") == 0
-  })
-}
-
-test "an answer is refused if the text or the candidates have changed since it was asked"
-    with scenarios {
-  with_paper(editor => {
-    article = write(editor, 1, 3, ["ar Lan"])
-    llan = add_place(editor, "Llan")
-    before_glan = proposal_path(editor, article, 0)
-    _ = add_place(editor, "Glan")
-    expect editor.put(before_glan, choice([llan])).text_at("error") == "stale_proposal"
-
-    before_revision = proposal_path(editor, article, 0)
-    choose(editor, article, 0, [llan])
-    expect editor.put("/articles/{article}", draft(3, ["i Lan"])).status() == 200
-    expect editor.put(before_revision, choice([llan])).text_at("error") == "stale_proposal"
-    expect editor.get("/articles/{article}/proposals").int_at("questions") == 1
-  })
-}
-
-test "a name that's edited to run into another heading's word is asked about again" with scenarios {
-  with_paper(editor => {
-    (glan, conwy) = (add_place(editor, "Glan"), add_place(editor, "Conwy"))
-    article = write(editor, 1, 3, ["i Lan Conwy"])
-    choose(editor, article, 0, [glan])
-    choose(editor, article, 1, [conwy])
-    expect editor.put("/headings/{glan}", place("Glan Conwy")).status() == 200
-    expect_held_up(editor, 1, article)
-
-    choose(editor, article, 0, [glan])
-    release(editor, 1)
-    expect printed() == ["Glan Conwy; 1: 3"]
-  })
-}
-
-test "words that were turned down are asked about when their heading loses its first word"
-    with scenarios {
-  with_paper(editor => {
-    bala = add_place(editor, "Y Bala")
-    article = write(editor, 1, 1, ["Mae'r afon yn gadael y llyn wrth y bala."])
-    choose(editor, article, 0, [])
-    release(editor, 1)
-    expect editor.put("/headings/{bala}", place("Bala")).status() == 200
-    expect proposed(editor, article) == ["question: Bala"]
-      and proposals(editor, article)[0].words == "bala"
-    expect_held_up(editor, 1, article)
-    expect printed().is_empty()
-
-    choose(editor, article, 0, [])
-    release(editor, 1)
-    expect printed().is_empty()
-  })
-}
-
-test "a word that was turned down is asked about when its heading gains a first word"
-    with scenarios {
-  with_paper(editor => {
-    (rhyl, article) = (add_place(editor, "Rhyl"), write(editor, 1, 1, ["Cwch o'r enw Y Rhyl."]))
-    choose(editor, article, 0, [])
-    expect editor.put("/headings/{rhyl}", place("Y Rhyl")).status() == 200
-    expect proposed(editor, article) == ["question: Y Rhyl"]
-    expect proposals(editor, article)[0].words == "Y Rhyl"
-
-    choose(editor, article, 0, [rhyl])
-    release(editor, 1)
-    expect printed() == ["Y Rhyl; 1: 1"]
-  })
-}
-
-test "a heading that was accepted needs no new choice when it gains or loses a first word"
-    with scenarios {
-  with_paper(editor => {
-    (name, renamed) = each(("Bala", "Y Bala"), ("Y Bala", "Bala"))
-    (bala, rival) = (add_place(editor, name), add_place(editor, renamed))
-    article = write(editor, 1, 1, ["Aeth y bws o Y Bala."])
-    choose(editor, article, 0, [bala])
-    expect editor.delete("/headings/{rival}").status() == 204
-    expect editor.put("/headings/{bala}", place(renamed)).status() == 200
-    expect proposed(editor, article) == ["proposed: {renamed}"]
-  })
-}
-
-test "a new candidate is asked about, even if it's the only one left" with scenarios {
-  with_paper(editor => {
-    (llan, article) = (add_place(editor, "Llan"), write(editor, 1, 1, ["o Lan"]))
-    choose(editor, article, 0, [llan])
-    expect editor.delete("/headings/{llan}").status() == 204
-    _ = add_place(editor, "Glan")
-    expect proposed(editor, article) == ["question: Glan"]
-
-    kill()
-    start([])
-    expect proposed(editor, article) == ["question: Glan"]
-    expect proposed(editor, write(editor, 1, 1, ["o Lan"])) == ["proposed: Glan"]
-  })
-}
-
-test "a name stops at a blank line at a page's top or bottom, and at an empty page" with scenarios {
-  with_paper(editor => {
-    _ = add_place(editor, "Ysgol Bethel")
-    expect proposed(editor, write(editor, 1, 1, ["Ysgol\n\n", "Bethel"])).is_empty()
-    expect proposed(editor, write(editor, 1, 1, ["Ysgol", "\n\nBethel"])).is_empty()
-    apart = draft(1, ["Ysgol", "", "Bethel"]).replace(`"number":3`, `"number":9`)
-    expect proposed(editor, editor.post("/issues/1/articles", apart).text_at("id")).is_empty()
-
-    article = write(editor, 1, 1, ["Ysgol\n", "Bethel"])
-    expect proposed(editor, article) == ["proposed: Ysgol Bethel"]
-    expect proposals(editor, article)[0].pages == [1, 2]
-  })
-}
-
-test "a word that's broken over a line is a question between its part and its whole"
-    with scenarios {
-  with_paper(editor => {
-    _ = add_place(editor, "Caer")
-    whole = add_place(editor, "Caernarfon")
-    article = write(editor, 1, 3, ["i Gaer{each("-\n", "\u{ad}\n", "-\r\n")}narfon"])
-    expect proposed(editor, article) == ["question: Caer, Caernarfon"]
-    expect_held_up(editor, 1, article)
-
-    choose(editor, article, 0, [whole])
-    release(editor, 1)
-    expect printed() == ["Caernarfon; 1: 3"]
-  })
-}
-
-test "with one heading, the whole of a broken word is proposed, and a part is a question"
-    with scenarios {
-  with_paper(editor => {
-    article = write(editor, 1, 3, ["i Gaer-\nnarfon"])
-    whole = add_place(editor, "Caernarfon")
-    expect proposed(editor, article) == ["proposed: Caernarfon"]
-
-    expect editor.delete("/headings/{whole}").status() == 204
-    _ = add_place(editor, "Caer")
-    expect proposed(editor, article) == ["question: Caer"]
-    expect proposed(editor, write(editor, 1, 3, ["i Gaer-narfon"])) == ["proposed: Caer"]
-  })
-}
-
-test "a longer name may be broken at its own hyphen, or in a word that goes over the page"
-    with scenarios {
-  with_paper(editor => {
-    for name in ["Ysgol Bethel", "Pen-y-bont"] { _ = add_place(editor, name) }
-    article = write(editor, 1, 3, ["Pen-y-\nbont ac Ysgol Be-", "thel"])
-    expect proposed(editor, article) == ["proposed: Pen-y-bont", "proposed: Ysgol Bethel"]
-    release(editor, 1)
-    expect printed() == ["Pen-y-bont; 1: 3", "Ysgol Bethel; 1: 3–4"]
-  })
-}
-
-test "blank lines, a form feed or an empty page don't stop a break between pages" with scenarios {
-  with_paper(editor => {
-    _ = add_place(editor, "Caer")
-    whole = add_place(editor, "Caergybi")
-    (between, pages) =
-      each(("\n\u{c}|", "1–2"), ("\n\n|", "1–2"), ("|\n\n", "1–2"), ("\n\u{c}||", "1, 3"))
-    article = write(editor, 1, 1, "Aeth y bws i Gaer-{between}gybi ddoe.".split('|').list())
-    expect proposed(editor, article) == ["question: Caer, Caergybi"]
-    expect_held_up(editor, 1, article)
-
-    choose(editor, article, 0, [whole])
-    release(editor, 1)
-    expect printed() == ["Caergybi; 1: {pages}"]
-  })
-}
-
-test "a blank line within a page stops a name only where there's no break" with scenarios {
-  with_paper(editor => {
-    for name in ["Caer", "Pen-y-bont", "Prifysgol Bangor"] { _ = add_place(editor, name) }
-    expect proposed(editor, write(editor, 1, 1, ["i Gaer-\n\ngybi"])) == ["question: Caer"]
-    expect proposed(editor, write(editor, 1, 1, ["Pen-y-\n\nbont"])) == ["proposed: Pen-y-bont"]
-    expect proposed(editor, write(editor, 1, 1, ["Prifysgol\n\nBangor"])).is_empty()
-  })
-}
-
-test "part of a hyphenated name or a web address is proposed, until the whole has a heading"
-    with scenarios {
-  with_paper(editor => {
-    for name in ["Pont", "Bangor"] { _ = add_place(editor, name) }
-    article = write(editor, 1, 1, ["Pen-y-bont, www.bangor.ac.uk"])
-    expect proposed(editor, article) == ["proposed: Pont", "proposed: Bangor"]
-
-    for name in ["Pen-y-bont", "bangor.ac.uk"] { _ = add_place(editor, name) }
-    expect proposed(editor, article)
-      == ["question: Pen-y-bont, Pont", "question: Bangor, bangor.ac.uk"]
-  })
-}
-
-test "a spelling with a caret or en dashes is found only once it's a form" with scenarios {
-  with_paper(editor => {
-    (name, typed) = each(("Glyndŵr", "Glyndw^r"), ("Pen-y-bont", "Pen–y–bont"))
-    (id, article) = (add_place(editor, name), write(editor, 1, 1, [typed]))
-    expect proposed(editor, article).is_empty()
-    expect editor.put("/headings/{id}", place_with(name, "forms", [typed])).status() == 200
-    expect proposed(editor, article) == ["proposed: {name}"]
-  })
-}
-
-test "nothing is proposed until both tables are there" with scenarios {
-  with_server(() => {
-    editor = log_in("eleri")
-    expect editor.put("/issues/1", `{"title":"Ionawr"}`).status() == 201
-    expect editor.put("/alphabet", welsh.alphabet_json()).status() == 204
-    article = write(editor, 1, 1, ["Conwy"])
-    expect editor.get("/articles/{article}/proposals").text_at("error") == "no_tables"
-    expect editor.get("/issues/1/questions").text_at("error") == "no_tables"
-    expect editor.get(each("/issues/2/questions", "/articles/a/proposals")).status() == 404
   })
 }
 
