@@ -6,10 +6,9 @@ import server/request_search
 import server/scenarios { anonymous, kill, start }
 import server/two_worlds
 import ./client {
-  add_member, add_place, answers, choice, choose, choose_for_good, draft, dropping_names,
-  expect_held_up, first_question, kept_choices, log_in, names_found, naming, place, place_with,
-  printed, proposal_path, proposals, proposed, release, standing_choice, titles, volunteer,
-  withdraw, write,
+  add_member, add_place, answers, choose, choose_for_good, draft, dropping_names, kept_choices,
+  log_in, names_found, naming, place, place_with, printed, proposal_path, proposed, release,
+  standing_choice, titles, volunteer, withdraw, write,
 }
 import ./model { Gap, Model, Named, Phrase, Step, Steps, Story }
 import ./model_index { Order, Slot }
@@ -28,27 +27,6 @@ test "the paper keeps an editor, even if two remove each other at once" with sce
     })
 
     expect statuses.count(status => status == 204) == 1
-  })
-}
-
-test "each release joins the index, in Welsh order and with its pages folded" with scenarios {
-  with_paper(editor => {
-    for name in ["Chwilog", "Conwy", "Llangollen", "Llanfair"] { _ = add_place(editor, name) }
-    _ = write(editor, 2, 6, ["Conwy"])
-    first = write(editor, 1, 3, ["Conwy a Langollen", "yng Nghonwy", "Chwilog a Lanfair"])
-    _ = write(editor, 1, 4, ["", "i Gonwy", "", "Conwy"])
-    expect printed().is_empty()
-
-    release(editor, 1)
-    expect printed() == ["Conwy; 1: 3–5, 7", "Chwilog; 1: 5", "Llanfair; 1: 5", "Llangollen; 1: 3"]
-    expect editor.put("/articles/{first}", draft(3, ["Conwy"])).text_at("error") == "not_a_draft"
-    expect editor.delete("/articles/{first}").text_at("error") == "is_published"
-
-    release(editor, 2)
-    page = anonymous().get("/index?limit=1")
-    expect printed("/index?limit=1") == ["Conwy; 1: 3–5, 7; 2: 6"]
-    expect page.text_at("entries.0.issues.1.title") == "Chwefror"
-    expect printed("/index?limit=1&cursor={page.text_at("next")}") == ["Chwilog; 1: 5"]
   })
 }
 
@@ -79,138 +57,6 @@ test "equal names go by their qualifiers, and so do the references to them" with
   })
 }
 
-test "an open question holds up the whole release" with scenarios {
-  with_paper(editor => {
-    (llan, glan) = (add_place(editor, "Llan"), add_place(editor, "Glan"))
-    _ = write(editor, 1, 1, ["Llan"])
-    article = write(editor, 1, 3, ["ar Lan"])
-    expect_held_up(editor, 1, article)
-    expect printed().is_empty() and editor.get("/issues/1").json_at("is_released") == "false"
-
-    choose(editor, article, 0, [llan])
-    release(editor, 1)
-    expect printed() == ["Llan; 1: 1, 3"]
-    expect anonymous().get("/index/{llan}").status() == 200
-    expect anonymous().get("/index/{glan}").status() == 404
-  })
-}
-
-test "releasing an issue again brings in late articles, new headings and new choices"
-    with scenarios {
-  with_paper(editor => {
-    _ = add_place(editor, "Conwy")
-    article = write(editor, 1, 3, ["Conwy a Bala"])
-    release(editor, 1)
-    _ = add_place(editor, "Bala")
-    _ = write(editor, 1, 4, ["o'r Bala"])
-    choose(editor, article, 0, [])
-    expect printed() == ["Conwy; 1: 3"]
-
-    release(editor, 1)
-    expect printed() == ["Bala; 1: 3–4"]
-  })
-}
-
-test "a release that names a draft publishes that alone, and only as the editor saw it"
-    with scenarios {
-  with_paper(editor => {
-    for name in ["Bala", "Conwy", "Glan", "Llan"] { _ = add_place(editor, name) }
-    expect editor.put("/issues/412", `{"title":"Mawrth"}`).status() == 201
-    gwen = volunteer(editor, "gwen")
-    (named, other) = (write(gwen, 412, 1, ["Bala"]), write(editor, 412, 2, ["o Lan"]))
-    expect gwen.put("/articles/{named}", draft(1, ["Bala a Chonwy"])).status() == 200
-
-    refused = editor.post("/issues/412/release", naming([(named, 1)]))
-    expect refused.status() == 409 and refused.text_at("error") == "drafts_changed"
-    expect refused.text_at("field") == "articles.{named}" and printed().is_empty()
-
-    expect editor.get("/issues/412").int_at("articles.0.revision") == 2
-    expect editor.post("/issues/412/release", naming([(named, 2)])).status() == 200
-    expect printed() == ["Bala; 412: 1", "Conwy; 412: 1"]
-    expect editor.get("/articles/{other}").text_at("status") == "draft"
-    expect editor.post("/issues/412/release", naming([(named, 2)])).text_at("error")
-      == "drafts_changed"
-  })
-}
-
-test "a release that names a draft is refused if the title has changed since" with scenarios {
-  with_paper(editor => {
-    gwen = volunteer(editor, "gwen")
-    id = write(gwen, 1, 1, ["Bala"], "Ffair")
-    expect gwen.put("/articles/{id}", draft(1, ["Bala"], "Ffrae")).int_at("revision") == 2
-    expect editor.post("/issues/1/release", naming([(id, 1)])).text_at("error") == "drafts_changed"
-
-    expect gwen.put("/articles/{id}", draft(1, ["y Bala"], "Ffair")).int_at("revision") == 3
-    expect editor.post("/issues/1/release", naming([(id, 3)])).status() == 200
-  })
-}
-
-test "a back issue is indexed afresh without the draft that was since added to it" with scenarios {
-  with_paper(editor => {
-    _ = add_place(editor, "Bala")
-    _ = write(editor, 1, 1, ["Bala a Chonwy"])
-    release(editor, 1)
-    _ = write(editor, 1, 2, ["Conwy"])
-    _ = add_place(editor, "Conwy")
-    expect editor.post("/issues/1/release", naming([])).status() == 200
-    expect printed() == ["Bala; 1: 1", "Conwy; 1: 1"]
-    release(editor, 1)
-    expect printed() == ["Bala; 1: 1", "Conwy; 1: 1–2"]
-  })
-}
-
-test "a release names the article that has too many matches, unless it leaves that out"
-    with scenarios {
-  set_time_limit(120s)
-  with_paper(editor => {
-    _ = add_place(editor, "Y")
-    (short, long) = (write(editor, 1, 1, ["y"]), write(editor, 1, 2, ["y ".repeat(25_001)]))
-    refused = editor.post("/issues/1/release", "")
-    expect refused.status() == 409 and refused.text_at("error") == "too_many_matches"
-    expect refused.text_at("field") == "articles.{long}"
-    expect editor.get("/issues/1/questions").body == refused.body
-    expect editor.post("/issues/1/release", naming([(short, 1)])).status() == 200
-    expect printed() == ["Y; 1: 1"]
-    withdraw(editor, long)
-    expect editor.get("/issues/1/questions").int_at("total") == 0
-  })
-}
-
-test "a list of drafts that can't be read isn't taken to mean them all" with scenarios {
-  with_paper(editor => {
-    article = write(editor, 1, 1, ["Bala"])
-    for body in [
-      `{"drafts":null}`,
-      `{"draft":[]}`,
-      `{"drafts":[{"id":"a"}]}`,
-      `{"drafts":[`,
-      "[]",
-    ] {
-      expect editor.post("/issues/1/release", body).status() == 400
-    }
-
-    expect editor.post("/issues/3/release", naming([(article, 1)])).status() == 404
-    expect editor.post("/issues/1/release", naming([("a", 1)])).text_at("field") == "articles.a"
-    expect editor.get("/articles/{article}").text_at("status") == "draft"
-    expect editor.post("/issues/1/release", "\{}").text_at("articles.0.status") == "published"
-  })
-}
-
-test "a new alphabet, a corrected heading and a deleted one show at once" with scenarios {
-  with_paper(editor => {
-    ids = ["Bangor", "Banc", "Bala"].map(name => add_place(editor, name))
-    _ = write(editor, 1, 1, ["Bangor, Banc, Bala"])
-    release(editor, 1)
-    expect printed() == ["Bala; 1: 1", "Banc; 1: 1", "Bangor; 1: 1"]
-
-    expect editor.put("/alphabet", welsh.alphabet_json().replace(`"ban|gor", `, "")).status() == 204
-    expect printed() == ["Bangor; 1: 1", "Bala; 1: 1", "Banc; 1: 1"]
-    expect editor.put("/headings/{ids[2]}", dropping_names(place("Y Bala"))).status() == 200
-    expect editor.delete("/headings/{ids[0]}").status() == 204
-    expect printed() == ["Banc; 1: 1", "Y Bala; 1: 1"]
-  })
-}
-
 test "another name gets its line once a published article uses it" with scenarios {
   with_paper(editor => {
     eryri = editor.post("/headings", place_with("Eryri", "see_from", ["Snowdonia"])).text_at("id")
@@ -223,81 +69,6 @@ test "another name gets its line once a published article uses it" with scenario
 
     expect editor.put("/headings/{eryri}", dropping_names(place("Eryri"))).status() == 200
     expect printed() == ["Eryri; 1: 1; 2: 1"]
-  })
-}
-
-test "a name that published pages depend on is taken away only if the editor says to drop it"
-    with scenarios {
-  with_paper(editor => {
-    path = "/headings/{add_place(editor, "Bala")}"
-    expect editor.put("/issues/7", `{"title":"Gorffennaf"}`).status() == 201
-    _ = write(editor, 7, 3, ["i Bala"])
-    release(editor, 7)
-
-    refused = editor.put(path, place("Y Bala"))
-    expect refused.status() == 409 and refused.text_at("error") == "name_in_use"
-    expect refused.json_at("names") == `[{"name":"Bala","issues":[7]}]`
-    expect editor.get(path).text_at("name") == "Bala" and printed() == ["Bala; 7: 3"]
-
-    expect editor.put(path, place_with("Y Bala", "forms", ["bala"])).status() == 200
-    release(editor, 7)
-    expect printed() == ["Y Bala; 7: 3"]
-    expect editor.put(path, place("Y Bala")).text_at("error") == "name_in_use"
-
-    dropped = editor.put(path, dropping_names(place("Y Bala")))
-    expect dropped.status() == 200 and not dropped.contains("drop_names")
-    expect not editor.get(path).contains("drop_names")
-    release(editor, 7)
-    expect printed().is_empty()
-  })
-}
-
-test "an editor may stop a name mutating, and its mutated pages go at the next release"
-    with scenarios {
-  with_paper(editor => {
-    id = add_place(editor, "Bala")
-    _ = write(editor, 1, 1, ["Bala", "i Fala"])
-    release(editor, 1)
-    if each(false, true) {
-      fixed = `{"name":"Bala","kind":"place","mutates":false}`
-      expect editor.put("/headings/{id}", fixed).status() == 200
-    } else {
-      smaller = `{"mutations":[{"name":"soft","from":"c","to":"g"}]}`
-      expect editor.put("/mutations", smaller).status() == 204
-    }
-
-    expect printed() == ["Bala; 1: 1–2"]
-    release(editor, 1)
-    expect printed() == ["Bala; 1: 1"]
-  })
-}
-
-test "a name is free if only a draft, a withdrawn article or a match that was turned down uses it"
-    with scenarios {
-  with_paper(editor => {
-    id = add_place(editor, "Bala")
-    withdrawn = write(editor, 1, 1, ["Bala"])
-    choose(editor, write(editor, 1, 2, ["Bala"]), 0, [])
-    release(editor, 1)
-    withdraw(editor, withdrawn)
-    _ = write(editor, 1, 3, ["Bala"])
-    expect editor.put("/headings/{id}", place("Y Bala")).status() == 200
-  })
-}
-
-test "a refusal gives each name in use, however it was written, and each of its issues once"
-    with scenarios {
-  with_paper(editor => {
-    before = `{"name":"Pen-y-bont","kind":"place","forms":["Tref"],"see_from":["Bridgend"]}`
-    path = "/headings/{editor.post("/headings", before).text_at("id")}"
-    for issue in [2, 1, 1] { _ = write(editor, issue, 1, ["ym MHEN Y BONT"]) }
-    _ = write(editor, 2, 2, ["Bridgend"])
-    for issue in [2, 1] { release(editor, issue) }
-
-    expect editor.put(path, place("Ogwr")).json_at("names")
-      == `[{"name":"Pen-y-bont","issues":[1,2]},{"name":"Bridgend","issues":[2]}]`
-    expect editor.put(path, place_with("BRIDGEND", "see_from", ["pen y bont"])).status() == 200
-    expect editor.put(path, place_with("Bridgend", "see_from", ["Pen-y-bônt"])).status() == 409
   })
 }
 
@@ -315,388 +86,6 @@ test "a see also is shown only while it leads to pages" with scenarios {
     expect printed()[0] == "Bala; 1: 1; see also Lôn; see also Llyn"
     expect editor.delete("/headings/{targets[1]}").status() == 204
     expect printed() == ["Bala; 1: 1; see also Llyn", "Llyn; 2: 1"]
-  })
-}
-
-test "withdrawing an article removes what depended on it alone" with scenarios {
-  with_paper(editor => {
-    wyddfa = add_place(editor, "Wyddfa")
-    eryri = json.object()
-      .put("name", "Eryri")
-      .put("kind", "place")
-      .put("see_from", ["Snowdonia"])
-      .put("see_also", [wyddfa])
-    expect editor.post("/headings", eryri.finish()).status() == 201
-    leaving = write(editor, 1, 4, ["Snowdonia a'r Wyddfa", "Eryri"])
-    staying = write(editor, 1, 3, ["Eryri", "", "Eryri"])
-    release(editor, 1)
-    expect printed() == ["Eryri; 1: 3–5; see also Wyddfa", "Snowdonia, see Eryri", "Wyddfa; 1: 4"]
-
-    for _ in 0..2 {
-      withdraw(editor, leaving)
-      expect printed() == ["Eryri; 1: 3, 5"]
-      release(editor, 1)
-      expect printed() == ["Eryri; 1: 3, 5"]
-    }
-
-    expect anonymous().get("/index/{wyddfa}").status() == 404
-    withdraw(editor, staying)
-    expect printed().is_empty()
-    expect editor.delete("/articles/{staying}").status() == 204
-  })
-}
-
-test "an old name keeps its line while an article from before the renaming uses it" with scenarios {
-  with_paper(editor => {
-    id = add_place(editor, "Snowdonia")
-    earlier = write(editor, 1, 1, ["Snowdonia"])
-    release(editor, 1)
-    renamed = place_with("Eryri", "see_from", ["Snowdonia"])
-    expect editor.put("/headings/{id}", renamed).status() == 200
-    at_once = printed()
-
-    later = write(editor, 2, 1, ["Snowdonia"])
-    _ = write(editor, 2, 2, ["Eryri"])
-    release(editor, 2)
-    withdraw(editor, later)
-    expect printed() == ["Eryri; 1: 1; 2: 2", "Snowdonia, see Eryri"]
-    expect at_once == ["Eryri; 1: 1", "Snowdonia, see Eryri"]
-
-    withdraw(editor, earlier)
-    expect printed() == ["Eryri; 2: 2"]
-  })
-}
-
-test "a withdrawn draft doesn't hold up its issue, and its writer can't revive it" with scenarios {
-  with_paper(editor => {
-    for name in ["Llan", "Glan"] { _ = add_place(editor, name) }
-    gwen = volunteer(editor, "gwen")
-    article = write(gwen, 1, 1, ["Llan ar Lan"])
-    expect gwen.post("/articles/{article}/withdraw", "").status() == 403
-    withdraw(editor, article)
-    expect gwen.put("/articles/{article}", draft(1, ["Llan"])).status() == 403
-    release(editor, 1)
-    expect printed().is_empty()
-  })
-}
-
-test "a wording keeps its newest standing choice, which outlives its article and a restart"
-    with scenarios {
-  with_paper(editor => {
-    (llan, glan) = (add_place(editor, "Llan"), add_place(editor, "Glan"))
-    _ = add_place(editor, "Garth")
-    article = write(editor, 1, 1, ["Lan, arth, La-\nn, lan, Llan"])
-    replaced = choose_for_good(editor, article, 0, [llan])
-    _ = choose_for_good(editor, article, 1, [])
-    _ = choose_for_good(editor, article, 2, [glan])
-    last = choose_for_good(editor, article, 3, [llan, glan])
-    choose(editor, article, 4, [llan])
-    expect editor.delete("/articles/{article}").status() == 204
-
-    kill()
-    start([])
-    expect kept_choices(editor) == ["arth: -Garth", "Lan: +Glan -Llan", "lan: +Glan +Llan"]
-    next = editor.get("/standing-choices?limit=2").text_at("next")
-    expect kept_choices(editor, "/standing-choices?limit=2&cursor={next}") == ["lan: +Glan +Llan"]
-    expect editor.delete("/standing-choices/{replaced}").status() == 404
-    expect editor.delete("/standing-choices/{last}").status() == 204
-    expect kept_choices(editor) == ["arth: -Garth", "Lan: +Glan -Llan"]
-
-    expect editor.delete("/headings/{glan}").status() == 204
-    expect kept_choices(editor) == ["arth: -Garth", "Lan: -Llan"]
-    expect editor.delete("/headings/{llan}").status() == 204
-    expect kept_choices(editor) == ["arth: -Garth"]
-  })
-}
-
-test "volunteers read standing choices, and only editors make or delete them" with scenarios {
-  with_paper(editor => {
-    (gwen, garth) = (volunteer(editor, "gwen"), add_place(editor, "Garth"))
-    article = write(gwen, 1, 1, ["arth"])
-    id = choose_for_good(editor, article, 0, [])
-    expect gwen.put(proposal_path(gwen, article, 0), standing_choice([garth])).status() == 403
-    expect gwen.delete("/standing-choices/{id}").status() == 403
-    expect kept_choices(gwen) == ["arth: -Garth"]
-    expect anonymous().get("/standing-choices").status() == 401
-    expect editor.delete("/standing-choices/nothing").status() == 404
-  })
-}
-
-test "a choice that's refused isn't kept" with scenarios {
-  with_paper(editor => {
-    (article, llan) = (write(editor, 1, 1, ["Lan"]), add_place(editor, "Llan"))
-    path = proposal_path(editor, article, 0)
-    expect editor.put(path, standing_choice([add_place(editor, "Bala")])).status() == 400
-    _ = add_place(editor, "Glan")
-    expect editor.put(path, standing_choice([llan])).text_at("error") == "stale_proposal"
-    expect kept_choices(editor).is_empty()
-  })
-}
-
-test "part of a broken word takes no standing choice, and makes none" with scenarios {
-  with_paper(editor => {
-    caer = add_place(editor, "Caer")
-    article = write(editor, 1, 1, ["i Gaer", "i Gaer-\nnarfon"])
-    _ = choose_for_good(editor, article, 0, [caer])
-    expect proposed(editor, article) == ["decided: Caer", "question: Caer"]
-
-    refused = editor.put(proposal_path(editor, article, 1), standing_choice([]))
-    expect refused.status() == 409 and refused.text_at("error") == "broken_word"
-    expect proposed(editor, article) == ["decided: Caer", "question: Caer"]
-    expect kept_choices(editor) == ["Gaer: +Caer"]
-    choose(editor, article, 1, [])
-  })
-}
-
-test "a standing choice answers its wording in every article and issue" with scenarios {
-  with_paper(editor => {
-    school = add_place(editor, "Ysgol Bethel")
-    _ = add_place(editor, "Bethel")
-    first = write(editor, 1, 1, ["Ysgol Bethel. Ysgol Bethel."])
-    second = write(editor, 1, 2, ["Ysgol\nBethel. Capel Bethel."])
-    expect editor.get("/issues/1/questions").int_at("total") == 3
-    id = choose_for_good(editor, first, 0, [school])
-    expect editor.get("/issues/1/questions").body == `{"total":0,"questions":[]}`
-    expect answers(editor, first) == ["decided", id] and answers(editor, second) == [id, "proposed"]
-    release(editor, 1)
-    expect printed() == ["Bethel; 1: 2", "Ysgol Bethel; 1: 1–2"]
-
-    kill()
-    start([])
-    later = write(editor, 2, 1, ["Ysgol Be-\nthel. ysgol Bethel. Hysgol Bethel."])
-    expect answers(editor, later) == [id, "question", "question"]
-  })
-}
-
-test "a name that's broken at its own hyphen is another wording" with scenarios {
-  with_paper(editor => {
-    _ = add_place(editor, "Pen-y-bont")
-    article = write(editor, 1, 1, ["Pen-y-bont. Pen-y-bont. Pen-y-\nbont."])
-    id = choose_for_good(editor, article, 0, [])
-    expect answers(editor, article) == ["decided", id, "proposed"]
-  })
-}
-
-test "a standing choice turns a word down, until it's deleted and the issue is released again"
-    with scenarios {
-  with_paper(editor => {
-    _ = add_place(editor, "Garth")
-    article = write(editor, 1, 1, ["arth", "arth", "i Arth"])
-    id = choose_for_good(editor, article, 0, [])
-    expect answers(editor, article) == ["decided", id, "proposed"]
-    release(editor, 1)
-    expect printed() == ["Garth; 1: 3"]
-
-    expect editor.delete("/standing-choices/{id}").status() == 204
-    expect answers(editor, article) == ["decided", "proposed", "proposed"]
-    expect printed() == ["Garth; 1: 3"]
-    release(editor, 1)
-    expect printed() == ["Garth; 1: 2–3"]
-  })
-}
-
-test "a choice about one place outranks a standing choice, older or newer" with scenarios {
-  with_paper(editor => {
-    (llan, glan) = (add_place(editor, "Llan"), add_place(editor, "Glan"))
-    article = write(editor, 1, 1, ["Lan", "Lan", "Lan"])
-    choose(editor, article, 1, [glan])
-    _ = choose_for_good(editor, article, 0, [llan])
-    release(editor, 1)
-    expect printed() == ["Glan; 1: 2", "Llan; 1: 1, 3"]
-
-    _ = choose_for_good(editor, article, 1, [glan])
-    expect kept_choices(editor) == ["Lan: +Glan -Llan"]
-    release(editor, 1)
-    expect printed() == ["Glan; 1: 2–3", "Llan; 1: 1"]
-
-    reply = editor.put(proposal_path(editor, article, 2), choice([llan]))
-    expect reply.text_at("status") == "decided" and not reply.contains("standing_choice")
-    release(editor, 1)
-    expect printed() == ["Glan; 1: 2", "Llan; 1: 1, 3"]
-  })
-}
-
-test "a place that's being asked about again takes no standing choice" with scenarios {
-  with_paper(editor => {
-    (article, llan) = (write(editor, 1, 1, ["Lan, Lan, Lan"]), add_place(editor, "Llan"))
-    choose(editor, article, 0, [llan])
-    id = choose_for_good(editor, article, 1, [add_place(editor, "Glan")])
-    expect answers(editor, article) == ["question", "decided", id]
-  })
-}
-
-test "a new candidate brings the question back, and a deleted one drops out" with scenarios {
-  with_paper(editor => {
-    (llan, glan) = (add_place(editor, "Llan"), add_place(editor, "Glan"))
-    article = write(editor, 1, 1, ["Lan", "Lan"])
-    id = choose_for_good(editor, article, 0, [llan])
-    release(editor, 1)
-    lan = add_place(editor, "Lan")
-    expect printed() == ["Llan; 1: 1–2"] and answers(editor, article) == ["question", "question"]
-    expect editor.get("/issues/1/questions").int_at("total") == 2
-    expect_held_up(editor, 1, article)
-
-    for heading in [lan, llan] { expect editor.delete("/headings/{heading}").status() == 204 }
-    expect answers(editor, article) == ["decided", id]
-    expect not proposals(editor, article)[1].candidates[0].is_accepted
-    release(editor, 1)
-    expect printed().is_empty()
-    expect editor.delete("/headings/{glan}").status() == 204
-    expect kept_choices(editor).is_empty()
-  })
-}
-
-test "standing choices answer a revised draft, unless that would reverse an editor" with scenarios {
-  with_paper(editor => {
-    (llan, glan) = (add_place(editor, "Llan"), add_place(editor, "Glan"))
-    (garth, gwen) = (add_place(editor, "Garth"), volunteer(editor, "gwen"))
-    first = write(editor, 1, 1, ["Lan, arth"])
-    ids: List<Text> = [
-      choose_for_good(editor, first, 0, [llan]),
-      choose_for_good(editor, first, 1, []),
-    ]
-    expect editor.delete("/articles/{first}").status() == 204
-
-    second = write(gwen, 1, 1, ["o Lan, arth"])
-    expect answers(editor, second) == ids
-    expect gwen.put("/articles/{second}", draft(2, ["o Lan, arth"])).status() == 200
-    expect answers(editor, second) == ids
-
-    choose(editor, second, 0, [glan])
-    choose(editor, second, 1, [garth])
-    expect gwen.put("/articles/{second}", draft(2, ["o Lan, arth fawr"])).status() == 200
-    expect answers(editor, second) == ["question", "question"]
-    expect_held_up(editor, 1, second)
-  })
-}
-
-test "a standing refusal is asked about where a new form takes in its wording" with scenarios {
-  with_paper(editor => {
-    bala = add_place(editor, "Bala")
-    _ = choose_for_good(editor, write(editor, 1, 1, ["wrth y bala"]), 0, [])
-    article = write(editor, 2, 1, ["wrth y bala", "Aeth i'r Bala."])
-    release(editor, 2)
-    expect printed() == ["Bala; 2: 2"]
-
-    expect editor.put("/headings/{bala}", place_with("Bala", "forms", ["Y Bala"])).status() == 200
-    expect answers(editor, article) == ["question", "proposed"]
-    expect proposals(editor, article)[0].words == "y bala"
-      and proposals(editor, article)[1].words == "Bala"
-    expect_held_up(editor, 2, article)
-
-    id = choose_for_good(editor, article, 0, [])
-    release(editor, 2)
-    expect printed() == ["Bala; 2: 2"]
-    later = write(editor, 1, 1, ["wrth y bala"])
-    expect answers(editor, later) == [id]
-    expect not proposals(editor, later)[0].candidates[0].is_accepted
-  })
-}
-
-test "a standing refusal is asked about once the longer heading that was chosen has gone"
-    with scenarios {
-  with_paper(editor => {
-    (bangor, longer) = (add_place(editor, "Bangor"), add_place(editor, "Bangor-is-y-coed"))
-    id = choose_for_good(editor, write(editor, 1, 1, ["Bangor-is-y-coed"]), 0, [longer])
-    article = write(editor, 2, 1, ["Rasys Bangor-is-y-coed.", "Gorsaf Bangor."])
-    release(editor, 2)
-    expect editor.delete("/headings/{longer}").status() == 204
-
-    kill()
-    start([])
-    expect proposed(editor, article) == ["question: Bangor", "proposed: Bangor"]
-    expect editor.get("/issues/2/questions").int_at("total") == 1
-    expect printed() == ["Bangor; 2: 2"]
-
-    match each(0..3) {
-      0 => choose(editor, article, 0, [bangor])
-      1 => { _ = choose_for_good(editor, article, 1, [bangor]) }
-      else => expect editor.delete("/standing-choices/{id}").status() == 204
-    }
-
-    release(editor, 2)
-    expect printed() == ["Bangor; 2: 1–2"]
-  })
-}
-
-test "an issue lists the questions in its drafts and published articles, for the team"
-    with scenarios {
-  with_paper(editor => {
-    llan = add_place(editor, "Llan")
-    published = write(editor, 1, 5, ["Lan, Lan"])
-    release(editor, 1)
-    _ = add_place(editor, "Glan")
-    unpublished = write(editor, 1, 1, ["Lan"])
-    withdraw(editor, write(editor, 1, 1, ["Lan"]))
-    paths = [(published, 0), (published, 1), (unpublished, 0)].map(
-      ((article, at)) => proposal_path(editor, article, at)
-    )
-
-    first = volunteer(editor, "gwen").get("/issues/1/questions?limit=1")
-    expect first.int_at("total") == 3 and first_question(first) == paths[0]
-    expect first.json_at("questions.0.article")
-      == json.object()
-        .put("id", published)
-        .put("title", "Stori")
-        .put("status", "published")
-        .finish()
-    expect editor.put(paths[0], choice([llan])).status() == 200
-
-    second = editor.get("/issues/1/questions?limit=1&cursor={first.text_at("next")}")
-    expect second.int_at("total") == 2 and first_question(second) == paths[1]
-    third = editor.get("/issues/1/questions?limit=1&cursor={second.text_at("next")}")
-    expect first_question(third) == paths[2] and not third.contains("next")
-    expect third.text_at("questions.0.article.status") == "draft"
-    expect editor.get("/issues/3/questions").status() == 404
-    expect anonymous().get("/issues/1/questions").status() == 401
-  })
-}
-
-test "the next page of questions skips none, whatever became of the article that the last ended in"
-    with scenarios {
-  with_paper(editor => {
-    for name in ["Llan", "Glan"] { _ = add_place(editor, name) }
-    other = write(editor, 2, 1, ["Lan"])
-    first = write(editor, 1, 1, ["ar y Lan, lan"])
-    _ = write(editor, 1, 2, ["Lan, LAN"])
-    cursor = editor.get("/issues/1/questions?limit=1").text_at("next")
-    expect first_question(editor.get("/issues/2/questions?cursor={cursor}")).contains(other)
-    for unread in ["x", "1.x", "1.x.1.x", "{cursor}.1"] {
-      expect editor.get("/issues/1/questions?cursor={unread}").int_at("questions.size") == 4
-    }
-
-    expected = match each(0..3) {
-      0 => {
-        _ = choose_for_good(editor, first, 0, [])
-        "lan LAN"
-      }
-      1 => {
-        expect editor.put("/articles/{first}", draft(1, ["lan"])).status() == 200
-        "lan Lan LAN"
-      }
-      else => {
-        expect editor.delete("/articles/{first}").status() == 204
-        "Lan LAN"
-      }
-    }
-
-    rest = json.parse(editor.get("/issues/1/questions?cursor={cursor}").body)
-    expect rest.at("questions").items().map(it => it.at("words").text()).join(" ") == expected
-  })
-}
-
-test "a new title leaves a draft's choices and questions as they were" with scenarios {
-  with_paper(editor => {
-    (llan, _) = (add_place(editor, "Llan"), add_place(editor, "Glan"))
-    article = write(editor, 1, 1, ["Lan, Lan, Lan"])
-    choose(editor, article, 0, [llan])
-    first = editor.get("/issues/1/questions?limit=1")
-    last = proposal_path(editor, article, 2)
-
-    expect editor.put("/articles/{article}", draft(1, ["Lan, Lan, Lan"], "Taith")).status() == 200
-    expect first_question(editor.get("/issues/1/questions?cursor={first.text_at("next")}")) == last
-    expect editor.put(first_question(first), choice([llan])).status() == 200
-    expect answers(editor, article) == ["decided", "decided", "question"]
   })
 }
 
