@@ -127,9 +127,9 @@ pub fn release(editor: TestClient, issue: Int) {
   expect editor.post("/issues/{issue}/release", "").status() == 200
 }
 
-// Tries to release all the issue's drafts, which has to wait for a question in this article.
-pub fn expect_held_up(editor: TestClient, issue: Int, article: Str) {
-  reply = editor.post("/issues/{issue}/release", "")
+// Tries a release, which has to wait for a question in this article.
+pub fn expect_held_up(editor: TestClient, issue: Int, article: Str, body: Str = "") {
+  reply = editor.post("/issues/{issue}/release", body)
   expect reply.status() == 409 and reply.text_at("error") == "open_questions"
   expect reply.text_at("field") == "articles.{article}"
 }

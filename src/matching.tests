@@ -109,6 +109,16 @@ test "a name runs over any layout that has no blank line or empty page, and over
   }
 }
 
+test "a mark on a line of its own is a pilcrow, as a blank line is in a name that was saved so" {
+  pilcrow = [place(each<Name>("Ysgol ¶ Bethel", "Ysgol\n\nBethel", "Ysgol-\n\nBethel"))]
+  for pages in [["Ysgol ¶ Bethel", ""], ["Ysgol\n-\nBethel", ""], ["Ysgol\n-", "-\nBethel"]] {
+    expect find(pilcrow, pages).size == 1 and find([place("Ysgol Bethel")], pages).is_empty()
+  }
+
+  // The white space where two pages meet isn't counted.
+  expect find([place("Ysgol Bethel")], ["Ysgol\n-\n", "\nBethel"]).size == 1
+}
+
 test "a hyphen breaks a word in any layout that ends a line or a page" {
   set_time_limit(120s)
   hyphen = each("-", "\u{ad}", "\u{2010}")

@@ -1,7 +1,7 @@
 // What a title or a name may have in it.
 import json
 import server/scenarios { TestClient }
-import ../client { add_place, draft, expect_bad_field, place, place_with, write }
+import ../client { add_place, draft, expect_bad_field, place, place_with, volunteer, write }
 import ./paper { with_paper }
 
 test "a title or a heading can't have a control character, and a page's text can" with scenarios {
@@ -74,5 +74,16 @@ test "a title or a name may have a character that's next to those, or that can't
     code = each(0x20, 0x7e, 0xa0, 0xad, 0x200e, 0x2027, 0x202f, 0x2065, 0x206a)
     sent = send_as_labels(editor, article, heading, "Y {character(code)}Bala")
     expect sent.map(it => it.1.status()) == [200, 201, 200, 200, 201, 200, 201, 200, 201, 200, 201]
+  })
+}
+
+test "a bad title is found after the caller's role, and before the article" with scenarios {
+  with_paper(editor => {
+    (gwen, path) = (volunteer(editor, "gwen"), "/articles/{write(editor, 1, 1, ["Un"])}")
+    (bad, good) = (draft(1, ["Un"], "Ffair\t"), draft(1, ["Un"], "Ffair"))
+    expect gwen.put(path, bad).status() == 400 and gwen.put(path, good).status() == 403
+    expect editor.put("/articles/nothing", bad).status() == 400
+    expect editor.put("/articles/nothing", good).status() == 404
+    expect gwen.put("/issues/1", `{"title":"Ffair\t"}`).status() == 403
   })
 }

@@ -11,8 +11,8 @@ import ../client {
 import ../welsh
 import ./paper { set_up_paper, with_paper, with_server }
 
-// The next two tests find each route by themselves. This shows them one request that works for
-// each, and passes through every status of an article.
+// This shows the next two tests one request that works for each route, and passes through every
+// status of an article.
 fn set_up_team(name: Str) -> Customer {
   editor = log_in("eleri")
   writer = volunteer(editor, name)

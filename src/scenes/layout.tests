@@ -85,6 +85,19 @@ test "a blank line within a page stops a name only where there's no break" with 
   })
 }
 
+test "a form feed by itself is one line end, and a pilcrow is punctuation" with scenarios {
+  with_paper(editor => {
+    _ = add_place(editor, "Prifysgol Bangor")
+    for text in ["Prifysgol\u{c}Bangor", "Prifysgol-\n\u{c}Bangor"] {
+      expect proposed(editor, write(editor, 1, 1, [text])) == ["proposed: Prifysgol Bangor"]
+    }
+
+    for text in ["Prifysgol\n\u{c}Bangor", "Prifysgol ¶ Bangor"] {
+      expect proposed(editor, write(editor, 1, 1, [text])).is_empty()
+    }
+  })
+}
+
 test "part of a hyphenated name or a web address is proposed, until the whole has a heading"
     with scenarios {
   with_paper(editor => {

@@ -124,3 +124,38 @@ test "a new candidate is asked about, even if it's the only one left" with scena
     expect proposed(editor, write(editor, 1, 1, ["o Lan"])) == ["proposed: Glan"]
   })
 }
+
+test "a later choice about a name's first word ends what was accepted for the rest" with scenarios {
+  with_paper(editor => {
+    (craig, article) = (add_place(editor, "Ysgol y Graig"), write(editor, 1, 1, ["Ysgol y Graig"]))
+    choose(editor, article, 0, [craig])
+    expect editor.put("/headings/{craig}", place("Craig")).status() == 200
+    expect proposed(editor, article) == ["proposed: Craig"]
+
+    ysgol = add_place(editor, "Ysgol")
+    expect proposed(editor, article) == ["question: Ysgol", "proposed: Craig"]
+    expect proposals(editor, article).map(it => it.words) == ["Ysgol", "Graig"]
+    choose(editor, article, 0, [ysgol])
+    expect proposed(editor, article) == ["decided: Ysgol", "question: Craig"]
+
+    choose(editor, article, 1, [craig])
+    release(editor, 1)
+    expect printed() == ["Craig; 1: 1", "Ysgol; 1: 1"]
+  })
+}
+
+test "a heading that's deleted and added again is asked about until the draft's pages change"
+    with scenarios {
+  with_paper(editor => {
+    (llan, article) = (add_place(editor, "Llan"), write(editor, 1, 1, ["o Lan"]))
+    choose(editor, article, 0, [llan])
+    expect editor.delete("/headings/{llan}").status() == 204
+    _ = add_place(editor, "Llan")
+    expect proposed(editor, article) == ["question: Llan"]
+
+    expect editor.put("/articles/{article}", draft(1, ["o Lan"], "Taith")).status() == 200
+    expect proposed(editor, article) == ["question: Llan"]
+    expect editor.put("/articles/{article}", draft(1, ["i Lan"], "Taith")).status() == 200
+    expect proposed(editor, article) == ["proposed: Llan"]
+  })
+}

@@ -82,6 +82,22 @@ test "a release that names a draft publishes that alone, and only as the editor 
   })
 }
 
+test "a release is held up by its first article with a question, and by none that it leaves out"
+    with scenarios {
+  with_paper(editor => {
+    (llan, _) = (add_place(editor, "Llan"), add_place(editor, "Glan"))
+    (earlier, later) = (write(editor, 1, 9, ["Lan"]), write(editor, 1, 1, ["Lan"]))
+    expect_held_up(editor, 1, earlier)
+    expect_held_up(editor, 1, later, naming([(later, 1)]))
+
+    choose(editor, later, 0, [llan])
+    expect editor.post("/issues/1/release", naming([(later, 1)])).status() == 200
+    expect printed() == ["Llan; 1: 1"]
+    left = editor.get("/issues/1/questions")
+    expect left.int_at("total") == 1 and left.text_at("questions.0.article.id") == earlier
+  })
+}
+
 test "a release that names a draft is refused if the title has changed since" with scenarios {
   with_paper(editor => {
     gwen = volunteer(editor, "gwen")

@@ -245,3 +245,34 @@ test "a standing refusal is asked about once the longer heading that was chosen 
     expect printed() == ["Bangor; 2: 1–2"]
   })
 }
+
+test "a standing refusal reaches its wording over a break, unless that's at the name's own hyphen"
+    with scenarios {
+  with_paper(editor => {
+    (_, longer) = (add_place(editor, "Bangor"), add_place(editor, "Bangor-is-y-coed"))
+    _ = choose_for_good(editor, write(editor, 1, 1, ["Bangor-is-y-coed"]), 0, [longer])
+    expect editor.delete("/headings/{longer}").status() == 204
+    for text in ["Bangor is y coed", "Bangor-is-y-co-\ned"] {
+      expect proposed(editor, write(editor, 1, 1, [text])) == ["question: Bangor"]
+    }
+
+    for text in ["Bangor-is-\ny-coed", "Bangor\n\nis y coed"] {
+      expect proposed(editor, write(editor, 1, 1, [text])) == ["proposed: Bangor"]
+    }
+  })
+}
+
+test "a choice at one place overrules a standing refusal there, and nowhere else" with scenarios {
+  with_paper(editor => {
+    bala = add_place(editor, "Bala")
+    _ = choose_for_good(editor, write(editor, 1, 1, ["wrth y bala"]), 0, [])
+    expect editor.put("/headings/{bala}", place_with("Bala", "forms", ["Y Bala"])).status() == 200
+    article = write(editor, 2, 1, ["y bala", "y Bala", "y fala"])
+    expect answers(editor, article) == ["question", "proposed", "proposed"]
+
+    choose(editor, article, 0, [bala])
+    release(editor, 2)
+    expect printed() == ["Bala; 2: 1–3"]
+    expect answers(editor, write(editor, 1, 1, ["y bala"])) == ["question"]
+  })
+}
