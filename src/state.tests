@@ -1,14 +1,13 @@
 // These break each of `State.rules` on purpose. The routes never do, so nothing else would notice
 // if a rule were weakened.
-import json
 import ./articles { Page }
-import ./entries
 import ./headings { Heading }
 import ./index { Citation }
 import ./matching { Match, Passage }
-import ./publishing { NamesInUse }
 import ./review { Proposal, Review }
 import ./welsh
+
+pub fn empty_state() -> State { State {} }
 
 const eryri = Heading { name: "Eryri", kind: :place, see_from: ["Snowdonia"] }
 
@@ -25,7 +24,7 @@ fn relist(edit state: State) { state.index.relist("eryri", eryri, welsh.letters(
 // Returns the rule that the edit breaks, or "". Gwen has a draft, and a published article that
 // is the only one about Eryri.
 fn broken_by(user: Str, role: Int, make_edit: fn(edit State)) -> Text {
-  var before = State {}
+  var before = empty_state()
   write(edit before, "draft", "gwen")
   write(edit before, "published", "gwen")
   before.articles.publish("published")
@@ -134,71 +133,4 @@ test "a line can't outlive its citations" {
     cite(edit state, "published", [])
     relist(edit state)
   }) == ""
-}
-
-fn names_held(take state: State) -> List<Text> {
-  renamed = Heading { name: "Gwynedd", kind: :place }
-  publishing.revise_heading(edit state, "eryri", renamed, false) catch NamesInUse(in_use) {
-    return in_use.names.map(it => it.name)
-  }
-
-  []
-}
-
-// A paper with the sample tables, issue 1 and this heading.
-fn paper_with(id: Str, heading: Heading) -> State {
-  var state = State {}
-  state.set_alphabet(welsh.letters())
-  state.set_mutations(json.decode<MutationTable>(welsh.mutations_json()))
-  state.headings.save(id, heading)
-  state.issues.insert(1, Issue { title: "Ionawr" })
-  state
-}
-
-// No route makes such a citation now, but early versions did.
-test "a citation that was saved without its names holds them all, until its issue is released" {
-  var state = paper_with("eryri", eryri)
-  write(edit state, "published", "gwen")
-  publishing.release(edit state, 1, none)
-  cite(edit state, "published", [])
-  expect names_held(copy state) == ["Eryri", "Snowdonia"]
-
-  publishing.release(edit state, 1, none)
-  expect names_held(state) == ["Eryri"]
-}
-
-// Bethel's pages in issue 1, and then each of its articles.
-fn shown_for_bethel(state: State) -> List<Text> {
-  some(:heading(entry)) = entries.find(state.index, "bethel") else panic("it's listed")
-  articles = entry.issues[0].articles else panic("one heading's entry has them")
-  [entry.issues[0].pages] + articles.map(it => "{it.title} on {it.pages}")
-}
-
-// Earlier versions saved all that a release does now, but for the titles.
-test "an issue that was released without titles shows no articles, until it's released again" {
-  var state = paper_with("bethel", Heading { name: "Bethel", kind: :place })
-  state.articles.add_draft("a", 1, "gwen", "Ffair yr ysgol", [3, 4].map(number => Page {
-    number,
-    text: "Bethel.",
-  }))
-
-  state.articles.add_draft("b", 1, "gwen", "Oedfa", [Page { number: 5, text: "ym Methel" }])
-  state.articles.add_draft("c", 1, "gwen", "Cwyn", [Page { number: 9, text: "Bethel" }])
-  publishing.release(edit state, 1, none)
-  for id in ["a", "b", "c"] { state.index.remove_title(id) }
-  expect shown_for_bethel(state) == ["3–5, 9"]
-  publishing.withdraw(edit state, "c")
-  expect shown_for_bethel(state) == ["3–5"]
-
-  publishing.release(edit state, 1, if each(false, true) { some([]) } else { none })
-  expect shown_for_bethel(state) == ["3–5", "Ffair yr ysgol on 3–4", "Oedfa on 5"]
-}
-
-// No route accepts these now, but earlier versions did.
-test "saved titles and headings with control characters are still released and read" {
-  var state = paper_with("bethel", Heading { name: "Bethel\u{202e}", kind: :place })
-  state.issues.put(1, Issue { title: "Ionawr\n2027" })
-  state.articles.add_draft("a", 1, "gwen", "Ffair\u{0}", [Page { number: 3, text: "Bethel" }])
-  publishing.release(edit state, 1, none)
-  expect shown_for_bethel(state) == ["3", "Ffair\u{0} on 3"]
 }
