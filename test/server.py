@@ -56,7 +56,7 @@ class Server:
     def index(self):
         return self.list("/index", "entries")
 
-    def choose_for_good(self, question, headings, status=200):
+    def make_standing_choice(self, question, headings, status=200):
         path = f"/articles/{question['article']['id']}/proposals/{question['id']}"
         return self.call("PUT", path, {"headings": headings, "standing": True}, status)
 

@@ -1,94 +1,160 @@
 #!/usr/bin/env python3
-"""Makes as many standing choices as there can be, and the longest, in the built server."""
+"""Makes as many standing choices as there can be, and the longest, in the built server.
+
+The trials share one data folder, so the longest fit only if the others have given their room back.
+"""
 import itertools
+from typing import NamedTuple
 
 from server import Server, batches
 
 MAX_STANDING = 25_000
 
 # Each wording is one name in other capitals, so both its headings are in every standing choice.
-name = "abcdefghijklmno"
-*wordings, extra = map("".join, itertools.product(*zip(name, name.upper())))
-wordings = wordings[:MAX_STANDING]
+NAME = "abcdefghijklmno"
+SPELLINGS = list(map("".join, itertools.product(*zip(NAME, NAME.upper()))))
+WORDINGS, ONE_TOO_MANY = SPELLINGS[:MAX_STANDING], SPELLINGS[-1]
+
+# A name of two of these words overlaps itself from an article's beginning to its end, which makes
+# all of it one wording.
+*LONG_WORDINGS, ONE_TOO_LONG = [first + f" {NAME}" * 6_249 for first in WORDINGS[:150]]
+
+
+class Rivals(NamedTuple):
+    """The ids of two headings of one name, by what each standing choice does with them."""
+
+    accepted: str
+    turned_down: str
+
+
+def add_heading(server, name, kind):
+    return server.call("POST", "/headings", {"name": name, "kind": kind}, 201)["id"]
+
+
+def add_rivals(server, name):
+    return Rivals(add_heading(server, name, "place"), add_heading(server, name, "subject"))
 
 
 def rename(server, heading, name):
     server.call("PUT", f"/headings/{heading}", {"name": name, "kind": "place", "drop_names": True})
 
 
-with Server() as server:
-    server.log_in()
-    server.call("PUT", "/alphabet", {"letters": list(name)}, 204)
+def count_questions(server, issue):
+    return server.call("GET", f"/issues/{issue}/questions")["total"]
+
+
+def standing_wordings(server):
+    return [choice["words"] for choice in server.list("/standing-choices", "choices")]
+
+
+def set_up_paper(server):
+    server.call("PUT", "/alphabet", {"letters": list(NAME)}, 204)
     server.call("PUT", "/mutations", {"mutations": [{"name": "soft", "from": "c", "to": "g"}]}, 204)
     for issue in [1, 2, 3, 4]:
         server.call("PUT", f"/issues/{issue}", {"title": "Dewis"}, 201)
-    chosen, other = (
-        server.call("POST", "/headings", {"name": name, "kind": kind}, 201)["id"]
-        for kind in ["place", "subject"]
-    )
-    for page, batch in enumerate(batches(wordings, 1_000), start=1):
+
+
+def ask_about_every_wording(server):
+    for page, batch in enumerate(batches(WORDINGS, 1_000), start=1):
         server.write(1, page, " ".join(batch))
     assert server.call("GET", "/issues/1/questions?limit=100")["total"] == MAX_STANDING
 
-    for batch in batches(wordings, 10):
-        asked = server.write(2, 1, " ".join(batch))["id"]
+
+def make_the_most(server, rivals):
+    for batch in batches(WORDINGS, 10):
+        article = server.write(2, 1, " ".join(batch))["id"]
         for question in server.list("/issues/2/questions", "questions"):
-            server.choose_for_good(question, [chosen])
-        server.call("DELETE", f"/articles/{asked}", status=204)
-    server.write(2, 1, extra)
+            server.make_standing_choice(question, [rivals.accepted])
+        server.call("DELETE", f"/articles/{article}", status=204)
+    server.write(2, 1, ONE_TOO_MANY)
     [question] = server.list("/issues/2/questions", "questions")
-    assert server.choose_for_good(question, [chosen], 409)["error"] == "too_many_standing_choices"
+    reply = server.make_standing_choice(question, [rivals.accepted], 409)
+    assert reply["error"] == "too_many_standing_choices"
     assert server.list("/issues/2/questions", "questions") == [question]
 
-# That was a kill.
-with Server() as server:
-    server.log_in()
-    assert [choice["words"] for choice in server.list("/standing-choices", "choices")] == wordings
-    assert server.call("GET", "/issues/1/questions")["total"] == 0
+
+def release_what_the_most_answer(server, rivals):
+    assert standing_wordings(server) == WORDINGS
+    assert count_questions(server, 1) == 0
     server.call("POST", "/issues/1/release")
     [entry] = server.index()
-    shown = server.call("GET", f"/index/{chosen}")
+    shown = server.call("GET", f"/index/{rivals.accepted}")
     articles = shown["issues"][0].pop("articles")
     assert [article["pages"] for article in articles] == [str(page) for page in range(1, 26)]
     assert shown == entry and entry["issues"][0]["pages"] == "1–25"
 
-    # The heading that each of them turned down gains a first word, and loses its rival.
-    rename(server, chosen, "arall")
-    rename(server, other, f"y {name}")
-    for page, batch in enumerate(batches(wordings + [extra], 1_000), start=1):
-        server.write(3, page, " ".join(f"y {wording}" for wording in batch))
-    assert server.call("GET", "/issues/3/questions")["total"] == MAX_STANDING
-    assert server.call("POST", "/issues/3/release", status=409)["error"] == "open_questions"
-    for heading in [other, chosen]:
-        server.call("DELETE", f"/headings/{heading}", status=204)
-    assert server.list("/standing-choices", "choices") == []
 
-    # These names overlap from the beginning of an article to its end, which makes it one wording.
-    chosen, other = (
-        server.call("POST", "/headings", {"name": f"{name} {name}", "kind": kind}, 201)["id"]
-        for kind in ["place", "subject"]
-    )
-    texts = [first + f" {name}" * 6_249 for first in wordings[:150]]
-    for text in texts:
-        asked = server.write(2, 1, text)["id"]
+def find_the_most_refusals(server, rivals):
+    """The heading that each of them turned down gains a first word, and loses its rival."""
+    rename(server, rivals.accepted, "arall")
+    rename(server, rivals.turned_down, f"y {NAME}")
+    for page, batch in enumerate(batches(WORDINGS + [ONE_TOO_MANY], 1_000), start=1):
+        server.write(3, page, " ".join(f"y {wording}" for wording in batch))
+    assert count_questions(server, 3) == MAX_STANDING
+    assert server.call("POST", "/issues/3/release", status=409)["error"] == "open_questions"
+
+
+def delete_the_most(server, rivals):
+    for heading in [rivals.turned_down, rivals.accepted]:
+        server.call("DELETE", f"/headings/{heading}", status=204)
+    assert standing_wordings(server) == []
+
+
+def make_the_longest(server, rivals):
+    for text in LONG_WORDINGS + [ONE_TOO_LONG]:
+        article = server.write(2, 1, text)["id"]
         [question] = server.list("/issues/2/questions", "questions")
-        server.choose_for_good(question, [chosen], 409 if text == texts[-1] else 200)
-        server.call("DELETE", f"/articles/{asked}", status=204)
-    for text in texts[-5:-1]:
+        status = 409 if text == ONE_TOO_LONG else 200
+        server.make_standing_choice(question, [rivals.accepted], status)
+        server.call("DELETE", f"/articles/{article}", status=204)
+
+
+def release_what_the_longest_answer(server):
+    for text in LONG_WORDINGS[-4:]:
         server.write(2, 1, text)
-    assert server.call("GET", "/issues/2/questions")["total"] == 0
+    assert count_questions(server, 2) == 0
     server.call("POST", "/issues/2/release")
 
-    asked = server.write(4, 1, texts[-1])["id"]
-    [question] = server.list("/issues/4/questions", "questions")
-    server.call("PUT", f"/articles/{asked}/proposals/{question['id']}", {"headings": [chosen]})
 
-    # Each word is then a proposal by itself, for the heading that was turned down or for a new one.
-    rename(server, chosen, "arall")
-    rename(server, other, name)
-    assert server.call("GET", "/issues/2/questions")["total"] == 4 * 6_250
-    server.call("DELETE", f"/headings/{other}", status=204)
-    assert [choice["words"] for choice in server.list("/standing-choices", "choices")] == texts[:-1]
-    server.call("POST", "/headings", {"name": name, "kind": "place"}, 201)
-    assert server.call("GET", "/issues/2/questions")["total"] == 0
-    assert server.call("GET", "/issues/4/questions")["total"] == 6_250
+def make_the_longest_choice_at_one_place(server, rivals):
+    article = server.write(4, 1, ONE_TOO_LONG)["id"]
+    [question] = server.list("/issues/4/questions", "questions")
+    path = f"/articles/{article}/proposals/{question['id']}"
+    server.call("PUT", path, {"headings": [rivals.accepted]})
+
+
+def split_the_longest_into_words(server, rivals):
+    """Each word becomes a proposal, for the heading that was turned down and then for a new one."""
+    rename(server, rivals.accepted, "arall")
+    rename(server, rivals.turned_down, NAME)
+    assert count_questions(server, 2) == 4 * 6_250
+    server.call("DELETE", f"/headings/{rivals.turned_down}", status=204)
+    assert standing_wordings(server) == LONG_WORDINGS
+    add_heading(server, NAME, "place")
+    assert count_questions(server, 2) == 0
+    assert count_questions(server, 4) == 6_250
+
+
+def main():
+    with Server() as server:
+        server.log_in()
+        set_up_paper(server)
+        one_word = add_rivals(server, NAME)
+        ask_about_every_wording(server)
+        make_the_most(server, one_word)
+
+    # That was a kill.
+    with Server() as server:
+        server.log_in()
+        release_what_the_most_answer(server, one_word)
+        find_the_most_refusals(server, one_word)
+        delete_the_most(server, one_word)
+
+        two_words = add_rivals(server, f"{NAME} {NAME}")
+        make_the_longest(server, two_words)
+        release_what_the_longest_answer(server)
+        make_the_longest_choice_at_one_place(server, two_words)
+        split_the_longest_into_words(server, two_words)
+
+
+main()
