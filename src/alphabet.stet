@@ -39,7 +39,7 @@ pub type Alphabet {
 }
   claim every _, rank in @ranks { 0 <= rank < @table.letters.size }
 
-fn refusal(field: Str, reason: error.Sentence) -> error.Error {
+fn bad_field(field: Str, reason: error.Sentence) -> error.Error {
   error.with_field(error.bad_request(reason), field)
 }
 
@@ -60,7 +60,7 @@ pub fn Alphabet.new(table: AlphabetTable) -> Alphabet {
   for rank, letter in table.letters {
     invariant every done in 0..rank { ranks.get(words.fold(table.letters[done])) == some(done) }
 
-    if ranks.has(words.fold(letter)) { fail refusal("letters[{rank}]", "is listed twice") }
+    if ranks.has(words.fold(letter)) { fail bad_field("letters[{rank}]", "is listed twice") }
     ranks[words.fold(letter)] = rank
   }
 
@@ -73,21 +73,21 @@ pub fn Alphabet.new(table: AlphabetTable) -> Alphabet {
     }
 
     field = "variants.{variant}"
-    if Spelling.of(variant) is none { fail refusal(field, "must be 1 to 4 characters of a word") }
-    if ranks.has(words.fold(variant)) { fail refusal(field, "is listed twice") }
+    if Spelling.of(variant) is none { fail bad_field(field, "must be 1 to 4 characters of a word") }
+    if ranks.has(words.fold(variant)) { fail bad_field(field, "is listed twice") }
     ranks[words.fold(variant)] = table.letters.find_where(
       it => words.fold(it) == words.fold(letter)
-    ) else fail refusal(field, "must stand for one of the letters")
+    ) else fail bad_field(field, "must stand for one of the letters")
   }
 
   for at, written in table.exceptions {
     (field, exception) = ("exceptions[{at}]", words.fold(written))
     if not exception.trim_suffix("*").split('|').all(words.is_one) {
-      fail refusal(field, "must be one word, divided by bars")
+      fail bad_field(field, "must be one word, divided by bars")
     }
 
     key = exception.replace("|", "")
-    if exceptions.has(key) { fail refusal(field, "is listed twice") }
+    if exceptions.has(key) { fail bad_field(field, "is listed twice") }
     exceptions[key] = exception.trim_suffix("*")
   }
 

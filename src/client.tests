@@ -105,15 +105,18 @@ pub fn standing_choice(headings: [Text]) -> Text {
 }
 
 // Makes a standing choice, and returns its id.
-pub fn choose_for_good(editor: TestClient, article: Str, position: Int, headings: [Text]) -> Text {
+pub fn choose_standing(editor: TestClient, article: Str, position: Int, headings: [Text]) -> Text {
   path = proposal_path(editor, article, position)
   expect editor.put(path, standing_choice(headings)).text_at("status") == "decided"
-  kept = editor.get("/standing-choices?limit=100")
-  kept.text_at("choices.{kept.int_at("choices.size") - 1}.id")
+  listed = editor.get("/standing-choices?limit=100")
+  listed.text_at("choices.{listed.int_at("choices.size") - 1}.id")
 }
 
 // The standing choices at this path, as in "Lan: -Glan +Llan".
-pub fn kept_choices(member: TestClient, path: Str = "/standing-choices?limit=100") -> List<Text> {
+pub fn listed_standing(
+  member: TestClient,
+  path: Str = "/standing-choices?limit=100",
+) -> List<Text> {
   json.parse(member.get(path).body).at("choices").items().map(choice => {
     candidates = choice.at("candidates").items().map(it => {
       "{if it.at("is_accepted").bool() { "+" } else { "-" }}{it.at("name").text()}"

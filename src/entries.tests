@@ -72,7 +72,7 @@ test "entries go word by word and then by qualifier, in any alphabet" (
   table = json.object().put("letters", letters).object("variants", json.object().put("â", "a"))
   supplied = Alphabet(json.decode<AlphabetTable>(table.finish()))
   var index = Index(), wanted = Map<Text, (List<List<Int>>, List<List<Int>>)>()
-  index.add_issue(1, "Ionawr")
+  index.set_issue_title(1, "Ionawr")
   for at, name in names {
     for which in 0..=qualifiers.size {
       (id, qualifier) = ("{wanted.size}", qualifiers.get(which))

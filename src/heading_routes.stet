@@ -63,11 +63,11 @@ fn add(editor: Staff<Text>, request: Request, heading: Heading) -> Response {
 data HeadingEdit is Json { heading: format.Flat<Heading>, drop_names: Bool = false }
 
 // An error like any other, with a list that an `error.Error` has no room for.
-data NamesRefusal is Json { error: Text, message: Text, names: List<NameInUse> }
+data NamesInUseReply is Json { error: Text, message: Text, names: List<NameInUse> }
 
-fn refuse_names(names: List<NameInUse>) -> Response {
+fn names_in_use_reply(names: List<NameInUse>) -> Response {
   message = "published pages depend on these names, so keep them as forms, or send drop_names"
-  http.json(409, json.encode(NamesRefusal { error: "name_in_use", message, names }))
+  http.json(409, json.encode(NamesInUseReply { error: "name_in_use", message, names }))
 }
 
 fn replace_heading(editor: Staff<Text>, request: Request, id: Str, input: HeadingEdit) -> Response {
@@ -75,7 +75,7 @@ fn replace_heading(editor: Staff<Text>, request: Request, id: Str, input: Headin
   check_names(heading)
   database.write(request, editor, (state, _) => {
     publishing.revise_heading(edit state, id, heading, input.drop_names) catch NamesInUse(in_use) {
-      return refuse_names(in_use.names)  // A change that answers with a 409 isn't saved.
+      return names_in_use_reply(in_use.names)  // A change that answers with a 409 isn't saved.
     }
 
     http.json_of(200, view(id, heading))

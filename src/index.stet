@@ -146,10 +146,15 @@ pub Index is store.Tables
 
 pub fn Index.new() -> Index { Index {} }
 
-pub fn Index.add_issue(edit self, number: Int, title: Str) { @issue_titles.put(number, title) }
+pub fn Index.set_issue_title(edit self, number: Int, title: Str) {
+  @issue_titles.put(number, title)
+}
 
-pub fn Index.add_title(edit self, article: Str, title: Str) { @article_titles.put(article, title) }
-pub fn Index.remove_title(edit self, article: Str) { @article_titles.remove(article) }
+pub fn Index.set_article_title(edit self, article: Str, title: Str) {
+  @article_titles.put(article, title)
+}
+
+pub fn Index.remove_article_title(edit self, article: Str) { @article_titles.remove(article) }
 
 // Replaces an article's citations. Returns the headings whose lines then need `relist`.
 pub fn Index.cite(

@@ -4,7 +4,7 @@ import json { Json }
 import server/scenarios { TestClient, kill, start }
 import ./articles
 import ./client {
-  choose, choose_for_good, draft, dropping_names, naming, proposal_path, standing_choice, titles,
+  choose, choose_standing, draft, dropping_names, naming, proposal_path, standing_choice, titles,
   withdraw, write,
 }
 import ./model_index {
@@ -69,7 +69,7 @@ pub type Step =
   | revise(Small, Story)
   | retitle(Small, Small)
   | choose(Small, Small, u8)
-  | choose_for_good(Small, Small, u8)
+  | choose_standing(Small, Small, u8)
   | delete_standing(Small)
   | release(Bool)
   | release_named(Bool, Named)
@@ -237,13 +237,16 @@ fn Model.proposals(self, article: ModelArticle) -> List<List<Mention>> {
 
 // Whether it shares a word with any run of words that a standing choice turned down for its
 // heading.
-fn Model.is_refused(self, article: ModelArticle, mention: Mention) -> Bool {
-  for kept in @standing {
-    if not kept.shown.has(mention.heading) or kept.accepted.has(mention.heading) { continue }
+fn Model.is_turned_down(self, article: ModelArticle, mention: Mention) -> Bool {
+  for standing in @standing {
+    if not standing.shown.has(mention.heading) or standing.accepted.has(mention.heading) {
+      continue
+    }
+
     for first in 0..mention.end {
       for end in first + 1..=article.words.size {
         wording = article.wording([Mention { ..mention, first, end }])
-        if end > mention.first and wording == kept.wording { return true }
+        if end > mention.first and wording == standing.wording { return true }
         if article.words[end - 1].stops_name { break }
       }
     }
@@ -257,21 +260,21 @@ fn Model.outcome(self, article: ModelArticle, proposal: [Mention]) -> Outcome {
     not it.touches_break(article.words) and not article.has_choice_about(it)
   })
 
-  for kept in @standing {
-    if not is_open or kept.wording != article.wording(proposal) { continue }
-    if not proposal.all(it => kept.shown.has(it.heading)) { continue }
-    accepted = proposal.filter(it => kept.accepted.has(it.heading))
+  for standing in @standing {
+    if not is_open or standing.wording != article.wording(proposal) { continue }
+    if not proposal.all(it => standing.shown.has(it.heading)) { continue }
+    accepted = proposal.filter(it => standing.accepted.has(it.heading))
     if accepted.any(it => article.doubted.has(it.heading))
         or proposal.any(it => not accepted.has(it) and article.upheld.has(it.heading)) {
       return Outcome { status: "question" }
     }
 
-    return Outcome { status: "decided", accepted, standing_choice: kept.id }
+    return Outcome { status: "decided", accepted, standing_choice: standing.id }
   }
 
   status = article.status_of(proposal)
   if status == "question"
-      or (status == "proposed" and proposal.any(it => @is_refused(article, it))) {
+      or (status == "proposed" and proposal.any(it => @is_turned_down(article, it))) {
     return Outcome { status: "question" }
   }
 
@@ -310,10 +313,10 @@ pub fn Model.check_proposals(self, editor: TestClient) {
 pub fn Model.check_standing(self, editor: TestClient) {
   reply = json.parse(editor.get("/standing-choices?limit=100").body)
   expect reply.at("choices").items().map(it => it.at("id").text()) == @standing.map(it => it.id)
-  for at, kept in @standing {
+  for at, standing in @standing {
     sent = reply.at("choices").item(at)
-    expect sent.at("words").text().replace("-", " ") == kept.wording
-    check_candidates(sent.at("candidates"), kept.shown, kept.accepted)
+    expect sent.at("words").text().replace("-", " ") == standing.wording
+    check_candidates(sent.at("candidates"), standing.shown, standing.accepted)
   }
 }
 
@@ -483,7 +486,7 @@ fn Model.choose(
     expect reply.text_at("error") == "broken_word"
     return
   } else {
-    (id, wording) = (choose_for_good(editor, article.id, at, accepted), article.wording(shown))
+    (id, wording) = (choose_standing(editor, article.id, at, accepted), article.wording(shown))
     @standing.retain(it => it.wording != wording)
     @standing.push(ModelStanding { id, wording, shown: shown.map(it => it.heading), accepted })
   }
@@ -555,7 +558,7 @@ fn Model.delete_heading(edit self, editor: TestClient, slot: Slot) {
   id = @ids.swap_remove(slot) else return
   expect editor.delete("/headings/{id}").status() == 204
   _ = @vocabulary.headings.swap_remove(id)
-  for edit kept in @standing { kept.shown.retain(it => it != id) }
+  for edit standing in @standing { standing.shown.retain(it => it != id) }
   @standing.retain(it => not it.shown.is_empty())
 }
 
@@ -588,7 +591,7 @@ pub fn Model.take_step(edit self, editor: TestClient, step: Step) {
     :choose(which, position, accepts) => if count > 0 {
       @choose(editor, which % count, position, accepts)
     }
-    :choose_for_good(which, position, accepts) => if count > 0 {
+    :choose_standing(which, position, accepts) => if count > 0 {
       @choose(editor, which % count, position, accepts, is_standing: true)
     }
     :delete_standing(which) => if not @standing.is_empty() {

@@ -59,7 +59,7 @@ test "an issue that was released without titles shows no articles, until it's re
   state.articles.add_draft("b", 1, "gwen", "Oedfa", [Page { number: 5, text: "ym Methel" }])
   state.articles.add_draft("c", 1, "gwen", "Cwyn", [Page { number: 9, text: "Bethel" }])
   publishing.release(edit state, 1, none)
-  for id in ["a", "b", "c"] { state.index.remove_title(id) }
+  for id in ["a", "b", "c"] { state.index.remove_article_title(id) }
   expect shown_for_bethel(state) == ["3–5, 9"]
   publishing.withdraw(edit state, "c")
   expect shown_for_bethel(state) == ["3–5"]

@@ -47,7 +47,7 @@ fn decide(
     }
 
     if choice.standing {
-      state.standing_choices.keep(tx.new_id(), scan.passage, asked, choice.headings)
+      state.standing_choices.make(tx.new_id(), scan.passage, asked, choice.headings)
     }
 
     scan.review.decide(asked, choice.headings)

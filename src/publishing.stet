@@ -278,7 +278,7 @@ pub fn release(edit state: State, number: Int, drafts: List<NamedDraft>?) {
   issue = error.found(state.issues.get(number))
   if drafts is some(named) { check_unchanged(state.articles, number, named) }
   plan = plan_release(state, number, drafts)
-  state.index.add_issue(number, issue.title)
+  state.index.set_issue_title(number, issue.title)
   var changed = List<Text>()
   for id, citations in plan {
     invariant every other: Text {
@@ -310,7 +310,7 @@ pub fn release(edit state: State, number: Int, drafts: List<NamedDraft>?) {
     }
 
     state.articles.publish(id)
-    state.index.add_title(id, state.articles.get(id).title)
+    state.index.set_article_title(id, state.articles.get(id).title)
     changed.append(state.index.cite(number, id, citations))
   }
 
@@ -344,7 +344,7 @@ pub fn withdraw(edit state: State, id: Str) {
   article = state.articles.get(id)
   state.articles.withdraw(id)
   if article.status is :published {
-    state.index.remove_title(id)
+    state.index.remove_article_title(id)
     changed = state.index.cite(article.issue, id, Map())
     relist(edit state, changed, state.alphabet_in_use())
   }

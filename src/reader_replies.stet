@@ -27,16 +27,16 @@ pub fn show(state: State, id: Str) -> Entry { error.found(entries.find(state.ind
 // Every route in index_routes.stet. Add a case for each new one.
 pub type Get = list(Wanted, paging.Page) | show(Text)
 
-type Outcome = listed(EntryList) | shown(Entry) | refused(error.Error)
+type Outcome = listed(EntryList) | shown(Entry) | failed(error.Error)
 
 fn outcome_of(state: State, get: Get) -> Outcome {
   match get {
-    :list(wanted, page) => :listed(list(state, wanted, page) catch e { return :refused(e) })
-    :show(id) => :shown(show(state, id) catch e { return :refused(e) })
+    :list(wanted, page) => :listed(list(state, wanted, page) catch e { return :failed(e) })
+    :show(id) => :shown(show(state, id) catch e { return :failed(e) })
   }
 }
 
-// A reader gets the same reply or refusal, whatever articles, choices, headings and issues the team
+// A reader gets the same reply or error, whatever articles, choices, headings and issues the team
 // has. Only the index and the two tables count. Nothing has to call this.
 pub fn hides_the_teams_work(
   edit state: State,

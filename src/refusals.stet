@@ -1,5 +1,6 @@
-// Finding what standing choices have turned down in a passage. This goes by their wordings alone,
-// since an edit to the headings can move where a proposal begins and ends.
+// A refusal is a standing choice's turning down of a heading. This finds those that bear on a
+// passage. It goes by their wordings alone, since an edit to the headings can move where a proposal
+// begins and ends.
 part of standing_choices
 
 // A rolling hash, so that trying a run of words takes no longer when it's long.
@@ -51,38 +52,50 @@ fn Refusals.add(edit self, choice: StandingChoice, runs: [Run]) {
   })))
 }
 
-// The next size above this that a refused wording has.
+// The next size above this that a refusal's wording has.
 fn StandingChoices.next_size(self, size: Int) -> Int? {
   key = try @rows.all_by(it => it.refused).after(size).limit(1).keys().first()
   @rows.read(key, choice => choice.wording.size)
 }
 
-// `hashes` has one for each beginning of the passage's wording. `next_proposed` has, for each word,
-// the first from there on that's in a proposal.
-data Search { whole: WholeWording, hashes: List<u64>, next_proposed: List<Int> }
+// `hashes[n]` is the hash of the first n bytes of the passage's wording. `next_in_proposal` has,
+// for each word, the first from there on that's in a proposal. It stops at the last proposal's end.
+data HashedPassage { whole: WholeWording, hashes: List<u64>, next_in_proposal: List<Int> }
 
-fn Search.new(passage: Passage, proposals: [Proposal]) -> Search {
-  var search = Search { whole: passage.whole_wording(), hashes: [0], next_proposed: [] }
-  for at, byte in search.whole.text.bytes { search.hashes.push(roll(search.hashes[at], byte)) }
+fn HashedPassage.new(passage: Passage, proposals: [Proposal]) -> HashedPassage {
+  whole = passage.whole_wording()
+  var hashes: List<u64> = [0], next_in_proposal = List<Int>()
+  for at, byte in whole.text.bytes { hashes.push(roll(hashes[at], byte)) }
   for proposal in proposals {
     (first, end) = proposal.span()
-    for at in search.next_proposed.size..end { search.next_proposed.push(max(at, first)) }
+    for at in next_in_proposal.size..end { next_in_proposal.push(max(at, first)) }
   }
 
-  search
+  HashedPassage { whole, hashes, next_in_proposal }
 }
 
-// The runs of this size that share a word with a proposal, and whose fingerprints are wanted.
-fn Search.runs(self, size: Int, is_wanted: fn(Fingerprint) -> Bool) -> Map<Fingerprint, List<Run>> {
-  var found = Map<Fingerprint, List<Run>>(), shift: u64 = 1, last = 0
-  for _ in 0..size { shift = shift *% multiplier }
-  for first, proposed in @next_proposed {
-    start = @whole.starts[first]
-    while last < @whole.ends.size and @whole.ends[last] < start + size { last += 1 }
-    if last < proposed or @whole.ends.get(last) != some(start + size) { continue }
-    key = (size, @hashes[start + size] -% @hashes[start] *% shift)
+// The runs of `size` bytes that share a word with a proposal, and whose fingerprints are wanted.
+fn HashedPassage.runs(
+  self,
+  size: Int,
+  is_wanted: fn(Fingerprint) -> Bool,
+) -> Map<Fingerprint, List<Run>> {
+  // Rolling over a run multiplies the hash of all that's before it by this. Taking that product
+  // away leaves the hash of the run alone.
+  var growth: u64 = 1
+  for _ in 0..size { growth = growth *% multiplier }
+
+  var found = Map<Fingerprint, List<Run>>(), last_word = 0
+  for first_word, word_to_reach in @next_in_proposal {
+    start = @whole.starts[first_word]
+    stop = start + size
+    while last_word < @whole.ends.size and @whole.ends[last_word] < stop { last_word += 1 }
+
+    // A run has to get as far as a proposal, and stop exactly where a word does.
+    if last_word < word_to_reach or @whole.ends.get(last_word) != some(stop) { continue }
+    key = (size, @hashes[stop] -% @hashes[start] *% growth)
     if is_wanted(key) {
-      found.get_or_insert(key, []).push(Run { first, end: last + 1 })
+      found.get_or_insert(key, []).push(Run { first: first_word, end: last_word + 1 })
     }
   }
 
@@ -94,11 +107,11 @@ fn Search.runs(self, size: Int, is_wanted: fn(Fingerprint) -> Bool) -> Map<Finge
 pub fn StandingChoices.refusals(self, passage: Passage, proposals: [Proposal]) -> Refusals {
   var refusals = Refusals {}
   var size = @next_size(0) else return refusals
-  search = Search(passage, proposals)
-  while size <= search.whole.text.size {
-    for key, runs in search.runs(size, key => @rows.count_by(it => it.refused, key) > 0) {
+  hashed = HashedPassage(passage, proposals)
+  while size <= hashed.whole.text.size {
+    for key, runs in hashed.runs(size, key => @rows.count_by(it => it.refused, key) > 0) {
       for choice in @rows.all_with_key(it => it.refused, key).values() {
-        refusals.add(choice, runs.filter(it => search.whole.of(it.first, it.end) == choice.wording))
+        refusals.add(choice, runs.filter(it => hashed.whole.of(it.first, it.end) == choice.wording))
       }
     }
 

@@ -84,7 +84,7 @@ spec fn is_whole(part: [Match], matches: [Match]) -> Bool {
 }
 
 // Whether no match before this position reaches one from it on.
-spec fn is_break(matches: [Match], at: Int) -> Bool {
+spec fn is_boundary(matches: [Match], at: Int) -> Bool {
   every i, before in matches {
     every j, after in matches {
       if i < at <= j { before.end <= after.first }
@@ -104,7 +104,7 @@ pub fn proposals(matches: Matches) -> List<Proposal> {
 
   var all = List<Proposal>(), from = 0
   while from < matches.size {
-    invariant 0 <= from <= matches.size and is_break(matches, from)
+    invariant 0 <= from <= matches.size and is_boundary(matches, from)
 
     to = end_of_run(matches, from)
     all.push(Proposal { matches: copy matches[from..to] })

@@ -67,7 +67,7 @@ test "a heading that was turned down doesn't come back by itself" {
 fn standing_for(chosen: Str) -> StandingChoices {
   var standing = StandingChoices()
   shown = Proposal { matches: [at(7, 8, "llan"), at(7, 8, "glan")] }
-  standing.keep("id", passage(), shown, chosen.words().map(word => copy word))
+  standing.make("id", passage(), shown, chosen.words().map(word => copy word))
   standing
 }
 
@@ -94,13 +94,13 @@ test "a standing choice leaves alone each word that an editor chose about, whate
 
 test "after any number of revisions, a standing choice may agree with an editor, but not differ" {
   answers = ["", "llan", "glan", "llan glan"]
-  (earlier, kept) = (answers[each(0..4)], answers[each(0..4)])
+  (earlier, later) = (answers[each(0..4)], answers[each(0..4)])
   matches: Matches = [at(0, 1, "llan"), at(0, 1, "glan")]
   var review = Review()
   review.decide(proposals(matches)[0], earlier.words().map(word => copy word))
   for _ in 0..2 {
     review.start_again()
-    expect review.indexed(matches, standing_for(kept))
-      == if kept == earlier { kept } else { "waiting" }
+    expect review.indexed(matches, standing_for(later))
+      == if later == earlier { later } else { "waiting" }
   }
 }

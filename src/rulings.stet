@@ -191,7 +191,8 @@ pub fn Review.settled(
   passage: Passage,
   standing: StandingChoices,
 ) -> List<Match>? {
-  // A word that could be two headings is indexed only as an editor chose, there or for good.
+  // A word that could be two headings is indexed only as an editor chose, there or by a standing
+  // choice.
   claim if result is some(indexed) {
     every found in indexed {
       @verdict(found) == some(true)

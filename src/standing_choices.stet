@@ -1,4 +1,4 @@
-// The answers that editors have kept for a wording, wherever it comes up. They're private to the
+// The answers that editors have given for a wording, wherever it comes up. They're private to the
 // team, since one may have been made in a draft.
 part refusals
 
@@ -77,15 +77,16 @@ pub spec fn StandingChoices.choice_for(
   if choice.wording == wording and knows_all { choice } else { none }
 }
 
-// Keeps an editor's answer to this proposal, in place of any other for its wording.
-pub fn StandingChoices.keep(
+// Makes an editor's answer to this proposal the standing choice for its wording, in place of any
+// other.
+pub fn StandingChoices.make(
   edit self,
   id: Str,
   passage: Passage,
   proposal: Proposal,
   chosen: [Text],
 ) {
-  // It's kept as it was given, about the headings that were shown and no others.
+  // It's saved as it was given, about the headings that were shown and no others.
   claim if succeeds {
     @choice_for(passage, proposal) is some(choice) and choice.id == id and every heading: Text {
       choice.verdicts.get(heading)

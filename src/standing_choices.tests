@@ -1,25 +1,25 @@
 import ./articles { Page }
 import ./matching { Match }
 
-// Keeps a choice that turns down one heading for this word.
-fn StandingChoices.keep_for(edit self, id: Str, word: Str) {
+// Makes a standing choice that turns down one heading for this word.
+fn StandingChoices.make_for(edit self, id: Str, word: Str) {
   found = Match { first: 0, end: 1, heading: "h", phrase: "" }
-  @keep(id, Passage([Page { number: 1, text: word }]), Proposal { matches: [found] }, [])
+  @make(id, Passage([Page { number: 1, text: word }]), Proposal { matches: [found] }, [])
 }
 
 test "at the limit of 25,000, a standing choice can still be replaced" {
   set_time_limit(120s)
   var choices = StandingChoices()
-  for n in 0..25_000 { choices.keep_for("{n}", "w{n}") }
-  choices.keep_for("newer", "w0")
-  expect choices.keep_for("extra", "extra") fails error.Error { status: 409, .. }
+  for n in 0..25_000 { choices.make_for("{n}", "w{n}") }
+  choices.make_for("newer", "w0")
+  expect choices.make_for("extra", "extra") fails error.Error { status: 409, .. }
 }
 
 test "a wording may be as long as an article, until they come to 30,000,000 bytes" {
   set_time_limit(120s)
   var choices = StandingChoices()
-  for n in 0..150 { choices.keep_for("{n}", "{n}".pad_start(99_999, 'w')) }
-  expect choices.keep_for("extra", "w".repeat(100)) fails error.Error { status: 409, .. }
+  for n in 0..150 { choices.make_for("{n}", "{n}".pad_start(99_999, 'w')) }
+  expect choices.make_for("extra", "w".repeat(100)) fails error.Error { status: 409, .. }
 }
 
 // A page's text is drawn from these, and a bar begins the next page.
@@ -41,7 +41,7 @@ type Small = Int where 0 <= it <= 11
 // Where a wording begins, how many more words it has, and whether each of two headings is accepted.
 type Drawn = List<(Small, Small, Bool?, Bool)> where it.size <= 5
 
-fn StandingChoices.refuses(self, passage: Passage, found: Match) -> Bool {
+fn StandingChoices.has_refusal_for(self, passage: Passage, found: Match) -> Bool {
   @refusals(passage, [Proposal { matches: [found] }]).covers(found)
 }
 
@@ -58,7 +58,7 @@ fn runs_in(passage: Passage) -> List<(Int, Int)> {
   runs
 }
 
-test "a word is refused exactly if it's in a run with a wording that turned its heading down" (
+test "a refusal covers a word exactly if it's in a run with a wording that turned its heading down" (
   pieces: Pieces,
   drawn: Drawn,
 ) {
@@ -75,13 +75,13 @@ test "a word is refused exactly if it's in a run with a wording that turned its 
   }
 
   for heading in ["one", "other"] {
-    refused = runs.filter(((first, end)) => {
+    turned_down = runs.filter(((first, end)) => {
       choices.rows.get(digest(passage.wording(first, end)))?.verdicts.get(heading) == some(false)
     })
 
     for (first, end) in runs {
-      expect choices.refuses(passage, Match { first, end, heading, phrase: "" })
-        == refused.any(it => it.0 < end and first < it.1)
+      expect choices.has_refusal_for(passage, Match { first, end, heading, phrase: "" })
+        == turned_down.any(it => it.0 < end and first < it.1)
     }
   }
 }
@@ -92,9 +92,9 @@ test "a refusal covers its own wording, and not another with the same fingerprin
   expect fingerprint(word) == fingerprint(twin)
 
   var choices = StandingChoices()
-  choices.keep_for("id", word)
+  choices.make_for("id", word)
   passage = Passage([Page { number: 1, text: "{twin} {word}" }])
   first = each(0, 1)
-  expect choices.refuses(passage, Match { first, end: first + 1, heading: "h", phrase: "" })
+  expect choices.has_refusal_for(passage, Match { first, end: first + 1, heading: "h", phrase: "" })
     == (first == 1)
 }

@@ -28,7 +28,7 @@ fn broken_by(user: Str, role: Int, make_edit: fn(edit State)) -> Text {
   write(edit before, "draft", "gwen")
   write(edit before, "published", "gwen")
   before.articles.publish("published")
-  before.index.add_title("published", "Stori")
+  before.index.set_article_title("published", "Stori")
   cite(edit before, "published", ["snowdonia"])
   relist(edit before)
 
@@ -49,7 +49,8 @@ test "volunteers change nothing but their own drafts" {
   expect broken_by("gwen", 0, state => state.headings.save("eryri", eryri)).contains("but drafts")
   expect broken_by("gwen", 0, state => state.set_alphabet(welsh.letters())).contains("but drafts")
   expect broken_by("gwen", 0, state => state.index.remove_heading("eryri")).contains("but drafts")
-  expect broken_by("gwen", 0, state => state.index.remove_title("published")).contains("but drafts")
+  expect broken_by("gwen", 0, state => state.index.remove_article_title("published"))
+    .contains("but drafts")
 }
 
 fn choose(edit state: State) {
@@ -64,17 +65,17 @@ test "a volunteer can't make a choice, even in their own draft" {
   expect broken_by_editor(choose) == ""
 }
 
-fn choose_for_good(edit state: State) {
+fn choose_standing(edit state: State) {
   found = Match { first: 0, end: 1, heading: "eryri", phrase: "eryri" }
   passage = Passage(state.articles.pages("draft"))
-  state.standing_choices.keep("choice", passage, Proposal { matches: [found] }, [])
+  state.standing_choices.make("choice", passage, Proposal { matches: [found] }, [])
 }
 
 test "a standing choice is an editor's, and changes nothing that readers see" {
-  expect broken_by("gwen", 0, state => choose_for_good(edit state)).contains("standing choices")
-  expect broken_by_editor(state => choose_for_good(edit state)) == ""
+  expect broken_by("gwen", 0, state => choose_standing(edit state)).contains("standing choices")
+  expect broken_by_editor(state => choose_standing(edit state)) == ""
   expect broken_by_editor(state => {
-    choose_for_good(edit state)
+    choose_standing(edit state)
     state.index.remove_heading("eryri")
   }).contains("standing choices")
 }
@@ -102,9 +103,11 @@ test "the index can't cite a draft, or go on citing a withdrawn article" {
 }
 
 test "the index has an article's own title while it's published, and at no other time" {
-  expect broken_by_editor(state => state.index.add_title("draft", "Stori")).contains("titles")
-  expect broken_by_editor(state => state.index.add_title("published", "Arall")).contains("titles")
-  expect broken_by_editor(state => state.index.remove_title("published")).contains("titles")
+  expect broken_by_editor(state => state.index.set_article_title("draft", "Stori"))
+    .contains("titles")
+  expect broken_by_editor(state => state.index.set_article_title("published", "Arall"))
+    .contains("titles")
+  expect broken_by_editor(state => state.index.remove_article_title("published")).contains("titles")
   expect broken_by_editor(state => state.articles.publish("draft")).contains("titles")
   expect broken_by_editor(state => {
     state.articles.withdraw("published")
@@ -121,7 +124,7 @@ test "work on a draft can't change what readers see, even if an editor does it" 
       else => state.articles.withdraw("draft")
     }
 
-    state.index.add_issue(1, "Stori")
+    state.index.set_issue_title(1, "Stori")
   }).contains("work on a draft")
 }
 

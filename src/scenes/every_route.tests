@@ -5,7 +5,7 @@ import server/request_search
 import server/scenarios { anonymous }
 import server/two_worlds
 import ../client {
-  add_place, choose, choose_for_good, draft, log_in, naming, place_with, release, volunteer,
+  add_place, choose, choose_standing, draft, log_in, naming, place_with, release, volunteer,
   withdraw, write,
 }
 import ../welsh
@@ -22,7 +22,7 @@ fn set_up_team(name: Str) -> Customer {
   expect editor.put("/alphabet", welsh.alphabet_json()).status() == 204
   published = write(writer, 1, 1, ["Hen {name}"])
   choose(editor, published, 0, [heading])
-  _ = choose_for_good(editor, published, 0, [heading])
+  _ = choose_standing(editor, published, 0, [heading])
   withdraw(editor, write(writer, 1, 2, [name]))
   both = naming([(published, 1), (write(writer, 1, 3, [name]), 1)])
   expect editor.post("/issues/1/release", both).status() == 200
@@ -78,7 +78,7 @@ test "a reader can't tell that there's a draft, or a heading or a name that was 
         .put("see_also", [secret])
       expect editor.put("/headings/{bala}", heading.finish()).status() == 200
       article = editor.post("/issues/1/articles", draft(2, ["Bala, Celyn, Penllyn a Thryweryn"]))
-      _ = choose_for_good(editor, article.text_at("id"), 0, [])
+      _ = choose_standing(editor, article.text_at("id"), 0, [])
       article
     })
 

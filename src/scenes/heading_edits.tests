@@ -29,9 +29,9 @@ test "a name that published pages depend on is taken away only if the editor say
     _ = write(editor, 7, 3, ["i Bala"])
     release(editor, 7)
 
-    refused = editor.put(path, place("Y Bala"))
-    expect refused.status() == 409 and refused.text_at("error") == "name_in_use"
-    expect refused.json_at("names") == `[{"name":"Bala","issues":[7]}]`
+    reply = editor.put(path, place("Y Bala"))
+    expect reply.status() == 409 and reply.text_at("error") == "name_in_use"
+    expect reply.json_at("names") == `[{"name":"Bala","issues":[7]}]`
     expect editor.get(path).text_at("name") == "Bala" and printed() == ["Bala; 7: 3"]
 
     expect editor.put(path, place_with("Y Bala", "forms", ["bala"])).status() == 200
@@ -80,7 +80,7 @@ test "a name is free if only a draft, a withdrawn article or a match that was tu
   })
 }
 
-test "a refusal gives each name in use, however it was written, and each of its issues once"
+test "the error gives each name in use, however it was written, and each of its issues once"
     with scenarios {
   with_paper(editor => {
     before = `{"name":"Pen-y-bont","kind":"place","forms":["Tref"],"see_from":["Bridgend"]}`

@@ -66,7 +66,7 @@ fn standing_steps(accepts: u8) -> List<Step> {
     :write(false, 1, story),
     :write(true, 2, broken),
   ]
-  for position in 0..4 { steps.push(:choose_for_good(0, position, accepts)) }
+  for position in 0..4 { steps.push(:choose_standing(0, position, accepts)) }
   steps
 }
 
@@ -93,7 +93,7 @@ test "standing choices agree with the model through revisions, and as each headi
   set_time_limit(120s)
   accepts: u8 = each(0x0f, 0xf0)
   var steps = standing_steps(accepts)
-  for position in 0..4 { steps.push(:choose_for_good(2, position, accepts)) }
+  for position in 0..4 { steps.push(:choose_standing(2, position, accepts)) }
   steps.extend([:choose(1, 0, ~accepts), :choose(1, 2, ~accepts), :choose(1, 1, accepts)])
   for which in 0..2 {
     steps.push(:revise(which, [
@@ -125,7 +125,7 @@ test "standing choices agree with the model as names grow, shrink and lose their
     steps.push(:write(false, 0, phrases.map(phrase => (phrase, Gap.full_stop))))
   }
 
-  for position in 0..4 { steps.push(:choose_for_good(0, position, accepts)) }
+  for position in 0..4 { steps.push(:choose_standing(0, position, accepts)) }
   for slot in Slot.all { steps.push(:save_heading(slot, not is_edited)) }
   for slot in Slot.all.reversed() { steps.push(:delete_heading(slot)) }
   follow_model(steps)

@@ -2,7 +2,7 @@
 import json
 import server/scenarios { anonymous }
 import ../client {
-  add_place, answers, choice, choose, choose_for_good, draft, first_question, proposal_path,
+  add_place, answers, choice, choose, choose_standing, draft, first_question, proposal_path,
   release, volunteer, withdraw, write,
 }
 import ./paper { with_paper }
@@ -55,7 +55,7 @@ test "the next page of questions skips none, whatever became of the article that
 
     expected = match each(0..3) {
       0 => {
-        _ = choose_for_good(editor, first, 0, [])
+        _ = choose_standing(editor, first, 0, [])
         "lan LAN"
       }
       1 => {

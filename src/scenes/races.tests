@@ -3,7 +3,7 @@ import json
 import tasks
 import server/scenarios
 import ../client {
-  add_member, add_place, answers, draft, kept_choices, log_in, naming, place, printed,
+  add_member, add_place, answers, draft, listed_standing, log_in, naming, place, printed,
   proposal_path, release, standing_choice, titles, volunteer, write,
 }
 import ./paper { with_paper, with_server }
@@ -111,9 +111,9 @@ test "two editors' standing choices race a release, and each keeps their own pla
     expect statuses is [200, 200, 200 | 409]  // The release may come before both answers.
     expect printed().is_empty() == (statuses[2] == 409)
     release(eleri, 1)
-    expect (kept_choices(eleri) == ["Lan: +Glan -Llan"]
+    expect (listed_standing(eleri) == ["Lan: +Glan -Llan"]
         and printed() == ["Glan; 1: 1, 3", "Llan; 1: 2"])
-      or (kept_choices(eleri) == ["Lan: -Glan +Llan"]
+      or (listed_standing(eleri) == ["Lan: -Glan +Llan"]
         and printed() == ["Glan; 1: 1", "Llan; 1: 2–3"])
   })
 }
@@ -127,7 +127,7 @@ test "a standing choice that races its heading's deletion doesn't keep the headi
       editor.put(path, standing_choice([garth])).status()
     }))
 
-    expect statuses is [204, 200 | 409] and kept_choices(editor).is_empty()
+    expect statuses is [204, 200 | 409] and listed_standing(editor).is_empty()
   })
 }
 
@@ -142,7 +142,7 @@ test "whatever fails, a standing choice is saved along with its own place, or no
     id = json.parse(editor.get("/standing-choices").body).at("choices").item(0).at("id").opt_text()
     if reply.end is :status(200) { expect id is not none }
     expect answers(editor, article)
-      == if id is some(kept) { ["decided", kept] } else { ["proposed", "proposed"] }
+      == if id is some(standing) { ["decided", standing] } else { ["proposed", "proposed"] }
   })
 }
 

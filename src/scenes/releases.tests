@@ -69,9 +69,9 @@ test "a release that names a draft publishes that alone, and only as the editor 
     (named, other) = (write(gwen, 412, 1, ["Bala"]), write(editor, 412, 2, ["o Lan"]))
     expect gwen.put("/articles/{named}", draft(1, ["Bala a Chonwy"])).status() == 200
 
-    refused = editor.post("/issues/412/release", naming([(named, 1)]))
-    expect refused.status() == 409 and refused.text_at("error") == "drafts_changed"
-    expect refused.text_at("field") == "articles.{named}" and printed().is_empty()
+    reply = editor.post("/issues/412/release", naming([(named, 1)]))
+    expect reply.status() == 409 and reply.text_at("error") == "drafts_changed"
+    expect reply.text_at("field") == "articles.{named}" and printed().is_empty()
 
     expect editor.get("/issues/412").int_at("articles.0.revision") == 2
     expect editor.post("/issues/412/release", naming([(named, 2)])).status() == 200
@@ -130,10 +130,10 @@ test "a release names the article that has too many matches, unless it leaves th
   with_paper(editor => {
     _ = add_place(editor, "Y")
     (short, long) = (write(editor, 1, 1, ["y"]), write(editor, 1, 2, ["y ".repeat(25_001)]))
-    refused = editor.post("/issues/1/release", "")
-    expect refused.status() == 409 and refused.text_at("error") == "too_many_matches"
-    expect refused.text_at("field") == "articles.{long}"
-    expect editor.get("/issues/1/questions").body == refused.body
+    reply = editor.post("/issues/1/release", "")
+    expect reply.status() == 409 and reply.text_at("error") == "too_many_matches"
+    expect reply.text_at("field") == "articles.{long}"
+    expect editor.get("/issues/1/questions").body == reply.body
     expect editor.post("/issues/1/release", naming([(short, 1)])).status() == 200
     expect printed() == ["Y; 1: 1"]
     withdraw(editor, long)

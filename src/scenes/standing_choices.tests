@@ -1,7 +1,7 @@
 // Standing choices, and how they rank beside choices about one place.
 import server/scenarios { anonymous, kill, start }
 import ../client {
-  add_place, answers, choice, choose, choose_for_good, draft, expect_held_up, kept_choices,
+  add_place, answers, choice, choose, choose_standing, draft, expect_held_up, listed_standing,
   place_with, printed, proposal_path, proposals, proposed, release, standing_choice, volunteer,
   write,
 }
@@ -13,26 +13,27 @@ test "a wording keeps its newest standing choice, which outlives its article and
     (llan, glan) = (add_place(editor, "Llan"), add_place(editor, "Glan"))
     _ = add_place(editor, "Garth")
     article = write(editor, 1, 1, ["Lan, arth, La-\nn, lan, Llan"])
-    replaced = choose_for_good(editor, article, 0, [llan])
-    _ = choose_for_good(editor, article, 1, [])
-    _ = choose_for_good(editor, article, 2, [glan])
-    last = choose_for_good(editor, article, 3, [llan, glan])
+    replaced = choose_standing(editor, article, 0, [llan])
+    _ = choose_standing(editor, article, 1, [])
+    _ = choose_standing(editor, article, 2, [glan])
+    last = choose_standing(editor, article, 3, [llan, glan])
     choose(editor, article, 4, [llan])
     expect editor.delete("/articles/{article}").status() == 204
 
     kill()
     start([])
-    expect kept_choices(editor) == ["arth: -Garth", "Lan: +Glan -Llan", "lan: +Glan +Llan"]
+    expect listed_standing(editor) == ["arth: -Garth", "Lan: +Glan -Llan", "lan: +Glan +Llan"]
     next = editor.get("/standing-choices?limit=2").text_at("next")
-    expect kept_choices(editor, "/standing-choices?limit=2&cursor={next}") == ["lan: +Glan +Llan"]
+    expect listed_standing(editor, "/standing-choices?limit=2&cursor={next}")
+      == ["lan: +Glan +Llan"]
     expect editor.delete("/standing-choices/{replaced}").status() == 404
     expect editor.delete("/standing-choices/{last}").status() == 204
-    expect kept_choices(editor) == ["arth: -Garth", "Lan: +Glan -Llan"]
+    expect listed_standing(editor) == ["arth: -Garth", "Lan: +Glan -Llan"]
 
     expect editor.delete("/headings/{glan}").status() == 204
-    expect kept_choices(editor) == ["arth: -Garth", "Lan: -Llan"]
+    expect listed_standing(editor) == ["arth: -Garth", "Lan: -Llan"]
     expect editor.delete("/headings/{llan}").status() == 204
-    expect kept_choices(editor) == ["arth: -Garth"]
+    expect listed_standing(editor) == ["arth: -Garth"]
   })
 }
 
@@ -40,23 +41,23 @@ test "volunteers read standing choices, and only editors make or delete them" wi
   with_paper(editor => {
     (gwen, garth) = (volunteer(editor, "gwen"), add_place(editor, "Garth"))
     article = write(gwen, 1, 1, ["arth"])
-    id = choose_for_good(editor, article, 0, [])
+    id = choose_standing(editor, article, 0, [])
     expect gwen.put(proposal_path(gwen, article, 0), standing_choice([garth])).status() == 403
     expect gwen.delete("/standing-choices/{id}").status() == 403
-    expect kept_choices(gwen) == ["arth: -Garth"]
+    expect listed_standing(gwen) == ["arth: -Garth"]
     expect anonymous().get("/standing-choices").status() == 401
     expect editor.delete("/standing-choices/nothing").status() == 404
   })
 }
 
-test "a choice that's refused isn't kept" with scenarios {
+test "an answer that gets an error makes no standing choice" with scenarios {
   with_paper(editor => {
     (article, llan) = (write(editor, 1, 1, ["Lan"]), add_place(editor, "Llan"))
     path = proposal_path(editor, article, 0)
     expect editor.put(path, standing_choice([add_place(editor, "Bala")])).status() == 400
     _ = add_place(editor, "Glan")
     expect editor.put(path, standing_choice([llan])).text_at("error") == "stale_proposal"
-    expect kept_choices(editor).is_empty()
+    expect listed_standing(editor).is_empty()
   })
 }
 
@@ -64,13 +65,13 @@ test "part of a broken word takes no standing choice, and makes none" with scena
   with_paper(editor => {
     caer = add_place(editor, "Caer")
     article = write(editor, 1, 1, ["i Gaer", "i Gaer-\nnarfon"])
-    _ = choose_for_good(editor, article, 0, [caer])
+    _ = choose_standing(editor, article, 0, [caer])
     expect proposed(editor, article) == ["decided: Caer", "question: Caer"]
 
-    refused = editor.put(proposal_path(editor, article, 1), standing_choice([]))
-    expect refused.status() == 409 and refused.text_at("error") == "broken_word"
+    reply = editor.put(proposal_path(editor, article, 1), standing_choice([]))
+    expect reply.status() == 409 and reply.text_at("error") == "broken_word"
     expect proposed(editor, article) == ["decided: Caer", "question: Caer"]
-    expect kept_choices(editor) == ["Gaer: +Caer"]
+    expect listed_standing(editor) == ["Gaer: +Caer"]
     choose(editor, article, 1, [])
   })
 }
@@ -82,7 +83,7 @@ test "a standing choice answers its wording in every article and issue" with sce
     first = write(editor, 1, 1, ["Ysgol Bethel. Ysgol Bethel."])
     second = write(editor, 1, 2, ["Ysgol\nBethel. Capel Bethel."])
     expect editor.get("/issues/1/questions").int_at("total") == 3
-    id = choose_for_good(editor, first, 0, [school])
+    id = choose_standing(editor, first, 0, [school])
     expect editor.get("/issues/1/questions").body == `{"total":0,"questions":[]}`
     expect answers(editor, first) == ["decided", id] and answers(editor, second) == [id, "proposed"]
     release(editor, 1)
@@ -99,7 +100,7 @@ test "a name that's broken at its own hyphen is another wording" with scenarios 
   with_paper(editor => {
     _ = add_place(editor, "Pen-y-bont")
     article = write(editor, 1, 1, ["Pen-y-bont. Pen-y-bont. Pen-y-\nbont."])
-    id = choose_for_good(editor, article, 0, [])
+    id = choose_standing(editor, article, 0, [])
     expect answers(editor, article) == ["decided", id, "proposed"]
   })
 }
@@ -109,7 +110,7 @@ test "a standing choice turns a word down, until it's deleted and the issue is r
   with_paper(editor => {
     _ = add_place(editor, "Garth")
     article = write(editor, 1, 1, ["arth", "arth", "i Arth"])
-    id = choose_for_good(editor, article, 0, [])
+    id = choose_standing(editor, article, 0, [])
     expect answers(editor, article) == ["decided", id, "proposed"]
     release(editor, 1)
     expect printed() == ["Garth; 1: 3"]
@@ -127,12 +128,12 @@ test "a choice about one place outranks a standing choice, older or newer" with 
     (llan, glan) = (add_place(editor, "Llan"), add_place(editor, "Glan"))
     article = write(editor, 1, 1, ["Lan", "Lan", "Lan"])
     choose(editor, article, 1, [glan])
-    _ = choose_for_good(editor, article, 0, [llan])
+    _ = choose_standing(editor, article, 0, [llan])
     release(editor, 1)
     expect printed() == ["Glan; 1: 2", "Llan; 1: 1, 3"]
 
-    _ = choose_for_good(editor, article, 1, [glan])
-    expect kept_choices(editor) == ["Lan: +Glan -Llan"]
+    _ = choose_standing(editor, article, 1, [glan])
+    expect listed_standing(editor) == ["Lan: +Glan -Llan"]
     release(editor, 1)
     expect printed() == ["Glan; 1: 2–3", "Llan; 1: 1"]
 
@@ -147,7 +148,7 @@ test "a place that's being asked about again takes no standing choice" with scen
   with_paper(editor => {
     (article, llan) = (write(editor, 1, 1, ["Lan, Lan, Lan"]), add_place(editor, "Llan"))
     choose(editor, article, 0, [llan])
-    id = choose_for_good(editor, article, 1, [add_place(editor, "Glan")])
+    id = choose_standing(editor, article, 1, [add_place(editor, "Glan")])
     expect answers(editor, article) == ["question", "decided", id]
   })
 }
@@ -156,7 +157,7 @@ test "a new candidate brings the question back, and a deleted one drops out" wit
   with_paper(editor => {
     (llan, glan) = (add_place(editor, "Llan"), add_place(editor, "Glan"))
     article = write(editor, 1, 1, ["Lan", "Lan"])
-    id = choose_for_good(editor, article, 0, [llan])
+    id = choose_standing(editor, article, 0, [llan])
     release(editor, 1)
     lan = add_place(editor, "Lan")
     expect printed() == ["Llan; 1: 1–2"] and answers(editor, article) == ["question", "question"]
@@ -169,7 +170,7 @@ test "a new candidate brings the question back, and a deleted one drops out" wit
     release(editor, 1)
     expect printed().is_empty()
     expect editor.delete("/headings/{glan}").status() == 204
-    expect kept_choices(editor).is_empty()
+    expect listed_standing(editor).is_empty()
   })
 }
 
@@ -179,8 +180,8 @@ test "standing choices answer a revised draft, unless that would reverse an edit
     (garth, gwen) = (add_place(editor, "Garth"), volunteer(editor, "gwen"))
     first = write(editor, 1, 1, ["Lan, arth"])
     ids: List<Text> = [
-      choose_for_good(editor, first, 0, [llan]),
-      choose_for_good(editor, first, 1, []),
+      choose_standing(editor, first, 0, [llan]),
+      choose_standing(editor, first, 1, []),
     ]
     expect editor.delete("/articles/{first}").status() == 204
 
@@ -200,7 +201,7 @@ test "standing choices answer a revised draft, unless that would reverse an edit
 test "a standing refusal is asked about where a new form takes in its wording" with scenarios {
   with_paper(editor => {
     bala = add_place(editor, "Bala")
-    _ = choose_for_good(editor, write(editor, 1, 1, ["wrth y bala"]), 0, [])
+    _ = choose_standing(editor, write(editor, 1, 1, ["wrth y bala"]), 0, [])
     article = write(editor, 2, 1, ["wrth y bala", "Aeth i'r Bala."])
     release(editor, 2)
     expect printed() == ["Bala; 2: 2"]
@@ -211,7 +212,7 @@ test "a standing refusal is asked about where a new form takes in its wording" w
       and proposals(editor, article)[1].words == "Bala"
     expect_held_up(editor, 2, article)
 
-    id = choose_for_good(editor, article, 0, [])
+    id = choose_standing(editor, article, 0, [])
     release(editor, 2)
     expect printed() == ["Bala; 2: 2"]
     later = write(editor, 1, 1, ["wrth y bala"])
@@ -224,7 +225,7 @@ test "a standing refusal is asked about once the longer heading that was chosen 
     with scenarios {
   with_paper(editor => {
     (bangor, longer) = (add_place(editor, "Bangor"), add_place(editor, "Bangor-is-y-coed"))
-    id = choose_for_good(editor, write(editor, 1, 1, ["Bangor-is-y-coed"]), 0, [longer])
+    id = choose_standing(editor, write(editor, 1, 1, ["Bangor-is-y-coed"]), 0, [longer])
     article = write(editor, 2, 1, ["Rasys Bangor-is-y-coed.", "Gorsaf Bangor."])
     release(editor, 2)
     expect editor.delete("/headings/{longer}").status() == 204
@@ -237,7 +238,7 @@ test "a standing refusal is asked about once the longer heading that was chosen 
 
     match each(0..3) {
       0 => choose(editor, article, 0, [bangor])
-      1 => { _ = choose_for_good(editor, article, 1, [bangor]) }
+      1 => { _ = choose_standing(editor, article, 1, [bangor]) }
       else => expect editor.delete("/standing-choices/{id}").status() == 204
     }
 
@@ -250,7 +251,7 @@ test "a standing refusal reaches its wording over a break, unless that's at the 
     with scenarios {
   with_paper(editor => {
     (_, longer) = (add_place(editor, "Bangor"), add_place(editor, "Bangor-is-y-coed"))
-    _ = choose_for_good(editor, write(editor, 1, 1, ["Bangor-is-y-coed"]), 0, [longer])
+    _ = choose_standing(editor, write(editor, 1, 1, ["Bangor-is-y-coed"]), 0, [longer])
     expect editor.delete("/headings/{longer}").status() == 204
     for text in ["Bangor is y coed", "Bangor-is-y-co-\ned"] {
       expect proposed(editor, write(editor, 1, 1, [text])) == ["question: Bangor"]
@@ -265,7 +266,7 @@ test "a standing refusal reaches its wording over a break, unless that's at the 
 test "a choice at one place overrules a standing refusal there, and nowhere else" with scenarios {
   with_paper(editor => {
     bala = add_place(editor, "Bala")
-    _ = choose_for_good(editor, write(editor, 1, 1, ["wrth y bala"]), 0, [])
+    _ = choose_standing(editor, write(editor, 1, 1, ["wrth y bala"]), 0, [])
     expect editor.put("/headings/{bala}", place_with("Bala", "forms", ["Y Bala"])).status() == 200
     article = write(editor, 2, 1, ["y bala", "y Bala", "y fala"])
     expect answers(editor, article) == ["question", "proposed", "proposed"]
