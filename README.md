@@ -219,7 +219,7 @@ entry or a "see" line.
   that could be joined.
 - Only tested: which page each word is on, and printing the ranges.
 
-**7. Editors** (`State.rules` in src/state.stet)
+**7. Editors** (`State.rules` in src/state_rules.stet)
 - Proved for every route: only an editor changes the index, the tables, the headings or the issues, or
   makes a choice, or changes a standing one. A volunteer adds, deletes or retitles only their own drafts,
   and changes no article's status. Only a draft's text ever changes.

@@ -1,25 +1,12 @@
 // Rows that earlier versions saved, and that no route makes now. test/old_data.py starts the built
 // server on a real data folder.
-import json
 import ./articles { Page }
 import ./entries
 import ./headings { Heading }
 import ./index { Citation }
-import ./issues { Issue }
-import ./mutations { MutationTable }
 import ./publishing { NamesInUse }
-import ./state { State, empty_state }
-import ./welsh
-
-// A paper with the sample tables, issue 1 and this heading.
-fn paper_with(id: Str, heading: Heading) -> State {
-  var state = empty_state()
-  state.set_alphabet(welsh.letters())
-  state.set_mutations(json.decode<MutationTable>(welsh.mutations_json()))
-  state.headings.save(id, heading)
-  state.issues.insert(1, Issue { title: "Ionawr" })
-  state
-}
+import ./state { State, paper_with }
+import ./issues
 
 fn names_held(take state: State) -> List<Text> {
   renamed = Heading { name: "Gwynedd", kind: :place }
@@ -70,7 +57,7 @@ test "an issue that was released without titles shows no articles, until it's re
 
 test "saved titles and headings with control characters are still released and read" {
   var state = paper_with("bethel", Heading { name: "Bethel\u{202e}", kind: :place })
-  state.issues.put(1, Issue { title: "Ionawr\n2027" })
+  state.issues.put(1, issues.Issue { title: "Ionawr\n2027" })
   state.articles.add_draft("a", 1, "gwen", "Ffair\u{0}", [Page { number: 3, text: "Bethel" }])
   publishing.release(edit state, 1, none)
   expect shown_for_bethel(state) == ["3", "Ffair\u{0} on 3"]
