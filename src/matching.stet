@@ -10,34 +10,46 @@ import ./words { Gap, Word }
 
 const max_matches = 25_000
 
-// An article's pages as one run of words, since a name may go over the page. `pages` has the page
-// of each word, and `gaps` has the gap before it.
-pub type Passage { text: Text, words: List<Word>, pages: List<PageNumber>, gaps: List<Gap> }
-  where gaps.size == words.size
+// An article's pages as one run of words, since a name may go over the page. `text` has each page
+// without the white space around it, and `pages` has the page of each word.
+pub type Passage { text: Text, words: List<Word>, pages: List<PageNumber> }
 
 pub fn Passage.new(pages: [Page]) -> Passage {
-  var text = "", page_ends = List<Int>()
+  var text = "", all = List<Word>(), page_of_word = List<PageNumber>()
+  var last_word: Str? = none, between = List<Str>()
   for page in pages {
+    // This is where the page would end in `text`, had it kept the white space at its bottom.
+    (top_space, _) = unicode.split_prefix_where(page.text, c => c.is_space())
+    page_end = text.size + page.text.size - top_space.size
     text.add(unicode.trim(page.text))
     text.push(' ')
-    page_ends.push(text.size)
+
+    var rest: Str = page.text
+    while words.cut_word(rest) is some((before, word, after)) {
+      between.push(before)
+      gap: Gap = if last_word is some(last) { Gap.after(last, between) } else { :blank }
+      end = page_end - after.size
+      all.push(Word { text: words.fold(word), gap, start: end - word.size, end })
+      page_of_word.push(page.number)
+      between.clear()
+      (last_word, rest) = (word, after)
+    }
+
+    between.push(rest)
   }
 
-  gaps = words.gaps(pages.map(it => it.text[..]))
-  var all = words.split(text)
-  for at, gap in gaps {
-    if gap is :broken { all[at].link = " " }  // A name runs over a break, even past a blank line.
-  }
-
-  page_of_word = all.map(word => pages[page_ends.partition_point(end => end <= word.start)].number)
-  Passage { text, words: all, pages: page_of_word, gaps }
+  Passage { text, words: all, pages: page_of_word }
 }
 
 // Whether a name can run on into the word at this position.
-fn Passage.runs_into(self, at: Int) -> Bool { @gaps.get(at) is some(gap) and gap is not :blank }
+pub fn Passage.runs_into(self, at: Int) -> Bool {
+  @words.get(at) is some(word) and word.gap is not :blank
+}
 
 // Whether a break comes just before this position.
-pub fn Passage.is_break(self, at: Int) -> Bool { @gaps.get(at) is some(:broken) }
+pub fn Passage.is_break(self, at: Int) -> Bool {
+  @words.get(at) is some(word) and word.gap is :broken
+}
 
 // A word of the passage, or two that are joined over a break, and the position after it.
 data Token { text: Text, end: Int }
@@ -65,48 +77,36 @@ pub fn Passage.context(self, first: Int, end: Int) -> Str {
   @quote(max(first - 6, 0), min(end + 6, @words.size))
 }
 
-// The words `first..end`, with each break joined, and elsewhere what `before` gives for a position.
-fn Passage.unbroken(self, first: Int, end: Int, before: fn(Int) -> Str) -> Text {
-  var text = ""
+// A run of words as they were written, with each break joined, and the bytes at which each of them
+// starts and ends.
+pub data Wording { text: Text, starts: List<Int>, ends: List<Int> }
+
+// The text of its words `first..end`.
+pub fn Wording.of(self, first: Int, end: Int) -> Str { @text[@starts[first]..@ends[end - 1]] }
+
+// Where there's no break, it has what `before` gives for a word's position.
+fn Passage.unbroken(self, first: Int, end: Int, before: fn(Int) -> Str) -> Wording {
+  var wording = Wording { text: "", starts: [], ends: [] }
   for at in first..end {
-    if at > first and not @is_break(at) { text.add(before(at)) }
-    text.add(words.as_written(@quote(at, at + 1)))
+    if at > first and not @is_break(at) { wording.text.add(before(at)) }
+    wording.starts.push(wording.text.size)
+    wording.text.add(words.as_written(@quote(at, at + 1)))
+    wording.ends.push(wording.text.size)
   }
 
-  text
+  wording
 }
 
-// What a standing choice knows these words by. Their links are those that names are matched by.
-pub fn Passage.wording(self, first: Int, end: Int) -> Text {
-  @unbroken(first, end, at => @words[at].link)
+// What a standing choice knows the words `first..end` by.
+pub fn Passage.wording(self, first: Int, end: Int) -> Wording {
+  @unbroken(first, end, at => @words[at].gap.spelling())
 }
 
-// All of a passage as one wording, and the bytes at which each of its words starts and ends.
-pub data WholeWording { text: Text, starts: List<Int>, ends: List<Int> }
-
-pub fn WholeWording.of(self, first: Int, end: Int) -> Str { @text[@starts[first]..@ends[end - 1]] }
-
-// A blank is a line's end here, which no standing choice's wording has.
-pub fn Passage.whole_wording(self) -> WholeWording {
-  var whole = WholeWording { text: "", starts: [], ends: [] }
-  for at, gap in @gaps {
-    match gap {
-      :plain => whole.text.add(@words[at].link)
-      :broken => {}
-      :blank => whole.text.push('\n')
-    }
-
-    whole.starts.push(whole.text.size)
-    whole.text.add(words.as_written(@quote(at, at + 1)))
-    whole.ends.push(whole.text.size)
-  }
-
-  whole
-}
+pub fn Passage.whole_wording(self) -> Wording { @wording(0, @words.size) }
 
 // A wording for people to read: on one line, with its own hyphens and apostrophes.
 pub fn Passage.wording_to_show(self, first: Int, end: Int) -> Text {
-  text = @unbroken(first, end, at => @text[@words[at - 1].end..@words[at].start])
+  text = @unbroken(first, end, at => @text[@words[at - 1].end..@words[at].start]).text
   unicode.split_where(text, c => c.is_space()).filter(it => not it.is_empty()).join(" ")
 }
 
@@ -246,7 +246,7 @@ fn Matcher.add_matches(
       }
     }
 
-    longer = phrase + passage.words[end].link + next.text
+    longer = phrase + passage.words[end].gap.spelling() + next.text
     prove every it: Occurrence {
       every count: Size {
         if it.is_begun(passage, @headings, first, mutation)

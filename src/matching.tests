@@ -149,11 +149,12 @@ test "any white space may follow a break, but a page with anything else on it st
   expect outcome("Caernarfon", ["Caer-", "* * *", "narfon"]) == "missed"
 }
 
-// The words come from the pages when they're joined, and the gaps from each page by itself.
 test "any pages have the same words apart as together" (texts: List<Text>) {
-  pages = List.filled_by(texts.size, at => Page { number: 1, text: texts[at] })
+  passage = Passage(List.filled_by(texts.size, at => Page { number: 1, text: texts[at] }))
   apart = texts.flat_map(text => words.split(text))
-  expect Passage(pages).words.map(word => word.text) == apart.map(word => word.text)
+  expect passage.words.map(word => word.text) == apart.map(word => word.text)
+  expect passage.words.map(word => (word.start, word.end))
+    == words.split(passage.text).map(word => (word.start, word.end))
 }
 
 test "only a hyphen that's alone between two words is a break" {
@@ -201,7 +202,7 @@ fn passage_of(texts: [Str]) -> Passage { scan([], texts).0 }
 
 fn wording_of(texts: [Str]) -> Text {
   passage = passage_of(texts)
-  passage.wording(0, passage.words.size)
+  passage.whole_wording().text
 }
 
 test "a wording is the same however its words were broken, spaced or typed" {
@@ -229,6 +230,6 @@ test "capitals, accents, mutations and punctuation make another wording" {
 
 test "a wording has nothing from around its words, and is shown with its own hyphens" {
   passage = passage_of(["o'r Ys-\ngol\r\n Tre'r-ddo\u{302}l, ger"])
-  expect passage.wording(2, 7) == "Ysgol Tre r ddôl"
+  expect passage.wording(2, 7).text == "Ysgol Tre r ddôl"
   expect passage.wording_to_show(2, 7) == "Ysgol Tre'r-ddôl"
 }

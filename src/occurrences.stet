@@ -6,7 +6,7 @@ part of matching
 spec fn Passage.is_word(self, first: Int, end: Int) -> Bool {
   0 <= first
     and end <= @words.size
-    and (end == first + 1 or (end == first + 2 and @gaps[first + 1] is :broken))
+    and (end == first + 1 or (end == first + 2 and @words[first + 1].gap is :broken))
 }
 
 spec fn Passage.spelling(self, first: Int, end: Int) -> [u8] {
@@ -46,8 +46,8 @@ spec fn Occurrence.is_spelled(self, passage: Passage) -> Bool {
 spec fn Passage.goes_on_with(self, word: Word, first: Int, end: Int) -> Bool {
   @is_word(first, end)
     and @spelling(first, end) == word.text.bytes
-    and @words[first].link == word.link
-    and @gaps[first] is not :blank
+    and @words[first].gap.spelling() == word.gap.spelling()
+    and @words[first].gap is not :blank
 }
 
 // Whether it's a heading's name that's spelled from `first` on, under this mutation.

@@ -6,7 +6,7 @@ import ./headings { Heading }
 import ./index { Citation }
 import ./publishing { NamesInUse }
 import ./state { State, paper_with }
-import ./issues
+import ./issues { Issue }
 
 fn names_held(take state: State) -> List<Text> {
   renamed = Heading { name: "Gwynedd", kind: :place }
@@ -57,7 +57,7 @@ test "an issue that was released without titles shows no articles, until it's re
 
 test "saved titles and headings with control characters are still released and read" {
   var state = paper_with("bethel", Heading { name: "Bethel\u{202e}", kind: :place })
-  state.issues.put(1, issues.Issue { title: "Ionawr\n2027" })
+  state.issues.put(1, Issue { title: "Ionawr\n2027" })
   state.articles.add_draft("a", 1, "gwen", "Ffair\u{0}", [Page { number: 3, text: "Bethel" }])
   publishing.release(edit state, 1, none)
   expect shown_for_bethel(state) == ["3", "Ffair\u{0} on 3"]

@@ -60,7 +60,7 @@ fn StandingChoices.next_size(self, size: Int) -> Int? {
 
 // `hashes[n]` is the hash of the first n bytes of the passage's wording. `next_in_proposal` has,
 // for each word, the first from there on that's in a proposal. It stops at the last proposal's end.
-data HashedPassage { whole: WholeWording, hashes: List<u64>, next_in_proposal: List<Int> }
+data HashedPassage { whole: Wording, hashes: List<u64>, next_in_proposal: List<Int> }
 
 fn HashedPassage.new(passage: Passage, proposals: [Proposal]) -> HashedPassage {
   whole = passage.whole_wording()

@@ -5,7 +5,7 @@ part refusals
 import error
 import sha256
 import server/store
-import ./matching { Match, Passage, WholeWording }
+import ./matching { Match, Passage, Wording }
 import ./review { Proposal }
 
 // Deleting a heading may rewrite them all in one change.
@@ -56,7 +56,7 @@ pub fn StandingChoices.new() -> StandingChoices { StandingChoices {} }
 
 fn wording_of(proposal: Proposal, passage: Passage) -> Text {
   (first, end) = proposal.span()
-  passage.wording(first, end)
+  passage.wording(first, end).text
 }
 
 // The choice that has exactly this proposal's wording, if its editor was shown every candidate, and

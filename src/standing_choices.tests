@@ -51,7 +51,7 @@ fn runs_in(passage: Passage) -> List<(Int, Int)> {
   for first in 0..passage.words.size {
     for end in first + 1..=passage.words.size {
       runs.push((first, end))
-      if passage.gaps.get(end) is some(:blank) { break }
+      if not passage.runs_into(end) { break }
     }
   }
 
@@ -68,7 +68,7 @@ test "a refusal covers a word exactly if it's in a run with a wording that turne
   var choices = StandingChoices()
   for (first, more, one, other) in drawn {
     if not runs.has((first, first + more + 1)) { continue }
-    wording = passage.wording(first, first + more + 1)
+    wording = passage.wording(first, first + more + 1).text
     var verdicts = Map<Text, Bool>.of_pairs([("other", other)])
     if one is some(is_accepted) { verdicts["one"] = is_accepted }
     choices.rows.put(digest(wording), StandingChoice { id: wording, wording, words: "", verdicts })
@@ -76,7 +76,8 @@ test "a refusal covers a word exactly if it's in a run with a wording that turne
 
   for heading in ["one", "other"] {
     turned_down = runs.filter(((first, end)) => {
-      choices.rows.get(digest(passage.wording(first, end)))?.verdicts.get(heading) == some(false)
+      choices.rows.get(digest(passage.wording(first, end).text))?.verdicts.get(heading)
+        == some(false)
     })
 
     for (first, end) in runs {

@@ -2,11 +2,25 @@
 // on what a word is.
 import unicode
 
+// What lies between a word and the one before it.
+// - A name runs over a `link` if it has the same one. That's the punctuation, or a space if there's
+//   none, so that "St. Clears" is found and "Ysgol. Bangor" isn't.
+// - If it's `broken`, the two may be one word that didn't fit its line.
+// - No name runs over a `blank`, which is a blank line or a page with no words.
+pub type Gap = link(Text) | broken | blank
+
+// How it's written in a phrase or a wording. No link has a line end, so no name or standing choice
+// can be spelled with a blank.
+pub fn Gap.spelling(self) -> Str {
+  match self {
+    :link(link) => link
+    :broken => " "
+    :blank => "\n"
+  }
+}
+
 // `text` is the word as `fold` gives it, and `start..end` is where it was written, in bytes.
-//
-// `link` is what comes between it and the word before. That's a space where a name could simply
-// run on, and otherwise the punctuation, so that "St. Clears" is found and "Ysgol. Bangor" isn't.
-pub data Word { text: Text, link: Text, start: Size, end: Size }
+pub data Word { text: Text, gap: Gap, start: Size, end: Size }
 
 // Drops the differences that a reader wouldn't call spelling: case, soft hyphens, and how an
 // accent was typed. The accent itself stays, since tân isn't tan.
@@ -46,41 +60,48 @@ fn continues_word(c: Char) -> Bool {
 }
 
 // Text that's pasted from a word processor may end its lines in any of Unicode's ways.
-fn count_line_ends(gap: Str) -> Int {
-  chars = gap.replace("\r\n", "\n").char_list()
+fn count_line_ends(text: Str) -> Int {
+  chars = text.replace("\r\n", "\n").char_list()
   chars.count(c => c is '\n'..='\r' | '\u{85}' | '\u{2028}' | '\u{2029}')
 }
 
-fn link_for(gap: Str) -> Text {
-  if gap == " " { return " " }
+fn link_for(between: Str) -> Text {
+  if between == " " { return " " }
   var link = ""
-  for c in gap.chars {
+  for c in between.chars {
     if not is_joiner(c) and not unicode.is_default_ignorable(c) { link.push_char(c) }
   }
 
-  // A name doesn't run on past a blank line, as from a headline into its story.
-  if count_line_ends(gap) > 1 { link.add("¶") }
+  // A dash on a line of its own parts two stories, so it mustn't pass for a name's hyphen. Saved
+  // phrases and wordings have this sign, so it can't be changed.
+  if count_line_ends(between) > 1 { link.add("¶") }
   if link.is_empty() { " " } else { link }
 }
 
+// What comes before the text's first word, that word, and what comes after it.
+pub fn cut_word(text: Str) -> (Str, Str, Str)? {
+  claim terminates
+  claim if result is some((_, word, after)) { after.size < word.size + after.size <= text.size }
+
+  (before, from_word) = unicode.split_prefix_where(text, c => not begins_word(c))
+  if from_word.is_empty() { return none }
+  (word, after) = unicode.split_prefix_where(from_word, continues_word)
+  (before, word, after)
+}
+
+// The words of a name or a search. Those aren't laid out in lines and pages, so every gap is a
+// link.
 pub fn split(text: Str) -> List<Word> {
   claim terminates
 
   var found = List<Word>(), rest = text
   loop {
-    (gap, from_word) = unicode.split_prefix_where(rest, c => not begins_word(c))
-    if from_word.is_empty() { return found }
-    (word, after) = unicode.split_prefix_where(from_word, continues_word)
-    start = text.size - from_word.size
-    found.push(Word { text: fold(word), link: link_for(gap), start, end: start + word.size })
-    prove after.size < rest.size
+    (before, word, after) = cut_word(rest) else return found
+    end = text.size - after.size
+    found.push(Word { text: fold(word), gap: :link(link_for(before)), start: end - word.size, end })
     rest = after
   }
 }
-
-// How a word stands to the one before it. If it's `broken`, the two may be one word that didn't fit
-// its line. A `blank` is a blank line, or a page with no words, where there's no break.
-pub type Gap = plain | broken | blank
 
 fn is_unseen(c: Char) -> Bool { c.is_space() or unicode.is_default_ignorable(c) }
 
@@ -89,7 +110,7 @@ fn has_blank_line(text: Str) -> Bool {
 }
 
 // What's left of `after` past a hyphen that's straight after the word. A soft hyphen can't be seen
-// within a line, so `split` leaves it in the word.
+// within a line, so `cut_word` leaves it in the word.
 fn past_hyphen(word: Str, after: Str) -> Str? {
   (hyphens, rest) = unicode.split_prefix_where(after, c => c is '-' | '\u{2010}' | '\u{2011}')
   (_, unseen) = unicode.split_suffix_where(word, unicode.is_default_ignorable)
@@ -97,36 +118,28 @@ fn past_hyphen(word: Str, after: Str) -> Str? {
   if is_soft or hyphens.char_count() == 1 { rest } else { none }
 }
 
-// `between` has what lies between this word and the next, in a piece for each page that it touches.
-fn gap_after(word: Str, between: [Str]) -> Gap {
-  if between is [" "] { return :plain }
-  one_page = between.join("\n")
-  if past_hyphen(word, one_page) is some(rest)
-      and count_line_ends(rest) > 0
-      and rest.chars.all(is_unseen) {
-    return :broken
-  }
-
-  if between.size > 2 or between.any(has_blank_line) { :blank } else { :plain }
+fn is_break(word: Str, between: Str) -> Bool {
+  past_hyphen(word, between) is some(rest)
+    and count_line_ends(rest) > 0
+    and rest.chars.all(is_unseen)
 }
 
-// The gap before each word of these pages.
-pub fn gaps(pages: [Str]) -> List<Gap> {
-  var found = List<Gap>(), between = List<Str>(), last: Str? = none
-  for page in pages {
-    var reached = 0
-    for word in split(page) {
-      between.push(page[reached..word.start])
-      found.push(if last is some(before) { gap_after(before, between) } else { :plain })
-      between.clear()
-      last = page[word.start..word.end]
-      reached = word.end
+// The gap after a word of an article. `between` has what lies between it and the next, in a piece
+// for each page that it touches.
+pub fn Gap.after(word: Str, between: [Str]) -> Gap {
+  if between is [" "] { return :link(" ") }
+  if is_break(word, between.join("\n")) { return :broken }
+  if between.any(has_blank_line) { return :blank }
+  match between {
+    [within_page] => :link(link_for(within_page))
+    [foot, head] => {
+      // The white space where two pages meet counts as one space.
+      (foot_marks, _) = unicode.split_suffix_where(foot, c => c.is_space())
+      (_, head_marks) = unicode.split_prefix_where(head, c => c.is_space())
+      :link(link_for("{foot_marks} {head_marks}"))
     }
-
-    between.push(page[reached..])
+    else => :blank  // A page between them has no words.
   }
-
-  found
 }
 
 // Whether the text is one word, with nothing around it.
@@ -134,7 +147,7 @@ pub fn is_one(text: Str) -> Bool {
   split(text) is [word] and word.start == 0 and word.end == text.size
 }
 
-// The first `count` words, with the links between them.
+// The first `count` words, with the gaps between them.
 pub spec fn joined(all: [Word], count: Int) -> [u8] {
   decreases max(count, 0)
 
@@ -142,7 +155,7 @@ pub spec fn joined(all: [Word], count: Int) -> [u8] {
   if count == 1 {
     word.text.bytes
   } else {
-    joined(all, count - 1) + word.link.bytes + word.text.bytes
+    joined(all, count - 1) + word.gap.spelling().bytes + word.text.bytes
   }
 }
 
@@ -157,7 +170,11 @@ pub fn phrase_steps(name: Str) -> List<Text> {
     invariant steps.size == done and every at, step in steps { step.bytes == joined(all, at + 1) }
 
     steps.push(
-      if steps.last() is some(so_far) { so_far + word.link + word.text } else { word.text }
+      if steps.last() is some(so_far) {
+        so_far + word.gap.spelling() + word.text
+      } else {
+        word.text
+      }
     )
   }
 
