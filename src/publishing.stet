@@ -6,7 +6,8 @@ import ./articles { Article, Articles, NamedDraft, PageNumber }
 import ./headings { Heading }
 import ./index { Citation, CitationKey, Index, LineKey }
 import ./matching { Match, Matcher, Occurrence, Passage }
-import ./review { Proposal, Review }
+import ./proposals { Proposal }
+import ./review { Review }
 import ./standing_choices { StandingChoices }
 import ./state { State }
 import ./words

@@ -3,6 +3,8 @@
 // begins and ends.
 part of standing_choices
 
+import ./proposals { Proposal }
+
 // A rolling hash, so that trying a run of words takes no longer when it's long.
 const multiplier: u64 = 0x9e37_79b9_7f4a_7c15
 

@@ -1,8 +1,5 @@
 import ./articles { Page }
-
-fn at(first: Int, end: Int, heading: Str) -> Match {
-  Match { first, end, heading, phrase: heading }
-}
+import ./proposals { at }
 
 // Every word is the same, so a standing choice about one could answer any other.
 fn passage() -> Passage { Passage([Page { number: 1, text: "Lan ".repeat(8) }]) }
@@ -15,7 +12,7 @@ test "a word with one heading needs no editor, though one may turn it down" {
   matches: Matches = [at(0, 1, "bala"), at(1, 2, "conwy"), at(1, 3, "conwy")]
   var review = Review()
   expect review.indexed(matches) == "bala conwy conwy"
-  review.decide(proposals(matches)[1], [])
+  review.decide(group_matches(matches)[1], [])
   expect review.indexed(matches) == "bala"
 }
 
@@ -24,14 +21,9 @@ test "a word with two headings waits until an editor chooses one, both or neithe
   var review = Review()
   expect review.indexed(matches) == "waiting"
   for chosen in ["glan", "llan glan", ""] {
-    review.decide(proposals(matches)[0], chosen.words().map(word => copy word))
+    review.decide(group_matches(matches)[0], chosen.words().map(word => copy word))
     expect review.indexed(matches) == chosen
   }
-}
-
-test "names that overlap are one question, even past a shorter one" {
-  matches: Matches = [at(0, 4, "a"), at(1, 2, "b"), at(3, 5, "c"), at(5, 6, "d")]
-  expect proposals(matches).map(it => it.matches.size) == [3, 1]
 }
 
 test "a heading that the editor never saw opens the question again" {
@@ -97,7 +89,7 @@ test "after any number of revisions, a standing choice may agree with an editor,
   (earlier, later) = (answers[each(0..4)], answers[each(0..4)])
   matches: Matches = [at(0, 1, "llan"), at(0, 1, "glan")]
   var review = Review()
-  review.decide(proposals(matches)[0], earlier.words().map(word => copy word))
+  review.decide(group_matches(matches)[0], earlier.words().map(word => copy word))
   for _ in 0..2 {
     review.start_again()
     expect review.indexed(matches, standing_for(later))

@@ -1,6 +1,8 @@
 // How the choices at a place and the standing choices together decide each proposal.
 part of review
 
+import ./proposals { Proposal }
+
 // How a proposal stands, with the id of any standing choice that decided it.
 pub data Ruling { status: ProposalStatus, accepted: List<Match>, standing_choice: Text? = none }
 
@@ -211,7 +213,7 @@ pub fn Review.settled(
   // Words that a standing choice turned down for a heading go under it only by another choice.
   claim if result is some(indexed) {
     every found in indexed {
-      if standing.refusals(passage, proposals(matches)).covers(found) {
+      if standing.refusals(passage, group_matches(matches)).covers(found) {
         @verdict(found) == some(true) or @is_answered(found, true, matches, passage, standing)
       }
     }
@@ -244,7 +246,7 @@ pub fn Review.settled(
 
   // It waits exactly if one of the article's proposals is shown as a question.
   claim (result is none)
-    == @rulings(proposals(matches), passage, standing).any(it => it.status is :question)
+    == @rulings(group_matches(matches), passage, standing).any(it => it.status is :question)
 
   // Once editors have decided everything, nothing waits.
   claim if matches.all(it => @verdict(it) is not none) { result is not none }
@@ -255,12 +257,13 @@ pub fn Review.settled(
       and @upheld.is_empty()
       and has_no_rivals(matches)
       and every found in matches {
-        not found.touches_break and not standing.refusals(passage, proposals(matches)).covers(found)
+        not found.touches_break
+          and not standing.refusals(passage, group_matches(matches)).covers(found)
       } {
     result is not none
   }
 
-  all = proposals(matches)
+  all = group_matches(matches)
   rulings = @rulings(all, passage, standing)
   if rulings.any(ruling => ruling.status is :question) { return none }
 

@@ -6,7 +6,8 @@ import sha256
 import ./articles { Articles, PageNumber }
 import ./headings { Headings, Kind }
 import ./matching { Matcher, Passage }
-import ./review { Proposal, ProposalStatus, Review, Ruling }
+import ./proposals { Proposal, group_matches }
+import ./review { ProposalStatus, Review, Ruling }
 import ./state { State }
 
 // An article as it reads under today's tables and headings. Proposals aren't stored, so they can't
@@ -22,7 +23,7 @@ pub fn Scan.new(state: State, id: Str) -> Scan {
 // For scanning several articles with one matcher.
 pub fn Scan.by(edit matcher: Matcher, articles: Articles, id: Str) -> Scan {
   passage = Passage(articles.pages(id))
-  proposals = review.proposals(matcher.matches(passage))
+  proposals = group_matches(matcher.matches(passage))
   pages_revision = articles.get(id).pages_revision()
   Scan { pages_revision, passage, review: articles.review(id), proposals }
 }

@@ -6,7 +6,8 @@ import error
 import sha256
 import server/store
 import ./matching { Match, Passage, Wording }
-import ./review { Proposal }
+import ./proposals { Proposal }
+import ./review
 
 // Deleting a heading may rewrite them all in one change.
 const max_choices = 25_000

@@ -4,7 +4,8 @@ import ./articles { Page }
 import ./headings { Heading }
 import ./index { Citation }
 import ./matching { Match, Passage }
-import ./review { Proposal, Review }
+import ./proposals { Proposal }
+import ./review { Review }
 import ./welsh
 
 const eryri = Heading { name: "Eryri", kind: :place, see_from: ["Snowdonia"] }
