@@ -52,6 +52,7 @@ fn decide(
 
     scan.review.decide(asked, choice.headings)
     state.articles.set_review(id, scan.review)
-    http.json_of(200, scan.view(asked, scan.review.own_ruling(asked), state.headings))
+    ruling = scan.review.ruling_at_place(asked) else panic("a choice answers every match")
+    http.json_of(200, scan.view(asked, ruling, state.headings))
   })
 }

@@ -1,5 +1,6 @@
-// Which matches go into the index by themselves, and which wait for an editor.
-part rulings
+// The choices that editors have made at the places in one article. rulings.stet decides each
+// proposal from these and the standing choices.
+part rulings, ruling_specs
 
 import json { Json }
 import server/store
@@ -41,38 +42,6 @@ pub fn Review.verdict(self, found: Match) -> Bool? {
 
 pub spec fn Review.has_turned_down(self, first: Size, heading: Text) -> Bool {
   @verdicts.get((first, heading)) == some(false)
-}
-
-// A `proposed` entry goes in unless an editor turns it down. A `question` holds up the release.
-pub type ProposalStatus = proposed | question | decided
-pub ProposalStatus is Json
-
-pub fn Review.status(self, proposal: Proposal) -> ProposalStatus {
-  matches = proposal.matches
-  if matches.all(it => @verdict(it) is not none) { return :decided }
-  heading = matches[0].heading
-  is_plain =
-    matches.all(it => it.heading == heading and @verdict(it) is none and not it.touches_break)
-  if is_plain and not @doubted.has(heading) { :proposed } else { :question }
-}
-
-pub fn Review.accepted(self, proposal: Proposal) -> List<Match> {
-  claim every found in result {
-    proposal.matches.has(found)
-      and (@verdict(found) == some(true)
-        or proposal.matches.all(other => other.heading == found.heading))
-  }
-
-  claim every found in result { @verdict(found) == some(true) or not found.touches_break }
-  claim every found in result { @verdict(found) != some(false) }
-  claim @status(proposal) is :question
-    or every found in proposal.matches { result.has(found) or @verdict(found) == some(false) }
-
-  match @status(proposal) {
-    :proposed => proposal.matches
-    :question => []
-    :decided => proposal.matches.filter(it => @verdict(it) == some(true))
-  }
 }
 
 // Whether the verdict under this key was given for the word at this position.

@@ -1,124 +1,16 @@
-// How the choices at a place and the standing choices together decide each proposal.
+// Which matches go into the index, and which wait for an editor.
 part of review
 
-import ./proposals { Proposal }
+// A `proposed` entry goes in unless an editor turns it down. A `question` holds up the release.
+pub type ProposalStatus = proposed | question | decided
+pub ProposalStatus is Json
 
 // How a proposal stands, with the id of any standing choice that decided it.
 pub data Ruling { status: ProposalStatus, accepted: List<Match>, standing_choice: Text? = none }
 
-// What the choices at its own place make of it.
-pub fn Review.own_ruling(self, proposal: Proposal) -> Ruling {
-  Ruling { status: @status(proposal), accepted: @accepted(proposal) }
-}
+fn question() -> Ruling { Ruling { status: :question, accepted: [] } }
 
-// Fixing a typo ends the choices in a draft, which mustn't let a standing choice reverse one.
-fn Review.ruling_by(self, take answer: Answer) -> Ruling {
-  Answer { id, accepted, turned_down } = take answer
-  if accepted.any(it => @doubted.has(it.heading))
-      or turned_down.any(it => @upheld.has(it.heading)) {
-    return Ruling { status: :question, accepted: [] }
-  }
-
-  Ruling { status: :decided, accepted, standing_choice: id }
-}
-
-// The standing choice for a proposal, unless an editor has chosen about one of its words.
-spec fn Review.choice_for(
-  self,
-  proposal: Proposal,
-  passage: Passage,
-  standing: StandingChoices,
-) -> StandingChoice? {
-  if @has_chosen_in(proposal) { none } else { standing.choice_for(passage, proposal) }
-}
-
-// Whether it would reverse a choice that an editor made in an earlier revision.
-spec fn Review.is_reversed_by(self, choice: StandingChoice, proposal: Proposal) -> Bool {
-  any found in proposal.matches {
-    (choice.verdicts.get(found.heading) == some(true) and @doubted.has(found.heading))
-      or (choice.verdicts.get(found.heading) == some(false) and @upheld.has(found.heading))
-  }
-}
-
-// What a standing choice may say of a heading in this proposal.
-pub spec fn Review.standing_verdict(
-  self,
-  proposal: Proposal,
-  heading: Text,
-  passage: Passage,
-  standing: StandingChoices,
-) -> Bool? {
-  choice = try @choice_for(proposal, passage, standing)
-  if @is_reversed_by(choice, proposal) { none } else { choice.verdicts.get(heading) }
-}
-
-spec fn Review.is_right(
-  self,
-  ruling: Ruling,
-  proposal: Proposal,
-  passage: Passage,
-  standing: StandingChoices,
-  refusals: Refusals,
-) -> Bool {
-  is_question =
-    ruling.status is :question and ruling.accepted.is_empty() and ruling.standing_choice is none
-
-  choice = @choice_for(proposal, passage, standing) else {
-    if not (@own_ruling(proposal) returns _) { return false }
-    own = @own_ruling(proposal)
-    if own.status is not :proposed { return ruling == own }
-    if any found in proposal.matches { refusals.covers(found) } { return is_question }
-    return ruling == own or (is_question and @has_chosen_in(proposal))
-  }
-
-  if @is_reversed_by(choice, proposal) { return is_question }
-
-  ruling.status is :decided and ruling.standing_choice == some(choice.id) and every found: Match {
-    ruling.accepted.has(found)
-      == (proposal.matches.has(found) and choice.verdicts.get(found.heading) == some(true))
-  }
-}
-
-// What a release needs to know of each ruling.
-spec fn Review.is_safe(
-  self,
-  ruling: Ruling,
-  proposal: Proposal,
-  passage: Passage,
-  standing: StandingChoices,
-  refusals: Refusals,
-) -> Bool {
-  (every found in ruling.accepted {
-    proposal.matches.has(found)
-      and @verdict(found) != some(false)
-      and @allows(found)
-      and (@verdict(found) == some(true)
-        or (not found.touches_break
-          and ((proposal.has_one_heading() and not refusals.covers(found))
-            or @standing_verdict(proposal, found.heading, passage, standing) == some(true))))
-  })
-    and if ruling.status is :question {
-      @may_ask(proposal, refusals)
-    } else {
-      every found in proposal.matches {
-        ruling.accepted.has(found)
-          or @verdict(found) == some(false)
-          or (@verdict(found) is none
-            and @standing_verdict(proposal, found.heading, passage, standing) == some(false))
-      }
-    }
-}
-
-spec fn Review.may_ask(self, proposal: Proposal, refusals: Refusals) -> Bool {
-  (any found in proposal.matches { @verdict(found) is none })
-    and (@has_choices()
-      or not @doubted.is_empty()
-      or not @upheld.is_empty()
-      or not proposal.has_one_heading()
-      or any found in proposal.matches { found.touches_break or refusals.covers(found) })
-}
-
-// No standing choice may answer for a word that an editor has chosen about.
+// These are all the rules that decide a proposal. The first that applies is the one that counts.
 fn Review.ruling(
   self,
   proposal: Proposal,
@@ -131,22 +23,44 @@ fn Review.ruling(
   claim @is_right(result, proposal, passage, standing, refusals)
   claim @is_safe(result, proposal, passage, standing, refusals)
 
-  prove every found in proposal.matches {
-    if @verdicts.has((found.first, found.heading)) { @has_chosen_at(found.first) }
+  // 1. A choice at its own place decides it, if that answers every match.
+  if @ruling_at_place(proposal) is some(ruling) { return ruling }
+
+  // 2. If that answers only some, it's asked again.
+  matches = proposal.matches
+  if matches.any(it => @verdict(it) is not none) { return question() }
+
+  // 3. The standing choice for its wording decides it, if no editor has chosen about any of its
+  // words. But it's a question if that would reverse a choice in an earlier revision.
+  if not proposal.has_word_among(chosen.words)
+      and standing.answer(passage, proposal) is some(answer) {
+    if @would_be_reversed_by(answer) { return question() }
+    return Ruling { status: :decided, accepted: answer.accepted, standing_choice: answer.id }
   }
 
-  if standing.answer(passage, proposal) is some(answer)
-      and not proposal.has_word_among(chosen.words) {
-    return @ruling_by(answer)
+  // 4. It's a question if it could be two headings, or only part of a broken word.
+  if matches.any(it => it.heading != matches[0].heading or it.touches_break) { return question() }
+
+  // 5. It's a question if its heading was turned down in an earlier revision, wasn't accepted by a
+  // choice about one of its words, or was turned down for one of them by a standing choice.
+  if matches.any(it => @doubted.has(it.heading) or not chosen.allows(it) or refusals.covers(it)) {
+    return question()
   }
 
-  own = @own_ruling(proposal)
-  if own.status is :proposed
-      and proposal.matches.any(it => not chosen.allows(it) or refusals.covers(it)) {
-    return Ruling { status: :question, accepted: [] }
-  }
+  // 6. Anything else goes in by itself.
+  Ruling { status: :proposed, accepted: matches }
+}
 
-  own
+// Returns none unless the choices at its place answer every one of its matches.
+pub fn Review.ruling_at_place(self, proposal: Proposal) -> Ruling? {
+  if proposal.matches.any(it => @verdict(it) is none) { return none }
+  Ruling { status: :decided, accepted: proposal.matches.filter(it => @verdict(it) == some(true)) }
+}
+
+// Fixing a typo ends the choices in a draft, which mustn't let a standing choice reverse one.
+fn Review.would_be_reversed_by(self, answer: Answer) -> Bool {
+  answer.accepted.any(it => @doubted.has(it.heading))
+    or answer.turned_down.any(it => @upheld.has(it.heading))
 }
 
 // One for each of an article's proposals, in order. Its lists and its release all go by these.
@@ -168,22 +82,6 @@ pub fn Review.rulings(
   chosen = @by_word()
   refusals = standing.refusals(passage, all)
   all.map(proposal => @ruling(proposal, passage, standing, chosen, refusals))
-}
-
-// Whether a standing choice says this of a match, in a proposal that has all its rivals.
-pub spec fn Review.is_answered(
-  self,
-  found: Match,
-  is_accepted: Bool,
-  matches: [Match],
-  passage: Passage,
-  standing: StandingChoices,
-) -> Bool {
-  any proposal: Proposal {
-    proposal.matches.has(found)
-      and is_whole(proposal.matches, matches)
-      and @standing_verdict(proposal, found.heading, passage, standing) == some(is_accepted)
-  }
 }
 
 // The matches that a release would index, or none while a question is open.
