@@ -16,10 +16,10 @@ fn Review.ruling(
   proposal: Proposal,
   passage: Passage,
   standing: StandingChoices,
-  chosen: ChosenWords,
+  by_word: AcceptedByWord,
   refusals: Refusals,
 ) -> Ruling {
-  proved require chosen.is_from(self)
+  proved require by_word.is_from(self)
   claim @is_right(result, proposal, passage, standing, refusals)
   claim @is_safe(result, proposal, passage, standing, refusals)
 
@@ -32,7 +32,7 @@ fn Review.ruling(
 
   // 3. The standing choice for its wording decides it, if no editor has chosen about any of its
   // words. But it's a question if that would reverse a choice in an earlier revision.
-  if not proposal.has_word_among(chosen.words)
+  if not proposal.has_word_among(@chosen_words)
       and standing.answer(passage, proposal) is some(answer) {
     if @would_be_reversed_by(answer) { return question() }
     return Ruling { status: :decided, accepted: answer.accepted, standing_choice: answer.id }
@@ -43,7 +43,9 @@ fn Review.ruling(
 
   // 5. It's a question if its heading was turned down in an earlier revision, wasn't accepted by a
   // choice about one of its words, or was turned down for one of them by a standing choice.
-  if matches.any(it => @doubted.has(it.heading) or not chosen.allows(it) or refusals.covers(it)) {
+  if matches.any(
+    it => @doubted.has(it.heading) or @goes_against_choice(it, by_word) or refusals.covers(it)
+  ) {
     return question()
   }
 
@@ -79,9 +81,9 @@ pub fn Review.rulings(
     @is_safe(ruling, all[at], passage, standing, standing.refusals(passage, all))
   }
 
-  chosen = @by_word()
+  by_word = @accepted_by_word()
   refusals = standing.refusals(passage, all)
-  all.map(proposal => @ruling(proposal, passage, standing, chosen, refusals))
+  all.map(proposal => @ruling(proposal, passage, standing, by_word, refusals))
 }
 
 // The matches that a release would index, or none while a question is open.
