@@ -172,7 +172,7 @@ entry or a "see" line.
 - Only tested: dividing a name into words and letters, which is where exceptions apply; that other
   changes use the saved alphabet; and sending entries and "see also" lists in their keys' order.
 
-**2. Ambiguous words** (src/occurrences.stet, `accepted_in` in src/publishing.stet)
+**2. Ambiguous words** (src/occurrences.stet, `Scan.accepted` in src/scans.stet)
 - Proved: each of a heading's names, forms and "see" names is found wherever an article spells it, as
   written or under a mutation in the table, with no blank line or empty page inside but at a break.
 - Proved: if a word could belong to two headings, it's indexed only as an editor chose, either at that
@@ -228,7 +228,7 @@ entry or a "see" line.
 - Only tested: signing in; who may add or remove a member; and src/access.stet, which tells both the
   routes and the rules who is an editor and whose draft it is.
 
-**8. Broken words** (src/occurrences.stet, `accepted_in` in src/publishing.stet)
+**8. Broken words** (src/occurrences.stet, `Scan.accepted` in src/scans.stet)
 - Proved: a match that begins or ends at a break is accepted only by an editor's choice at that place.
   A name is found even if each of its words is joined over a break, and that counts as a rival under
   rule 2.

@@ -70,6 +70,26 @@ pub fn Articles.in_issue(self, issue: Int) -> List<(Text, Article)> {
   @rows.all_with_key(it => it.issue, issue).to_list()
 }
 
+// Whether a release of its issue indexes this article.
+pub fn is_indexed(id: Text, article: Article, drafts: List<NamedDraft>?) -> Bool {
+  match article.status {
+    :draft => drafts is not some(named) or named.any(it => it.id == id)
+    :published => true
+    :withdrawn => false
+  }
+}
+
+// The articles that a release of these drafts would index, or with no list a release of them all.
+// They're in the issue's order.
+pub fn Articles.to_index(self, issue: Int, drafts: List<NamedDraft>?) -> List<(Text, Article)> {
+  @in_issue(issue).filter(((id, article)) => is_indexed(id, article, drafts))
+}
+
+// Says which of an issue's articles is at fault.
+pub fn about_article(take failure: error.Error, id: Str) -> error.Error {
+  error.with_field(failure, "articles.{id}")
+}
+
 fn checked_size(pages: Pages) -> Size {
   if Set.of(pages.map(page => page.number)).size < pages.size {
     fail error.with_field(error.bad_request("must have each page number only once"), "pages")

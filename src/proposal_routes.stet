@@ -16,11 +16,8 @@ data ProposalList is Json { questions: Int, proposals: List<ProposalView> }
 fn list(_: SignedIn<Text>, request: Request, id: Str) -> ProposalList {
   database.read(request, state => {
     scan = Scan(state, id)
-    rulings = scan.rulings(state)
-    proposals = List.filled_by(rulings.size, at => {
-      scan.view(scan.proposals[at], rulings[at], state.headings)
-    })
-
+    (found, rulings) = scan.rulings(state.standing_choices)
+    proposals = List.filled_by(found.size, at => scan.view(found[at], rulings[at], state.headings))
     ProposalList { questions: proposals.count(it => it.status is :question), proposals }
   })
 }
@@ -36,7 +33,8 @@ fn decide(
 ) -> Response {
   database.write(request, editor, (state, tx) => {
     var scan = Scan(state, id)
-    asked = scan.proposals.first_where(it => scan.id_of(it) == proposal) else fail error.conflict(
+    proposals = scan.proposals()
+    asked = proposals.first_where(it => scan.id_of(it) == proposal) else fail error.conflict(
       "the article has no such proposal now, so list them again",
       code: "stale_proposal",
     )

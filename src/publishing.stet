@@ -2,13 +2,11 @@
 import error
 import json { Json }
 import ./alphabet { Alphabet }
-import ./articles { Article, Articles, NamedDraft, PageNumber }
+import ./articles { Article, Articles, NamedDraft, PageNumber, about_article, is_indexed }
 import ./headings { Heading }
 import ./index { Citation, CitationKey, Index, LineKey }
-import ./matching { Match, Matcher, Occurrence, Passage }
-import ./proposals { Proposal }
-import ./review { Review }
-import ./standing_choices { StandingChoices }
+import ./matching { Match, Passage }
+import ./scans { Scan }
 import ./state { State }
 import ./words
 
@@ -47,58 +45,6 @@ fn relist(edit state: State, ids: [Text], alphabet: Alphabet) {
     heading = state.headings.rows.get(id) else panic("only a heading that exists is cited")
     state.index.relist(id, heading, alphabet)
   }
-}
-
-// The matches that go into the index, or none while a question is open.
-fn accepted_in(
-  edit matcher: Matcher,
-  passage: Passage,
-  review: Review,
-  standing: StandingChoices,
-) -> List<Match>? {
-  // If the text could give one of a match's words to another heading, an editor chose that match:
-  // at its own place, or by a standing choice for which they were shown both.
-  claim if succeeds and result is some(indexed) {
-    every found in indexed {
-      every rival: Occurrence {
-        if rival.is_in(passage, matcher.language, matcher.headings)
-            and rival.naming.id != found.heading
-            and rival.first < found.end
-            and found.first < rival.end() {
-          review.verdict(found) == some(true) or any proposal: Proposal {
-            proposal.matches.has(found)
-              and rival.is_among(proposal.matches)
-              and review.standing_verdict(proposal, found.heading, passage, standing) == some(true)
-          }
-        }
-      }
-    }
-  }
-
-  // An editor also chose any match that begins or ends at a break.
-  claim if succeeds and result is some(indexed) {
-    every found in indexed {
-      if passage.is_break(found.first) or passage.is_break(found.end) {
-        review.verdict(found) == some(true)
-      }
-    }
-  }
-
-  // Wherever the text names a heading, that's indexed unless an editor turned it down.
-  claim if succeeds and result is some(indexed) {
-    every it: Occurrence {
-      if it.is_in(passage, matcher.language, matcher.headings) {
-        it.is_among(indexed)
-          or review.has_turned_down(it.first, it.naming.id)
-          or any proposal: Proposal {
-            it.is_among(proposal.matches)
-              and review.standing_verdict(proposal, it.naming.id, passage, standing) == some(false)
-          }
-      }
-    }
-  }
-
-  review.settled(matcher.matches(passage), passage, standing)
 }
 
 // Each heading is cited on the pages of its matches, and on no others.
@@ -155,10 +101,6 @@ spec fn is_named(citations: Map<Text, Citation>, heading: Text, phrase: Text) ->
   citations.get(heading) is some(citation) and citation.phrases.has(phrase)
 }
 
-pub fn about_article(take failure: error.Error, id: Str) -> error.Error {
-  error.with_field(failure, "articles.{id}")
-}
-
 fn is_unchanged(articles: Articles, issue: Int, named: NamedDraft) -> Bool {
   articles.rows.get(named.id) is some(article)
     and article.status is :draft
@@ -176,15 +118,6 @@ fn check_unchanged(articles: Articles, issue: Int, drafts: [NamedDraft]) {
         named.id,
       )
     }
-  }
-}
-
-// Whether a release of its issue indexes this article.
-pub fn is_indexed(id: Text, article: Article, drafts: List<NamedDraft>?) -> Bool {
-  match article.status {
-    :draft => drafts is not some(named) or named.any(it => it.id == id)
-    :published => true
-    :withdrawn => false
   }
 }
 
@@ -211,27 +144,19 @@ fn plan_release(
   }
 
   var matcher = state.matcher(), plan = Map<Text, Map<Text, Citation>>()
-  all = state.articles.in_issue(issue)
-  for at, (id, article) in all {
+  all = state.articles.to_index(issue, drafts)
+  for at, (id, _) in all {
     invariant every other: Text {
-      plan.has(other) == any done in 0..at {
-        all[done].0 == other and is_indexed(other, all[done].1, drafts)
-      }
+      plan.has(other) == any done in 0..at { all[done].0 == other }
     }
 
-    if not is_indexed(id, article, drafts) { continue }
-    passage = Passage(state.articles.pages(id))
-    review = state.articles.review(id)
-    accepted = accepted_in(edit matcher, passage, review, state.standing_choices) catch e {
-      fail about_article(e, id)
-    }
-
-    matches = accepted else fail about_article(
+    scan = Scan.in_issue(edit matcher, state.articles, id)
+    matches = scan.accepted(matcher, state.standing_choices) else fail about_article(
       error.conflict("has a word that is waiting for an editor's choice", code: "open_questions"),
       id,
     )
 
-    plan[id] = citations_for(matches, passage)
+    plan[id] = citations_for(matches, scan.passage)
   }
 
   plan

@@ -4,7 +4,6 @@ import format
 import json { Json }
 import ./articles { Status }
 import ./paging
-import ./publishing
 import ./scans { ProposalView, Scan }
 import ./state { State }
 
@@ -42,16 +41,13 @@ pub fn list(state: State, issue: Int, page: paging.Page) -> QuestionList {
   start = Place.from_cursor(page.cursor, issue)
   var matcher = state.matcher(), found = QuestionList { total: 0, questions: [], next: none }
   var last_cursor = ""
-  for (id, article) in state.articles.in_issue(issue) {
-    if not publishing.is_indexed(id, article, none) { continue }
-    scan = Scan.by(edit matcher, state.articles, id) catch e {
-      fail publishing.about_article(e, id)
-    }
-
-    for at, ruling in scan.rulings(state) {
+  for (id, article) in state.articles.to_index(issue, none) {
+    scan = Scan.in_issue(edit matcher, state.articles, id)
+    (proposals, rulings) = scan.rulings(state.standing_choices)
+    for at, ruling in rulings {
       if ruling.status is not :question { continue }
       found.total += 1
-      proposal = scan.proposals[at]
+      proposal = proposals[at]
       place = Place { article: id, revision: scan.pages_revision, end: proposal.span().1 }
       if start is some(reached) and not place.is_after(reached) { continue }
       if found.questions.size == page.limit {

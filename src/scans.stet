@@ -1,18 +1,20 @@
-// An article's proposals, and how the team is shown them.
+// Scanning an article for the headings. Its own list of proposals, its issue's questions and a
+// release all begin here, so they agree.
 import codec
 import error
 import json { Json }
 import sha256
-import ./articles { Articles, PageNumber }
+import ./articles { Articles, PageNumber, about_article }
 import ./headings { Headings, Kind }
-import ./matching { Matcher, Passage }
+import ./matching { Match, Matcher, Matches, Occurrence, Passage }
 import ./proposals { Proposal, group_matches }
 import ./review { ProposalStatus, Review, Ruling }
+import ./standing_choices { StandingChoices }
 import ./state { State }
 
 // An article as it reads under today's tables and headings. Proposals aren't stored, so they can't
 // fall behind either.
-pub data Scan { pages_revision: Int, passage: Passage, review: Review, proposals: List<Proposal> }
+pub data Scan { pages_revision: Int, passage: Passage, review: Review, matches: Matches }
 
 pub fn Scan.new(state: State, id: Str) -> Scan {
   if not state.articles.rows.has(id) { fail error.not_found() }
@@ -20,16 +22,89 @@ pub fn Scan.new(state: State, id: Str) -> Scan {
   Scan.by(edit matcher, state.articles, id)
 }
 
-// For scanning several articles with one matcher.
-pub fn Scan.by(edit matcher: Matcher, articles: Articles, id: Str) -> Scan {
-  passage = Passage(articles.pages(id))
-  proposals = group_matches(matcher.matches(passage))
-  pages_revision = articles.get(id).pages_revision()
-  Scan { pages_revision, passage, review: articles.review(id), proposals }
+// For scanning an issue's articles with one matcher. A failure names the article.
+pub fn Scan.in_issue(edit matcher: Matcher, articles: Articles, id: Str) -> Scan {
+  claim if succeeds { result.is_complete(matcher) }
+
+  Scan.by(edit matcher, articles, id) catch e { fail about_article(e, id) }
 }
 
-pub fn Scan.rulings(self, state: State) -> List<Ruling> {
-  @review.rulings(@proposals, @passage, state.standing_choices)
+fn Scan.by(edit matcher: Matcher, articles: Articles, id: Str) -> Scan {
+  passage = Passage(articles.pages(id))
+  matches = matcher.matches(passage)
+  pages_revision = articles.get(id).pages_revision()
+  Scan { pages_revision, passage, review: articles.review(id), matches }
+}
+
+// Whether it has a match wherever the text names a heading, and knows which of them touch a break.
+pub spec fn Scan.is_complete(self, matcher: Matcher) -> Bool {
+  @passage.marks_breaks(@matches) and every it: Occurrence {
+    if it.is_in(@passage, matcher.language, matcher.headings) { it.is_among(@matches) }
+  }
+}
+
+pub fn Scan.proposals(self) -> List<Proposal> { group_matches(@matches) }
+
+// Its proposals, and the ruling on each.
+pub fn Scan.rulings(self, standing: StandingChoices) -> (List<Proposal>, List<Ruling>) {
+  proposals = @proposals()
+  rulings = @review.rulings(proposals, @passage, standing)
+  (proposals, rulings)
+}
+
+// The matches that go into the index, or none while a question is open. Only the claims use the
+// matcher, for its tables and headings.
+pub fn Scan.accepted(self, matcher: Matcher, standing: StandingChoices) -> List<Match>? {
+  proved require @is_complete(matcher)
+
+  // It holds up a release exactly if the team is shown a question.
+  claim (result is none) == @rulings(standing).1.any(it => it.status is :question)
+
+  // If the text could give one of a match's words to another heading, an editor chose that match:
+  // at its own place, or by a standing choice for which they were shown both.
+  claim if result is some(indexed) {
+    every found in indexed {
+      every rival: Occurrence {
+        if rival.is_in(@passage, matcher.language, matcher.headings)
+            and rival.naming.id != found.heading
+            and rival.first < found.end
+            and found.first < rival.end() {
+          @review.verdict(found) == some(true) or any proposal: Proposal {
+            proposal.matches.has(found)
+              and rival.is_among(proposal.matches)
+              and @review.standing_verdict(proposal, found.heading, @passage, standing)
+                == some(true)
+          }
+        }
+      }
+    }
+  }
+
+  // An editor also chose any match that begins or ends at a break.
+  claim if result is some(indexed) {
+    every found in indexed {
+      if @passage.is_break(found.first) or @passage.is_break(found.end) {
+        @review.verdict(found) == some(true)
+      }
+    }
+  }
+
+  // Wherever the text names a heading, that's indexed unless an editor turned it down.
+  claim if result is some(indexed) {
+    every it: Occurrence {
+      if it.is_in(@passage, matcher.language, matcher.headings) {
+        it.is_among(indexed)
+          or @review.has_turned_down(it.first, it.naming.id)
+          or any proposal: Proposal {
+            it.is_among(proposal.matches)
+              and @review.standing_verdict(proposal, it.naming.id, @passage, standing)
+                == some(false)
+          }
+      }
+    }
+  }
+
+  @review.settled(@matches, @passage, standing)
 }
 
 // The id stands for all that the editor was shown, so an answer can't land on other words, or turn
