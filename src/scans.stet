@@ -7,7 +7,7 @@ import sha256
 import ./articles { Articles, PageNumber, about_article }
 import ./headings { Headings, Kind }
 import ./matching { Match, Matcher, Matches, Occurrence, Passage }
-import ./proposals { Proposal, group_matches }
+import ./proposals { Proposal, group_matches, overlap }
 import ./review { ProposalStatus, Review, Ruling }
 import ./standing_choices { StandingChoices }
 import ./state { State }
@@ -104,7 +104,22 @@ pub fn Scan.accepted(self, matcher: Matcher, standing: StandingChoices) -> List<
     }
   }
 
-  @review.settled(@matches, @passage, standing)
+  indexed = try @review.settled(@matches, @passage, standing)
+
+  // A standing choice answers a whole proposal, and that has each of a match's rivals.
+  prove every found in indexed {
+    every rival in @matches {
+      if overlap(found, rival) and rival.heading != found.heading {
+        @review.verdict(found) == some(true) or any proposal: Proposal {
+          proposal.matches.has(found)
+            and proposal.matches.has(rival)
+            and @review.standing_verdict(proposal, found.heading, @passage, standing) == some(true)
+        }
+      }
+    }
+  }
+
+  indexed
 }
 
 // The id stands for all that the editor was shown, so an answer can't land on other words, or turn
