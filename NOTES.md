@@ -39,7 +39,6 @@ These are the ones that neither SPEC.md nor README.md gives.
   written and another's mutation.
 - A break's hyphen may be a soft one, and comes straight after its word. The joined word can mutate, and
   can be any word of a longer name.
-- Any other word with one possible heading is indexed, unless a choice turns it down or makes it a question.
 - Until both tables have been supplied, a release and a list of proposals or questions fail, even for an
   empty issue.
 
@@ -52,7 +51,6 @@ These are the ones that neither SPEC.md nor README.md gives.
   choice accepted the heading, and no later choice has come between that word and the accepted match.
 - Changing a draft's pages ends the choices at its places. A heading that was turned down there is then
   always asked about, unless a standing choice turns it down too.
-- An open question in any article that a release would index holds up the whole release.
 - A published article can get new questions and choices. Its entries stand until the next release.
 
 **Standing choices**
@@ -89,19 +87,15 @@ These are the ones that neither SPEC.md nor README.md gives.
 - A deleted heading loses its pages at once, and needs no `drop_names`.
 - A name is in use if a published article was indexed by it at its issue's last release. Names are
   compared as in matching, and may move between a heading's name, forms and "see" names.
-- Early versions recorded only the "see" names that an article used. Until its issue is released again,
-  such an article holds those, or if it used none, every name of the heading.
 - A new heading reaches a back issue only when an editor releases that issue again.
 - Readers are never sent an article's text. Two articles with the same title are two items in an entry.
 
 **The team**
 - Every member can read every article.
-- A published article can't be edited. To correct one, withdraw it, add a new draft to the issue, and
-  release the issue again.
 - A draft's revision goes up by one at a time. For choices, proposals and pages of questions, only a change
   to its pages counts as revising it.
-- A draft that a release leaves out doesn't hold it up. `drafts_changed` comes before `open_questions`,
-  and each names the first article at fault, as a release's `too_many_matches` does.
+- `drafts_changed` comes before `open_questions`, and each names the first article at fault, as a release's
+  `too_many_matches` does.
 - A release whose body can't be read gets 400, as for `"drafts": null` or an unknown field, so that a
   slip never publishes every draft.
 - An edit that sends back a title or a name that was saved with a control character is refused like any

@@ -48,3 +48,13 @@ test "a draft has to fit its issue" with scenarios {
     expect editor.put("/articles/{empty}", draft(1, ["a"])).text_at("error") == "issue_full"
   })
 }
+
+test "the later of two saves of a draft wins" with scenarios {
+  with_paper(editor => {
+    gwen = volunteer(editor, "gwen")
+    path = "/articles/{write(gwen, 1, 1, ["Un"])}"
+    expect editor.put(path, draft(1, ["Un, wedi'i gywiro"])).status() == 200
+    expect gwen.put(path, draft(1, ["Un, dau"])).status() == 200
+    expect editor.get(path).text_at("pages.0.text") == "Un, dau"
+  })
+}

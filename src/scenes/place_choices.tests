@@ -2,7 +2,7 @@
 import server/scenarios { kill, start }
 import ../client {
   add_place, choice, choose, draft, expect_held_up, place, printed, proposal_path, proposals,
-  proposed, release, volunteer, write,
+  proposed, release, volunteer, withdraw, write,
 }
 import ./paper { with_paper }
 
@@ -157,5 +157,15 @@ test "a heading that's deleted and added again is asked about until the draft's 
     expect proposed(editor, article) == ["question: Llan"]
     expect editor.put("/articles/{article}", draft(1, ["i Lan"], "Taith")).status() == 200
     expect proposed(editor, article) == ["proposed: Llan"]
+  })
+}
+
+test "correcting a published article forgets the choices at its places" with scenarios {
+  with_paper(editor => {
+    (_, article) = (add_place(editor, "Garth"), write(editor, 1, 1, ["arth"]))
+    choose(editor, article, 0, [])
+    release(editor, 1)
+    withdraw(editor, article)
+    expect proposed(editor, write(editor, 1, 1, ["arth wen"])) == ["proposed: Garth"]
   })
 }
