@@ -25,13 +25,9 @@ spec fn ReviewV1.is_about(self, key: VerdictKey, at: Int) -> Bool {
 
 fn ReviewV1.upgraded(self) -> Review {
   claim result.doubted == @doubted and result.upheld == @upheld
-  claim every key: VerdictKey {
-    result.verdicts.get(key)
-      == if @verdicts.get(key) is some(is_accepted) {
-        some(Verdict { is_accepted, end: @end_of(key) })
-      } else {
-        none
-      }
+  claim every key: VerdictKey { result.verdicts.get(key)?.is_accepted == @verdicts.get(key) }
+  claim every key, verdict in result.verdicts {
+    verdict.end == (@reaches.get(key) else (key.0 + 1))
   }
 
   claim every at: Int {
