@@ -17,7 +17,7 @@ pairs such as "ll" sort as one letter. The service knows both things from tables
    choice is about that one place. The editor can also make it a *standing choice*, which answers the same
    words, or *wording*, wherever they come up. Turning a heading down in that way is a *standing refusal*.
 6. An editor *releases* the issue, which publishes its drafts and adds them to the index. An open question
-   in any article that it would index holds up the whole release. Anyone can then read and search the index.
+   in any article that it would index holds up the whole release. Anyone can read and search the index.
 7. An editor can *withdraw* an article, which removes the entries that depended on it alone.
 
 ## Run it

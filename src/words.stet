@@ -6,7 +6,7 @@ import unicode
 // - A name runs over a `link` if it has the same one. That's the punctuation, or a space if there's
 //   none, so that "St. Clears" is found and "Ysgol. Bangor" isn't.
 // - If it's `broken`, the two may be one word that didn't fit its line.
-// - No name runs over a `blank`, which is a blank line or a page with no words.
+// - No name runs over a `blank`, which is a blank line, a page with no words or an article's start.
 pub type Gap = link(Text) | broken | blank
 
 // How it's written in a phrase or a wording. No link has a line end, so no name or standing choice
@@ -72,8 +72,8 @@ fn link_for(between: Str) -> Text {
     if not is_joiner(c) and not unicode.is_default_ignorable(c) { link.push_char(c) }
   }
 
-  // A dash on a line of its own parts two stories, so it mustn't pass for a name's hyphen. Saved
-  // phrases and wordings have this sign, so it can't be changed.
+  // A dash on a line of its own parts two stories, so it mustn't pass for a name's hyphen. A name
+  // that an earlier version saved with a blank line gets this sign too, and saved phrases have it.
   if count_line_ends(between) > 1 { link.add("¶") }
   if link.is_empty() { " " } else { link }
 }
